@@ -1,0 +1,140 @@
+// Splits a pasted contract into clauses. Text from a PDF has a break at the end of every line, and
+// text from elsewhere may have none at all, so this goes by numbering and punctuation too.
+import unicode
+
+// A paragraph of more words than this is cut at the end of a sentence, to keep its quote readable.
+const long_paragraph = 120
+const longest_heading = 8
+
+pub data Clause {
+  // What people would call it, such as "4.2" or "4.2(b)". With no number it's "¶3" or the like.
+  label: Text,
+  // The number as the contract prints it, such as "(b)". It may be empty.
+  marker: Text,
+  // The wording, with one space between each two words.
+  text: Text,
+}
+
+pub fn Clause.words(self) -> List<Text> { words_of(@text) }
+
+pub fn Clause.name(self) -> Text {
+  if @label.strip_prefix("¶") is some(number) { "paragraph {number}" } else { "clause {@label}" }
+}
+
+pub fn Clause.is_heading(self) -> Bool { not is_item_marker(@marker) and is_title(@words()) }
+
+fn is_title(words: [Text]) -> Bool {
+  words.size <= longest_heading
+    and not words.any(word => ends_phrase(word) or word is "shall" | "must" | "will" | "may")
+}
+
+pub fn words_of(text: Str) -> List<Text> {
+  var words = List<Text>(), word = ""
+  for char in "{text} ".chars {
+    if not unicode.trim("{char}").is_empty() {
+      word.push_char(char)
+    } else if not word.is_empty() {
+      words.push(replace(edit word, ""))
+    }
+  }
+
+  words
+}
+
+pub fn ends_phrase(word: Str) -> Bool { word.bytes.last() is some('.' | ';' | ':') }
+
+fn starts_upper(word: Str) -> Bool {
+  for char in word.chars {
+    if char is not '"' | '“' | '‘' { return unicode.is_upper(char) }
+  }
+
+  false
+}
+
+// Whether a word is like "4", "4." or "4.2.1". A year or a date has too many digits to be one.
+fn is_number(word: Str) -> Bool {
+  parts = without_stop(word).split('.').list()
+  parts.all(part => part.size <= 2 and part.parse_digits(10) is not none)
+}
+
+// Whether a word is like "(b)", "(iv)" or "c)".
+fn is_item_marker(word: Str) -> Bool {
+  inside = (word.strip_prefix("(") else word).strip_suffix(")") else return false
+  inside.size == 1 or inside.size > 1 and inside.bytes.all(letter => letter is 'i' | 'v' | 'x')
+}
+
+fn without_stop(word: Str) -> Str { word.strip_suffix(".") else word.strip_suffix(":") else word }
+
+// How many of the first words make up a clause's number. A capital has to follow it, or a line that
+// begins "30 days after" or "4.2 above" would be taken for a new clause.
+fn marker_size(words: [Text]) -> Size {
+  [first, second, ..] = words else return 0
+  if is_item_marker(first) { return 1 }
+  if is_number(first) and first.has('.') and starts_upper(second) { return 1 }
+  is_titled = starts_upper(first) and first.lower_ascii() is "section" | "clause" | "article"
+  if is_titled and is_number(second) and starts_upper(words.get(2) else "") { 2 } else { 0 }
+}
+
+// Whether a line is like "4 Payment", or is a number that has its wording on the next line.
+fn is_number_line(words: [Text]) -> Bool {
+  match words {
+    [only] => is_number(only) and only.has('.')
+    [first, second, ..] => words.size <= 5
+      and is_number(first)
+      and starts_upper(second)
+      and not words.any(word => ends_phrase(word) or word.lower_ascii().starts_with("day"))
+    else => false
+  }
+}
+
+data Paragraph { words: List<Text> = [], marker_size: Size = 0 }
+
+// A number that follows "under clause" is a reference, even if it's at the start of a line.
+fn Paragraph.awaits_reference(self) -> Bool {
+  last = @words.last() else return false
+  last.lower_ascii() is "clause" | "clauses" | "section" | "sections" | "schedule" | "under" | "in"
+}
+
+fn paragraphs_of(text: Str) -> List<Paragraph> {
+  var done = List<Paragraph>(), open = Paragraph {}
+  for line in text.lines() {
+    words = words_of(line)
+    if words.is_empty() { done.push(replace(edit open, Paragraph {})) }
+    for at, word in words {
+      is_number_only = open.words.size <= open.marker_size
+      has_paused = not is_number_only and ends_phrase(open.words.last() else "")
+      starts_line = at == 0 and not open.awaits_reference()
+      size = if starts_line and is_number_line(words) { 1 } else { marker_size(words[at..]) }
+      may_end = open.words.size > long_paragraph or at == 0 and open.marker_size == 0
+      if size > 0 and (starts_line or has_paused and not is_item_marker(word)) {
+        done.push(replace(edit open, Paragraph { marker_size: size }))
+      } else if may_end and has_paused and starts_upper(word) {
+        done.push(replace(edit open, Paragraph {}))
+      }
+
+      open.words.push(word)
+    }
+  }
+
+  done.push(open)
+  done.filter(paragraph => not paragraph.words.is_empty())
+}
+
+// `earlier` is how many clauses the contract already has, so that no two paragraphs share a number.
+pub fn split(text: Str, earlier: Size = 0) -> List<Clause> {
+  var clauses = List<Clause>(), number = ""
+  for at, paragraph in paragraphs_of(text) {
+    marker = paragraph.words[..paragraph.marker_size]
+    wording = paragraph.words[marker.size..]
+    last = marker.last() else ""
+    if is_number(last) { number = without_stop(last) }
+
+    // A heading such as "Schedule 1" ends the last numbered clause.
+    if marker.is_empty() and is_title(wording) { number = "" }
+    parent = if number.is_empty() { "¶{earlier + at + 1}" } else { number }
+    label = if is_item_marker(last) { parent + last } else { parent }
+    clauses.push(Clause { label, marker: marker.join(" "), text: wording.join(" ") })
+  }
+
+  clauses
+}

@@ -1,0 +1,51 @@
+fn outline(text: Str) -> List<Text> { split(text).map(it => "{it.label}|{it.text}") }
+
+test "numbered clauses are found, and their wrapped lines are joined" {
+  text =
+    "4. Payment\r\n4.1 The Client shall pay within\r\n30 Working Days.\r\n4.2\u{a0}Fees are net."
+  expect outline(text)
+    == ["4|Payment", "4.1|The Client shall pay within 30 Working Days.", "4.2|Fees are net."]
+  expect split(text).map(it => it.is_heading()) == [true, false, false]
+}
+
+test "a reference at the start of a line isn't a new clause" {
+  expect outline("5.1 Pay as in\n4.2 above.") == ["5.1|Pay as in 4.2 above."]
+  expect outline("5.1 See clause\n4.2. Then pay.") == ["5.1|See clause 4.2. Then pay."]
+  expect outline("5.1 Pay within\n10 Business Days of\ndelivery.").size == 1
+}
+
+test "lettered items and later paragraphs belong to the clause above them" {
+  expect outline("Section 7. Ann shall:\n(a) wash;\n(b) dry.\n\nShe may rest.")
+    == ["7|Ann shall:", "7(a)|wash;", "7(b)|dry.", "7|She may rest."]
+}
+
+test "a number may have no dot, or a line of its own" {
+  expect outline("4 Payment\n4.1\nAnn pays.\n5.\nBo sings.")
+    == ["4|Payment", "4.1|Ann pays.", "5|Bo sings."]
+}
+
+test "a schedule doesn't take the number of the last clause" {
+  expect outline("9. Ann signs.\n\nSchedule 1\n\nBo pays.")
+    == ["9|Ann signs.", "¶2|Schedule 1", "¶3|Bo pays."]
+}
+
+test "text with no numbers is split into paragraphs" {
+  expect outline("Ann shall\npay.\nBo shall sing.") == ["¶1|Ann shall pay.", "¶2|Bo shall sing."]
+  expect split("Cy shall hum.", earlier: 2)[0].name() == "paragraph 3"
+}
+
+test "text with no line breaks is still split" {
+  expect outline("1.1 Ann pays. 1.2 Bo sings.") == ["1.1|Ann pays.", "1.2|Bo sings."]
+  expect split("Ann shall pay the fee. ".repeat(60)).map(it => it.words().size) == [125, 125, 50]
+}
+
+expect split(" \n\t\u{a0}").is_empty()
+
+const pieces: List<Text> = [
+  " ", " ", "\n", "\n\n", "4.2 ", "7", "(a) ", "Section ", "Pay ", "é", ".",
+]
+
+test "no word is lost, changed or moved" (choices: List<u8>, ending: Text) {
+  text = choices.map(choice => pieces[choice % pieces.size]).join("") + ending
+  expect split(text).flat_map(it => words_of("{it.marker} {it.text}")) == words_of(text)
+}
