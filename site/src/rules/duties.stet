@@ -1,0 +1,137 @@
+// Duties, and the chains in which they trigger each other.
+import time { Date }
+import ./allowance { Allowance }
+import ./marks { Mark }
+
+pub type DutyId = distinct Int
+pub type EventId = distinct Int
+
+// What starts a duty's clock: an event, the day that another duty is done, or the day it's due.
+pub type Trigger = event(EventId) | done(DutyId) | due(DutyId)
+
+pub fn Trigger.duty(self) -> DutyId? {
+  match self {
+    :event(_) => none
+    :done(id) | :due(id) => id
+  }
+}
+
+pub data Duty {
+  party: Text,
+  action: Text,
+  trigger: Trigger,
+  allowance: Allowance,
+  // The position of its clause in the contract.
+  clause: Size,
+  marks: List<Mark> = [],
+  done_on: Date? = none,
+}
+
+pub type Refusal =
+  // Each of these would be triggered by the next, and the last of them by the first.
+  | circular(List<DutyId>)
+  // These duties are triggered by the thing that was to be removed.
+  | needed_by(List<DutyId>)
+  | missing
+
+// A duty's depth is how many duties lie between it and the event at the top of its chain.
+pub type Duties { pub readonly all: Map<DutyId, Duty>, depths: Map<DutyId, Size> }
+  // Every duty is one deeper than the duty that triggers it, which a circle could never be.
+  claim every id, duty in @all {
+    match duty.trigger.duty() {
+      none => @depths.get(id) == 0
+      some(parent) =>
+        @all.has(parent) and @depths.get(parent) is some(above) and @depths.get(id) == above + 1
+    }
+  }
+
+pub fn Duties.new() -> Duties { Duties { all: Map(), depths: Map() } }
+
+pub fn Duties.depth(self, id: DutyId) -> Size { @depths.get(id) else 0 }
+
+// The duty that triggers this one, if it's a duty that does.
+pub fn Duties.parent(self, id: DutyId) -> DutyId? { (try @all.get(id)).trigger.duty() }
+
+// Whether `other` is this duty, or triggers it by way of any number of others.
+pub spec fn Duties.hangs_from(self, id: DutyId, other: DutyId) -> Bool {
+  claim if result { @depth(id) >= @depth(other) }
+  decreases @depth(id)
+
+  id == other or @parent(id) is some(parent) and @hangs_from(parent, other)
+}
+
+// This duty, then the one that triggers it, and so on to the top.
+pub fn Duties.chain(self, id: DutyId) -> List<DutyId> {
+  claim terminates
+  claim every other: DutyId { result.has(other) == @hangs_from(id, other) }
+  claim result.first() == id
+  claim every at in 1..result.size { @parent(result[at - 1]) == result[at] }
+  decreases @depth(id)
+
+  parent = @parent(id) else return [id]
+  [id] + @chain(parent)
+}
+
+// However the duties were added, changed or loaded, none of them ends up waiting for itself.
+pub proof fn no_duty_triggers_itself(duties: Duties, id: DutyId) {
+  claim if duties.parent(id) is some(parent) { not duties.hangs_from(parent, id) }
+}
+
+// Says why the duty with this id can't have this trigger, or none if it can.
+pub fn Duties.objection(self, id: DutyId, trigger: Trigger) -> Refusal? {
+  claim (result is none)
+    == (if trigger.duty() is some(parent) { @all.has(parent) and not @hangs_from(parent, id) })
+
+  // The duties that are named really would form a circle.
+  claim if result is some(:circular(circle)) {
+    circle.first() == trigger.duty()
+      and circle.last() == id
+      and every at in 1..circle.size { @parent(circle[at - 1]) == circle[at] }
+  }
+
+  parent = try trigger.duty()
+  if not @all.has(parent) { return :missing }
+  above = @chain(parent)
+  :circular(above[..=try above.find(id)])
+}
+
+// Adds a duty, or replaces the one that has this id.
+pub fn Duties.put(edit self, id: DutyId, duty: Duty) {
+  claim fails == ((old self).objection(id, duty.trigger) is not none)
+  claim if fails { identical(self, old self) } else { @all.get(id) == duty }
+  claim every other: DutyId { other == id or @all.get(other) == (old @all).get(other) }
+
+  if @objection(id, duty.trigger) is some(refusal) { fail refusal }
+  depth = if duty.trigger.duty() is some(parent) { @depth(parent) + 1 } else { 0 }
+  @depths = @shifted_depths(id, depth - @depth(id))
+  @depths[id] = depth
+  @all[id] = duty
+}
+
+// Whatever hangs from a duty moves up or down with it.
+fn Duties.shifted_depths(self, moved: DutyId, shift: Int) -> Map<DutyId, Size> {
+  claim every id, _ in @all {
+    result.get(id) == @depth(id) + (if @hangs_from(id, moved) { shift } else { 0 })
+  }
+
+  var depths = Map<DutyId, Size>()
+  for id, _ in @all {
+    depths[id] = @depth(id) + (if @chain(id).has(moved) { shift } else { 0 })
+  }
+
+  depths
+}
+
+pub fn Duties.remove(edit self, id: DutyId) {
+  claim if fails { identical(self, old self) } else { not @all.has(id) }
+  claim every other: DutyId { other == id or @all.get(other) == (old @all).get(other) }
+
+  followers = @all.keys().filter(other => @parent(other) == id)
+  if not followers.is_empty() { fail Refusal.needed_by(followers) }
+  @all.retain((other, _) => other != id)
+  @depths.retain((other, _) => other != id)
+}
+
+pub fn Duties.set_done(edit self, id: DutyId, day: Date?) {
+  if edit @all.get(id) is some(duty) { duty.done_on = day }
+}

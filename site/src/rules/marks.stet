@@ -1,0 +1,26 @@
+// The highlights on a clause. Positions count words, so a highlight never cuts one in two.
+
+// There's one pen for each part of a duty.
+pub table Pen | label: Str     | hint: Str {
+  party       | "Who"          | "who has to act"
+  action      | "Must do what" | "what they have to do"
+  allowance   | "How long"     | "the time that's allowed"
+  trigger     | "From when"    | "what starts the clock"
+}
+
+// The words from `first` to `last`, with both included.
+pub data Span { first: Size, last: Size } where first <= last
+
+pub fn Span.between(one: Size, other: Size) -> Span {
+  Span { first: min(one, other), last: max(one, other) }
+}
+
+pub fn Span.has(self, word: Int) -> Bool { @first <= word <= @last }
+pub fn Span.overlaps(self, other: Span) -> Bool { @first <= other.last and other.first <= @last }
+
+pub data Mark { pen: Pen, span: Span }
+
+// Where marks overlap, the later one is on top.
+pub fn pen_at(marks: [Mark], word: Int) -> Pen? {
+  marks.last_where(mark => mark.span.has(word))?.pen
+}
