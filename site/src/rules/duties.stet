@@ -131,7 +131,3 @@ pub fn Duties.remove(edit self, id: DutyId) {
   @all.retain((other, _) => other != id)
   @depths.retain((other, _) => other != id)
 }
-
-pub fn Duties.set_done(edit self, id: DutyId, day: Date?) {
-  if edit @all.get(id) is some(duty) { duty.done_on = day }
-}
