@@ -1,0 +1,127 @@
+// Turns chains of relative deadlines into dates, and lists them for each party.
+import time { Date }
+import ./allowance { Allowance }
+import ./clauses { Clause }
+import ./contract { Contract }
+import ./duties { Duty, DutyId, Trigger }
+
+pub type Timing =
+  | dated(start: Date, due: Date)
+  // The trigger whose date has to be entered, which may be further up the chain.
+  | waiting(cause: Trigger)
+  // The count leaves the years 0 to 9999.
+  | off_calendar
+
+pub fn Timing.due(self) -> Date? {
+  if self is :dated(_, due) { due } else { none }
+}
+
+// Whether a trigger leads back to a date that the reader entered.
+spec fn is_known(contract: Contract, trigger: Trigger) -> Bool {
+  decreases if trigger is :due(id) { contract.duties.depth(id) + 1 } else { 0 }
+
+  match trigger {
+    :event(id) => contract.events.get(id) is some(event) and event.date is not none
+    :done(id) => contract.duty(id) is some(duty) and duty.done_on is not none
+    :due(id) => contract.duty(id) is some(duty) and is_known(contract, duty.trigger)
+  }
+}
+
+spec fn date_of(contract: Contract, trigger: Trigger) -> Date? {
+  decreases if trigger is :due(id) { contract.duties.depth(id) + 1 } else { 0 }
+
+  match trigger {
+    :event(id) => (try contract.events.get(id)).date
+    :done(id) => (try contract.duty(id)).done_on
+    :due(id) => {
+      duty = try contract.duty(id)
+      duty.allowance.deadline(try date_of(contract, duty.trigger), contract.holidays)
+    }
+  }
+}
+
+pub fn timing_of(contract: Contract, trigger: Trigger, allowance: Allowance) -> Timing {
+  require if trigger.duty() is some(id) { contract.duties.all.has(id) } else { true }
+  claim terminates
+
+  // A duty waits just when its trigger has no date, and what it waits for is a date to be entered.
+  claim (result is :waiting(_)) == not is_known(contract, trigger)
+  claim if result is :waiting(cause) { not is_known(contract, cause) and cause is not :due(_) }
+
+  // A date is never a guess. It's counted from the trigger's own date, with the listed holidays.
+  claim match date_of(contract, trigger) {
+    none => result is not :dated(_, _)
+    some(start) => if allowance.deadline(start, contract.holidays) is some(due) {
+      result == :dated(start, due)
+    } else {
+      result == :off_calendar
+    }
+  }
+
+  decreases if trigger is :due(id) { contract.duties.depth(id) + 1 } else { 0 }
+
+  known = match trigger {
+    :event(id) => contract.events.get(id)?.date
+    :done(id) => duty_in(contract, id).done_on
+    :due(id) => {
+      duty = duty_in(contract, id)
+      above = timing_of(contract, duty.trigger, duty.allowance)
+      some(above.due() else return above)
+    }
+  }
+
+  start = known else return :waiting(trigger)
+  :dated(start, allowance.deadline(start, contract.holidays) else return :off_calendar)
+}
+
+fn duty_in(contract: Contract, id: DutyId) -> read Duty {
+  contract.duty(id) else panic("only a contract's own duties are scheduled")
+}
+
+// One line of a party's list.
+pub data Entry { key id: DutyId, duty: Duty, timing: Timing, clause: Clause }
+
+fn entry_for(contract: Contract, id: DutyId) -> Entry {
+  claim result.id == id and contract.duty(id) == result.duty
+  claim contract.clauses.get(result.duty.clause) == result.clause
+  claim result.timing == timing_of(contract, result.duty.trigger, result.duty.allowance)
+
+  duty = duty_in(contract, id)
+  timing = timing_of(contract, duty.trigger, duty.allowance)
+  Entry { id, duty, timing, clause: contract.clauses[duty.clause] }
+}
+
+// A list has what's due, soonest first, then what has no date, and last what's done.
+fn Entry.place(self) -> (Int, Int) {
+  if @duty.done_on is some(day) { return (2, day.day_number()) }
+  if @timing.due() is some(day) { (0, day.day_number()) } else { (1, 0) }
+}
+
+pub fn entries_for(contract: Contract, party: Str) -> List<Entry> {
+  // Each of the party's duties is listed once, and nobody else's is.
+  spec theirs = contract.duties.all.keys().filter(id => contract.duty(id)?.party == party)
+  claim is_permutation(result, theirs.map(id => entry_for(contract, id)))
+
+  // Nothing that's done, undated or due later is listed above a deadline that's still to be met.
+  claim every later in 0..result.size {
+    if result[later].duty.done_on is none and result[later].timing.due() is some(due) {
+      every entry in result[..later] {
+        entry.duty.done_on is none and entry.timing.due() is some(sooner) and sooner <= due
+      }
+    }
+  }
+
+  ids = contract.duties.all.keys().filter(id => contract.duty(id)?.party == party)
+  ids.map(id => entry_for(contract, id)).sorted_by(entry => entry.place())
+}
+
+pub const soon_days = 7
+
+pub type Standing = overdue | soon | later | undated | done
+
+pub fn Entry.standing(self, today: Date) -> Standing {
+  if @duty.done_on is not none { return :done }
+  due = @timing.due() else return :undated
+  if due < today { return :overdue }
+  if time.days_between(today, due) <= soon_days { :soon } else { :later }
+}
