@@ -1,4 +1,5 @@
 // A contract, with all that its reader has marked in it and learned since.
+import json { Json }
 import time { Date }
 import unicode
 import ./calendar { Holidays }
@@ -22,6 +23,8 @@ pub type Contract {
   }
   claim every id, _ in @duties.all { Int(id) < @next_id }
   claim every id, _ in @events { Int(id) < @next_id }
+
+pub Contract is Json
 
 pub fn Contract.new(title: Str, text: Str) -> Contract {
   Contract { title, clauses: clauses.split(text), duties: Duties() }

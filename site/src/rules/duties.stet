@@ -1,4 +1,5 @@
 // Duties, and the chains in which they trigger each other.
+import json { Json }
 import time { Date }
 import ./allowance { Allowance }
 import ./marks { Mark }
@@ -44,6 +45,8 @@ pub type Duties { pub readonly all: Map<DutyId, Duty>, depths: Map<DutyId, Size>
         @all.has(parent) and @depths.get(parent) is some(above) and @depths.get(id) == above + 1
     }
   }
+
+pub Duties is Json
 
 pub fn Duties.new() -> Duties { Duties { all: Map(), depths: Map() } }
 

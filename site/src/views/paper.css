@@ -1,0 +1,24 @@
+.paper {
+  max-width: 48rem;
+  margin: auto;
+  padding: 1.25rem clamp(0.25rem, 1.2vw, 1.25rem) 2rem;
+  border: 1px solid var(--border);
+  border-radius: 0.25rem;
+  background: var(--paper);
+  box-shadow: 0 10px 30px -20px #0007;
+}
+
+.clause {
+  display: grid;
+  grid-template-columns: minmax(2rem, auto) minmax(0, 1fr) 2rem;
+  gap: 0.3rem 0.4rem;
+  align-items: baseline;
+  padding: 0.45rem 0.5rem;
+  border-radius: 0.4rem;
+  scroll-margin: 5rem;
+}
+
+.marker { color: var(--muted-foreground); font-size: 0.85rem; font-weight: 600 }
+.wording { font: 1.08rem/1.6 var(--serif) }
+.heading { margin-top: 0.6rem; padding-bottom: 0 }
+.heading .wording { font-size: 1.2rem; font-weight: 700 }

@@ -1,0 +1,109 @@
+// The first screen, where a contract is pasted or a saved one is opened.
+import icons { Icon }
+import unicode
+import widgets/dialog
+import ../desk
+import ../rules/contract { Contract }
+
+pub view Start() {
+  <main class="start">
+    <section class="pitch">
+      <p class="name"><img src="/icon.svg" alt=""/>"Contract Duty Highlighter"</p>
+      <h1>"Who must do what, and by when?"</h1>
+      <p class="lead">
+        "Highlight the duties in a contract. Add events and holidays as you learn them, and each "
+        "party gets a list of dates that quotes its clauses."
+      </p>
+      <Specimen/>
+    </section>
+    <div class="stack">
+      if desk.is_unreadable {
+        <p class="alert danger" role="alert">
+          "The contracts saved in this browser couldn't be read."
+        </p>
+      }
+      if not desk.contracts.is_empty() { <SavedContracts/> }
+      <PasteForm/>
+    </div>
+  </main>
+}
+
+view Specimen() {
+  <figure>
+    <blockquote>
+      "The " <mark data-pen="party">"Client"</mark> " shall "
+      <mark data-pen="action">"report any fault"</mark> " within "
+      <mark data-pen="allowance">"ten working days after"</mark> " "
+      <mark data-pen="trigger">"delivery"</mark> "."
+    </blockquote>
+    <figcaption>
+      <span>"Delivered Mon 22 March, closed two days for Easter"</span>
+      <strong><Icon name={icons.arrow_right}/>"Due Wed 7 April"</strong>
+    </figcaption>
+  </figure>
+}
+
+view PasteForm() {
+  var title = ""
+  var text = ""
+  live is_empty = unicode.trim(@text).is_empty()
+
+  fn start() {
+    if @is_empty { return }
+    name = if @title.is_blank() { "Untitled contract" } else { @title.trim() }
+    desk.add(Contract(name, @text))
+  }
+
+  <form class="sheet" on.submit={start()}>
+    <h2>"Paste a contract"</h2>
+    <label>"Name" <input placeholder="Cleaning agreement" value={edit @title}/></label>
+    <label>
+      "Contract text"
+      <textarea
+        placeholder="Copy all of it from your PDF or document, and paste it here."
+        value={edit @text}
+      ></textarea>
+    </label>
+    <div class="row">
+      <button class="primary" disabled={@is_empty}>"Start marking"</button>
+    </div>
+    <small class="muted">"It stays in this browser. Nothing is sent anywhere."</small>
+  </form>
+}
+
+view SavedContracts() {
+  <section class="sheet">
+    <h2>"Your contracts"</h2>
+    <ul class="list">
+      for id, contract in desk.contracts key id {
+        <li>
+          <div>
+            <button class="link" on.click={desk.open(id)}>{contract.title}</button>
+            <small>{contract.duties.all.size.with_noun("duty", "duties")}</small>
+          </div>
+          <button
+            class="ghost icon"
+            aria-label="Delete {contract.title}"
+            on.click={delete(id, contract.title)}
+          >
+            <Icon name={icons.trash_2}/>
+          </button>
+        </li>
+      }
+    </ul>
+  </section>
+}
+
+action delete(id: Int, title: Text) {
+  skip if running
+
+  detail = "Its duties and dates go with it. This can't be undone."
+  if await dialog.confirm(
+    "Delete “{title}”?",
+    detail: detail,
+    accept: "Delete",
+    is_destructive: true,
+  ) {
+    desk.remove(id)
+  }
+}

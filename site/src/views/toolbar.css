@@ -1,0 +1,12 @@
+header {
+  display: flex;
+  gap: 0.35rem;
+  align-items: center;
+  padding: 0.5rem 0.75rem;
+  border-bottom: 1px solid var(--border);
+  background: var(--paper);
+}
+
+header > button { flex: none }
+img { width: 1.6rem }
+h1 { flex: 1; overflow: hidden; font-size: 1.25rem; text-overflow: ellipsis; white-space: nowrap }

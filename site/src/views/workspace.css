@@ -1,0 +1,1 @@
+.reading { padding: 1.25rem }
