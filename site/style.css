@@ -28,3 +28,5 @@ mark {
   box-decoration-break: clone;
   print-color-adjust: exact;
 }
+
+footer > .remove { margin-inline-end: auto }

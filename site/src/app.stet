@@ -1,5 +1,6 @@
 // A page for marking the duties in a contract, which works out when each of them is due.
 import widgets/dialog
+import widgets/tooltips
 import ./desk
 import ./views/start { Start }
 import ./views/workspace { Workspace }
@@ -11,4 +12,5 @@ view Page() {
     <Start/>
   }
   <dialog.ConfirmDialog/>
+  <tooltips.Tooltips/>
 }

@@ -2,6 +2,8 @@
 import json { Json }
 import storage
 import ./rules/contract { Contract }
+import ./rules/duties { Refusal }
+import ./screen
 
 data Shelf { contracts: Map<Int, Contract> = Map(), last_opened: Int? = none, next_id: Int = 1 }
 Shelf is Json
@@ -16,6 +18,7 @@ pub live is_unreadable = @shelf.is_unreadable
 // With none, this goes back to the first screen.
 pub fn open(id: Int?) {
   @open_id = id
+  screen.reset()
   @shelf.change(it => it.last_opened = id)
 }
 
@@ -31,4 +34,18 @@ pub fn add(contract: Contract) {
 
 pub fn remove(id: Int) {
   @shelf.change(it => it.contracts.retain((other, _) => other != id))
+}
+
+// Changes the open contract and closes the form. If it's refused, nothing is saved, and the form
+// stays open to say why.
+pub fn submit(change: pure fn(edit Contract) fails Refusal) {
+  id = copy (@open_id else return)
+  @shelf.change(it => {
+    edit contract = it.contracts.get(id) else fail Refusal.missing
+    change(edit contract)
+  }) catch reason {
+    return screen.show_refusal(reason)
+  }
+
+  screen.close_form()
 }

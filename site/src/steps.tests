@@ -19,3 +19,26 @@ pub fn open_sale() -> BrowserTab {
   paste(tab, "Sale", sale)
   tab
 }
+
+pub fn fill_duty(tab: BrowserTab, clause: Str, party: Str, action: Str, count: Str) {
+  tab.click("Mark a duty in clause {clause}")
+  tab.type("Party", party)
+  tab.type("Action", action)
+  tab.type("Time allowed", count)
+}
+
+// The sale with its three duties marked, and no dates entered.
+pub fn open_marked_sale() -> BrowserTab {
+  tab = open_sale()
+  fill_duty(tab, "1.1", "Buyer", "Inspect", "10")
+  tab.type("Name of the new event", "Delivery")
+  tab.click("Save duty")
+  fill_duty(tab, "1.2", "Seller", "Invoice", "5")
+  tab.type("Trigger", "“Inspect” (clause 1.1) is done")
+  tab.click("Save duty")
+  fill_duty(tab, "2.1", "the buyer", "Give notice", "3")
+  tab.type("Direction", "before")
+  tab.type("Name of the new event", "Renewal")
+  tab.click("Save duty")
+  tab
+}

@@ -56,6 +56,6 @@ pub fn Allowance.deadline(self, start: Date, holidays: Holidays) -> Date? {
 
 // The words that go before a trigger's name, such as "10 working days after".
 pub fn Allowance.phrase(self) -> Text {
-  if @count == 0 { return "On the day of" }
+  if @count == 0 { return "On the same day as" }
   "{@count} {if @count == 1 { @unit.singular } else { @unit.plural }} {@direction.name}"
 }

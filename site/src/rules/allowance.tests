@@ -82,4 +82,4 @@ test "a count agrees with a list of every working day" (
 }
 
 expect Allowance { count: 1, unit: :days, direction: :before }.phrase() == "1 calendar day before"
-expect Allowance { count: 0, unit: :weeks, direction: :after }.phrase() == "On the day of"
+expect Allowance { count: 0, unit: :weeks, direction: :after }.phrase() == "On the same day as"

@@ -13,7 +13,7 @@
 .pitch { display: grid; gap: 1.25rem }
 .name { display: flex; gap: 0.6rem; align-items: center; font-weight: 600 }
 .name img { width: 2rem }
-h1 { font-size: clamp(2.3rem, 5vw, 3.6rem); line-height: 1.05 }
+h1 { font-size: clamp(2.3rem, 5vw, 3.6rem); line-height: 1.05; margin: 0 }
 h2 { font-size: 1.35rem }
 .lead { color: var(--muted-foreground); font-size: 1.1rem }
 

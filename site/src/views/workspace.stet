@@ -1,5 +1,7 @@
 // The screen for one contract.
 import ../rules/contract { Contract }
+import ../screen
+import ./duty_form { DutyForm }
 import ./paper { Paper }
 import ./toolbar { Toolbar }
 
@@ -9,5 +11,6 @@ pub view Workspace(contract: Contract) {
     <main>
       <div class="reading"><Paper contract={contract}/></div>
     </main>
+    if screen.form is some(:duty(draft)) { <DutyForm contract={contract} initial={draft}/> }
   </div>
 }

@@ -1,0 +1,77 @@
+// A duty that's being marked, and may be only half filled in.
+import unicode
+import ./allowance { Allowance, Count, Unit }
+import ./calendar { Direction }
+import ./contract { Contract, Event }
+import ./duties { Duty, DutyId, Refusal, Trigger }
+import ./marks { Mark }
+import ./schedule { Timing }
+
+pub data Draft {
+  // This is none for a new duty.
+  id: DutyId? = none,
+  clause: Size,
+  party: Text = "",
+  action: Text = "",
+  count: Count? = none,
+  unit: Unit = :working_days,
+  direction: Direction = :after,
+  // With no trigger, the duty counts from the event called `event_name`, which is made if need be.
+  trigger: Trigger? = none,
+  event_name: Text = "",
+  marks: List<Mark> = [],
+}
+
+pub fn Draft.of(id: DutyId, duty: Duty) -> Draft {
+  Duty { party, action, trigger, clause, marks, .. } = duty
+  Allowance { count, unit, direction } = duty.allowance
+  Draft { id, clause, party, action, count, unit, direction, trigger, marks }
+}
+
+fn Draft.allowance(self) -> Allowance? {
+  Allowance { count: try @count, unit: @unit, direction: @direction }
+}
+
+// The parts that still have to be filled in.
+pub fn Draft.gaps(self) -> List<Text> {
+  var gaps = List<Text>()
+  if unicode.trim(@party).is_empty() { gaps.push("who") }
+  if unicode.trim(@action).is_empty() { gaps.push("what") }
+  if @count is none { gaps.push("how long") }
+  if @trigger is none and unicode.trim(@event_name).is_empty() { gaps.push("from when") }
+  gaps
+}
+
+// The trigger, unless it's an event that has yet to be made.
+fn Draft.known_trigger(self, contract: Contract) -> Trigger? {
+  @trigger else Trigger.event(try contract.event_named(@event_name))
+}
+
+// The timing that the duty would have if it were saved now. It fails as saving would, and is none
+// while there's no allowance or the event is a new one.
+pub fn Draft.preview(self, contract: Contract) -> Timing? {
+  trigger = try @known_trigger(contract)
+  if @id is some(id) and contract.duties.objection(id, trigger) is some(refusal) { fail refusal }
+  if trigger.duty() is some(parent) and contract.duty(parent) is none { fail Refusal.missing }
+  schedule.timing_of(contract, trigger, try @allowance())
+}
+
+pub fn Draft.save(self, edit contract: Contract) {
+  allowance = @allowance() else panic("a draft is saved only once it has no gaps")
+  trigger = @known_trigger(contract)
+    else Trigger.event(contract.add_event(Event { name: unicode.trim(@event_name) }))
+  duty = Duty {
+    party: contract.party_named(@party),
+    action: unicode.trim(@action),
+    trigger,
+    allowance,
+    clause: @clause,
+    marks: @marks,
+  }
+
+  if @id is some(id) {
+    contract.change_duty(id, Duty { ..duty, done_on: contract.duty(id)?.done_on })
+  } else {
+    _ = contract.add_duty(duty)
+  }
+}

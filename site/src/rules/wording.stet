@@ -1,0 +1,74 @@
+// Dates, triggers and refusals in plain English.
+import time { Date }
+import ./contract { Contract }
+import ./duties { Duty, DutyId, Refusal, Trigger }
+import ./schedule { Timing }
+
+pub const weekday_names: [Str; 7] = ["Mon", "Tue", "Wed", "Thu", "Fri", "Sat", "Sun"]
+
+pub fn weekday(day: Date) -> Str { weekday_names[day.weekday() - 1] }
+pub fn month(day: Date) -> Str { time.month_names[day.month - 1].first_bytes(3) }
+
+// The month is always a word, so that nobody can take it for the day.
+pub fn date(day: Date) -> Text { "{weekday(day)} {day.day} {month(day)} {day.year}" }
+
+pub fn countdown(due: Date, today: Date) -> Text {
+  match time.days_between(today, due) {
+    0 => "Due today"
+    1 => "Due tomorrow"
+    days if days > 0 => "In {days.with_noun("day", "days")}"
+    days => "{(-days).with_noun("day", "days")} overdue"
+  }
+}
+
+// This names a duty by its clause and its action, since one clause may have several.
+pub fn citation(contract: Contract, id: DutyId) -> Text {
+  duty = contract.duty(id) else return "a duty that has been removed"
+  "“{duty.action}” ({contract.clauses[duty.clause].name()})"
+}
+
+pub fn trigger(contract: Contract, cause: Trigger) -> Text {
+  match cause {
+    :event(id) => contract.events.get(id)?.name else "an event that has been removed"
+    :done(id) => "{citation(contract, id)} is done"
+    :due(id) => "{citation(contract, id)} is due"
+  }
+}
+
+pub fn rule(contract: Contract, duty: Duty) -> Text {
+  "{duty.allowance.phrase()} {trigger(contract, duty.trigger)}"
+}
+
+pub fn timing(contract: Contract, found: Timing) -> Text {
+  match found {
+    :dated(_, due) => "Due {date(due)}"
+    :waiting(:event(id)) => "Waiting for the date of {trigger(contract, :event(id))}"
+    :waiting(cause) => "Waiting until {trigger(contract, cause)}"
+    :off_calendar => "No date, because the count runs off the calendar"
+  }
+}
+
+pub fn refusal(contract: Contract, reason: Refusal) -> Text {
+  match reason {
+    :circular(circle) => circle_of(circle.map(id => citation(contract, id)))
+    :needed_by(followers) => {
+      names = followers.map(id => citation(contract, id)).join(" and ")
+      "This can't be removed, because it's the trigger of {names}."
+    }
+    :missing => "Something that this needs has been removed, perhaps in another tab."
+  }
+}
+
+// The last of the names is the duty that was being changed.
+fn circle_of(names: [Text]) -> Text {
+  changed = names.last() else panic("a circle has at least one duty")
+  path = if names.size == 1 { "itself" } else { names.join(", which waits for ") }
+  "Circular triggers are refused: {changed} would wait for {path}."
+}
+
+test "a countdown reads naturally on each side of today" {
+  today = Date { year: 2027, month: 3, day: 10 }
+  expect date(today) == "Wed 10 Mar 2027"
+  expect [8, 9, 10, 11, 12].map(day => countdown(today.with_day(day), today))
+    == ["2 days overdue", "1 day overdue", "Due today", "Due tomorrow", "In 2 days"]
+}

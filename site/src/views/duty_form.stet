@@ -1,0 +1,145 @@
+// The dialog in which a duty is marked or changed.
+import text_search
+import widgets/combobox
+import widgets/dialog
+import ../desk
+import ../rules/allowance { Unit }
+import ../rules/calendar { Direction }
+import ../rules/contract { Contract }
+import ../rules/draft { Draft }
+import ../rules/duties { DutyId, Trigger }
+import ../rules/wording
+import ../screen
+
+pub view DutyForm(contract: Contract, initial: Draft) {
+  var draft = initial
+  live title = "{if initial.id is none { "Mark a" } else { "Edit the" }} duty in {contract.clauses[initial.clause].name()}"
+
+  fn save() {
+    finished = copy @draft
+    if finished.gaps().is_empty() { desk.submit(it => finished.save(edit it)) }
+  }
+
+  <dialog.AlertDialog class="duty-dialog" aria-label={@title} on.close={screen.close_form()}>
+    <form on.submit={save()} on.input={screen.clear_refusal()}>
+      <h2>{@title}</h2>
+      <div class="fields">
+        <PartyField parties={contract.parties()} party={edit @draft.party}/>
+        <label><mark data-pen="action">"Action"</mark> <input value={edit @draft.action}/></label>
+        <AllowanceFields draft={edit @draft}/>
+        <TriggerFields contract={contract} draft={edit @draft}/>
+      </div>
+      <Outcome contract={contract} draft={@draft}/>
+      <footer>
+        if initial.id is some(id) {
+          <button
+            type="button"
+            class="ghost danger remove"
+            on.click={desk.submit(it => it.remove_duty(id))}
+          >
+            "Remove duty"
+          </button>
+        }
+        <button type="button" on.click={screen.close_form()}>"Cancel"</button>
+        <button class="primary" disabled={not @draft.gaps().is_empty()}>"Save duty"</button>
+      </footer>
+    </form>
+  </dialog.AlertDialog>
+}
+
+view PartyField(parties: List<Text>, edit party: Text) {
+  <label>
+    <mark data-pen="party">"Party"</mark>
+    <combobox.Combobox
+      aria-label="Party"
+      text={@party}
+      options={parties.filter(name => text_search.contains(name, @party))}
+      on.input={@party = value}
+      on.pick={@party = value}
+    >
+      view row(name) { {name} }
+    </combobox.Combobox>
+  </label>
+}
+
+view AllowanceFields(edit draft: Draft) {
+  <div class="allowance">
+    <label>
+      <mark data-pen="allowance">"Time allowed"</mark>
+      <input inputmode="numeric" value={edit @draft.count}/>
+    </label>
+    <select aria-label="Unit" value={edit @draft.unit}>
+      for unit in Unit.all { <option value={unit.name}>{unit.plural}</option> }
+    </select>
+    <select aria-label="Direction" value={edit @draft.direction}>
+      for direction in Direction.all { <option value={direction.name}>{direction.name}</option> }
+    </select>
+  </div>
+}
+
+fn option_value(trigger: Trigger?) -> Text {
+  match trigger {
+    none => "new"
+    some(:event(id)) => "event-{Int(id)}"
+    some(:done(id)) => "done-{Int(id)}"
+    some(:due(id)) => "due-{Int(id)}"
+  }
+}
+
+view TriggerFields(contract: Contract, edit draft: Draft) {
+  live groups: List<(Text, List<Trigger>)> = [
+    ("An event", contract.events.keys().map(id => Trigger.event(id))),
+    ("The day that a duty is done", contract.duties.all.keys().map(id => Trigger.done(id))),
+    ("The day that a duty is due", contract.duties.all.keys().map(id => Trigger.due(id))),
+  ]
+
+  fn choose(chosen: Str) {
+    @draft.trigger =
+      @groups.flat_map(group => group.1).first_where(it => option_value(it) == chosen)
+  }
+
+  <div class="trigger">
+    <label>
+      <mark data-pen="trigger">"Trigger"</mark>
+      <select value={option_value(@draft.trigger)} on.change={choose(value)}>
+        <option value={option_value(none)}>"A new event"</option>
+        for (heading, triggers) in @groups if not triggers.is_empty() key heading {
+          <optgroup label={heading}>
+            for trigger in triggers key option_value(trigger) {
+              <option value={option_value(trigger)}>{wording.trigger(contract, trigger)}</option>
+            }
+          </optgroup>
+        }
+      </select>
+    </label>
+    if @draft.trigger is none {
+      <input
+        aria-label="Name of the new event"
+        placeholder="Its name"
+        value={edit @draft.event_name}
+      />
+    }
+  </div>
+}
+
+type Forecast = fine(Text) | refused(Text)
+
+fn forecast(contract: Contract, draft: Draft) -> Forecast {
+  timing = draft.preview(contract) catch reason {
+    return :refused(wording.refusal(contract, reason))
+  }
+
+  if not draft.gaps().is_empty() { return :fine("Still to fill in: {draft.gaps().join(", ")}") }
+  :fine(
+    timing.map(it => wording.timing(contract, it)) else "Waiting for the date of {draft.event_name}"
+  )
+}
+
+// Says what saving would do, before it's done.
+view Outcome(contract: Contract, draft: Draft) {
+  match screen.refusal.map(it => Forecast.refused(wording.refusal(contract, it)))
+      else forecast(contract, draft) {
+    :fine(message) => <p class="outcome" role="status">{message}</p>
+    :refused(message) => <p class="alert danger" role="alert">{message}</p>
+  }
+}

@@ -1,0 +1,82 @@
+import test_tabs { css, open_tab }
+import ../steps { fill_duty, open_marked_sale, open_sale }
+
+with test_tabs
+
+test "each marked duty is noted under its clause" {
+  tab = open_marked_sale()
+  tab.reload()
+  expect tab.texts(css(".note")) == ["Buyer: Inspect", "Seller: Invoice", "Buyer: Give notice"]
+  expect tab.texts(css("#clause-2 .note")) == ["Seller: Invoice"]
+}
+
+test "a half-filled duty says what it lacks, and leaves nothing behind" {
+  tab = open_sale()
+  fill_duty(tab, "1.1", "Buyer", " ", each("", "-1", "1000", "ten"))
+  tab.type("Name of the new event", "Delivery")
+  expect tab.texts(css(".outcome")) == ["Still to fill in: what, how long"]
+  expect tab.is_disabled("Save duty")
+  tab.click("Cancel")
+  tab.click("Mark a duty in clause 1.2")
+  expect tab.value("Party") == "" and tab.count(css("optgroup")) == 0
+}
+
+test "a circle is refused with its clauses named, and nothing is saved" {
+  tab = open_marked_sale()
+  tab.click("Buyer: Give notice")
+  tab.type("Trigger", "“Invoice” (clause 1.2) is due")
+  tab.click("Save duty")
+  tab.click("Buyer: Inspect")
+  tab.type("Trigger", "“Give notice” (clause 2.1) is done")
+  tab.click("Save duty")
+  expect tab.texts(css("dialog .alert")) == [
+    "Circular triggers are refused: “Inspect” (clause 1.1) would wait for “Give notice” (clause 2.1), "
+      + "which waits for “Invoice” (clause 1.2), which waits for “Inspect” (clause 1.1).",
+  ]
+
+  tab.type("Trigger", "“Inspect” (clause 1.1) is due")
+  expect tab.texts(css("dialog .alert"))
+    == ["Circular triggers are refused: “Inspect” (clause 1.1) would wait for itself."]
+  tab.reload()
+  tab.click("Buyer: Inspect")
+  expect tab.texts(css(".outcome")) == ["Waiting for the date of Delivery"]
+}
+
+test "a duty that triggers another can't be removed until that one is" {
+  tab = open_marked_sale()
+  tab.click("Buyer: Inspect")
+  tab.click("Remove duty")
+  expect tab.texts(css("dialog .alert"))
+    == ["This can't be removed, because it's the trigger of “Invoice” (clause 1.2)."]
+  tab.click("Cancel")
+  for note in ["Seller: Invoice", "Buyer: Inspect"] {
+    tab.click(note)
+    tab.click("Remove duty")
+  }
+
+  expect tab.texts(css(".note")) == ["Buyer: Give notice"]
+}
+
+test "two tabs can each be marking a duty at the same time" {
+  tab = open_sale()
+  other = open_tab("/")
+  fill_duty(tab, "1.1", "Buyer", "Inspect", "10")
+  fill_duty(other, "1.2", "Seller", "Invoice", "5")
+  tab.type("Name of the new event", "Delivery")
+  other.type("Name of the new event", "Delivery")
+  tab.click("Save duty")
+  other.click("Save duty")
+  expect tab.texts(css(".note")) == ["Buyer: Inspect", "Seller: Invoice"]
+}
+
+test "a trigger that another tab has removed is refused" {
+  tab = open_marked_sale()
+  other = open_tab("/")
+  fill_duty(tab, "1.1", "Buyer", "Pay", "1")
+  tab.type("Trigger", "“Invoice” (clause 1.2) is due")
+  other.click("Seller: Invoice")
+  other.click("Remove duty")
+  tab.click("Save duty")
+  expect tab.has_text(css("dialog .alert"), "has been removed")
+  expect other.count(css(".note")) == 2
+}
