@@ -20,6 +20,12 @@ body { background: var(--desk); overflow-wrap: break-word }
 [data-pen="allowance"] { --ink: light-dark(#ffcfdf, #6b2c44) }
 [data-pen="trigger"] { --ink: light-dark(#c3f0d1, #1f5636) }
 
+[data-standing="overdue"] { --tone: var(--late) }
+[data-standing="soon"] { --tone: var(--soon) }
+[data-standing="later"] { --tone: var(--primary-text) }
+[data-standing="undated"] { --tone: var(--muted-foreground) }
+[data-standing="done"] { --tone: var(--met) }
+
 mark {
   padding: 0.08em 0.1em;
   border-radius: 0.25em 0.4em 0.2em 0.45em;

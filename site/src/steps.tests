@@ -1,5 +1,9 @@
-// Steps that the page tests share.
-import test_tabs { BrowserTab, open_tab }
+// Steps that the page tests share. In those tests, today is Monday 1 March 2027.
+import json
+import test_tabs { BrowserTab, in_row, open_tab }
+import ./rules/contract { Contract }
+import ./rules/draft { Draft }
+import ./rules/duties { DutyId, Trigger }
 
 pub const sale = """
   1. Delivery
@@ -29,16 +33,38 @@ pub fn fill_duty(tab: BrowserTab, clause: Str, party: Str, action: Str, count: S
 
 // The sale with its three duties marked, and no dates entered.
 pub fn open_marked_sale() -> BrowserTab {
-  tab = open_sale()
-  fill_duty(tab, "1.1", "Buyer", "Inspect", "10")
-  tab.type("Name of the new event", "Delivery")
-  tab.click("Save duty")
-  fill_duty(tab, "1.2", "Seller", "Invoice", "5")
-  tab.type("Trigger", "“Inspect” (clause 1.1) is done")
-  tab.click("Save duty")
-  fill_duty(tab, "2.1", "the buyer", "Give notice", "3")
-  tab.type("Direction", "before")
-  tab.type("Name of the new event", "Renewal")
-  tab.click("Save duty")
+  var contract = Contract("Sale", sale)
+  inspection = Trigger.done(DutyId(2))
+  for draft in [
+    Draft { clause: 1, party: "Buyer", action: "Inspect", count: 10, event_name: "Delivery" },
+    Draft { clause: 2, party: "Seller", action: "Invoice", count: 5, trigger: inspection },
+    Draft {
+      clause: 3,
+      party: "Buyer",
+      action: "Give notice",
+      count: 3,
+      direction: :before,
+      event_name: "Renewal",
+    },
+  ] {
+    draft.save(edit contract)
+  }
+
+  tab = open_tab("/")
+  tab.store(:unsent, "contracts", `{"contracts":[[1,` + json.encode(contract) + `]],"next_id":2}`)
+  tab.click("Sale")
   tab
+}
+
+// Dates the event that the duty with this action is waiting for.
+pub fn enter_date(tab: BrowserTab, action: Str, date: Str) {
+  tab.click(in_row(action, "Enter the date"))
+  tab.type("Date", date)
+  tab.click("Save")
+}
+
+pub fn mark_done(tab: BrowserTab, action: Str, date: Str) {
+  tab.click(in_row(action, "Mark done"))
+  tab.type("Done on", date)
+  tab.click("Save")
 }

@@ -125,3 +125,9 @@ pub fn Entry.standing(self, today: Date) -> Standing {
   if due < today { return :overdue }
   if time.days_between(today, due) <= soon_days { :soon } else { :later }
 }
+
+// The earliest deadline that's still to be met, which may have passed already.
+pub fn next_deadline(entries: [Entry]) -> (Date, Entry)? {
+  entry = try entries.min_by(it => it.place())
+  if entry.duty.done_on is none { (try entry.timing.due(), entry) } else { none }
+}

@@ -1,8 +1,10 @@
 // Dates, triggers and refusals in plain English.
 import time { Date }
+import ./allowance { Allowance }
+import ./calendar { Holidays }
 import ./contract { Contract }
 import ./duties { Duty, DutyId, Refusal, Trigger }
-import ./schedule { Timing }
+import ./schedule { Entry, Standing, Timing }
 
 pub const weekday_names: [Str; 7] = ["Mon", "Tue", "Wed", "Thu", "Fri", "Sat", "Sun"]
 
@@ -46,6 +48,39 @@ pub fn timing(contract: Contract, found: Timing) -> Text {
     :waiting(cause) => "Waiting until {trigger(contract, cause)}"
     :off_calendar => "No date, because the count runs off the calendar"
   }
+}
+
+pub fn standing(contract: Contract, entry: Entry, today: Date) -> Text {
+  match (entry.duty.done_on, entry.timing.due()) {
+    (some(done), some(due)) if done > due =>
+      "Done {date(done)}, {time.days_between(due, done).with_noun("day", "days")} late"
+    (some(done), _) => "Done {date(done)}"
+    (none, some(due)) => countdown(due, today)
+    (none, none) => timing(contract, entry.timing)
+  }
+}
+
+table tally_word(counted: Standing) -> Str {
+  :overdue        => "overdue"
+  :soon or :later => "to come"
+  :undated        => "waiting"
+  :done           => "done"
+}
+
+pub fn tally(entries: [Entry], today: Date) -> Text {
+  var counts = Map<Text, Int>()
+  for entry in entries {
+    counts.get_or_insert(tally_word(entry.standing(today)), 0) += 1
+  }
+
+  counts.map((word, count) => "{count} {word}").join(" · ")
+}
+
+// A deadline is never moved off a weekend or a holiday, since only the contract can allow that.
+pub fn day_off(due: Date, holidays: Holidays) -> Text {
+  day_before = Allowance { count: 1, unit: :working_days, direction: :before }
+  safe = day_before.deadline(due, holidays) else return "Not a working day."
+  "Not a working day. The last one before it is {date(safe)}."
 }
 
 pub fn refusal(contract: Contract, reason: Refusal) -> Text {

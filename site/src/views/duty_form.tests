@@ -4,8 +4,24 @@ import ../steps { fill_duty, open_marked_sale, open_sale }
 with test_tabs
 
 test "each marked duty is noted under its clause" {
-  tab = open_marked_sale()
+  set_time_limit(120s)
+  tab = open_sale()
+  fill_duty(tab, "1.1", "Buyer", "Inspect", "10")
+  tab.type("Name of the new event", "Delivery")
+  tab.click("Save duty")
+  fill_duty(tab, "1.2", "Seller", "Invoice", "5")
+  tab.type("Trigger", "“Inspect” (clause 1.1) is done")
+  tab.click("Save duty")
+  fill_duty(tab, "2.1", "the buyer", "Give notice", "3")
+  tab.type("Direction", "before")
+  tab.type("Name of the new event", "Renewal")
+  tab.click("Save duty")
   tab.reload()
+  expect tab.texts(css(".rule")) == [
+    "10 working days after Delivery",
+    "3 working days before Renewal",
+    "5 working days after “Inspect” (clause 1.1) is done",
+  ]
   expect tab.texts(css(".note")) == ["Buyer: Inspect", "Seller: Invoice", "Buyer: Give notice"]
   expect tab.texts(css("#clause-2 .note")) == ["Seller: Invoice"]
 }

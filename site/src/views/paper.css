@@ -29,3 +29,4 @@
 .notes:empty { display: none }
 .note { max-width: 100%; border-radius: 1rem; background: none; box-shadow: none; color: var(--muted-foreground); font-weight: 400 }
 .note span { overflow: hidden; text-overflow: ellipsis; white-space: nowrap }
+.clause:focus { outline: 2px solid var(--ring) }

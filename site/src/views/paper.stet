@@ -29,7 +29,7 @@ view Passage(position: Size, clause: Clause, duties: Map<DutyId, Duty>) {
     </button>
     <div class="notes">
       for id, duty in duties key id {
-        <button class="small note" on.click={screen.open_form(:duty(Draft.of(id, duty)))}>
+        <button class="small note" on.click={screen.edit_duty(id, duty)}>
           <Icon name={icons.pencil}/>
           <span>"{duty.party}: {duty.action}"</span>
         </button>

@@ -1,0 +1,65 @@
+// One duty in a party's list.
+import icons { Icon }
+import ../rules/calendar
+import ../rules/contract { Contract }
+import ../rules/schedule { Entry }
+import ../rules/wording
+import ../screen
+
+pub view EntryCard(contract: Contract, entry: Entry) {
+  <li class="entry" data-standing={entry.standing(screen.today)}>
+    <DateTile entry={entry}/>
+    <div class="body">
+      <header>
+        <h3>{entry.duty.action}</h3>
+        <span class="standing">{wording.standing(contract, entry, screen.today)}</span>
+      </header>
+      <p class="rule">
+        {wording.rule(contract, entry.duty)}
+        if entry.timing is :dated(start, _) { " on {wording.date(start)}" }
+      </p>
+      if entry.duty.done_on is none
+          and entry.timing.due() is some(due)
+          and not calendar.is_working_day(due, contract.holidays) {
+        <p class="caution">
+          <Icon name={icons.triangle_alert}/>{wording.day_off(due, contract.holidays)}
+        </p>
+      }
+      <blockquote>
+        <button class="link cite" on.click={screen.show_clause(entry.duty.clause)}>
+          {entry.clause.name()}
+        </button>
+        <span class="quote">{entry.clause.text}</span>
+      </blockquote>
+      <div class="row buttons">
+        if entry.timing is :waiting(:event(id)) {
+          <button class="small" on.click={screen.open_form(:event(id))}>
+            <Icon name={icons.calendar_plus}/>"Enter the date"
+          </button>
+        }
+        <button class="small ghost" on.click={screen.open_form(:done(entry.id))}>
+          <Icon name={icons.check}/>
+          if entry.duty.done_on is none { "Mark done" } else { "Change done date" }
+        </button>
+        <button class="small ghost" on.click={screen.edit_duty(entry.id, entry.duty)}>
+          <Icon name={icons.pencil}/>"Edit"
+        </button>
+      </div>
+    </div>
+  </li>
+}
+
+view DateTile(entry: Entry) {
+  if entry.timing.due() is some(due) {
+    <time class="tile" datetime="{due}">
+      <span>"{wording.weekday(due)} "</span>
+      <strong>"{due.day} "</strong>
+      <span>"{wording.month(due)} {due.year}"</span>
+    </time>
+  } else {
+    <div class="tile blank">
+      <Icon name={icons.hourglass}/>
+      if entry.timing is :waiting(_) { "Waiting" } else { "No date" }
+    </div>
+  }
+}

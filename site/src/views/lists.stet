@@ -1,0 +1,56 @@
+// The dated list for each party.
+import icons { Icon }
+import ../rules/contract { Contract }
+import ../rules/schedule { Entry }
+import ../rules/wording
+import ../screen
+import ./entry { EntryCard }
+
+pub view PartyLists(contract: Contract) {
+  var chosen: Text? = none
+  live parties = contract.parties()
+
+  // The party that was chosen may have lost its last duty since.
+  live only = @parties.first_where(party => party == @chosen)
+
+  if @parties.is_empty() {
+    <div class="empty">
+      <Icon name={icons.highlighter}/>
+      <h2>"No duties yet"</h2>
+      <p>"Press the highlighter beside a clause to mark who must do what, and by when."</p>
+    </div>
+  }
+  <div class="parties">
+    for party in @parties {
+      <button
+        class="plain summary"
+        aria-pressed={party == @only}
+        data-tip="Show only this party"
+        on.click={@chosen = if party == @only { none } else { party }}
+      >
+        <Summary party={party} entries={schedule.entries_for(contract, party)}/>
+      </button>
+    }
+  </div>
+  for party in @parties if @only is none or party == @only {
+    <section class="party" aria-label="Duties of {party}">
+      <h2>"{party} must"</h2>
+      <ol>
+        for entry in schedule.entries_for(contract, party) {
+          <EntryCard contract={contract} entry={entry}/>
+        }
+      </ol>
+    </section>
+  }
+}
+
+view Summary(party: Str, entries: List<Entry>) {
+  <span class="who">"Next for {party}"</span>
+  if schedule.next_deadline(entries) is some((due, entry)) {
+    <strong class="next" data-standing={entry.standing(screen.today)}>{wording.date(due)}</strong>
+    <span class="what">{entry.duty.action}</span>
+  } else {
+    <strong class="next">"Nothing dated"</strong>
+  }
+  <small class="tally">{wording.tally(entries, screen.today)}</small>
+}

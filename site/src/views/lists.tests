@@ -1,0 +1,99 @@
+import test_tabs { css, in_row, wait }
+import ../steps { enter_date, mark_done, open_marked_sale, open_sale }
+
+with test_tabs
+
+test "with no duties, the list says how to begin" { expect open_sale().is_visible("No duties yet") }
+
+test "until a date is entered, every duty waits and quotes its clause" {
+  tab = open_marked_sale()
+  expect tab.texts(css(".party h2, .party h3"))
+    == ["Buyer must", "Inspect", "Give notice", "Seller must", "Invoice"]
+  expect tab.texts(css(".tile")) == ["Waiting", "Waiting", "Waiting"]
+  expect tab.texts(css(".next")) == ["Nothing dated", "Nothing dated"]
+  expect tab.texts(css(".standing")) == [
+    "Waiting for the date of Delivery",
+    "Waiting for the date of Renewal",
+    "Waiting until “Inspect” (clause 1.1) is done",
+  ]
+  expect tab.texts(css(".cite")) == ["clause 1.1", "clause 2.1", "clause 1.2"]
+  expect tab.texts(css(".quote")) == [
+    "The Buyer shall inspect the goods within ten working days after delivery.",
+    "The Buyer shall give notice at least 3 working days before renewal.",
+    "The Seller shall send an invoice within 5 working days of the inspection.",
+  ]
+  tab.click("clause 1.2")
+  expect tab.is_focused(css("#clause-2"))
+}
+
+test "dates are counted forward and backward, and listed soonest first" {
+  tab = open_marked_sale()
+  enter_date(tab, "Inspect", "2027-02-22")
+  enter_date(tab, "Give notice", "2027-03-02")
+  expect tab.texts(css(".party h3")) == ["Give notice", "Inspect", "Invoice"]
+  expect tab.texts(css(".tile")) == ["Thu 25 Feb 2027", "Mon 8 Mar 2027", "Waiting"]
+  expect tab.texts(css(".standing"))[..2] == ["4 days overdue", "In 7 days"]
+  expect tab.texts(css(".rule"))[0] == "3 working days before Renewal on Tue 2 Mar 2027"
+  expect tab.texts(css(".next")) == ["Thu 25 Feb 2027", "Nothing dated"]
+  expect tab.texts(css(".tally")) == ["1 overdue · 1 to come", "1 waiting"]
+}
+
+test "doing a duty starts the next one's clock, and taking that back stops it" {
+  tab = open_marked_sale()
+  enter_date(tab, "Inspect", "2027-02-08")
+  mark_done(tab, "Inspect", "2027-02-24")
+  expect tab.texts(css(".next")) == ["Nothing dated", "Wed 3 Mar 2027"]
+  expect tab.texts(css(".tally")) == ["1 waiting · 1 done", "1 to come"]
+
+  // Editing a duty doesn't forget that it was done.
+  tab.click(in_row("Inspect", "Edit"))
+  tab.click("Save duty")
+  expect tab.texts(css(".standing"))[1..] == ["Done Wed 24 Feb 2027, 2 days late", "In 2 days"]
+  tab.click("Change done date")
+  tab.click("It isn't done")
+  expect tab.texts(css(".tile")) == ["Mon 22 Feb 2027", "Waiting", "Waiting"]
+}
+
+test "a duty can't have been done tomorrow" {
+  tab = open_marked_sale()
+  tab.click(in_row("Inspect", "Mark done"))
+  expect tab.value("Done on") == "2027-03-01" and not tab.is_disabled("Save")
+  tab.type("Done on", "2027-03-02")
+  expect tab.is_visible("That day hasn't come yet.") and tab.is_disabled("Save")
+}
+
+test "a year of two digits isn't saved" {
+  tab = open_marked_sale()
+  enter_date(tab, "Inspect", "0027-02-22")
+  tab.click("Cancel")
+  expect tab.texts(css(".tile"))[0] == "Waiting"
+}
+
+test "a deadline on a weekend stays there, with a warning" {
+  tab = open_marked_sale()
+  enter_date(tab, "Inspect", "2027-02-25")
+  expect tab.count(css(".caution")) == 0
+  tab.click(in_row("Inspect", "Edit"))
+  tab.type("Unit", "calendar days")
+  expect tab.texts(css(".outcome")) == ["Due Sun 7 Mar 2027"]
+  tab.click("Save duty")
+  expect tab.texts(css(".caution"))
+    == ["Not a working day. The last one before it is Fri 5 Mar 2027."]
+}
+
+test "a page that's left open notices midnight" {
+  tab = open_marked_sale()
+  enter_date(tab, "Inspect", "2027-02-15")
+  expect tab.texts(css(".standing"))[0] == "Due today"
+  wait(16h)
+  expect tab.texts(css(".standing"))[0] == "1 day overdue"
+}
+
+test "one party's list can be shown alone, for as long as it has duties" {
+  tab = open_marked_sale()
+  tab.click(css(".summary:last-child"))
+  expect tab.texts(css(".party h2")) == ["Seller must"]
+  tab.click("Edit")
+  tab.click("Remove duty")
+  expect tab.texts(css(".party h2")) == ["Buyer must"]
+}

@@ -1,0 +1,108 @@
+// The dialogs that have only a field or two.
+import time { Date }
+import unicode
+import widgets/dialog
+import ../desk
+import ../rules/contract { Contract, Event }
+import ../rules/duties { DutyId, EventId }
+import ../rules/wording
+import ../screen
+
+view SmallForm(
+  contract: Contract,
+  title: Str,
+  can_save: Bool,
+  children: view(),
+  extra: view(),
+  on.save,
+) {
+  <dialog.AlertDialog aria-label={title} on.close={screen.close_form()}>
+    <form on.submit={if can_save { on.save() }}>
+      <h2>{title}</h2>
+      children()
+      if screen.refusal is some(reason) {
+        <p class="alert danger" role="alert">{wording.refusal(contract, reason)}</p>
+      }
+      <footer>
+        extra()
+        <button type="button" on.click={screen.close_form()}>"Cancel"</button>
+        <button class="primary" disabled={not can_save}>"Save"</button>
+      </footer>
+    </form>
+  </dialog.AlertDialog>
+}
+
+// The limit catches a year that's typed as "27", which a browser takes for the year 0027.
+view DateField(label: Str, edit day: Date?) {
+  <label>{label} <input type="date" min="1900-01-01" max="9999-12-31" value={edit @day}/></label>
+}
+
+fn save_event(id: EventId?, entered: Event) {
+  desk.submit(it => if id is some(known) {
+    it.change_event(known, entered)
+  } else {
+    _ = it.add_event(entered)
+  })
+}
+
+pub view EventForm(contract: Contract, id: EventId?) {
+  var draft = id.map(it => contract.events.get(it) else Event { name: "" }) else Event { name: "" }
+  live is_taken = contract.event_named(@draft.name) is some(other) and other != id
+  live can_save = not unicode.trim(@draft.name).is_empty() and not @is_taken
+
+  <SmallForm
+    contract={contract}
+    title={if id is none { "Add an event" } else { "When is this event?" }}
+    can_save={@can_save}
+    on.save={save_event(id, Event { ..@draft, name: unicode.trim(@draft.name) })}
+  >
+    <DateField label="Date" day={edit @draft.date}/>
+    <label>"Event" <input value={edit @draft.name}/></label>
+    if @is_taken {
+      <p class="danger" role="alert">"Another event has that name."</p>
+    }
+    <small class="muted">
+      "If you don't know the date yet, leave it blank. Its duties will wait."
+    </small>
+    view extra() {
+      if id is some(known) {
+        <button
+          type="button"
+          class="ghost danger remove"
+          on.click={desk.submit(it => it.remove_event(known))}
+        >
+          "Remove event"
+        </button>
+      }
+    }
+  </SmallForm>
+}
+
+fn save_done(id: DutyId, day: Date?) { desk.submit(it => it.set_done(id, day)) }
+
+pub view DoneForm(contract: Contract, id: DutyId) {
+  var day: Date? = contract.duty(id)?.done_on else screen.today
+
+  // A day that hasn't come would be a guess, and other duties would be dated from it.
+  live is_ahead = @day is some(entered) and entered > screen.today
+
+  <SmallForm
+    contract={contract}
+    title="When was it done?"
+    can_save={@day is not none and not @is_ahead}
+    on.save={save_done(id, @day)}
+  >
+    <p>{wording.citation(contract, id)}</p>
+    <DateField label="Done on" day={edit @day}/>
+    if @is_ahead {
+      <p class="danger" role="alert">"That day hasn't come yet."</p>
+    }
+    view extra() {
+      if contract.duty(id)?.done_on is not none {
+        <button type="button" class="ghost remove" on.click={save_done(id, none)}>
+          "It isn't done"
+        </button>
+      }
+    }
+  </SmallForm>
+}
