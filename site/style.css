@@ -36,3 +36,18 @@ mark {
 }
 
 footer > .remove { margin-inline-end: auto }
+
+.panel {
+  display: grid;
+  grid-template-columns: minmax(0, 1fr);
+  gap: 0.75rem;
+  padding: 1rem;
+  border: 1px solid var(--border);
+  border-radius: 0.6rem;
+  background: var(--paper);
+}
+
+.panel > header { display: flex; gap: 1rem; align-items: center; justify-content: space-between }
+.panel :is(h2, p) { margin: 0 }
+.panel h2 { font: 700 1.35rem var(--serif) }
+.panel li > button { flex: none }

@@ -1,5 +1,5 @@
 import test_tabs { css, open_tab }
-import ./steps { open_sale, paste }
+import ./steps { open_marked_sale, open_sale, paste }
 
 with test_tabs
 
@@ -30,4 +30,15 @@ test "several contracts are kept, and one is deleted only after asking" {
   expect tab.texts(css("li .link")) == ["Untitled contract"]
   tab.click("Untitled contract")
   expect tab.texts(css(".wording")) == ["Ann shall pay."]
+}
+
+test "on a phone the contract has a tab, which a quote's clause leads to" {
+  tab = open_marked_sale()
+  tab.resize(390, 800)
+  tab.click("Duties")
+  expect tab.count(css(".paper")) == 0
+  tab.click("clause 2.1")
+  expect tab.is_focused(css("#clause-3"))
+  tab.resize(1200, 800)
+  expect tab.count(css(".paper")) == 1 and tab.count(css(".entry")) == 3
 }

@@ -17,9 +17,35 @@ pub fn close_form() { @form = none }
 pub fn show_refusal(reason: Refusal) { @refusal = reason }
 pub fn clear_refusal() { @refusal = none }
 
-pub fn reset() { @form = none }
+pub fn reset() { (@form, @chosen) = (none, :contract) }
+
+pub table Section | label: Str {
+  contract        | "Contract"
+  duties          | "Duties"
+  events          | "Events"
+  holidays        | "Holidays"
+}
+
+const narrow_window = "(width < 56rem)"
+
+pub var is_narrow = Window.matches_media(narrow_window)
+var chosen = Section.contract
+
+// A wide window always shows the contract, and so has no tab for it.
+pub live sections = Section.all.filter(it => @is_narrow or it != :contract)
+pub live section = if @sections.has(@chosen) { @chosen } else { :duties }
+
+pub fn show(wanted: Section) { @chosen = wanted }
+
+task follow_the_width {
+  loop {
+    await Window.wait_for(["resize"])
+    @is_narrow = Window.matches_media(narrow_window)
+  }
+}
 
 pub fn show_clause(position: Size) {
+  if @is_narrow { show(:contract) }
   Window.scroll_to("clause-{position}")
   Window.focus("clause-{position}")
 }

@@ -1,6 +1,6 @@
 // Steps that the page tests share. In those tests, today is Monday 1 March 2027.
 import json
-import test_tabs { BrowserTab, in_row, open_tab }
+import test_tabs { BrowserTab, in_row, open_tab, role }
 import ./rules/contract { Contract }
 import ./rules/draft { Draft }
 import ./rules/duties { DutyId, Trigger }
@@ -67,4 +67,12 @@ pub fn mark_done(tab: BrowserTab, action: Str, date: Str) {
   tab.click(in_row(action, "Mark done"))
   tab.type("Done on", date)
   tab.click("Save")
+}
+
+pub fn add_holiday(tab: BrowserTab, first: Str, last: Str = "") {
+  tab.click(role(:tab, "Holidays"))
+  tab.type("First day", first)
+  tab.type("Last day, if longer", last)
+  tab.click("Add holiday")
+  tab.click("Duties")
 }

@@ -18,6 +18,7 @@
 .next { color: var(--tone); font: 700 clamp(1.1rem, 2vw, 1.5rem)/1.25 var(--serif) }
 .what { overflow: hidden; text-overflow: ellipsis; white-space: nowrap }
 .tally { margin-top: auto; padding-top: 0.3rem }
+.reminder { margin: 0.75rem 0 0; color: var(--soon) }
 .party h2 { margin: 1.6rem 0 0.6rem; font: 700 1.35rem var(--serif); break-after: avoid }
 ol { display: grid; gap: 0.6rem; margin: 0; padding: 0; list-style: none }
 

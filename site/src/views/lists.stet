@@ -32,6 +32,13 @@ pub view PartyLists(contract: Contract) {
       </button>
     }
   </div>
+  if contract.holidays.is_empty()
+      and contract.duties.all.any((_, duty) => duty.allowance.unit == :working_days) {
+    <p class="reminder">
+      "Working days skip only weekends until you "
+      <button class="link" on.click={screen.show(:holidays)}>"list the holidays"</button>"."
+    </p>
+  }
   for party in @parties if @only is none or party == @only {
     <section class="party" aria-label="Duties of {party}">
       <h2>"{party} must"</h2>

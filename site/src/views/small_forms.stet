@@ -33,7 +33,7 @@ view SmallForm(
 }
 
 // The limit catches a year that's typed as "27", which a browser takes for the year 0027.
-view DateField(label: Str, edit day: Date?) {
+pub view DateField(label: Str, edit day: Date?) {
   <label>{label} <input type="date" min="1900-01-01" max="9999-12-31" value={edit @day}/></label>
 }
 

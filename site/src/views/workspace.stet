@@ -1,8 +1,11 @@
 // The screen for one contract, with its text beside what comes of it.
 import extra/panes { Pane, Panes }
+import widgets/tabs
 import ../rules/contract { Contract }
-import ../screen
+import ../screen { Form, Section }
 import ./duty_form { DutyForm }
+import ./events { Events }
+import ./holidays { HolidayList }
 import ./lists { PartyLists }
 import ./paper { Paper }
 import ./small_forms { DoneForm, EventForm }
@@ -14,24 +17,51 @@ pub view Workspace(contract: Contract) {
   <div class="workspace">
     <Toolbar contract={contract}/>
     <main>
-      <Panes panes={halves}>
-        view pane(index) {
-          <div class="half">
+      if screen.is_narrow {
+        <Sections contract={contract}/>
+      } else {
+        <Panes panes={halves}>
+          view pane(index) {
             if index == 0 {
-              <Paper contract={contract}/>
+              <div class="scroller"><Paper contract={contract}/></div>
             } else {
-              <PartyLists contract={contract}/>
+              <Sections contract={contract}/>
             }
-          </div>
-        }
-      </Panes>
-    </main>
-    if screen.form is some(form) {
-      match form {
-        :duty(draft) => <DutyForm contract={contract} initial={draft}/>
-        :event(id) => <EventForm contract={contract} id={id}/>
-        :done(id) => <DoneForm contract={contract} id={id}/>
+          }
+        </Panes>
       }
-    }
+    </main>
+    if screen.form is some(form) { <OpenForm contract={contract} form={form}/> }
   </div>
+}
+
+view Sections(contract: Contract) {
+  <div class="sections">
+    <tabs.Tabs
+      id="sections"
+      class="tabs"
+      aria-label="Sections"
+      items={screen.sections}
+      selected={screen.section}
+      on.select={screen.show(value)}
+    >
+      view label(section) { {section.label} }
+    </tabs.Tabs>
+    <tabs.Panel id="sections" class="scroller" key={screen.section}>
+      match screen.section {
+        :contract => <Paper contract={contract}/>
+        :duties => <PartyLists contract={contract}/>
+        :events => <Events contract={contract}/>
+        :holidays => <HolidayList holidays={contract.holidays}/>
+      }
+    </tabs.Panel>
+  </div>
+}
+
+view OpenForm(contract: Contract, form: Form) {
+  match form {
+    :duty(draft) => <DutyForm contract={contract} initial={draft}/>
+    :event(id) => <EventForm contract={contract} id={id}/>
+    :done(id) => <DoneForm contract={contract} id={id}/>
+  }
 }

@@ -1,0 +1,40 @@
+// The events that duties count from.
+import icons { Icon }
+import ../rules/contract { Contract }
+import ../rules/wording
+import ../screen
+
+pub view Events(contract: Contract) {
+  <section class="panel">
+    <header>
+      <h2>"Events"</h2>
+      <button on.click={screen.open_form(:event(none))}>
+        <Icon name={icons.plus}/>"Add an event"
+      </button>
+    </header>
+    <p class="muted">"Date each one when you learn of it. Until then, its duties wait."</p>
+    if contract.events.is_empty() {
+      <p class="empty">"There are no events yet. Marking a duty adds its trigger here."</p>
+    }
+    <ul class="list events">
+      for id, happening in contract.events key id {
+        followers = contract.triggered_by(:event(id)).map(it => wording.citation(contract, it))
+        <li>
+          <div>
+            <strong>{happening.name}</strong>
+            <small>
+              "Triggers {if followers.is_empty() { "nothing yet" } else { followers.join(", ") }}"
+            </small>
+          </div>
+          <button on.click={screen.open_form(:event(id))}>
+            if happening.date is some(day) {
+              <Icon name={icons.calendar_check}/>{wording.date(day)}
+            } else {
+              <Icon name={icons.hourglass}/>"Enter the date"
+            }
+          </button>
+        </li>
+      }
+    </ul>
+  </section>
+}
