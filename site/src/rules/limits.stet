@@ -1,0 +1,138 @@
+// Reads time limits, such as "ten (10) Business Days prior to", out of a clause's words.
+import ./allowance { Count, Unit }
+import ./calendar { Direction }
+import ./marks { Span }
+
+// A part that can't be read with confidence is none, and is left for the reader to fill in.
+pub data Limit { span: Span, count: Count?, unit: Unit, direction: Direction? }
+
+// A word in lower case, without the punctuation around it.
+pub fn plain(word: Str) -> Text {
+  var letters = ""
+  for char in word.lower_ascii().replace("’", "'").replace("'s", "").chars {
+    if char is not '(' | ')' | '"' | '“' | '”' | '\'' | ',' | ';' | ':' { letters.push_char(char) }
+  }
+
+  letters.strip_suffix(".") else letters
+}
+
+const small_numbers: List<Text> = [
+  "zero", "one", "two", "three", "four", "five", "six", "seven", "eight", "nine", "ten", "eleven",
+  "twelve", "thirteen", "fourteen", "fifteen", "sixteen", "seventeen", "eighteen", "nineteen",
+]
+
+const tens: List<Text> = [
+  "twenty", "thirty", "forty", "fifty", "sixty", "seventy", "eighty", "ninety",
+]
+
+fn value_of(token: Str) -> Int? {
+  small_numbers.find(token) else (20 + 10 * try tens.find(token))
+}
+
+fn is_figure(token: Str) -> Bool { token.bytes.first() is some('0'..='9') }
+
+fn is_numeric(token: Str) -> Bool {
+  is_figure(token) or value_of(token) is not none or token is "hundred" | "thousand" | "half"
+}
+
+fn spelled_number(tokens: [Text]) -> Int? {
+  if tokens.get(1) == "hundred" {
+    rest = if tokens.size == 2 { 0 } else { try spelled_number(tokens[2..]) }
+    return 100 * (try value_of(tokens[0])) + rest
+  }
+
+  match tokens {
+    [only] => value_of(only)
+    [first, second] if tens.has(first) and value_of(second) is some(1..=9) =>
+      (try value_of(first)) + (try value_of(second))
+    else => none
+  }
+}
+
+// Contracts often give a number twice, as in "ten (10)". If the two differ, neither is believed.
+fn number_from(tokens: [Text]) -> Count? {
+  var readings = tokens.filter(token => is_figure(token)).map(token => token.to_int())
+  spelled = tokens.filter(token => not is_figure(token) and token != "and")
+  if not spelled.is_empty() { readings.push(spelled_number(spelled)) }
+  number = try (try readings.first())
+  if readings.all(other => other == number) { Count.of(number) } else { none }
+}
+
+// A word with hyphens, such as "forty-five" or "30-day", makes a token for each of its parts.
+type Tokens { texts: List<Text> = [], words: List<Size> = [] }
+
+fn Tokens.of(words: [Text]) -> Tokens {
+  var tokens = Tokens {}
+  for position, word in words {
+    for part in plain(word).split('-') {
+      tokens.texts.push(part)
+      tokens.words.push(position)
+    }
+  }
+
+  tokens
+}
+
+fn Tokens.at(self, position: Int) -> Str { @texts.get(position) else "" }
+
+fn Tokens.start_of_number(self, end: Size) -> Size {
+  var start = end
+  while is_numeric(@at(start - 1)) or @at(start - 1) == "and" and @at(start - 2) == "hundred" {
+    start -= 1
+  }
+
+  start
+}
+
+// Reads the words after a unit, and says where they end. "Ten days of" a thing come after it, but
+// "ten days' notice of" a thing comes before it.
+fn Tokens.direction_after(self, unit: Size) -> (Direction?, Size) {
+  var next = unit + 1
+  while @at(next) is "prior" | "written" | "notice" | "in" | "advance" | "writing" | "ahead"
+      | "immediately" {
+    next += 1
+  }
+
+  is_notice = @texts[unit..next].any(token => token is "prior" | "notice" | "advance" | "ahead")
+  match @at(next) {
+    "before" | "preceding" => (:before, next)
+    "of" | "to" if is_notice => (:before, next)
+    "after" | "following" | "from" | "of" => (:after, next)
+    else => (if is_notice { :before } else { none }, unit)
+  }
+}
+
+// There's no unit for hours, but such a limit is still worth pointing out.
+table unit_of(qualifier: Str, noun: Str) -> Unit? {
+  "working" or "business" | "day" or "days"                      => :working_days
+  _                       | "day" or "days" or "hour" or "hours" => :days
+  _                       | "week" or "weeks"                    => :weeks
+  _                       | "month" or "months"                  => :months
+  _                       | "year" or "years"                    => :years
+  _                       | _                                    => none
+}
+
+fn Tokens.limit_at(self, noun: Size) -> Limit? {
+  qualifier = @at(noun - 1)
+  unit = try unit_of(qualifier, @at(noun))
+  is_qualified = qualifier is "working" | "business" | "calendar" | "consecutive" | "clear"
+  end = if is_qualified { noun - 1 } else { noun }
+  start = @start_of_number(end)
+  if start == end { return none }
+
+  // Clear days leave out both ends, and so aren't counted as this page counts.
+  is_exact = qualifier != "clear" and not @at(noun).starts_with("hour")
+  count = if is_exact { number_from(@texts[start..end]) } else { none }
+  (direction, last) = @direction_after(noun)
+  Limit { span: Span.between(@words[start], @words[last]), count, unit, direction }
+}
+
+pub fn find_all(words: [Text]) -> List<Limit> {
+  tokens = Tokens.of(words)
+  var found = List<Limit>()
+  for position in 0..tokens.texts.size {
+    if tokens.limit_at(position) is some(limit) { found.push(limit) }
+  }
+
+  found
+}

@@ -1,0 +1,45 @@
+import ./clauses
+
+fn read(text: Str) -> Text {
+  words = clauses.words_of(text)
+  readings = find_all(words).map(limit => {
+    count = limit.count.map(it => "{it}") else "?"
+    marked = words[limit.span.first..=limit.span.last].join(" ")
+    "{count} {limit.unit.name} {limit.direction?.name else "?"} [{marked}]"
+  })
+
+  readings.join(" and ")
+}
+
+test "numbers are read in figures, in words and in both" {
+  expect read("within ten working days after delivery")
+    == "10 working_days after [ten working days after]"
+  expect read("in Forty-Five (45) days of it") == "45 days after [Forty-Five (45) days of]"
+  expect read("one hundred and twenty days") == "120 days ? [one hundred and twenty days]"
+  expect read("a 30-day period") == "30 days ? [30-day]"
+  expect read("2 weeks from A, or 1 year.")
+    == "2 weeks after [2 weeks from] and 1 years ? [1 year.]"
+}
+
+test "notice counts backward" {
+  expect read("5 Business Days prior to it") == "5 working_days before [5 Business Days prior to]"
+  expect read("3 months’ written notice of it") == "3 months before [3 months’ written notice of]"
+  expect read("one month's notice.") == "1 months before [one month's]"
+  expect read("7 days in advance of it") == "7 days before [7 days in advance of]"
+}
+
+test "a doubtful number is left blank" {
+  text = each(
+    "ten (12) days",
+    "1,000 days",
+    "1.5 days",
+    "5-10 days",
+    "48 hours",
+    "7 clear days",
+    "two thousand days",
+    "two three days",
+  )
+  expect read(text) == "? days ? [{text}]"
+}
+
+expect read("Days pass, and each working day costs £10 a month.") == ""
