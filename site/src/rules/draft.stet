@@ -4,7 +4,8 @@ import ./allowance { Allowance, Count, Unit }
 import ./calendar { Direction }
 import ./contract { Contract, Event }
 import ./duties { Duty, DutyId, Refusal, Trigger }
-import ./marks { Mark }
+import ./limits
+import ./marks { Mark, Pen, Span }
 import ./schedule { Timing }
 
 pub data Draft {
@@ -28,6 +29,40 @@ pub fn Draft.of(id: DutyId, duty: Duty) -> Draft {
   Draft { id, clause, party, action, count, unit, direction, trigger, marks }
 }
 
+pub fn Draft.erase(edit self, pen: Pen) { @marks.retain(mark => mark.pen != pen) }
+
+// Highlights some of the clause's words, and fills in the part of the duty that they give.
+pub fn Draft.mark(edit self, pen: Pen, span: Span, words: [Text]) {
+  @erase(pen)
+  @marks.push(Mark { pen, span })
+  marked = words[span.first..=span.last]
+  match pen {
+    :party => @party = name_from(marked)
+    :action => @action = name_from(marked)
+    :allowance => @read_allowance(marked)
+    // Words can't say which duty they mean, so one that has been chosen stays.
+    :trigger => if @trigger?.duty() is none { (@trigger, @event_name) = (none, name_from(marked)) }
+  }
+}
+
+fn Draft.read_allowance(edit self, words: [Text]) {
+  @count = none
+  limit = limits.find_all(words).first() else return
+  (@count, @unit, @direction) = (limit.count, limit.unit, limit.direction else @direction)
+}
+
+// Turns words such as "the final report," into "Final report".
+fn name_from(words: [Text]) -> Text {
+  has_article = words.size > 1 and limits.plain(words[0]) == "the"
+  var name = ""
+  for char in words[if has_article { 1 } else { 0 }..].join(" ").chars {
+    name.push_char(if name.is_empty() { unicode.upper_char(char) } else { char })
+  }
+
+  if name.bytes.last() is some('.' | ',' | ';' | ':') { name.truncate(name.size - 1) }
+  name
+}
+
 fn Draft.allowance(self) -> Allowance? {
   Allowance { count: try @count, unit: @unit, direction: @direction }
 }
@@ -43,7 +78,7 @@ pub fn Draft.gaps(self) -> List<Text> {
 }
 
 // The trigger, unless it's an event that has yet to be made.
-fn Draft.known_trigger(self, contract: Contract) -> Trigger? {
+pub fn Draft.known_trigger(self, contract: Contract) -> Trigger? {
   @trigger else Trigger.event(try contract.event_named(@event_name))
 }
 

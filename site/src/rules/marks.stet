@@ -24,3 +24,24 @@ pub data Mark { pen: Pen, span: Span }
 pub fn pen_at(marks: [Mark], word: Int) -> Pen? {
   marks.last_where(mark => mark.span.has(word))?.pen
 }
+
+// Neighboring words that look alike.
+pub data Run { text: Text, pen: Pen? }
+
+pub fn runs(words: [Text], marks: [Mark]) -> List<Run> {
+  var found = List<Run>()
+  for position, word in words {
+    pen = pen_at(marks, position)
+    if edit found.last() is some(run) and run.pen == pen {
+      run.text.add(" {word}")
+    } else {
+      found.push(Run { text: word, pen })
+    }
+  }
+
+  found
+}
+
+test "highlighting never changes the wording" (words: List<Text>, marks: List<Mark>) {
+  expect runs(words, marks).map(run => run.text).join(" ") == words.join(" ")
+}

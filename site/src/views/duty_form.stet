@@ -10,6 +10,7 @@ import ../rules/draft { Draft }
 import ../rules/duties { DutyId, Trigger }
 import ../rules/wording
 import ../screen
+import ./pens { Highlighter }
 
 pub view DutyForm(contract: Contract, initial: Draft) {
   var draft = initial
@@ -23,6 +24,11 @@ pub view DutyForm(contract: Contract, initial: Draft) {
   <dialog.AlertDialog class="duty-dialog" aria-label={@title} on.close={screen.close_form()}>
     <form on.submit={save()} on.input={screen.clear_refusal()}>
       <h2>{@title}</h2>
+      <Highlighter
+        words={contract.clauses[initial.clause].words()}
+        draft={edit @draft}
+        on.stroke={@draft.trigger = @draft.known_trigger(contract)}
+      />
       <div class="fields">
         <PartyField parties={contract.parties()} party={edit @draft.party}/>
         <label><mark data-pen="action">"Action"</mark> <input value={edit @draft.action}/></label>

@@ -4,7 +4,9 @@ import ../rules/calendar
 import ../rules/contract { Contract }
 import ../rules/schedule { Entry }
 import ../rules/wording
+import ../rules/marks
 import ../screen
+import ./pens { Highlighted }
 
 pub view EntryCard(contract: Contract, entry: Entry) {
   <li class="entry" data-standing={entry.standing(screen.today)}>
@@ -29,7 +31,9 @@ pub view EntryCard(contract: Contract, entry: Entry) {
         <button class="link cite" on.click={screen.show_clause(entry.duty.clause)}>
           {entry.clause.name()}
         </button>
-        <span class="quote">{entry.clause.text}</span>
+        <span class="quote">
+          <Highlighted runs={marks.runs(entry.clause.words(), entry.duty.marks)}/>
+        </span>
       </blockquote>
       <div class="row buttons">
         if entry.timing is :waiting(:event(id)) {

@@ -4,7 +4,9 @@ import ../rules/clauses { Clause }
 import ../rules/contract { Contract }
 import ../rules/draft { Draft }
 import ../rules/duties { Duty, DutyId }
+import ../rules/marks
 import ../screen
+import ./pens { Highlighted }
 
 pub view Paper(contract: Contract) {
   <article class="paper" aria-label="Contract text">
@@ -18,7 +20,9 @@ pub view Paper(contract: Contract) {
 view Passage(position: Size, clause: Clause, duties: Map<DutyId, Duty>) {
   <div class="clause" class.heading={clause.is_heading()} id="clause-{position}" tabindex="-1">
     <span class="marker">{clause.marker}</span>
-    <p class="wording">{clause.text}</p>
+    <p class="wording">
+      <Highlighted runs={marks.runs(clause.words(), duties.values().flat_map(duty => duty.marks))}/>
+    </p>
     <button
       class="ghost icon small add"
       aria-label="Mark a duty in {clause.name()}"

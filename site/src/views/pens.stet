@@ -1,0 +1,74 @@
+// The highlighter pens, and text that has been marked with them.
+import icons { Icon }
+import ../rules/draft { Draft }
+import ../rules/marks { Pen, Run, Span }
+
+pub view Highlighted(runs: List<Run>) {
+  for position, run in runs key position {
+    if position > 0 { " " }
+    if run.pen is some(pen) { <mark data-pen={pen}>{run.text}</mark> } else { {run.text} }
+  }
+}
+
+// A stroke is a drag across some words, or else a press on the first and then one on the last.
+pub view Highlighter(words: List<Text>, edit draft: Draft, on.stroke) {
+  var pen = Pen.party
+  var first_press: Size? = none
+  var held: (Size, Size)? = none
+
+  fn lift() {
+    (pressed, to) = replace(edit @held, none) else return
+    from = if pressed == to { @first_press else pressed } else { pressed }
+    @first_press = if from == to and @first_press is none { from } else { none }
+    @draft.mark(@pen, Span.between(from, to), words)
+    on.stroke()
+  }
+
+  <div class="highlighter">
+    <div class="pens" role="group" aria-label="Pens">
+      for choice in Pen.all {
+        <button
+          type="button"
+          class="pen"
+          data-pen={choice}
+          aria-pressed={choice == @pen}
+          on.click={(@pen, @first_press) = (choice, none)}
+        >
+          <Icon name={icons.highlighter}/>{choice.label}
+        </button>
+      }
+      <button
+        type="button"
+        class="ghost icon"
+        aria-label="Erase this pen's highlight"
+        data-tip="Erase this pen's highlight"
+        disabled={not @draft.marks.any(mark => mark.pen == @pen)}
+        on.click={
+          @draft.erase(@pen)
+          @first_press = none
+        }
+      >
+        <Icon name={icons.eraser}/>
+      </button>
+    </div>
+    <p class="words" on.pointerup={lift()} on.pointerleave={lift()} on.pointercancel={@held = none}>
+      for position, word in words key position {
+        is_wet = @held is some((from, to)) and Span.between(from, to).has(position)
+        <span
+          data-pen={if is_wet { @pen } else { marks.pen_at(@draft.marks, position) }}
+          on.pointerdown={if event.button == 0 { @held = (position, position) }}
+          on.pointerenter={@held = @held.map(ends => (ends.0, position))}
+        >
+          "{word} "
+        </span>
+      }
+    </p>
+    <small class="hint">
+      if @first_press is none {
+        "Drag across {@pen.hint}, or just fill in the fields."
+      } else {
+        "Press the last word to extend the highlight, or pick another pen."
+      }
+    </small>
+  </div>
+}

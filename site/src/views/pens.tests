@@ -1,0 +1,74 @@
+import test_tabs { BrowserTab, css }
+import ../steps { open_marked_sale, open_sale }
+
+with test_tabs
+
+// The words of clause 1.1 are "The Buyer shall inspect the goods within ten working days after
+// delivery", and these count them from 1.
+fn word(number: Int) -> Text { css(".words span:nth-child({number})") }
+
+fn inked(tab: BrowserTab, pen: Str) -> Text { tab.texts(css(".words [data-pen={pen}]")).join(" ") }
+
+fn open_clause() -> BrowserTab {
+  tab = open_sale()
+  tab.click("Mark a duty in clause 1.1")
+  tab
+}
+
+test "the four pens fill in a whole duty, and their marks show in the contract and the quote" {
+  tab = open_clause()
+  tab.drag(word(1), word(2))
+  tab.click("Must do what")
+  tab.drag(word(6), word(4))
+  tab.click("How long")
+  tab.click(word(8))
+  tab.click(word(11))
+  tab.click("From when")
+  tab.click(word(12))
+  tab.click("Save duty")
+  expect tab.texts(css(".note")) == ["Buyer: Inspect the goods"]
+  expect tab.texts(css(".rule")) == ["10 working days after Delivery"]
+  marked: List<Text> = ["The Buyer", "inspect the goods", "ten working days after", "delivery."]
+  expect tab.texts(css(".paper mark")) == marked and tab.texts(css(".quote mark")) == marked
+}
+
+test "changing pens ends a stroke that has had only its first press" {
+  tab = open_clause()
+  tab.click(word(2))
+  tab.click("Must do what")
+  tab.click(word(4))
+  expect inked(tab, "party") == "Buyer" and inked(tab, "action") == "inspect"
+  tab.click("Erase this pen's highlight")
+  expect inked(tab, "party") == "Buyer" and inked(tab, "action") == ""
+}
+
+test "a drag after a stray press starts afresh" {
+  tab = open_clause()
+  tab.click(word(9))
+  tab.drag(word(1), word(2))
+  expect inked(tab, "party") == "The Buyer"
+}
+
+test "a drag that ends outside the clause doesn't go on marking" {
+  tab = open_clause()
+  tab.drag(word(2), css(".outcome"))
+  tab.hover(word(6))
+  expect inked(tab, "party") == "Buyer"
+}
+
+test "words that aren't a time limit leave the time blank" {
+  tab = open_clause()
+  tab.click("How long")
+  tab.drag(word(8), word(10))
+  expect tab.value("Time allowed") == "10"
+  tab.drag(word(4), word(6))
+  expect tab.value("Time allowed") == ""
+}
+
+test "highlighting a trigger doesn't unhook a duty from its chain" {
+  tab = open_marked_sale()
+  tab.click("Seller: Invoice")
+  tab.click("From when")
+  tab.click(word(13))
+  expect tab.texts(css(".outcome")) == ["Waiting until “Inspect” (clause 1.1) is done"]
+}
