@@ -9,6 +9,7 @@
   --paper: light-dark(#fffefb, #211f1c);
   --late: light-dark(#b3261e, #ff9d94);
   --soon: light-dark(#8f5200, #f3bd63);
+  --flag: light-dark(#b02a5b, #ff9dbf);
   --met: light-dark(#1f6b3f, #86d6a4);
 }
 

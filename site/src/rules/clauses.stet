@@ -43,7 +43,7 @@ pub fn words_of(text: Str) -> List<Text> {
 
 pub fn ends_phrase(word: Str) -> Bool { word.bytes.last() is some('.' | ';' | ':') }
 
-fn starts_upper(word: Str) -> Bool {
+pub fn starts_upper(word: Str) -> Bool {
   for char in word.chars {
     if char is not '"' | '“' | '‘' { return unicode.is_upper(char) }
   }

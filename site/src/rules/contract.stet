@@ -12,6 +12,8 @@ pub data Event { name: Text, date: Date? = none }
 pub type Contract {
   pub title: Text,
   pub holidays: Holidays = Map(),
+  // The time limits that the reader says aren't duties, each by its clause and its first word.
+  pub dismissed: List<(Size, Size)> = [],
   pub readonly clauses: List<Clause>,
   pub readonly events: Map<EventId, Event> = Map(),
   pub readonly duties: Duties,

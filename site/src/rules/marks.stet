@@ -25,17 +25,18 @@ pub fn pen_at(marks: [Mark], word: Int) -> Pen? {
   marks.last_where(mark => mark.span.has(word))?.pen
 }
 
-// Neighboring words that look alike.
-pub data Run { text: Text, pen: Pen? }
+// Neighboring words that look alike. A flag points out words that may need marking.
+pub data Run { text: Text, pen: Pen?, is_flagged: Bool }
 
-pub fn runs(words: [Text], marks: [Mark]) -> List<Run> {
+pub fn runs(words: [Text], marks: [Mark], flagged: [Span] = []) -> List<Run> {
   var found = List<Run>()
   for position, word in words {
     pen = pen_at(marks, position)
-    if edit found.last() is some(run) and run.pen == pen {
+    is_flagged = flagged.any(span => span.has(position))
+    if edit found.last() is some(run) and run.pen == pen and run.is_flagged == is_flagged {
       run.text.add(" {word}")
     } else {
-      found.push(Run { text: word, pen })
+      found.push(Run { text: word, pen, is_flagged })
     }
   }
 

@@ -30,3 +30,20 @@
 .note { max-width: 100%; border-radius: 1rem; background: none; box-shadow: none; color: var(--muted-foreground); font-weight: 400 }
 .note span { overflow: hidden; text-overflow: ellipsis; white-space: nowrap }
 .clause:focus { outline: 2px solid var(--ring) }
+
+header {
+  display: flex;
+  flex-wrap: wrap;
+  gap: 0.6rem;
+  align-items: center;
+  justify-content: space-between;
+  margin-inline: 0.5rem;
+  padding-bottom: 0.9rem;
+  border-bottom: 1px solid var(--border);
+}
+
+.legend { display: flex; flex-wrap: wrap; gap: 0.3rem; font-size: 0.8rem }
+.legend span { padding: 0.15rem 0.5rem; border-radius: 0.3rem; background: var(--ink) }
+.spotted { display: flex; align-items: center; border: 1px dashed var(--flag); border-radius: 1rem }
+.spotted button { border-radius: 1rem; color: var(--flag) }
+.offer { flex-shrink: 1; height: auto; white-space: normal }

@@ -1,42 +1,89 @@
-// The contract's own text.
+// The contract's own text, with its duties highlighted and its other time limits pointed out.
 import icons { Icon }
-import ../rules/clauses { Clause }
+import ../desk
 import ../rules/contract { Contract }
 import ../rules/draft { Draft }
-import ../rules/duties { Duty, DutyId }
-import ../rules/marks
+import ../rules/limits { Limit }
+import ../rules/marks { Pen }
+import ../rules/spotting
 import ../screen
 import ./pens { Highlighted }
 
 pub view Paper(contract: Contract) {
+  live unmarked =
+    List.filled_by(contract.clauses.size, position => spotting.unmarked(contract, position))
+
   <article class="paper" aria-label="Contract text">
-    for position, clause in contract.clauses key position {
-      duties = contract.duties.all.filter((_, duty) => duty.clause == position)
-      <Passage position={position} clause={clause} duties={duties}/>
+    <header>
+      <div class="legend">
+        for pen in Pen.all { <span data-pen={pen}>{pen.label}</span> }
+      </div>
+      if @unmarked.find_where(left => not left.is_empty()) is some(position) {
+        <button
+          class="small primary review"
+          on.click={suggest(contract, position, @unmarked[position][0])}
+        >
+          "{@unmarked.sum(left => left.size).with_noun("time limit", "time limits")} to review"
+        </button>
+      }
+    </header>
+    for position, left in @unmarked key position {
+      <Passage contract={contract} position={position} unmarked={left}/>
     }
   </article>
 }
 
-view Passage(position: Size, clause: Clause, duties: Map<DutyId, Duty>) {
-  <div class="clause" class.heading={clause.is_heading()} id="clause-{position}" tabindex="-1">
-    <span class="marker">{clause.marker}</span>
-    <p class="wording">
-      <Highlighted runs={marks.runs(clause.words(), duties.values().flat_map(duty => duty.marks))}/>
-    </p>
+fn suggest(contract: Contract, clause: Size, limit: Limit) {
+  screen.open_form(:duty(spotting.suggest(contract, clause, limit)))
+}
+
+fn dismiss(clause: Size, limit: Limit) {
+  desk.submit(it => it.dismissed.push((clause, limit.span.first)))
+}
+
+view Passage(contract: Contract, position: Size, unmarked: List<Limit>) {
+  live clause = contract.clauses[position]
+  live words = @clause.words()
+  live duties = contract.duties.all.filter((_, duty) => duty.clause == position)
+  live runs = marks.runs(
+    @words,
+    @duties.values().flat_map(duty => duty.marks),
+    flagged: unmarked.map(limit => limit.span),
+  )
+
+  <div class="clause" class.heading={@clause.is_heading()} id="clause-{position}" tabindex="-1">
+    <span class="marker">{@clause.marker}</span>
+    <p class="wording"><Highlighted runs={@runs}/></p>
     <button
       class="ghost icon small add"
-      aria-label="Mark a duty in {clause.name()}"
+      aria-label="Mark a duty in {@clause.name()}"
       data-tip="Mark a duty"
       on.click={screen.open_form(:duty(Draft { clause: position }))}
     >
       <Icon name={icons.highlighter}/>
     </button>
     <div class="notes">
-      for id, duty in duties key id {
+      for id, duty in @duties key id {
         <button class="small note" on.click={screen.edit_duty(id, duty)}>
           <Icon name={icons.pencil}/>
           <span>"{duty.party}: {duty.action}"</span>
         </button>
+      }
+      for number, limit in unmarked key number {
+        phrase = @words[limit.span.first..=limit.span.last].join(" ")
+        <span class="spotted">
+          <button class="small ghost offer" on.click={suggest(contract, position, limit)}>
+            "Mark “{phrase}”"
+          </button>
+          <button
+            class="small ghost icon"
+            aria-label="Dismiss “{phrase}”"
+            data-tip="This isn't a duty"
+            on.click={dismiss(position, limit)}
+          >
+            <Icon name={icons.x}/>
+          </button>
+        </span>
       }
     </div>
   </div>

@@ -21,3 +21,5 @@
 .words span[data-pen] { background: var(--ink) }
 .words span:hover { text-decoration: underline; text-underline-offset: 0.2em }
 .hint { color: var(--muted-foreground) }
+
+u { text-decoration: underline dotted var(--flag) 2px; text-underline-offset: 0.25em }

@@ -6,7 +6,13 @@ import ../rules/marks { Pen, Run, Span }
 pub view Highlighted(runs: List<Run>) {
   for position, run in runs key position {
     if position > 0 { " " }
-    if run.pen is some(pen) { <mark data-pen={pen}>{run.text}</mark> } else { {run.text} }
+    if run.is_flagged {
+      <u>{run.text}</u>
+    } else if run.pen is some(pen) {
+      <mark data-pen={pen}>{run.text}</mark>
+    } else {
+      {run.text}
+    }
   }
 }
 

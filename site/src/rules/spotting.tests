@@ -1,0 +1,46 @@
+fn drafted(text: Str) -> Text {
+  contract = Contract("Test", text)
+  draft = suggest(contract, 0, unmarked(contract, 0)[0])
+  "{draft.party}|{draft.action}|{draft.count else -1} {draft.direction.name}|{draft.event_name}"
+}
+
+test "a duty is drafted wherever in the sentence its limit stands" {
+  text = each(
+    "Fees are net. The Service Provider shall pay the fee within 5 days of the Start Date. Bo sings.",
+    "Within 5 days of the Start Date, the Service Provider shall pay the fee.",
+    "The Service Provider shall, no later than 5 days after the Start Date, pay the fee.",
+  )
+
+  expect drafted(text) == "Service Provider|Pay the fee|5 after|Start Date"
+}
+
+test "what the sentence doesn't say is left blank" {
+  expect drafted("Invoices shall be paid within 30 days.") == "|Be paid|30 after|"
+  expect drafted("(a) wash up within 2 days of dinner; and") == "|Wash up|2 after|Dinner"
+}
+
+expect drafted("Either party may cancel at least 9 days before renewal.")
+  == "Either party|May cancel|9 before|Renewal"
+
+test "one duty doesn't hide two limits that are alike" {
+  var contract = Contract("Test", "Ann shall pay in 5 days. Bo shall sing in 5 days.")
+  typed = Draft { clause: 0, party: "Ann", action: "Pay", count: 5, unit: :days, event_name: "Tea" }
+  typed.save(edit contract)
+  expect unmarked(contract, 0).map(limit => limit.span.first) == [10]
+}
+
+const vocabulary: List<Text> = [
+  "The", "Ann", "shall", "may", "within", "5", "5.", "days", "days.", "of", "notice", "and", "it,",
+  "é;",
+]
+
+test "any jumble of words can be drafted from" (choices: List<u8>) {
+  words = choices.map(choice => vocabulary[choice % vocabulary.size]).join(" ")
+  contract = Contract("Test", "{words} 5 days {words}")
+  for position, clause in contract.clauses {
+    for limit in unmarked(contract, position) {
+      expect suggest(contract, position, limit).marks
+        .all(mark => mark.span.last < clause.words().size)
+    }
+  }
+}
