@@ -42,3 +42,17 @@ test "on a phone the contract has a tab, which a quote's clause leads to" {
   tab.resize(1200, 800)
   expect tab.count(css(".paper")) == 1 and tab.count(css(".entry")) == 3
 }
+
+test "the example is under way, and is only added once" {
+  tab = open_tab("/")
+  tab.click("Try an example")
+  expect tab.texts(css(".tile")) == [
+    "Fri 12 Mar 2027", "Sat 17 Apr 2027", "Waiting", "Thu 4 Feb 2027",
+    "Tue 9 Mar 2027", "Waiting", "Tue 2 Mar 2027",
+  ]
+  expect tab.texts(css(".review")) == ["2 time limits to review"]
+  tab.click("All contracts")
+  tab.click("Try an example")
+  tab.click("All contracts")
+  expect tab.count(css("li .link")) == 1
+}

@@ -19,7 +19,7 @@
 }
 
 .marker { color: var(--muted-foreground); font-size: 0.85rem; font-weight: 600 }
-.wording { font: 1.08rem/1.6 var(--serif) }
+.wording { margin: 0; font: 1.08rem/1.6 var(--serif) }
 .heading { margin-top: 0.6rem; padding-bottom: 0 }
 .heading .wording { font-size: 1.2rem; font-weight: 700 }
 

@@ -4,6 +4,8 @@ import unicode
 import widgets/dialog
 import ../desk
 import ../rules/contract { Contract }
+import ../rules/example
+import ../screen
 
 pub view Start() {
   <main class="start">
@@ -66,9 +68,16 @@ view PasteForm() {
     </label>
     <div class="row">
       <button class="primary" disabled={@is_empty}>"Start marking"</button>
+      <button type="button" on.click={open_example()}>"Try an example"</button>
     </div>
     <small class="muted">"It stays in this browser. Nothing is sent anywhere."</small>
   </form>
+}
+
+fn open_example() {
+  fresh = example.under_way(screen.today)
+  kept = desk.contracts.filter((_, contract) => contract.title == fresh.title).keys().first()
+  if kept is none { desk.add(fresh) } else { desk.open(kept) }
 }
 
 view SavedContracts() {

@@ -9,4 +9,12 @@ header {
 
 header > button { flex: none }
 img { width: 1.6rem }
-h1 { flex: 1; overflow: hidden; font-size: 1.25rem; text-overflow: ellipsis; white-space: nowrap }
+
+h1 {
+  flex: 1;
+  margin: 0;
+  overflow: hidden;
+  font: 700 1.25rem/1.5 var(--serif);
+  text-overflow: ellipsis;
+  white-space: nowrap;
+}
