@@ -2,13 +2,19 @@
 import icons { Icon }
 import ../rules/calendar
 import ../rules/contract { Contract }
+import ../rules/counting
+import ../rules/marks
 import ../rules/schedule { Entry }
 import ../rules/wording
-import ../rules/marks
 import ../screen
+import ./count { Count }
 import ./pens { Highlighted }
 
 pub view EntryCard(contract: Contract, entry: Entry) {
+  var shows_count = false
+  live unit = entry.duty.allowance.unit
+  live has_count = entry.timing is :dated(start, due) and counting.can_show(start, due, @unit)
+
   <li class="entry" data-standing={entry.standing(screen.today)}>
     <DateTile entry={entry}/>
     <div class="body">
@@ -48,7 +54,20 @@ pub view EntryCard(contract: Contract, entry: Entry) {
         <button class="small ghost" on.click={screen.edit_duty(entry.id, entry.duty)}>
           <Icon name={icons.pencil}/>"Edit"
         </button>
+        if @has_count {
+          <button
+            class="small ghost"
+            aria-expanded={@shows_count}
+            on.click={@shows_count = not @shows_count}
+          >
+            <Icon name={icons.calendar_days}/>
+            if @shows_count { "Hide the count" } else { "Show the count" }
+          </button>
+        }
       </div>
+      if @has_count and @shows_count and entry.timing is :dated(start, due) {
+        <Count squares={counting.squares(start, due, @unit, contract.holidays)} due={due}/>
+      }
     </div>
   </li>
 }

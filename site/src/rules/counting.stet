@@ -1,0 +1,34 @@
+// Lays a count out day by day, so that the reader can check it.
+import time { Date }
+import ./allowance { Unit }
+import ./calendar { Holidays }
+
+const longest_shown = 190
+
+pub type Role = outside | start | counted(Int) | weekend | holiday(Text)
+
+pub data Square { day: Date, role: Role }
+
+pub fn can_show(start: Date, due: Date, unit: Unit) -> Bool {
+  unit is not :months | :years and 1 <= time.days_between(start, due).abs() <= longest_shown
+}
+
+// The whole weeks, from Monday to Sunday, that the count passes through.
+pub fn squares(start: Date, due: Date, unit: Unit, holidays: Holidays) -> List<Square> {
+  path = if start <= due { start.through(due) } else { due.through(start).reversed() }
+  var roles = Map<Date, Role>(), count = 0
+  for day in path {
+    if day == start {
+      roles[day] = :start
+    } else if unit != :working_days or calendar.is_working_day(day, holidays) {
+      count += 1
+      roles[day] = :counted(count)
+    } else {
+      roles[day] = if holidays.get(day) is some(name) { :holiday(name) } else { :weekend }
+    }
+  }
+
+  (first, last) = (min(start, due), max(start, due))
+  sunday = last.monday().plus_days(6) else last
+  first.monday().through(sunday).map(day => Square { day, role: roles.get(day) else :outside })
+}
