@@ -22,6 +22,7 @@ pub fn reset() { (@form, @chosen) = (none, :contract) }
 pub table Section | label: Str {
   contract        | "Contract"
   duties          | "Duties"
+  timeline        | "Timeline"
   events          | "Events"
   holidays        | "Holidays"
 }

@@ -81,7 +81,7 @@ fn duty_in(contract: Contract, id: DutyId) -> read Duty {
 // One line of a party's list.
 pub data Entry { key id: DutyId, duty: Duty, timing: Timing, clause: Clause }
 
-fn entry_for(contract: Contract, id: DutyId) -> Entry {
+pub fn entry_for(contract: Contract, id: DutyId) -> Entry {
   claim result.id == id and contract.duty(id) == result.duty
   claim contract.clauses.get(result.duty.clause) == result.clause
   claim result.timing == timing_of(contract, result.duty.trigger, result.duty.allowance)

@@ -9,6 +9,7 @@ import ./holidays { HolidayList }
 import ./lists { PartyLists }
 import ./paper { Paper }
 import ./small_forms { DoneForm, EventForm }
+import ./timeline { Timeline }
 import ./toolbar { Toolbar }
 
 const halves = [Pane { label: "Contract", least: 360 }, Pane { label: "Deadlines", least: 440 }]
@@ -51,6 +52,7 @@ view Sections(contract: Contract) {
       match screen.section {
         :contract => <Paper contract={contract}/>
         :duties => <PartyLists contract={contract}/>
+        :timeline => <Timeline contract={contract}/>
         :events => <Events contract={contract}/>
         :holidays => <HolidayList holidays={contract.holidays}/>
       }

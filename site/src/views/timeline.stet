@@ -1,0 +1,90 @@
+// The chains of duties, each drawn as a bar from its trigger to its deadline.
+import icons { Icon }
+import ../rules/chains { Axis, Chain }
+import ../rules/contract { Contract }
+import ../rules/schedule { Entry }
+import ../rules/wording
+import ../screen
+
+const deepest_indent = 6
+
+pub view Timeline(contract: Contract) {
+  live all = chains.all(contract)
+  live axis = Axis.covering(@all, screen.today)
+
+  <section class="panel">
+    <h2>"Timeline"</h2>
+    if @all.is_empty() {
+      <p class="empty">"Mark a duty, and its chain is drawn here."</p>
+    } else {
+      <p class="muted">
+        "Each bar runs from a trigger to the dot of its deadline. A tick is the day it was done, and the upright line is today."
+      </p>
+      <div class="axis" aria-hidden="true">
+        for day in @axis.ticks() key day.day_number() {
+          <span style.left="{@axis.percent(day)}%">"{wording.month(day)} {day.year}"</span>
+        }
+      </div>
+      for chain in @all {
+        <ChainRows contract={contract} chain={chain} axis={@axis}/>
+      }
+    }
+  </section>
+}
+
+view ChainRows(contract: Contract, chain: Chain, axis: Axis) {
+  <ol class="chain">
+    <li data-standing={if chain.origin.date is none { "undated" }}>
+      <button class="plain caption" on.click={screen.open_form(:event(chain.id))}>
+        <Icon name={icons.flag}/>
+        <strong class="title">{chain.origin.name}</strong>
+        <span class="when">
+          {chain.origin.date.map(day => wording.date(day)) else "No date yet"}
+        </span>
+      </button>
+      if chain.origin.date is some(day) {
+        <Track axis={axis}><span class="diamond" style.left="{axis.percent(day)}%"></span></Track>
+      }
+    </li>
+    for entry in chain.entries {
+      <DutyRow entry={entry} depth={contract.duties.depth(entry.id)} axis={axis}/>
+    }
+  </ol>
+}
+
+view DutyRow(entry: Entry, depth: Size, axis: Axis) {
+  <li data-standing={entry.standing(screen.today)}>
+    <button
+      class="plain caption"
+      style.padding-left="{min(depth, deepest_indent) + 1}rem"
+      on.click={screen.edit_duty(entry.id, entry.duty)}
+    >
+      <Icon name={icons.corner_down_right}/>
+      <span class="title">"{entry.duty.party}: {entry.duty.action}"</span>
+      <span class="when">
+        match entry.timing {
+          :dated(_, due) => "{wording.date(due)}"
+          :waiting(_) => "Waiting"
+          :off_calendar => "No date"
+        }
+      </span>
+    </button>
+    if entry.timing is :dated(start, due) {
+      (from, to) = (axis.percent(start), axis.percent(due))
+      <Track axis={axis}>
+        <span class="bar" style.left="{min(from, to)}%" style.width="{(to - from).abs()}%"></span>
+        <span class="dot" style.left="{to}%"></span>
+        if entry.duty.done_on is some(day) {
+          <span class="tick" style.left="{axis.percent(day)}%"><Icon name={icons.check}/></span>
+        }
+      </Track>
+    }
+  </li>
+}
+
+view Track(axis: Axis, children: view()) {
+  <div class="track" aria-hidden="true">
+    children()
+    <span class="today" style.left="{axis.percent(screen.today)}%"></span>
+  </div>
+}

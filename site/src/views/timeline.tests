@@ -1,0 +1,42 @@
+import test_tabs { BrowserTab, css }
+import ../steps { enter_date, mark_done, open_marked_sale, open_sale }
+
+with test_tabs
+
+// Where a shape is drawn, in one row of one chain.
+fn place(tab: BrowserTab, chain: Int, row: Int, shape: Str) -> Text {
+  target = css(".chain:nth-of-type({chain}) li:nth-child({row}) .{shape}")
+  (tab.attribute(target, "style") else "").replace(" ", "").replace(";", " ").trim()
+}
+
+test "bars run between the right dates, on an axis of twenty days" {
+  tab = open_marked_sale()
+  enter_date(tab, "Inspect", "2027-02-23")
+  enter_date(tab, "Give notice", "2027-03-15")
+  mark_done(tab, "Inspect", "2027-02-25")
+  tab.click("Timeline")
+  expect tab.texts(css(".title"))
+    == ["Delivery", "Buyer: Inspect", "Seller: Invoice", "Renewal", "Buyer: Give notice"]
+  expect tab.texts(css(".when"))
+    == ["Tue 23 Feb 2027", "Tue 9 Mar 2027", "Thu 4 Mar 2027", "Mon 15 Mar 2027", "Wed 10 Mar 2027"]
+  expect place(tab, 1, 1, "today") == "left:30%"
+  expect place(tab, 1, 2, "bar") == "left:0% width:70%"
+  expect place(tab, 1, 2, "tick") == "left:10%"
+  expect place(tab, 1, 3, "bar") == "left:10% width:35%"
+  expect place(tab, 2, 1, "diamond") == "left:100%"
+  expect place(tab, 2, 2, "bar") == "left:75% width:25%"
+  expect place(tab, 2, 2, "dot") == "left:75%"
+}
+
+test "a waiting duty has no bar" {
+  tab = open_marked_sale()
+  tab.click("Timeline")
+  expect tab.texts(css(".when")) == ["No date yet", "Waiting", "Waiting", "No date yet", "Waiting"]
+  expect tab.count(css(".bar")) == 0
+}
+
+test "an empty timeline says what will fill it" {
+  tab = open_sale()
+  tab.click("Timeline")
+  expect tab.is_visible("Mark a duty, and its chain is drawn here.")
+}
