@@ -10,5 +10,23 @@ pub view Toolbar(contract: Contract) {
       <img src="/icon.svg" alt=""/>
     </button>
     <h1>{contract.title}</h1>
+    <button
+      class="ghost icon"
+      aria-label="Undo"
+      data-tip="Undo"
+      disabled={not desk.can_undo}
+      on.click={desk.undo_change()}
+    >
+      <Icon name={icons.undo_2}/>
+    </button>
+    <button
+      class="ghost icon"
+      aria-label="Redo"
+      data-tip="Redo"
+      disabled={not desk.can_redo}
+      on.click={desk.redo_change()}
+    >
+      <Icon name={icons.redo_2}/>
+    </button>
   </header>
 }

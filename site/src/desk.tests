@@ -1,0 +1,50 @@
+import test_tabs { css, open_tab }
+import ./steps { add_holiday, enter_date, open_marked_sale, paste }
+
+with test_tabs
+
+test "a change says which deadlines it moved, and can be undone and redone" {
+  tab = open_marked_sale()
+  expect tab.is_disabled("Undo")
+  enter_date(tab, "Inspect", "2027-03-01")
+  add_holiday(tab, "2027-03-03")
+  expect tab.is_visible("“Inspect” is now due Tue 16 Mar 2027.")
+  tab.click("Undo")
+  tab.click("Undo")
+  expect tab.is_visible("“Inspect” no longer has a date.") and tab.count(css("time.tile")) == 0
+  tab.click("Redo")
+  tab.reload()
+  expect tab.texts(css("time.tile")) == ["Mon 15 Mar 2027"]
+}
+
+test "Undo never reaches into another contract" {
+  tab = open_marked_sale()
+  enter_date(tab, "Inspect", "2027-03-01")
+  tab.click("All contracts")
+  paste(tab, "Lease", "Ann shall pay.")
+  expect tab.is_disabled("Undo")
+}
+
+test "Undo never wipes out another tab's work" {
+  tab = open_marked_sale()
+  enter_date(tab, "Inspect", "2027-03-01")
+  enter_date(open_tab("/"), "Give notice", "2027-03-31")
+  expect tab.count(css("time.tile")) == 2 and tab.is_disabled("Undo")
+}
+
+test "a form goes with its contract, if another tab deletes that" {
+  tab = open_marked_sale()
+  tab.click("Buyer: Give notice")
+  other = open_tab("/")
+  other.click("All contracts")
+  other.click("Delete Sale")
+  other.click("Delete")
+  paste(tab, "Lease", "Ann shall pay.")
+  expect tab.texts(css("h1")) == ["Lease"] and tab.count(css("dialog")) == 0
+}
+
+test "saved contracts that can't be read are reported" {
+  tab = open_tab("/")
+  tab.store(:unsent, "contracts", "nonsense")
+  expect tab.is_visible("The contracts saved in this browser couldn't be read.")
+}
