@@ -52,3 +52,7 @@ footer > .remove { margin-inline-end: auto }
 .panel :is(h2, p) { margin: 0 }
 .panel h2 { font: 700 1.35rem var(--serif) }
 .panel li > button { flex: none }
+
+@media print {
+  body { background: none }
+}

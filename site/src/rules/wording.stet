@@ -2,6 +2,7 @@
 import time { Date }
 import ./allowance { Allowance }
 import ./calendar { Holidays }
+import ./clauses { Clause }
 import ./contract { Contract }
 import ./duties { Duty, DutyId, Refusal, Trigger }
 import ./schedule { Entry, Standing, Timing }
@@ -28,6 +29,8 @@ pub fn citation(contract: Contract, id: DutyId) -> Text {
   duty = contract.duty(id) else return "a duty that has been removed"
   "“{duty.action}” ({contract.clauses[duty.clause].name()})"
 }
+
+pub fn quotation(clause: Clause) -> Text { "“{clause.text}” ({clause.name()})" }
 
 pub fn trigger(contract: Contract, cause: Trigger) -> Text {
   match cause {

@@ -1,7 +1,9 @@
 // The bar above a contract.
 import icons { Icon }
+import widgets/menus
 import ../desk
 import ../rules/contract { Contract }
+import ../sharing
 
 pub view Toolbar(contract: Contract) {
   <header>
@@ -28,5 +30,17 @@ pub view Toolbar(contract: Contract) {
     >
       <Icon name={icons.redo_2}/>
     </button>
+    <menus.Menu>
+      view label() { <Icon name={icons.download}/>"Export" }
+      <menus.MenuItem on.click={sharing.download_calendar(contract)}>
+        <Icon name={icons.calendar_plus}/>"Add to a calendar"
+      </menus.MenuItem>
+      <menus.MenuItem on.click={sharing.copy_lists(contract)}>
+        <Icon name={icons.clipboard_list}/>"Copy the lists"
+      </menus.MenuItem>
+      <menus.MenuItem on.click={Window.print()}>
+        <Icon name={icons.printer}/>"Print the lists"
+      </menus.MenuItem>
+    </menus.Menu>
   </header>
 }

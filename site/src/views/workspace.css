@@ -3,3 +3,7 @@
 .sections { height: 100% }
 .tabs { margin: 0.5rem var(--gutter) 0 }
 .scroller { position: relative; height: 100%; margin: 0; padding: var(--gutter); overflow: auto }
+
+@media print {
+  .workspace { display: none }
+}

@@ -8,6 +8,7 @@ import ./events { Events }
 import ./holidays { HolidayList }
 import ./lists { PartyLists }
 import ./paper { Paper }
+import ./printout { Printout }
 import ./small_forms { DoneForm, EventForm }
 import ./timeline { Timeline }
 import ./toolbar { Toolbar }
@@ -34,6 +35,7 @@ pub view Workspace(contract: Contract) {
     </main>
     if screen.form is some(form) { <OpenForm contract={contract} form={form}/> }
   </div>
+  <Printout contract={contract}/>
 }
 
 view Sections(contract: Contract) {

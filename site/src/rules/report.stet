@@ -1,0 +1,24 @@
+// The lists as plain text, to paste into an email. They don't count down from today, since they may
+// be read on any day.
+import ./contract { Contract }
+import ./schedule { Entry }
+import ./wording
+
+pub fn status(contract: Contract, entry: Entry) -> Text {
+  done = entry.duty.done_on else return wording.timing(contract, entry.timing)
+  was_due = entry.timing.due().map(due => ", was due {wording.date(due)}") else ""
+  "Done {wording.date(done)}{was_due}"
+}
+
+pub fn write(contract: Contract) -> Text {
+  var text = "{contract.title}\n"
+  for party in contract.parties() {
+    text.add("\n{party} must:\n")
+    for entry in schedule.entries_for(contract, party) {
+      text.add("\n- {entry.duty.action}\n  {status(contract, entry)}\n")
+      text.add("  {wording.rule(contract, entry.duty)}\n  {wording.quotation(entry.clause)}\n")
+    }
+  }
+
+  text
+}

@@ -1,0 +1,30 @@
+// The ways in which a contract's dates leave the page.
+import browser
+import widgets/toasts
+import ./desk
+import ./rules/contract { Contract }
+import ./rules/icalendar
+import ./rules/report
+
+pub fn download_calendar(contract: Contract) {
+  id = desk.open_id else return
+  dated = icalendar.deadlines(contract).size
+  if dated == 0 {
+    return toasts.show("No open duty has a date yet, so there's nothing for a calendar.")
+  }
+
+  Files.download(File([icalendar.write(contract, id, Clock.now())], "{contract.title}.ics"))
+  undated = contract.duties.all.count((_, duty) => duty.done_on is none) - dated
+  rest = if undated == 0 { "" } else { ", and leaves out {undated} with no date yet" }
+  toasts.show("The file has {dated.with_noun("deadline", "deadlines")}{rest}.")
+}
+
+pub action copy_lists(contract: Contract) {
+  skip if running
+
+  if await Clipboard.write(report.write(contract)) {
+    toasts.show("The lists are copied.", kind: :success)
+  } else {
+    toasts.show("This browser wouldn't copy the lists.", kind: :error)
+  }
+}

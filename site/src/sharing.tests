@@ -1,0 +1,65 @@
+import test_tabs { css }
+import ./steps { enter_date, mark_done, open_marked_sale }
+
+with test_tabs
+
+test "the calendar file has the open deadlines, and nothing that's waiting or done" {
+  tab = open_marked_sale()
+  tab.click("Export")
+  tab.click("Add to a calendar")
+  expect tab.downloads().is_empty()
+  enter_date(tab, "Inspect", "2027-02-23")
+  mark_done(tab, "Inspect", "2027-02-25")
+  tab.click("Export")
+  tab.click("Add to a calendar")
+  expect tab.is_visible("The file has 1 deadline, and leaves out 1 with no date yet.")
+  text = tab.downloads()[0].text().replace("\r\n ", "")
+  expect text.lines().filter(line => line.starts_with("DTSTART") or line.starts_with("SUMMARY"))
+    == ["DTSTART;VALUE=DATE:20270304", "SUMMARY:Seller: Invoice (Sale)"]
+  expect text.contains("within 5 working days of the inspection.” (clause 1.2)\r\n")
+  expect text.contains("DTSTAMP:20270301T09")
+}
+
+test "the lists are copied with their dates and quotes" {
+  tab = open_marked_sale()
+  enter_date(tab, "Inspect", "2027-02-23")
+  mark_done(tab, "Inspect", "2027-02-25")
+  tab.click("Export")
+  tab.click("Copy the lists")
+  expect tab.copied() == """
+    Sale
+
+    Buyer must:
+
+    - Give notice
+      Waiting for the date of Renewal
+      3 working days before Renewal
+      “The Buyer shall give notice at least 3 working days before renewal.” (clause 2.1)
+
+    - Inspect
+      Done Thu 25 Feb 2027, was due Tue 9 Mar 2027
+      10 working days after Delivery
+      “The Buyer shall inspect the goods within ten working days after delivery.” (clause 1.1)
+
+    Seller must:
+
+    - Invoice
+      Due Thu 4 Mar 2027
+      5 working days after “Inspect” (clause 1.1) is done
+      “The Seller shall send an invoice within 5 working days of the inspection.” (clause 1.2)
+
+    """
+}
+
+test "a printout has every list, whichever tab is open" {
+  tab = open_marked_sale()
+  enter_date(tab, "Inspect", "2027-02-23")
+  tab.click("Holidays")
+  tab.set_printing(true)
+  expect tab.is_visible(css(".printout")) and not tab.is_visible(css(".workspace"))
+  expect tab.texts(css(".printed strong")) == [
+    "Due Tue 9 Mar 2027",
+    "Waiting for the date of Renewal",
+    "Waiting until “Inspect” (clause 1.1) is done",
+  ]
+}

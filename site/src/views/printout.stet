@@ -1,0 +1,26 @@
+// What's printed in place of the screen: every party's list, whichever tab is open.
+import ../rules/contract { Contract }
+import ../rules/report
+import ../rules/schedule
+import ../rules/wording
+import ../screen
+
+pub view Printout(contract: Contract) {
+  <div class="printout">
+    <h2>{contract.title}</h2>
+    <p>"Duties as they stood on {wording.date(screen.today)}"</p>
+    for party in contract.parties() {
+      <h3>"{party} must"</h3>
+      for entry in schedule.entries_for(contract, party) {
+        <div class="printed">
+          <strong>{report.status(contract, entry)}</strong>
+          <div>
+            <b>{entry.duty.action}</b>
+            <p>{wording.rule(contract, entry.duty)}</p>
+            <p class="excerpt">{wording.quotation(entry.clause)}</p>
+          </div>
+        </div>
+      }
+    }
+  </div>
+}
