@@ -54,5 +54,15 @@ test "the example is under way, and is only added once" {
   tab.click("All contracts")
   tab.click("Try an example")
   tab.click("All contracts")
-  expect tab.count(css("li .link")) == 1
+  expect tab.texts(css("li small")) == ["7 duties, next due Tue 9 Mar 2027"]
+}
+
+test "a contract can be renamed and amended, and keeps its duties" {
+  tab = open_marked_sale()
+  tab.click("Rename or add text")
+  tab.type("Name", "Amended sale")
+  tab.type("Text to add at the end", "3.1 The Seller shall refund within 9 days of notice.")
+  tab.click("Save")
+  expect tab.texts(css("h1")) == ["Amended sale"] and tab.count(css(".entry")) == 3
+  expect tab.texts(css("#clause-4 .offer")) == ["Mark “9 days of”"]
 }

@@ -4,7 +4,7 @@ import time { Date }
 import ./rules/draft { Draft }
 import ./rules/duties { Duty, DutyId, EventId, Refusal }
 
-pub type Form = duty(Draft) | event(EventId?) | done(DutyId)
+pub type Form = duty(Draft) | event(EventId?) | done(DutyId) | details
 
 pub var form: Form? = none
 

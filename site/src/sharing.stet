@@ -1,5 +1,6 @@
-// The ways in which a contract's dates leave the page.
+// The ways in which a contract leaves the page, and comes back from a backup.
 import browser
+import json
 import widgets/toasts
 import ./desk
 import ./rules/contract { Contract }
@@ -26,5 +27,21 @@ pub action copy_lists(contract: Contract) {
     toasts.show("The lists are copied.", kind: :success)
   } else {
     toasts.show("This browser wouldn't copy the lists.", kind: :error)
+  }
+}
+
+pub fn download_backup(contract: Contract) {
+  Files.download(File([json.encode(contract)], "{contract.title}.json"))
+}
+
+// A backup is always added as another contract, so it can't overwrite newer work. Reading it checks
+// the claims on Contract and Duties, and so turns away a file that has a circle in it.
+pub action open_backup(file: File) {
+  queue if running
+
+  text = (await Files.read_text(file)) else ""
+  match json.try_decode<Contract>(text) {
+    some(contract) => desk.add(contract)
+    none => toasts.show("That file isn't a backup from this page, or it's damaged.", kind: :error)
   }
 }

@@ -1,4 +1,4 @@
-import test_tabs { css }
+import test_tabs { BrowserTab, css, open_tab }
 import ./steps { enter_date, mark_done, open_marked_sale }
 
 with test_tabs
@@ -62,4 +62,30 @@ test "a printout has every list, whichever tab is open" {
     "Waiting for the date of Renewal",
     "Waiting until “Inspect” (clause 1.1) is done",
   ]
+}
+
+fn backup_of_sale() -> Text {
+  tab = open_marked_sale()
+  enter_date(tab, "Inspect", "2027-02-23")
+  tab.click("Export")
+  tab.click("Save a backup")
+  tab.downloads()[0].text()
+}
+
+fn open_elsewhere(backup: Str) -> BrowserTab {
+  tab = open_tab("/", browser: "laptop")
+  tab.add_file("sale.json", "application/json", backup.bytes)
+  tab.type(css("input[type=file]"), "sale.json")
+  tab
+}
+
+test "a backup opens in another browser" {
+  tab = open_elsewhere(backup_of_sale())
+  expect tab.texts(css(".tile")) == ["Tue 9 Mar 2027", "Waiting", "Waiting"]
+}
+
+test "a backup with a circle, or a duty that has no clause, is turned away" {
+  (sound, damaged) = each((`{"event":1}`, `{"due":3}`), (`"clause":3`, `"clause":4`))
+  tab = open_elsewhere(backup_of_sale().replace(sound, damaged))
+  expect tab.is_visible("That file isn't a backup from this page, or it's damaged.")
 }

@@ -12,8 +12,7 @@ const reminders = ["-P6DT15H", "-PT15H"]
 
 // A duty that's waiting has no date, and so stays out of the calendar.
 pub fn deadlines(contract: Contract) -> List<(Date, Entry)> {
-  contract.duties.all.keys().filter_map(id => {
-    entry = schedule.entry_for(contract, id)
+  schedule.all_entries(contract).filter_map(entry => {
     if entry.duty.done_on is none { some((try entry.timing.due(), entry)) } else { none }
   })
 }

@@ -91,6 +91,10 @@ pub fn entry_for(contract: Contract, id: DutyId) -> Entry {
   Entry { id, duty, timing, clause: contract.clauses[duty.clause] }
 }
 
+pub fn all_entries(contract: Contract) -> List<Entry> {
+  contract.duties.all.keys().map(id => entry_for(contract, id))
+}
+
 // A list has what's due, soonest first, then what has no date, and last what's done.
 fn Entry.place(self) -> (Int, Int) {
   if @duty.done_on is some(day) { return (2, day.day_number()) }

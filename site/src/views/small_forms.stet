@@ -106,3 +106,31 @@ pub view DoneForm(contract: Contract, id: DutyId) {
     }
   </SmallForm>
 }
+
+fn save_details(title: Str, more_text: Str) {
+  desk.submit(it => {
+    it.title = title
+    it.append_text(more_text)
+  })
+}
+
+pub view DetailsForm(contract: Contract) {
+  var title = contract.title
+  var more_text = ""
+
+  <SmallForm
+    contract={contract}
+    title="This contract"
+    can_save={not @title.is_blank()}
+    on.save={save_details(@title.trim(), @more_text)}
+  >
+    <label>"Name" <input value={edit @title}/></label>
+    <label>
+      "Text to add at the end"
+      <textarea
+        placeholder="An amendment, or a page that you missed"
+        value={edit @more_text}
+      ></textarea>
+    </label>
+  </SmallForm>
+}

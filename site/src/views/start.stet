@@ -1,11 +1,15 @@
 // The first screen, where a contract is pasted or a saved one is opened.
 import icons { Icon }
 import unicode
+import uploads
 import widgets/dialog
 import ../desk
 import ../rules/contract { Contract }
 import ../rules/example
+import ../rules/schedule
+import ../rules/wording
 import ../screen
+import ../sharing
 
 pub view Start() {
   <main class="start">
@@ -69,6 +73,14 @@ view PasteForm() {
     <div class="row">
       <button class="primary" disabled={@is_empty}>"Start marking"</button>
       <button type="button" on.click={open_example()}>"Try an example"</button>
+      <uploads.FileButton
+        class="ghost end"
+        accept=".json"
+        multiple={false}
+        on.files={for file in value { sharing.open_backup(file) }}
+      >
+        "Open a backup"
+      </uploads.FileButton>
     </div>
     <small class="muted">"It stays in this browser. Nothing is sent anywhere."</small>
   </form>
@@ -88,7 +100,7 @@ view SavedContracts() {
         <li>
           <div>
             <button class="link" on.click={desk.open(id)}>{contract.title}</button>
-            <small>{contract.duties.all.size.with_noun("duty", "duties")}</small>
+            <small>{outlook(contract)}</small>
           </div>
           <button
             class="ghost icon"
@@ -101,6 +113,13 @@ view SavedContracts() {
       }
     </ul>
   </section>
+}
+
+fn outlook(contract: Contract) -> Text {
+  entries = schedule.all_entries(contract)
+  size = entries.size.with_noun("duty", "duties")
+  (due, _) = schedule.next_deadline(entries) else return size
+  "{size}, {if due < screen.today { "overdue since" } else { "next due" }} {wording.date(due)}"
 }
 
 action delete(id: Int, title: Text) {

@@ -11,10 +11,11 @@ header > button { flex: none }
 img { width: 1.6rem }
 
 h1 {
-  flex: 1;
   margin: 0;
   overflow: hidden;
   font: 700 1.25rem/1.5 var(--serif);
   text-overflow: ellipsis;
   white-space: nowrap;
 }
+
+.rename { margin-inline-end: auto; color: var(--muted-foreground) }

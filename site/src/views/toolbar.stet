@@ -4,6 +4,7 @@ import widgets/menus
 import ../desk
 import ../rules/contract { Contract }
 import ../sharing
+import ../screen
 
 pub view Toolbar(contract: Contract) {
   <header>
@@ -12,6 +13,14 @@ pub view Toolbar(contract: Contract) {
       <img src="/icon.svg" alt=""/>
     </button>
     <h1>{contract.title}</h1>
+    <button
+      class="ghost icon rename"
+      aria-label="Rename or add text"
+      data-tip="Rename or add text"
+      on.click={screen.open_form(:details)}
+    >
+      <Icon name={icons.pencil}/>
+    </button>
     <button
       class="ghost icon"
       aria-label="Undo"
@@ -40,6 +49,9 @@ pub view Toolbar(contract: Contract) {
       </menus.MenuItem>
       <menus.MenuItem on.click={Window.print()}>
         <Icon name={icons.printer}/>"Print the lists"
+      </menus.MenuItem>
+      <menus.MenuItem on.click={sharing.download_backup(contract)}>
+        <Icon name={icons.save}/>"Save a backup"
       </menus.MenuItem>
     </menus.Menu>
   </header>

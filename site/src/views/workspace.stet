@@ -9,7 +9,7 @@ import ./holidays { HolidayList }
 import ./lists { PartyLists }
 import ./paper { Paper }
 import ./printout { Printout }
-import ./small_forms { DoneForm, EventForm }
+import ./small_forms { DetailsForm, DoneForm, EventForm }
 import ./timeline { Timeline }
 import ./toolbar { Toolbar }
 
@@ -66,6 +66,7 @@ view OpenForm(contract: Contract, form: Form) {
   match form {
     :duty(draft) => <DutyForm contract={contract} initial={draft}/>
     :event(id) => <EventForm contract={contract} id={id}/>
+    :details => <DetailsForm contract={contract}/>
     :done(id) => <DoneForm contract={contract} id={id}/>
   }
 }
