@@ -89,10 +89,29 @@ fn is_number_line(words: [Text]) -> Bool {
 
 data Paragraph { words: List<Text> = [], marker_size: Size = 0 }
 
-// A number that follows "under clause" is a reference, even if it's at the start of a line.
-fn Paragraph.awaits_reference(self) -> Bool {
-  last = @words.last() else return false
-  last.lower_ascii() is "clause" | "clauses" | "section" | "sections" | "schedule" | "under" | "in"
+// Whether the wording so far ends in a full stop or the like.
+fn Paragraph.has_paused(self) -> Bool { ends_phrase(@words[@marker_size..].last() else "") }
+
+// Whether a number at the start of the next line is part of this sentence, as it is after "under
+// clause", or in "five (5) days".
+fn Paragraph.runs_on_into(self, number: Str) -> Bool {
+  last = (@words.last() else return false).lower_ascii()
+  if number.starts_with("(") and number.bytes.any(byte => byte.is_digit()) {
+    return not @has_paused() and last is not "and" | "or"
+  }
+
+  last is "clause" | "clauses" | "section" | "sections" | "schedule" | "under" | "in" | "within"
+}
+
+// Whether a capital letter that comes next begins a new paragraph.
+fn Paragraph.is_complete(self, is_at_line_end: Bool) -> Bool {
+  if @has_paused() {
+    return @words.size > long_paragraph or is_at_line_end and @marker_size == 0
+  }
+
+  // A short line is a heading, unless it breaks off at a little word such as "the".
+  wording = @words[@marker_size..]
+  is_at_line_end and wording.size <= 4 and is_title(wording) and (wording.last() else "").size > 3
 }
 
 fn paragraphs_of(text: Str) -> List<Paragraph> {
@@ -100,19 +119,27 @@ fn paragraphs_of(text: Str) -> List<Paragraph> {
   for line in text.lines() {
     words = words_of(line)
     if words.is_empty() { done.push(replace(edit open, Paragraph {})) }
-    for at, word in words {
-      is_number_only = open.words.size <= open.marker_size
-      has_paused = not is_number_only and ends_phrase(open.words.last() else "")
-      starts_line = at == 0 and not open.awaits_reference()
-      size = if starts_line and is_number_line(words) { 1 } else { marker_size(words[at..]) }
-      may_end = open.words.size > long_paragraph or at == 0 and open.marker_size == 0
-      if size > 0 and (starts_line or has_paused and not is_item_marker(word)) {
-        done.push(replace(edit open, Paragraph { marker_size: size }))
-      } else if may_end and has_paused and starts_upper(word) {
+    var at: Size = 0
+    while words.get(at) is some(word) {
+      size = if at == 0 and is_number_line(words) { 1 } else { marker_size(words[at..]) }
+      may_begin = if at == 0 {
+        not open.runs_on_into(word)
+      } else {
+        open.has_paused() and not is_item_marker(word)
+      }
+
+      if size > 0 and may_begin {
+        done.push(replace(edit open, Paragraph { words: words[at..at + size], marker_size: size }))
+        at += size
+        continue
+      }
+
+      if starts_upper(word) and open.is_complete(at == 0) {
         done.push(replace(edit open, Paragraph {}))
       }
 
       open.words.push(word)
+      at += 1
     }
   }
 
@@ -120,9 +147,19 @@ fn paragraphs_of(text: Str) -> List<Paragraph> {
   done.filter(paragraph => not paragraph.words.is_empty())
 }
 
+// Whether an item such as "(i)" is a roman numeral under the item `letter`, and not the next
+// letter.
+fn is_under(item: Str, letter: Str) -> Bool {
+  is_roman = item.bytes.all(byte => byte is 'i' | 'v' | 'x' | '(' | ')')
+  is_roman
+    and not letter.bytes.any(
+      byte => byte is 'h' | 'u' | 'w' and item.size <= 3 and item.has(byte + 1)
+    )
+}
+
 // `earlier` is how many clauses the contract already has, so that no two paragraphs share a number.
 pub fn split(text: Str, earlier: Size = 0) -> List<Clause> {
-  var clauses = List<Clause>(), number = ""
+  var clauses = List<Clause>(), number = "", letter = ""
   for at, paragraph in paragraphs_of(text) {
     marker = paragraph.words[..paragraph.marker_size]
     wording = paragraph.words[marker.size..]
@@ -132,7 +169,10 @@ pub fn split(text: Str, earlier: Size = 0) -> List<Clause> {
     // A heading such as "Schedule 1" ends the last numbered clause.
     if marker.is_empty() and is_title(wording) { number = "" }
     parent = if number.is_empty() { "¶{earlier + at + 1}" } else { number }
-    label = if is_item_marker(last) { parent + last } else { parent }
+    item = if is_item_marker(last) { last } else { "" }
+    is_nested = not item.is_empty() and is_under(item, letter)
+    if not is_nested { letter = item }
+    label = if is_nested { parent + letter + item } else { parent + item }
     clauses.push(Clause { label, marker: marker.join(" "), text: wording.join(" ") })
   }
 

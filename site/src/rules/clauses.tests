@@ -49,3 +49,22 @@ test "no word is lost, changed or moved" (choices: List<u8>, ending: Text) {
   text = choices.map(choice => pieces[choice % pieces.size]).join("") + ending
   expect split(text).flat_map(it => words_of("{it.marker} {it.text}")) == words_of(text)
 }
+
+test "a line break in the middle of a time limit doesn't split its clause" {
+  expect outline("5.1 Ann shall pay within five\n(5) Business Days.")
+    == ["5.1|Ann shall pay within five (5) Business Days."]
+  expect split("5. Ann shall:\n(1) wash; and\n(2) dry.").map(it => it.label)
+    == ["5", "5(1)", "5(2)"]
+}
+
+test "a heading isn't run into the line below it" {
+  expect outline("4. Late payment\nClient shall pay.") == ["4|Late payment", "4|Client shall pay."]
+  expect outline("4. On receiving the\nGoods, Ann shall pay.").size == 1
+}
+
+test "roman numerals are cited under their letter" {
+  text =
+    "7. Ann shall:\n(g) clean:\n(i) cups;\n(ii) pans;\n(h) dry;\n(i) rest.\n8. Bo shall:\n(i) sing."
+  expect split(text).map(it => it.label)
+    == ["7", "7(g)", "7(g)(i)", "7(g)(ii)", "7(h)", "7(i)", "8", "8(i)"]
+}

@@ -112,16 +112,21 @@ table unit_of(qualifier: Str, noun: Str) -> Unit? {
   _                       | _                                    => none
 }
 
+// These aren't counted as this page counts. Clear days, for one, leave out both ends.
+fn has_own_rules(token: Str) -> Bool { token is "clear" | "full" | "banking" | "hour" | "hours" }
+
 fn Tokens.limit_at(self, noun: Size) -> Limit? {
-  qualifier = @at(noun - 1)
-  unit = try unit_of(qualifier, @at(noun))
-  is_qualified = qualifier is "working" | "business" | "calendar" | "consecutive" | "clear"
-  end = if is_qualified { noun - 1 } else { noun }
+  unit = try unit_of(@at(noun - 1), @at(noun))
+  var end = noun
+  while @at(end - 1) is "working" | "business" | "calendar" | "consecutive"
+      or has_own_rules(@at(end - 1)) {
+    end -= 1
+  }
+
   start = @start_of_number(end)
   if start == end { return none }
 
-  // Clear days leave out both ends, and so aren't counted as this page counts.
-  is_exact = qualifier != "clear" and not @at(noun).starts_with("hour")
+  is_exact = not @texts[end..=noun].any(token => has_own_rules(token))
   count = if is_exact { number_from(@texts[start..end]) } else { none }
   (direction, last) = @direction_after(noun)
   Limit { span: Span.between(@words[start], @words[last]), count, unit, direction }

@@ -36,6 +36,8 @@ test "a doubtful number is left blank" {
     "5-10 days",
     "48 hours",
     "7 clear days",
+    "7 clear calendar days",
+    "3 banking days",
     "two thousand days",
     "two three days",
   )
