@@ -33,7 +33,6 @@ mark {
   background: var(--ink);
   color: var(--foreground);
   box-decoration-break: clone;
-  print-color-adjust: exact;
 }
 
 footer > .remove { margin-inline-end: auto }
@@ -51,6 +50,7 @@ footer > .remove { margin-inline-end: auto }
 .panel > header { display: flex; gap: 1rem; align-items: center; justify-content: space-between }
 .panel :is(h2, p) { margin: 0 }
 .panel h2 { font: 700 1.35rem var(--serif) }
+.panel li :is(strong, small) { white-space: normal }
 .panel li > button { flex: none }
 
 @media print {

@@ -1,4 +1,4 @@
-import test_tabs { css, open_tab }
+import test_tabs { css, open_blank_tab, open_tab }
 import ./steps { open_marked_sale, open_sale, paste }
 
 with test_tabs
@@ -65,4 +65,34 @@ test "a contract can be renamed and amended, and keeps its duties" {
   tab.click("Save")
   expect tab.texts(css("h1")) == ["Amended sale"] and tab.count(css(".entry")) == 3
   expect tab.texts(css("#clause-4 .offer")) == ["Mark “9 days of”"]
+}
+
+test "every section fits a small phone" {
+  tab = open_tab("/")
+  tab.resize(360, 740)
+  expect not tab.overflows_horizontally(css("html"))
+  tab.click("Try an example")
+  for section in ["Contract", "Duties", "Timeline", "Events", "Holidays"] {
+    tab.click(section)
+    expect not tab.overflows_horizontally(css("html"))
+    expect not tab.overflows_horizontally(css(".scroller"))
+  }
+}
+
+test "today is the reader's own day, and not UTC's" {
+  tab = open_blank_tab()
+  tab.set_time_zone("Pacific/Honolulu")
+  tab.visit("/")
+  paste(tab, "Lease", "Ann shall pay within 5 days of signing.")
+  tab.click("1 time limit to review")
+  tab.click("Save duty")
+  tab.click("Mark done")
+  expect tab.value("Done on") == "2027-02-28"
+}
+
+test "nothing that's pressed or typed at random breaks the page" {
+  set_time_limit(180s)
+  tab = open_tab("/")
+  tab.click("Try an example")
+  tab.run_random_steps(120)
 }

@@ -31,7 +31,7 @@ fn is_title(words: [Text]) -> Bool {
 pub fn words_of(text: Str) -> List<Text> {
   var words = List<Text>(), word = ""
   for char in "{text} ".chars {
-    if not unicode.trim("{char}").is_empty() {
+    if char is '!'..='~' or not unicode.trim("{char}").is_empty() {
       word.push_char(char)
     } else if not word.is_empty() {
       words.push(replace(edit word, ""))

@@ -52,8 +52,13 @@ pub fn Contract.parties(self) -> List<Text> {
 }
 
 // Spells a party's name as it was spelled before, so that "client" doesn't get a list of its own.
-pub fn Contract.party_named(self, name: Str) -> Text {
-  @parties().first_where(party => is_same_name(party, name)) else unicode.trim(name)
+// The duty that's being edited doesn't count, or its spelling could never be put right.
+pub fn Contract.party_named(self, name: Str, editing: DutyId? = none) -> Text {
+  for id, duty in @duties.all {
+    if id != editing and is_same_name(duty.party, name) { return duty.party }
+  }
+
+  unicode.trim(name)
 }
 
 pub fn Contract.event_named(self, name: Str) -> EventId? {

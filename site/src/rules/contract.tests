@@ -22,7 +22,8 @@ test "a duty needs a clause to quote" {
 test "a name is recognized however it's typed" {
   var contract = Contract("Lease", "1. Ann pays.")
   signing = contract.add_event(Event { name: "The Start Date" })
-  _ = contract.add_duty(Duty { ..duty(:event(signing)), party: "Société" })
+  only = contract.add_duty(Duty { ..duty(:event(signing)), party: "Société" })
+  expect contract.party_named("SOCIÉTÉ", editing: only) == "SOCIÉTÉ"
   expect contract.event_named(" start  date") == signing
   expect contract.party_named("the SOCIÉTÉ ") == "Société"
   expect contract.party_named(" Bo ") == "Bo"

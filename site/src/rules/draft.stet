@@ -96,7 +96,7 @@ pub fn Draft.save(self, edit contract: Contract) {
   trigger = @known_trigger(contract)
     else Trigger.event(contract.add_event(Event { name: unicode.trim(@event_name) }))
   duty = Duty {
-    party: contract.party_named(@party),
+    party: contract.party_named(@party, editing: @id),
     action: unicode.trim(@action),
     trigger,
     allowance,

@@ -3,7 +3,6 @@
   grid-template-columns: repeat(7, minmax(0, 1fr));
   gap: 3px;
   margin-bottom: 0.4rem;
-  print-color-adjust: exact;
 }
 
 .weekday { color: var(--muted-foreground); font-size: 0.72rem; text-align: center }

@@ -7,7 +7,13 @@ label > mark { justify-self: start; padding-inline: 0.35em; white-space: nowrap 
 .trigger:has(input) { grid-template-columns: 9rem 1fr }
 label { grid-template-columns: minmax(0, 1fr) }
 input, select { width: 100%; min-width: 0 }
-.outcome { padding: 0.7rem 0.9rem; border-radius: 0.5rem; background: var(--desk); font-weight: 600 }
+
+.outcome {
+  padding: 0.7rem 0.9rem;
+  border-radius: 0.5rem;
+  background: var(--desk);
+  font-weight: 600;
+}
 
 @media (width < 44rem) {
   .fields { grid-template-columns: minmax(0, 1fr) }

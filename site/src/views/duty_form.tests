@@ -28,10 +28,14 @@ test "each marked duty is noted under its clause" {
 
 test "a half-filled duty says what it lacks, and leaves nothing behind" {
   tab = open_sale()
-  fill_duty(tab, "1.1", "Buyer", " ", each("", "-1", "1000", "ten"))
+  fill_duty(tab, "1.1", "Buyer", " ", "5")
   tab.type("Name of the new event", "Delivery")
-  expect tab.texts(css(".outcome")) == ["Still to fill in: what, how long"]
-  expect tab.is_disabled("Save duty")
+  for count in ["", "-1", "1000", "ten"] {
+    tab.type("Time allowed", count)
+    expect tab.texts(css(".outcome")) == ["Still to fill in: what, how long"]
+    expect tab.is_disabled("Save duty")
+  }
+
   tab.click("Cancel")
   tab.click("Mark a duty in clause 1.2")
   expect tab.value("Party") == "" and tab.count(css("optgroup")) == 0

@@ -7,7 +7,6 @@
   border: 1px solid var(--border);
   border-radius: 0.6rem;
   background: var(--paper);
-  break-inside: avoid;
 }
 
 .tile {
@@ -25,7 +24,15 @@
 .tile strong { font: 700 1.9rem/1 var(--serif); font-variant-numeric: lining-nums }
 .tile.blank { gap: 0.3rem; border: 1.5px dashed; background: none }
 .body { display: grid; grid-template-columns: minmax(0, 1fr); gap: 0.35rem }
-header { display: flex; flex-wrap: wrap; gap: 0.1rem 1rem; align-items: baseline; justify-content: space-between }
+
+header {
+  display: flex;
+  flex-wrap: wrap;
+  gap: 0.1rem 1rem;
+  align-items: baseline;
+  justify-content: space-between;
+}
+
 h3 { min-width: 0; margin: 0; font-size: 1rem }
 p { margin: 0 }
 .standing { color: var(--tone); font-size: 0.82rem; font-weight: 600 }
@@ -45,8 +52,4 @@ blockquote {
 
 @media (width < 32rem) {
   .entry { grid-template-columns: 3.9rem minmax(0, 1fr); gap: 0.7rem; padding-inline: 0.7rem }
-}
-
-@media print {
-  .buttons { display: none }
 }

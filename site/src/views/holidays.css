@@ -6,4 +6,4 @@ form {
   max-width: none;
 }
 
-form > button { justify-self: stretch }
+form > button { place-self: end stretch }

@@ -31,3 +31,15 @@ test "a break that runs backward or for a year is refused" {
   tab.type("Last day, if longer", "2028-03-29")
   expect tab.is_visible("Add at most 62 days at a time.") and tab.is_disabled("Add holiday")
 }
+
+test "a double click removes only one holiday" {
+  tab = open_sale()
+  add_holiday(tab, "2027-03-02", last: "2027-03-03")
+  tab.click("Holidays")
+
+  // Measuring moves the test to Chromium, where the second click lands on whatever is there by
+  // then.
+  _ = tab.bounding_box(css(".holidays"))
+  tab.double_click("Remove Tue 2 Mar 2027")
+  expect tab.texts(css(".holidays strong")) == ["Wed 3 Mar 2027"]
+}

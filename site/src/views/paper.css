@@ -20,14 +20,23 @@
 
 .marker { color: var(--muted-foreground); font-size: 0.85rem; font-weight: 600 }
 .wording { margin: 0; font: 1.08rem/1.6 var(--serif) }
-.heading { margin-top: 0.6rem; padding-bottom: 0 }
+.heading { margin-top: 0.6rem; padding-bottom: 0.15rem }
 .heading .wording { font-size: 1.2rem; font-weight: 700 }
 
 .add { align-self: start; color: var(--muted-foreground) }
 .heading:not(:hover, :focus-within) .add { opacity: 0 }
 .notes { display: flex; flex-wrap: wrap; grid-column: 2 / -1; gap: 0.35rem }
 .notes:empty { display: none }
-.note { max-width: 100%; border-radius: 1rem; background: none; box-shadow: none; color: var(--muted-foreground); font-weight: 400 }
+
+.note {
+  max-width: 100%;
+  border-radius: 1rem;
+  background: none;
+  box-shadow: none;
+  color: var(--muted-foreground);
+  font-weight: 400;
+}
+
 .note span { overflow: hidden; text-overflow: ellipsis; white-space: nowrap }
 .clause:focus { outline: 2px solid var(--ring) }
 

@@ -1,6 +1,13 @@
 .highlighter { display: grid; gap: 0.6rem }
 .pens { display: flex; flex-wrap: wrap; gap: 0.45rem }
-.pen { border-color: transparent; border-radius: 2rem; background: var(--ink); color: var(--foreground) }
+
+.pen {
+  border-color: transparent;
+  border-radius: 2rem;
+  background: var(--ink);
+  color: var(--foreground);
+}
+
 .pen[aria-pressed="true"] { box-shadow: 0 0 0 2px var(--foreground) }
 
 .words {

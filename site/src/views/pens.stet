@@ -71,7 +71,8 @@ pub view Highlighter(words: List<Text>, edit draft: Draft, on.stroke) {
     </p>
     <small class="hint">
       if @first_press is none {
-        "Drag across {@pen.hint}, or just fill in the fields."
+        "Highlight {@pen.hint}: press the first word and the last, or drag with a mouse. "
+        "You can also just fill in the fields."
       } else {
         "Press the last word to extend the highlight, or pick another pen."
       }

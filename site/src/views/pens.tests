@@ -1,5 +1,5 @@
-import test_tabs { BrowserTab, css }
-import ../steps { open_marked_sale, open_sale }
+import test_tabs { BrowserTab, css, open_blank_tab }
+import ../steps { open_marked_sale, open_sale, paste }
 
 with test_tabs
 
@@ -71,4 +71,16 @@ test "highlighting a trigger doesn't unhook a duty from its chain" {
   tab.click("From when")
   tab.click(word(13))
   expect tab.texts(css(".outcome")) == ["Waiting until “Inspect” (clause 1.1) is done"]
+}
+
+test "a finger highlights with two taps" {
+  tab = open_blank_tab()
+  tab.add_touch_screen()
+  tab.visit("/")
+  paste(tab, "Sale", "1. Ann shall wash the cups.")
+  tab.tap("Mark a duty in clause 1")
+  tab.tap("Must do what")
+  tab.tap(word(3))
+  tab.tap(word(5))
+  expect tab.value("Action") == "Wash the cups"
 }

@@ -14,7 +14,7 @@
 .name { display: flex; gap: 0.6rem; align-items: center; font-weight: 600 }
 .name img { width: 2rem }
 h1 { font-size: clamp(2.3rem, 5vw, 3.6rem); line-height: 1.05; margin: 0 }
-h2 { font-size: 1.35rem }
+h2 { margin-top: 0; font: 700 1.5rem var(--serif) }
 .lead { color: var(--muted-foreground); font-size: 1.1rem }
 
 figure, .sheet {
@@ -37,5 +37,12 @@ figcaption {
   border-top: 1px dashed var(--border);
 }
 
-figcaption strong { display: flex; gap: 0.4rem; align-items: center; color: var(--foreground); font-size: 1.1rem }
+figcaption strong {
+  display: flex;
+  gap: 0.4rem;
+  align-items: center;
+  color: var(--foreground);
+  font-size: 1.1rem;
+}
+
 textarea { height: 13rem; field-sizing: fixed }

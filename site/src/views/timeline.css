@@ -13,16 +13,45 @@
   text-align: center;
 }
 
-.chain { display: grid; grid-template-columns: minmax(0, 1fr); gap: 0.35rem; margin: 0; padding: 0; list-style: none }
+.chain {
+  display: grid;
+  grid-template-columns: minmax(0, 1fr);
+  gap: 0.7rem;
+  margin: 0;
+  padding: 0;
+  list-style: none;
+}
+
 .chain + .chain { padding-top: 0.75rem; border-top: 1px solid var(--border) }
 .caption { display: flex; gap: 0.4rem; align-items: center; width: 100%; text-align: start }
 .caption:hover .title { text-decoration: underline }
 .title { flex: 1; min-width: 0 }
 .when { color: var(--tone); font-size: 0.8rem; font-weight: 600; white-space: nowrap }
-.track { height: 1.2rem; background: linear-gradient(var(--border) 0 0) center / 100% 1px no-repeat }
+
+.track {
+  height: 1.2rem;
+  background: linear-gradient(var(--border) 0 0) center / 100% 1px no-repeat;
+}
+
 .track > span { position: absolute; top: 50%; translate: -50% -50% }
-.track > .bar { height: 0.45rem; translate: 0 -50%; border-radius: 1rem; background: color-mix(in srgb, var(--tone) 40%, var(--paper)) }
+
+.track > .bar {
+  height: 0.45rem;
+  translate: 0 -50%;
+  border-radius: 1rem;
+  background: color-mix(in srgb, var(--tone) 40%, var(--paper));
+}
+
 .dot { width: 0.8rem; height: 0.8rem; border-radius: 50%; background: var(--tone) }
 .diamond { width: 0.6rem; height: 0.6rem; rotate: 45deg; background: var(--foreground) }
-.tick { display: flex; border: 1px solid; border-radius: 50%; background: var(--paper); color: var(--tone); font-size: 0.7rem }
+
+.tick {
+  display: flex;
+  border: 1px solid;
+  border-radius: 50%;
+  background: var(--paper);
+  color: var(--tone);
+  font-size: 0.7rem;
+}
+
 .today { width: 2px; height: 100%; background: var(--flag) }

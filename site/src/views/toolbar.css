@@ -19,3 +19,9 @@ h1 {
 }
 
 .rename { margin-inline-end: auto; color: var(--muted-foreground) }
+
+@media (width < 32rem) {
+  header { gap: 0; padding-inline: 0.4rem }
+  img { display: none }
+  h1 { font-size: 1.05rem }
+}

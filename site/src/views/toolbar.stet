@@ -39,8 +39,10 @@ pub view Toolbar(contract: Contract) {
     >
       <Icon name={icons.redo_2}/>
     </button>
-    <menus.Menu>
-      view label() { <Icon name={icons.download}/>"Export" }
+    <menus.Menu aria-label="Export">
+      view label() {
+        <Icon name={icons.download}/><span class="wide-only">"Export"</span>
+      }
       <menus.MenuItem on.click={sharing.download_calendar(contract)}>
         <Icon name={icons.calendar_plus}/>"Add to a calendar"
       </menus.MenuItem>
