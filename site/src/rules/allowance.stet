@@ -41,6 +41,16 @@ pub fn Allowance.deadline(self, start: Date, holidays: Holidays) -> Date? {
     }
   }
 
+  // No ordinary date is left without a deadline.
+  claim if result is none {
+    edge = calendar.edge_of_calendar(@direction)
+    if @unit == :working_days {
+      calendar.counted(start.day_number(), edge, @direction, holidays) < @count
+    } else {
+      start.year is not 1000..=9000
+    }
+  }
+
   steps = if @direction == :after { @count } else { -@count }
   match @unit {
     :working_days => {

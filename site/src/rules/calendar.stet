@@ -35,7 +35,7 @@ pub spec fn counted(start: Int, end: Int, direction: Direction, holidays: Holida
   }
 }
 
-fn edge_of_calendar(direction: Direction) -> DayNumber {
+pub fn edge_of_calendar(direction: Direction) -> DayNumber {
   if direction == :after { last_day } else { first_day }
 }
 

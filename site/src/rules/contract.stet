@@ -112,6 +112,10 @@ pub fn Contract.add_duty(edit self, duty: Duty) -> DutyId {
 
 pub fn Contract.change_duty(edit self, id: DutyId, duty: Duty) {
   claim if fails { identical(self, old self) } else { @duty(id) == duty }
+  claim succeeds
+    == old (@duties.all.has(id)
+      and @has_parts_of(duty)
+      and @duties.objection(id, duty.trigger) is none)
 
   if not @duties.all.has(id) or not @has_parts_of(duty) { fail Refusal.missing }
   @duties.put(id, duty)

@@ -27,6 +27,7 @@ spec fn is_known(contract: Contract, trigger: Trigger) -> Bool {
   }
 }
 
+// The date of a trigger, as the specification would work it out.
 spec fn date_of(contract: Contract, trigger: Trigger) -> Date? {
   decreases if trigger is :due(id) { contract.duties.depth(id) + 1 } else { 0 }
 
@@ -132,6 +133,12 @@ pub fn Entry.standing(self, today: Date) -> Standing {
 
 // The earliest deadline that's still to be met, which may have passed already.
 pub fn next_deadline(entries: [Entry]) -> (Date, Entry)? {
+  claim every entry in entries {
+    if entry.duty.done_on is none and entry.timing.due() is some(due) {
+      result is some((next, _)) and next <= due
+    }
+  }
+
   entry = try entries.min_by(it => it.place())
   if entry.duty.done_on is none { (try entry.timing.due(), entry) } else { none }
 }
