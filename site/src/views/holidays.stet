@@ -27,12 +27,7 @@ pub view HolidayList(holidays: Holidays) {
             <small>{holidays.get(day) else ""}</small>
           </div>
           if calendar.is_weekend(day) { <span class="badge">"Already a weekend"</span> }
-          // A double click's second half would land on the next row, which moves into this place.
-          <button
-            class="ghost icon"
-            aria-label="Remove {wording.date(day)}"
-            on.click={if event.click_count <= 1 { remove(day) }}
-          >
+          <button class="ghost icon" aria-label="Remove {wording.date(day)}" on.click={remove(day)}>
             <Icon name={icons.x}/>
           </button>
         </li>

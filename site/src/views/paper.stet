@@ -75,12 +75,11 @@ view Passage(contract: Contract, position: Size, unmarked: List<Limit>) {
           <button class="small ghost offer" on.click={suggest(contract, position, limit)}>
             "Mark “{phrase}”"
           </button>
-          // A double click's second half could land on the next limit, which moves into this place.
           <button
             class="small ghost icon"
             aria-label="Dismiss “{phrase}”"
             data-tip="This isn't a duty"
-            on.click={if event.click_count <= 1 { dismiss(position, limit) }}
+            on.click={dismiss(position, limit)}
           >
             <Icon name={icons.x}/>
           </button>
