@@ -48,3 +48,10 @@ test "saved contracts that can't be read are reported" {
   tab.store(:unsent, "contracts", "nonsense")
   expect tab.is_visible("The contracts saved in this browser couldn't be read.")
 }
+
+test "when many deadlines move, they're counted" {
+  tab = open_tab("/")
+  tab.click("Try an example")
+  add_holiday(tab, "2027-03-01")
+  expect tab.is_visible("3 deadlines have changed.")
+}

@@ -71,6 +71,7 @@ pub fn count_working_days(
       day <= start - count + left
     }
 
+    // The count can only run out on a working day.
     invariant if left == 0 {
       if count == 0 { day == start } else { is_worked(day, holidays) }
     }

@@ -1,5 +1,5 @@
 import test_tabs { css, in_row, wait }
-import ../steps { enter_date, mark_done, open_marked_sale, open_sale }
+import ../steps { add_holiday, enter_date, mark_done, open_marked_sale, open_sale }
 
 with test_tabs
 
@@ -33,6 +33,8 @@ test "dates are counted forward and backward, and listed soonest first" {
   expect tab.texts(css(".party h3")) == ["Give notice", "Inspect", "Invoice"]
   expect tab.texts(css(".tile")) == ["Thu 25 Feb 2027", "Mon 8 Mar 2027", "Waiting"]
   expect tab.texts(css(".standing"))[..2] == ["4 days overdue", "In 7 days"]
+  expect tab.texts(css(".entry[data-standing=overdue] h3")) == ["Give notice"]
+  expect tab.texts(css(".entry[data-standing=soon] h3")) == ["Inspect"]
   expect tab.texts(css(".rule"))[0] == "3 working days before Renewal on Tue 2 Mar 2027"
   expect tab.texts(css(".next")) == ["Thu 25 Feb 2027", "Nothing dated"]
   expect tab.texts(css(".tally")) == ["1 overdue · 1 to come", "1 waiting"]
@@ -69,7 +71,7 @@ test "a year of two digits isn't saved" {
   expect tab.texts(css(".tile"))[0] == "Waiting"
 }
 
-test "a deadline on a weekend stays there, with a warning" {
+test "a deadline on a weekend or a holiday stays there, with a warning" {
   tab = open_marked_sale()
   enter_date(tab, "Inspect", "2027-02-25")
   expect tab.count(css(".caution")) == 0
@@ -79,6 +81,12 @@ test "a deadline on a weekend stays there, with a warning" {
   tab.click("Save duty")
   expect tab.texts(css(".caution"))
     == ["Not a working day. The last one before it is Fri 5 Mar 2027."]
+  add_holiday(tab, "2027-03-05")
+  tab.click(in_row("Inspect", "Edit"))
+  tab.type("Time allowed", "8")
+  tab.click("Save duty")
+  expect tab.texts(css(".caution"))
+    == ["Not a working day. The last one before it is Thu 4 Mar 2027."]
 }
 
 test "a page that's left open notices midnight" {
@@ -96,4 +104,11 @@ test "one party's list can be shown alone, for as long as it has duties" {
   tab.click("Edit")
   tab.click("Remove duty")
   expect tab.texts(css(".party h2")) == ["Buyer must"]
+}
+
+test "a duty that's done on its last day isn't late" {
+  tab = open_marked_sale()
+  enter_date(tab, "Inspect", "2027-02-08")
+  mark_done(tab, "Inspect", "2027-02-22")
+  expect tab.texts(css(".standing"))[1] == "Done Mon 22 Feb 2027"
 }

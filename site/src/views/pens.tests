@@ -26,6 +26,10 @@ test "the four pens fill in a whole duty, and their marks show in the contract a
   tab.click("From when")
   tab.click(word(12))
   tab.click("Save duty")
+
+  // Opening the duty again and saving it changes nothing.
+  tab.click("Edit")
+  tab.click("Save duty")
   expect tab.texts(css(".note")) == ["Buyer: Inspect the goods"]
   expect tab.texts(css(".rule")) == ["10 working days after Delivery"]
   marked: List<Text> = ["The Buyer", "inspect the goods", "ten working days after", "delivery."]

@@ -40,3 +40,16 @@ test "an empty timeline says what will fill it" {
   tab.click("Timeline")
   expect tab.is_visible("Mark a duty, and its chain is drawn here.")
 }
+
+test "a duty that counts from a deadline is drawn from there, in the same chain" {
+  tab = open_marked_sale()
+  enter_date(tab, "Inspect", "2027-02-23")
+  enter_date(tab, "Give notice", "2027-03-15")
+  tab.click("Buyer: Give notice")
+  tab.type("Trigger", "“Inspect” (clause 1.1) is due")
+  tab.click("Save duty")
+  tab.click("Timeline")
+  expect tab.texts(css(".title"))
+    == ["Delivery", "Buyer: Inspect", "Buyer: Give notice", "Seller: Invoice", "Renewal"]
+  expect place(tab, 1, 3, "bar") == "left:45% width:25%"
+}
