@@ -18,11 +18,13 @@ pub fn paste(tab: BrowserTab, name: Str, text: Str) {
   tab.click("Start marking")
 }
 
-pub fn open_sale() -> BrowserTab {
+pub fn open_pasted(text: Str) -> BrowserTab {
   tab = open_tab("/")
-  paste(tab, "Sale", sale)
+  paste(tab, "Sale", text)
   tab
 }
+
+pub fn open_sale() -> BrowserTab { open_pasted(sale) }
 
 pub fn fill_duty(tab: BrowserTab, clause: Str, party: Str, action: Str, count: Str) {
   tab.click("Mark a duty in clause {clause}")

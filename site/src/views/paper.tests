@@ -1,5 +1,5 @@
 import test_tabs { css }
-import ../steps { open_sale }
+import ../steps { add_holiday, enter_date, open_pasted, open_sale }
 
 with test_tabs
 
@@ -21,4 +21,66 @@ test "each time limit is pointed out until it's marked or dismissed" {
   expect tab.texts(css(".note")) == ["Buyer: Inspect the goods", "Buyer: Give notice"]
   expect tab.texts(css(".rule"))
     == ["10 working days after Delivery", "3 working days before Renewal"]
+}
+
+test "prior notice is due before the renewal" {
+  (text, action, count, due) = each(
+    (
+      "4.1 To prevent renewal, the Customer must give at least 60 days' prior written notice.",
+      "Give prior written notice",
+      60,
+      "Sat 1 May 2027",
+    ),
+    (
+      "4.2 Before the Renewal Date, the Customer must give 30 days' written notice.",
+      "Give written notice",
+      30,
+      "Mon 31 May 2027",
+    ),
+  )
+
+  tab = open_pasted(text)
+  tab.click("1 time limit to review")
+  tab.type("Name of the new event", "Renewal Date")
+  tab.click("Save duty")
+  tab.click("Enter the date")
+  tab.type("Date", "2027-06-30")
+  tab.click("Save")
+  expect tab.texts(css(".tile")) == [due]
+  expect tab.texts(css(".rule")) == ["{count} calendar days before Renewal Date on Wed 30 Jun 2027"]
+  expect tab.texts(css(".note")) == ["Customer: {action}"]
+}
+
+test "a booking in advance is due before the visit" {
+  tab = open_pasted(
+    "1.2 The Customer shall book each site visit at least 5 working days in advance."
+  )
+  tab.click("1 time limit to review")
+  tab.type("Name of the new event", "Visit")
+  tab.click("Save duty")
+  enter_date(tab, "Book each site visit", "2027-04-02")
+  add_holiday(tab, "2027-03-26")
+  add_holiday(tab, "2027-03-29")
+  expect tab.texts(css(".tile")) == ["Wed 24 Mar 2027"]
+  expect tab.texts(css(".rule")) == ["5 working days before Visit on Fri 2 Apr 2027"]
+}
+
+test "a draft whose words give no direction has no date until one is chosen" {
+  tab = open_pasted("1.3 On delivery, the Customer shall inspect the goods within 5 working days.")
+  tab.click("Events")
+  tab.click("Add an event")
+  tab.type("Event", "Delivery")
+  tab.type("Date", "2027-03-05")
+  tab.click("Save")
+  tab.click("Duties")
+  tab.click("1 time limit to review")
+  tab.type("Trigger", "Delivery")
+  expect tab.texts(css(".outcome")) == ["Still to fill in: before or after"]
+  expect tab.is_disabled("Save duty")
+  tab.press_in("Action", "enter")
+  expect tab.count(css(".entry")) == 0
+  tab.type("Direction", "after")
+  expect tab.texts(css(".outcome")) == ["Due Fri 12 Mar 2027"]
+  tab.click("Save duty")
+  expect tab.texts(css(".tile")) == ["Fri 12 Mar 2027"]
 }
