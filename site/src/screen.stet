@@ -1,6 +1,7 @@
 // What this tab is showing of the open contract. None of it is saved.
 import locale
 import time { Date }
+import ./rules/clauses { Clause }
 import ./rules/draft { Draft }
 import ./rules/duties { Duty, DutyId, EventId, Refusal }
 
@@ -12,10 +13,13 @@ pub var form: Form? = none
 pub var refusal: Refusal? = none
 
 pub fn open_form(wanted: Form) { (@form, @refusal) = (wanted, none) }
-pub fn edit_duty(id: DutyId, duty: Duty) { open_form(:duty(Draft.of(id, duty))) }
 pub fn close_form() { @form = none }
 pub fn show_refusal(reason: Refusal) { @refusal = reason }
 pub fn clear_refusal() { @refusal = none }
+
+pub fn edit_duty(id: DutyId, duty: Duty, clause: Clause) {
+  open_form(:duty(Draft.of(id, duty, clause.words())))
+}
 
 pub fn reset() { (@form, @chosen) = (none, :contract) }
 

@@ -31,6 +31,7 @@ pub fn fill_duty(tab: BrowserTab, clause: Str, party: Str, action: Str, count: S
   tab.type("Party", party)
   tab.type("Action", action)
   tab.type("Time allowed", count)
+  tab.type("Direction", "after")
 }
 
 // The sale with its three duties marked, and no dates entered.
@@ -38,8 +39,22 @@ pub fn open_marked_sale() -> BrowserTab {
   var contract = Contract("Sale", sale)
   inspection = Trigger.done(DutyId(2))
   for draft in [
-    Draft { clause: 1, party: "Buyer", action: "Inspect", count: 10, event_name: "Delivery" },
-    Draft { clause: 2, party: "Seller", action: "Invoice", count: 5, trigger: inspection },
+    Draft {
+      clause: 1,
+      party: "Buyer",
+      action: "Inspect",
+      count: 10,
+      direction: :after,
+      event_name: "Delivery",
+    },
+    Draft {
+      clause: 2,
+      party: "Seller",
+      action: "Invoice",
+      count: 5,
+      direction: :after,
+      trigger: inspection,
+    },
     Draft {
       clause: 3,
       party: "Buyer",

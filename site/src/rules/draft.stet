@@ -4,7 +4,7 @@ import ./allowance { Allowance, Count, Unit }
 import ./calendar { Direction }
 import ./contract { Contract, Event }
 import ./duties { Duty, DutyId, Refusal, Trigger }
-import ./limits
+import ./limits { Limit }
 import ./marks { Mark, Pen, Span }
 import ./schedule { Timing }
 
@@ -16,17 +16,25 @@ pub data Draft {
   action: Text = "",
   count: Count? = none,
   unit: Unit = :working_days,
-  direction: Direction = :after,
+  direction: Direction? = none,
+  // A direction that was read from a limit's words goes with them, where one that was chosen stays.
+  is_direction_read: Bool = false,
   // With no trigger, the duty counts from the event called `event_name`, which is made if need be.
   trigger: Trigger? = none,
   event_name: Text = "",
   marks: List<Mark> = [],
 }
 
-pub fn Draft.of(id: DutyId, duty: Duty) -> Draft {
+pub fn Draft.of(id: DutyId, duty: Duty, words: [Text]) -> Draft {
+  claim result.direction == duty.allowance.direction
+
   Duty { party, action, trigger, clause, marks, .. } = duty
   Allowance { count, unit, direction } = duty.allowance
-  Draft { id, clause, party, action, count, unit, direction, trigger, marks }
+  is_direction_read = marks.any(
+    mark => mark.pen == :allowance and limits.find_in(words, mark.span)?.direction == direction
+  )
+
+  Draft { id, clause, party, action, count, unit, direction, is_direction_read, trigger, marks }
 }
 
 pub fn Draft.erase(edit self, pen: Pen) { @marks.retain(mark => mark.pen != pen) }
@@ -39,16 +47,40 @@ pub fn Draft.mark(edit self, pen: Pen, span: Span, words: [Text]) {
   match pen {
     :party => @party = name_from(marked)
     :action => @action = name_from(marked)
-    :allowance => @read_allowance(marked)
+    :allowance => @read_allowance(limits.find_in(words, span))
     // Words can't say which duty they mean, so one that has been chosen stays.
     :trigger => if @trigger?.duty() is none { (@trigger, @event_name) = (none, name_from(marked)) }
   }
 }
 
-fn Draft.read_allowance(edit self, words: [Text]) {
-  @count = none
-  limit = limits.find_all(words).first() else return
-  (@count, @unit, @direction) = (limit.count, limit.unit, limit.direction else @direction)
+// Highlights more of the action, which may stand apart from the rest of it.
+pub fn Draft.extend_action(edit self, span: Span, words: [Text]) {
+  @marks.push(Mark { pen: :action, span })
+  var marked = List<Text>()
+  for position, word in words {
+    if marks.pen_at(@marks, position) == :action { marked.push(word) }
+  }
+
+  @action = name_from(marked)
+}
+
+fn Draft.read_allowance(edit self, limit: Limit?) {
+  // The direction is this limit's or else the reader's. It's never left over from another limit.
+  claim @direction == (limit?.direction else (old self).chosen_direction())
+  claim @chosen_direction() is none or @chosen_direction() == (old self).chosen_direction()
+
+  (@count, @unit) = (limit?.count, limit?.unit else @unit)
+  if limit?.direction is not none or @is_direction_read {
+    (@direction, @is_direction_read) = (limit?.direction, true)
+  }
+}
+
+spec fn Draft.chosen_direction(self) -> Direction? {
+  if @is_direction_read { none } else { @direction }
+}
+
+pub fn Draft.choose_direction(edit self, direction: Direction?) {
+  (@direction, @is_direction_read) = (direction, false)
 }
 
 // Turns words such as "the final report," into "Final report".
@@ -64,15 +96,18 @@ fn name_from(words: [Text]) -> Text {
 }
 
 fn Draft.allowance(self) -> Allowance? {
-  Allowance { count: try @count, unit: @unit, direction: @direction }
+  Allowance { count: try @count, unit: @unit, direction: try @direction }
 }
 
 // The parts that still have to be filled in.
 pub fn Draft.gaps(self) -> List<Text> {
+  claim if @direction is none { not result.is_empty() }
+
   var gaps = List<Text>()
   if unicode.trim(@party).is_empty() { gaps.push("who") }
   if unicode.trim(@action).is_empty() { gaps.push("what") }
   if @count is none { gaps.push("how long") }
+  if @direction is none { gaps.push("before or after") }
   if @trigger is none and unicode.trim(@event_name).is_empty() { gaps.push("from when") }
   gaps
 }
@@ -85,6 +120,8 @@ pub fn Draft.known_trigger(self, contract: Contract) -> Trigger? {
 // The timing that the duty would have if it were saved now. It fails as saving would, and is none
 // while there's no allowance or the event is a new one.
 pub fn Draft.preview(self, contract: Contract) -> Timing? {
+  claim if succeeds and @direction is none { result is none }
+
   trigger = try @known_trigger(contract)
   if @id is some(id) and contract.duties.objection(id, trigger) is some(refusal) { fail refusal }
   if trigger.duty() is some(parent) and contract.duty(parent) is none { fail Refusal.missing }
@@ -92,6 +129,9 @@ pub fn Draft.preview(self, contract: Contract) -> Timing? {
 }
 
 pub fn Draft.save(self, edit contract: Contract) {
+  claim before Contract.add_duty(_, saved) { saved.allowance.direction == @direction }
+  claim before Contract.change_duty(_, _, saved) { saved.allowance.direction == @direction }
+
   allowance = @allowance() else panic("a draft is saved only once it has no gaps")
   trigger = @known_trigger(contract)
     else Trigger.event(contract.add_event(Event { name: unicode.trim(@event_name) }))

@@ -55,3 +55,49 @@ test "a duty that's only typed in has no direction" {
   contract = Contract("Test", "Ann shall pay 5 days after tea.")
   expect saved_direction(contract, Draft { clause: 0 }) is none
 }
+
+const three_limits = "Pay 5 days after tea, 6 days before supper or in 7 days."
+
+table Stroke | first: Size | last: Size | gives: Direction? {
+  forward    | 1           | 3          | :after
+  backward   | 5           | 7          | :before
+  neither    | 11          | 12         | none
+  no_limit   | 0           | 0          | none
+}
+
+type Step = highlight(Stroke) | erase | choose(Direction?)
+
+test "a chosen direction stays, and one that was read goes with its limit" (steps: List<Step>) {
+  contract = Contract("Test", three_limits)
+  var draft = Draft { clause: 0 }, given: Direction? = none, chosen: Direction? = none
+  for step in steps {
+    match step {
+      :highlight(stroke) => {
+        draft.mark(:allowance, Span.between(stroke.first, stroke.last), contract.clauses[0].words())
+        given = stroke.gives
+        if given is not none { chosen = none }
+      }
+      :erase => draft.erase(:allowance)
+      :choose(direction) => {
+        draft.choose_direction(direction)
+        (given, chosen) = (none, direction)
+      }
+    }
+
+    expect saved_direction(contract, draft) == (given else chosen)
+  }
+}
+
+test "a saved duty starts from its own direction, but doesn't pass a limit's on to another" {
+  (direction, kept) = each<(Direction, Direction?)>((:after, none), (:before, :before))
+  var contract = Contract("Test", three_limits)
+  words = contract.clauses[0].words()
+  var draft = spotting.suggest(contract, 0, spotting.unmarked(contract, 0)[0])
+  if direction == :before { draft.choose_direction(direction) }
+  draft.save(edit contract)
+
+  draft = Draft.of(contract.duties.all.keys()[0], contract.duties.all.values()[0], words)
+  expect draft.direction == direction
+  draft.mark(:allowance, Span.between(Stroke.neither.first, Stroke.neither.last), words)
+  expect draft.direction == kept
+}

@@ -4,7 +4,14 @@ import ./calendar { Direction }
 import ./marks { Span }
 
 // A part that can't be read with confidence is none, and is left for the reader to fill in.
-pub data Limit { span: Span, count: Count?, unit: Unit, direction: Direction? }
+pub data Limit {
+  span: Span,
+  count: Count?,
+  unit: Unit,
+  direction: Direction?,
+  // If it's given as so much notice, the words that name that, such as "prior written notice".
+  notice: Span?,
+}
 
 // A word in lower case, without the punctuation around it.
 pub fn plain(word: Str) -> Text {
@@ -59,7 +66,7 @@ fn number_from(tokens: [Text]) -> Count? {
 }
 
 // A word with hyphens, such as "forty-five" or "30-day", makes a token for each of its parts.
-type Tokens { texts: List<Text> = [], words: List<Size> = [] }
+type Tokens { texts: List<Text> = [], words: List<Size> = [], after_punctuation: Set<Size> = Set() }
 
 fn Tokens.of(words: [Text]) -> Tokens {
   var tokens = Tokens {}
@@ -68,12 +75,21 @@ fn Tokens.of(words: [Text]) -> Tokens {
       tokens.texts.push(part)
       tokens.words.push(position)
     }
+
+    if word.bytes.last() is some('.' | ',' | ';' | ':') {
+      tokens.after_punctuation.add(tokens.texts.size)
+    }
   }
 
   tokens
 }
 
 fn Tokens.at(self, position: Int) -> Str { @texts.get(position) else "" }
+
+// A limit's own words stop at punctuation, so "5 days. After that" gives no direction.
+fn Tokens.in_phrase(self, position: Size) -> Str {
+  if @after_punctuation.has(position) { "" } else { @at(position) }
+}
 
 fn Tokens.start_of_number(self, end: Size) -> Size {
   var start = end
@@ -88,18 +104,26 @@ fn Tokens.start_of_number(self, end: Size) -> Size {
 // "ten days' notice of" a thing comes before it.
 fn Tokens.direction_after(self, unit: Size) -> (Direction?, Size) {
   var next = unit + 1
-  while @at(next) is "prior" | "written" | "notice" | "in" | "advance" | "writing" | "ahead"
+  while @in_phrase(next) is "prior" | "written" | "notice" | "in" | "advance" | "writing" | "ahead"
       | "immediately" {
     next += 1
   }
 
   is_notice = @texts[unit..next].any(token => token is "prior" | "notice" | "advance" | "ahead")
-  match @at(next) {
+  match @in_phrase(next) {
     "before" | "preceding" => (:before, next)
     "of" | "to" if is_notice => (:before, next)
-    "after" | "following" | "from" | "of" => (:after, next)
+    "after" | "following" | "from" | "of" if not is_notice => (:after, next)
     else => (if is_notice { :before } else { none }, unit)
   }
+}
+
+fn Tokens.notice_after(self, unit: Size) -> Span? {
+  var last = unit + 1
+  while @in_phrase(last) is "prior" | "advance" | "written" { last += 1 }
+  if @in_phrase(last) != "notice" { return none }
+  if @in_phrase(last + 1) == "in" and @in_phrase(last + 2) == "writing" { last += 2 }
+  Span.between(@words[unit + 1], @words[last])
 }
 
 // There's no unit for hours, but such a limit is still worth pointing out.
@@ -129,7 +153,8 @@ fn Tokens.limit_at(self, noun: Size) -> Limit? {
   is_exact = not @texts[end..=noun].any(token => has_own_rules(token))
   count = if is_exact { number_from(@texts[start..end]) } else { none }
   (direction, last) = @direction_after(noun)
-  Limit { span: Span.between(@words[start], @words[last]), count, unit, direction }
+  span = Span.between(@words[start], @words[last])
+  Limit { span, count, unit, direction, notice: @notice_after(noun) }
 }
 
 pub fn find_all(words: [Text]) -> List<Limit> {
@@ -140,4 +165,10 @@ pub fn find_all(words: [Text]) -> List<Limit> {
   }
 
   found
+}
+
+// The first limit in some highlighted words. Its direction may be given by the words after them.
+pub fn find_in(words: [Text], span: Span) -> Limit? {
+  if find_all(words[span.first..=span.last]).is_empty() { return none }
+  find_all(words[span.first..]).first()
 }

@@ -32,6 +32,7 @@ pub fn suggest(contract: Contract, clause: Size, limit: Limit) -> Draft {
     if span is some(found) { draft.mark(pen, found, words) }
   }
 
+  if limit.notice is some(notice) { draft.extend_action(notice, words) }
   draft.trigger = draft.known_trigger(contract)
   draft
 }

@@ -1,7 +1,7 @@
 fn drafted(text: Str) -> Text {
   contract = Contract("Test", text)
   draft = suggest(contract, 0, unmarked(contract, 0)[0])
-  "{draft.party}|{draft.action}|{draft.count else -1} {draft.direction.name}|{draft.event_name}"
+  "{draft.party}|{draft.action}|{draft.count else -1} {draft.direction?.name else "?"}|{draft.event_name}"
 }
 
 test "a duty is drafted wherever in the sentence its limit stands" {
@@ -15,16 +15,42 @@ test "a duty is drafted wherever in the sentence its limit stands" {
 }
 
 test "what the sentence doesn't say is left blank" {
-  expect drafted("Invoices shall be paid within 30 days.") == "|Be paid|30 after|"
+  expect drafted("Invoices shall be paid within 30 days.") == "|Be paid|30 ?|"
   expect drafted("(a) wash up within 2 days of dinner; and") == "|Wash up|2 after|Dinner"
 }
 
 expect drafted("Either party may cancel at least 9 days before renewal.")
   == "Either party|May cancel|9 before|Renewal"
 
+test "the words that name a notice join the action, once" {
+  expect drafted("Ann must give 3 months’ written notice of the renewal.")
+    == "Ann|Give written notice|3 before|Renewal"
+  expect drafted("Ann must give 9 days' notice prior to renewal.")
+    == "Ann|Give notice|9 before|Renewal"
+  expect drafted("Ann may cancel on 9 days' advance notice in writing.")
+    == "Ann|May cancel on advance notice in writing|9 before|"
+  expect drafted("(a) 9 days' written notice;") == "|Written notice|9 before|"
+}
+
+test "a limit isn't notice just because its sentence mentions one" {
+  expect drafted("1.4 The Customer shall give notice 30 days or more before the Renewal Date.")
+    == "Customer|Give notice|30 ?|"
+  expect drafted("1.5 The Customer shall cure the breach within 30 days of written notice.")
+    == "Customer|Cure the breach|30 after|Written notice"
+}
+
 test "one duty doesn't hide two limits that are alike" {
   var contract = Contract("Test", "Ann shall pay in 5 days. Bo shall sing in 5 days.")
-  typed = Draft { clause: 0, party: "Ann", action: "Pay", count: 5, unit: :days, event_name: "Tea" }
+  typed = Draft {
+    clause: 0,
+    party: "Ann",
+    action: "Pay",
+    count: 5,
+    unit: :days,
+    direction: :after,
+    event_name: "Tea",
+  }
+
   typed.save(edit contract)
   expect unmarked(contract, 0).map(limit => limit.span.first) == [10]
 }

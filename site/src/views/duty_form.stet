@@ -77,7 +77,12 @@ view AllowanceFields(edit draft: Draft) {
     <select aria-label="Unit" value={edit @draft.unit}>
       for unit in Unit.all { <option value={unit.name}>{unit.plural}</option> }
     </select>
-    <select aria-label="Direction" value={edit @draft.direction}>
+    <select
+      aria-label="Direction"
+      value={@draft.direction}
+      on.change={@draft.choose_direction(value)}
+    >
+      <option value="">"Choose…"</option>
       for direction in Direction.all { <option value={direction.name}>{direction.name}</option> }
     </select>
   </div>

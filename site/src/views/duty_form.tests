@@ -41,6 +41,21 @@ test "a half-filled duty says what it lacks, and leaves nothing behind" {
   expect tab.value("Party") == "" and tab.count(css("optgroup")) == 0
 }
 
+test "a duty that's typed in waits for its direction to be chosen" {
+  tab = open_sale()
+  tab.click("Mark a duty in clause 1.1")
+  tab.type("Party", "Buyer")
+  tab.type("Action", "Inspect")
+  tab.type("Time allowed", "10")
+  tab.type("Name of the new event", "Delivery")
+  expect tab.value("Direction") == "" and tab.is_disabled("Save duty")
+  expect tab.texts(css(".outcome")) == ["Still to fill in: before or after"]
+  tab.type("Direction", "before")
+  tab.click("Save duty")
+  tab.click("Edit")
+  expect tab.value("Direction") == "before"
+}
+
 test "a circle is refused with its clauses named, and nothing is saved" {
   tab = open_marked_sale()
   tab.click("Buyer: Give notice")

@@ -51,7 +51,7 @@ pub view EntryCard(contract: Contract, entry: Entry) {
           <Icon name={icons.check}/>
           if entry.duty.done_on is none { "Mark done" } else { "Change done date" }
         </button>
-        <button class="small ghost" on.click={screen.edit_duty(entry.id, entry.duty)}>
+        <button class="small ghost" on.click={screen.edit_duty(entry.id, entry.duty, entry.clause)}>
           <Icon name={icons.pencil}/>"Edit"
         </button>
         if @has_count {

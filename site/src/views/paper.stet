@@ -64,7 +64,7 @@ view Passage(contract: Contract, position: Size, unmarked: List<Limit>) {
     </button>
     <div class="notes">
       for id, duty in @duties key id {
-        <button class="small note" on.click={screen.edit_duty(id, duty)}>
+        <button class="small note" on.click={screen.edit_duty(id, duty, @clause)}>
           <Icon name={icons.pencil}/>
           <span>"{duty.party}: {duty.action}"</span>
         </button>

@@ -57,7 +57,7 @@ view DutyRow(entry: Entry, depth: Size, axis: Axis) {
     <button
       class="plain caption"
       style.padding-left="{min(depth, deepest_indent) + 1}rem"
-      on.click={screen.edit_duty(entry.id, entry.duty)}
+      on.click={screen.edit_duty(entry.id, entry.duty, entry.clause)}
     >
       <Icon name={icons.corner_down_right}/>
       <span class="title">"{entry.duty.party}: {entry.duty.action}"</span>
