@@ -1,5 +1,5 @@
 import test_tabs { BrowserTab, css, open_tab }
-import ./steps { enter_date, mark_done, open_marked_sale }
+import ./steps { enter_date, mark_done, open_marked_sale, open_with_duties }
 
 with test_tabs
 
@@ -62,6 +62,31 @@ test "a printout has every list, whichever tab is open" {
     "Waiting for the date of Renewal",
     "Waiting until “Inspect” (clause 1.1) is done",
   ]
+}
+
+test "the screen, the copied lists, the calendar file and the printout give the same quotes" {
+  text = """
+    6.2 The Supplier shall:
+    (a) within 5 days after delivery:
+    (i) install the Equipment; and
+    (ii) test it; and
+    (b) train the staff.
+    """
+  tab = open_with_duties(text, [1, 3])
+  outer = "The Supplier shall: (a) within 5 days after delivery: (i) install the Equipment; and (ii) test it; and"
+  inner = "The Supplier shall: (a) within 5 days after delivery: … (ii) test it; and"
+  expect tab.texts(css(".quote")) == [outer, inner]
+
+  cited: List<Text> = ["“{outer}” (clause 6.2(a))", "“{inner}” (clause 6.2(a)(ii))"]
+  tab.click("Export")
+  tab.click("Copy the lists")
+  tab.click("Export")
+  tab.click("Add to a calendar")
+  calendar = tab.downloads()[0].text().replace("\r\n ", "").replace(`\;`, ";")
+  copied = tab.copied() else ""
+  expect cited.all(quote => copied.contains(quote) and calendar.contains(quote))
+  tab.set_printing(true)
+  expect tab.texts(css(".excerpt")) == cited
 }
 
 fn backup_of_sale() -> Text {

@@ -1,9 +1,10 @@
 // Steps that the page tests share. In those tests, today is Monday 1 March 2027.
 import json
 import test_tabs { BrowserTab, in_row, open_tab, role }
-import ./rules/contract { Contract }
+import ./rules/contract { Contract, Event }
 import ./rules/draft { Draft }
-import ./rules/duties { DutyId, Trigger }
+import ./rules/duties { Duty, DutyId, Trigger }
+import ./rules/helpers { day, duty }
 
 pub const sale = """
   1. Delivery
@@ -67,8 +68,21 @@ pub fn open_marked_sale() -> BrowserTab {
     draft.save(edit contract)
   }
 
+  open_saved(json.encode(contract))
+}
+
+// A contract with a duty in each of these clauses. They're all due on the same day.
+pub fn open_with_duties(text: Str, clauses: [Size]) -> BrowserTab {
+  var contract = Contract("Sale", text)
+  delivery = contract.add_event(Event { name: "Delivery", date: day("2027-03-05") })
+  for clause in clauses { _ = contract.add_duty(Duty { ..duty(:event(delivery)), clause }) }
+  open_saved(json.encode(contract))
+}
+
+// Opens a contract called "Sale" from the browser's storage.
+pub fn open_saved(encoded: Str) -> BrowserTab {
   tab = open_tab("/")
-  tab.store(:unsent, "contracts", `{"contracts":[[1,` + json.encode(contract) + `]],"next_id":2}`)
+  tab.store(:unsent, "contracts", `{"contracts":[[1,` + encoded + `]],"next_id":2}`)
   tab.click("Sale")
   tab
 }

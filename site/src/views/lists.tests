@@ -1,5 +1,7 @@
 import test_tabs { css, in_row, wait }
-import ../steps { add_holiday, enter_date, mark_done, open_marked_sale, open_sale }
+import ../steps {
+  add_holiday, enter_date, mark_done, open_marked_sale, open_sale, open_with_duties,
+}
 
 with test_tabs
 
@@ -24,6 +26,23 @@ test "until a date is entered, every duty waits and quotes its clause" {
   ]
   tab.click("clause 1.2")
   expect tab.is_focused(css("#clause-2"))
+}
+
+test "a clause is quoted with its items, and an item with its clause's opening words" {
+  text = """
+    3.2 Within ten (10) Business Days after installation, the Customer shall:
+    (a) carry out the Acceptance Tests; and
+    (b) notify the Supplier in writing of any defect.
+    3.3 The Supplier shall remedy the defect.
+    """
+  tab = open_with_duties(text, [0, 2, 3])
+  opening = "Within ten (10) Business Days after installation, the Customer shall:"
+  expect tab.texts(css(".cite")) == ["clause 3.2", "clause 3.2(b)", "clause 3.3"]
+  expect tab.texts(css(".quote")) == [
+    "{opening} (a) carry out the Acceptance Tests; and (b) notify the Supplier in writing of any defect.",
+    "{opening} … (b) notify the Supplier in writing of any defect.",
+    "The Supplier shall remedy the defect.",
+  ]
 }
 
 test "dates are counted forward and backward, and listed soonest first" {
