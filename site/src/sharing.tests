@@ -1,5 +1,5 @@
 import test_tabs { BrowserTab, css, open_tab }
-import ./steps { enter_date, mark_done, open_marked_sale, open_with_duties }
+import ./steps { enter_date, mark_done, open_marked_sale, open_saved, open_with_duties }
 
 with test_tabs
 
@@ -113,4 +113,25 @@ test "a backup with a circle, or a duty that has no clause, is turned away" {
   (sound, damaged) = each((`{"event":1}`, `{"due":3}`), (`"clause":3`, `"clause":4`))
   tab = open_elsewhere(backup_of_sale().replace(sound, damaged))
   expect tab.is_visible("That file isn't a backup from this page, or it's damaged.")
+}
+
+// The page's first version wrote this. It has page numbers as paragraphs, and counts a notice
+// forward.
+const first_backup: Str = embed "first_backup.json"
+
+test "what the first version saved has the same duties, highlights and dates, and whole quotes" {
+  tab = if each(true, false) { open_saved(first_backup) } else { open_elsewhere(first_backup) }
+  expect tab.count(css(".wording")) == 8
+  expect tab.texts(css(".cite")) == ["paragraph 4(b)", "clause 3.2", "paragraph 8", "clause 4.1"]
+  expect tab.texts(css(".tile"))
+    == ["Sun 7 Mar 2027", "Fri 19 Mar 2027", "Fri 19 Mar 2027", "Tue 4 May 2027"]
+  expect tab.texts(css(".quote [data-pen=allowance]"))
+    == ["2 days of", "ten (10) Business Days after", "10 Business Days after", "60 days'"]
+  expect tab.texts(css(".quote"))[0]
+    == "Within ten (10) Business Days after installation, the Customer shall: … (b) report within 2 days of installation."
+
+  // A calendar that has the first version's file still knows this entry.
+  tab.click("Export")
+  tab.click("Add to a calendar")
+  expect tab.downloads()[0].text().contains("UID:duty-1-2-3229239729")
 }

@@ -2,7 +2,7 @@
 // text from elsewhere may have none at all, so this goes by numbering and punctuation too.
 import unicode
 
-// A paragraph of more words than this is cut at the end of a sentence, to keep its quote readable.
+// A paragraph of more words than this is cut at the end of a sentence, to keep it easy to mark.
 const long_paragraph = 120
 const longest_heading = 8
 
@@ -21,7 +21,12 @@ pub fn Clause.name(self) -> Text {
   if @label.strip_prefix("¶") is some(number) { "paragraph {number}" } else { "clause {@label}" }
 }
 
-pub fn Clause.is_heading(self) -> Bool { not is_item_marker(@marker) and is_title(@words()) }
+pub fn Clause.has_number(self) -> Bool { not @label.starts_with("¶") }
+pub fn Clause.is_item(self) -> Bool { is_item_marker(@marker) }
+pub fn Clause.is_heading(self) -> Bool { not @is_item() and is_title(@words()) }
+
+// Whether it may have been cut for its length, so that the next paragraph is the rest of it.
+pub fn Clause.is_long(self) -> Bool { words_of("{@marker} {@text}").size > long_paragraph }
 
 fn is_title(words: [Text]) -> Bool {
   words.size <= longest_heading
@@ -48,6 +53,11 @@ pub fn starts_upper(word: Str) -> Bool {
     if char is not '"' | '“' | '‘' { return unicode.is_upper(char) }
   }
 
+  false
+}
+
+pub fn starts_lower(word: Str) -> Bool {
+  for char in word.chars { return unicode.is_lower(char) }
   false
 }
 
@@ -149,7 +159,7 @@ fn paragraphs_of(text: Str) -> List<Paragraph> {
 
 // Whether an item such as "(i)" is a roman numeral under the item `letter`, and not the next
 // letter.
-fn is_under(item: Str, letter: Str) -> Bool {
+pub fn is_under(item: Str, letter: Str) -> Bool {
   is_roman = item.bytes.all(byte => byte is 'i' | 'v' | 'x' | '(' | ')')
   is_roman
     and not letter.bytes.any(

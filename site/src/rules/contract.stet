@@ -32,7 +32,7 @@ pub fn Contract.new(title: Str, text: Str) -> Contract {
   Contract { title, clauses: clauses.split(text), duties: Duties() }
 }
 
-// Text is only ever added at the end, so no duty's quote can change under it.
+// Text is only ever added at the end, so no duty's clause or highlights can change under it.
 pub fn Contract.append_text(edit self, text: Str) {
   @clauses.append(clauses.split(text, earlier: @clauses.size))
 }

@@ -2,6 +2,7 @@
 import crc
 import time { Date }
 import ./contract { Contract }
+import ./quoting { Outline }
 import ./schedule { Entry }
 import ./wording
 
@@ -18,13 +19,14 @@ pub fn deadlines(contract: Contract) -> List<(Date, Entry)> {
 }
 
 pub fn write(contract: Contract, contract_id: Int, now: Moment) -> Text {
+  outline = Outline(contract.clauses)
   var lines: List<Text> = [
     "BEGIN:VCALENDAR",
     "VERSION:2.0",
     "PRODID:-//Contract Duty Highlighter//EN",
   ]
   for (due, entry) in deadlines(contract) {
-    details = "{wording.rule(contract, entry.duty)}\n\n{wording.quotation(entry.clause)}"
+    details = "{wording.rule(contract, entry.duty)}\n\n{wording.quotation(outline, entry)}"
     lines.extend([
       "BEGIN:VEVENT",
       // The id stays the same when a date moves, so that a calendar can update its copy.

@@ -1,6 +1,7 @@
 import ./contract { Contract, Event }
 import ./duties { Duty }
 import ./helpers { duty }
+import ./marks { Span }
 import ./report
 
 // What the copied list quotes for a duty in each of the text's clauses and items.
@@ -79,4 +80,82 @@ test "in any outline, a quote has what's above it, its own words and what's unde
 
     expect quote == expected.join(" ")
   }
+}
+
+fn quotes_of(text: Str) -> List<Text> { quotes(Contract("Test", text)) }
+
+const pieces: List<Text> = [
+  "\n", "\n\n", "\n3. ", "\n3.1 ", "\n(a) ", "\n(b) ", "\n(h) ", "\n(i) ", "\n(ii) ", "Ann shall ",
+  "pay ", "this: ", "it; ", "Fees ", "now. ",
+]
+
+test "any quote has all the marked words, and only the contract's words in order" (
+  choices: List<u8>,
+) {
+  text = choices.map(choice => pieces[choice % pieces.size]).join("")
+  contract = Contract("Test", text)
+  for position, quote in quotes(contract) {
+    expect quote.contains(contract.clauses[position].text)
+    expect not quote.starts_with("…") and not quote.ends_with("…")
+    var unmatched = clauses.words_of(quote).filter(word => word != "…")
+    for word in clauses.words_of(text) {
+      if unmatched.first() == word { _ = unmatched.remove(0) }
+    }
+
+    expect unmatched.is_empty()
+  }
+}
+
+test "highlights stay on the words that were marked" {
+  outline = Outline(clauses.split("1. Ann shall:\n(a) wash the cups:\n(i) in hot water."))
+  runs = outline.quote(1, highlights: [Mark { pen: :action, span: Span.between(0, 1) }])
+  expect runs.filter(run => run.pen is not none).map(run => run.text) == ["wash the"]
+}
+
+test "an (i) after an (h) may be the next letter or the first numeral" {
+  expect quotes_of("1. Ann shall:\n(h) dry;\n(i) rest.")[2] == "Ann shall: … (i) rest."
+  found = quotes_of("1. Ann shall:\n(h) dry:\n(i) cups;\n(ii) pans;\n(i) rest.")
+  expect found[1] == "Ann shall: (h) dry: (i) cups; (ii) pans;"
+  expect found[4] == "Ann shall: … (i) rest."
+}
+
+test "each list in a clause has its own opening words" {
+  expect quotes_of("1. Ann shall:\n(a) wash.\n\nBo shall:\n(b) dry.\n\nCy may rest.") == [
+    "Ann shall: (a) wash.",
+    "Ann shall: (a) wash.",
+    "Bo shall: (b) dry.",
+    "Bo shall: (b) dry.",
+    "Cy may rest.",
+  ]
+}
+
+test "a list goes on past a footer or an item's second paragraph" {
+  between = each("Acme Ltd", "Soap is free.")
+  found = quotes_of("1. Ann shall:\n(a) wash.\n\n{between}\n\n(b) dry.")
+  expect found[0] == "Ann shall: (a) wash. {between} (b) dry."
+  expect found[3] == "Ann shall: … (b) dry."
+}
+
+test "the words that close a list are the clause's own" {
+  found = quotes_of("1. Ann shall:\n(a) wash; and\n(b) dry,\n\nin each case within 5 days.")
+  whole = "Ann shall: (a) wash; and (b) dry, in each case within 5 days."
+  expect found == [whole, "Ann shall: (a) wash; and", "Ann shall: … (b) dry,", whole]
+}
+
+test "an item that was cut for its length is quoted whole" {
+  item = "(a){" Wash all of the cups.".repeat(30)}"
+  expect quotes_of("1. Ann shall:\n{item}") == List.filled(3, Text("Ann shall: {item}"))
+}
+
+test "a numbered subclause comes under words that lead into it, but not under a heading" {
+  expect quotes_of("3. Chores\n3.1 Ann shall:\n3.1.1 Wash;\n3.1.2 Dry.\n3.10 Bo shall rest.") == [
+    "Chores", "Ann shall: 3.1.1 Wash; 3.1.2 Dry.", "Ann shall: 3.1.1 Wash;",
+    "Ann shall: … 3.1.2 Dry.", "Bo shall rest.",
+  ]
+}
+
+test "an item that's added later doesn't come under the last numbered clause" {
+  var contract = Contract("Test", "9. Ann shall sign.")
+  contract.append_text("(a) Bo shall pay.")
+  expect quotes(contract) == ["Ann shall sign.", "(a) Bo shall pay."]
 }

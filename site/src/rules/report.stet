@@ -1,6 +1,7 @@
 // The lists as plain text, to paste into an email. They don't count down from today, since they may
 // be read on any day.
 import ./contract { Contract }
+import ./quoting { Outline }
 import ./schedule { Entry }
 import ./wording
 
@@ -11,12 +12,13 @@ pub fn status(contract: Contract, entry: Entry) -> Text {
 }
 
 pub fn write(contract: Contract) -> Text {
+  outline = Outline(contract.clauses)
   var text = "{contract.title}\n"
   for party in contract.parties() {
     text.add("\n{party} must:\n")
     for entry in schedule.entries_for(contract, party) {
       text.add("\n- {entry.duty.action}\n  {status(contract, entry)}\n")
-      text.add("  {wording.rule(contract, entry.duty)}\n  {wording.quotation(entry.clause)}\n")
+      text.add("  {wording.rule(contract, entry.duty)}\n  {wording.quotation(outline, entry)}\n")
     }
   }
 

@@ -2,9 +2,9 @@
 import time { Date }
 import ./allowance { Allowance }
 import ./calendar { Holidays }
-import ./clauses { Clause }
 import ./contract { Contract }
 import ./duties { Duty, DutyId, Refusal, Trigger }
+import ./quoting { Outline }
 import ./schedule { Entry, Standing, Timing }
 
 pub const weekday_names: [Str; 7] = ["Mon", "Tue", "Wed", "Thu", "Fri", "Sat", "Sun"]
@@ -30,7 +30,10 @@ pub fn citation(contract: Contract, id: DutyId) -> Text {
   "“{duty.action}” ({contract.clauses[duty.clause].name()})"
 }
 
-pub fn quotation(clause: Clause) -> Text { "“{clause.text}” ({clause.name()})" }
+pub fn quotation(outline: Outline, entry: Entry) -> Text {
+  words = outline.quote(entry.duty.clause).map(run => run.text).join(" ")
+  "“{words}” ({entry.clause.name()})"
+}
 
 pub fn trigger(contract: Contract, cause: Trigger) -> Text {
   match cause {

@@ -3,14 +3,14 @@ import icons { Icon }
 import ../rules/calendar
 import ../rules/contract { Contract }
 import ../rules/counting
-import ../rules/marks
+import ../rules/quoting { Outline }
 import ../rules/schedule { Entry }
 import ../rules/wording
 import ../screen
 import ./count { Count }
 import ./pens { Highlighted }
 
-pub view EntryCard(contract: Contract, entry: Entry) {
+pub view EntryCard(contract: Contract, outline: Outline, entry: Entry) {
   var shows_count = false
   live unit = entry.duty.allowance.unit
   live has_count = entry.timing is :dated(start, due) and counting.can_show(start, due, @unit)
@@ -38,7 +38,7 @@ pub view EntryCard(contract: Contract, entry: Entry) {
           {entry.clause.name()}
         </button>
         <span class="quote">
-          <Highlighted runs={marks.runs(entry.clause.words(), entry.duty.marks)}/>
+          <Highlighted runs={outline.quote(entry.duty.clause, entry.duty.marks)}/>
         </span>
       </blockquote>
       <div class="row buttons">

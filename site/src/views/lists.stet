@@ -1,6 +1,7 @@
 // The dated list for each party.
 import icons { Icon }
 import ../rules/contract { Contract }
+import ../rules/quoting { Outline }
 import ../rules/schedule { Entry }
 import ../rules/wording
 import ../screen
@@ -9,6 +10,7 @@ import ./entry { EntryCard }
 pub view PartyLists(contract: Contract) {
   var chosen: Text? = none
   live parties = contract.parties()
+  live outline = Outline(contract.clauses)
 
   // The party that was chosen may have lost its last duty since.
   live only = @parties.first_where(party => party == @chosen)
@@ -44,7 +46,7 @@ pub view PartyLists(contract: Contract) {
       <h2>"{party} must"</h2>
       <ol>
         for entry in schedule.entries_for(contract, party) {
-          <EntryCard contract={contract} entry={entry}/>
+          <EntryCard contract={contract} outline={@outline} entry={entry}/>
         }
       </ol>
     </section>

@@ -1,11 +1,14 @@
 // What's printed in place of the screen: every party's list, whichever tab is open.
 import ../rules/contract { Contract }
+import ../rules/quoting { Outline }
 import ../rules/report
 import ../rules/schedule
 import ../rules/wording
 import ../screen
 
 pub view Printout(contract: Contract) {
+  live outline = Outline(contract.clauses)
+
   <div class="printout">
     <h2>{contract.title}</h2>
     <p>"Duties as they stood on {wording.date(screen.today)}"</p>
@@ -17,7 +20,7 @@ pub view Printout(contract: Contract) {
           <div>
             <b>{entry.duty.action}</b>
             <p>{wording.rule(contract, entry.duty)}</p>
-            <p class="excerpt">{wording.quotation(entry.clause)}</p>
+            <p class="excerpt">{wording.quotation(@outline, entry)}</p>
           </div>
         </div>
       }

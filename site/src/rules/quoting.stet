@@ -1,0 +1,138 @@
+// Quotes a clause or an item with what it comes under, and with what comes under it. That's worked
+// out from the markers in order, since labels can repeat, and unnumbered text has none to share.
+import ./clauses { Clause }
+import ./marks { Mark, Run }
+
+// A path has the positions of all that a clause comes under, outermost first, and then its own. A
+// paragraph that only carries on a clause or an item has the same path as that.
+pub type Outline { clauses: List<Clause>, paths: List<List<Size>> }
+
+pub fn Outline.new(all: [Clause]) -> Outline {
+  var paths = List<List<Size>>(), open = List<Opener>()
+  for position, clause in all {
+    if begins_added_text(all, position) { open.clear() }
+    if clause.is_item() {
+      open_item(edit open, all, position)
+    } else if not clause.marker.is_empty() {
+      open_clause(edit open, all, position)
+    } else {
+      place_paragraph(edit open, all, position)
+    }
+
+    paths.push(open.map(it => it.position))
+  }
+
+  Outline { clauses: all, paths }
+}
+
+// The positions of the clauses and items that make up a quote.
+fn Outline.quoted(self, marked: Size) -> List<Size> {
+  require marked < @paths.size
+  claim result.has(marked)
+  claim every at in 1..result.size { result[at - 1] < result[at] }
+
+  own = @paths[marked]
+  var found = List<Size>()
+  for position, path in @paths {
+    if path.starts_with(own) or position < marked and own.starts_with(path) { found.push(position) }
+  }
+
+  found
+}
+
+// The highlights count words in the clause or item that was marked, and show only there.
+pub fn Outline.quote(self, marked: Size, highlights: [Mark] = []) -> List<Run> {
+  positions = @quoted(marked)
+  var runs = List<Run>()
+  for at, position in positions {
+    clause = @clauses[position]
+    is_inside = not runs.is_empty()
+    if is_inside and positions[at - 1] + 1 < position { runs.push(unmarked("…")) }
+    if clause.is_item() or is_inside and not clause.marker.is_empty() {
+      runs.push(unmarked(clause.marker))
+    }
+
+    runs.append(marks.runs(clause.words(), if position == marked { highlights } else { [] }))
+  }
+
+  runs
+}
+
+fn unmarked(text: Str) -> Run { Run { text, pen: none, is_flagged: false } }
+
+type Numbering = letters | capitals | figures | roman
+
+// A clause or an item that what follows may come under. Only an item has a numbering.
+data Opener { position: Size, numbering: Numbering? }
+
+// Within one paste, only a heading ends a numbered clause without starting another.
+fn begins_added_text(all: [Clause], position: Size) -> Bool {
+  previous = all.get(position - 1) else return false
+  previous.has_number() and not all[position].has_number() and not all[position].is_heading()
+}
+
+// Clause 3.2.1 comes under "3.2 The Customer shall:", but 3.2 doesn't need the heading "3. Tests".
+fn open_clause(edit open: List<Opener>, all: [Clause], position: Size) {
+  open.retain(it => {
+    leads_in(all[it.position]) and all[position].label.starts_with("{all[it.position].label}.")
+  })
+
+  open.push(Opener { position, numbering: none })
+}
+
+// An item stands beside the last that's numbered like it, or else under whatever came before it.
+fn open_item(edit open: List<Opener>, all: [Clause], position: Size) {
+  numbering = numbering_of(open, all, position)
+  begins_list = is_first_item(all[position]) and awaits_items(open, all)
+  if not begins_list and open.find_last_where(it => it.numbering == numbering) is some(beside) {
+    open.truncate(beside)
+  }
+
+  open.push(Opener { position, numbering })
+}
+
+fn numbering_of(open: [Opener], all: [Clause], position: Size) -> Numbering {
+  marker = all[position].marker
+  if marker.bytes.any(byte => byte.is_digit()) { return :figures }
+  if marker.bytes.any(byte => byte is 'A'..='Z') { return :capitals }
+
+  // After "(h)", an "(i)" is the next letter, unless "(ii)" follows it.
+  letter =
+    open.last_where(it => it.numbering == :letters).map(it => all[it.position].marker) else ""
+  has_second = (all.get(position + 1)?.marker else "") is "(ii)" | "ii)"
+  if clauses.is_under(marker, if has_second { "" } else { letter }) { :roman } else { :letters }
+}
+
+// A paragraph with no marker stands alone, unless it's in the middle of a list or of a clause.
+fn place_paragraph(edit open: List<Opener>, all: [Clause], position: Size) {
+  previous = all.get(position - 1) else return open_clause(edit open, all, position)
+  if interrupts_list(open, all, position) { return }
+  is_inside = all[position].has_number() or is_in_item(open)
+  if is_inside and clauses.starts_lower(all[position].text) {
+    // Words such as "in each case within 5 days" close the whole list.
+    if previous.text.bytes.last() is some(',' | ';' | '.') {
+      open.retain(it => it.numbering is none)
+    }
+  } else if not (is_inside and previous.is_long()) {
+    open_clause(edit open, all, position)
+  }
+}
+
+fn interrupts_list(open: [Opener], all: [Clause], position: Size) -> Bool {
+  if not is_in_item(open) and not awaits_items(open, all) { return false }
+  next =
+    all[position..].first_where(it => not it.marker.is_empty() or leads_in(it)) else return false
+  next.is_item() and (awaits_items(open, all) or not is_first_item(next))
+}
+
+fn is_in_item(open: [Opener]) -> Bool { open.last()?.numbering is not none }
+
+fn awaits_items(open: [Opener], all: [Clause]) -> Bool {
+  open.last() is some(last) and leads_in(all[last.position])
+}
+
+fn leads_in(clause: Clause) -> Bool { [":", "-", "–", "—"].any(end => clause.text.ends_with(end)) }
+
+fn is_first_item(item: Clause) -> Bool {
+  (item.marker.strip_prefix("(") else item.marker) is "a)" | "A)" | "i)" | "1)"
+}
