@@ -1,5 +1,5 @@
 import test_tabs { css, open_blank_tab, open_tab }
-import ./steps { open_marked_sale, open_sale, paste }
+import ./steps { open_marked_sale, open_pasted, open_sale, paste }
 
 with test_tabs
 
@@ -65,6 +65,24 @@ test "a contract can be renamed and amended, and keeps its duties" {
   tab.click("Save")
   expect tab.texts(css("h1")) == ["Amended sale"] and tab.count(css(".entry")) == 3
   expect tab.texts(css("#clause-4 .offer")) == ["Mark “9 days of”"]
+}
+
+test "a page number doesn't cut a clause in two, whether it's pasted or added" {
+  gap = each("\n\n", "\n")
+  start = "The Customer shall return the Equipment to the Supplier's"
+  end = "premises within 10 Business Days after termination."
+  address = "The address is on page 2 of the Order."
+  tab = open_pasted("5.7 {start}{gap}Page 2 of 3{gap}{end}\n5.8 {address}")
+  expect tab.texts(css(".wording")) == ["{start} {end}", address]
+  tab.click("1 time limit to review")
+  tab.click("Save duty")
+  expect tab.texts(css(".cite, .quote")) == ["clause 5.7", "{start} {end}"]
+  expect tab.texts(css(".note")) == ["Customer: Return the Equipment to the Supplier's premises"]
+
+  tab.click("Rename or add text")
+  tab.type("Text to add at the end", "5.9 The Customer shall pay the{gap}PAGE 3{gap}Fees.")
+  tab.click("Save")
+  expect tab.texts(css(".wording"))[2..] == ["The Customer shall pay the Fees."]
 }
 
 test "every section fits a small phone" {
