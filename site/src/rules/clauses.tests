@@ -68,3 +68,51 @@ test "roman numerals are cited under their letter" {
   expect split(text).map(it => it.label)
     == ["7", "7(g)", "7(g)(i)", "7(g)(ii)", "7(h)", "7(i)", "8", "8(i)"]
 }
+
+const page_numbers = ["Page 2", "PAGE 10 OF 12", " page\u{a0}3 of 3\r", "Page 1\n\n\u{c}Page 2"]
+
+// Each way to put a page number between two lines.
+fn page_breaks() -> List<Text> {
+  gaps = ["\n", "\n\n", "\n \n\n"]
+  page_numbers.flat_map(line => gaps.flat_map(above => gaps.map(below => "{above}{line}{below}")))
+}
+
+test "a page number between any two words of a sentence changes no clause" {
+  (above, sentence) = each(
+    ("5.7 ", "The Customer shall return the Supplier's Equipment within ten (10) Business Days."),
+    ("5.7 ", "On termination of this Agreement, Acme Ltd. shall act under clause 4.2 at once."),
+    ("5.7 Ann shall:\n(a) ", "deliver Equipment to Bo; and"),
+    ("Terms\n\n", "Within ten Business Days Ann shall pay; Bo shall send these: Cups and Pans."),
+  )
+
+  below = "\n5.8 Bo shall sing."
+  words = words_of(sentence)
+  for at in 1..words.size {
+    for page_break in page_breaks() {
+      text = "{above}{words[..at].join(" ")}{page_break}{words[at..].join(" ")}{below}"
+      expect outline(text) == outline("{above}{sentence}{below}")
+    }
+  }
+}
+
+test "a page number between any two paragraphs changes no clause" {
+  paragraphs: List<Text> = [
+    "Service Agreement", "Ann is “the Customer.”", "Bo is the Supplier.", "4. Late payment",
+    "Client shall pay.", "5. The Payment Schedule", "5.1 Ann shall:", "(a) wash; and", "(b) dry.",
+    "She may rest.", "6. Return of the Equipment", "The Customer shall return it.", "Schedule 1",
+    "Bo shall sing.",
+  ]
+
+  for at in 0..=paragraphs.size {
+    for line in page_numbers {
+      paged = paragraphs[..at] + [Text(line)] + paragraphs[at..]
+      expect outline(paged.join("\n\n")) == outline(paragraphs.join("\n\n"))
+    }
+  }
+}
+
+test "a line that isn't just a page number is kept" {
+  line =
+    each("page 2 of the Order", "Page 2.", "Page two", "Page 2 of", "Acme Page 2", "2", "- 2 -")
+  expect outline("1. Ann shall see\n{line}\nand pay.") == ["1|Ann shall see {line} and pay."]
+}
