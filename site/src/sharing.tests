@@ -127,8 +127,13 @@ test "what the first version saved has the same duties, highlights and dates, an
     == ["Sun 7 Mar 2027", "Fri 19 Mar 2027", "Fri 19 Mar 2027", "Tue 4 May 2027"]
   expect tab.texts(css(".quote [data-pen=allowance]"))
     == ["2 days of", "ten (10) Business Days after", "10 Business Days after", "60 days'"]
-  expect tab.texts(css(".quote"))[0]
-    == "Within ten (10) Business Days after installation, the Customer shall: … (b) report within 2 days of installation."
+  opening = "Within ten (10) Business Days after installation, the Customer shall:"
+  expect tab.texts(css(".quote")) == [
+    "{opening} … (b) report within 2 days of installation.",
+    "{opening} (a) test it; and … (b) report within 2 days of installation.",
+    "premises within 10 Business Days after installation.",
+    "The Customer must give 60 days' notice.",
+  ]
 
   // A calendar that has the first version's file still knows this entry.
   tab.click("Export")

@@ -75,7 +75,10 @@ pub fn open_marked_sale() -> BrowserTab {
 pub fn open_with_duties(text: Str, clauses: [Size]) -> BrowserTab {
   var contract = Contract("Sale", text)
   delivery = contract.add_event(Event { name: "Delivery", date: day("2027-03-05") })
-  for clause in clauses { _ = contract.add_duty(Duty { ..duty(:event(delivery)), clause }) }
+  for clause in clauses {
+    _ = contract.add_duty(Duty { ..duty(:event(delivery)), clause })
+  }
+
   open_saved(json.encode(contract))
 }
 

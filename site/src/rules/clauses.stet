@@ -24,6 +24,7 @@ pub fn Clause.name(self) -> Text {
 pub fn Clause.has_number(self) -> Bool { not @label.starts_with("¶") }
 pub fn Clause.is_item(self) -> Bool { is_item_marker(@marker) }
 pub fn Clause.is_heading(self) -> Bool { not @is_item() and is_title(@words()) }
+pub fn Clause.is_page_number(self) -> Bool { @marker.is_empty() and is_page_line(@words()) }
 
 // Whether it may have been cut for its length, so that the next paragraph is the rest of it.
 pub fn Clause.is_long(self) -> Bool { words_of("{@marker} {@text}").size > long_paragraph }
@@ -97,6 +98,23 @@ fn is_number_line(words: [Text]) -> Bool {
   }
 }
 
+// Whether a line is only "Page 2" or "Page 2 of 3".
+fn is_page_line(words: [Text]) -> Bool {
+  match words {
+    [page, number] => page.lower_ascii() == "page" and is_digits(number)
+    [_, _, of, total] => is_page_line(words[..2]) and of.lower_ascii() == "of" and is_digits(total)
+    else => false
+  }
+}
+
+fn is_digits(word: Str) -> Bool { word.bytes.all(byte => byte.is_digit()) }
+
+// These are common in a sentence, where they only have a capital if they begin it.
+fn is_little(word: Str) -> Bool {
+  word.lower_ascii() is "the" | "a" | "an" | "this" | "each" | "either" | "any" | "all" | "if"
+    | "on" | "in" | "within" | "after" | "before" | "of" | "to"
+}
+
 data Paragraph { words: List<Text> = [], marker_size: Size = 0 }
 
 // Whether the wording so far ends in a full stop or the like.
@@ -124,11 +142,31 @@ fn Paragraph.is_complete(self, is_at_line_end: Bool) -> Bool {
   is_at_line_end and wording.size <= 4 and is_title(wording) and (wording.last() else "").size > 3
 }
 
+// Whether the line after a page number goes on with a sentence, as it doesn't after a heading.
+fn Paragraph.is_resumed_by(self, line: [Text]) -> Bool {
+  wording = @words[@marker_size..]
+  last = wording.last() else return true
+  if starts_lower(line[0]) { return true }
+  if [".", "?", "!", ".)", ".\"", ".'", ".”", ".’"].any(end => last.ends_with(end)) { return false }
+  if not is_title(wording) or starts_lower(wording[0]) { return true }
+
+  // A few words may be a heading, or else a sentence that has only just begun.
+  wording.any(word => is_little(word)) and not is_little(line[0]) and marker_size(line) == 0
+}
+
 fn paragraphs_of(text: Str) -> List<Paragraph> {
   var done = List<Paragraph>(), open = Paragraph {}
+  var follows_blank = false, follows_page = false
   for line in text.lines() {
     words = words_of(line)
-    if words.is_empty() { done.push(replace(edit open, Paragraph {})) }
+    if words.is_empty() or is_page_line(words) {
+      if words.is_empty() { follows_blank = true } else { follows_page = true }
+      continue
+    }
+
+    resumes = follows_page and open.is_resumed_by(words)
+    if follows_blank and not resumes { done.push(replace(edit open, Paragraph {})) }
+    (follows_blank, follows_page) = (false, false)
     var at: Size = 0
     while words.get(at) is some(word) {
       size = if at == 0 and is_number_line(words) { 1 } else { marker_size(words[at..]) }
@@ -144,7 +182,7 @@ fn paragraphs_of(text: Str) -> List<Paragraph> {
         continue
       }
 
-      if starts_upper(word) and open.is_complete(at == 0) {
+      if starts_upper(word) and open.is_complete(at == 0 and not resumes) {
         done.push(replace(edit open, Paragraph {}))
       }
 

@@ -42,12 +42,25 @@ test "text with no line breaks is still split" {
 expect split(" \n\t\u{a0}").is_empty()
 
 const pieces: List<Text> = [
-  " ", " ", "\n", "\n\n", "4.2 ", "7", "(a) ", "Section ", "Pay ", "é", ".",
+  " ", " ", "\n", "\n\n", "4.2 ", "7", "(a) ", "Section ", "Pay ", "é", ".", "\nPage 7", " of 9",
 ]
 
-test "no word is lost, changed or moved" (choices: List<u8>, ending: Text) {
+fn without_page_numbers(text: Str) -> Text {
+  kept = text.lines().filter(line => {
+    shape = words_of(line).map(word => {
+      if word.bytes.all(byte => byte is '0'..='9') { Text("N") } else { word.lower_ascii() }
+    })
+
+    shape.join(" ") is not "page N" | "page N of N"
+  })
+
+  kept.join("\n")
+}
+
+test "no word but a page number's is lost, changed or moved" (choices: List<u8>, ending: Text) {
   text = choices.map(choice => pieces[choice % pieces.size]).join("") + ending
-  expect split(text).flat_map(it => words_of("{it.marker} {it.text}")) == words_of(text)
+  expect split(text).flat_map(it => words_of("{it.marker} {it.text}"))
+    == words_of(without_page_numbers(text))
 }
 
 test "a line break in the middle of a time limit doesn't split its clause" {

@@ -34,7 +34,12 @@ fn Outline.quoted(self, marked: Size) -> List<Size> {
   own = @paths[marked]
   var found = List<Size>()
   for position, path in @paths {
-    if path.starts_with(own) or position < marked and own.starts_with(path) { found.push(position) }
+    is_related = path.starts_with(own) or position < marked and own.starts_with(path)
+
+    // A contract that was saved with its page numbers still has them.
+    if position == marked or is_related and not @clauses[position].is_page_number() {
+      found.push(position)
+    }
   }
 
   found
