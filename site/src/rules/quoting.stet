@@ -34,6 +34,8 @@ fn Outline.quoted(self, marked: Size) -> List<Size> {
   own = @paths[marked]
   var found = List<Size>()
   for position, path in @paths {
+    invariant position <= marked or found.has(marked)
+
     is_related = path.starts_with(own) or position < marked and own.starts_with(path)
 
     // A contract that was saved with its page numbers still has them.
