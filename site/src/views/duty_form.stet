@@ -82,7 +82,7 @@ view AllowanceFields(edit draft: Draft) {
       value={@draft.direction}
       on.change={@draft.choose_direction(value)}
     >
-      <option value="">"Choose…"</option>
+      <option value="">"Pick…"</option>
       for direction in Direction.all { <option value={direction.name}>{direction.name}</option> }
     </select>
   </div>

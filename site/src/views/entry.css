@@ -47,7 +47,8 @@ blockquote {
   font: 0.97rem/1.55 var(--serif);
 }
 
-.cite { margin-inline-end: 0.5em; font: 600 0.78rem var(--font-sans); text-transform: capitalize }
+.cite { display: inline-block; margin-inline-end: 0.5em; font: 600 0.78rem var(--font-sans) }
+.cite::first-letter { text-transform: uppercase }
 .buttons { --gap: 0.15rem }
 
 @media (width < 32rem) {
