@@ -17,7 +17,7 @@ pub data Draft {
   count: Count? = none,
   unit: Unit = :working_days,
   direction: Direction? = none,
-  // A direction that was read from a limit's words goes with them, where one that was chosen stays.
+  // A direction that was read from a limit's words goes with them, but one that was chosen stays.
   is_direction_read: Bool = false,
   // With no trigger, the duty counts from the event called `event_name`, which is made if need be.
   trigger: Trigger? = none,
@@ -30,10 +30,11 @@ pub fn Draft.of(id: DutyId, duty: Duty, words: [Text]) -> Draft {
 
   Duty { party, action, trigger, clause, marks, .. } = duty
   Allowance { count, unit, direction } = duty.allowance
-  is_direction_read = marks.any(
-    mark => mark.pen == :allowance and limits.find_in(words, mark.span)?.direction == direction
-  )
 
+  // In a backup that was edited by hand, a highlight may run past the end of its clause.
+  limit = marks.first_where(mark => mark.pen == :allowance and mark.span.last < words.size)
+  is_direction_read =
+    limit is some(mark) and limits.find_in(words, mark.span)?.direction == direction
   Draft { id, clause, party, action, count, unit, direction, is_direction_read, trigger, marks }
 }
 

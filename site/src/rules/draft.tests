@@ -1,3 +1,4 @@
+import ./helpers
 import ./spotting
 
 // The direction that a draft is saved with once its other blanks are filled in, if it can be saved.
@@ -100,4 +101,10 @@ test "a saved duty starts from its own direction, but doesn't pass a limit's on 
   expect draft.direction == direction
   draft.mark(:allowance, Span.between(Stroke.neither.first, Stroke.neither.last), words)
   expect draft.direction == kept
+}
+
+test "a duty whose highlight runs past its clause can still be edited" {
+  stray = Mark { pen: :allowance, span: Span.between(0, 9) }
+  duty = Duty { ..helpers.duty(:done(DutyId(1)), direction: :before), marks: [stray] }
+  expect Draft.of(DutyId(2), duty, ["Pay."]).direction == :before
 }
