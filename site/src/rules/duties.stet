@@ -11,6 +11,9 @@ pub type EventId = distinct Int
 pub type Trigger = event(EventId) | done(DutyId) | due(DutyId)
 
 pub fn Trigger.duty(self) -> DutyId? {
+  // The claims about circles rest on this, and would overlook a kind of trigger that it left out.
+  claim every id: DutyId { (result == id) == (self == :done(id) or self == :due(id)) }
+
   match self {
     :event(_) => none
     :done(id) | :due(id) => id
@@ -85,10 +88,16 @@ pub fn Duties.objection(self, id: DutyId, trigger: Trigger) -> Refusal? {
   claim (result is none)
     == (if trigger.duty() is some(parent) { @all.has(parent) and not @hangs_from(parent, id) })
 
-  // The duties that are named really would form a circle.
+  // A circle is always refused as a circle, and nothing else is.
+  claim (result is some(:circular(_)))
+    == (trigger.duty() is some(parent) and @all.has(parent) and @hangs_from(parent, id))
+  claim (result is some(:missing)) == (trigger.duty() is some(parent) and not @all.has(parent))
+
+  // The duties that are named really would form a circle, which is gone round only once.
   claim if result is some(:circular(circle)) {
     circle.first() == trigger.duty()
       and circle.last() == id
+      and not circle[..circle.size - 1].has(id)
       and every at in 1..circle.size { @parent(circle[at - 1]) == circle[at] }
   }
 
@@ -101,6 +110,7 @@ pub fn Duties.objection(self, id: DutyId, trigger: Trigger) -> Refusal? {
 // Adds a duty, or replaces the one that has this id.
 pub fn Duties.put(edit self, id: DutyId, duty: Duty) {
   claim fails == ((old self).objection(id, duty.trigger) is not none)
+  claim if fails refusal { (old self).objection(id, duty.trigger) == refusal }
   claim if fails { identical(self, old self) } else { @all.get(id) == duty }
   claim every other: DutyId { other == id or @all.get(other) == (old @all).get(other) }
 
@@ -126,6 +136,13 @@ fn Duties.shifted_depths(self, moved: DutyId, shift: Int) -> Map<DutyId, Size> {
 }
 
 pub fn Duties.remove(edit self, id: DutyId) {
+  // It's refused just when it triggers other duties, and then those are named.
+  claim fails == any _, duty in old @all { duty.trigger.duty() == id }
+  claim if fails refusal {
+    refusal is :needed_by(named)
+      and every other: DutyId { named.has(other) == (@parent(other) == id) }
+  }
+
   claim if fails { identical(self, old self) } else { not @all.has(id) }
   claim every other: DutyId { other == id or @all.get(other) == (old @all).get(other) }
 
