@@ -34,6 +34,9 @@ pub fn Contract.new(title: Str, text: Str) -> Contract {
 
 // Text is only ever added at the end, so no duty's clause or highlights can change under it.
 pub fn Contract.append_text(edit self, text: Str) {
+  claim @clauses == (old @clauses) + clauses.split(text, earlier: (old @clauses).size)
+  claim identical(self, Contract { ..old self, clauses: @clauses })
+
   @clauses.append(clauses.split(text, earlier: @clauses.size))
 }
 
@@ -42,6 +45,11 @@ pub fn Contract.duty(self, id: DutyId) -> read Duty? { @duties.all.get(id) }
 // Everyone who has a duty, in the order that they were first named.
 pub fn Contract.parties(self) -> List<Text> {
   claim every _, duty in @duties.all { result.has(duty.party) }
+  claim every party in result {
+    any _, duty in @duties.all { duty.party == party }
+  }
+
+  claim every at, party in result { not result[..at].has(party) }
 
   var parties = List<Text>()
   for duty in @duties.all.values() {
@@ -76,8 +84,31 @@ fn name_key(name: Str) -> Text {
   key.strip_prefix("the ") else key
 }
 
+// The title, the text, the holidays and the dismissed limits are as they were.
+pub spec fn has_same_details(earlier: Contract, later: Contract) -> Bool {
+  later.title == earlier.title
+    and later.clauses == earlier.clauses
+    and identical(later.holidays, earlier.holidays)
+    and later.dismissed == earlier.dismissed
+}
+
+pub spec fn only_event_differs(earlier: Contract, later: Contract, id: EventId) -> Bool {
+  has_same_details(earlier, later)
+    and identical(later.duties, earlier.duties)
+    and every other: EventId {
+      other == id or later.events.get(other) == earlier.events.get(other)
+    }
+}
+
+pub spec fn only_duty_differs(earlier: Contract, later: Contract, id: DutyId) -> Bool {
+  has_same_details(earlier, later)
+    and identical(later.events, earlier.events)
+    and every other: DutyId { other == id or later.duty(other) == earlier.duty(other) }
+}
+
 pub fn Contract.add_event(edit self, event: Event) -> EventId {
   claim not (old @events).has(result) and @events.get(result) == event
+  claim only_event_differs(old self, self, result)
 
   id = EventId(@next_id)
   @events[id] = event
@@ -86,22 +117,50 @@ pub fn Contract.add_event(edit self, event: Event) -> EventId {
 }
 
 pub fn Contract.change_event(edit self, id: EventId, event: Event) {
+  claim if (old @events).has(id) { succeeds } else { fails :missing }
+  claim if fails { identical(self, old self) } else { @events.get(id) == event }
+  claim only_event_differs(old self, self, id)
+
   if not @events.has(id) { fail Refusal.missing }
   @events[id] = event
 }
 
 pub fn Contract.triggered_by(self, trigger: Trigger) -> List<DutyId> {
+  claim every id: DutyId {
+    result.has(id) == (@duty(id) is some(duty) and duty.trigger == trigger)
+  }
+
   @duties.all.keys().filter(id => @duty(id)?.trigger == trigger)
 }
 
 pub fn Contract.remove_event(edit self, id: EventId) {
+  // It's refused just when it triggers some duties, and then those are named.
+  claim fails == any _, duty in old @duties.all { duty.trigger == :event(id) }
+  claim if fails refusal { refusal == :needed_by(@triggered_by(:event(id))) }
+  claim if fails { identical(self, old self) } else { not @events.has(id) }
+  claim only_event_differs(old self, self, id)
+
   followers = @triggered_by(:event(id))
   if not followers.is_empty() { fail Refusal.needed_by(followers) }
   @events.retain((other, _) => other != id)
 }
 
+// Whether the duty's clause and its trigger are both there.
+pub spec fn Contract.has_all_named_by(self, duty: Duty) -> Bool {
+  duty.clause < @clauses.size and @has_trigger(duty.trigger)
+}
+
+pub spec fn Contract.has_trigger(self, trigger: Trigger) -> Bool {
+  match trigger {
+    :event(id) => @events.has(id)
+    :done(id) | :due(id) => @duties.all.has(id)
+  }
+}
+
 pub fn Contract.add_duty(edit self, duty: Duty) -> DutyId {
+  claim if (old self).has_all_named_by(duty) { succeeds } else { fails :missing }
   claim if succeeds { (old self).duty(result) is none and @duty(result) == duty }
+  claim if fails { identical(self, old self) } else { only_duty_differs(old self, self, result) }
 
   id = DutyId(@next_id)
   if not @has_parts_of(duty) { fail Refusal.missing }
@@ -116,6 +175,17 @@ pub fn Contract.change_duty(edit self, id: DutyId, duty: Duty) {
     == old (@duties.all.has(id)
       and @has_parts_of(duty)
       and @duties.objection(id, duty.trigger) is none)
+  claim only_duty_differs(old self, self, id)
+
+  // If nothing is missing, only a circle is refused, and with the duties that the objection names.
+  claim if not old (@duties.all.has(id) and @has_all_named_by(duty)) {
+    fails :missing
+  } else if duty.trigger.duty() is some(parent) and (old @duties).hangs_from(parent, id) {
+    fails :circular(circle)
+      and (old @duties).objection(id, duty.trigger) == Refusal.circular(circle)
+  } else {
+    succeeds
+  }
 
   if not @duties.all.has(id) or not @has_parts_of(duty) { fail Refusal.missing }
   @duties.put(id, duty)
@@ -126,9 +196,27 @@ fn Contract.has_parts_of(self, duty: Duty) -> Bool {
   duty.clause < @clauses.size
 }
 
-pub fn Contract.remove_duty(edit self, id: DutyId) { @duties.remove(id) }
+pub fn Contract.remove_duty(edit self, id: DutyId) {
+  claim fails == any _, duty in old @duties.all { duty.trigger.duty() == id }
+  claim if fails refusal {
+    refusal is :needed_by(named)
+      and every other: DutyId { named.has(other) == (@duties.parent(other) == id) }
+  }
+
+  claim if fails { identical(self, old self) } else { @duty(id) is none }
+  claim only_duty_differs(old self, self, id)
+
+  @duties.remove(id)
+}
 
 pub fn Contract.set_done(edit self, id: DutyId, day: Date?) {
+  claim match (old self).duty(id) {
+    some(was) => succeeds and @duty(id) == Duty { ..was, done_on: day }
+    none => fails :missing and identical(self, old self)
+  }
+
+  claim only_duty_differs(old self, self, id)
+
   duty = @duty(id) else fail Refusal.missing
   @change_duty(id, Duty { ..duty, done_on: day })
 }
