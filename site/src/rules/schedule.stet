@@ -13,6 +13,11 @@ pub type Timing =
   | off_calendar
 
 pub fn Timing.due(self) -> Date? {
+  claim match self {
+    :dated(_, due) => result == due
+    :waiting(_) | :off_calendar => result is none
+  }
+
   if self is :dated(_, due) { due } else { none }
 }
 
@@ -41,6 +46,17 @@ spec fn date_of(contract: Contract, trigger: Trigger) -> Date? {
   }
 }
 
+// Where a trigger's date comes from: the nearest event, or day that a duty is done, up its chain.
+spec fn source_of(contract: Contract, trigger: Trigger) -> Trigger {
+  decreases if trigger is :due(id) { contract.duties.depth(id) + 1 } else { 0 }
+
+  if trigger is :due(id) and contract.duty(id) is some(duty) {
+    source_of(contract, duty.trigger)
+  } else {
+    trigger
+  }
+}
+
 pub fn timing_of(contract: Contract, trigger: Trigger, allowance: Allowance) -> Timing {
   require if trigger.duty() is some(id) { contract.duties.all.has(id) } else { true }
   claim terminates
@@ -48,6 +64,7 @@ pub fn timing_of(contract: Contract, trigger: Trigger, allowance: Allowance) -> 
   // A duty waits just when its trigger has no date, and what it waits for is a date to be entered.
   claim (result is :waiting(_)) == not is_known(contract, trigger)
   claim if result is :waiting(cause) { not is_known(contract, cause) and cause is not :due(_) }
+  claim if result is :waiting(cause) { cause == source_of(contract, trigger) }
 
   // A date is never a guess. It's counted from the trigger's own date, with the listed holidays.
   claim match date_of(contract, trigger) {
@@ -82,10 +99,20 @@ fn duty_in(contract: Contract, id: DutyId) -> read Duty {
 // One line of a party's list.
 pub data Entry { key id: DutyId, duty: Duty, timing: Timing, clause: Clause }
 
+// Whether it has one of this contract's duties, with that duty's own clause and deadline.
+pub spec fn Entry.belongs_to(self, contract: Contract) -> Bool {
+  contract.duty(@id) == @duty
+    and contract.clauses.get(@duty.clause) == @clause
+    and @timing.due() == due_date(contract, @id)
+}
+
+pub spec fn due_date(contract: Contract, id: DutyId) -> Date? { date_of(contract, :due(id)) }
+
 pub fn entry_for(contract: Contract, id: DutyId) -> Entry {
   claim result.id == id and contract.duty(id) == result.duty
   claim contract.clauses.get(result.duty.clause) == result.clause
   claim result.timing == timing_of(contract, result.duty.trigger, result.duty.allowance)
+  claim result.belongs_to(contract)
 
   duty = duty_in(contract, id)
   timing = timing_of(contract, duty.trigger, duty.allowance)
@@ -93,6 +120,9 @@ pub fn entry_for(contract: Contract, id: DutyId) -> Entry {
 }
 
 pub fn all_entries(contract: Contract) -> List<Entry> {
+  claim result.map(entry => entry.id) == contract.duties.all.keys()
+  claim every entry in result { entry.belongs_to(contract) }
+
   contract.duties.all.keys().map(id => entry_for(contract, id))
 }
 
@@ -125,6 +155,12 @@ pub const soon_days = 7
 pub type Standing = overdue | soon | later | undated | done
 
 pub fn Entry.standing(self, today: Date) -> Standing {
+  // A missed deadline always shows, and nothing else is called overdue.
+  claim (result == :overdue)
+    == (@duty.done_on is none and @timing is :dated(_, due) and due < today)
+  claim (result == :undated) == (@duty.done_on is none and @timing is not :dated(_, _))
+  claim (result == :done) == (@duty.done_on is not none)
+
   if @duty.done_on is not none { return :done }
   due = @timing.due() else return :undated
   if due < today { return :overdue }
@@ -137,6 +173,11 @@ pub fn next_deadline(entries: [Entry]) -> (Date, Entry)? {
     if entry.duty.done_on is none and entry.timing.due() is some(due) {
       result is some((next, _)) and next <= due
     }
+  }
+
+  // It's the deadline of one of these entries, which isn't done.
+  claim if result is some((next, entry)) {
+    entries.has(entry) and entry.duty.done_on is none and entry.timing.due() == next
   }
 
   entry = try entries.min_by(it => it.place())
