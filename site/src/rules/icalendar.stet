@@ -2,6 +2,7 @@
 import crc
 import time { Date }
 import ./contract { Contract }
+import ./duties { Duty }
 import ./quoting { Outline }
 import ./schedule { Entry }
 import ./wording
@@ -13,45 +14,93 @@ const reminders = ["-P6DT15H", "-PT15H"]
 
 // A duty that's waiting has no date, and so stays out of the calendar.
 pub fn deadlines(contract: Contract) -> List<(Date, Entry)> {
-  schedule.all_entries(contract).filter_map(entry => {
-    if entry.duty.done_on is none { some((try entry.timing.due(), entry)) } else { none }
-  })
+  // No open deadline is dropped.
+  claim every id, duty in contract.duties.all {
+    if duty.done_on is none and schedule.due_date(contract, id) is not none {
+      any (_, entry) in result { entry.id == id }
+    }
+  }
+
+  // None is made up, moved or repeated.
+  claim every (due, entry) in result {
+    entry.belongs_to(contract)
+      and entry.duty.done_on is none
+      and schedule.due_date(contract, entry.id) == due
+  }
+
+  claim every later in 0..result.size {
+    every earlier in 0..later { result[earlier].1.id != result[later].1.id }
+  }
+
+  entries = schedule.all_entries(contract)
+  var found = List<(Date, Entry)>()
+  for at, entry in entries {
+    invariant every (_, kept) in found { entries[..at].has(kept) }
+
+    if entry.duty.done_on is none and entry.timing.due() is some(due) { found.push((due, entry)) }
+  }
+
+  found
 }
 
 pub fn write(contract: Contract, contract_id: Int, now: Moment) -> Text {
-  outline = Outline(contract.clauses)
   var lines: List<Text> = [
     "BEGIN:VCALENDAR",
     "VERSION:2.0",
     "PRODID:-//Contract Duty Highlighter//EN",
   ]
+  for event in events(contract, contract_id, now) { lines.extend(event) }
+
+  lines.push("END:VCALENDAR")
+  lines.map(line => "{folded(line)}\r\n").join("")
+}
+
+// The lines of each of the file's events.
+fn events(contract: Contract, contract_id: Int, now: Moment) -> List<List<Text>> {
+  // There's one for each deadline, which gives its day and says who must do what.
+  claim result.size == deadlines(contract).size and every at, (due, entry) in deadlines(contract) {
+    result[at].has(start_line(due)) and result[at].has(summary_line(entry.duty, contract.title))
+  }
+
+  outline = Outline(contract.clauses)
+  var found = List<List<Text>>()
   for (due, entry) in deadlines(contract) {
     details = "{wording.rule(contract, entry.duty)}\n\n{wording.quotation(outline, entry)}"
-    lines.extend([
+    fields: List<Text> = [
       "BEGIN:VEVENT",
       // The id stays the same when a date moves, so that a calendar can update its copy.
       "UID:duty-{contract_id}-{Int(entry.id)}-{crc.crc32(0, entry.clause.text)}",
       "DTSTAMP:{compact(time.format(now).first_bytes(19))}Z",
-      "DTSTART;VALUE=DATE:{compact("{due}")}",
-      "SUMMARY:{escaped("{entry.duty.party}: {entry.duty.action} ({contract.title})")}",
+      start_line(due),
+      summary_line(entry.duty, contract.title),
       "DESCRIPTION:{escaped(details)}",
-    ])
+    ]
 
-    for offset in reminders {
-      lines.extend([
-        "BEGIN:VALARM",
-        "ACTION:DISPLAY",
-        "DESCRIPTION:{escaped(entry.duty.action)}",
-        "TRIGGER:{offset}",
-        "END:VALARM",
-      ])
-    }
-
-    lines.push("END:VEVENT")
+    found.push(fields + alarms(entry.duty) + ["END:VEVENT"])
   }
 
-  lines.push("END:VCALENDAR")
-  lines.map(line => "{folded(line)}\r\n").join("")
+  found
+}
+
+fn start_line(due: Date) -> Text { "DTSTART;VALUE=DATE:{compact("{due}")}" }
+
+fn summary_line(duty: Duty, title: Str) -> Text {
+  "SUMMARY:{escaped("{duty.party}: {duty.action} ({title})")}"
+}
+
+fn alarms(duty: Duty) -> List<Text> {
+  var lines = List<Text>()
+  for offset in reminders {
+    lines.extend([
+      "BEGIN:VALARM",
+      "ACTION:DISPLAY",
+      "DESCRIPTION:{escaped(duty.action)}",
+      "TRIGGER:{offset}",
+      "END:VALARM",
+    ])
+  }
+
+  lines
 }
 
 fn compact(moment: Str) -> Text { moment.replace("-", "").replace(":", "") }

@@ -122,6 +122,9 @@ pub fn entry_for(contract: Contract, id: DutyId) -> Entry {
 pub fn all_entries(contract: Contract) -> List<Entry> {
   claim result.map(entry => entry.id) == contract.duties.all.keys()
   claim every entry in result { entry.belongs_to(contract) }
+  claim every later in 0..result.size {
+    every earlier in 0..later { result[earlier].id != result[later].id }
+  }
 
   contract.duties.all.keys().map(id => entry_for(contract, id))
 }
