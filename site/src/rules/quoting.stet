@@ -95,6 +95,9 @@ fn open_item(edit open: List<Opener>, all: [Clause], position: Size) {
     open.truncate(beside)
   }
 
+  // A list with no opening words opens itself, so that the words that close it have a place. With
+  // an empty path, they would quote the whole contract, and be in every later quote.
+  if open.is_empty() { open.push(Opener { position, numbering: none }) }
   open.push(Opener { position, numbering })
 }
 

@@ -159,3 +159,16 @@ test "an item that's added later doesn't come under the last numbered clause" {
   contract.append_text("(a) Bo shall pay.")
   expect quotes(contract) == ["Ann shall sign.", "(a) Bo shall pay."]
 }
+
+test "the words that close a list with no opening words are quoted with that list alone" {
+  list = "(a) wash; and\n(b) dry,\n\nin each case within 5 days."
+  is_added = each(false, true)
+  var contract = Contract("Test", if is_added { "1. Cy shall sign." } else { "" })
+  contract.append_text("{list}\n2. Bo shall pay.")
+  expect quotes(contract)[if is_added { 1 } else { 0 }..] == [
+    "(a) wash; and",
+    "(b) dry,",
+    "(a) wash; and (b) dry, in each case within 5 days.",
+    "Bo shall pay.",
+  ]
+}
