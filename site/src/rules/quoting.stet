@@ -6,10 +6,64 @@ import ./marks { Mark, Run }
 // A path has the positions of all that a clause comes under, outermost first, and then its own. A
 // paragraph that only carries on a clause or an item has the same path as that.
 pub type Outline { clauses: List<Clause>, paths: List<List<Size>> }
+  claim @paths.size == @clauses.size
+  claim every position, path in @paths {
+    path.size > 0 and is_one_stretch(@clauses, path[0], position)
+  }
+  claim every item, path in @paths {
+    every clause in 0..item {
+      if is_item_of(@clauses, item, clause) { path.starts_with(@paths[clause]) }
+    }
+  }
+
+spec fn is_numbered(clause: Clause) -> Bool {
+  not clause.is_item() and not clause.marker.is_empty()
+}
+
+// Whether it's in the unbroken list of items that follows this numbered clause.
+spec fn is_item_of(all: [Clause], item: Int, clause: Int) -> Bool {
+  0 <= clause < item < all.size
+    and is_numbered(all[clause])
+    and every at in clause + 1..=item { all[at].is_item() and not begins_added_text(all, at) }
+}
+
+// Whether it's a numbered clause that no earlier one leads into, as "3.2 ... shall:" does 3.2.1.
+spec fn starts_afresh(all: [Clause], position: Int) -> Bool {
+  0 <= position < all.size
+    and is_numbered(all[position])
+    and every at in 0..position { not may_come_under(all[position], all[at]) }
+}
+
+// Whether no clause starts afresh on the way from the first of these to the last.
+spec fn is_one_stretch(all: [Clause], first: Int, last: Int) -> Bool {
+  first <= last and every at in first + 1..=last { not starts_afresh(all, at) }
+}
 
 pub fn Outline.new(all: [Clause]) -> Outline {
+  claim result.clauses == all
+
   var paths = List<List<Size>>(), open = List<Opener>()
   for position, clause in all {
+    invariant paths.size == position
+    invariant open.first()?.numbering is none
+    invariant every it in open { it.position < position }
+    invariant every it in open { is_one_stretch(all, it.position, position - 1) }
+    invariant every it in open { it.numbering is none or all[it.position].is_item() }
+    invariant every at in 0..position {
+      paths[at].size > 0 and is_one_stretch(all, paths[at][0], at)
+    }
+
+    invariant every item in 0..position {
+      every above in 0..item {
+        if is_item_of(all, item, above) { paths[item].starts_with(paths[above]) }
+      }
+    }
+
+    // A numbered clause stays open for as long as its list goes on.
+    invariant every above in 0..position {
+      if is_item_of(all, position, above) { holds_open(open, paths[above]) }
+    }
+
     if begins_added_text(all, position) { open.clear() }
     if clause.is_item() {
       open_item(edit open, all, position)
@@ -19,10 +73,21 @@ pub fn Outline.new(all: [Clause]) -> Outline {
       place_paragraph(edit open, all, position)
     }
 
-    paths.push(open.map(it => it.position))
+    prove open.size > 0
+    prove every it in open { is_one_stretch(all, it.position, position) }
+    path = open.map(it => it.position)
+    prove path.size == open.size
+    prove path[0] == open[0].position
+    prove is_one_stretch(all, path[0], position)
+    paths.push(path)
   }
 
   Outline { clauses: all, paths }
+}
+
+spec fn holds_open(open: [Opener], path: [Size]) -> Bool {
+  path.size <= open.size
+    and every at, position in path { open[at].position == position and open[at].numbering is none }
 }
 
 // The positions of the clauses and items that make up a quote.
@@ -30,6 +95,19 @@ fn Outline.quoted(self, marked: Size) -> List<Size> {
   require marked < @paths.size
   claim result.has(marked)
   claim every at in 1..result.size { result[at - 1] < result[at] }
+  claim every position in result { position < @clauses.size }
+
+  // A numbered clause is never quoted without its items, nor one of those without the clause.
+  claim every other in 0..@clauses.size {
+    if is_item_of(@clauses, other, marked) or is_item_of(@clauses, marked, other) {
+      result.has(other)
+    }
+  }
+
+  // A quote never reaches into another numbered clause, unless the one leads into the other.
+  claim every other in result {
+    is_one_stretch(@clauses, min(marked, other), max(marked, other))
+  }
 
   own = @paths[marked]
   var found = List<Size>()
@@ -80,11 +158,16 @@ fn begins_added_text(all: [Clause], position: Size) -> Bool {
 
 // Clause 3.2.1 comes under "3.2 The Customer shall:", but 3.2 doesn't need the heading "3. Tests".
 fn open_clause(edit open: List<Opener>, all: [Clause], position: Size) {
-  open.retain(it => {
-    leads_in(all[it.position]) and all[position].label.starts_with("{all[it.position].label}.")
-  })
-
+  open.retain(it => may_come_under(all[position], all[it.position]))
   open.push(Opener { position, numbering: none })
+}
+
+fn may_come_under(clause: Clause, above: Clause) -> Bool {
+  claim if result {
+    not above.is_item() and clause.label.starts_with("{above.label}.")
+  }
+
+  leads_in(above) and not above.is_item() and clause.label.starts_with("{above.label}.")
 }
 
 // An item stands beside the last that's numbered like it, or else under whatever came before it.
@@ -115,6 +198,18 @@ fn numbering_of(open: [Opener], all: [Clause], position: Size) -> Numbering {
 
 // A paragraph with no marker stands alone, unless it's in the middle of a list or of a clause.
 fn place_paragraph(edit open: List<Opener>, all: [Clause], position: Size) {
+  proved require if open.is_empty() {
+    position == 0 or begins_added_text(all, position)
+  } else {
+    open[0].numbering is none
+  }
+
+  proved require every it in open {
+    it.numbering is none or all.get(it.position) is some(item) and item.is_item()
+  }
+
+  claim open.size > 0 and open[0].numbering is none
+
   previous = all.get(position - 1) else return open_clause(edit open, all, position)
   if interrupts_list(open, all, position) { return }
   is_inside = all[position].has_number() or is_in_item(open)
