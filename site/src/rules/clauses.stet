@@ -34,9 +34,18 @@ fn is_title(words: [Text]) -> Bool {
     and not words.any(word => ends_phrase(word) or word is "shall" | "must" | "will" | "may")
 }
 
+// The letters, digits and punctuation of ASCII that are in some text.
+spec fn inked(text: [u8]) -> [u8] { text.filter(byte => byte is '!'..='~') }
+
 pub fn words_of(text: Str) -> List<Text> {
+  claim inked(result.flat_map(word => word.bytes)) == inked(text.bytes)
+
   var words = List<Text>(), word = ""
   for char in "{text} ".chars {
+    invariant inked(words.flat_map(it => it.bytes)) + inked(word.bytes) + inked(_rest.bytes)
+      == inked(text.bytes)
+    invariant if _rest.size == 0 { word.size == 0 } else { _rest.bytes.last() == ' ' }
+
     if char is '!'..='~' or not unicode.trim("{char}").is_empty() {
       word.push_char(char)
     } else if not word.is_empty() {

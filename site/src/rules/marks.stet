@@ -28,9 +28,18 @@ pub fn pen_at(marks: [Mark], word: Int) -> Pen? {
 // Neighboring words that look alike. A flag points out words that may need marking.
 pub data Run { text: Text, pen: Pen?, is_flagged: Bool }
 
+// How some words read, with a space before each.
+pub spec fn spaced(words: [Text]) -> [u8] { words.flat_map(word => " {word}".bytes) }
+
+pub spec fn reading(shown: [Run]) -> [u8] { shown.flat_map(run => " {run.text}".bytes) }
+
 pub fn runs(words: [Text], marks: [Mark], flagged: [Span] = []) -> List<Run> {
+  claim reading(result) == spaced(words)
+
   var found = List<Run>()
   for position, word in words {
+    invariant reading(found) == spaced(words[..position])
+
     pen = pen_at(marks, position)
     is_flagged = flagged.any(span => span.has(position))
     if edit found.last() is some(run) and run.pen == pen and run.is_flagged == is_flagged {

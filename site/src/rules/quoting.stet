@@ -125,11 +125,38 @@ fn Outline.quoted(self, marked: Size) -> List<Size> {
   found
 }
 
+// The words of these clauses, with "…" for each gap. Every marker is kept but an opening number.
+spec fn Outline.wording(self, positions: [Size]) -> [u8] {
+  last = positions.last() else return []
+  clause = @clauses.get(last) else return []
+  earlier = positions[..positions.size - 1]
+  opening = @wording(earlier)
+  has_gap = opening.size > 0 and earlier.last() is some(previous) and previous + 1 < last
+  has_marker = clause.is_item() or opening.size > 0 and clause.marker.size > 0
+  opening
+    + (if has_gap { " …".bytes } else { [] })
+    + (if has_marker { " {clause.marker}".bytes } else { [] })
+    + marks.spaced(clause.words())
+}
+
 // The highlights count words in the clause or item that was marked, and show only there.
 pub fn Outline.quote(self, marked: Size, highlights: [Mark] = []) -> List<Run> {
+  require marked < @clauses.size
+
+  // It reads as the picked clauses do, word for word and in order, whatever is highlighted.
+  claim marks.reading(result) == @wording(@quoted(marked))
+
+  // None of the words that were marked is ever left out.
+  claim marks.reading(result).contains(marks.spaced(@clauses[marked].words()))
+
   positions = @quoted(marked)
   var runs = List<Run>()
   for at, position in positions {
+    invariant marks.reading(runs) == @wording(positions[..at])
+    invariant if positions[..at].has(marked) {
+      marks.reading(runs).contains(marks.spaced(@clauses[marked].words()))
+    }
+
     clause = @clauses[position]
     is_inside = not runs.is_empty()
     if is_inside and positions[at - 1] + 1 < position { runs.push(unmarked("…")) }
