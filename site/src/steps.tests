@@ -65,7 +65,7 @@ pub fn open_marked_sale() -> BrowserTab {
       event_name: "Renewal",
     },
   ] {
-    draft.save(edit contract)
+    _ = draft.save(edit contract)
   }
 
   open_saved(json.encode(contract))

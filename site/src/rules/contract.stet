@@ -62,6 +62,12 @@ pub fn Contract.parties(self) -> List<Text> {
 // Spells a party's name as it was spelled before, so that "client" doesn't get a list of its own.
 // The duty that's being edited doesn't count, or its spelling could never be put right.
 pub fn Contract.party_named(self, name: Str, editing: DutyId? = none) -> Text {
+  claim if any id, duty in @duties.all { id != editing and is_same_name(duty.party, name) } {
+    is_same_name(result, name) and any _, duty in @duties.all { duty.party == result }
+  } else {
+    result == unicode.trim(name)
+  }
+
   for id, duty in @duties.all {
     if id != editing and is_same_name(duty.party, name) { return duty.party }
   }
@@ -70,6 +76,11 @@ pub fn Contract.party_named(self, name: Str, editing: DutyId? = none) -> Text {
 }
 
 pub fn Contract.event_named(self, name: Str) -> EventId? {
+  claim match result {
+    some(id) => @events.get(id) is some(event) and is_same_name(event.name, name)
+    none => every _, event in @events { not is_same_name(event.name, name) }
+  }
+
   for id, event in @events {
     if is_same_name(event.name, name) { return id }
   }

@@ -2,7 +2,7 @@
 import unicode
 import ./allowance { Allowance, Count, Unit }
 import ./calendar { Direction }
-import ./contract { Contract, Event }
+import ./contract { Contract, Event, has_same_details }
 import ./duties { Duty, DutyId, Refusal, Trigger }
 import ./limits { Limit }
 import ./marks { Mark, Pen, Span }
@@ -25,8 +25,19 @@ pub data Draft {
   marks: List<Mark> = [],
 }
 
+// Whether the duty has this draft's time allowance, clause and highlights.
+spec fn Draft.gives_terms_of(self, duty: Duty) -> Bool {
+  @count == duty.allowance.count
+    and @unit == duty.allowance.unit
+    and @direction == duty.allowance.direction
+    and @clause == duty.clause
+    and @marks == duty.marks
+}
+
 pub fn Draft.of(id: DutyId, duty: Duty, words: [Text]) -> Draft {
   claim result.direction == duty.allowance.direction
+  claim result.id == id and result.gives_terms_of(duty) and result.trigger == duty.trigger
+  claim result.party == duty.party and result.action == duty.action
 
   Duty { party, action, trigger, clause, marks, .. } = duty
   Allowance { count, unit, direction } = duty.allowance
@@ -103,6 +114,12 @@ fn Draft.allowance(self) -> Allowance? {
 // The parts that still have to be filled in.
 pub fn Draft.gaps(self) -> List<Text> {
   claim if @direction is none { not result.is_empty() }
+  claim result.is_empty()
+    == (@count is not none
+      and @direction is not none
+      and unicode.trim(@party).size > 0
+      and unicode.trim(@action).size > 0
+      and (@trigger is not none or unicode.trim(@event_name).size > 0))
 
   var gaps = List<Text>()
   if unicode.trim(@party).is_empty() { gaps.push("who") }
@@ -129,11 +146,64 @@ pub fn Draft.preview(self, contract: Contract) -> Timing? {
   schedule.timing_of(contract, trigger, try @allowance())
 }
 
-pub fn Draft.save(self, edit contract: Contract) {
+pub fn Draft.save(self, edit contract: Contract) -> DutyId {
   claim before Contract.add_duty(_, saved) { saved.allowance.direction == @direction }
   claim before Contract.change_duty(_, _, saved) { saved.allowance.direction == @direction }
 
+  // The duty is saved as it was drafted, and keeps the day that it was done. A new one has none.
+  claim if succeeds {
+    contract.duty(result) is some(saved)
+      and @gives_terms_of(saved)
+      and saved.party == (old contract).party_named(@party, editing: @id)
+      and saved.action == unicode.trim(@action)
+      and saved.done_on == (old contract).duty(result)?.done_on
+  }
+
+  // Its trigger is the one that was chosen or named. An event that has to be made has no date.
+  claim if succeeds and contract.duty(result) is some(saved) {
+    if @trigger is some(chosen) {
+      saved.trigger == chosen
+    } else if (old contract).event_named(@event_name) is some(named) {
+      saved.trigger == :event(named)
+    } else {
+      saved.trigger is :event(made)
+        and not (old contract.events).has(made)
+        and contract.events.get(made) is some(event)
+        and event.name == unicode.trim(@event_name)
+        and event.date is none
+    }
+  }
+
+  // It replaces only the duty that was being edited, and leaves the rest of the contract alone.
+  claim if succeeds {
+    if @id is some(id) { result == id } else { (old contract).duty(result) is none }
+  }
+
+  claim if fails {
+    identical(contract, old contract)
+  } else {
+    has_same_details(old contract, contract)
+      and (every id, event in old contract.events { contract.events.get(id) == event })
+      and every id: DutyId { id == result or contract.duty(id) == (old contract).duty(id) }
+  }
+
+  // It's refused only for something that has gone, or else for a circle, whose duties are named.
+  claim if not @fits(old contract) {
+    fails :missing
+  } else if @id is some(id)
+      and @trigger is some(chosen)
+      and (old contract.duties).objection(id, chosen) is some(objection) {
+    fails :circular(circle) and objection == :circular(circle)
+  } else {
+    succeeds
+  }
+
   allowance = @allowance() else panic("a draft is saved only once it has no gaps")
+
+  // This comes first, so that a duty that's refused doesn't leave its new event behind.
+  is_removed = @id is some(id) and contract.duty(id) is none
+  if is_removed or @clause >= contract.clauses.size { fail Refusal.missing }
+
   trigger = @known_trigger(contract)
     else Trigger.event(contract.add_event(Event { name: unicode.trim(@event_name) }))
   duty = Duty {
@@ -145,9 +215,14 @@ pub fn Draft.save(self, edit contract: Contract) {
     marks: @marks,
   }
 
-  if @id is some(id) {
-    contract.change_duty(id, Duty { ..duty, done_on: contract.duty(id)?.done_on })
-  } else {
-    _ = contract.add_duty(duty)
-  }
+  id = @id else return contract.add_duty(duty)
+  contract.change_duty(id, Duty { ..duty, done_on: contract.duty(id)?.done_on })
+  id
+}
+
+// Whether the contract still has the draft's clause, its trigger and the duty that it's an edit of.
+spec fn Draft.fits(self, contract: Contract) -> Bool {
+  @clause < contract.clauses.size
+    and (if @trigger is some(chosen) { contract.has_trigger(chosen) })
+    and (if @id is some(id) { contract.duties.all.has(id) })
 }

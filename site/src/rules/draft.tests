@@ -5,7 +5,7 @@ import ./spotting
 fn saved_direction(take contract: Contract, draft: Draft) -> Direction? {
   filled = Draft { ..draft, party: "Ann", action: "Act", count: 1, event_name: "Tea" }
   if not filled.gaps().is_empty() { return none }
-  filled.save(edit contract)
+  _ = filled.save(edit contract)
   (try contract.duties.all.values().last()).allowance.direction
 }
 
@@ -95,7 +95,7 @@ test "a saved duty starts from its own direction, but doesn't pass a limit's on 
   words = contract.clauses[0].words()
   var draft = spotting.suggest(contract, 0, spotting.unmarked(contract, 0)[0])
   if direction == :before { draft.choose_direction(direction) }
-  draft.save(edit contract)
+  _ = draft.save(edit contract)
 
   draft = Draft.of(contract.duties.all.keys()[0], contract.duties.all.values()[0], words)
   expect draft.direction == direction
@@ -107,4 +107,11 @@ test "a duty whose highlight runs past its clause can still be edited" {
   stray = Mark { pen: :allowance, span: Span.between(0, 9) }
   duty = Duty { ..helpers.duty(:done(DutyId(1)), direction: :before), marks: [stray] }
   expect Draft.of(DutyId(2), duty, ["Pay."]).direction == :before
+}
+
+test "an edit of a duty that has been removed leaves no new event behind" {
+  var contract = Contract("Test", "Ann shall pay.")
+  draft = Draft { id: DutyId(7), clause: 0, count: 1, direction: :after, event_name: "Tea" }
+  expect draft.save(edit contract) fails :missing
+  expect contract.events.is_empty()
 }

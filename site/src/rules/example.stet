@@ -36,5 +36,4 @@ fn mark(edit contract: Contract, label: Str, trigger: Trigger? = none) -> DutyId
     else panic("the example has no such clause")
   draft = spotting.suggest(contract, clause, spotting.unmarked(contract, clause)[0])
   Draft { ..draft, trigger }.save(edit contract)
-  contract.duties.all.keys().last() else panic("a duty has just been added")
 }

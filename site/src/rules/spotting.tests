@@ -51,7 +51,7 @@ test "one duty doesn't hide two limits that are alike" {
     event_name: "Tea",
   }
 
-  typed.save(edit contract)
+  _ = typed.save(edit contract)
   expect unmarked(contract, 0).map(limit => limit.span.first) == [10]
 }
 

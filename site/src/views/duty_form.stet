@@ -18,7 +18,7 @@ pub view DutyForm(contract: Contract, initial: Draft) {
 
   fn save() {
     finished = copy @draft
-    if finished.gaps().is_empty() { desk.submit(it => finished.save(edit it)) }
+    if finished.gaps().is_empty() { desk.submit(it => _ = finished.save(edit it)) }
   }
 
   <dialog.AlertDialog class="duty-dialog" aria-label={@title} on.close={screen.close_form()}>
