@@ -6,6 +6,9 @@ import ./desk
 import ./views/start { Start }
 import ./views/workspace { Workspace }
 
+// Deleting a contract can't be undone, so it takes a yes.
+claim before desk.remove(_) { dialog.confirm returned true }
+
 view Page() {
   if desk.current is some(contract) {
     <Workspace key={desk.open_id} contract={contract}/>

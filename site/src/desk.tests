@@ -55,3 +55,16 @@ test "when many deadlines move, they're counted" {
   add_holiday(tab, "2027-03-01")
   expect tab.is_visible("3 deadlines have changed.")
 }
+
+test "a duty's form goes with its clause, if another tab undoes adding that" {
+  tab = open_marked_sale()
+  tab.click("Rename or add text")
+  tab.type("Text to add at the end", "3.1 The Seller shall sing.")
+  tab.click("Save")
+  other = open_tab("/")
+  other.click("Mark a duty in clause 3.1")
+  tab.click("Undo")
+  expect other.count(css("dialog")) == 0
+  tab.click("Redo")
+  expect other.count(css("dialog")) == 0
+}

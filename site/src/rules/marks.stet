@@ -52,6 +52,20 @@ pub fn runs(words: [Text], marks: [Mark], flagged: [Span] = []) -> List<Run> {
   found
 }
 
+pub fn plain_text(shown: [Run]) -> Text {
+  claim if shown.is_empty() { result == "" } else { " {result}".bytes == reading(shown) }
+
+  var text = ""
+  for at, run in shown {
+    invariant if at == 0 { text == "" } else { " {text}".bytes == reading(shown[..at]) }
+
+    if at > 0 { text.add(" ") }
+    text.add(run.text)
+  }
+
+  text
+}
+
 test "highlighting never changes the wording" (words: List<Text>, marks: List<Mark>) {
   expect runs(words, marks).map(run => run.text).join(" ") == words.join(" ")
 }

@@ -6,6 +6,7 @@ import ./contract { Contract }
 import ./duties { Duty, DutyId, Refusal, Trigger }
 import ./quoting { Outline }
 import ./schedule { Entry, Standing, Timing }
+import ./marks
 
 pub const weekday_names: [Str; 7] = ["Mon", "Tue", "Wed", "Thu", "Fri", "Sat", "Sun"]
 
@@ -26,12 +27,20 @@ pub fn countdown(due: Date, today: Date) -> Text {
 
 // This names a duty by its clause and its action, since one clause may have several.
 pub fn citation(contract: Contract, id: DutyId) -> Text {
+  claim if contract.duty(id) is some(cited) {
+    result.contains(cited.action) and result.contains(contract.clauses[cited.clause].name())
+  }
+
   duty = contract.duty(id) else return "a duty that has been removed"
   "“{duty.action}” ({contract.clauses[duty.clause].name()})"
 }
 
 pub fn quotation(outline: Outline, entry: Entry) -> Text {
-  words = outline.quote(entry.duty.clause).map(run => run.text).join(" ")
+  // An export has all that the screen quotes, and says which clause it's from.
+  claim result.starts_with("“{marks.plain_text(outline.quote(entry.duty.clause))}”")
+  claim result.contains(entry.clause.name())
+
+  words = marks.plain_text(outline.quote(entry.duty.clause))
   "“{words}” ({entry.clause.name()})"
 }
 
@@ -90,6 +99,11 @@ pub fn day_off(due: Date, holidays: Holidays) -> Text {
 }
 
 pub fn refusal(contract: Contract, reason: Refusal) -> Text {
+  // Every duty on a circle is cited, and so has its clause named.
+  claim if reason is :circular(named) | :needed_by(named) {
+    every id in named { result.contains(citation(contract, id)) }
+  }
+
   match reason {
     :circular(circle) => circle_of(circle.map(id => citation(contract, id)))
     :needed_by(followers) => {

@@ -63,8 +63,17 @@ view Sections(contract: Contract) {
 }
 
 view OpenForm(contract: Contract, form: Form) {
+  // Another tab may undo adding the text that's being marked here.
+  live has_lost_clause = form is :duty(draft) and draft.clause >= contract.clauses.size
+
+  task close_without_clause {
+    run while @has_lost_clause
+
+    screen.close_form()
+  }
+
   match form {
-    :duty(draft) => <DutyForm contract={contract} initial={draft}/>
+    :duty(draft) => if not @has_lost_clause { <DutyForm contract={contract} initial={draft}/> }
     :event(id) => <EventForm contract={contract} id={id}/>
     :details => <DetailsForm contract={contract}/>
     :done(id) => <DoneForm contract={contract} id={id}/>
