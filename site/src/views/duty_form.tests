@@ -1,5 +1,5 @@
 import test_tabs { css, open_tab }
-import ../steps { fill_duty, open_marked_sale, open_sale }
+import ../steps { enter_date, fill_duty, mark_done, open_marked_sale, open_sale }
 
 with test_tabs
 
@@ -114,4 +114,16 @@ test "a trigger that another tab has removed is refused" {
   tab.click("Save duty")
   expect tab.has_text(css("dialog .alert"), "has been removed")
   expect other.count(css(".note")) == 2
+}
+
+test "an edit keeps the day that another tab has just marked the duty done" {
+  tab = open_marked_sale()
+  enter_date(tab, "Inspect", "2027-02-23")
+  tab.click("Buyer: Inspect")
+  tab.type("Time allowed", "2")
+  tab.type("Unit", "weeks")
+  mark_done(open_tab("/"), "Inspect", "2027-02-25")
+  tab.click("Save duty")
+  expect tab.texts(css(".tile")) == ["Waiting", "Tue 9 Mar 2027", "Thu 4 Mar 2027"]
+  expect tab.is_visible("Done Thu 25 Feb 2027")
 }
