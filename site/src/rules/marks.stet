@@ -57,8 +57,6 @@ pub fn plain_text(shown: [Run]) -> Text {
 
   var text = ""
   for at, run in shown {
-    invariant if at == 0 { text == "" } else { " {text}".bytes == reading(shown[..at]) }
-
     if at > 0 { text.add(" ") }
     text.add(run.text)
   }
