@@ -36,6 +36,10 @@ pub spec fn counted(start: Int, end: Int, direction: Direction, holidays: Holida
 }
 
 pub fn edge_of_calendar(direction: Direction) -> DayNumber {
+  // A count may give up here, so an edge that moved in would excuse a missing date.
+  claim Date.from_day_number(result) is Date { year, month, day }
+    and (year, month, day) == if direction == :after { (9999, 12, 31) } else { (0, 1, 1) }
+
   if direction == :after { last_day } else { first_day }
 }
 
