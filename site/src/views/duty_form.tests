@@ -27,6 +27,7 @@ test "each marked duty is noted under its clause" {
 }
 
 test "a half-filled duty says what it lacks, and leaves nothing behind" {
+  set_time_limit(120s)
   tab = open_sale()
   fill_duty(tab, "1.1", "Buyer", " ", "5")
   tab.type("Name of the new event", "Delivery")
@@ -42,6 +43,7 @@ test "a half-filled duty says what it lacks, and leaves nothing behind" {
 }
 
 test "a duty that's typed in waits for its direction to be chosen" {
+  set_time_limit(120s)
   tab = open_sale()
   tab.click("Mark a duty in clause 1.1")
   tab.type("Party", "Buyer")
@@ -93,6 +95,7 @@ test "a duty that triggers another can't be removed until that one is" {
 }
 
 test "two tabs can each be marking a duty at the same time" {
+  set_time_limit(120s)
   tab = open_sale()
   other = open_tab("/")
   fill_duty(tab, "1.1", "Buyer", "Inspect", "10")

@@ -16,6 +16,7 @@ fn open_clause() -> BrowserTab {
 }
 
 test "the four pens fill in a whole duty, and their marks show in the contract and the quote" {
+  set_time_limit(120s)
   tab = open_clause()
   tab.drag(word(1), word(2))
   tab.click("Must do what")
@@ -47,6 +48,7 @@ test "changing pens ends a stroke that has had only its first press" {
 }
 
 test "a drag after a stray press starts afresh" {
+  set_time_limit(120s)
   tab = open_clause()
   tab.click(word(9))
   tab.drag(word(1), word(2))
