@@ -109,8 +109,13 @@ test "a backup opens in another browser" {
   expect tab.texts(css(".tile")) == ["Tue 9 Mar 2027", "Waiting", "Waiting"]
 }
 
-test "a backup with a circle, or a duty that has no clause, is turned away" {
-  (sound, damaged) = each((`{"event":1}`, `{"due":3}`), (`"clause":3`, `"clause":4`))
+test "a backup with a circle, or a duty that has no clause or trigger, is turned away" {
+  (sound, damaged) = each(
+    (`{"event":1}`, `{"due":3}`),
+    (`"clause":3`, `"clause":4`),
+    (`{"event":1}`, `{"event":9}`),
+    (`{"done":2}`, `{"done":9}`),
+  )
   tab = open_elsewhere(backup_of_sale().replace(sound, damaged))
   expect tab.is_visible("That file isn't a backup from this page, or it's damaged.")
 }
