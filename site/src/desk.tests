@@ -1,5 +1,5 @@
 import test_tabs { css, open_tab }
-import ./steps { add_holiday, enter_date, open_marked_sale, paste }
+import ./steps { add_holiday, enter_date, open_marked_sale, open_sale, paste }
 
 with test_tabs
 
@@ -67,4 +67,18 @@ test "a duty's form goes with its clause, if another tab undoes adding that" {
   expect other.count(css("dialog")) == 0
   tab.click("Redo")
   expect other.count(css("dialog")) == 0
+}
+
+test "an edit of a duty that another tab has undone isn't saved over a newer duty" {
+  tab = open_sale()
+  tab.click("Mark “ten working days after”")
+  tab.click("Save duty")
+  other = open_tab("/")
+  other.click("Edit")
+  tab.click("Undo")
+  tab.click("Mark “3 working days before”")
+  tab.click("Save duty")
+  other.click("Save duty")
+  expect tab.texts(css(".note, .rule")) == ["Buyer: Give notice", "3 working days before Renewal"]
+  expect other.has_text(css("dialog .alert"), "has been removed")
 }
