@@ -1,4 +1,6 @@
-import test_tabs { css, open_tab }
+import json
+import test_tabs { BrowserTab, css, open_tab }
+import ./rules/contract { Contract }
 import ./steps { add_holiday, enter_date, open_marked_sale, open_sale, paste }
 
 with test_tabs
@@ -81,4 +83,38 @@ test "an edit of a duty that another tab has undone isn't saved over a newer dut
   other.click("Save duty")
   expect tab.texts(css(".note, .rule")) == ["Buyer: Give notice", "3 working days before Renewal"]
   expect other.has_text(css("dialog .alert"), "has been removed")
+}
+
+type Step = add_duty | add_event | undo | redo
+
+fn take_step(tab: BrowserTab, step: Step, name: Str) {
+  match step {
+    :add_duty => if tab.count(css(".review")) > 0 {
+      tab.click(css(".review"))
+      tab.type("Action", name)
+      tab.click("Save duty")
+    }
+    :add_event => {
+      tab.click("Add an event")
+      tab.type("Event", name)
+      tab.click("Save")
+    }
+    :undo => if tab.is_enabled("Undo") { tab.click("Undo") }
+    :redo => if tab.is_enabled("Redo") { tab.click("Redo") }
+  }
+}
+
+// Open forms and exported calendars hold on to ids.
+test "an id always means the same duty or event, whatever is undone" (steps: [Step; 6]) {
+  set_time_limit(180s)
+  tab = open_sale()
+  tab.click("Events")
+  var meanings = Map<Int, Text>()
+  for at, step in steps {
+    take_step(tab, step, "Step {at}")
+    saved = json.decode<Shelf>(tab.stored(:unsent, "contracts") else "").contracts.values()[0]
+    named = saved.events.map((id, event) => (Int(id), event.name))
+      + saved.duties.all.map((id, duty) => (Int(id), duty.action))
+    for (id, name) in named { expect meanings.get_or_insert(id, name) == name }
+  }
 }
