@@ -66,7 +66,7 @@ pub fn redo_change() {
 
 // This fails only if another tab has just deleted the contract.
 fn restore(contract: Contract) {
-  _ = save(it => it = contract) catch _ { return open(none) }
+  _ = save(it => it.revert_to(contract)) catch _ { return open(none) }
 }
 
 // Returns the open contract as it was and as it is now.

@@ -1,6 +1,6 @@
 import json
+import random
 import test_tabs { BrowserTab, css, open_tab }
-import ./rules/contract { Contract }
 import ./steps { add_holiday, enter_date, open_marked_sale, open_sale, paste }
 
 with test_tabs
@@ -105,13 +105,14 @@ fn take_step(tab: BrowserTab, step: Step, name: Str) {
 }
 
 // Open forms and exported calendars hold on to ids.
-test "an id always means the same duty or event, whatever is undone" (steps: [Step; 6]) {
+test "an id always means the same duty or event, whatever is undone" {
   set_time_limit(180s)
+  var dice = random.new(each(1, 2, 3))
   tab = open_sale()
   tab.click("Events")
   var meanings = Map<Int, Text>()
-  for at, step in steps {
-    take_step(tab, step, "Step {at}")
+  for at in 0..20 {
+    take_step(tab, Step.all[dice.below(Step.all.size)], "Step {at}")
     saved = json.decode<Shelf>(tab.stored(:unsent, "contracts") else "").contracts.values()[0]
     named = saved.events.map((id, event) => (Int(id), event.name))
       + saved.duties.all.map((id, duty) => (Int(id), duty.action))

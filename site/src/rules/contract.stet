@@ -40,6 +40,15 @@ pub fn Contract.append_text(edit self, text: Str) {
   @clauses.append(clauses.split(text, earlier: @clauses.size))
 }
 
+// Takes on another version of this contract, for Undo or Redo. No id is given out again, since an
+// open form or an exported calendar may still have it.
+pub fn Contract.revert_to(edit self, version: Contract) {
+  claim identical(self, Contract { ..version, next_id: @next_id })
+  claim @next_id >= old @next_id
+
+  self = Contract { ..version, next_id: max(@next_id, version.next_id) }
+}
+
 pub fn Contract.duty(self, id: DutyId) -> read Duty? { @duties.all.get(id) }
 
 // Everyone who has a duty, in the order that they were first named.
