@@ -1,6 +1,6 @@
 import json
 import random
-import test_tabs { BrowserTab, css, open_tab }
+import test_tabs { BrowserTab, css, in_row, open_tab }
 import ./steps { add_holiday, enter_date, open_marked_sale, open_sale, paste }
 
 with test_tabs
@@ -118,4 +118,24 @@ test "an id always means the same duty or event, whatever is undone" {
       + saved.duties.all.map((id, duty) => (Int(id), duty.action))
     for (id, name) in named { expect meanings.get_or_insert(id, name) == name }
   }
+}
+
+test "renaming an event keeps the date that another tab has just given it" {
+  tab = open_marked_sale()
+  tab.click(in_row("Inspect", "Enter the date"))
+  enter_date(open_tab("/"), "Inspect", "2027-03-01")
+  tab.type("Event", "Arrival")
+  tab.click("Save")
+  expect tab.texts(css(".rule"))[0] == "10 working days after Arrival on Mon 1 Mar 2027"
+}
+
+test "Undo and Redo keep a change that this tab hasn't heard of yet" {
+  button = each("Undo", "Redo")
+  tab = open_marked_sale()
+  enter_date(tab, "Inspect", "2027-03-01")
+  if button == "Redo" { tab.click("Undo") }
+  changed = (tab.stored(:unsent, "contracts") else "").replace(`"Invoice"`, `"Bill"`)
+  tab.store(:unsent, "contracts", changed, is_heard: false)
+  tab.click(button)
+  expect tab.is_visible("Seller: Bill") and tab.is_disabled(button)
 }
