@@ -1,7 +1,7 @@
 import json
 import random
 import test_tabs { BrowserTab, css, in_row, open_tab }
-import ./steps { add_holiday, enter_date, open_marked_sale, open_sale, paste }
+import ./steps { add_holiday, enter_date, mark_done, open_marked_sale, open_sale, paste }
 
 with test_tabs
 
@@ -138,4 +138,47 @@ test "Undo and Redo keep a change that this tab hasn't heard of yet" {
   tab.store(:unsent, "contracts", changed, is_heard: false)
   tab.click(button)
   expect tab.is_visible("Seller: Bill") and tab.is_disabled(button)
+}
+
+data Form { opener: Text, entries: List<(Text, Text)> }
+
+// What's typed into the fields of each form that edits something.
+const forms: List<Form> = [
+  Form { opener: "Rename or add text", entries: [("Name", "Lease")] },
+  Form { opener: "Mon 1 Feb 2027", entries: [("Event", "Arrival"), ("Date", "2027-02-02")] },
+  Form { opener: "Change done date", entries: [("Done on", "2027-02-09")] },
+  Form {
+    opener: "Seller: Invoice",
+    entries: [("Action", "Bill"), ("Time allowed", "7"), ("Trigger", "Renewal")],
+  },
+]
+
+fn fill(tab: BrowserTab, form: Form, entry: (Text, Text)?) {
+  if not tab.is_visible(form.opener) { tab.click("Events") }
+  tab.click(form.opener)
+  if entry is some((field, text)) { tab.type(field, text) }
+}
+
+test "of two tabs with the same form open, each saves only what was changed in it" {
+  set_time_limit(180s)
+  form = forms[each(0..forms.size)]
+  theirs = form.entries[each(0..form.entries.size)]
+  mine = form.entries.get(each(0..=form.entries.size))
+  tab = open_marked_sale()
+  enter_date(tab, "Inspect", "2027-02-01")
+  mark_done(tab, "Inspect", "2027-02-08")
+  other = open_tab("/")
+
+  // The outcome should be as if one tab had made both changes.
+  fill(tab, form, mine)
+  tab.type(theirs.0, theirs.1)
+  tab.click(css("dialog .primary"))
+  expected = tab.stored(:unsent, "contracts")
+  tab.click("Undo")
+
+  fill(tab, form, mine)
+  fill(other, form, theirs)
+  other.click(css("dialog .primary"))
+  tab.click(css("dialog .primary"))
+  expect tab.stored(:unsent, "contracts") == expected
 }
