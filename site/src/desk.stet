@@ -55,13 +55,19 @@ pub fn submit(change: pure fn(edit Contract) fails Refusal) {
 }
 
 pub fn undo_change() {
-  var contract = copy (@current else return)
+  var contract = latest() else return
   if @history.undo(edit contract) { restore(contract) }
 }
 
 pub fn redo_change() {
-  var contract = copy (@current else return)
+  var contract = latest() else return
   if @history.redo(edit contract) { restore(contract) }
+}
+
+// A tab may not have heard of another's change yet. Reading it ends the history in time.
+fn latest() -> Contract? {
+  @shelf.read_again()
+  @current
 }
 
 // This fails only if another tab has just deleted the contract.

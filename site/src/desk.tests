@@ -140,21 +140,28 @@ test "Undo and Redo keep a change that this tab hasn't heard of yet" {
   expect tab.is_visible("Seller: Bill") and tab.is_disabled(button)
 }
 
-data Form { opener: Text, entries: List<(Text, Text)> }
+data Form { section: Text = "Duties", opener: Text, entries: List<(Text, Text)> }
 
 // What's typed into the fields of each form that edits something.
 const forms: List<Form> = [
   Form { opener: "Rename or add text", entries: [("Name", "Lease")] },
-  Form { opener: "Mon 1 Feb 2027", entries: [("Event", "Arrival"), ("Date", "2027-02-02")] },
+  Form {
+    section: "Events",
+    opener: "Mon 1 Feb 2027",
+    entries: [("Event", "Arrival"), ("Date", "2027-02-02")],
+  },
   Form { opener: "Change done date", entries: [("Done on", "2027-02-09")] },
   Form {
     opener: "Seller: Invoice",
-    entries: [("Action", "Bill"), ("Time allowed", "7"), ("Trigger", "Renewal")],
+    entries: [
+      ("Action", "Bill"), ("Time allowed", "7"), ("Unit", "weeks"), ("Direction", "before"),
+      ("Trigger", "Renewal"),
+    ],
   },
 ]
 
 fn fill(tab: BrowserTab, form: Form, entry: (Text, Text)?) {
-  if not tab.is_visible(form.opener) { tab.click("Events") }
+  tab.click(form.section)
   tab.click(form.opener)
   if entry is some((field, text)) { tab.type(field, text) }
 }
@@ -163,7 +170,7 @@ test "of two tabs with the same form open, each saves only what was changed in i
   set_time_limit(180s)
   form = forms[each(0..forms.size)]
   theirs = form.entries[each(0..form.entries.size)]
-  mine = form.entries.get(each(0..=form.entries.size))
+  mine = each(none, form.entries.first())
   tab = open_marked_sale()
   enter_date(tab, "Inspect", "2027-02-01")
   mark_done(tab, "Inspect", "2027-02-08")
@@ -181,4 +188,14 @@ test "of two tabs with the same form open, each saves only what was changed in i
   other.click(css("dialog .primary"))
   tab.click(css("dialog .primary"))
   expect tab.stored(:unsent, "contracts") == expected
+}
+
+test "if the storage is full, the page says so, and Undo still takes back just one change" {
+  tab = open_marked_sale()
+  tab.set_storage_full(true)
+  enter_date(tab, "Inspect", "2027-03-01")
+  enter_date(tab, "Give notice", "2027-03-31")
+  tab.click("Undo")
+  expect tab.texts(css("time.tile")) == ["Mon 15 Mar 2027"]
+  expect tab.has_text(css("body"), "Your changes couldn't be saved on this device.")
 }

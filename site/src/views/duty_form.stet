@@ -10,6 +10,7 @@ import ../rules/draft { Draft }
 import ../rules/duties { DutyId, Trigger }
 import ../rules/wording
 import ../screen
+import ./following { Follow }
 import ./pens { Highlighter }
 
 pub view DutyForm(contract: Contract, initial: Draft) {
@@ -35,6 +36,10 @@ pub view DutyForm(contract: Contract, initial: Draft) {
         <AllowanceFields draft={edit @draft}/>
         <TriggerFields contract={contract} draft={edit @draft}/>
       </div>
+      if initial.id is some(id) and contract.duty(id) is some(duty) {
+        saved = Draft.of(id, duty, contract.clauses[duty.clause].words())
+        <FollowDuty saved={saved} draft={edit @draft}/>
+      }
       <Outcome contract={contract} draft={@draft}/>
       <footer>
         if initial.id is some(id) {
@@ -51,6 +56,17 @@ pub view DutyForm(contract: Contract, initial: Draft) {
       </footer>
     </form>
   </dialog.AlertDialog>
+}
+
+view FollowDuty(saved: Draft, edit draft: Draft) {
+  <Follow saved={saved.party} field={edit @draft.party}/>
+  <Follow saved={saved.action} field={edit @draft.action}/>
+  <Follow saved={saved.count} field={edit @draft.count}/>
+  <Follow saved={saved.unit} field={edit @draft.unit}/>
+  <Follow saved={saved.direction} field={edit @draft.direction}/>
+  <Follow saved={saved.is_direction_read} field={edit @draft.is_direction_read}/>
+  <Follow saved={saved.trigger} field={edit @draft.trigger}/>
+  <Follow saved={saved.marks} field={edit @draft.marks}/>
 }
 
 view PartyField(parties: List<Text>, edit party: Text) {

@@ -7,6 +7,7 @@ import ../rules/contract { Contract, Event }
 import ../rules/duties { DutyId, EventId }
 import ../rules/wording
 import ../screen
+import ./following { Follow }
 
 view SmallForm(
   contract: Contract,
@@ -56,6 +57,10 @@ pub view EventForm(contract: Contract, id: EventId?) {
     can_save={@can_save}
     on.save={save_event(id, Event { ..@draft, name: unicode.trim(@draft.name) })}
   >
+    if id is some(known) and contract.events.get(known) is some(saved) {
+      <Follow saved={saved.date} field={edit @draft.date}/>
+      <Follow saved={saved.name} field={edit @draft.name}/>
+    }
     <DateField label="Date" day={edit @draft.date}/>
     <label>"Event" <input value={edit @draft.name}/></label>
     if @is_taken {
@@ -81,7 +86,8 @@ pub view EventForm(contract: Contract, id: EventId?) {
 fn save_done(id: DutyId, day: Date?) { desk.submit(it => it.set_done(id, day)) }
 
 pub view DoneForm(contract: Contract, id: DutyId) {
-  var day: Date? = contract.duty(id)?.done_on else screen.today
+  live offered: Date? = contract.duty(id)?.done_on else screen.today
+  var day = @offered
 
   // A day that hasn't come would be a guess, and other duties would be dated from it.
   live is_ahead = @day is some(entered) and entered > screen.today
@@ -93,6 +99,7 @@ pub view DoneForm(contract: Contract, id: DutyId) {
     on.save={save_done(id, @day)}
   >
     <p>{wording.citation(contract, id)}</p>
+    <Follow saved={@offered} field={edit @day}/>
     <DateField label="Done on" day={edit @day}/>
     if @is_ahead {
       <p class="danger" role="alert">"That day hasn't come yet."</p>
@@ -124,6 +131,7 @@ pub view DetailsForm(contract: Contract) {
     can_save={not @title.is_blank()}
     on.save={save_details(@title.trim(), @more_text)}
   >
+    <Follow saved={contract.title} field={edit @title}/>
     <label>"Name" <input value={edit @title}/></label>
     <label>
       "Text to add at the end"
