@@ -45,3 +45,15 @@ test "a doubtful number is left blank" {
 }
 
 expect read("Days pass, and each working day costs £10 a month.") == ""
+
+test "a number that's broken at the end of a line is read whole" {
+  expect read("forty-\nfive days before") == "45 days before [forty- five days before]"
+}
+
+test "week days aren't weeks" {
+  expect read("10 week days of it") == "? working_days after [10 week days of]"
+}
+
+test "the next sentence gives no direction, even past a quotation mark" {
+  expect read("“in 5 days.” Before that") == "5 days ? [5 days.”]"
+}
