@@ -57,3 +57,46 @@ test "week days aren't weeks" {
 test "the next sentence gives no direction, even past a quotation mark" {
   expect read("“in 5 days.” Before that") == "5 days ? [5 days.”]"
 }
+
+// What's read, without the words that it's read from.
+fn terms(text: Str) -> List<Text> {
+  read(text).split_text("] and ").list().map(reading => Text(reading.cut_text(" [").0))
+}
+
+test "a limit reads the same whatever hyphens and brackets it's set with" {
+  hyphen = each("-", "‐", "‑", "–", "\u{ad}") + each("", "\n")
+  for at, ten in tens {
+    for ones in 1..=9 {
+      (count, spelled) = (20 + at * 10 + ones, "{ten}{hyphen}{small_numbers[ones]}")
+      for limit in [
+        "{spelled} days",
+        "{spelled} ({count}) days",
+        "{spelled}({count}) day(s)",
+        "{spelled} [{count}] days",
+        "[{count}] (calendar) days",
+        "{count}{hyphen}day",
+      ] {
+        expect (limit, terms("in {limit} of it")) == (limit, ["{count} days after"])
+      }
+    }
+  }
+}
+
+test "a limit takes no number or direction from across punctuation" {
+  mark = each(".", ",", ";", ":", "?", "!", " -", " –", " —") + each("", ")", "]", "\"", "”", "’")
+  expect terms("5 days{mark} {each("before", "after", "notice")} it") == ["5 days ?"]
+  for text in ["twenty{mark} five days", "stage 2{mark} Days", "3 calendar{mark} Days"] {
+    expect (text, terms(text)) == (text, ["? days ?"])
+  }
+}
+
+test "no part of a longer time is taken for the whole of it" {
+  start = each("5 to", "five or", "between 5 and", "one year and", "30 days to")
+  for unit in ["days", "weeks", "months"] {
+    expect terms("{start} six {unit} after it").last() == "? {unit} after"
+  }
+
+  for days in ["week days", "week-days", "weekdays", "week day"] {
+    expect terms("10 {days} after it") == ["? working_days after"]
+  }
+}
