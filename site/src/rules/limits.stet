@@ -65,30 +65,66 @@ fn number_from(tokens: [Text]) -> Count? {
   if readings.all(other => other == number) { Count.of(number) } else { none }
 }
 
-// A word with hyphens, such as "forty-five" or "30-day", makes a token for each of its parts.
-type Tokens { texts: List<Text> = [], words: List<Size> = [], after_punctuation: Set<Size> = Set() }
+// A word such as "forty-five", "30-day" or "ten(10)" makes a token for each of its parts.
+type Tokens {
+  texts: List<Text> = [],
+  words: List<Size> = [],
+  after_punctuation: Set<Size> = Set(),
+  after_bracket: Set<Size> = Set(),
+}
 
 fn Tokens.of(words: [Text]) -> Tokens {
   var tokens = Tokens {}
-  for position, word in words {
-    for part in plain(word).split('-') {
-      tokens.texts.push(part)
-      tokens.words.push(position)
+  for position, word in words { tokens.add_word(word, position) }
+  tokens
+}
+
+fn Tokens.add_word(edit self, word: Str, position: Size) {
+  var part = ""
+  for char in word.lower_ascii().replace("’", "'").replace("'s", "").replace("(s)", "s").chars {
+    if char is '"' | '“' | '”' | '‘' | '\'' { continue }
+    if not is_dash(char) and char is not '(' | ')' | '[' | ']' {
+      part.push_char(char)
+      continue
     }
 
-    if word.bytes.last() is some('.' | ',' | ';' | ':') {
-      tokens.after_punctuation.add(tokens.texts.size)
+    @add_part(replace(edit part, ""), position)
+    if char is '(' | '[' { @after_bracket.add(@texts.size) }
+    if char == '—' or is_dash(char) and word.starts_with("{char}") {
+      @after_punctuation.add(@texts.size)
     }
   }
 
-  tokens
+  @add_part(part, position)
+}
+
+// The last is the soft hyphen, which a PDF may have at the end of a line.
+fn is_dash(char: Char) -> Bool { char is '-' | '‐' | '‑' | '–' | '—' | '\u{ad}' }
+
+fn Tokens.add_part(edit self, part: Str, position: Size) {
+  var text = part
+  while text.bytes.last() is some('.' | ',' | ';' | ':' | '?' | '!') {
+    text = text[..text.size - 1]
+  }
+
+  if text is "day" | "days"
+      and @texts.last() == "week"
+      and not @after_punctuation.has(@texts.size) {
+    // "Week days" are one thing, which isn't weeks.
+    (@texts[@texts.size - 1], @words[@words.size - 1]) = ("weekdays", position)
+  } else if not text.is_empty() {
+    @texts.push(text)
+    @words.push(position)
+  }
+
+  if text != part { @after_punctuation.add(@texts.size) }
 }
 
 fn Tokens.at(self, position: Int) -> Str { @texts.get(position) else "" }
 
 // A limit's own words stop at punctuation, so "5 days. After that" gives no direction.
 fn Tokens.in_phrase(self, position: Size) -> Str {
-  if @after_punctuation.has(position) { "" } else { @at(position) }
+  if @after_punctuation.has(position) or @after_bracket.has(position) { "" } else { @at(position) }
 }
 
 fn Tokens.start_of_number(self, end: Size) -> Size {
@@ -98,6 +134,12 @@ fn Tokens.start_of_number(self, end: Size) -> Size {
   }
 
   start
+}
+
+// Whether a number ends a range or a sum, as in "5 to 10 days" or "one year and six months".
+fn Tokens.follows_a_time(self, start: Size) -> Bool {
+  if start == 0 or @in_phrase(start - 1) is not "to" | "or" | "and" { return false }
+  is_numeric(@at(start - 2)) or unit_of("", @at(start - 2)) is not none
 }
 
 // Reads the words after a unit, and says where they end. "Ten days of" a thing come after it, but
@@ -129,6 +171,7 @@ fn Tokens.notice_after(self, unit: Size) -> Span? {
 // There's no unit for hours, but such a limit is still worth pointing out.
 table unit_of(qualifier: Str, noun: Str) -> Unit? {
   "working" or "business" | "day" or "days"                      => :working_days
+  _                       | "weekday" or "weekdays"              => :working_days
   _                       | "day" or "days" or "hour" or "hours" => :days
   _                       | "week" or "weeks"                    => :weeks
   _                       | "month" or "months"                  => :months
@@ -136,8 +179,11 @@ table unit_of(qualifier: Str, noun: Str) -> Unit? {
   _                       | _                                    => none
 }
 
-// These aren't counted as this page counts. Clear days, for one, leave out both ends.
-fn has_own_rules(token: Str) -> Bool { token is "clear" | "full" | "banking" | "hour" | "hours" }
+// These aren't counted as this page counts. Clear days, for one, leave out both ends, and
+// weekdays may include holidays.
+fn has_own_rules(token: Str) -> Bool {
+  token is "clear" | "full" | "banking" | "hour" | "hours" | "weekday" | "weekdays"
+}
 
 fn Tokens.limit_at(self, noun: Size) -> Limit? {
   unit = try unit_of(@at(noun - 1), @at(noun))
@@ -151,6 +197,8 @@ fn Tokens.limit_at(self, noun: Size) -> Limit? {
   if start == end { return none }
 
   is_exact = not @texts[end..=noun].any(token => has_own_rules(token))
+    and not @after_punctuation.any(position => start < position <= noun)
+    and not @follows_a_time(start)
   count = if is_exact { number_from(@texts[start..end]) } else { none }
   (direction, last) = @direction_after(noun)
   span = Span.between(@words[start], @words[last])

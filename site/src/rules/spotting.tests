@@ -22,6 +22,9 @@ test "what the sentence doesn't say is left blank" {
 expect drafted("Either party may cancel at least 9 days before renewal.")
   == "Either party|May cancel|9 before|Renewal"
 
+expect drafted("Ann shall pay 5 to 10 days before tea.") == "Ann|Pay 5 to|-1 before|Tea"
+expect drafted("Ann shall pay within 5 days (notice is by post).") == "Ann|Pay|5 ?|"
+
 test "the words that name a notice join the action, once" {
   expect drafted("Ann must give 3 months’ written notice of the renewal.")
     == "Ann|Give written notice|3 before|Renewal"
@@ -57,7 +60,7 @@ test "one duty doesn't hide two limits that are alike" {
 
 const vocabulary: List<Text> = [
   "The", "Ann", "shall", "may", "within", "5", "5.", "days", "days.", "of", "notice", "and", "it,",
-  "é;",
+  "é;", "-", "(", "week", "5-",
 ]
 
 test "any jumble of words can be drafted from" (choices: List<u8>) {
