@@ -73,3 +73,7 @@ test "any jumble of words can be drafted from" (choices: List<u8>) {
     }
   }
 }
+
+test "whoever a notice goes to isn't its trigger" {
+  expect drafted("Ann shall give 30 days' notice to the Supplier.") == "Ann|Give notice|30 before|"
+}
