@@ -77,3 +77,20 @@ test "any jumble of words can be drafted from" (choices: List<u8>) {
 test "whoever a notice goes to isn't its trigger" {
   expect drafted("Ann shall give 30 days' notice to the Supplier.") == "Ann|Give notice|30 before|"
 }
+
+test "a notice's trigger is only what it's given of, or given before" {
+  notice = each("notice", "prior notice", "prior written notice", "advance notice in writing")
+  for (rest, trigger) in [
+    ("of renewal", "Renewal"),
+    ("before renewal", "Renewal"),
+    ("prior to renewal", "Renewal"),
+    ("in advance of renewal", "Renewal"),
+    ("to Bo", ""),
+    ("to end the lease", ""),
+    ("in advance to Bo", ""),
+    ("to Bo before renewal", ""),
+    ("from Bo", ""),
+  ] {
+    expect drafted("Ann shall give 9 days' {notice} {rest}.").ends_with("|9 before|{trigger}")
+  }
+}
