@@ -154,7 +154,8 @@ fn Tokens.direction_after(self, unit: Size) -> (Direction?, Size) {
   is_notice = @texts[unit..next].any(token => token is "prior" | "notice" | "advance" | "ahead")
   match @in_phrase(next) {
     "before" | "preceding" => (:before, next)
-    "of" | "to" if is_notice => (:before, next)
+    "of" if is_notice => (:before, next)
+    "to" if @at(next - 1) == "prior" => (:before, next)
     "after" | "following" | "from" | "of" if not is_notice => (:after, next)
     else => (if is_notice { :before } else { none }, unit)
   }
