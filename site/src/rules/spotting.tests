@@ -94,3 +94,18 @@ test "a notice's trigger is only what it's given of, or given before" {
     expect drafted("Ann shall give 9 days' {notice} {rest}.").ends_with("|9 before|{trigger}")
   }
 }
+
+// Saves a duty for this limit, as it would be with or without the pens.
+fn save_for(edit contract: Contract, limit: Limit, is_typed: Bool) {
+  var draft = suggest(contract, 0, limit)
+  if is_typed { draft.marks.clear() }
+  _ = draft.save(edit contract)
+}
+
+test "a duty that's typed in doesn't hide a limit that runs the other way" {
+  var contract =
+    Contract("Test", "Ann shall pay 5 days before tea. Bo shall sing 5 days after tea.")
+  found = unmarked(contract, 0)
+  save_for(edit contract, found[1], true)
+  expect unmarked(contract, 0) == [found[0]]
+}
