@@ -109,3 +109,14 @@ test "a duty that's typed in doesn't hide a limit that runs the other way" {
   save_for(edit contract, found[1], true)
   expect unmarked(contract, 0) == [found[0]]
 }
+
+test "of limits that differ in any way, those with no duty are left" (picks: List<(u8, Bool)>) {
+  times = ["5 days after", "5 days before", "6 days after", "5 weeks after", "5 weeks before"]
+  var contract = Contract("Test", times.map(time => "Ann shall pay {time} tea.").join(" "))
+  var left = unmarked(contract, 0)
+  for (pick, is_typed) in picks {
+    if left.is_empty() { break }
+    save_for(edit contract, left.remove(pick % left.size), is_typed)
+    expect unmarked(contract, 0) == left
+  }
+}
