@@ -12,11 +12,13 @@ pub fn unmarked(contract: Contract, clause: Size) -> List<Limit> {
   for _, duty in contract.duties.all {
     if duty.clause != clause { continue }
 
-    // A duty accounts for one limit at most. If it was typed in, that's one with the same figures.
+    // A duty accounts for one limit at most. If it was typed in, that's one with the same terms.
     mark = duty.marks.first_where(it => it.pen == :allowance)
     found = left.find_where(limit => match mark {
       some(it) => it.span.overlaps(limit.span)
-      none => limit.count == duty.allowance.count and limit.unit == duty.allowance.unit
+      none => limit.count == duty.allowance.count
+        and limit.unit == duty.allowance.unit
+        and (limit.direction is none or limit.direction == duty.allowance.direction)
     })
 
     if found is some(position) { _ = left.remove(position) }
