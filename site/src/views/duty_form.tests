@@ -130,3 +130,16 @@ test "an edit keeps the day that another tab has just marked the duty done" {
   expect tab.texts(css(".tile")) == ["Waiting", "Tue 9 Mar 2027", "Thu 4 Mar 2027"]
   expect tab.is_visible("Done Thu 25 Feb 2027")
 }
+
+test "the form says so if a new event has the name of an old one, whose date it would take" {
+  tab = open_marked_sale()
+  enter_date(tab, "Inspect", "2027-03-01")
+  tab.click("Buyer: Give notice")
+  tab.type("Trigger", "A new event")
+  tab.type("Name of the new event", "the delivery")
+  expect tab.texts(css("dialog .taken")) == [
+    "“Delivery” is already an event, so this duty will count from it. If you mean another, give it a name of its own.",
+  ]
+  tab.type("Name of the new event", "Second delivery")
+  expect tab.count(css("dialog .taken")) == 0
+}
