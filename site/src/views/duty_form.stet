@@ -40,6 +40,7 @@ pub view DutyForm(contract: Contract, initial: Draft) {
         saved = Draft.of(id, duty, contract.clauses[duty.clause].words())
         <FollowDuty saved={saved} draft={edit @draft}/>
       }
+      <TakenName contract={contract} draft={@draft}/>
       <Outcome contract={contract} draft={@draft}/>
       <footer>
         if initial.id is some(id) {
@@ -147,6 +148,15 @@ view TriggerFields(contract: Contract, edit draft: Draft) {
       />
     }
   </div>
+}
+
+view TakenName(contract: Contract, draft: Draft) {
+  if draft.trigger is none and draft.known_trigger(contract) is some(taken) {
+    <p class="alert warning taken" role="status">
+      "“{wording.trigger(contract, taken)}” is already an event, so this duty will count from it. "
+      "If you mean another, give it a name of its own."
+    </p>
+  }
 }
 
 type Forecast = fine(Text) | refused(Text)
