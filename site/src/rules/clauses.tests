@@ -130,3 +130,16 @@ test "a line that isn't just a page number is kept" {
     each("page 2 of the Order", "Page 2.", "Page two", "Page 2 of", "Acme Page 2", "2", "- 2 -")
   expect outline("1. Ann shall see\n{line}\nand pay.") == ["1|Ann shall see {line} and pay."]
 }
+
+test "a clause that opens with an item isn't taken for part of the one above" {
+  expect outline("4.1 Ann pays.\n4.2 (a) Bo sings.\n(b) Cy hums.")
+    == ["4.1|Ann pays.", "4.2|", "4.2(a)|Bo sings.", "4.2(b)|Cy hums."]
+}
+
+test "a reference or an address at the start of a line doesn't renumber the rest of its clause" {
+  (first, rest) = each(
+    ("Ann shall pay the fees in Appendix", "2. They are due in 5 days."),
+    ("Ann shall send notice to", "12 High Street\nLondon in 5 days."),
+  )
+  expect outline("5.1 {first}\n{rest}") == ["5.1|{first} {rest.replace("\n", " ")}"]
+}
