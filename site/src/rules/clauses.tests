@@ -143,3 +143,43 @@ test "a reference or an address at the start of a line doesn't renumber the rest
   )
   expect outline("5.1 {first}\n{rest}") == ["5.1|{first} {rest.replace("\n", " ")}"]
 }
+
+// The number of the clause that has this word in it.
+fn number_at(text: Str, word: Str) -> Text? {
+  Text((try split(text).first_where(it => it.words().has(word))).label.cut('(').0)
+}
+
+test "each clause has its own number, however its wording opens" {
+  opening = each("Ann", "30 days later Ann", "(a) Ann", "[Ann]", "'Fees'", "eBay", "\n\nAnn")
+  gap = each("\n", "\n\n")
+  heading = each("Late payment", "The Payment Schedule", "Appendix")
+  numbers = ["3.9", "3.10", "4", "4.1", "4.2", "5.1"]
+  lines =
+    numbers.map(it => if it == "4" { "4. {heading}" } else { "{it} {opening} shall do w{it} now." })
+  for number in numbers.filter(it => it != "4") {
+    expect number_at(lines.join(gap), "w{number}") == number
+  }
+}
+
+test "wherever a line wraps, a clause stays whole" {
+  sentence = each(
+    "Ann shall pay the fees in Appendix 2. They are due as in Annex 1. Bo collects them.",
+    "Ann shall act under paragraph 5.2. She shall keep to Article 6. Fees are in Exhibit 3. Bo knows.",
+    "Ann shall pay as required by Section 4.2. She shall comply with Clause 5.2. Bo may not.",
+    "Ann shall write to 12 High Street",
+    "Ann shall pay a fee of 12.50 Euros at least 1.5 Months before tea.",
+    "Ann shall obey clauses 4.1 and 5.2 below, and pay interest at 5.2 per cent.",
+  )
+
+  words = words_of(sentence)
+  for at in 1..words.size {
+    text = "5.1 {words[..at].join(" ")}\n{words[at..].join(" ")}\n5.2 Bo sings."
+    expect outline(text) == ["5.1|{sentence}", "5.2|Bo sings."]
+  }
+}
+
+test "a marker on a line of its own stays with its wording" {
+  gap = each("\n", "\n\n")
+  expect outline(["4.1", "Ann shall:", "(a)", "wash;", "(b)", "dry."].join(gap))
+    == ["4.1|Ann shall:", "4.1(a)|wash;", "4.1(b)|dry."]
+}
