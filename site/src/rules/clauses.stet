@@ -95,10 +95,10 @@ fn marker_size(words: [Text]) -> Size {
   if is_titled and is_number(second) and starts_upper(words.get(2) else "") { 2 } else { 0 }
 }
 
-// Whether a line is like "4 Payment", or is a number that has its wording on the next line.
+// Whether a line is like "4 Payment", or is a marker that has its wording on the next line.
 fn is_number_line(words: [Text]) -> Bool {
   match words {
-    [only] => is_number(only) and only.has('.')
+    [only] => is_number(only) and only.has('.') or is_item_marker(only)
     [first, second, ..] => words.size <= 5
       and is_number(first)
       and starts_upper(second)
@@ -106,6 +106,21 @@ fn is_number_line(words: [Text]) -> Bool {
     else => false
   }
 }
+
+// Whether a number comes straight after another, as 4.2, 4.1.1 and 5.1 each do after 4.1.
+fn comes_next(number: Str, previous: Str) -> Bool {
+  (parts, earlier) = (parts_of(number), parts_of(previous))
+  for at, part in parts {
+    was = earlier.get(at) else 0
+    if part != was {
+      return part == was + 1 and parts[at + 1..].all(it => it == 1)
+    }
+  }
+
+  false
+}
+
+fn parts_of(number: Str) -> List<Int> { number.split('.').list().filter_map(it => it.to_int()) }
 
 // Whether a line is only "Page 2" or "Page 2 of 3".
 fn is_page_line(words: [Text]) -> Bool {
@@ -126,18 +141,42 @@ fn is_little(word: Str) -> Bool {
 
 data Paragraph { words: List<Text> = [], marker_size: Size = 0 }
 
+fn Paragraph.has_wording(self) -> Bool { @words.size > @marker_size }
+
 // Whether the wording so far ends in a full stop or the like.
 fn Paragraph.has_paused(self) -> Bool { ends_phrase(@words[@marker_size..].last() else "") }
 
 // Whether a number at the start of the next line is part of this sentence, as it is after "under
 // clause", or in "five (5) days".
-fn Paragraph.runs_on_into(self, number: Str) -> Bool {
+fn Paragraph.runs_on_into(self, number: Str, latest: Str) -> Bool {
   last = (@words.last() else return false).lower_ascii()
   if number.starts_with("(") and number.bytes.any(byte => byte.is_digit()) {
     return not @has_paused() and last is not "and" | "or"
   }
 
-  last is "clause" | "clauses" | "section" | "sections" | "schedule" | "under" | "in" | "within"
+  if @is_heading_of(number, latest) { return false }
+  match last {
+    "clause" | "clauses" | "section" | "sections" | "schedule" | "under" | "in" | "within" => true
+    "paragraph" | "article" | "appendix" | "annex" | "exhibit" | "to" | "by" | "with" | "of" | "at"
+      | "least" | "than" => not is_item_marker(number)
+    else => false
+  }
+}
+
+// Whether it's a few words that this number is the first under. `latest` is the last clause's.
+fn Paragraph.is_heading_of(self, number: Str, latest: Str) -> Bool {
+  is_first = without_stop(number) == "{latest}.1"
+    or @marker_size == 0 and without_stop(number) is "1" | "1.1"
+  is_first and is_title(@words[@marker_size..])
+}
+
+// With no capital after it, a number only begins a clause if it's the one that's due.
+fn Paragraph.is_followed_by(self, number: Str, latest: Str) -> Bool {
+  if not comes_next(number, latest) { return false }
+  if @words.is_empty() or @is_heading_of(number, latest) { return true }
+
+  // A subclause that runs on from its opening words stays with them.
+  @has_paused() and not number.starts_with("{latest}.")
 }
 
 // Whether a capital letter that comes next begins a new paragraph.
@@ -165,7 +204,7 @@ fn Paragraph.is_resumed_by(self, line: [Text]) -> Bool {
 
 fn paragraphs_of(text: Str) -> List<Paragraph> {
   var done = List<Paragraph>(), open = Paragraph {}
-  var follows_blank = false, follows_page = false
+  var follows_blank = false, follows_page = false, latest = ""
   for line in text.lines() {
     words = words_of(line)
     if words.is_empty() or is_page_line(words) {
@@ -174,20 +213,30 @@ fn paragraphs_of(text: Str) -> List<Paragraph> {
     }
 
     resumes = follows_page and open.is_resumed_by(words)
-    if follows_blank and not resumes { done.push(replace(edit open, Paragraph {})) }
+    if follows_blank and not resumes and open.has_wording() {
+      done.push(replace(edit open, Paragraph {}))
+    }
+
     (follows_blank, follows_page) = (false, false)
+    is_dotted = is_number(words[0]) and parts_of(words[0]).size > 1
+    is_first_line = done.is_empty() and open.words.is_empty()
+    has_marker = is_number_line(words)
+      or is_dotted and (is_first_line or open.is_followed_by(words[0], latest))
     var at: Size = 0
     while words.get(at) is some(word) {
-      size = if at == 0 and is_number_line(words) { 1 } else { marker_size(words[at..]) }
+      size = if at == 0 and has_marker { 1 } else { marker_size(words[at..]) }
       may_begin = if at == 0 {
-        not open.runs_on_into(word)
+        not open.runs_on_into(word, latest)
+      } else if is_item_marker(word) {
+        not open.has_wording() and not is_item_marker(words[0])
       } else {
-        open.has_paused() and not is_item_marker(word)
+        open.has_paused()
       }
 
       if size > 0 and may_begin {
         done.push(replace(edit open, Paragraph { words: words[at..at + size], marker_size: size }))
         at += size
+        if is_number(words[at - 1]) { latest = without_stop(words[at - 1]) }
         continue
       }
 
