@@ -183,3 +183,9 @@ test "a marker on a line of its own stays with its wording" {
   expect outline(["4.1", "Ann shall:", "(a)", "wash;", "(b)", "dry."].join(gap))
     == ["4.1|Ann shall:", "4.1(a)|wash;", "4.1(b)|dry."]
 }
+
+test "an item is cited with each item that it comes under, and with no other" {
+  text = "7. Ann shall:\n(a) wash:\n(i) cups:\n(A) red;\n(ii) pans;\n(b) dry:\n(1) cups."
+  expect split(text).map(it => it.label)
+    == ["7", "7(a)", "7(a)(i)", "7(a)(i)(A)", "7(a)(ii)", "7(b)", "7(b)(1)"]
+}
