@@ -42,14 +42,14 @@ fn outline_of(depths: [Depth]) -> List<List<Int>> {
   places
 }
 
-test "in any outline, a quote has what's above it, its own words and what's under it" (
+test "in any outline, an item is named and quoted with what's above it, and has what's under it" (
   depths: List<Depth>,
   first_numbering: Depth,
   is_numbered: Bool,
   has_colons: Bool,
 ) {
   places = outline_of(depths)
-  var text = "", lines = List<Text>()
+  var text = "", lines = List<Text>(), names = List<Text>()
   for at, place in places {
     has_items = places.get(at + 1) is some(next) and next.size > place.size
     line = "Ann shall do w{at}{if has_items and has_colons { ":" } else { "." }}"
@@ -57,13 +57,17 @@ test "in any outline, a quote has what's above it, its own words and what's unde
       // Numbers repeat, as they do in a schedule.
       text.add(if is_numbered { "3.{place[0] % 2} {line}\n" } else { "\n{line}\n" })
       lines.push(line)
+      names.push("3.{place[0] % 2}")
     } else {
       marker = numberings[(first_numbering + place.size) % 4][place[place.size - 1]]
       text.add("{marker} {line}\n")
       lines.push("{marker} {line}")
+      above = places.find(place[..place.size - 1]) else panic("an item comes under something")
+      names.push("{names[above]}{marker}")
     }
   }
 
+  if is_numbered { expect clauses.split(text).map(it => it.label) == names }
   found = quotes(Contract("Test", text))
   expect found.size == places.size
   for marked, quote in found {
