@@ -1,6 +1,7 @@
 // Splits a pasted contract into clauses. Text from a PDF has a break at the end of every line, and
 // text from elsewhere may have none at all, so this goes by numbering and punctuation too.
 import unicode
+import ./quoting { Outline }
 
 // A paragraph of more words than this is cut at the end of a sentence, to keep it easy to mark.
 const long_paragraph = 120
@@ -253,19 +254,9 @@ fn paragraphs_of(text: Str) -> List<Paragraph> {
   done.filter(paragraph => not paragraph.words.is_empty())
 }
 
-// Whether an item such as "(i)" is a roman numeral under the item `letter`, and not the next
-// letter.
-pub fn is_under(item: Str, letter: Str) -> Bool {
-  is_roman = item.bytes.all(byte => byte is 'i' | 'v' | 'x' | '(' | ')')
-  is_roman
-    and not letter.bytes.any(
-      byte => byte is 'h' | 'u' | 'w' and item.size <= 3 and item.has(byte + 1)
-    )
-}
-
 // `earlier` is how many clauses the contract already has, so that no two paragraphs share a number.
 pub fn split(text: Str, earlier: Size = 0) -> List<Clause> {
-  var clauses = List<Clause>(), number = "", letter = ""
+  var clauses = List<Clause>(), number = ""
   for at, paragraph in paragraphs_of(text) {
     marker = paragraph.words[..paragraph.marker_size]
     wording = paragraph.words[marker.size..]
@@ -274,13 +265,11 @@ pub fn split(text: Str, earlier: Size = 0) -> List<Clause> {
 
     // A heading such as "Schedule 1" ends the last numbered clause.
     if marker.is_empty() and is_title(wording) { number = "" }
-    parent = if number.is_empty() { "¶{earlier + at + 1}" } else { number }
-    item = if is_item_marker(last) { last } else { "" }
-    is_nested = not item.is_empty() and is_under(item, letter)
-    if not is_nested { letter = item }
-    label = if is_nested { parent + letter + item } else { parent + item }
+    label = if number.is_empty() { "¶{earlier + at + 1}" } else { number }
     clauses.push(Clause { label, marker: marker.join(" "), text: wording.join(" ") })
   }
 
+  nesting = Outline(clauses)
+  for at in 0..clauses.size { clauses[at].label.add(nesting.item_name(at)) }
   clauses
 }

@@ -90,6 +90,15 @@ spec fn holds_open(open: [Opener], path: [Size]) -> Bool {
     and every at, position in path { open[at].position == position and open[at].numbering is none }
 }
 
+// An item's marker after those of the items that it comes under, such as "(a)(ii)". It's empty for
+// anything but an item.
+pub fn Outline.item_name(self, position: Size) -> Text {
+  if not @clauses[position].is_item() { return "" }
+
+  // A path starts with what opens the list, which is its first item if it has no opening words.
+  @paths[position][1..].filter(at => @clauses[at].is_item()).map(at => @clauses[at].marker).join("")
+}
+
 // The positions of the clauses and items that make up a quote.
 fn Outline.quoted(self, marked: Size) -> List<Size> {
   require marked < @paths.size
@@ -220,7 +229,17 @@ fn numbering_of(open: [Opener], all: [Clause], position: Size) -> Numbering {
   letter =
     open.last_where(it => it.numbering == :letters).map(it => all[it.position].marker) else ""
   has_second = (all.get(position + 1)?.marker else "") is "(ii)" | "ii)"
-  if clauses.is_under(marker, if has_second { "" } else { letter }) { :roman } else { :letters }
+  if is_under(marker, if has_second { "" } else { letter }) { :roman } else { :letters }
+}
+
+// Whether an item such as "(i)" is a roman numeral under the item `letter`, and not the next
+// letter.
+fn is_under(item: Str, letter: Str) -> Bool {
+  is_roman = item.bytes.all(byte => byte is 'i' | 'v' | 'x' | '(' | ')')
+  is_roman
+    and not letter.bytes.any(
+      byte => byte is 'h' | 'u' | 'w' and item.size <= 3 and item.has(byte + 1)
+    )
 }
 
 // A paragraph with no marker stands alone, unless it's in the middle of a list or of a clause.
