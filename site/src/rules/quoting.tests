@@ -176,3 +176,8 @@ test "the words that close a list with no opening words are quoted with that lis
     "Bo shall pay.",
   ]
 }
+
+test "a bullet after a blank line is quoted with its opening words" {
+  expect quotes_of("4.1 Within 5 days Ann shall:\n\n• wash;\n\n• dry.")[1]
+    == "Within 5 days Ann shall: • wash; • dry."
+}
