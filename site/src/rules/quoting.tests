@@ -181,3 +181,14 @@ test "a bullet after a blank line is quoted with its opening words" {
   expect quotes_of("4.1 Within 5 days Ann shall:\n\n• wash;\n\n• dry.")[1]
     == "Within 5 days Ann shall: • wash; • dry."
 }
+
+test "a bulleted list is quoted and cited as its clause, however it's spaced" {
+  bullet = each("•", "●", "▪", "◦", "·", "\u{f0b7}", "*", "-", "–")
+  items = each(["wash;", "dry."], ["Wash it.", "Dry it."], ["Cups", "Pans"])
+  lines = [Text("Ann shall:")] + items.map(item => "{bullet} {item}")
+  text = "4.1 {lines.join(each("\n", "\n\n"))}\n\nShe may rest.\n\n4.2 Bo sings."
+  found = quotes_of(text)
+  expect found[found.size - 2..] == ["She may rest.", "Bo sings."]
+  expect found[..found.size - 2].all(quote => quote == lines.join(" "))
+  expect clauses.split(text)[..found.size - 1].all(it => it.label == "4.1")
+}
