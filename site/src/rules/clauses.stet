@@ -7,6 +7,9 @@ import ./quoting { Outline }
 const long_paragraph = 120
 const longest_heading = 8
 
+// U+F0B7 is the bullet in text that's copied from Word.
+const bullets = ["•", "●", "▪", "◦", "·", "\u{f0b7}", "* ", "- ", "– "]
+
 pub data Clause {
   // What people would call it, such as "4.2" or "4.2(b)". With no number it's "¶3" or the like.
   label: Text,
@@ -24,14 +27,18 @@ pub fn Clause.name(self) -> Text {
 
 pub fn Clause.has_number(self) -> Bool { not @label.starts_with("¶") }
 pub fn Clause.is_item(self) -> Bool { is_item_marker(@marker) }
+pub fn Clause.is_bullet(self) -> Bool { starts_with_bullet(@text) }
 pub fn Clause.is_heading(self) -> Bool { not @is_item() and is_title(@words()) }
 pub fn Clause.is_page_number(self) -> Bool { @marker.is_empty() and is_page_line(@words()) }
 
 // Whether it may have been cut for its length, so that the next paragraph is the rest of it.
 pub fn Clause.is_long(self) -> Bool { words_of("{@marker} {@text}").size > long_paragraph }
 
+fn starts_with_bullet(text: Str) -> Bool { bullets.any(bullet => text.starts_with(bullet)) }
+
 fn is_title(words: [Text]) -> Bool {
   words.size <= longest_heading
+    and not starts_with_bullet(words.join(" "))
     and not words.any(word => ends_phrase(word) or word is "shall" | "must" | "will" | "may")
 }
 

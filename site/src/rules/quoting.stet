@@ -186,10 +186,14 @@ type Numbering = letters | capitals | figures | roman
 // A clause or an item that what follows may come under. Only an item has a numbering.
 data Opener { position: Size, numbering: Numbering? }
 
-// Within one paste, only a heading ends a numbered clause without starting another.
+// Within one paste, only a heading ends a numbered clause without starting another. In text that
+// was saved by an earlier version, a short bullet does too.
 fn begins_added_text(all: [Clause], position: Size) -> Bool {
   previous = all.get(position - 1) else return false
-  previous.has_number() and not all[position].has_number() and not all[position].is_heading()
+  previous.has_number()
+    and not all[position].has_number()
+    and not all[position].is_heading()
+    and not all[position].is_bullet()
 }
 
 // Clause 3.2.1 comes under "3.2 The Customer shall:", but 3.2 doesn't need the heading "3. Tests".
@@ -258,6 +262,7 @@ fn place_paragraph(edit open: List<Opener>, all: [Clause], position: Size) {
 
   previous = all.get(position - 1) else return open_clause(edit open, all, position)
   if interrupts_list(open, all, position) { return }
+  if all[position].is_bullet() and awaits_items(open, all) { return }
   is_inside = all[position].has_number() or is_in_item(open)
   if is_inside and clauses.starts_lower(all[position].text) {
     // Words such as "in each case within 5 days" close the whole list.

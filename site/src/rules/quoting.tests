@@ -192,3 +192,12 @@ test "a bulleted list is quoted and cited as its clause, however it's spaced" {
   expect found[..found.size - 2].all(quote => quote == lines.join(" "))
   expect clauses.split(text)[..found.size - 1].all(it => it.label == "4.1")
 }
+
+test "a saved list goes on past a page number in dashes, which took its clause's number away" {
+  outline = Outline([
+    Clause { label: "1", marker: "1.", text: "Ann shall:" },
+    Clause { label: "¶2", marker: "", text: "- 2 -" },
+    Clause { label: "¶3(a)", marker: "(a)", text: "wash." },
+  ])
+  expect marks.plain_text(outline.quote(2)) == "Ann shall: - 2 - (a) wash."
+}
