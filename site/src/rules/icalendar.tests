@@ -68,3 +68,7 @@ test "nothing that's typed can end an event early, or make a line too long" {
     expect line.size <= 75 and not line.has('\r') and not line.has('\n')
   }
 }
+
+test "a control character from a PDF stays out of the file" {
+  expect lines_of(sale(action: "Pay the in\u{2}voice")).has("SUMMARY:Ann: Pay the invoice (Sale)")
+}
