@@ -72,3 +72,11 @@ test "nothing that's typed can end an event early, or make a line too long" {
 test "a control character from a PDF stays out of the file" {
   expect lines_of(sale(action: "Pay the in\u{2}voice")).has("SUMMARY:Ann: Pay the invoice (Sale)")
 }
+
+test "whatever is typed, the file has only the lines and characters that RFC 5545 allows" {
+  contract = sale(action: "Pay{Char(u8(each(0..128)))}now")
+  expect lines_of(contract).size == lines_of(sale()).size
+  for line in write(contract, 1, noon).split_text("\r\n") {
+    expect line.bytes.all(byte => byte is '\t' | ' '..='~' | 128..=255)
+  }
+}
