@@ -105,13 +105,19 @@ fn alarms(duty: Duty) -> List<Text> {
 
 fn compact(moment: Str) -> Text { moment.replace("-", "").replace(":", "") }
 
+// Text from a PDF may have control characters in it, which a calendar file can't.
 fn escaped(text: Str) -> Text {
-  text
-    .replace(`\`, `\\`)
-    .replace(";", `\;`)
-    .replace(",", `\,`)
-    .replace("\r", "")
-    .replace("\n", `\n`)
+  var written = ""
+  for char in text.chars {
+    match char {
+      '\\' | ';' | ',' => written.add("\\{char}")
+      '\n' => written.add(`\n`)
+      '\u{0}'..='\u{8}' | '\u{b}'..='\u{1f}' | '\u{7f}' => {}
+      else => written.push_char(char)
+    }
+  }
+
+  written
 }
 
 // A long line goes on in further lines, each of which begins with a space.
