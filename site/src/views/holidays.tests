@@ -43,3 +43,14 @@ test "a double click removes only one holiday" {
   tab.double_click("Remove Tue 2 Mar 2027")
   expect tab.texts(css(".holidays strong")) == ["Wed 3 Mar 2027"]
 }
+
+test "a break with no name keeps the names of the holidays in it" {
+  tab = open_sale()
+  tab.click("Holidays")
+  tab.type("First day", "2027-03-26")
+  tab.type("Occasion", "Good Friday")
+  tab.click("Add holiday")
+  add_holiday(tab, "2027-03-25", last: "2027-03-26")
+  tab.click("Holidays")
+  expect tab.texts(css(".holidays small")) == ["Holiday", "Good Friday"]
+}
