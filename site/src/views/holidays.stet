@@ -60,9 +60,12 @@ view HolidayForm() {
     if @problem is not none { return }
     from = @first else return
     days = from.through(@last else from)
-    label = if @name.is_blank() { "Holiday" } else { "{@name.trim()}" }
+    label = Text(@name.trim())
     desk.submit(it => {
-      for day in days { it.holidays[day] = label }
+      for day in days {
+        edit occasion = it.holidays.get_or_insert(day, "Holiday")
+        if not label.is_empty() { occasion = label }
+      }
     })
 
     (@first, @last, @name) = (none, none, "")
