@@ -1,4 +1,5 @@
 import test_tabs { BrowserTab, css, open_tab }
+import ./rules/helpers { day }
 import ./steps { enter_date, mark_done, open_marked_sale, open_saved, open_with_duties }
 
 with test_tabs
@@ -144,4 +145,18 @@ test "what the first version saved has the same duties, highlights and dates, an
   tab.click("Export")
   tab.click("Add to a calendar")
   expect tab.downloads()[0].text().contains("UID:duty-1-2-3229239729")
+}
+
+test "a backup can't say that a duty was done on a day that hasn't come" {
+  tab = open_elsewhere(backup_done_on("2028-02-25"))
+  expect tab.texts(css(".tile")) == ["Tue 9 Mar 2027", "Waiting", "Waiting"]
+  expect tab.is_visible(
+    "This backup has done dates that haven't come yet. They're left out for “Inspect” (clause 1.1)."
+  )
+}
+
+fn backup_done_on(date: Str) -> Text {
+  var contract = json.decode<Contract>(backup_of_sale())
+  contract.set_done(contract.duties.all.keys()[0], day(date))
+  json.encode(contract)
 }
