@@ -1,4 +1,4 @@
-import test_tabs { BrowserTab, css, open_tab }
+import test_tabs { BrowserTab, css, open_blank_tab }
 import ./rules/helpers { day }
 import ./steps { enter_date, mark_done, open_marked_sale, open_saved, open_with_duties }
 
@@ -98,8 +98,10 @@ fn backup_of_sale() -> Text {
   tab.downloads()[0].text()
 }
 
-fn open_elsewhere(backup: Str) -> BrowserTab {
-  tab = open_tab("/", browser: "laptop")
+fn open_elsewhere(backup: Str, zone: Str = "UTC") -> BrowserTab {
+  tab = open_blank_tab(browser: "laptop")
+  tab.set_time_zone(zone)
+  tab.visit("/")
   tab.add_file("sale.json", "application/json", backup.bytes)
   tab.type(css("input[type=file]"), "sale.json")
   tab
@@ -159,4 +161,11 @@ fn backup_done_on(date: Str) -> Text {
   var contract = json.decode<Contract>(backup_of_sale())
   contract.set_done(contract.duties.all.keys()[0], day(date))
   json.encode(contract)
+}
+
+test "wherever it's opened, a backup keeps just the done dates that have come somewhere" {
+  zone = each("Pacific/Honolulu", "Pacific/Auckland")
+  (date, kept) = each(("2027-02-28", 1), ("2027-03-01", 1), ("2027-03-02", 0), ("9999-12-31", 0))
+  tab = open_elsewhere(backup_done_on(date), zone: zone)
+  expect tab.count(css(".entry")) == 3 and tab.count(css(".entry[data-standing=done]")) == kept
 }
