@@ -1,11 +1,16 @@
 // The ways in which a contract leaves the page, and comes back from a backup.
 import browser
 import json
+import time
 import widgets/toasts
 import ./desk
 import ./rules/contract { Contract }
 import ./rules/icalendar
 import ./rules/report
+import ./rules/wording
+
+// A backup may have been made in any time zone, and none is further ahead of UTC than this.
+const furthest_ahead = 14h
 
 pub fn download_calendar(contract: Contract) {
   id = desk.open_id else return
@@ -41,7 +46,16 @@ pub action open_backup(file: File) {
 
   text = (await Files.read_text(file)) else ""
   match json.try_decode<Contract>(text) {
-    some(contract) => desk.add(contract)
+    some(contract) => add_backup(contract)
     none => toasts.show("That file isn't a backup from this page, or it's damaged.", kind: :error)
   }
+}
+
+fn add_backup(take contract: Contract) {
+  reopened = contract.reopen_after(time.date(Clock.now() + furthest_ahead))
+  desk.add(contract)
+  if reopened.is_empty() { return }
+  names = reopened.map(id => wording.citation(contract, id)).join(", ")
+  message = "This backup has done dates that haven't come yet. They're left out for {names}."
+  toasts.show(message, kind: :warning, duration: 0s)
 }

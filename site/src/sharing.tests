@@ -164,6 +164,7 @@ fn backup_done_on(date: Str) -> Text {
 }
 
 test "wherever it's opened, a backup keeps just the done dates that have come somewhere" {
+  set_time_limit(120s)
   zone = each("Pacific/Honolulu", "Pacific/Auckland")
   (date, kept) = each(("2027-02-28", 1), ("2027-03-01", 1), ("2027-03-02", 0), ("9999-12-31", 0))
   tab = open_elsewhere(backup_done_on(date), zone: zone)

@@ -240,3 +240,26 @@ pub fn Contract.set_done(edit self, id: DutyId, day: Date?) {
   duty = @duty(id) else fail Refusal.missing
   @change_duty(id, Duty { ..duty, done_on: day })
 }
+
+// Takes back each done date that's later than this day, and says which duties had one.
+pub fn Contract.reopen_after(edit self, last_day: Date) -> List<DutyId> {
+  claim every id: DutyId {
+    result.has(id) == ((old self).duty(id)?.done_on is some(day) and day > last_day)
+  }
+
+  claim every id: DutyId {
+    match (old self).duty(id) {
+      some(was) => @duty(id) == if result.has(id) { Duty { ..was, done_on: none } } else { was }
+      none => @duty(id) is none
+    }
+  }
+
+  claim has_same_details(old self, self) and identical(@events, old @events)
+
+  ahead = @duties.all.keys().filter(id => @duty(id)?.done_on is some(day) and day > last_day)
+  for id in ahead {
+    _ = @set_done(id, none) catch _ { panic("a duty that is there can always be reopened") }
+  }
+
+  ahead
+}
