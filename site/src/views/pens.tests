@@ -90,3 +90,11 @@ test "a finger highlights with two taps" {
   tab.tap(word(5))
   expect tab.value("Action") == "Wash the cups"
 }
+
+test "the keyboard highlights with two presses" {
+  set_time_limit(120s)
+  tab = open_clause()
+  tab.press_in("From when", "enter")
+  for key in ["tab", "right", "space", "right", "right", "enter"] { tab.press(key) }
+  expect inked(tab, "trigger") == "Buyer shall inspect"
+}
