@@ -98,3 +98,31 @@ test "the keyboard highlights with two presses" {
   for key in ["tab", "right", "space", "right", "right", "enter"] { tab.press(key) }
   expect inked(tab, "trigger") == "Buyer shall inspect"
 }
+
+test "with each pen, the keyboard makes the same stroke as the mouse" {
+  set_time_limit(180s)
+  tab = open_sale()
+  for (pen, first, last) in [
+    (Pen.party, 1, 2),
+    (Pen.action, 6, 4),
+    (Pen.allowance, 8, 11),
+    (Pen.trigger, 12, 12),
+  ] {
+    tab.click("Mark a duty in clause 1.1")
+    tab.click(pen.label)
+    for number in [first, last] { tab.click(word(number)) }
+    expected = (inked(tab, pen.name), tab.texts(css(".outcome")))
+    tab.click("Cancel")
+
+    tab.click("Mark a duty in clause 1.1")
+    tab.press_in(pen.label, "enter")
+    tab.press_in("From when", "tab")
+    tab.press("left")
+    for _ in 1..first { tab.press("right") }
+    for key in ["space", "end", "right"] { tab.press(key) }
+    for _ in last..12 { tab.press("left") }
+    tab.press("space")
+    expect (inked(tab, pen.name), tab.texts(css(".outcome"))) == expected
+    tab.click("Cancel")
+  }
+}
