@@ -22,12 +22,33 @@ pub view Highlighter(words: List<Text>, edit draft: Draft, on.stroke) {
   var first_press: Size? = none
   var held: (Size, Size)? = none
 
+  // Tab stops at only this word, and the arrows go on from it.
+  var cursor = 0
+
   fn lift() {
     (pressed, to) = replace(edit @held, none) else return
     from = if pressed == to { @first_press else pressed } else { pressed }
     @first_press = if from == to and @first_press is none { from } else { none }
     @draft.mark(@pen, Span.between(from, to), words)
     on.stroke()
+  }
+
+  fn move_to(position: Int) { Window.focus("word-{position.clamp(0, words.size - 1)}") }
+
+  fn take_key(pressed: KeyEvent, position: Size) {
+    match pressed.key {
+      "ArrowLeft" => move_to(position - 1)
+      "ArrowRight" => move_to(position + 1)
+      "Home" => move_to(0)
+      "End" => move_to(words.size - 1)
+      " " | "Enter" => {
+        @held = (position, position)
+        lift()
+      }
+      else => return
+    }
+
+    pressed.prevent_default()
   }
 
   <div class="highlighter">
@@ -57,11 +78,23 @@ pub view Highlighter(words: List<Text>, edit draft: Draft, on.stroke) {
         <Icon name={icons.eraser}/>
       </button>
     </div>
-    <p class="words" on.pointerup={lift()} on.pointerleave={lift()} on.pointercancel={@held = none}>
+    <p
+      class="words"
+      role="toolbar"
+      aria-label="Words to highlight"
+      on.pointerup={lift()}
+      on.pointerleave={lift()}
+      on.pointercancel={@held = none}
+    >
       for position, word in words key position {
         is_wet = @held is some((from, to)) and Span.between(from, to).has(position)
         <span
           data-pen={if is_wet { @pen } else { marks.pen_at(@draft.marks, position) }}
+          id="word-{position}"
+          role="button"
+          tabindex={if position == @cursor { 0 } else { -1 }}
+          on.focus={@cursor = position}
+          on.keydown={take_key(event, position)}
           on.pointerdown={if event.button == 0 { @held = (position, position) }}
           on.pointerenter={@held = @held.map(ends => (ends.0, position))}
         >
@@ -72,7 +105,7 @@ pub view Highlighter(words: List<Text>, edit draft: Draft, on.stroke) {
     <small class="hint">
       if @first_press is none {
         "Highlight {@pen.hint}: press the first word and the last, or drag with a mouse. "
-        "You can also just fill in the fields."
+        "On a keyboard, use the arrows and Space. You can also just fill in the fields."
       } else {
         "Press the last word to extend the highlight, or pick another pen."
       }
