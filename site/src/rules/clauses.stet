@@ -155,7 +155,7 @@ fn Paragraph.has_wording(self) -> Bool { @words.size > @marker_size }
 fn Paragraph.has_paused(self) -> Bool { ends_phrase(@words[@marker_size..].last() else "") }
 
 // Whether a number at the start of the next line is part of this sentence, as it is after "under
-// clause", or in "five (5) days".
+// clause", or in "five (5) days". `latest` is the number of the last clause.
 fn Paragraph.runs_on_into(self, number: Str, latest: Str) -> Bool {
   last = (@words.last() else return false).lower_ascii()
   if number.starts_with("(") and number.bytes.any(byte => byte.is_digit()) {
@@ -166,12 +166,12 @@ fn Paragraph.runs_on_into(self, number: Str, latest: Str) -> Bool {
   match last {
     "clause" | "clauses" | "section" | "sections" | "schedule" | "under" | "in" | "within" => true
     "paragraph" | "article" | "appendix" | "annex" | "exhibit" | "to" | "by" | "with" | "of" | "at"
-      | "least" | "than" => not is_item_marker(number)
+      | "least" | "than" => not is_item_marker(number) and without_stop(number) != "{latest}.1"
     else => false
   }
 }
 
-// Whether it's a few words that this number is the first under. `latest` is the last clause's.
+// Whether it's a few words that this number is the first under.
 fn Paragraph.is_heading_of(self, number: Str, latest: Str) -> Bool {
   is_first = without_stop(number) == "{latest}.1"
     or @marker_size == 0 and without_stop(number) is "1" | "1.1"

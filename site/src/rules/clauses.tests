@@ -189,3 +189,8 @@ test "an item is cited with each item that it comes under, and with no other" {
   expect split(text).map(it => it.label)
     == ["7", "7(a)", "7(a)(i)", "7(a)(i)(A)", "7(a)(ii)", "7(b)", "7(b)(1)"]
 }
+
+test "opening words that end in \"to\" don't swallow their first subclause" {
+  expect split("3.2 Ann shall agree to\n3.2.1 Wash; and\n3.2.2 Dry.").map(it => it.label)
+    == ["3.2", "3.2.1", "3.2.2"]
+}
