@@ -127,6 +127,14 @@ fn Tokens.in_phrase(self, position: Size) -> Str {
   if @after_punctuation.has(position) or @after_bracket.has(position) { "" } else { @at(position) }
 }
 
+fn Tokens.has_punctuation_between(self, first: Size, last: Size) -> Bool {
+  for position in first + 1..=last {
+    if @after_punctuation.has(position) { return true }
+  }
+
+  false
+}
+
 fn Tokens.start_of_number(self, end: Size) -> Size {
   var start = end
   while is_numeric(@at(start - 1)) or @at(start - 1) == "and" and @at(start - 2) == "hundred" {
@@ -198,7 +206,7 @@ fn Tokens.limit_at(self, noun: Size) -> Limit? {
   if start == end { return none }
 
   is_exact = not @texts[end..=noun].any(token => has_own_rules(token))
-    and not @after_punctuation.any(position => start < position <= noun)
+    and not @has_punctuation_between(start, noun)
     and not @follows_a_time(start)
   count = if is_exact { number_from(@texts[start..end]) } else { none }
   (direction, last) = @direction_after(noun)
@@ -219,5 +227,10 @@ pub fn find_all(words: [Text]) -> List<Limit> {
 // The first limit in some highlighted words. Its direction may be given by the words after them.
 pub fn find_in(words: [Text], span: Span) -> Limit? {
   if find_all(words[span.first..=span.last]).is_empty() { return none }
-  find_all(words[span.first..]).first()
+  tokens = Tokens.of(words[span.first..])
+  for position in 0..tokens.texts.size {
+    if tokens.limit_at(position) is some(limit) { return limit }
+  }
+
+  none
 }
