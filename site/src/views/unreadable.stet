@@ -1,0 +1,1 @@
+// The notice that some of what's saved couldn't be read.

@@ -1,0 +1,63 @@
+import json
+import test_tabs { BrowserTab, css, open_tab }
+import ../rules/contract { Contract, Event }
+import ../rules/helpers { day, duty }
+import ../steps { paste }
+
+with test_tabs
+
+const message = "Something saved in this browser couldn't be read."
+
+// A contract as it's saved under this number. Its one duty is due on Monday 8 March.
+fn entry(number: Int, title: Str) -> Text {
+  var contract =
+    Contract(title, "1. Ann shall pay {title}.\n2. Bo shall sing within 5 days of tea.")
+  delivery = contract.add_event(Event { name: "Delivery", date: day("2027-03-05") })
+  _ = contract.add_duty(duty(:event(delivery)))
+  json.encode((number, contract))
+}
+
+fn printers() -> Text { entry(2, "Printers").replace(`"clause":0`, `"clause":9`) }
+
+fn shelf_of(entries: [Text]) -> Text { `{"contracts":[` + entries.join(",") + `],"next_id":4}` }
+
+fn open_with(saved: Str) -> BrowserTab {
+  tab = open_tab("/")
+  tab.store(:unsent, "contracts", saved)
+  tab.reload()
+  tab
+}
+
+fn titles(tab: BrowserTab) -> List<Text> { tab.texts(css("li .link")) }
+
+fn download(tab: BrowserTab) -> Text {
+  tab.click("Download it")
+  (tab.downloads().last() else panic("nothing was downloaded")).text()
+}
+
+test "a damaged contract doesn't hide a sound one, and outlasts later saves" {
+  tab = open_with(shelf_of([entry(1, "Cleaning"), printers()]))
+  expect titles(tab) == ["Cleaning"] and tab.is_visible(message)
+  paste(tab, "New", "Cy shall hum.")
+  tab.click("All contracts")
+  tab.click("Cleaning")
+  expect tab.texts(css(".tile")) == ["Mon 8 Mar 2027"]
+  tab.click("1 time limit to review")
+  tab.click("Save duty")
+  tab.reload()
+  expect tab.count(css(".entry")) == 2 and tab.is_visible(message)
+  tab.click("All contracts")
+  expect tab.is_visible(message) and download(tab) == printers()
+  tab.click("New")
+  expect tab.texts(css(".wording")) == ["Cy shall hum."]
+}
+
+test "if nothing can be read, all of it is kept" {
+  saved = `{"contracts":[[1,{"tit`
+  tab = open_with(saved)
+  expect download(tab) == saved
+  paste(tab, "New", "Cy shall hum.")
+  tab.click("All contracts")
+  tab.reload()
+  expect titles(tab) == ["New"] and download(tab) == saved
+}
