@@ -61,3 +61,40 @@ test "if nothing can be read, all of it is kept" {
   tab.reload()
   expect titles(tab) == ["New"] and download(tab) == saved
 }
+
+// Ways to spoil a contract's rules, its shape, its number and the JSON around it.
+const damage: List<(Text, Text)> = [
+  (`"clause":0`, `"clause":9`),
+  (`{"event":1}`, `{"due":2}`),
+  (`"count":1`, `"count":"one"`),
+  (`"title":`, `"title":"Twice","title":`),
+  (`[7,`, `["seven",`),
+  (`"holidays":{}`, `"holidays":{`),
+  (`"Ann"`, `"Ann`),
+  (`"next_id":3}]`, ""),
+]
+
+test "whatever the damage and wherever it is, the sound contracts open and the rest is kept" {
+  set_time_limit(180s)
+  (sound, spoiled) = damage[each(0..damage.size)]
+  damaged = entry(7, "Printers").replace(sound, spoiled)
+  var entries: List<Text> = [entry(1, "Cleaning"), entry(3, "Lease")]
+  entries.insert(each(0..3), damaged)
+  tab = open_with(shelf_of(entries))
+  paste(tab, "New", "Cy shall hum.")
+  tab.click("All contracts")
+  tab.reload()
+  expect titles(tab) == ["Cleaning", "Lease", "New"] and download(tab).contains(damaged)
+}
+
+test "a new contract replaces no other, whatever has become of the counter that numbers them" {
+  counter = each("1", "0", `"x"`, "null")
+  saved = shelf_of([entry(1, "Cleaning")]).replace(`"next_id":4`, `"next_id":` + counter)
+  tab = open_with(saved)
+  for name in ["New", "Newer"] {
+    paste(tab, name, "Cy shall hum.")
+    tab.click("All contracts")
+  }
+
+  expect titles(tab) == ["Cleaning", "New", "Newer"]
+}
