@@ -6,8 +6,9 @@ import ./desk
 import ./views/start { Start }
 import ./views/workspace { Workspace }
 
-// Deleting a contract can't be undone, so it takes a yes.
+// Deleting can't be undone, so it takes a yes.
 claim before desk.remove(_) { dialog.confirm returned true }
+claim before desk.discard(_) { dialog.confirm returned true }
 
 view Page() {
   if desk.current is some(contract) {

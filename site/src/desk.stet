@@ -1,50 +1,48 @@
 // The contracts, which are saved in the browser, and which of them this tab has open.
-import json { Json }
 import storage
 import extra/undo
 import widgets/toasts
 import ./rules/contract { Contract }
 import ./rules/duties { Refusal }
 import ./rules/news
+import ./rules/shelf { Shelf }
 import ./screen
-
-data Shelf { contracts: Map<Int, Contract> = Map(), last_opened: Int? = none, next_id: Int = 1 }
-Shelf is Json
 
 var history = undo.History<Contract>.new(max_steps: 100)
 
 // Undo would wipe out what another tab has done since, so a change there ends the history.
-live shelf = storage.slot("contracts", Shelf {}, area: :unsent, on.outside_change: @history.clear())
+live slot = storage.slot(
+  "contracts",
+  Shelf(),
+  from_text: read_shelf,
+  area: :unsent,
+  on.outside_change: @history.clear(),
+)
 
-pub var open_id: Int? = @shelf.value.last_opened
+// This is never none, since the slot would then start afresh.
+fn read_shelf(text: Str) -> Shelf? { shelf.read(text) }
 
-pub live contracts = @shelf.value.contracts
+pub var open_id: Int? = @slot.value.last_opened
+
+pub live contracts = @slot.value.contracts
 pub live current: Contract? = if @open_id is some(id) { @contracts.get(id) } else { none }
 pub live can_undo = @history.can_undo()
 pub live can_redo = @history.can_redo()
-pub live is_unreadable = @shelf.is_unreadable
+pub live unreadable = @slot.value.unreadable
 
 // With none, this goes back to the first screen.
 pub fn open(id: Int?) {
   @open_id = id
   @history.clear()
   screen.reset()
-  @shelf.change(it => it.last_opened = id)
+  @slot.change(it => it.last_opened = id)
 }
 
-pub fn add(contract: Contract) {
-  id = @shelf.change(it => {
-    it.contracts[it.next_id] = contract
-    it.next_id += 1
-    it.next_id - 1
-  })
+pub fn add(contract: Contract) { open(@slot.change(it => it.add(contract))) }
 
-  open(id)
-}
+pub fn remove(id: Int) { @slot.change(it => it.remove(id)) }
 
-pub fn remove(id: Int) {
-  @shelf.change(it => it.contracts.retain((other, _) => other != id))
-}
+pub fn discard(texts: [Text]) { @slot.change(it => it.discard(texts)) }
 
 // Changes the open contract and closes the form. If it's refused, nothing is saved, and the form
 // stays open to say why.
@@ -66,7 +64,7 @@ pub fn redo_change() {
 
 // A tab may not have heard of another's change yet. Reading it ends the history in time.
 fn latest() -> Contract? {
-  @shelf.read_again()
+  @slot.read_again()
   @current
 }
 
@@ -78,11 +76,12 @@ fn restore(contract: Contract) {
 // Returns the open contract as it was and as it is now.
 fn save(change: pure fn(edit Contract) fails Refusal) -> (Contract, Contract) {
   id = copy (@open_id else fail Refusal.missing)
-  (before, after) = @shelf.change(it => {
-    edit contract = it.contracts.get(id) else fail Refusal.missing
-    unchanged = copy contract
+  (before, after) = @slot.change(it => {
+    unchanged = copy (it.contracts.get(id) else fail Refusal.missing)
+    var contract = copy unchanged
     change(edit contract)
-    (unchanged, copy contract)
+    it.put(id, contract)
+    (unchanged, contract)
   })
 
   if news.between(before, after) is some(message) { toasts.show(message) }

@@ -48,7 +48,7 @@ test "a form goes with its contract, if another tab deletes that" {
 test "saved contracts that can't be read are reported" {
   tab = open_tab("/")
   tab.store(:unsent, "contracts", "nonsense")
-  expect tab.is_visible("The contracts saved in this browser couldn't be read.")
+  expect tab.is_visible("Something saved in this browser couldn't be read.")
 }
 
 test "when many deadlines move, they're counted" {

@@ -39,6 +39,10 @@ pub fn download_backup(contract: Contract) {
   Files.download(File([json.encode(contract)], "{contract.title}.json"))
 }
 
+pub fn download_unreadable() {
+  Files.download(File([desk.unreadable.join("\n")], "Unreadable contracts.txt"))
+}
+
 // A backup is always added as another contract, so it can't overwrite newer work. Reading it checks
 // the claims on Contract and Duties, and so turns away a file that has a circle in it.
 pub action open_backup(file: File) {

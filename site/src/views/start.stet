@@ -10,6 +10,7 @@ import ../rules/schedule
 import ../rules/wording
 import ../screen
 import ../sharing
+import ./unreadable { UnreadableNotice }
 
 pub view Start() {
   <main class="start">
@@ -23,11 +24,7 @@ pub view Start() {
       <Specimen/>
     </section>
     <div class="stack">
-      if desk.is_unreadable {
-        <p class="alert danger" role="alert">
-          "The contracts saved in this browser couldn't be read."
-        </p>
-      }
+      <UnreadableNotice/>
       if not desk.contracts.is_empty() { <SavedContracts/> }
       <PasteForm/>
     </div>

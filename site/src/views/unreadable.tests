@@ -98,3 +98,27 @@ test "a new contract replaces no other, whatever has become of the counter that 
 
   expect titles(tab) == ["Cleaning", "New", "Newer"]
 }
+
+test "what can't be read is deleted only after a yes, and takes no contract with it" {
+  tab = open_with(shelf_of([entry(1, "Cleaning"), printers()]))
+  tab.click("Delete it")
+  tab.click("Cancel")
+  expect tab.is_visible(message)
+  tab.click("Delete it")
+  tab.click("Delete")
+  tab.reload()
+  expect titles(tab) == ["Cleaning"] and not tab.is_visible(message)
+}
+
+test "later damage is kept beside the earlier, and a yes deletes only what it was asked about" {
+  tab = open_with(shelf_of([entry(1, "Cleaning"), printers()]))
+  other = open_tab("/")
+  paste(other, "New", "Cy shall hum.")
+  tab.click("Delete it")
+  spoiled = (other.stored(:unsent, "contracts") else "").replace(`"clause":0`, `"clause":9`)
+  other.store(:unsent, "contracts", spoiled)
+  cleaning = entry(1, "Cleaning").replace(`"clause":0`, `"clause":9`)
+  expect download(other) == "{printers()}\n{cleaning}"
+  tab.click("Delete")
+  expect titles(tab) == ["New"] and download(tab) == cleaning
+}

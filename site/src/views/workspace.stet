@@ -12,12 +12,16 @@ import ./printout { Printout }
 import ./small_forms { DetailsForm, DoneForm, EventForm }
 import ./timeline { Timeline }
 import ./toolbar { Toolbar }
+import ./unreadable { UnreadableNotice }
 
 const halves = [Pane { label: "Contract", least: 360 }, Pane { label: "Deadlines", least: 440 }]
 
 pub view Workspace(contract: Contract) {
   <div class="workspace">
-    <Toolbar contract={contract}/>
+    <div>
+      <Toolbar contract={contract}/>
+      <UnreadableNotice/>
+    </div>
     <main>
       if screen.is_narrow {
         <Sections contract={contract}/>
