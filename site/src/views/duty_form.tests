@@ -1,5 +1,5 @@
-import test_tabs { css, open_tab }
-import ../steps { enter_date, fill_duty, mark_done, open_marked_sale, open_sale }
+import test_tabs { BrowserTab, css, open_tab }
+import ../steps { enter_date, fill_duty, mark_done, open_marked_sale, open_pasted, open_sale }
 
 with test_tabs
 
@@ -142,4 +142,49 @@ test "the form says so if a new event has the name of an old one, whose date it 
   ]
   tab.type("Name of the new event", "Second delivery")
   expect tab.count(css("dialog .taken")) == 0
+}
+
+const receipts = """
+  1.1 The Customer shall pay each invoice within 30 days of receipt.
+  1.2 The Customer shall inspect the goods within 5 working days of receipt.
+  """
+
+const question =
+  "“Receipt” is already an event. Do you mean that one? If not, give this one a name of its own."
+
+// The invoice's duty is saved, and the inspection's isn't.
+fn open_receipts(is_dated: Bool = true) -> BrowserTab {
+  tab = open_pasted(receipts)
+  tab.click("Mark “30 days of”")
+  tab.click("Save duty")
+  if is_dated { enter_date(tab, "Pay each invoice", "2027-03-01") }
+  tab
+}
+
+fn expect_question(tab: BrowserTab) {
+  expect tab.texts(css(".outcome")) == ["Still to fill in: which event"]
+  expect tab.texts(css(".taken p")) == [question] and tab.is_disabled("Save duty")
+}
+
+test "the inspection doesn't borrow the date on which the invoice was received" {
+  tab = open_receipts()
+  tab.click("Mark “5 working days of”")
+  expect_question(tab)
+  tab.type("Name of the new event", "Receipt of the goods")
+  tab.click("Save duty")
+  expect tab.texts(css(".tile")) == ["Wed 31 Mar 2027", "Waiting"]
+  expect tab.is_visible("Waiting for the date of Receipt of the goods")
+}
+
+test "one press chooses the event that was asked about, and an edit doesn't ask again" {
+  tab = open_receipts()
+  tab.click("Mark “5 working days of”")
+  tab.click("Yes, that event")
+  expect tab.is_focused("Trigger")
+  tab.click("Save duty")
+  tab.click("Customer: Inspect the goods")
+  tab.type("Action", "Check the goods")
+  expect tab.count(css(".taken")) == 0
+  tab.click("Save duty")
+  expect tab.texts(css(".tile")) == ["Mon 8 Mar 2027", "Wed 31 Mar 2027"]
 }
