@@ -159,6 +159,11 @@ pub fn Draft.save(self, edit contract: Contract) -> DutyId {
       and saved.done_on == (old contract).duty(result)?.done_on
   }
 
+  // It counts from an event that was already there only if that event was chosen.
+  claim if succeeds and contract.duty(result)?.trigger is some(:event(event)) {
+    if (old contract.events).has(event) { @trigger == Trigger.event(event) }
+  }
+
   // Its trigger is the one that was chosen or named. An event that has to be made has no date.
   claim if succeeds and contract.duty(result) is some(saved) {
     if @trigger is some(chosen) {

@@ -28,6 +28,9 @@ pub fn unmarked(contract: Contract, clause: Size) -> List<Limit> {
 }
 
 pub fn suggest(contract: Contract, clause: Size, limit: Limit) -> Draft {
+  // Only the reader chooses a trigger.
+  claim result.trigger is none
+
   words = contract.clauses[clause].words()
   var draft = Draft { clause }
   for (pen, span) in parts_around(words, limit) {

@@ -188,3 +188,39 @@ test "one press chooses the event that was asked about, and an edit doesn't ask 
   tab.click("Save duty")
   expect tab.texts(css(".tile")) == ["Mon 8 Mar 2027", "Wed 31 Mar 2027"]
 }
+
+type Route = drafted | highlighted | typed | made_in_another_tab
+
+test "however a duty comes by an event's name, dated or not, it waits to be told which it means" {
+  set_time_limit(180s)
+  route = Route.all[each(0..Route.all.size)]
+  tab = if route == :made_in_another_tab {
+    open_pasted(receipts)
+  } else {
+    open_receipts(is_dated: each(true, false))
+  }
+
+  if route is :drafted | :made_in_another_tab {
+    tab.click("Mark “5 working days of”")
+  } else {
+    fill_duty(tab, "1.2", "Customer", "Inspect", "5")
+  }
+
+  match route {
+    :drafted => {}
+    :highlighted => {
+      tab.click("From when")
+      tab.click(css(".words span:last-child"))
+    }
+    :typed => tab.type("Name of the new event", each("receipt", " The RECEIPT"))
+    :made_in_another_tab => {
+      other = open_tab("/")
+      other.click("Mark “30 days of”")
+      other.click("Save duty")
+    }
+  }
+
+  tab.press_in("Action", "enter")
+  expect tab.count(css(".entry")) == 1
+  expect_question(tab)
+}
