@@ -3,7 +3,7 @@ import unicode
 import ./allowance { Allowance, Count, Unit }
 import ./calendar { Direction }
 import ./contract { Contract, Event, has_same_details }
-import ./duties { Duty, DutyId, Refusal, Trigger }
+import ./duties { Duty, DutyId, EventId, Refusal, Trigger }
 import ./limits { Limit }
 import ./marks { Mark, Pen, Span }
 import ./schedule { Timing }
@@ -19,7 +19,7 @@ pub data Draft {
   direction: Direction? = none,
   // A direction that was read from a limit's words goes with them, but one that was chosen stays.
   is_direction_read: Bool = false,
-  // With no trigger, the duty counts from the event called `event_name`, which is made if need be.
+  // With no trigger, the duty counts from a new event called `event_name`.
   trigger: Trigger? = none,
   event_name: Text = "",
   marks: List<Mark> = [],
@@ -53,6 +53,9 @@ pub fn Draft.erase(edit self, pen: Pen) { @marks.retain(mark => mark.pen != pen)
 
 // Highlights some of the clause's words, and fills in the part of the duty that they give.
 pub fn Draft.mark(edit self, pen: Pen, span: Span, words: [Text]) {
+  // A pen never chooses a trigger.
+  claim @trigger is none or @trigger == old @trigger
+
   @erase(pen)
   @marks.push(Mark { pen, span })
   marked = words[span.first..=span.last]
@@ -112,14 +115,15 @@ fn Draft.allowance(self) -> Allowance? {
 }
 
 // The parts that still have to be filled in.
-pub fn Draft.gaps(self) -> List<Text> {
+pub fn Draft.gaps(self, contract: Contract) -> List<Text> {
   claim if @direction is none { not result.is_empty() }
   claim result.is_empty()
     == (@count is not none
       and @direction is not none
       and unicode.trim(@party).size > 0
       and unicode.trim(@action).size > 0
-      and (@trigger is not none or unicode.trim(@event_name).size > 0))
+      and (@trigger is not none or unicode.trim(@event_name).size > 0)
+      and @namesake(contract) is none)
 
   var gaps = List<Text>()
   if unicode.trim(@party).is_empty() { gaps.push("who") }
@@ -127,20 +131,21 @@ pub fn Draft.gaps(self) -> List<Text> {
   if @count is none { gaps.push("how long") }
   if @direction is none { gaps.push("before or after") }
   if @trigger is none and unicode.trim(@event_name).is_empty() { gaps.push("from when") }
+  if @namesake(contract) is not none { gaps.push("which event") }
   gaps
 }
 
-// The trigger, unless it's an event that has yet to be made.
-pub fn Draft.known_trigger(self, contract: Contract) -> Trigger? {
-  @trigger else Trigger.event(try contract.event_named(@event_name))
+// The event that already has the new event's name. Only the reader knows if they're the same.
+pub fn Draft.namesake(self, contract: Contract) -> EventId? {
+  if @trigger is none { contract.event_named(@event_name) } else { none }
 }
 
-// The timing that the duty would have if it were saved now. It fails as saving would, and is none
-// while there's no allowance or the event is a new one.
+// The timing that the duty would have if it were saved now. It's none while there's no allowance
+// or no trigger has been chosen, and otherwise fails as saving would.
 pub fn Draft.preview(self, contract: Contract) -> Timing? {
-  claim if succeeds and @direction is none { result is none }
+  claim if succeeds and (@direction is none or @trigger is none) { result is none }
 
-  trigger = try @known_trigger(contract)
+  trigger = try @trigger
   if @id is some(id) and contract.duties.objection(id, trigger) is some(refusal) { fail refusal }
   if trigger.duty() is some(parent) and contract.duty(parent) is none { fail Refusal.missing }
   schedule.timing_of(contract, trigger, try @allowance())
@@ -164,12 +169,10 @@ pub fn Draft.save(self, edit contract: Contract) -> DutyId {
     if (old contract.events).has(event) { @trigger == Trigger.event(event) }
   }
 
-  // Its trigger is the one that was chosen or named. An event that has to be made has no date.
+  // Its trigger is the one that was chosen, or else a new event, which has no date.
   claim if succeeds and contract.duty(result) is some(saved) {
     if @trigger is some(chosen) {
       saved.trigger == chosen
-    } else if (old contract).event_named(@event_name) is some(named) {
-      saved.trigger == :event(named)
     } else {
       saved.trigger is :event(made)
         and not (old contract.events).has(made)
@@ -192,9 +195,12 @@ pub fn Draft.save(self, edit contract: Contract) -> DutyId {
       and every id: DutyId { id == result or contract.duty(id) == (old contract).duty(id) }
   }
 
-  // It's refused only for something that has gone, or else for a circle, whose duties are named.
+  // It's refused only for something that has gone, for a new event with an old one's name, or for a
+  // circle, whose duties are named.
   claim if not @fits(old contract) {
     fails :missing
+  } else if @trigger is none and (old contract).event_named(@event_name) is some(named) {
+    fails :name_taken(taken) and taken == named
   } else if @id is some(id)
       and @trigger is some(chosen)
       and (old contract.duties).objection(id, chosen) is some(objection) {
@@ -209,8 +215,11 @@ pub fn Draft.save(self, edit contract: Contract) -> DutyId {
   is_removed = @id is some(id) and contract.duty(id) is none
   if is_removed or @clause >= contract.clauses.size { fail Refusal.missing }
 
-  trigger = @known_trigger(contract)
-    else Trigger.event(contract.add_event(Event { name: unicode.trim(@event_name) }))
+  // The form asks about this, but another tab may have added the event since.
+  if @namesake(contract) is some(taken) { fail Refusal.name_taken(taken) }
+
+  trigger =
+    @trigger else Trigger.event(contract.add_event(Event { name: unicode.trim(@event_name) }))
   duty = Duty {
     party: contract.party_named(@party, editing: @id),
     action: unicode.trim(@action),

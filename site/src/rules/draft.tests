@@ -4,7 +4,7 @@ import ./spotting
 // The direction that a draft is saved with once its other blanks are filled in, if it can be saved.
 fn saved_direction(take contract: Contract, draft: Draft) -> Direction? {
   filled = Draft { ..draft, party: "Ann", action: "Act", count: 1, event_name: "Tea" }
-  if not filled.gaps().is_empty() { return none }
+  if not filled.gaps(contract).is_empty() { return none }
   _ = filled.save(edit contract)
   (try contract.duties.all.values().last()).allowance.direction
 }

@@ -36,6 +36,8 @@ pub type Refusal =
   | circular(List<DutyId>)
   // These duties are triggered by the thing that was to be removed.
   | needed_by(List<DutyId>)
+  // A new event would have the name of this one.
+  | name_taken(EventId)
   | missing
 
 // A duty's depth is how many duties lie between it and the event at the top of its chain.

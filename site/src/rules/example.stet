@@ -14,17 +14,17 @@ pub fn under_way(today: Date) -> Contract {
 
 fn build(monday: Date) -> Contract {
   var contract = Contract("Example: the bakery’s online shop", text)
-  _ = contract.add_event(Event { name: "Start Date", date: monday.plus_days(-32) })
-  _ = contract.add_event(Event { name: "Renewal Date", date: monday.plus_days(107) })
+  start = contract.add_event(Event { name: "Start Date", date: monday.plus_days(-32) })
+  renewal = contract.add_event(Event { name: "Renewal Date", date: monday.plus_days(107) })
   if monday.plus_days(7) is some(day) { contract.holidays[day] = "Town festival" }
 
-  materials = mark(edit contract, "1.1")
+  materials = mark(edit contract, "1.1", trigger: :event(start))
   delivery = mark(edit contract, "1.2", trigger: :done(materials))
   report = mark(edit contract, "2.1", trigger: :done(delivery))
   _ = mark(edit contract, "2.2", trigger: :due(report))
   _ = mark(edit contract, "2.3", trigger: :done(report))
   _ = mark(edit contract, "3.1")
-  _ = mark(edit contract, "4.1")
+  _ = mark(edit contract, "4.1", trigger: :event(renewal))
 
   contract.set_done(materials, monday.plus_days(-27))
   contract.set_done(delivery, monday.plus_days(-4))

@@ -40,7 +40,6 @@ pub fn suggest(contract: Contract, clause: Size, limit: Limit) -> Draft {
   // The words around a limit may cast doubt on a number that its own words give.
   draft.count = limit.count
   if limit.notice is some(notice) { draft.extend_action(notice, words) }
-  draft.trigger = draft.known_trigger(contract)
   draft
 }
 

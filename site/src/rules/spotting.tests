@@ -1,3 +1,5 @@
+import ./duties { Trigger }
+
 fn drafted(text: Str) -> Text {
   contract = Contract("Test", text)
   draft = suggest(contract, 0, unmarked(contract, 0)[0])
@@ -99,6 +101,7 @@ test "a notice's trigger is only what it's given of, or given before" {
 fn save_for(edit contract: Contract, limit: Limit, is_typed: Bool) {
   var draft = suggest(contract, 0, limit)
   if is_typed { draft.marks.clear() }
+  draft.trigger = draft.namesake(contract).map(id => Trigger.event(id))
   _ = draft.save(edit contract)
 }
 

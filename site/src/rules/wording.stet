@@ -110,6 +110,7 @@ pub fn refusal(contract: Contract, reason: Refusal) -> Text {
       names = followers.map(id => citation(contract, id)).join(" and ")
       "This can't be removed, because it's the trigger of {names}."
     }
+    :name_taken(id) => "Say whether you mean the event “{trigger(contract, :event(id))}”."
     :missing => "Something that this needs has been removed, perhaps in another tab."
   }
 }

@@ -8,6 +8,9 @@ label > mark { justify-self: start; padding-inline: 0.35em; white-space: nowrap 
 label { grid-template-columns: minmax(0, 1fr) }
 input, select { width: 100%; min-width: 0 }
 
+.taken { display: flex; flex-wrap: wrap; gap: 0.5rem 1rem; align-items: center }
+.taken p { flex: 1 1 16rem; margin: 0 }
+
 .outcome {
   padding: 0.7rem 0.9rem;
   border-radius: 0.5rem;

@@ -7,7 +7,7 @@ import ../rules/allowance { Unit }
 import ../rules/calendar { Direction }
 import ../rules/contract { Contract }
 import ../rules/draft { Draft }
-import ../rules/duties { DutyId, Trigger }
+import ../rules/duties { DutyId, EventId, Trigger }
 import ../rules/wording
 import ../screen
 import ./following { Follow }
@@ -19,17 +19,13 @@ pub view DutyForm(contract: Contract, initial: Draft) {
 
   fn save() {
     finished = copy @draft
-    if finished.gaps().is_empty() { desk.submit(it => _ = finished.save(edit it)) }
+    if finished.gaps(contract).is_empty() { desk.submit(it => _ = finished.save(edit it)) }
   }
 
   <dialog.AlertDialog class="duty-dialog" aria-label={@title} on.close={screen.close_form()}>
     <form on.submit={save()} on.input={screen.clear_refusal()}>
       <h2>{@title}</h2>
-      <Highlighter
-        words={contract.clauses[initial.clause].words()}
-        draft={edit @draft}
-        on.stroke={@draft.trigger = @draft.known_trigger(contract)}
-      />
+      <Highlighter words={contract.clauses[initial.clause].words()} draft={edit @draft}/>
       <div class="fields">
         <PartyField parties={contract.parties()} party={edit @draft.party}/>
         <label><mark data-pen="action">"Action"</mark> <input value={edit @draft.action}/></label>
@@ -40,7 +36,7 @@ pub view DutyForm(contract: Contract, initial: Draft) {
         saved = Draft.of(id, duty, contract.clauses[duty.clause].words())
         <FollowDuty saved={saved} draft={edit @draft}/>
       }
-      <TakenName contract={contract} draft={@draft}/>
+      <TakenName contract={contract} draft={edit @draft}/>
       <Outcome contract={contract} draft={@draft}/>
       <footer>
         if initial.id is some(id) {
@@ -53,7 +49,7 @@ pub view DutyForm(contract: Contract, initial: Draft) {
           </button>
         }
         <button type="button" on.click={screen.close_form()}>"Cancel"</button>
-        <button class="primary" disabled={not @draft.gaps().is_empty()}>"Save duty"</button>
+        <button class="primary" disabled={not @draft.gaps(contract).is_empty()}>"Save duty"</button>
       </footer>
     </form>
   </dialog.AlertDialog>
@@ -129,7 +125,7 @@ view TriggerFields(contract: Contract, edit draft: Draft) {
   <div class="trigger">
     <label>
       <mark data-pen="trigger">"Trigger"</mark>
-      <select value={option_value(@draft.trigger)} on.change={choose(value)}>
+      <select id="trigger" value={option_value(@draft.trigger)} on.change={choose(value)}>
         <option value={option_value(none)}>"A new event"</option>
         for (heading, triggers) in @groups if not triggers.is_empty() key heading {
           <optgroup label={heading}>
@@ -150,12 +146,21 @@ view TriggerFields(contract: Contract, edit draft: Draft) {
   </div>
 }
 
-view TakenName(contract: Contract, draft: Draft) {
-  if draft.trigger is none and draft.known_trigger(contract) is some(taken) {
-    <p class="alert warning taken" role="status">
-      "“{wording.trigger(contract, taken)}” is already an event, so this duty will count from it. "
-      "If you mean another, give it a name of its own."
-    </p>
+view TakenName(contract: Contract, edit draft: Draft) {
+  fn choose(taken: EventId) {
+    @draft.trigger = :event(taken)
+    screen.clear_refusal()
+    Window.focus("trigger")
+  }
+
+  if @draft.namesake(contract) is some(taken) {
+    <div class="alert warning taken">
+      <p role="status">
+        "“{wording.trigger(contract, :event(taken))}” is already an event. Do you mean that one? "
+        "If not, give this one a name of its own."
+      </p>
+      <button type="button" on.click={choose(taken)}>"Yes, that event"</button>
+    </div>
   }
 }
 
@@ -166,7 +171,8 @@ fn forecast(contract: Contract, draft: Draft) -> Forecast {
     return :refused(wording.refusal(contract, reason))
   }
 
-  if not draft.gaps().is_empty() { return :fine("Still to fill in: {draft.gaps().join(", ")}") }
+  gaps = draft.gaps(contract)
+  if not gaps.is_empty() { return :fine("Still to fill in: {gaps.join(", ")}") }
   :fine(
     timing.map(it => wording.timing(contract, it)) else "Waiting for the date of {draft.event_name}"
   )

@@ -103,6 +103,7 @@ test "two tabs can each be marking a duty at the same time" {
   tab.type("Name of the new event", "Delivery")
   other.type("Name of the new event", "Delivery")
   tab.click("Save duty")
+  other.click("Yes, that event")
   other.click("Save duty")
   expect tab.texts(css(".note")) == ["Buyer: Inspect", "Seller: Invoice"]
 }
@@ -131,14 +132,14 @@ test "an edit keeps the day that another tab has just marked the duty done" {
   expect tab.is_visible("Done Thu 25 Feb 2027")
 }
 
-test "the form says so if a new event has the name of an old one, whose date it would take" {
+test "the form asks, if an edit gives a new event the name of an old one" {
   tab = open_marked_sale()
   enter_date(tab, "Inspect", "2027-03-01")
   tab.click("Buyer: Give notice")
   tab.type("Trigger", "A new event")
   tab.type("Name of the new event", "the delivery")
-  expect tab.texts(css("dialog .taken")) == [
-    "“Delivery” is already an event, so this duty will count from it. If you mean another, give it a name of its own.",
+  expect tab.texts(css("dialog .taken p")) == [
+    "“Delivery” is already an event. Do you mean that one? If not, give this one a name of its own.",
   ]
   tab.type("Name of the new event", "Second delivery")
   expect tab.count(css("dialog .taken")) == 0
@@ -223,4 +224,17 @@ test "however a duty comes by an event's name, dated or not, it waits to be told
   tab.press_in("Action", "enter")
   expect tab.count(css(".entry")) == 1
   expect_question(tab)
+}
+
+test "a save stops to ask about an event that this tab hadn't heard of" {
+  tab = open_pasted(receipts)
+  tab.click("Mark “5 working days of”")
+  event = `"events":[[0,{"name":"Receipt","date":"2027-03-01"}]]`
+  changed = (tab.stored(:unsent, "contracts") else "").replace(`"events":[]`, event)
+  tab.store(:unsent, "contracts", changed, is_heard: false)
+  tab.click("Save duty")
+  expect tab.count(css(".entry")) == 0
+  expect tab.is_visible("Say whether you mean the event “Receipt”.")
+  tab.click("Yes, that event")
+  expect tab.texts(css(".outcome")) == ["Due Mon 8 Mar 2027"]
 }

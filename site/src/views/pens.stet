@@ -17,7 +17,7 @@ pub view Highlighted(runs: List<Run>) {
 }
 
 // A stroke is a drag across some words, or else a press on the first and then one on the last.
-pub view Highlighter(words: List<Text>, edit draft: Draft, on.stroke) {
+pub view Highlighter(words: List<Text>, edit draft: Draft) {
   var pen = Pen.party
   var first_press: Size? = none
   var held: (Size, Size)? = none
@@ -30,7 +30,6 @@ pub view Highlighter(words: List<Text>, edit draft: Draft, on.stroke) {
     from = if pressed == to { @first_press else pressed } else { pressed }
     @first_press = if from == to and @first_press is none { from } else { none }
     @draft.mark(@pen, Span.between(from, to), words)
-    on.stroke()
   }
 
   fn move_to(position: Int) { Window.focus("word-{position.clamp(0, words.size - 1)}") }
