@@ -84,3 +84,24 @@ test "a draft whose words give no direction has no date until one is chosen" {
   tab.click("Save duty")
   expect tab.texts(css(".tile")) == ["Fri 12 Mar 2027"]
 }
+
+const caution =
+  "These words may give the first day allowed, not the last. This page lists only deadlines."
+
+test "the day that a notice period opens isn't drafted as a deadline" {
+  tab = open_pasted(
+    "The Customer shall give notice no earlier than 120 days before the Renewal Date and no later than 90 days before the Renewal Date."
+  )
+  tab.click("Mark “120 days before”")
+  expect tab.value("Time allowed") == "" and tab.is_disabled("Save duty")
+  expect tab.is_visible(caution)
+  tab.click("Cancel")
+  tab.click("Mark “90 days before”")
+  expect not tab.is_visible(caution)
+  tab.click("Save duty")
+  tab.click("Enter the date")
+  tab.type("Date", "2027-09-01")
+  tab.click("Save")
+  expect tab.texts(css(".tile")) == ["Thu 3 Jun 2027"]
+  expect tab.texts(css(".rule")) == ["90 calendar days before Renewal Date on Wed 1 Sep 2027"]
+}
