@@ -115,3 +115,49 @@ test "an edit of a duty that has been removed leaves no new event behind" {
   expect draft.save(edit contract) fails :missing
   expect contract.events.is_empty()
 }
+
+// Words that may lead up to a limit, and whether they can make it an earliest day: if it counts
+// after, and if it counts before or its words don't say.
+const openings: List<(Text, Bool, Bool)> = [
+  ("Ann shall act no earlier than", true, true),
+  ("Ann shall act not sooner than", true, true),
+  ("Ann shall act neither late nor earlier than", true, true),
+  ("Ann shall act (NO SOONER THAN", true, true),
+  ("Ann shall not, in any case, act earlier than", true, true),
+  ("Not more than", false, true),
+  ("Ann shall act no more than", false, true),
+  ("Ann shall act neither late nor more than", false, true),
+  ("Ann shall act no later than", false, false),
+  ("Ann shall act not less than", false, false),
+  ("Ann shall act earlier than", false, false),
+  ("Ann shall act more than", false, false),
+  ("Bo shall not. Ann shall act sooner than", false, false),
+  ("Ann shall act no earlier than Bo, within", false, false),
+]
+
+test "drafted or highlighted, a limit loses its number just if it may be an earliest day" {
+  set_time_limit(120s)
+  (opening, if_after, otherwise) = openings[each(0..openings.size)]
+  for (ending, direction) in endings {
+    for figure in ["14 days", "fourteen (14) Business Days"] {
+      contract = Contract("Test", "1. {opening} {figure}{ending}")
+      expected: Count? = if (if direction == :after { if_after } else { otherwise }) {
+        none
+      } else {
+        14
+      }
+
+      drafted = spotting.suggest(contract, 0, spotting.unmarked(contract, 0)[0])
+      expect (ending, drafted.count) == (ending, expected)
+
+      // The stroke may start at any word up to the figure.
+      words = contract.clauses[0].words()
+      unit = opening.words().list().size + figure.words().list().size - 1
+      for first in 0..=(words.find_where(word => word.contains("14")) else panic("no figure")) {
+        var highlighted = Draft { clause: 0 }
+        highlighted.mark(:allowance, Span.between(first, unit), words)
+        expect (ending, first, highlighted.count) == (ending, first, expected)
+      }
+    }
+  }
+}
