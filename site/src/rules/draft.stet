@@ -41,12 +41,18 @@ pub fn Draft.of(id: DutyId, duty: Duty, words: [Text]) -> Draft {
 
   Duty { party, action, trigger, clause, marks, .. } = duty
   Allowance { count, unit, direction } = duty.allowance
-
-  // In a backup that was edited by hand, a highlight may run past the end of its clause.
-  limit = marks.first_where(mark => mark.pen == :allowance and mark.span.last < words.size)
-  is_direction_read =
-    limit is some(mark) and limits.find_in(words, mark.span)?.direction == direction
+  is_direction_read = highlighted_limit(marks, words)?.direction == direction
   Draft { id, clause, party, action, count, unit, direction, is_direction_read, trigger, marks }
+}
+
+fn highlighted_limit(highlights: [Mark], words: [Text]) -> Limit? {
+  // In a backup that was edited by hand, a highlight may run past the end of its clause.
+  mark = try highlights.first_where(it => it.pen == :allowance and it.span.last < words.size)
+  limits.find_in(words, mark.span)
+}
+
+pub fn Draft.may_be_earliest(self, words: [Text]) -> Bool {
+  highlighted_limit(@marks, words)?.may_be_earliest == true
 }
 
 pub fn Draft.erase(edit self, pen: Pen) { @marks.retain(mark => mark.pen != pen) }
@@ -83,8 +89,9 @@ fn Draft.read_allowance(edit self, limit: Limit?) {
   // The direction is this limit's or else the reader's. It's never left over from another limit.
   claim @direction == (limit?.direction else (old self).chosen_direction())
   claim @chosen_direction() is none or @chosen_direction() == (old self).chosen_direction()
+  claim if limit?.may_be_earliest == true { @count is none }
 
-  (@count, @unit) = (limit?.count, limit?.unit else @unit)
+  (@count, @unit) = (limit?.deadline_count(), limit?.unit else @unit)
   if limit?.direction is not none or @is_direction_read {
     (@direction, @is_direction_read) = (limit?.direction, true)
   }

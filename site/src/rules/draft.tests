@@ -141,6 +141,7 @@ test "drafted or highlighted, a limit loses its number just if it may be an earl
   for (ending, direction) in endings {
     for figure in ["14 days", "fourteen (14) Business Days"] {
       contract = Contract("Test", "1. {opening} {figure}{ending}")
+      words = contract.clauses[0].words()
       expected: Count? = if (if direction == :after { if_after } else { otherwise }) {
         none
       } else {
@@ -149,14 +150,15 @@ test "drafted or highlighted, a limit loses its number just if it may be an earl
 
       drafted = spotting.suggest(contract, 0, spotting.unmarked(contract, 0)[0])
       expect (ending, drafted.count) == (ending, expected)
+      expect drafted.may_be_earliest(words) == (expected is none)
 
       // The stroke may start at any word up to the figure.
-      words = contract.clauses[0].words()
       unit = opening.words().list().size + figure.words().list().size - 1
       for first in 0..=(words.find_where(word => word.contains("14")) else panic("no figure")) {
         var highlighted = Draft { clause: 0 }
         highlighted.mark(:allowance, Span.between(first, unit), words)
         expect (ending, first, highlighted.count) == (ending, first, expected)
+        expect highlighted.may_be_earliest(words) == (expected is none)
       }
     }
   }

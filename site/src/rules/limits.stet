@@ -1,6 +1,7 @@
 // Reads time limits, such as "ten (10) Business Days prior to", out of a clause's words.
 import ./allowance { Count, Unit }
 import ./calendar { Direction }
+import ./clauses
 import ./marks { Span }
 
 // A part that can't be read with confidence is none, and is left for the reader to fill in.
@@ -11,6 +12,12 @@ pub data Limit {
   direction: Direction?,
   // If it's given as so much notice, the words that name that, such as "prior written notice".
   notice: Span?,
+  // As in "no earlier than 90 days before", where the count doesn't give a deadline.
+  may_be_earliest: Bool,
+}
+
+pub fn Limit.deadline_count(self) -> Count? {
+  if @may_be_earliest { none } else { @count }
 }
 
 // A word in lower case, without the punctuation around it.
@@ -71,11 +78,23 @@ type Tokens {
   words: List<Size> = [],
   after_punctuation: Set<Size> = Set(),
   after_bracket: Set<Size> = Set(),
+  // The tokens that have a "no", "not" or "nor" earlier in their sentence.
+  negated: Set<Size> = Set(),
 }
 
 fn Tokens.of(words: [Text]) -> Tokens {
-  var tokens = Tokens {}
-  for position, word in words { tokens.add_word(word, position) }
+  var tokens = Tokens {}, is_negated = false
+  for position, word in words {
+    first = tokens.texts.size
+    tokens.add_word(word, position)
+    for at in first..tokens.texts.size {
+      if is_negated { tokens.negated.add(at) }
+      if tokens.at(at) is "no" | "not" | "nor" { is_negated = true }
+    }
+
+    if clauses.ends_phrase(word) { is_negated = false }
+  }
+
   tokens
 }
 
@@ -150,6 +169,12 @@ fn Tokens.follows_a_time(self, start: Size) -> Bool {
   is_numeric(@at(start - 2)) or unit_of("", @at(start - 2)) is not none
 }
 
+// "Not more than 30 days after" a thing is a deadline, but "not more than 30 days before" it isn't.
+fn Tokens.may_be_earliest(self, start: Size, direction: Direction?) -> Bool {
+  if @at(start - 1) != "than" or not @negated.has(start - 1) { return false }
+  @at(start - 2) is "earlier" | "sooner" or @at(start - 2) == "more" and direction != :after
+}
+
 // Reads the words after a unit, and says where they end. "Ten days of" a thing come after it, but
 // "ten days' notice of" a thing comes before it.
 fn Tokens.direction_after(self, unit: Size) -> (Direction?, Size) {
@@ -211,7 +236,8 @@ fn Tokens.limit_at(self, noun: Size) -> Limit? {
   count = if is_exact { number_from(@texts[start..end]) } else { none }
   (direction, last) = @direction_after(noun)
   span = Span.between(@words[start], @words[last])
-  Limit { span, count, unit, direction, notice: @notice_after(noun) }
+  may_be_earliest = @may_be_earliest(start, direction)
+  Limit { span, count, unit, direction, notice: @notice_after(noun), may_be_earliest }
 }
 
 pub fn find_all(words: [Text]) -> List<Limit> {
@@ -224,12 +250,16 @@ pub fn find_all(words: [Text]) -> List<Limit> {
   found
 }
 
-// The first limit in some highlighted words. Its direction may be given by the words after them.
+// The first limit in some highlighted words. Its direction may be given by the words after them,
+// and the words before them may make it an earliest day.
 pub fn find_in(words: [Text], span: Span) -> Limit? {
   if find_all(words[span.first..=span.last]).is_empty() { return none }
   tokens = Tokens.of(words[span.first..])
   for position in 0..tokens.texts.size {
-    if tokens.limit_at(position) is some(limit) { return limit }
+    limit = tokens.limit_at(position) else continue
+    clause = Tokens.of(words)
+    in_clause = clause.limit_at(clause.texts.size - tokens.texts.size + position)
+    return Limit { ..limit, may_be_earliest: in_clause?.may_be_earliest == true }
   }
 
   none

@@ -30,6 +30,7 @@ pub fn unmarked(contract: Contract, clause: Size) -> List<Limit> {
 pub fn suggest(contract: Contract, clause: Size, limit: Limit) -> Draft {
   // Only the reader chooses a trigger.
   claim result.trigger is none
+  claim if limit.may_be_earliest { result.count is none }
 
   words = contract.clauses[clause].words()
   var draft = Draft { clause }
@@ -38,7 +39,7 @@ pub fn suggest(contract: Contract, clause: Size, limit: Limit) -> Draft {
   }
 
   // The words around a limit may cast doubt on a number that its own words give.
-  draft.count = limit.count
+  draft.count = limit.deadline_count()
   if limit.notice is some(notice) { draft.extend_action(notice, words) }
   draft
 }

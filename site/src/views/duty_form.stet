@@ -15,6 +15,7 @@ import ./pens { Highlighter }
 
 pub view DutyForm(contract: Contract, initial: Draft) {
   var draft = initial
+  live words = contract.clauses[initial.clause].words()
   live title = "{if initial.id is none { "Mark a" } else { "Edit the" }} duty in {contract.clauses[initial.clause].name()}"
 
   fn save() {
@@ -25,7 +26,7 @@ pub view DutyForm(contract: Contract, initial: Draft) {
   <dialog.AlertDialog class="duty-dialog" aria-label={@title} on.close={screen.close_form()}>
     <form on.submit={save()} on.input={screen.clear_refusal()}>
       <h2>{@title}</h2>
-      <Highlighter words={contract.clauses[initial.clause].words()} draft={edit @draft}/>
+      <Highlighter words={@words} draft={edit @draft}/>
       <div class="fields">
         <PartyField parties={contract.parties()} party={edit @draft.party}/>
         <label><mark data-pen="action">"Action"</mark> <input value={edit @draft.action}/></label>
@@ -35,6 +36,12 @@ pub view DutyForm(contract: Contract, initial: Draft) {
       if initial.id is some(id) and contract.duty(id) is some(duty) {
         saved = Draft.of(id, duty, contract.clauses[duty.clause].words())
         <FollowDuty saved={saved} draft={edit @draft}/>
+      }
+      if @draft.may_be_earliest(@words) {
+        <p class="alert warning" role="status">
+          "These words may give the first day allowed, not the last. "
+          "This page lists only deadlines."
+        </p>
       }
       <TakenName contract={contract} draft={edit @draft}/>
       <Outcome contract={contract} draft={@draft}/>

@@ -105,3 +105,23 @@ test "the day that a notice period opens isn't drafted as a deadline" {
   expect tab.texts(css(".tile")) == ["Thu 3 Jun 2027"]
   expect tab.texts(css(".rule")) == ["90 calendar days before Renewal Date on Wed 1 Sep 2027"]
 }
+
+test "the pen warns of an earliest day too, and a number can still be typed and saved" {
+  (limit, count) = each(
+    ("Not more than 180 days before expiry", ""),
+    ("not sooner than 14 days after a reminder", ""),
+    ("Not more than 30 days after delivery", "30"),
+  )
+  tab = open_pasted("1.1 {limit}, Ann shall pay.")
+  tab.click("1 time limit to review")
+  expect tab.value("Time allowed") == count and tab.is_visible(caution) == (count == "")
+  tab.click("How long")
+  tab.click("Erase this pen's highlight")
+  expect not tab.is_visible(caution)
+  for number in [4, 5] { tab.click(css(".words span:nth-child({number})")) }
+  expect tab.value("Time allowed") == count and tab.is_visible(caution) == (count == "")
+  tab.type("Time allowed", "7")
+  tab.click("Save duty")
+  tab.click("Edit")
+  expect tab.value("Time allowed") == "7" and tab.is_visible(caution) == (count == "")
+}
