@@ -1,5 +1,5 @@
 import test_tabs { css }
-import ../steps { add_holiday, enter_date, open_pasted, open_sale }
+import ../steps { add_holiday, enter_date, open_pasted, open_sale, open_with_duties }
 
 with test_tabs
 
@@ -124,4 +124,20 @@ test "the pen warns of an earliest day too, and a number can still be typed and 
   tab.click("Save duty")
   tab.click("Edit")
   expect tab.value("Time allowed") == "7" and tab.is_visible(caution) == (count == "")
+}
+
+test "an address or a fee doesn't begin a clause, and an extract keeps its numbers" {
+  notice = """
+    The Customer must send any notice to:
+    Northgate Systems Ltd
+    12 High Street
+    Leeds LS1 4AB
+    at least 30 days before the Renewal Date.
+    """
+  fee = "The Customer shall pay this fee: 25.00 GBP for each user, within 10 days of the invoice."
+  reply = "The Supplier shall reply within 5 days of the notice."
+  tab = open_with_duties("8.1 {notice}\n8.2 {fee}\n12.1 {reply}", [0, 1])
+  expect tab.texts(css(".marker")) == ["8.1", "8.2", "12.1"]
+  expect tab.texts(css(".cite, .quote"))
+    == ["clause 8.1", notice.replace("\n", " "), "clause 8.2", fee]
 }
