@@ -194,3 +194,52 @@ test "opening words that end in \"to\" don't swallow their first subclause" {
   expect split("3.2 Ann shall agree to\n3.2.1 Wash; and\n3.2.2 Dry.").map(it => it.label)
     == ["3.2", "3.2.1", "3.2.2"]
 }
+
+test "an address or a sum stays in its sentence, however that's laid out" {
+  (above, label) = each(
+    ("8.1 ", "8.1"),
+    ("8.1 Notices\n", "8.1"),
+    ("8.1 Bo sings.\n\n", "8.1"),
+    ("8.1 Bo shall:\n(a) ", "8.1(a)"),
+    ("", "¶1"),
+  )
+  rest = each(
+    ":\n12 High Street\nLeeds",
+    ":\nNorthgate Ltd\n3 High Street\nLeeds LS1 4AB",
+    ":\nThe Secretary\nNorthgate Ltd,\n12 High Street,\nLeeds",
+    ":\n\nNorthgate Ltd\n12 High Street\nLeeds",
+    " Northgate Ltd\n12 High Street",
+    " Bo this fee: 25.00 GBP",
+    " Bo this fee:\n25.00 GBP",
+    " Bo these fees: 2.5 Percent for cups; 7.50 Euros for pans;\n30.00 GBP",
+  )
+  sentence = "Ann must send to{rest}\nwithin 5 days."
+  found = outline("{above}{sentence}\n8.2 Cy hums.")
+  expect found[found.size - 2..] == ["{label}|{words_of(sentence).join(" ")}", "8.2|Cy hums."]
+}
+
+test "an extract keeps its numbers, whatever it skips" {
+  gap = each("\n", "\n\n")
+  for above in [
+    "Service Agreement", "8. Notices", "8.1 Ann pays.", "8.1 Ann shall pay “the Fee.”",
+    "8.1 Ann shall pay (in cash.)", "8.1 Ann shall:\n(a) pay.", "8.1 Ann shall pay.\nTermination",
+  ] {
+    for number in ["12", "12.", "12.1", "12.10", "8.4", "2.03", "Clause 12"] {
+      found = split("{above}{gap}{number} Bo Sings")
+      expect (above, found.last()?.marker) == (above, Text(number))
+    }
+  }
+
+  // It may also skip the end of a sentence.
+  for above in ["It is agreed that:", "8.1 Ann shall:\n(a) pay; and", "8.1 Ann shall pay"] {
+    for number in ["12.", "12.1", "8.1.4", "Clause 12"] {
+      found = split("{above}{gap}{number} Bo Sings")
+      expect (above, found.last()?.marker) == (above, Text(number))
+    }
+  }
+}
+
+test "the number that's due begins a clause even in mid-sentence" {
+  expect split("8.9 Ann shall pay\n8.10 Bo shall: 8.10.1 Sing\n9 Fees").map(it => it.label)
+    == ["8.9", "8.10", "8.10.1", "9"]
+}
