@@ -66,6 +66,10 @@ pub fn words_of(text: Str) -> List<Text> {
 
 pub fn ends_phrase(word: Str) -> Bool { word.bytes.last() is some('.' | ';' | ':') }
 
+fn ends_sentence(word: Str) -> Bool {
+  [".", "?", "!", ".)", ".\"", ".'", ".”", ".’"].any(end => word.ends_with(end))
+}
+
 pub fn starts_upper(word: Str) -> Bool {
   for char in word.chars {
     if char is not '"' | '“' | '‘' { return unicode.is_upper(char) }
@@ -126,6 +130,16 @@ fn comes_next(number: Str, previous: Str) -> Bool {
   }
 
   false
+}
+
+// Whether a marker is out of sequence, and may be a house number or a sum. A line that begins with
+// one like "12.1" or "Clause 12" is likelier to be the next clause of an extract.
+fn may_be_figure(marker: [Text], latest: Str, is_at_line_start: Bool) -> Bool {
+  number = marker.last() else return false
+  if not is_number(number) or comes_next(without_stop(number), latest) { return false }
+  (_, cents) = number.cut('.')
+  is_plain = is_digits(number) or cents is some(digits) and digits.size == 2 and is_digits(digits)
+  not is_at_line_start or marker.size == 1 and is_plain
 }
 
 fn parts_of(number: Str) -> List<Int> { number.split('.').list().filter_map(it => it.to_int()) }
@@ -203,11 +217,33 @@ fn Paragraph.is_resumed_by(self, line: [Text]) -> Bool {
   wording = @words[@marker_size..]
   last = wording.last() else return true
   if starts_lower(line[0]) { return true }
-  if [".", "?", "!", ".)", ".\"", ".'", ".”", ".’"].any(end => last.ends_with(end)) { return false }
+  if ends_sentence(last) { return false }
   if not is_title(wording) or starts_lower(wording[0]) { return true }
 
   // A few words may be a heading, or else a sentence that has only just begun.
   wording.any(word => is_little(word)) and not is_little(line[0]) and marker_size(line) == 0
+}
+
+// Whether it's a few words by themselves, as a heading is, or a name in an address.
+fn Paragraph.is_short_line(self) -> Bool { @marker_size == 0 and is_title(@words) }
+
+// Whether the words since the last full stop are more than a heading.
+fn Paragraph.is_mid_sentence(self) -> Bool {
+  wording = @words[@marker_size..]
+  rest = wording[(wording.find_last_where(word => ends_sentence(word)) else -1) + 1..]
+  not is_title(rest) or starts_lower(rest.first() else "")
+}
+
+// Goes on with the last sentence, or returns false if that has ended. If only short lines have come
+// since a colon, they're the top of an address, and are joined to the words that lead into them.
+fn resume_sentence(edit done: List<Paragraph>, edit open: Paragraph) -> Bool {
+  if not open.is_short_line() { return open.is_mid_sentence() }
+  first = done.find_last_where(it => not it.is_short_line()) else return false
+  if not (done[first].words.last() else "").ends_with(":") { return false }
+  words = done[first..].flat_map(it => it.words) + open.words
+  open = Paragraph { words, marker_size: done[first].marker_size }
+  done.truncate(first)
+  true
 }
 
 fn paragraphs_of(text: Str) -> List<Paragraph> {
@@ -241,8 +277,12 @@ fn paragraphs_of(text: Str) -> List<Paragraph> {
         open.has_paused()
       }
 
-      if size > 0 and may_begin {
-        done.push(replace(edit open, Paragraph { words: words[at..at + size], marker_size: size }))
+      marker = words[at..at + size]
+      is_figure = may_begin
+        and may_be_figure(marker, latest, at == 0)
+        and resume_sentence(edit done, edit open)
+      if size > 0 and may_begin and not is_figure {
+        done.push(replace(edit open, Paragraph { words: marker, marker_size: size }))
         at += size
         if is_number(words[at - 1]) { latest = without_stop(words[at - 1]) }
         continue
