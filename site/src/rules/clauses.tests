@@ -243,3 +243,20 @@ test "the number that's due begins a clause even in mid-sentence" {
   expect split("8.9 Ann shall pay\n8.10 Bo shall: 8.10.1 Sing\n9 Fees").map(it => it.label)
     == ["8.9", "8.10", "8.10.1", "9"]
 }
+
+test "each item up to the 99th is its own" {
+  bracket = each("(", "")
+  markers = List.filled_by(99, at => "{bracket}{at + 1})")
+  text = "9.2 Ann shall:\n{markers.map(it => "{it} wash;").join(each("\n", "\n\n"))}"
+  expect outline(text)[1..] == markers.map(it => "9.2{it}|wash;")
+}
+
+test "a figure in brackets that a line break cuts from its sentence isn't an item" {
+  gap = each("\n", "\n\n", "\n\nPage 2\n\n")
+  for (spelled, figure) in [("ten", 10), ("forty-five", 45), ("ninety nine", 99)] {
+    expect outline("5.1 Ann shall pay within {spelled}{gap}({figure}) days after delivery.")
+      == ["5.1|Ann shall pay within {spelled} ({figure}) days after delivery."]
+  }
+
+  expect outline("5.1 Ann shall pay (see Part\n12) at once.").size == 1
+}
