@@ -1,6 +1,7 @@
 // Splits a pasted contract into clauses. Text from a PDF has a break at the end of every line, and
 // text from elsewhere may have none at all, so this goes by numbering and punctuation too.
 import unicode
+import ./limits
 import ./quoting { Outline }
 
 // A paragraph of more words than this is cut at the end of a sentence, to keep it easy to mark.
@@ -89,9 +90,10 @@ fn is_number(word: Str) -> Bool {
   parts.all(part => part.size <= 2 and part.parse_digits(10) is not none)
 }
 
-// Whether a word is like "(b)", "(iv)" or "c)".
+// Whether a word is like "(b)", "(iv)", "(12)" or "c)".
 fn is_item_marker(word: Str) -> Bool {
   inside = (word.strip_prefix("(") else word).strip_suffix(")") else return false
+  if inside.size == 2 and is_digits(inside) { return not inside.starts_with("0") }
   inside.size == 1 or inside.size > 1 and inside.bytes.all(letter => letter is 'i' | 'v' | 'x')
 }
 
@@ -176,6 +178,10 @@ fn Paragraph.runs_on_into(self, number: Str, latest: Str) -> Bool {
     return not @has_paused() and last is not "and" | "or"
   }
 
+  if number.ends_with(")") and is_digits(number[..number.size - 1]) and @is_in_brackets() {
+    return true
+  }
+
   if @is_heading_of(number, latest) { return false }
   match last {
     "clause" | "clauses" | "section" | "sections" | "schedule" | "under" | "in" | "within" => true
@@ -183,6 +189,16 @@ fn Paragraph.runs_on_into(self, number: Str, latest: Str) -> Bool {
       | "least" | "than" => not is_item_marker(number) and without_stop(number) != "{latest}.1"
     else => false
   }
+}
+
+fn Paragraph.is_in_brackets(self) -> Bool {
+  @words.last_where(word => word.has('(') or word.has(')')) is some(word) and not word.has(')')
+}
+
+// Whether a line begins in the middle of a time limit, as "(10) days" does after "within ten".
+fn Paragraph.has_limit_into(self, line: [Text]) -> Bool {
+  if not is_item_marker(line[0]) or not @has_wording() or @has_paused() { return false }
+  limits.find_all(@words[@words.size - 1..] + line).any(it => it.span.has(0) and it.span.has(1))
 }
 
 // Whether it's a few words that this number is the first under.
@@ -256,7 +272,7 @@ fn paragraphs_of(text: Str) -> List<Paragraph> {
       continue
     }
 
-    resumes = follows_page and open.is_resumed_by(words)
+    resumes = follows_page and open.is_resumed_by(words) or open.has_limit_into(words)
     if follows_blank and not resumes and open.has_wording() {
       done.push(replace(edit open, Paragraph {}))
     }

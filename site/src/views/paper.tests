@@ -145,9 +145,6 @@ test "an address or a fee doesn't begin a clause, and an extract keeps its numbe
 test "a tenth item is cited and quoted as itself" {
   items = List.filled_by(9, at => "({at + 1}) wash cup {at + 1};").join("\n")
   last = "(10) return the keys within 5 days after termination."
-  tab = open_pasted("9.2 The Supplier shall:\n{items}\n{last}")
-  tab.click("1 time limit to review")
-  tab.type("Party", "Supplier")
-  tab.click("Save duty")
+  tab = open_with_duties("9.2 The Supplier shall:\n{items}\n{last}", [10])
   expect tab.texts(css(".cite, .quote")) == ["clause 9.2(10)", "The Supplier shall: … {last}"]
 }
