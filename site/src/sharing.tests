@@ -1,6 +1,6 @@
-import test_tabs { BrowserTab, css, open_blank_tab }
+import test_tabs { BrowserTab, css, open_blank_tab, open_tab }
 import ./rules/helpers { day }
-import ./steps { enter_date, mark_done, open_marked_sale, open_saved, open_with_duties }
+import ./steps { enter_date, mark_done, open_marked_sale, open_saved, open_with_duties, paste }
 
 with test_tabs
 
@@ -169,4 +169,44 @@ test "wherever it's opened, a backup keeps just the done dates that have come so
   (date, kept) = each(("2027-02-28", 1), ("2027-03-01", 1), ("2027-03-02", 0), ("9999-12-31", 0))
   tab = open_elsewhere(backup_done_on(date), zone: zone)
   expect tab.count(css(".entry")) == 3 and tab.count(css(".entry[data-standing=done]")) == kept
+}
+
+fn entry_ids(tab: BrowserTab) -> List<Text> {
+  tab.click("Export")
+  tab.click("Add to a calendar")
+  file = (tab.downloads().last() else panic("there's no file")).text().replace("\r\n ", "")
+  file.lines().filter_map(line => Text(try line.strip_prefix("UID:")))
+}
+
+fn backup_from(tab: BrowserTab) -> Text {
+  tab.click("Export")
+  tab.click("Save a backup")
+  (tab.downloads().last() else panic("there's no file")).text()
+}
+
+// Opens a backup, from the screen of another contract.
+fn restore(tab: BrowserTab, backup: Str) {
+  tab.click("All contracts")
+  tab.add_file("backup.json", "application/json", backup.bytes)
+  tab.type(css("input[type=file]"), "backup.json")
+}
+
+fn paste_standard_terms(browser: Str) -> BrowserTab {
+  tab = open_tab("/", browser: browser)
+  paste(tab, "Sale", "1. Ann shall pay within 5 days of delivery.")
+  tab.click("1 time limit to review")
+  tab.click("Save duty")
+  enter_date(tab, "Pay", "2027-03-05")
+  tab
+}
+
+test "the same terms in two browsers share no entry id, and a backup keeps its own unless it's a copy" {
+  (first, second) = (paste_standard_terms("desk"), paste_standard_terms("laptop"))
+  (ours, theirs) = (entry_ids(first), entry_ids(second))
+  expect Set.of(ours + theirs).size == 2
+  backup = backup_from(first)
+  restore(second, backup)
+  expect entry_ids(second) == ours
+  restore(second, backup)
+  expect Set.of(ours + theirs + entry_ids(second)).size == 3
 }
