@@ -210,3 +210,47 @@ test "the same terms in two browsers share no entry id, and a backup keeps its o
   restore(second, backup)
   expect Set.of(ours + theirs + entry_ids(second)).size == 3
 }
+
+// Contract 1 in this browser, as a version that gave contracts no id of their own saved it.
+fn open_older(browser: Str, title: Str) -> BrowserTab {
+  tab = open_tab("/", browser: browser)
+  contract = first_backup.replace(`"Sale"`, json.quote(title))
+  tab.store(:unsent, "contracts", `{"contracts":[[1,` + contract + `]],"next_id":2}`)
+  tab.click(title)
+  tab
+}
+
+fn rename(tab: BrowserTab, title: Str) {
+  tab.click("Rename or add text")
+  tab.type("Name", title)
+  tab.type("Text to add at the end", "9. Bo sings.")
+  tab.click("Save")
+}
+
+test "new or old, a contract keeps its entry ids wherever it goes, and only a copy gets others" {
+  set_time_limit(180s)
+  home = if each(true, false) { open_older("desk", "Sale") } else { paste_standard_terms("desk") }
+  away = if each(true, false) {
+    open_older("laptop", "Lease")
+  } else {
+    paste_standard_terms("laptop")
+  }
+
+  (ids, backup) = (entry_ids(home), backup_from(home))
+  var taken = Set.of(ids + entry_ids(away))
+  restore(away, backup)
+  expect entry_ids(away) == ids
+
+  // It's still the same contract after it has been changed.
+  for tab in [home, away] {
+    rename(tab, "Amended")
+    tab.reload()
+    expect entry_ids(tab) == ids
+    for _ in 0..2 {
+      restore(tab, backup)
+      copied = entry_ids(tab)
+      expect copied.size == ids.size and not copied.any(id => taken.has(id))
+      for id in copied { taken.add(id) }
+    }
+  }
+}
