@@ -1,5 +1,6 @@
 // The contracts, which are saved in the browser, and which of them this tab has open.
 import storage
+import uuid
 import extra/undo
 import widgets/toasts
 import ./rules/contract { Contract }
@@ -38,7 +39,10 @@ pub fn open(id: Int?) {
   @slot.change(it => it.last_opened = id)
 }
 
-pub fn add(contract: Contract) { open(@slot.change(it => it.add(contract))) }
+pub fn add(contract: Contract) {
+  fresh = uuid.v4(Random.bytes(16))
+  open(@slot.change(it => it.add(contract, fresh)))
+}
 
 pub fn remove(id: Int) { @slot.change(it => it.remove(id)) }
 

@@ -13,13 +13,12 @@ import ./rules/wording
 const furthest_ahead = 14h
 
 pub fn download_calendar(contract: Contract) {
-  id = desk.open_id else return
   dated = icalendar.deadlines(contract).size
   if dated == 0 {
     return toasts.show("No open duty has a date yet, so there's nothing for a calendar.")
   }
 
-  Files.download(File([icalendar.write(contract, id, Clock.now())], "{contract.title}.ics"))
+  Files.download(File([icalendar.write(contract, Clock.now())], "{contract.title}.ics"))
   undated = contract.duties.all.count((_, duty) => duty.done_on is none) - dated
   rest = if undated == 0 { "" } else { ", and leaves out {undated} with no date yet" }
   toasts.show("The file has {dated.with_noun("deadline", "deadlines")}{rest}.")

@@ -128,7 +128,8 @@ test "a backup with a circle, or a duty that has no clause or trigger, is turned
 const first_backup: Str = embed "first_backup.json"
 
 test "what the first version saved has the same duties, highlights and dates, and whole quotes" {
-  tab = if each(true, false) { open_saved(first_backup) } else { open_elsewhere(first_backup) }
+  is_saved = each(true, false)
+  tab = if is_saved { open_saved(first_backup) } else { open_elsewhere(first_backup) }
   expect tab.count(css(".wording")) == 8
   expect tab.texts(css(".cite")) == ["paragraph 4(b)", "clause 3.2", "paragraph 8", "clause 4.1"]
   expect tab.texts(css(".tile"))
@@ -143,10 +144,9 @@ test "what the first version saved has the same duties, highlights and dates, an
     "The Customer must give 60 days' notice.",
   ]
 
-  // A calendar that has the first version's file still knows this entry.
-  tab.click("Export")
-  tab.click("Add to a calendar")
-  expect tab.downloads()[0].text().contains("UID:duty-1-2-3229239729")
+  // A calendar that has the first version's file still knows this entry. A backup never had its
+  // contract's number, and taking 1 could replace another contract's entries.
+  expect entry_ids(tab).has("duty-1-2-3229239729") == is_saved
 }
 
 test "a backup can't say that a duty was done on a day that hasn't come" {

@@ -2,12 +2,20 @@
 import json { Json }
 import time { Date }
 import unicode
+import uuid { Uuid }
 import ./calendar { Holidays }
 import ./clauses { Clause }
 import ./duties { Duties, Duty, DutyId, EventId, Refusal, Trigger }
 
 // Something that happens in the world, such as a delivery. It has no date until one is entered.
 pub data Event { name: Text, date: Date? = none }
+
+// Tells a contract from every other, in any browser.
+pub type Identity =
+  | random(Uuid)
+  // One that an earlier version saved is known to calendars by its number in that browser. Another
+  // browser has the same numbers, so the checksum is of the contract as it was first found.
+  | numbered(number: Int, checksum: u32)
 
 pub type Contract {
   pub title: Text,
@@ -17,6 +25,8 @@ pub type Contract {
   pub readonly clauses: List<Clause>,
   pub readonly events: Map<EventId, Event> = Map(),
   pub readonly duties: Duties,
+  // It gets this when it's put on the shelf.
+  pub readonly identity: Identity? = none,
   next_id: Int = 1,
 }
   // Every duty has a clause to quote, and no duty waits for an event that has been removed.
@@ -30,6 +40,12 @@ pub Contract is Json
 
 pub fn Contract.new(title: Str, text: Str) -> Contract {
   Contract { title, clauses: clauses.split(text), duties: Duties() }
+}
+
+pub fn Contract.identify(edit self, identity: Identity) {
+  claim identical(self, Contract { ..old self, identity })
+
+  @identity = identity
 }
 
 // Text is only ever added at the end, so no duty's clause or highlights can change under it.
@@ -104,9 +120,10 @@ fn name_key(name: Str) -> Text {
   key.strip_prefix("the ") else key
 }
 
-// The title, the text, the holidays and the dismissed limits are as they were.
+// The identity, the title, the text, the holidays and the dismissed limits are as they were.
 pub spec fn has_same_details(earlier: Contract, later: Contract) -> Bool {
-  later.title == earlier.title
+  later.identity == earlier.identity
+    and later.title == earlier.title
     and later.clauses == earlier.clauses
     and identical(later.holidays, earlier.holidays)
     and later.dismissed == earlier.dismissed

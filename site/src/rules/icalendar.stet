@@ -43,20 +43,20 @@ pub fn deadlines(contract: Contract) -> List<(Date, Entry)> {
   found
 }
 
-pub fn write(contract: Contract, contract_id: Int, now: Moment) -> Text {
+pub fn write(contract: Contract, now: Moment) -> Text {
   var lines: List<Text> = [
     "BEGIN:VCALENDAR",
     "VERSION:2.0",
     "PRODID:-//Contract Duty Highlighter//EN",
   ]
-  for event in events(contract, contract_id, now) { lines.extend(event) }
+  for event in events(contract, now) { lines.extend(event) }
 
   lines.push("END:VCALENDAR")
   lines.map(line => "{folded(line)}\r\n").join("")
 }
 
 // The lines of each of the file's events.
-fn events(contract: Contract, contract_id: Int, now: Moment) -> List<List<Text>> {
+fn events(contract: Contract, now: Moment) -> List<List<Text>> {
   // There's one for each deadline, which gives its day and says who must do what.
   claim result.size == deadlines(contract).size and every at, (due, entry) in deadlines(contract) {
     result[at].has(start_line(due)) and result[at].has(summary_line(entry.duty, contract.title))
@@ -69,7 +69,7 @@ fn events(contract: Contract, contract_id: Int, now: Moment) -> List<List<Text>>
     fields: List<Text> = [
       "BEGIN:VEVENT",
       // The id stays the same when a date moves, so that a calendar can update its copy.
-      "UID:duty-{contract_id}-{Int(entry.id)}-{crc.crc32(0, entry.clause.text)}",
+      "UID:duty-{id_of(contract)}-{Int(entry.id)}-{crc.crc32(0, entry.clause.text)}",
       "DTSTAMP:{compact(time.format(now).first_bytes(19))}Z",
       start_line(due),
       summary_line(entry.duty, contract.title),
@@ -80,6 +80,13 @@ fn events(contract: Contract, contract_id: Int, now: Moment) -> List<List<Text>>
   }
 
   found
+}
+
+fn id_of(contract: Contract) -> Text {
+  match contract.identity else panic("a contract is saved before it's exported") {
+    :random(id) => "{id}"
+    :numbered(number, _) => "{number}"
+  }
 }
 
 fn start_line(due: Date) -> Text { "DTSTART;VALUE=DATE:{compact("{due}")}" }

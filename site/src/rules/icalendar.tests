@@ -1,3 +1,4 @@
+import uuid
 import ./contract { Event }
 import ./duties { DutyId, EventId }
 import ./helpers { day, duty }
@@ -8,6 +9,7 @@ const delivery = EventId(1)
 // Ann has two duties in the same clause, which are due on the same day.
 fn sale(action: Str = "Pay") -> Contract {
   var contract = Contract("Sale", "1. Ann pays, twice.")
+  contract.identify(:random(uuid.nil))
   _ = contract.add_event(Event { name: "Delivery", date: day("2027-03-05") })
   for _ in 0..2 {
     _ = contract.add_duty(Duty { ..duty(:event(delivery)), action })
@@ -16,8 +18,8 @@ fn sale(action: Str = "Pay") -> Contract {
   contract
 }
 
-fn lines_of(contract: Contract, contract_id: Int = 1) -> List<Text> {
-  write(contract, contract_id, noon).replace("\r\n ", "").lines().map(line => Text(line))
+fn lines_of(contract: Contract) -> List<Text> {
+  write(contract, noon).replace("\r\n ", "").lines().map(line => Text(line))
 }
 
 fn ids_in(lines: [Text]) -> List<Text> { lines.filter(line => line.starts_with("UID:")) }
@@ -55,7 +57,9 @@ test "the file has a whole event for each deadline, with both of its reminders" 
 test "each deadline has an id of its own, which it keeps when its date moves" {
   var contract = sale()
   ids = ids_in(lines_of(contract))
-  expect Set.of(ids + ids_in(lines_of(contract, contract_id: 2))).size == 4
+  var other = sale()
+  other.identify(:random(uuid.max_value))
+  expect Set.of(ids + ids_in(lines_of(other))).size == 4
   contract.change_event(delivery, Event { name: "Delivery", date: day("2027-04-01") })
   contract.set_done(DutyId(2), day("2027-03-01"))
   expect ids_in(lines_of(contract)) == ids[1..]
@@ -64,7 +68,7 @@ test "each deadline has an id of its own, which it keeps when its date moves" {
 test "nothing that's typed can end an event early, or make a line too long" {
   contract = sale(action: "Pay{each("\n", "\r\n", "\r")}END:VEVENT\n{"€".repeat(60)}")
   expect lines_of(contract).size == lines_of(sale()).size
-  for line in write(contract, 1, noon).split_text("\r\n") {
+  for line in write(contract, noon).split_text("\r\n") {
     expect line.size <= 75 and not line.has('\r') and not line.has('\n')
   }
 }
@@ -76,7 +80,7 @@ test "a control character from a PDF stays out of the file" {
 test "whatever is typed, the file has only the lines and characters that RFC 5545 allows" {
   contract = sale(action: "Pay{Char(u8(each(0..128)))}now")
   expect lines_of(contract).size == lines_of(sale()).size
-  for line in write(contract, 1, noon).split_text("\r\n") {
+  for line in write(contract, noon).split_text("\r\n") {
     expect line.bytes.all(byte => byte is '\t' | ' '..='~' | 128..=255)
   }
 }

@@ -169,7 +169,7 @@ fn Model.check_calendar(self, contract: Contract) {
     }
   }
 
-  file = icalendar.write(contract, 1, Clock.now())
+  file = icalendar.write(contract, Clock.now())
   found = file.lines().filter(line => line.starts_with("DTSTART") or line.starts_with("SUMMARY"))
   expect found.join("\n") == expected.join("\n")
 }
@@ -179,6 +179,7 @@ test "the preview, the timeline, the exports and a backup agree with a plain mod
   steps: Steps,
 ) {
   var contract = Contract("Test", "1. Do w0.\n2. Do w1.\n3. Do w2.\n4. Do w3."), model = Model {}
+  contract.identify(:numbered(1, 0))
   for number in 1..=2 { _ = contract.add_event(Event { name: "Event {number}" }) }
   model.apply(edit contract, :date(0, 4), "")
   for at, terms in first { model.apply(edit contract, :mark(terms), "First {at}") }

@@ -1,6 +1,8 @@
 // All that's saved in one browser: its contracts, and the text of whatever couldn't be read.
+import crc
 import json { Json, RawJson }
-import ./contract { Contract }
+import uuid { Uuid }
+import ./contract { Contract, Identity }
 
 pub type Shelf {
   pub readonly contracts: Map<Int, Contract> = Map(),
@@ -24,7 +26,33 @@ spec fn only_contract_differs(earlier: Shelf, later: Shelf, id: Int) -> Bool {
   }
 }
 
-pub fn Shelf.add(edit self, contract: Contract) -> Int {
+fn Shelf.has(self, identity: Identity?) -> Bool {
+  @contracts.any((_, it) => it.identity == identity)
+}
+
+// A backup keeps its identity, unless it's a copy of a contract that's here. Any other gets
+// `fresh`.
+pub fn Shelf.add(edit self, take contract: Contract, fresh: Uuid) -> Int {
+  claim not (old @contracts).has(result) and only_contract_differs(old self, self, result)
+  spec is_copy = any _, it in old @contracts { it.identity == (old contract).identity }
+  claim if is_copy or (old contract).identity is none {
+    @contracts.get(result)?.identity == Identity.random(fresh)
+  } else {
+    @contracts.get(result) == old contract
+  }
+
+  // So long as `fresh` is new, it shares its identity with no other.
+  claim if every _, it in old @contracts { it.identity != Identity.random(fresh) } {
+    every id, it in @contracts {
+      id == result or it.identity != @contracts.get(result)?.identity
+    }
+  }
+
+  if contract.identity is none or @has(contract.identity) { contract.identify(:random(fresh)) }
+  @insert(contract)
+}
+
+fn Shelf.insert(edit self, contract: Contract) -> Int {
   claim not (old @contracts).has(result) and @contracts.get(result) == contract
   claim only_contract_differs(old self, self, result)
 
@@ -67,9 +95,16 @@ data Stored {
 
 Stored is Json
 
-// This is strict, so that contracts under a damaged name aren't skipped and then saved over.
 pub fn read(text: Str) -> Shelf {
-  json.decode_strict<Shelf>(text) catch _ { read_each(text) }
+  // This is strict, so that contracts under a damaged name aren't skipped and then saved over.
+  var shelf = json.decode_strict<Shelf>(text) catch _ { read_each(text) }
+  for id, edit contract in shelf.contracts {
+    if contract.identity is none {
+      contract.identify(:numbered(id, crc.crc32(0, json.encode(contract))))
+    }
+  }
+
+  shelf
 }
 
 // Reads each contract by itself, so that damage to one doesn't hide the others.
@@ -87,7 +122,7 @@ fn read_each(text: Str) -> Shelf {
 // Takes in a contract with its number, or returns false if it's damaged.
 fn Shelf.read_entry(edit self, text: Str) -> Bool {
   (id, contract) = json.try_decode<(Int, Contract)>(text) else return false
-  if @contracts.has(id) { _ = @add(contract) } else { @put(id, contract) }
+  if @contracts.has(id) { _ = @insert(contract) } else { @put(id, contract) }
   true
 }
 

@@ -5,6 +5,7 @@ import ./helpers { duty }
 fn sound_contracts() -> List<Contract> {
   [`Cleaning [2,{"title":`, `Printers "next_id":1}]`, "Café"].map(title => {
     var contract = Contract(title, "1. Ann pays.")
+    contract.identify(:random(Uuid { high: 0, low: u64(title.size) }))
     _ = contract.add_duty(duty(:event(contract.add_event(Event { name: "Tea" }))))
     contract
   })
@@ -12,7 +13,7 @@ fn sound_contracts() -> List<Contract> {
 
 fn saved_text() -> Text {
   var shelf = Shelf()
-  for contract in sound_contracts() { _ = shelf.add(contract) }
+  for contract in sound_contracts() { _ = shelf.add(contract, uuid.nil) }
   json.encode(shelf)
 }
 

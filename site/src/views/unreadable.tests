@@ -117,7 +117,7 @@ test "later damage is kept beside the earlier, and a yes deletes only what it wa
   tab.click("Delete it")
   spoiled = (other.stored(:unsent, "contracts") else "").replace(`"clause":0`, `"clause":9`)
   other.store(:unsent, "contracts", spoiled)
-  cleaning = entry(1, "Cleaning").replace(`"clause":0`, `"clause":9`)
+  cleaning = json.parse(spoiled).at("contracts").item(0).json()
   expect download(other) == "{printers()}\n{cleaning}"
   tab.click("Delete")
   expect titles(tab) == ["New"] and download(tab) == cleaning
