@@ -122,3 +122,20 @@ test "later damage is kept beside the earlier, and a yes deletes only what it wa
   tab.click("Delete")
   expect titles(tab) == ["New"] and download(tab) == cleaning
 }
+
+// The earlier version's slot moved what it couldn't read to this key, at the next save.
+fn open_with_set_aside() -> BrowserTab {
+  tab = open_with(shelf_of([entry(1, "New")]))
+  tab.store(:unsent, "contracts.unread", shelf_of([entry(1, "Cleaning"), printers()]))
+  tab
+}
+
+test "contracts that the earlier version lost sight of come back" {
+  tab = open_with_set_aside()
+  tab.reload()
+  expect titles(tab) == ["New", "Cleaning"] and download(tab) == printers()
+  tab.click("Cleaning")
+  tab.click("Export")
+  tab.click("Add to a calendar")
+  expect tab.downloads()[1].text().contains("UID:duty-1-2-")
+}
