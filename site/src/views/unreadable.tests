@@ -139,3 +139,20 @@ test "contracts that the earlier version lost sight of come back" {
   tab.click("Add to a calendar")
   expect tab.downloads()[1].text().contains("UID:duty-1-2-")
 }
+
+test "they come back just once, whatever interrupts that, and stay deleted" {
+  set_time_limit(120s)
+  tab = open_with_set_aside()
+  set_aside = tab.stored(:unsent, "contracts.unread")
+  tab.set_storage_full(each(true, false))
+  tab.reload()
+  tab.set_storage_full(false)
+
+  // Another tab may have read the key before this one removed it.
+  if each(true, false) { tab.store(:unsent, "contracts.unread", set_aside) }
+  other = open_tab("/")
+  expect titles(other) == ["New", "Cleaning"] and download(other) == printers()
+  for button in ["Delete Cleaning", "Delete", "Delete it", "Delete"] { other.click(button) }
+  tab.reload()
+  expect titles(tab) == ["New"] and not tab.is_visible(message)
+}
