@@ -31,6 +31,15 @@ pub live can_undo = @history.can_undo()
 pub live can_redo = @history.can_redo()
 pub live unreadable = @slot.value.unreadable
 
+// An earlier version moved all that was saved to this key, if any of it couldn't be read.
+const set_aside_key = "contracts.unread"
+
+task bring_back_set_aside {
+  set_aside = shelf.read(Storage.get(:unsent, set_aside_key) else return)
+  @slot.change(it => it.take_in(set_aside))
+  if not @slot.has_failed { _ = Storage.set(:unsent, set_aside_key, none) }
+}
+
 // With none, this goes back to the first screen.
 pub fn open(id: Int?) {
   @open_id = id

@@ -64,6 +64,19 @@ fn Shelf.insert(edit self, contract: Contract) -> Int {
   id
 }
 
+// Adds whatever another shelf has that this one lacks.
+pub fn Shelf.take_in(edit self, other: Shelf) {
+  claim every id, contract in old @contracts { @contracts.get(id) == contract }
+
+  for _, contract in other.contracts {
+    if not @has(contract.identity) { _ = @insert(contract) }
+  }
+
+  for text in other.unreadable {
+    if not @unreadable.has(text) { @unreadable.push(text) }
+  }
+}
+
 pub fn Shelf.put(edit self, id: Int, contract: Contract) {
   claim @contracts.get(id) == contract and only_contract_differs(old self, self, id)
 
