@@ -123,3 +123,8 @@ test "of limits that differ in any way, those with no duty are left" (picks: Lis
     expect unmarked(contract, 0) == left
   }
 }
+
+test "a notice that opens the sentence doesn't open the action" {
+  expect drafted("On 30 days' written notice, the Customer may terminate this Agreement.")
+    == "Customer|May terminate this Agreement (written notice)|30 before|"
+}
