@@ -128,3 +128,14 @@ test "a notice that opens the sentence doesn't open the action" {
   expect drafted("On 30 days' written notice, the Customer may terminate this Agreement.")
     == "Customer|May terminate this Agreement (written notice)|30 before|"
 }
+
+test "wherever a notice stands, the action begins with what's done, and names the notice once" {
+  notice = each("notice", "prior written notice", "advance notice in writing")
+  limit = "{each("on", "by giving at least")} 9 days' {notice}{each("", " of renewal", " to Bo")}"
+  (verb, action) = each(("may cancel it", "May cancel it"), ("shall return it", "Return it"))
+  for text in ["{limit}, Ann {verb}.", "Bo sings; {limit} Ann {verb};", "Ann {verb} {limit}."] {
+    found = drafted(text).split('|').list()[1]
+    expect (text, found.starts_with(action), found.split_text(notice).list().size)
+      == (text, true, 2)
+  }
+}
