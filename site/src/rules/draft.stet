@@ -74,9 +74,16 @@ pub fn Draft.mark(edit self, pen: Pen, span: Span, words: [Text]) {
   }
 }
 
-// Highlights more of the action, which may stand apart from the rest of it.
+// Highlights more of the action, which may stand apart from the rest of it. Words from earlier in
+// the sentence go at the end, so that the action still begins with what's done.
 pub fn Draft.extend_action(edit self, span: Span, words: [Text]) {
+  is_earlier = @marks.any(mark => mark.pen == :action and span.last < mark.span.first)
   @marks.push(Mark { pen: :action, span })
+  if is_earlier {
+    @action.add(" ({without_stop(words[span.first..=span.last].join(" "))})")
+    return
+  }
+
   var marked = List<Text>()
   for position, word in words {
     if marks.pen_at(@marks, position) == :action { marked.push(word) }
@@ -113,8 +120,11 @@ fn name_from(words: [Text]) -> Text {
     name.push_char(if name.is_empty() { unicode.upper_char(char) } else { char })
   }
 
-  if name.bytes.last() is some('.' | ',' | ';' | ':') { name.truncate(name.size - 1) }
-  name
+  without_stop(name)
+}
+
+fn without_stop(text: Str) -> Str {
+  if text.bytes.last() is some('.' | ',' | ';' | ':') { text[..text.size - 1] } else { text }
 }
 
 fn Draft.allowance(self) -> Allowance? {
