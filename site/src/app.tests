@@ -17,6 +17,17 @@ test "there's nothing to mark in a blank contract" {
   expect tab.is_disabled("Start marking")
 }
 
+const nothing_to_mark = "That text has only page numbers, so there's nothing to mark."
+
+test "a page number alone makes no contract, and the form says why" {
+  tab = open_pasted("Page 2")
+  expect tab.is_visible(nothing_to_mark) and tab.count(css(".paper, li")) == 0
+  tab.type("Contract text", "Page 2\nAnn shall pay.")
+  expect not tab.is_visible(nothing_to_mark)
+  tab.click("Start marking")
+  expect tab.texts(css(".wording")) == ["Ann shall pay."]
+}
+
 test "several contracts are kept, and one is deleted only after asking" {
   tab = open_sale()
   tab.click("All contracts")
