@@ -28,6 +28,15 @@ test "a page number alone makes no contract, and the form says why" {
   expect tab.texts(css(".wording")) == ["Ann shall pay."]
 }
 
+test "a paste makes a contract just if some wording is left of it" {
+  set_time_limit(120s)
+  above = each("Page 2", " PAGE 1 OF 3\n\u{a0}", "Page 1\n\n\u{c}page 2\r")
+  (below, contracts) = each(("", 0), ("Page 3", 0), ("Page three", 1))
+  tab = open_pasted("{above}\n{below}")
+  tab.reload()
+  expect tab.count(css(".paper")) == contracts and tab.count(css(".wording")) == contracts
+}
+
 test "several contracts are kept, and one is deleted only after asking" {
   tab = open_sale()
   tab.click("All contracts")
