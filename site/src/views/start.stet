@@ -49,12 +49,14 @@ view Specimen() {
 view PasteForm() {
   var title = ""
   var text = ""
+  var refused_text: Text? = none
   live is_empty = unicode.trim(@text).is_empty()
 
   fn start() {
     if @is_empty { return }
     name = if @title.is_blank() { "Untitled contract" } else { @title.trim() }
-    desk.add(Contract(name, @text))
+    contract = Contract(name, @text)
+    if contract.clauses.is_empty() { @refused_text = @text } else { desk.add(contract) }
   }
 
   <form class="sheet" on.submit={start()}>
@@ -67,6 +69,9 @@ view PasteForm() {
         value={edit @text}
       ></textarea>
     </label>
+    if @refused_text == @text {
+      <p class="danger" role="alert">"That text has only page numbers, so there's nothing to mark."</p>
+    }
     <div class="row">
       <button class="primary" disabled={@is_empty}>"Start marking"</button>
       <button type="button" on.click={open_example()}>"Try an example"</button>
