@@ -120,7 +120,7 @@ test "a backup with a circle, or a duty that has no clause or trigger, is turned
     (`{"done":2}`, `{"done":9}`),
   )
   tab = open_elsewhere(backup_of_sale().replace(sound, damaged))
-  expect tab.is_visible("That file isn't a backup from this page, or it's damaged.")
+  expect tab.is_visible(turned_away)
 }
 
 // The page's first version wrote this. It has page numbers as paragraphs, and counts a notice
@@ -253,4 +253,15 @@ test "new or old, a contract keeps its entry ids wherever it goes, and only a co
       for id in copied { taken.add(id) }
     }
   }
+}
+
+const turned_away = "That file isn't a backup from this page, or it's damaged."
+
+fn with_counter(counter: Int) -> Text {
+  first_backup.replace(`"next_id":6`, "\"next_id\":{counter}")
+}
+
+test "a backup whose id counter is at the maximum is turned away" {
+  tab = open_elsewhere(with_counter(9223372036854775807))
+  expect tab.is_visible(turned_away) and tab.count(css(".paper, li")) == 0
 }
