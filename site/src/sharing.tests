@@ -265,3 +265,37 @@ test "a backup whose id counter is at the maximum is turned away" {
   tab = open_elsewhere(with_counter(9223372036854775807))
   expect tab.is_visible(turned_away) and tab.count(css(".paper, li")) == 0
 }
+
+fn add_duty_and_event(tab: BrowserTab) {
+  tab.click("Rename or add text")
+  tab.type("Text to add at the end", "9. Bo shall sing within 5 days of tea.")
+  tab.click("Save")
+  tab.click("Mark “5 days of”")
+  tab.click("Save duty")
+  tab.reload()
+  expect tab.is_visible("Bo: Sing") and tab.count(css(".entry")) == 5
+}
+
+test "whatever its counter, a backup is turned away or else takes more duties" {
+  set_time_limit(120s)
+  top = Int.max_value()
+  (counter, opens) = each((top - 1, false), (top - 1000, false), (1_000_000_000_000, true))
+  tab = open_elsewhere(with_counter(counter))
+  expect tab.is_visible(turned_away) == not opens
+  if opens { add_duty_and_event(tab) }
+}
+
+test "spent counters that are already saved don't stop a new duty or contract" {
+  set_time_limit(120s)
+  counter = Int.max_value() - each(0, 1)
+  tab = open_tab("/")
+  saved = `{"contracts":[[1,` + with_counter(counter) + "]],\"next_id\":{counter}\}"
+  tab.store(:unsent, "contracts", saved)
+  tab.click("Sale")
+  add_duty_and_event(tab)
+  for name in ["New", "Newer"] {
+    tab.click("All contracts")
+    paste(tab, name, "Cy shall hum.")
+    expect tab.texts(css("h1")) == [name]
+  }
+}
