@@ -49,8 +49,8 @@ pub action open_backup(file: File) {
 
   text = (await Files.read_text(file)) else ""
   match json.try_decode<Contract>(text) {
-    some(contract) => add_backup(contract)
-    none => toasts.show("That file isn't a backup from this page, or it's damaged.", kind: :error)
+    some(contract) if not contract.has_spent_counter() => add_backup(contract)
+    else => toasts.show("That file isn't a backup from this page, or it's damaged.", kind: :error)
   }
 }
 

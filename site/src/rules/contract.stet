@@ -42,6 +42,22 @@ pub fn Contract.new(title: Str, text: Str) -> Contract {
   Contract { title, clauses: clauses.split(text), duties: Duties() }
 }
 
+// Ids are given out one at a time from 1, so only damage can put a counter past half of its range.
+pub fn is_spent(counter: Int) -> Bool { counter > Int.max_value() / 2 }
+
+pub fn Contract.has_spent_counter(self) -> Bool { is_spent(@next_id) }
+
+// An earlier version let in backups with a spent counter, and those contracts still have to open.
+pub fn Contract.mend_counter(edit self) {
+  claim identical(self, Contract { ..old self, next_id: @next_id })
+
+  if not @has_spent_counter() { return }
+  var next_id = 1
+  for id, _ in @events { next_id = max(next_id, Int(id) + 1) }
+  for id, _ in @duties.all { next_id = max(next_id, Int(id) + 1) }
+  @next_id = next_id
+}
+
 pub fn Contract.identify(edit self, identity: Identity) {
   claim identical(self, Contract { ..old self, identity })
 

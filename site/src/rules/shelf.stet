@@ -2,7 +2,7 @@
 import crc
 import json { Json, RawJson }
 import uuid { Uuid }
-import ./contract { Contract, Identity }
+import ./contract { Contract, Identity, is_spent }
 
 pub type Shelf {
   pub readonly contracts: Map<Int, Contract> = Map(),
@@ -57,7 +57,7 @@ fn Shelf.insert(edit self, contract: Contract) -> Int {
   claim only_contract_differs(old self, self, result)
 
   // The counter may have been damaged too.
-  var id = @next_id
+  var id = if is_spent(@next_id) { 1 } else { @next_id }
   while @contracts.has(id) { id += 1 }
   @contracts[id] = contract
   @next_id = id + 1
@@ -112,6 +112,7 @@ pub fn read(text: Str) -> Shelf {
   // This is strict, so that contracts under a damaged name aren't skipped and then saved over.
   var shelf = json.decode_strict<Shelf>(text) catch _ { read_each(text) }
   for id, edit contract in shelf.contracts {
+    contract.mend_counter()
     if contract.identity is none {
       contract.identify(:numbered(id, crc.crc32(0, json.encode(contract))))
     }
