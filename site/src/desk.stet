@@ -55,7 +55,12 @@ pub fn add(contract: Contract) {
 
 pub fn remove(id: Int) { @slot.change(it => it.remove(id)) }
 
-pub fn discard(texts: [Text]) { @slot.change(it => it.discard(texts)) }
+pub fn discard(texts: [Text]) {
+  @slot.change(it => it.discard(texts))
+
+  // The slot keeps its own copy of a damaged text that it has saved over.
+  _ = Storage.set(:unsent, "contracts.replaced", none)
+}
 
 // Changes the open contract and closes the form. If it's refused, nothing is saved, and the form
 // stays open to say why.

@@ -108,6 +108,9 @@ test "what can't be read is deleted only after a yes, and takes no contract with
   tab.click("Delete")
   tab.reload()
   expect titles(tab) == ["Cleaning"] and not tab.is_visible(message)
+  for key in tab.stored_keys(:unsent) {
+    expect not (tab.stored(:unsent, key) else "").contains("Printers")
+  }
 }
 
 test "later damage is kept beside the earlier, and a yes deletes only what it was asked about" {
