@@ -70,7 +70,9 @@ view PasteForm() {
       ></textarea>
     </label>
     if @refused_text == @text {
-      <p class="danger" role="alert">"That text has only page numbers, so there's nothing to mark."</p>
+      <p class="danger" role="alert">
+        "That text has only page numbers, so there's nothing to mark."
+      </p>
     }
     <div class="row">
       <button class="primary" disabled={@is_empty}>"Start marking"</button>
