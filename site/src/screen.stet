@@ -4,8 +4,9 @@ import time { Date }
 import ./rules/clauses { Clause }
 import ./rules/draft { Draft }
 import ./rules/duties { Duty, DutyId, EventId, Refusal }
+import ./rules/rounds { Round }
 
-pub type Form = duty(Draft) | event(EventId?) | done(DutyId) | details
+pub type Form = duty(Draft) | event(EventId?) | done(DutyId, Round) | details
 
 pub var form: Form? = none
 

@@ -19,7 +19,7 @@ pub fn download_calendar(contract: Contract) {
   }
 
   Files.download(File([icalendar.write(contract, Clock.now())], "{contract.title}.ics"))
-  undated = contract.duties.all.count((_, duty) => duty.done_on is none) - dated
+  undated = contract.entry_keys().count(((id, round)) => contract.record(id, round) is none) - dated
   rest = if undated == 0 { "" } else { ", and leaves out {undated} with no date yet" }
   toasts.show("The file has {dated.with_noun("deadline", "deadlines")}{rest}.")
 }
@@ -58,7 +58,7 @@ fn add_backup(take contract: Contract) {
   reopened = contract.reopen_after(time.date(Clock.now() + furthest_ahead))
   desk.add(contract)
   if reopened.is_empty() { return }
-  names = reopened.map(id => wording.citation(contract, id)).join(", ")
+  names = reopened.map(((id, _)) => wording.citation(contract, id)).join(", ")
   message = "This backup has done dates that haven't come yet. They're left out for {names}."
   toasts.show(message, kind: :warning, duration: 0s)
 }

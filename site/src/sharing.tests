@@ -159,7 +159,7 @@ test "a backup can't say that a duty was done on a day that hasn't come" {
 
 fn backup_done_on(date: Str) -> Text {
   var contract = json.decode<Contract>(backup_of_sale())
-  contract.set_done(contract.duties.all.keys()[0], day(date))
+  contract.set_done(contract.duties.all.keys()[0], 1, day(date))
   json.encode(contract)
 }
 

@@ -16,7 +16,7 @@ pub fn all(contract: Contract) -> List<Chain> {
 
 fn with_followers(contract: Contract, id: DutyId) -> List<Entry> {
   followers = contract.triggered_by(:due(id)) + contract.triggered_by(:done(id))
-  [schedule.entry_for(contract, id)] + followers.flat_map(next => with_followers(contract, next))
+  [schedule.entry_for(contract, id, 1)] + followers.flat_map(next => with_followers(contract, next))
 }
 
 pub data Axis { first: Date, last: Date }
@@ -28,7 +28,7 @@ pub fn Axis.covering(chains: [Chain], today: Date) -> Axis {
     axis.include(chain.origin.date)
     for entry in chain.entries {
       axis.include(entry.timing.due())
-      axis.include(entry.duty.done_on)
+      axis.include(entry.done_on())
     }
   }
 

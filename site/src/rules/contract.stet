@@ -5,10 +5,36 @@ import unicode
 import uuid { Uuid }
 import ./calendar { Holidays }
 import ./clauses { Clause }
-import ./duties { Duties, Duty, DutyId, EventId, Refusal, Trigger }
+import ./duties { Duties, Duty, DutyId, EventId, Record, Refusal, Trigger }
+import ./rounds { Repeat, Round }
 
 // Something that happens in the world, such as a delivery. It has no date until one is entered.
-pub data Event { name: Text, date: Date? = none }
+// If it repeats, `date` is round 1's. If not, it has just that one round.
+pub data Event { name: Text, date: Date? = none, repeat: Repeat? = none }
+  where if repeat is some(:scheduled(schedule)) { schedule.suits(date) } else { true }
+
+pub fn Event.rounds(self) -> Round { @repeat?.rounds() else 1 }
+
+pub fn Event.date_in(self, round: Round) -> Date? {
+  // A round's date is the one that was entered for it, or else the one that its schedule gives.
+  claim if round == 1 { result == @date }
+  claim if round > @rounds() { result is none }
+  claim if @repeat is some(:as_it_happens(later)) {
+    every at, day in later { round != at + 2 or result == day }
+  }
+
+  claim if @repeat is some(:scheduled(schedule)) and round <= schedule.rounds {
+    (result is none) == (@date is none)
+      and (if @date is some(first) { result == schedule.date_in(round, first) })
+  }
+
+  if round == 1 { return @date }
+  if round > @rounds() { return none }
+  match try @repeat {
+    :scheduled(schedule) => schedule.date_in(round, try @date)
+    :as_it_happens(later) => later[round - 2]
+  }
+}
 
 // Tells a contract from every other, in any browser.
 pub type Identity =
@@ -82,6 +108,38 @@ pub fn Contract.revert_to(edit self, version: Contract) {
 }
 
 pub fn Contract.duty(self, id: DutyId) -> read Duty? { @duties.all.get(id) }
+
+// How many rounds the event at the top of a trigger's chain has. It's none if that doesn't repeat.
+pub fn Contract.rounds(self, trigger: Trigger) -> Round? {
+  @events.get(try @duties.origin(trigger))?.repeat?.rounds()
+}
+
+// A duty has an entry in each round of its chain's event.
+pub fn Contract.has_entry(self, id: DutyId, round: Round) -> Bool {
+  @duties.all.has(id) and round <= (@rounds(:due(id)) else 1)
+}
+
+// Every entry, by its duty and its round.
+pub fn Contract.entry_keys(self) -> List<(DutyId, Round)> {
+  claim every id: DutyId {
+    every round: Round { result.has((id, round)) == @has_entry(id, round) }
+  }
+
+  claim every later in 0..result.size {
+    every earlier in 0..later { result[earlier] != result[later] }
+  }
+
+  var keys = List<(DutyId, Round)>()
+  for id, _ in @duties.all {
+    for round in 1..=(@rounds(:due(id)) else 1) { keys.push((id, round)) }
+  }
+
+  keys
+}
+
+pub fn Contract.record(self, id: DutyId, round: Round) -> Record? {
+  (try @duty(id)).records.get(round)
+}
 
 // Everyone who has a duty, in the order that they were first named.
 pub fn Contract.parties(self) -> List<Text> {
@@ -262,36 +320,70 @@ pub fn Contract.remove_duty(edit self, id: DutyId) {
   @duties.remove(id)
 }
 
-pub fn Contract.set_done(edit self, id: DutyId, day: Date?) {
-  claim match (old self).duty(id) {
-    some(was) => succeeds and @duty(id) == Duty { ..was, done_on: day }
-    none => fails :missing and identical(self, old self)
+pub spec fn only_record_differs(
+  earlier: Contract,
+  later: Contract,
+  id: DutyId,
+  round: Round,
+) -> Bool {
+  only_records_differ(earlier, later) and every other: DutyId {
+    every at: Round {
+      (other, at) == (id, round) or later.record(other, at) == earlier.record(other, at)
+    }
   }
-
-  claim only_duty_differs(old self, self, id)
-
-  duty = @duty(id) else fail Refusal.missing
-  @change_duty(id, Duty { ..duty, done_on: day })
 }
 
-// Takes back each done date that's later than this day, and says which duties had one.
-pub fn Contract.reopen_after(edit self, last_day: Date) -> List<DutyId> {
-  claim every id: DutyId {
-    result.has(id) == ((old self).duty(id)?.done_on is some(day) and day > last_day)
+pub spec fn only_records_differ(earlier: Contract, later: Contract) -> Bool {
+  has_same_details(earlier, later)
+    and identical(later.events, earlier.events)
+    and every id: DutyId {
+      match earlier.duty(id) {
+        some(was) => later.duty(id) is some(duty) and duty == Duty { ..was, records: duty.records }
+        none => later.duty(id) is none
+      }
+    }
+}
+
+fn Contract.set_record(edit self, id: DutyId, round: Round, record: Record?) {
+  claim if (old self).has_entry(id, round) { succeeds } else { fails :missing }
+  claim if fails { identical(self, old self) } else { @record(id, round) == record }
+  claim only_record_differs(old self, self, id, round)
+
+  if not @has_entry(id, round) { fail Refusal.missing }
+  var duty = copy (@duty(id) else fail Refusal.missing)
+  if record is some(made) {
+    duty.records[round] = made
+  } else {
+    duty.records.retain((other, _) => other != round)
   }
 
+  @duties.put(id, duty)
+}
+
+pub fn Contract.set_done(edit self, id: DutyId, round: Round, day: Date?) {
+  claim if (old self).has_entry(id, round) { succeeds } else { fails :missing }
+  claim if fails { identical(self, old self) } else { @duty(id)?.done_on(round) == day }
+  claim only_record_differs(old self, self, id, round)
+
+  @set_record(id, round, day.map(it => Record.done(it)))
+}
+
+// Takes back each done date that's later than this day, and says which entries had one.
+pub fn Contract.reopen_after(edit self, last_day: Date) -> List<(DutyId, Round)> {
   claim every id: DutyId {
-    match (old self).duty(id) {
-      some(was) => @duty(id) == if result.has(id) { Duty { ..was, done_on: none } } else { was }
-      none => @duty(id) is none
+    every round: Round {
+      was = (old self).record(id, round)
+      result.has((id, round)) == (was is some(:done(day)) and day > last_day)
+        and @record(id, round) == if result.has((id, round)) { none } else { was }
     }
   }
 
-  claim has_same_details(old self, self) and identical(@events, old @events)
+  claim only_records_differ(old self, self)
 
-  ahead = @duties.all.keys().filter(id => @duty(id)?.done_on is some(day) and day > last_day)
-  for id in ahead {
-    _ = @set_done(id, none) catch _ { panic("a duty that is there can always be reopened") }
+  ahead =
+    @entry_keys().filter(((id, round)) => @record(id, round) is some(:done(day)) and day > last_day)
+  for (id, round) in ahead {
+    _ = @set_record(id, round, none) catch _ { panic("an entry can always be reopened") }
   }
 
   ahead

@@ -6,6 +6,7 @@ import ./contract { Contract, Event, has_same_details }
 import ./duties { Duty, DutyId, EventId, Refusal, Trigger }
 import ./limits { Limit }
 import ./marks { Mark, Pen, Span }
+import ./rounds { Round }
 import ./schedule { Timing }
 
 pub data Draft {
@@ -165,20 +166,22 @@ pub fn Draft.preview(self, contract: Contract) -> Timing? {
   trigger = try @trigger
   if @id is some(id) and contract.duties.objection(id, trigger) is some(refusal) { fail refusal }
   if trigger.duty() is some(parent) and contract.duty(parent) is none { fail Refusal.missing }
-  schedule.timing_of(contract, trigger, try @allowance())
+  schedule.timing_of(contract, trigger, try @allowance(), 1)
 }
 
 pub fn Draft.save(self, edit contract: Contract) -> DutyId {
   claim before Contract.add_duty(_, saved) { saved.allowance.direction == @direction }
   claim before Contract.change_duty(_, _, saved) { saved.allowance.direction == @direction }
 
-  // The duty is saved as it was drafted, and keeps the day that it was done. A new one has none.
+  // The duty is saved as it was drafted, and keeps its records. A new one has none.
   claim if succeeds {
     contract.duty(result) is some(saved)
       and @gives_terms_of(saved)
       and saved.party == (old contract).party_named(@party, editing: @id)
       and saved.action == unicode.trim(@action)
-      and saved.done_on == (old contract).duty(result)?.done_on
+      and every round: Round {
+        saved.records.get(round) == (old contract).record(result, round)
+      }
   }
 
   // It counts from an event that was already there only if that event was chosen.
@@ -247,7 +250,7 @@ pub fn Draft.save(self, edit contract: Contract) -> DutyId {
   }
 
   id = @id else return contract.add_duty(duty)
-  contract.change_duty(id, Duty { ..duty, done_on: contract.duty(id)?.done_on })
+  contract.change_duty(id, Duty { ..duty, records: contract.duty(id)?.records else Map() })
   id
 }
 

@@ -3,6 +3,7 @@ import json { Json }
 import time { Date }
 import ./allowance { Allowance }
 import ./marks { Mark }
+import ./rounds { Round }
 
 pub type DutyId = distinct Int
 pub type EventId = distinct Int
@@ -20,6 +21,9 @@ pub fn Trigger.duty(self) -> DutyId? {
   }
 }
 
+// What the reader has said of a duty in one round. With no record, it's open in that round.
+pub type Record = done(Date)
+
 pub data Duty {
   party: Text,
   action: Text,
@@ -28,7 +32,47 @@ pub data Duty {
   // The position of its clause in the contract.
   clause: Size,
   marks: List<Mark> = [],
+  records: Map<Round, Record> = Map(),
+}
+
+pub fn Duty.done_on(self, round: Round) -> Date? {
+  if @records.get(round) is some(:done(day)) { day } else { none }
+}
+
+// Earlier versions knew only one done date, which is now round 1's. It's still saved as they saved
+// it, since their backups have no version, and some contracts are told apart by their saved text.
+pub data SavedDuty {
+  party: Text,
+  action: Text,
+  trigger: Trigger,
+  allowance: Allowance,
+  clause: Size,
+  marks: List<Mark> = [],
   done_on: Date? = none,
+  other_records: Map<Round, Record>? = none,
+}
+
+pub SavedDuty is Json
+
+pub Duty is StandIn {
+  fn stand_in(self) -> SavedDuty {
+    Duty { party, action, trigger, allowance, clause, marks, .. } = self
+    done_on = @done_on(1)
+    others = @records.filter((round, _) => round > 1 or done_on is none)
+    other_records = if others.is_empty() { none } else { others }
+    SavedDuty { party, action, trigger, allowance, clause, marks, done_on, other_records }
+  }
+
+  fn from_stand_in(take saved: SavedDuty) -> Duty? {
+    SavedDuty { party, action, trigger, allowance, clause, marks, done_on, other_records } = saved
+    var records = other_records else Map()
+    if done_on is some(day) {
+      if records.has(1) { return none }
+      records[1] = :done(day)
+    }
+
+    Duty { party, action, trigger, allowance, clause, marks, records }
+  }
 }
 
 pub type Refusal =
@@ -78,6 +122,27 @@ pub fn Duties.chain(self, id: DutyId) -> List<DutyId> {
 
   parent = @parent(id) else return [id]
   [id] + @chain(parent)
+}
+
+// The event at the top of a trigger's chain. It's none if the trigger is a duty that isn't here.
+pub spec fn Duties.top_of(self, trigger: Trigger) -> EventId? {
+  decreases if trigger.duty() is some(id) { @depth(id) + 1 } else { 0 }
+
+  match trigger {
+    :event(id) => id
+    :done(id) | :due(id) => @top_of((try @all.get(id)).trigger)
+  }
+}
+
+pub fn Duties.origin(self, trigger: Trigger) -> EventId? {
+  claim terminates
+  claim result == @top_of(trigger)
+  decreases if trigger.duty() is some(id) { @depth(id) + 1 } else { 0 }
+
+  match trigger {
+    :event(id) => id
+    :done(id) | :due(id) => @origin((try @all.get(id)).trigger)
+  }
 }
 
 // However the duties were added, changed or loaded, none of them ends up waiting for itself.

@@ -1,4 +1,4 @@
-import ./helpers { duty }
+import ./helpers { day, duty }
 
 const signing = Trigger.event(EventId(0))
 
@@ -36,4 +36,18 @@ test "a duty can be removed only once nothing depends on it" {
   duties.remove(DutyId(4))
   duties.remove(DutyId(3))
   expect duties.put(DutyId(5), duty(:done(DutyId(3)))) fails :missing
+}
+
+test "a done date that an earlier version saved is round 1's, and is saved as it was" {
+  saved = `{"party":"Ann","action":"Pay","trigger":{"event":0},`
+    + `"allowance":{"count":1,"unit":"working_days","direction":"after"},`
+    + `"clause":0,"marks":[],"done_on":"2027-02-03"}`
+  found = json.decode<Duty>(saved)
+  expect found.records.size == 1 and found.done_on(1) == day("2027-02-03")
+  expect json.encode(found) == saved
+}
+
+test "a duty's records read back in their own rounds" (records: Map<Round, Record>) {
+  written = Duty { ..duty(signing), records }
+  expect json.decode<Duty>(json.encode(written)) == written
 }

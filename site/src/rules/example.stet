@@ -26,8 +26,8 @@ fn build(monday: Date) -> Contract {
   _ = mark(edit contract, "3.1")
   _ = mark(edit contract, "4.1", trigger: :event(renewal))
 
-  contract.set_done(materials, monday.plus_days(-27))
-  contract.set_done(delivery, monday.plus_days(-4))
+  contract.set_done(materials, 1, monday.plus_days(-27))
+  contract.set_done(delivery, 1, monday.plus_days(-4))
   contract
 }
 

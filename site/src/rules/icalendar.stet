@@ -15,21 +15,21 @@ const reminders = ["-P6DT15H", "-PT15H"]
 // A duty that's waiting has no date, and so stays out of the calendar.
 pub fn deadlines(contract: Contract) -> List<(Date, Entry)> {
   // No open deadline is dropped.
-  claim every id, duty in contract.duties.all {
-    if duty.done_on is none and schedule.due_date(contract, id) is not none {
-      any (_, entry) in result { entry.id == id }
+  claim every (id, round) in contract.entry_keys() {
+    if contract.record(id, round) is none and schedule.due_date(contract, id, round) is not none {
+      any (_, entry) in result { entry.key() == (id, round) }
     }
   }
 
   // None is made up, moved or repeated.
   claim every (due, entry) in result {
     entry.belongs_to(contract)
-      and entry.duty.done_on is none
-      and schedule.due_date(contract, entry.id) == due
+      and entry.is_open()
+      and schedule.due_date(contract, entry.id, entry.round) == due
   }
 
   claim every later in 0..result.size {
-    every earlier in 0..later { result[earlier].1.id != result[later].1.id }
+    every earlier in 0..later { result[earlier].1.key() != result[later].1.key() }
   }
 
   entries = schedule.all_entries(contract)
@@ -37,7 +37,7 @@ pub fn deadlines(contract: Contract) -> List<(Date, Entry)> {
   for at, entry in entries {
     invariant every (_, kept) in found { entries[..at].has(kept) }
 
-    if entry.duty.done_on is none and entry.timing.due() is some(due) { found.push((due, entry)) }
+    if entry.is_open() and entry.timing.due() is some(due) { found.push((due, entry)) }
   }
 
   found

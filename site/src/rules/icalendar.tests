@@ -61,7 +61,7 @@ test "each deadline has an id of its own, which it keeps when its date moves" {
   other.identify(:random(uuid.max_value))
   expect Set.of(ids + ids_in(lines_of(other))).size == 4
   contract.change_event(delivery, Event { name: "Delivery", date: day("2027-04-01") })
-  contract.set_done(DutyId(2), day("2027-03-01"))
+  contract.set_done(DutyId(2), 1, day("2027-03-01"))
   expect ids_in(lines_of(contract)) == ids[1..]
 }
 

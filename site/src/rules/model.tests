@@ -113,7 +113,7 @@ fn Model.apply(edit self, edit contract: Contract, step: Step, name: Str) {
     }
     :finish(pick, offset) => {
       id = @duty_at(pick) else return
-      contract.set_done(id, offset.map(march))
+      contract.set_done(id, 1, offset.map(march))
       if edit @rows.get(id) is some(row) { row.done_on = offset.map(march) }
     }
     :date(pick, offset) => {

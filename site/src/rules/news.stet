@@ -7,13 +7,13 @@ const most_named = 2
 
 pub fn between(before: Contract, after: Contract) -> Text? {
   var sentences = List<Text>()
-  for id, duty in after.duties.all {
-    if before.duty(id) is none { continue }
-    due = schedule.entry_for(after, id).timing.due()
-    if due == schedule.entry_for(before, id).timing.due() { continue }
+  for entry in schedule.all_entries(after) {
+    if not before.has_entry(entry.id, entry.round) { continue }
+    due = entry.timing.due()
+    if due == schedule.entry_for(before, entry.id, entry.round).timing.due() { continue }
     sentences.push(match due {
-      some(day) => "“{duty.action}” is now due {wording.date(day)}."
-      none => "“{duty.action}” no longer has a date."
+      some(day) => "“{entry.duty.action}” is now due {wording.date(day)}."
+      none => "“{entry.duty.action}” no longer has a date."
     })
   }
 

@@ -6,7 +6,7 @@ import ./schedule { Entry }
 import ./wording
 
 pub fn status(contract: Contract, entry: Entry) -> Text {
-  done = entry.duty.done_on else return wording.timing(contract, entry.timing)
+  done = entry.done_on() else return wording.timing(contract, entry.timing)
   was_due = entry.timing.due().map(due => ", was due {wording.date(due)}") else ""
   "Done {wording.date(done)}{was_due}"
 }

@@ -3,7 +3,8 @@ import time { Date }
 import ./allowance { Allowance }
 import ./clauses { Clause }
 import ./contract { Contract }
-import ./duties { Duty, DutyId, Trigger }
+import ./duties { Duty, DutyId, Record, Trigger }
+import ./rounds { Round }
 
 pub type Timing =
   | dated(start: Date, due: Date)
@@ -21,27 +22,27 @@ pub fn Timing.due(self) -> Date? {
   if self is :dated(_, due) { due } else { none }
 }
 
-// Whether a trigger leads back to a date that the reader entered.
-spec fn is_known(contract: Contract, trigger: Trigger) -> Bool {
+// Whether a trigger leads back, in this round, to a date that the reader entered or scheduled.
+spec fn is_known(contract: Contract, trigger: Trigger, round: Round) -> Bool {
   decreases if trigger is :due(id) { contract.duties.depth(id) + 1 } else { 0 }
 
   match trigger {
-    :event(id) => contract.events.get(id) is some(event) and event.date is not none
-    :done(id) => contract.duty(id) is some(duty) and duty.done_on is not none
-    :due(id) => contract.duty(id) is some(duty) and is_known(contract, duty.trigger)
+    :event(id) => contract.events.get(id) is some(event) and event.date_in(round) is not none
+    :done(id) => contract.duty(id) is some(duty) and duty.done_on(round) is not none
+    :due(id) => contract.duty(id) is some(duty) and is_known(contract, duty.trigger, round)
   }
 }
 
-// The date of a trigger, as the specification would work it out.
-spec fn date_of(contract: Contract, trigger: Trigger) -> Date? {
+// The date of a trigger in one round, as the specification would work it out.
+spec fn date_of(contract: Contract, trigger: Trigger, round: Round) -> Date? {
   decreases if trigger is :due(id) { contract.duties.depth(id) + 1 } else { 0 }
 
   match trigger {
-    :event(id) => (try contract.events.get(id)).date
-    :done(id) => (try contract.duty(id)).done_on
+    :event(id) => (try contract.events.get(id)).date_in(round)
+    :done(id) => (try contract.duty(id)).done_on(round)
     :due(id) => {
       duty = try contract.duty(id)
-      duty.allowance.deadline(try date_of(contract, duty.trigger), contract.holidays)
+      duty.allowance.deadline(try date_of(contract, duty.trigger, round), contract.holidays)
     }
   }
 }
@@ -57,17 +58,25 @@ spec fn source_of(contract: Contract, trigger: Trigger) -> Trigger {
   }
 }
 
-pub fn timing_of(contract: Contract, trigger: Trigger, allowance: Allowance) -> Timing {
+pub fn timing_of(
+  contract: Contract,
+  trigger: Trigger,
+  allowance: Allowance,
+  round: Round,
+) -> Timing {
   require if trigger.duty() is some(id) { contract.duties.all.has(id) } else { true }
   claim terminates
 
   // A duty waits just when its trigger has no date, and what it waits for is a date to be entered.
-  claim (result is :waiting(_)) == not is_known(contract, trigger)
-  claim if result is :waiting(cause) { not is_known(contract, cause) and cause is not :due(_) }
+  claim (result is :waiting(_)) == not is_known(contract, trigger, round)
+  claim if result is :waiting(cause) {
+    not is_known(contract, cause, round) and cause is not :due(_)
+  }
+
   claim if result is :waiting(cause) { cause == source_of(contract, trigger) }
 
   // A date is never a guess. It's counted from the trigger's own date, with the listed holidays.
-  claim match date_of(contract, trigger) {
+  claim match date_of(contract, trigger, round) {
     none => result is not :dated(_, _)
     some(start) => if allowance.deadline(start, contract.holidays) is some(due) {
       result == :dated(start, due)
@@ -79,11 +88,11 @@ pub fn timing_of(contract: Contract, trigger: Trigger, allowance: Allowance) -> 
   decreases if trigger is :due(id) { contract.duties.depth(id) + 1 } else { 0 }
 
   known = match trigger {
-    :event(id) => contract.events.get(id)?.date
-    :done(id) => duty_in(contract, id).done_on
+    :event(id) => contract.events.get(id)?.date_in(round)
+    :done(id) => duty_in(contract, id).done_on(round)
     :due(id) => {
       duty = duty_in(contract, id)
-      above = timing_of(contract, duty.trigger, duty.allowance)
+      above = timing_of(contract, duty.trigger, duty.allowance, round)
       some(above.due() else return above)
     }
   }
@@ -96,61 +105,79 @@ fn duty_in(contract: Contract, id: DutyId) -> read Duty {
   contract.duty(id) else panic("only a contract's own duties are scheduled")
 }
 
-// One line of a party's list.
-pub data Entry { key id: DutyId, duty: Duty, timing: Timing, clause: Clause }
+// One line of a party's list, which is one duty in one round.
+pub data Entry {
+  id: DutyId,
+  round: Round,
+  // How many rounds there are, if its event repeats.
+  rounds: Round?,
+  duty: Duty,
+  timing: Timing,
+  clause: Clause,
+}
 
-// Whether it has one of this contract's duties, with that duty's own clause and deadline.
+pub fn Entry.key(self) -> (DutyId, Round) { (@id, @round) }
+pub fn Entry.record(self) -> Record? { @duty.records.get(@round) }
+pub fn Entry.is_open(self) -> Bool { @record() is none }
+pub fn Entry.done_on(self) -> Date? { @duty.done_on(@round) }
+
+// Whether it has one of this contract's duties, with that duty's own clause, and its deadline in
+// this round.
 pub spec fn Entry.belongs_to(self, contract: Contract) -> Bool {
   contract.duty(@id) == @duty
     and contract.clauses.get(@duty.clause) == @clause
-    and @timing.due() == due_date(contract, @id)
+    and @timing.due() == due_date(contract, @id, @round)
 }
 
-pub spec fn due_date(contract: Contract, id: DutyId) -> Date? { date_of(contract, :due(id)) }
+pub spec fn due_date(contract: Contract, id: DutyId, round: Round) -> Date? {
+  date_of(contract, :due(id), round)
+}
 
-pub fn entry_for(contract: Contract, id: DutyId) -> Entry {
+pub fn entry_for(contract: Contract, id: DutyId, round: Round) -> Entry {
   claim result.id == id and contract.duty(id) == result.duty
+  claim result.round == round and result.rounds == contract.rounds(:due(id))
   claim contract.clauses.get(result.duty.clause) == result.clause
-  claim result.timing == timing_of(contract, result.duty.trigger, result.duty.allowance)
+  claim result.timing == timing_of(contract, result.duty.trigger, result.duty.allowance, round)
   claim result.belongs_to(contract)
 
   duty = duty_in(contract, id)
-  timing = timing_of(contract, duty.trigger, duty.allowance)
-  Entry { id, duty, timing, clause: contract.clauses[duty.clause] }
+  timing = timing_of(contract, duty.trigger, duty.allowance, round)
+  rounds = contract.rounds(:due(id))
+  Entry { id, round, rounds, duty, timing, clause: contract.clauses[duty.clause] }
 }
 
 pub fn all_entries(contract: Contract) -> List<Entry> {
-  claim result.map(entry => entry.id) == contract.duties.all.keys()
+  claim result.map(entry => entry.key()) == contract.entry_keys()
   claim every entry in result { entry.belongs_to(contract) }
   claim every later in 0..result.size {
-    every earlier in 0..later { result[earlier].id != result[later].id }
+    every earlier in 0..later { result[earlier].key() != result[later].key() }
   }
 
-  contract.duties.all.keys().map(id => entry_for(contract, id))
+  contract.entry_keys().map(((id, round)) => entry_for(contract, id, round))
 }
 
 // A list has what's due, soonest first, then what has no date, and last what's done.
 fn Entry.place(self) -> (Int, Int) {
-  if @duty.done_on is some(day) { return (2, day.day_number()) }
+  if @done_on() is some(day) { return (2, day.day_number()) }
   if @timing.due() is some(day) { (0, day.day_number()) } else { (1, 0) }
 }
 
 pub fn entries_for(contract: Contract, party: Str) -> List<Entry> {
-  // Each of the party's duties is listed once, and nobody else's is.
-  spec theirs = contract.duties.all.keys().filter(id => contract.duty(id)?.party == party)
-  claim is_permutation(result, theirs.map(id => entry_for(contract, id)))
+  // Each of the party's duties is listed once in each of its rounds, and nobody else's is.
+  spec theirs = contract.entry_keys().filter(((id, _)) => contract.duty(id)?.party == party)
+  claim is_permutation(result, theirs.map(((id, round)) => entry_for(contract, id, round)))
 
-  // Nothing that's done, undated or due later is listed above a deadline that's still to be met.
+  // Nothing that's closed, undated or due later is listed above a deadline that's still to be met.
   claim every later in 0..result.size {
-    if result[later].duty.done_on is none and result[later].timing.due() is some(due) {
+    if result[later].is_open() and result[later].timing.due() is some(due) {
       every entry in result[..later] {
-        entry.duty.done_on is none and entry.timing.due() is some(sooner) and sooner <= due
+        entry.is_open() and entry.timing.due() is some(sooner) and sooner <= due
       }
     }
   }
 
-  ids = contract.duties.all.keys().filter(id => contract.duty(id)?.party == party)
-  ids.map(id => entry_for(contract, id)).sorted_by(entry => entry.place())
+  keys = contract.entry_keys().filter(((id, _)) => contract.duty(id)?.party == party)
+  keys.map(((id, round)) => entry_for(contract, id, round)).sorted_by(entry => entry.place())
 }
 
 pub const soon_days = 7
@@ -159,12 +186,11 @@ pub type Standing = overdue | soon | later | undated | done
 
 pub fn Entry.standing(self, today: Date) -> Standing {
   // A missed deadline always shows, and nothing else is called overdue.
-  claim (result == :overdue)
-    == (@duty.done_on is none and @timing is :dated(_, due) and due < today)
-  claim (result == :undated) == (@duty.done_on is none and @timing is not :dated(_, _))
-  claim (result == :done) == (@duty.done_on is not none)
+  claim (result == :overdue) == (@is_open() and @timing is :dated(_, due) and due < today)
+  claim (result == :undated) == (@is_open() and @timing is not :dated(_, _))
+  claim (result == :done) == (@done_on() is not none)
 
-  if @duty.done_on is not none { return :done }
+  if @done_on() is not none { return :done }
   due = @timing.due() else return :undated
   if due < today { return :overdue }
   if time.days_between(today, due) <= soon_days { :soon } else { :later }
@@ -173,16 +199,16 @@ pub fn Entry.standing(self, today: Date) -> Standing {
 // The earliest deadline that's still to be met, which may have passed already.
 pub fn next_deadline(entries: [Entry]) -> (Date, Entry)? {
   claim every entry in entries {
-    if entry.duty.done_on is none and entry.timing.due() is some(due) {
+    if entry.is_open() and entry.timing.due() is some(due) {
       result is some((next, _)) and next <= due
     }
   }
 
-  // It's the deadline of one of these entries, which isn't done.
+  // It's the deadline of one of these entries, which is open.
   claim if result is some((next, entry)) {
-    entries.has(entry) and entry.duty.done_on is none and entry.timing.due() == next
+    entries.has(entry) and entry.is_open() and entry.timing.due() == next
   }
 
   entry = try entries.min_by(it => it.place())
-  if entry.duty.done_on is none { (try entry.timing.due(), entry) } else { none }
+  if entry.is_open() { (try entry.timing.due(), entry) } else { none }
 }

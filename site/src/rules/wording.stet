@@ -66,7 +66,7 @@ pub fn timing(contract: Contract, found: Timing) -> Text {
 }
 
 pub fn standing(contract: Contract, entry: Entry, today: Date) -> Text {
-  match (entry.duty.done_on, entry.timing.due()) {
+  match (entry.done_on(), entry.timing.due()) {
     (some(done), some(due)) if done > due =>
       "Done {date(done)}, {time.days_between(due, done).with_noun("day", "days")} late"
     (some(done), _) => "Done {date(done)}"

@@ -26,7 +26,7 @@ pub view EntryCard(contract: Contract, outline: Outline, entry: Entry) {
         {wording.rule(contract, entry.duty)}
         if entry.timing is :dated(start, _) { " on {wording.date(start)}" }
       </p>
-      if entry.duty.done_on is none
+      if entry.is_open()
           and entry.timing.due() is some(due)
           and not calendar.is_working_day(due, contract.holidays) {
         <p class="caution">
@@ -47,9 +47,9 @@ pub view EntryCard(contract: Contract, outline: Outline, entry: Entry) {
             <Icon name={icons.calendar_plus}/>"Enter the date"
           </button>
         }
-        <button class="small ghost" on.click={screen.open_form(:done(entry.id))}>
+        <button class="small ghost" on.click={screen.open_form(:done(entry.id, entry.round))}>
           <Icon name={icons.check}/>
-          if entry.duty.done_on is none { "Mark done" } else { "Change done date" }
+          if entry.is_open() { "Mark done" } else { "Change done date" }
         </button>
         <button class="small ghost" on.click={screen.edit_duty(entry.id, entry.duty, entry.clause)}>
           <Icon name={icons.pencil}/>"Edit"

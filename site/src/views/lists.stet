@@ -45,7 +45,7 @@ pub view PartyLists(contract: Contract) {
     <section class="party" aria-label="Duties of {party}">
       <h2>"{party} must"</h2>
       <ol>
-        for entry in schedule.entries_for(contract, party) {
+        for entry in schedule.entries_for(contract, party) key entry.key() {
           <EntryCard contract={contract} outline={@outline} entry={entry}/>
         }
       </ol>

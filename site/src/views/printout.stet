@@ -14,7 +14,7 @@ pub view Printout(contract: Contract) {
     <p>"Duties as they stood on {wording.date(screen.today)}"</p>
     for party in contract.parties() {
       <h3>"{party} must"</h3>
-      for entry in schedule.entries_for(contract, party) {
+      for entry in schedule.entries_for(contract, party) key entry.key() {
         <div class="printed">
           <strong>{report.status(contract, entry)}</strong>
           <div>

@@ -5,6 +5,7 @@ import widgets/dialog
 import ../desk
 import ../rules/contract { Contract, Event }
 import ../rules/duties { DutyId, EventId }
+import ../rules/rounds { Round }
 import ../rules/wording
 import ../screen
 import ./following { Follow }
@@ -83,10 +84,13 @@ pub view EventForm(contract: Contract, id: EventId?) {
   </SmallForm>
 }
 
-fn save_done(id: DutyId, day: Date?) { desk.submit(it => it.set_done(id, day)) }
+fn save_done(id: DutyId, round: Round, day: Date?) {
+  desk.submit(it => it.set_done(id, round, day))
+}
 
-pub view DoneForm(contract: Contract, id: DutyId) {
-  live offered: Date? = contract.duty(id)?.done_on else screen.today
+pub view DoneForm(contract: Contract, id: DutyId, round: Round) {
+  live saved = contract.duty(id)?.done_on(round)
+  live offered: Date? = @saved else screen.today
   var day = @offered
 
   // A day that hasn't come would be a guess, and other duties would be dated from it.
@@ -96,7 +100,7 @@ pub view DoneForm(contract: Contract, id: DutyId) {
     contract={contract}
     title="When was it done?"
     can_save={@day is not none and not @is_ahead}
-    on.save={save_done(id, @day)}
+    on.save={save_done(id, round, @day)}
   >
     <p>{wording.citation(contract, id)}</p>
     <Follow saved={@offered} field={edit @day}/>
@@ -105,8 +109,8 @@ pub view DoneForm(contract: Contract, id: DutyId) {
       <p class="danger" role="alert">"That day hasn't come yet."</p>
     }
     view extra() {
-      if contract.duty(id)?.done_on is not none {
-        <button type="button" class="ghost remove" on.click={save_done(id, none)}>
+      if @saved is not none {
+        <button type="button" class="ghost remove" on.click={save_done(id, round, none)}>
           "It isn't done"
         </button>
       }

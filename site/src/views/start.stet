@@ -121,7 +121,7 @@ view SavedContracts() {
 
 fn outlook(contract: Contract) -> Text {
   entries = schedule.all_entries(contract)
-  size = entries.size.with_noun("duty", "duties")
+  size = contract.duties.all.size.with_noun("duty", "duties")
   (due, _) = schedule.next_deadline(entries) else return size
   "{size}, {if due < screen.today { "overdue since" } else { "next due" }} {wording.date(due)}"
 }

@@ -46,7 +46,7 @@ view ChainRows(contract: Contract, chain: Chain, axis: Axis) {
         <Track axis={axis}><span class="diamond" style.left="{axis.percent(day)}%"></span></Track>
       }
     </li>
-    for entry in chain.entries {
+    for entry in chain.entries key entry.id {
       <DutyRow entry={entry} depth={contract.duties.depth(entry.id)} axis={axis}/>
     }
   </ol>
@@ -74,7 +74,7 @@ view DutyRow(entry: Entry, depth: Size, axis: Axis) {
       <Track axis={axis}>
         <span class="bar" style.left="{min(from, to)}%" style.width="{(to - from).abs()}%"></span>
         <span class="dot" style.left="{to}%"></span>
-        if entry.duty.done_on is some(day) {
+        if entry.done_on() is some(day) {
           <span class="tick" style.left="{axis.percent(day)}%"><Icon name={icons.check}/></span>
         }
       </Track>

@@ -80,6 +80,6 @@ view OpenForm(contract: Contract, form: Form) {
     :duty(draft) => if not @has_lost_clause { <DutyForm contract={contract} initial={draft}/> }
     :event(id) => <EventForm contract={contract} id={id}/>
     :details => <DetailsForm contract={contract}/>
-    :done(id) => <DoneForm contract={contract} id={id}/>
+    :done(id, round) => <DoneForm contract={contract} id={id} round={round}/>
   }
 }
