@@ -1,6 +1,6 @@
-import test_tabs { BrowserTab, css, open_blank_tab, open_tab }
+import test_tabs { BrowserTab, css, open_tab }
 import ./rules/helpers { day }
-import ./steps { enter_date, mark_done, open_marked_sale, open_saved, open_with_duties, paste }
+import ./steps { backup_from, enter_date, entry_ids, mark_done, open_elsewhere, open_marked_sale, open_saved, open_with_duties, paste }
 
 with test_tabs
 
@@ -98,15 +98,6 @@ fn backup_of_sale() -> Text {
   tab.downloads()[0].text()
 }
 
-fn open_elsewhere(backup: Str, zone: Str = "UTC") -> BrowserTab {
-  tab = open_blank_tab(browser: "laptop")
-  tab.set_time_zone(zone)
-  tab.visit("/")
-  tab.add_file("sale.json", "application/json", backup.bytes)
-  tab.type(css("input[type=file]"), "sale.json")
-  tab
-}
-
 test "a backup opens in another browser" {
   tab = open_elsewhere(backup_of_sale())
   expect tab.texts(css(".tile")) == ["Tue 9 Mar 2027", "Waiting", "Waiting"]
@@ -169,19 +160,6 @@ test "wherever it's opened, a backup keeps just the done dates that have come so
   (date, kept) = each(("2027-02-28", 1), ("2027-03-01", 1), ("2027-03-02", 0), ("9999-12-31", 0))
   tab = open_elsewhere(backup_done_on(date), zone: zone)
   expect tab.count(css(".entry")) == 3 and tab.count(css(".entry[data-standing=done]")) == kept
-}
-
-fn entry_ids(tab: BrowserTab) -> List<Text> {
-  tab.click("Export")
-  tab.click("Add to a calendar")
-  file = (tab.downloads().last() else panic("there's no file")).text().replace("\r\n ", "")
-  file.lines().filter_map(line => Text(try line.strip_prefix("UID:")))
-}
-
-fn backup_from(tab: BrowserTab) -> Text {
-  tab.click("Export")
-  tab.click("Save a backup")
-  (tab.downloads().last() else panic("there's no file")).text()
 }
 
 // Opens a backup, from the screen of another contract.

@@ -1,6 +1,6 @@
 // Steps that the page tests share. In those tests, today is Monday 1 March 2027.
 import json
-import test_tabs { BrowserTab, in_row, open_tab, role }
+import test_tabs { BrowserTab, css, in_row, open_blank_tab, open_tab, role }
 import ./rules/contract { Contract, Event }
 import ./rules/draft { Draft }
 import ./rules/duties { Duty, DutyId, Trigger }
@@ -109,4 +109,42 @@ pub fn add_holiday(tab: BrowserTab, first: Str, last: Str = "") {
   tab.type("Last day, if longer", last)
   tab.click("Add holiday")
   tab.click("Duties")
+}
+
+pub fn open_elsewhere(backup: Str, zone: Str = "UTC") -> BrowserTab {
+  tab = open_blank_tab(browser: "laptop")
+  tab.set_time_zone(zone)
+  tab.visit("/")
+  tab.add_file("sale.json", "application/json", backup.bytes)
+  tab.type(css("input[type=file]"), "sale.json")
+  tab
+}
+
+pub fn entry_ids(tab: BrowserTab) -> List<Text> {
+  tab.click("Export")
+  tab.click("Add to a calendar")
+  file = (tab.downloads().last() else panic("there's no file")).text().replace("\r\n ", "")
+  file.lines().filter_map(line => Text(try line.strip_prefix("UID:")))
+}
+
+pub fn backup_from(tab: BrowserTab) -> Text {
+  tab.click("Export")
+  tab.click("Save a backup")
+  (tab.downloads().last() else panic("there's no file")).text()
+}
+
+// Matches a control in one round's entry, in the list of a party that has one duty.
+pub fn in_round(party: Str, round: Int, label: Str) -> Text {
+  css(`[aria-label="Duties of ` + "{party}\"] [data-round=\"{round}\"] button", text: label)
+}
+
+pub fn mark_round_done(tab: BrowserTab, party: Str, round: Int, date: Str) {
+  tab.click(in_round(party, round, "Mark done"))
+  tab.type("Done on", date)
+  tab.click("Save")
+}
+
+// One part of each entry in a party's list, such as its "tile" or its "round".
+pub fn listed(tab: BrowserTab, party: Str, part: Str) -> List<Text> {
+  tab.texts(css(`[aria-label="Duties of ` + "{party}\"] .{part}"))
 }

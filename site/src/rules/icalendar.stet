@@ -2,7 +2,6 @@
 import crc
 import time { Date }
 import ./contract { Contract }
-import ./duties { Duty }
 import ./quoting { Outline }
 import ./schedule { Entry }
 import ./wording
@@ -59,7 +58,7 @@ pub fn write(contract: Contract, now: Moment) -> Text {
 fn events(contract: Contract, now: Moment) -> List<List<Text>> {
   // There's one for each deadline, which gives its day and says who must do what.
   claim result.size == deadlines(contract).size and every at, (due, entry) in deadlines(contract) {
-    result[at].has(start_line(due)) and result[at].has(summary_line(entry.duty, contract.title))
+    result[at].has(start_line(due)) and result[at].has(summary_line(entry, contract.title))
   }
 
   outline = Outline(contract.clauses)
@@ -68,18 +67,24 @@ fn events(contract: Contract, now: Moment) -> List<List<Text>> {
     details = "{wording.rule(contract, entry.duty)}\n\n{wording.quotation(outline, entry)}"
     fields: List<Text> = [
       "BEGIN:VEVENT",
-      // The id stays the same when a date moves, so that a calendar can update its copy.
-      "UID:duty-{id_of(contract)}-{Int(entry.id)}-{crc.crc32(0, entry.clause.text)}",
+      id_line(contract, entry),
       "DTSTAMP:{compact(time.format(now).first_bytes(19))}Z",
       start_line(due),
-      summary_line(entry.duty, contract.title),
+      summary_line(entry, contract.title),
       "DESCRIPTION:{escaped(details)}",
     ]
 
-    found.push(fields + alarms(entry.duty) + ["END:VEVENT"])
+    found.push(fields + alarms(entry) + ["END:VEVENT"])
   }
 
   found
+}
+
+// The id stays the same when a date moves, so that a calendar can update its copy. Round 1 has the
+// id that its duty had before it repeated.
+fn id_line(contract: Contract, entry: Entry) -> Text {
+  round = if entry.round == 1 { "" } else { "-{entry.round}" }
+  "UID:duty-{id_of(contract)}-{Int(entry.id)}-{crc.crc32(0, entry.clause.text)}{round}"
 }
 
 fn id_of(contract: Contract) -> Text {
@@ -91,17 +96,17 @@ fn id_of(contract: Contract) -> Text {
 
 fn start_line(due: Date) -> Text { "DTSTART;VALUE=DATE:{compact("{due}")}" }
 
-fn summary_line(duty: Duty, title: Str) -> Text {
-  "SUMMARY:{escaped("{duty.party}: {duty.action} ({title})")}"
+fn summary_line(entry: Entry, title: Str) -> Text {
+  "SUMMARY:{escaped("{entry.duty.party}: {wording.action(entry)} ({title})")}"
 }
 
-fn alarms(duty: Duty) -> List<Text> {
+fn alarms(entry: Entry) -> List<Text> {
   var lines = List<Text>()
   for offset in reminders {
     lines.extend([
       "BEGIN:VALARM",
       "ACTION:DISPLAY",
-      "DESCRIPTION:{escaped(duty.action)}",
+      "DESCRIPTION:{escaped(wording.action(entry))}",
       "TRIGGER:{offset}",
       "END:VALARM",
     ])

@@ -1,6 +1,6 @@
 import uuid
 import ./contract { Event }
-import ./duties { DutyId, EventId }
+import ./duties { Duty, DutyId, EventId }
 import ./helpers { day, duty }
 
 const noon: Moment = time.parse("2027-03-01T12:00:00Z") else panic("a test has a mistyped time")

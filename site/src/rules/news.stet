@@ -11,9 +11,10 @@ pub fn between(before: Contract, after: Contract) -> Text? {
     if not before.has_entry(entry.id, entry.round) { continue }
     due = entry.timing.due()
     if due == schedule.entry_for(before, entry.id, entry.round).timing.due() { continue }
+    name = "“{entry.duty.action}”{entry.rounds.map(total => " (round {entry.round} of {total})") else ""}"
     sentences.push(match due {
-      some(day) => "“{entry.duty.action}” is now due {wording.date(day)}."
-      none => "“{entry.duty.action}” no longer has a date."
+      some(day) => "{name} is now due {wording.date(day)}."
+      none => "{name} no longer has a date."
     })
   }
 

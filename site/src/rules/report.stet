@@ -17,7 +17,7 @@ pub fn write(contract: Contract) -> Text {
   for party in contract.parties() {
     text.add("\n{party} must:\n")
     for entry in schedule.entries_for(contract, party) {
-      text.add("\n- {entry.duty.action}\n  {status(contract, entry)}\n")
+      text.add("\n- {wording.action(entry)}\n  {status(contract, entry)}\n")
       text.add("  {wording.rule(contract, entry.duty)}\n  {wording.quotation(outline, entry)}\n")
     }
   }

@@ -5,6 +5,7 @@ import ./calendar { Holidays }
 import ./contract { Contract }
 import ./duties { Duty, DutyId, Refusal, Trigger }
 import ./quoting { Outline }
+import ./rounds { Round }
 import ./schedule { Entry, Standing, Timing }
 import ./marks
 
@@ -33,6 +34,17 @@ pub fn citation(contract: Contract, id: DutyId) -> Text {
 
   duty = contract.duty(id) else return "a duty that has been removed"
   "“{duty.action}” ({contract.clauses[duty.clause].name()})"
+}
+
+// The words that follow a name to say which round is meant. There are none if it doesn't repeat.
+pub fn round_suffix(round: Round, rounds: Round?) -> Text {
+  if rounds is some(total) { ", round {round} of {total}" } else { "" }
+}
+
+pub fn action(entry: Entry) -> Text { "{entry.duty.action}{round_suffix(entry.round, entry.rounds)}" }
+
+pub fn entry_citation(contract: Contract, id: DutyId, round: Round) -> Text {
+  "{citation(contract, id)}{round_suffix(round, contract.rounds(:due(id)))}"
 }
 
 pub fn quotation(outline: Outline, entry: Entry) -> Text {

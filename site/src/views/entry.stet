@@ -15,11 +15,14 @@ pub view EntryCard(contract: Contract, outline: Outline, entry: Entry) {
   live unit = entry.duty.allowance.unit
   live has_count = entry.timing is :dated(start, due) and counting.can_show(start, due, @unit)
 
-  <li class="entry" data-standing={entry.standing(screen.today)}>
+  <li class="entry" data-round={entry.round} data-standing={entry.standing(screen.today)}>
     <DateTile entry={entry}/>
     <div class="body">
       <header>
         <h3>{entry.duty.action}</h3>
+        if entry.rounds is some(total) {
+          <span class="badge round">"Round {entry.round} of {total}"</span>
+        }
         <span class="standing">{wording.standing(contract, entry, screen.today)}</span>
       </header>
       <p class="rule">

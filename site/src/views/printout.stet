@@ -18,7 +18,7 @@ pub view Printout(contract: Contract) {
         <div class="printed">
           <strong>{report.status(contract, entry)}</strong>
           <div>
-            <b>{entry.duty.action}</b>
+            <b>{wording.action(entry)}</b>
             <p>{wording.rule(contract, entry.duty)}</p>
             <p class="excerpt">{wording.quotation(@outline, entry)}</p>
           </div>

@@ -102,7 +102,7 @@ pub view DoneForm(contract: Contract, id: DutyId, round: Round) {
     can_save={@day is not none and not @is_ahead}
     on.save={save_done(id, round, @day)}
   >
-    <p>{wording.citation(contract, id)}</p>
+    <p>{wording.entry_citation(contract, id, round)}</p>
     <Follow saved={@offered} field={edit @day}/>
     <DateField label="Done on" day={edit @day}/>
     if @is_ahead {
