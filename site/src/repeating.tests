@@ -1,7 +1,8 @@
 // Events that repeat, from the form to the exports.
 import json
 import test_tabs { BrowserTab, css }
-import ./rules/helpers { billing, day, invoicing }
+import ./rules/contract { Event }
+import ./rules/helpers { billing, day, duty, invoiced }
 import ./steps {
   add_holiday, backup_from, entry_ids, in_round, listed, mark_round_done, open_elsewhere,
   open_saved,
@@ -11,13 +12,7 @@ with test_tabs
 
 fn open_billing() -> BrowserTab { open_saved(json.encode(billing())) }
 
-// Round 1 of the invoice was done on 3 February, and round 2 today.
-fn open_invoiced() -> BrowserTab {
-  var contract = billing()
-  contract.set_done(invoicing, 1, day("2027-02-03"))
-  contract.set_done(invoicing, 2, day("2027-03-01"))
-  open_saved(json.encode(contract))
-}
+fn open_invoiced() -> BrowserTab { open_saved(json.encode(invoiced())) }
 
 test "each round is marked done by itself, and dates only that round of the next duty" {
   tab = open_billing()
@@ -67,4 +62,49 @@ test "a backup's done date that hasn't come reopens just that round, which is na
   )
   expect tab.texts(css(".tally")) == ["11 to come · 1 done", "1 to come · 11 waiting"]
   expect listed(tab, "Supplier", "round")[0] == "Round 2 of 12"
+}
+
+test "a backup with a record in a round that isn't there, or a schedule that can't be, is damaged" {
+  set_time_limit(120s)
+  (sound, damaged) = each(
+    (`[2,{"done"`, `[13,{"done"`),
+    (`[2,{"done"`, `[0,{"done"`),
+    (`[2,{"done"`, `[1,{"done"`),
+    (`"rounds":12`, `"rounds":1`),
+    (`"rounds":12`, `"rounds":121`),
+    (`"2027-01-31"`, `"9999-02-28"`),
+  )
+  tab = open_elsewhere(backup_from(open_invoiced()).replace(sound, damaged))
+  expect tab.is_visible("That file isn't a backup from this page, or it's damaged.")
+}
+
+fn choose_trigger(tab: BrowserTab, note: Str, trigger: Str) {
+  tab.click(note)
+  tab.type("Trigger", trigger)
+  tab.click("Save duty")
+}
+
+test "a duty with records can't leave a repeating chain, or join one" {
+  var contract = invoiced()
+  sweep = contract.add_duty(duty(:event(contract.add_event(Event { name: "Audit" }))))
+  contract.set_done(sweep, 1, day("2027-02-01"))
+  _ = contract.add_event(Event { name: "Tea" })
+  tab = open_saved(json.encode(contract))
+  saved = tab.stored(:unsent, "contracts")
+  for (note, trigger, why) in [
+    ("Supplier: Invoice", "Audit", "rounds: “Invoice” (clause 1) in rounds 1 and 2. "),
+    ("Supplier: Invoice", "“Pay” (clause 2) is done", "Circular triggers are refused"),
+    ("Ann: Pay", "Month end", "rounds: “Pay” (clause 1). "),
+  ] {
+    choose_trigger(tab, note, trigger)
+    expect tab.has_text(css("dialog .alert"), why) and tab.stored(:unsent, "contracts") == saved
+    tab.click("Cancel")
+  }
+
+  choose_trigger(tab, "Ann: Pay", "Tea")
+  expect listed(tab, "Ann", "rule") == ["1 working day after Tea"]
+  expect listed(tab, "Ann", "standing") == ["Done Mon 1 Feb 2027"]
+  choose_trigger(tab, "Customer: Pay", "“Invoice” (clause 1) is due")
+  expect listed(tab, "Customer", "tile")[..3]
+    == ["Sun 7 Mar 2027", "Sun 4 Apr 2027", "Fri 7 May 2027"]
 }

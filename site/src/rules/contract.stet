@@ -62,6 +62,16 @@ pub type Contract {
   claim every id, _ in @duties.all { Int(id) < @next_id }
   claim every id, _ in @events { Int(id) < @next_id }
 
+  // Every record is in a round that its duty has, so none is out of sight.
+  claim every _, duty in @duties.all {
+    every round, _ in duty.records { round <= (rounds_of(duty.trigger, @duties, @events) else 1) }
+  }
+
+  // No other change, such as one to a repeat or a trigger, loses a record or moves it.
+  claim every method except [set_record, set_done, reopen_after, remove_duty, revert_to] {
+    has_same_records(old @duties, @duties)
+  }
+
 pub Contract is Json
 
 pub fn Contract.new(title: Str, text: Str) -> Contract {
@@ -110,8 +120,10 @@ pub fn Contract.revert_to(edit self, version: Contract) {
 pub fn Contract.duty(self, id: DutyId) -> read Duty? { @duties.all.get(id) }
 
 // How many rounds the event at the top of a trigger's chain has. It's none if that doesn't repeat.
-pub fn Contract.rounds(self, trigger: Trigger) -> Round? {
-  @events.get(try @duties.origin(trigger))?.repeat?.rounds()
+pub fn Contract.rounds(self, trigger: Trigger) -> Round? { rounds_of(trigger, @duties, @events) }
+
+fn rounds_of(trigger: Trigger, duties: Duties, events: Map<EventId, Event>) -> Round? {
+  events.get(try duties.origin(trigger))?.repeat?.rounds()
 }
 
 // A duty has an entry in each round of its chain's event.
@@ -137,8 +149,15 @@ pub fn Contract.entry_keys(self) -> List<(DutyId, Round)> {
   keys
 }
 
-pub fn Contract.record(self, id: DutyId, round: Round) -> Record? {
-  (try @duty(id)).records.get(round)
+pub fn Contract.record(self, id: DutyId, round: Round) -> Record? { @duties.record(id, round) }
+
+// The entries that have a record.
+fn Contract.recorded(self) -> List<(DutyId, Round)> {
+  claim every id: DutyId {
+    every round: Round { result.has((id, round)) == (@record(id, round) is not none) }
+  }
+
+  @entry_keys().filter(((id, round)) => @record(id, round) is not none)
 }
 
 // Everyone who has a duty, in the order that they were first named.
@@ -203,6 +222,12 @@ pub spec fn has_same_details(earlier: Contract, later: Contract) -> Bool {
     and later.dismissed == earlier.dismissed
 }
 
+spec fn has_same_records(earlier: Duties, later: Duties) -> Bool {
+  every id: DutyId {
+    every round: Round { later.record(id, round) == earlier.record(id, round) }
+  }
+}
+
 pub spec fn only_event_differs(earlier: Contract, later: Contract, id: EventId) -> Bool {
   has_same_details(earlier, later)
     and identical(later.duties, earlier.duties)
@@ -227,12 +252,35 @@ pub fn Contract.add_event(edit self, event: Event) -> EventId {
   id
 }
 
+// The records that an event's duties have in rounds after this one.
+pub fn Contract.records_after(self, event: EventId, last: Round) -> List<(DutyId, Round)> {
+  claim every id: DutyId {
+    every round: Round {
+      result.has((id, round))
+        == (@record(id, round) is not none and round > last and @duties.top_of(:due(id)) == event)
+    }
+  }
+
+  @recorded().filter(((id, round)) => round > last and @duties.origin(:due(id)) == event)
+}
+
 pub fn Contract.change_event(edit self, id: EventId, event: Event) {
-  claim if (old @events).has(id) { succeeds } else { fails :missing }
+  // It's refused just when it would drop a round that has a record, and then each one is named.
+  spec in_the_way = (old self).records_after(id, event.rounds())
+  claim if not (old @events).has(id) {
+    fails :missing
+  } else if in_the_way.is_empty() {
+    succeeds
+  } else {
+    fails :drops_records(named) and named == in_the_way
+  }
+
   claim if fails { identical(self, old self) } else { @events.get(id) == event }
   claim only_event_differs(old self, self, id)
 
   if not @events.has(id) { fail Refusal.missing }
+  dropped = @records_after(id, event.rounds())
+  if not dropped.is_empty() { fail Refusal.drops_records(dropped) }
   @events[id] = event
 }
 
@@ -269,6 +317,7 @@ pub spec fn Contract.has_trigger(self, trigger: Trigger) -> Bool {
 }
 
 pub fn Contract.add_duty(edit self, duty: Duty) -> DutyId {
+  require duty.records.is_empty()
   claim if (old self).has_all_named_by(duty) { succeeds } else { fails :missing }
   claim if succeeds { (old self).duty(result) is none and @duty(result) == duty }
   claim if fails { identical(self, old self) } else { only_duty_differs(old self, self, result) }
@@ -280,26 +329,75 @@ pub fn Contract.add_duty(edit self, duty: Duty) -> DutyId {
   id
 }
 
+// The records that keep a duty from moving to an event's chain. With none, it's a new event.
+pub fn Contract.records_holding(self, moved: DutyId, to: EventId?) -> List<(DutyId, Round)> {
+  spec from = @duties.top_of(:due(moved))
+  claim every id: DutyId {
+    every round: Round {
+      result.has((id, round))
+        == (from != to
+          and (@repeats(from) or @repeats(to))
+          and @duties.hangs_from(id, moved)
+          and @record(id, round) is not none)
+    }
+  }
+
+  origin = @duties.origin(:due(moved))
+  if origin == to or not (@repeats(origin) or @repeats(to)) { return [] }
+  @recorded().filter(((id, _)) => @duties.chain(id).has(moved))
+}
+
+fn Contract.repeats(self, event: EventId?) -> Bool {
+  event is some(id) and @events.get(id)?.repeat is not none
+}
+
+// Says why a duty can't be given this trigger, or none if it can. With no trigger, it would count
+// from a new event.
+pub fn Contract.objection(self, id: DutyId, trigger: Trigger?) -> Refusal? {
+  // A circle comes first, and otherwise only records stand in the way.
+  spec to = if trigger is some(chosen) { @duties.top_of(chosen) } else { none }
+  claim if trigger is some(chosen) and @duties.objection(id, chosen) is some(refusal) {
+    result == refusal
+  } else if @records_holding(id, to).is_empty() {
+    result is none
+  } else {
+    result == Refusal.moves_records(@records_holding(id, to))
+  }
+
+  if trigger is some(chosen) and @duties.objection(id, chosen) is some(refusal) { return refusal }
+  holding =
+    @records_holding(id, if trigger is some(chosen) { @duties.origin(chosen) } else { none })
+  if holding.is_empty() { none } else { :moves_records(holding) }
+}
+
+// The duty keeps the records that it has, whatever `duty` says of them.
 pub fn Contract.change_duty(edit self, id: DutyId, duty: Duty) {
-  claim if fails { identical(self, old self) } else { @duty(id) == duty }
+  claim if fails {
+    identical(self, old self)
+  } else {
+    (old self).duty(id) is some(was) and @duty(id) == Duty { ..duty, records: was.records }
+  }
+
   claim succeeds
-    == old (@duties.all.has(id)
-      and @has_parts_of(duty)
-      and @duties.objection(id, duty.trigger) is none)
+    == old (@duties.all.has(id) and @has_parts_of(duty) and @objection(id, duty.trigger) is none)
   claim only_duty_differs(old self, self, id)
 
-  // If nothing is missing, only a circle is refused, and with the duties that the objection names.
+  // If nothing is missing, only a circle or a record is refused, with what the objection names.
   claim if not old (@duties.all.has(id) and @has_all_named_by(duty)) {
     fails :missing
   } else if duty.trigger.duty() is some(parent) and (old @duties).hangs_from(parent, id) {
     fails :circular(circle)
       and (old @duties).objection(id, duty.trigger) == Refusal.circular(circle)
+  } else if (old self).objection(id, duty.trigger) is some(objection) {
+    fails :moves_records(named) and objection == :moves_records(named)
   } else {
     succeeds
   }
 
-  if not @duties.all.has(id) or not @has_parts_of(duty) { fail Refusal.missing }
-  @duties.put(id, duty)
+  records = copy (@duty(id) else fail Refusal.missing).records
+  if not @has_parts_of(duty) { fail Refusal.missing }
+  if @objection(id, duty.trigger) is some(refusal) { fail refusal }
+  @duties.put(id, Duty { ..duty, records })
 }
 
 fn Contract.has_parts_of(self, duty: Duty) -> Bool {
@@ -381,7 +479,7 @@ pub fn Contract.reopen_after(edit self, last_day: Date) -> List<(DutyId, Round)>
   claim only_records_differ(old self, self)
 
   ahead =
-    @entry_keys().filter(((id, round)) => @record(id, round) is some(:done(day)) and day > last_day)
+    @recorded().filter(((id, round)) => @record(id, round) is some(:done(day)) and day > last_day)
   for (id, round) in ahead {
     _ = @set_record(id, round, none) catch _ { panic("an entry can always be reopened") }
   }

@@ -163,8 +163,13 @@ pub fn Draft.namesake(self, contract: Contract) -> EventId? {
 pub fn Draft.preview(self, contract: Contract) -> Timing? {
   claim if succeeds and (@direction is none or @trigger is none) { result is none }
 
+  if @id is some(id)
+      and @namesake(contract) is none
+      and contract.objection(id, @trigger) is some(refusal) {
+    fail refusal
+  }
+
   trigger = try @trigger
-  if @id is some(id) and contract.duties.objection(id, trigger) is some(refusal) { fail refusal }
   if trigger.duty() is some(parent) and contract.duty(parent) is none { fail Refusal.missing }
   schedule.timing_of(contract, trigger, try @allowance(), 1)
 }
@@ -215,8 +220,8 @@ pub fn Draft.save(self, edit contract: Contract) -> DutyId {
       and every id: DutyId { id == result or contract.duty(id) == (old contract).duty(id) }
   }
 
-  // It's refused only for something that has gone, for a new event with an old one's name, or for a
-  // circle, whose duties are named.
+  // It's refused only for something that has gone, for a new event with an old one's name, for a
+  // circle, whose duties are named, or for records that would move, which are named too.
   claim if not @fits(old contract) {
     fails :missing
   } else if @trigger is none and (old contract).event_named(@event_name) is some(named) {
@@ -225,6 +230,8 @@ pub fn Draft.save(self, edit contract: Contract) -> DutyId {
       and @trigger is some(chosen)
       and (old contract.duties).objection(id, chosen) is some(objection) {
     fails :circular(circle) and objection == :circular(circle)
+  } else if @id is some(id) and (old contract).objection(id, @trigger) is some(objection) {
+    fails :moves_records(held) and objection == :moves_records(held)
   } else {
     succeeds
   }
@@ -237,6 +244,7 @@ pub fn Draft.save(self, edit contract: Contract) -> DutyId {
 
   // The form asks about this, but another tab may have added the event since.
   if @namesake(contract) is some(taken) { fail Refusal.name_taken(taken) }
+  if @id is some(id) and contract.objection(id, @trigger) is some(refusal) { fail refusal }
 
   trigger =
     @trigger else Trigger.event(contract.add_event(Event { name: unicode.trim(@event_name) }))
@@ -250,7 +258,7 @@ pub fn Draft.save(self, edit contract: Contract) -> DutyId {
   }
 
   id = @id else return contract.add_duty(duty)
-  contract.change_duty(id, Duty { ..duty, records: contract.duty(id)?.records else Map() })
+  contract.change_duty(id, duty)
   id
 }
 

@@ -82,6 +82,10 @@ pub type Refusal =
   | needed_by(List<DutyId>)
   // A new event would have the name of this one.
   | name_taken(EventId)
+  // The round that was to be dropped has these records.
+  | drops_records(List<(DutyId, Round)>)
+  // These records would be taken along to another event's rounds.
+  | moves_records(List<(DutyId, Round)>)
   | missing
 
 // A duty's depth is how many duties lie between it and the event at the top of its chain.
@@ -100,6 +104,10 @@ pub Duties is Json
 pub fn Duties.new() -> Duties { Duties { all: Map(), depths: Map() } }
 
 pub fn Duties.depth(self, id: DutyId) -> Size { @depths.get(id) else 0 }
+
+pub fn Duties.record(self, id: DutyId, round: Round) -> Record? {
+  (try @all.get(id)).records.get(round)
+}
 
 // The duty that triggers this one, if it's a duty that does.
 pub fn Duties.parent(self, id: DutyId) -> DutyId? { (try @all.get(id)).trigger.duty() }

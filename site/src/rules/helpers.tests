@@ -40,3 +40,11 @@ pub fn billing() -> Contract {
   _ = contract.add_duty(Duty { ..term("Customer", "Pay", 30, :days, :done(invoicing)), clause: 1 })
   contract
 }
+
+// Round 1 of the invoice was done on 3 February, and round 2 on 1 March.
+pub fn invoiced() -> Contract {
+  var contract = billing()
+  contract.set_done(invoicing, 2, day("2027-03-01"))
+  contract.set_done(invoicing, 1, day("2027-02-03"))
+  contract
+}

@@ -110,6 +110,8 @@ pub fn day_off(due: Date, holidays: Holidays) -> Text {
   "Not a working day. The last one before it is {date(safe)}."
 }
 
+const how_to_clear = "A record is a done date or “not needed”, and has to be taken back first."
+
 pub fn refusal(contract: Contract, reason: Refusal) -> Text {
   // Every duty on a circle is cited, and so has its clause named.
   claim if reason is :circular(named) | :needed_by(named) {
@@ -123,8 +125,24 @@ pub fn refusal(contract: Contract, reason: Refusal) -> Text {
       "This can't be removed, because it's the trigger of {names}."
     }
     :name_taken(id) => "Say whether you mean the event “{trigger(contract, :event(id))}”."
+    :drops_records(keys) =>
+      "This would drop a round that has a record: {recorded(contract, keys)}. {how_to_clear}"
+    :moves_records(keys) =>
+      "This would move records to another event's rounds: {recorded(contract, keys)}. {how_to_clear}"
     :missing => "Something that this needs has been removed, perhaps in another tab."
   }
+}
+
+// Cites each of these duties once, with its rounds.
+fn recorded(contract: Contract, keys: [(DutyId, Round)]) -> Text {
+  var rounds = Map<DutyId, List<Text>>()
+  for (id, round) in keys { rounds.get_or_insert(id, []).push("{round}") }
+  rounds.map((id, numbers) => {
+    if contract.rounds(:due(id)) is none { return citation(contract, id) }
+    [.., last] = numbers else panic("a duty is here only for one of its rounds")
+    others = numbers[..numbers.size - 1].join(", ")
+    "{citation(contract, id)} in {if others.is_empty() { "round" } else { "rounds {others} and" }} {last}"
+  }).join(", and ")
 }
 
 // The last of the names is the duty that was being changed.
