@@ -24,7 +24,7 @@ body { background: var(--desk); overflow-wrap: break-word }
 [data-standing="overdue"] { --tone: var(--late) }
 [data-standing="soon"] { --tone: var(--soon) }
 [data-standing="later"] { --tone: var(--primary-text) }
-[data-standing="undated"] { --tone: var(--muted-foreground) }
+[data-standing="undated"], [data-standing="not_needed"] { --tone: var(--muted-foreground) }
 [data-standing="done"] { --tone: var(--met) }
 
 mark {

@@ -108,3 +108,12 @@ test "a duty with records can't leave a repeating chain, or join one" {
   expect listed(tab, "Customer", "tile")[..3]
     == ["Sun 7 Mar 2027", "Sun 4 Apr 2027", "Fri 7 May 2027"]
 }
+
+test "a backup has the same rounds, records and calendar ids in another browser" {
+  tab = open_invoiced()
+  tab.click(in_round("Supplier", 3, "Not needed"))
+  other = open_elsewhere(backup_from(tab))
+  expect other.texts(css(".tally"))
+    == ["9 to come · 2 done · 1 not needed", "2 to come · 10 waiting"]
+  expect entry_ids(other) == entry_ids(tab) and backup_from(other) == backup_from(tab)
+}

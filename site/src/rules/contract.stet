@@ -68,9 +68,14 @@ pub type Contract {
   }
 
   // No other change, such as one to a repeat or a trigger, loses a record or moves it.
-  claim every method except [set_record, set_done, reopen_after, remove_duty, revert_to] {
-    has_same_records(old @duties, @duties)
-  }
+  claim every method except [
+    set_record,
+    set_done,
+    set_needed,
+    reopen_after,
+    remove_duty,
+    revert_to,
+  ] { has_same_records(old @duties, @duties) }
 
 pub Contract is Json
 
@@ -463,7 +468,28 @@ pub fn Contract.set_done(edit self, id: DutyId, round: Round, day: Date?) {
   claim if fails { identical(self, old self) } else { @duty(id)?.done_on(round) == day }
   claim only_record_differs(old self, self, id, round)
 
+  // Taking back a done date never takes back "not needed".
+  claim if day is none and (old self).record(id, round) == Record.not_needed {
+    @record(id, round) == Record.not_needed
+  }
+
+  if day is none and @record(id, round) == Record.not_needed { return }
   @set_record(id, round, day.map(it => Record.done(it)))
+}
+
+// An entry that's done stays done, since another tab may have only just marked it.
+pub fn Contract.set_needed(edit self, id: DutyId, round: Round, is_needed: Bool) {
+  claim if (old self).has_entry(id, round) { succeeds } else { fails :missing }
+  claim if fails or (old self).record(id, round) is some(:done(_)) {
+    identical(self, old self)
+  } else {
+    @record(id, round) == if is_needed { none } else { some(Record.not_needed) }
+  }
+
+  claim only_record_differs(old self, self, id, round)
+
+  if @record(id, round) is some(:done(_)) { return }
+  @set_record(id, round, if is_needed { none } else { :not_needed })
 }
 
 // Takes back each done date that's later than this day, and says which entries had one.

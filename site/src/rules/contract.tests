@@ -76,3 +76,13 @@ test "a refusal names each duty once, with its rounds" {
   expect wording.refusal(billing(), :drops_records(keys))
     .contains(": “Invoice” (clause 1) in rounds 1, 2 and 7, and “Pay” (clause 2) in round 12. ")
 }
+
+// A tab may not have heard yet of what another has recorded.
+test "a done date and “not needed” can't take each other back" {
+  var contract = invoiced()
+  contract.set_needed(invoicing, 3, false)
+  before = copy contract
+  contract.set_needed(invoicing, 1, each(true, false))
+  contract.set_done(invoicing, 3, none)
+  expect contract == before
+}

@@ -22,7 +22,7 @@ pub fn Trigger.duty(self) -> DutyId? {
 }
 
 // What the reader has said of a duty in one round. With no record, it's open in that round.
-pub type Record = done(Date)
+pub type Record = done(Date) | not_needed
 
 pub data Duty {
   party: Text,

@@ -6,9 +6,12 @@ import ./schedule { Entry }
 import ./wording
 
 pub fn status(contract: Contract, entry: Entry) -> Text {
-  done = entry.done_on() else return wording.timing(contract, entry.timing)
   was_due = entry.timing.due().map(due => ", was due {wording.date(due)}") else ""
-  "Done {wording.date(done)}{was_due}"
+  match entry.record() {
+    none => wording.timing(contract, entry.timing)
+    some(:done(day)) => "Done {wording.date(day)}{was_due}"
+    some(:not_needed) => "Not needed{was_due}"
+  }
 }
 
 pub fn write(contract: Contract) -> Text {

@@ -119,6 +119,7 @@ pub data Entry {
 pub fn Entry.key(self) -> (DutyId, Round) { (@id, @round) }
 pub fn Entry.record(self) -> Record? { @duty.records.get(@round) }
 pub fn Entry.is_open(self) -> Bool { @record() is none }
+pub fn Entry.is_needed(self) -> Bool { @record() != Record.not_needed }
 pub fn Entry.done_on(self) -> Date? { @duty.done_on(@round) }
 
 // Whether it has one of this contract's duties, with that duty's own clause, and its deadline in
@@ -156,10 +157,15 @@ pub fn all_entries(contract: Contract) -> List<Entry> {
   contract.entry_keys().map(((id, round)) => entry_for(contract, id, round))
 }
 
-// A list has what's due, soonest first, then what has no date, and last what's done.
+// A list has what's due, soonest first, then what has no date, then what's done, and last what
+// isn't needed.
 fn Entry.place(self) -> (Int, Int) {
-  if @done_on() is some(day) { return (2, day.day_number()) }
-  if @timing.due() is some(day) { (0, day.day_number()) } else { (1, 0) }
+  match (@record(), @timing.due()) {
+    (none, some(due)) => (0, due.day_number())
+    (none, none) => (1, 0)
+    (some(:done(day)), _) => (2, day.day_number())
+    (some(:not_needed), _) => (3, 0)
+  }
 }
 
 pub fn entries_for(contract: Contract, party: Str) -> List<Entry> {
@@ -176,20 +182,27 @@ pub fn entries_for(contract: Contract, party: Str) -> List<Entry> {
     }
   }
 
+  // What isn't needed comes last.
+  claim every later in 0..result.size {
+    if result[later].is_needed() { every entry in result[..later] { entry.is_needed() } }
+  }
+
   keys = contract.entry_keys().filter(((id, _)) => contract.duty(id)?.party == party)
   keys.map(((id, round)) => entry_for(contract, id, round)).sorted_by(entry => entry.place())
 }
 
 pub const soon_days = 7
 
-pub type Standing = overdue | soon | later | undated | done
+pub type Standing = overdue | soon | later | undated | done | not_needed
 
 pub fn Entry.standing(self, today: Date) -> Standing {
   // A missed deadline always shows, and nothing else is called overdue.
   claim (result == :overdue) == (@is_open() and @timing is :dated(_, due) and due < today)
   claim (result == :undated) == (@is_open() and @timing is not :dated(_, _))
   claim (result == :done) == (@done_on() is not none)
+  claim (result == :not_needed) == (@record() == Record.not_needed)
 
+  if not @is_needed() { return :not_needed }
   if @done_on() is not none { return :done }
   due = @timing.due() else return :undated
   if due < today { return :overdue }

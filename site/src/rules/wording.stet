@@ -78,6 +78,7 @@ pub fn timing(contract: Contract, found: Timing) -> Text {
 }
 
 pub fn standing(contract: Contract, entry: Entry, today: Date) -> Text {
+  if not entry.is_needed() { return "Not needed" }
   match (entry.done_on(), entry.timing.due()) {
     (some(done), some(due)) if done > due =>
       "Done {date(done)}, {time.days_between(due, done).with_noun("day", "days")} late"
@@ -92,6 +93,7 @@ table tally_word(counted: Standing) -> Str {
   :soon or :later => "to come"
   :undated        => "waiting"
   :done           => "done"
+  :not_needed     => "not needed"
 }
 
 pub fn tally(entries: [Entry], today: Date) -> Text {

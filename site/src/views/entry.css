@@ -22,6 +22,7 @@
 }
 
 .tile strong { font: 700 1.9rem/1 var(--serif); font-variant-numeric: lining-nums }
+[data-standing="not_needed"] time.tile { text-decoration: line-through }
 .tile.blank { gap: 0.3rem; border: 1.5px dashed; background: none }
 .body { display: grid; grid-template-columns: minmax(0, 1fr); gap: 0.35rem }
 

@@ -1,14 +1,21 @@
 // One duty in a party's list.
 import icons { Icon }
+import ../desk
 import ../rules/calendar
 import ../rules/contract { Contract }
 import ../rules/counting
+import ../rules/duties { DutyId }
 import ../rules/quoting { Outline }
+import ../rules/rounds { Round }
 import ../rules/schedule { Entry }
 import ../rules/wording
 import ../screen
 import ./count { Count }
 import ./pens { Highlighted }
+
+fn set_needed(id: DutyId, round: Round, is_needed: Bool) {
+  desk.submit(it => it.set_needed(id, round, is_needed))
+}
 
 pub view EntryCard(contract: Contract, outline: Outline, entry: Entry) {
   var shows_count = false
@@ -45,15 +52,26 @@ pub view EntryCard(contract: Contract, outline: Outline, entry: Entry) {
         </span>
       </blockquote>
       <div class="row buttons">
-        if entry.timing is :waiting(:event(id)) {
+        if entry.is_needed() and entry.timing is :waiting(:event(id)) {
           <button class="small" on.click={screen.open_form(:event(id))}>
             <Icon name={icons.calendar_plus}/>"Enter the date"
           </button>
         }
-        <button class="small ghost" on.click={screen.open_form(:done(entry.id, entry.round))}>
-          <Icon name={icons.check}/>
-          if entry.is_open() { "Mark done" } else { "Change done date" }
-        </button>
+        if entry.is_needed() {
+          <button class="small ghost" on.click={screen.open_form(:done(entry.id, entry.round))}>
+            <Icon name={icons.check}/>
+            if entry.is_open() { "Mark done" } else { "Change done date" }
+          </button>
+        }
+        if entry.done_on() is none {
+          <button class="small ghost" on.click={set_needed(entry.id, entry.round, not entry.is_needed())}>
+            if entry.is_needed() {
+              <Icon name={icons.circle_slash}/>"Not needed"
+            } else {
+              <Icon name={icons.undo_2}/>"It's needed"
+            }
+          </button>
+        }
         <button class="small ghost" on.click={screen.edit_duty(entry.id, entry.duty, entry.clause)}>
           <Icon name={icons.pencil}/>"Edit"
         </button>
@@ -85,7 +103,7 @@ view DateTile(entry: Entry) {
   } else {
     <div class="tile blank">
       <Icon name={icons.hourglass}/>
-      if entry.timing is :waiting(_) { "Waiting" } else { "No date" }
+      if entry.is_needed() and entry.timing is :waiting(_) { "Waiting" } else { "No date" }
     </div>
   }
 }

@@ -58,7 +58,9 @@ view Summary(party: Str, entries: List<Entry>) {
   if schedule.next_deadline(entries) is some((due, entry)) {
     <strong class="next" data-standing={entry.standing(screen.today)}>{wording.date(due)}</strong>
     <span class="what">{entry.duty.action}</span>
-    if entry.rounds is some(total) { <small class="which">"Round {entry.round} of {total}"</small> }
+    if entry.rounds is some(total) {
+      <small class="which">"Round {entry.round} of {total}"</small>
+    }
   } else {
     <strong class="next">"Nothing dated"</strong>
   }

@@ -131,3 +131,25 @@ test "a duty that's done on its last day isn't late" {
   mark_done(tab, "Inspect", "2027-02-22")
   expect tab.texts(css(".standing"))[1] == "Done Mon 22 Feb 2027"
 }
+
+test "an entry that isn't needed is listed last and isn't overdue, but isn't done either" {
+  tab = open_marked_sale()
+  enter_date(tab, "Inspect", "2027-02-08")
+  mark_done(tab, "Give notice", "2027-02-24")
+  tab.click(in_row("Inspect", "Not needed"))
+  expect tab.texts(css(".standing"))
+    == ["Done Wed 24 Feb 2027", "Not needed", "Waiting until “Inspect” (clause 1.1) is done"]
+  expect tab.texts(css(".next")) == ["Nothing dated", "Nothing dated"]
+  expect tab.texts(css(".tally")) == ["1 done · 1 not needed", "1 waiting"]
+  tab.click("Export")
+  tab.click("Add to a calendar")
+  expect tab.downloads().is_empty()
+  tab.click("Export")
+  tab.click("Copy the lists")
+  expect (tab.copied() else "").contains("- Inspect\n  Not needed, was due Mon 22 Feb 2027\n")
+  tab.click("Timeline")
+  expect tab.texts(css(".when"))[1] == "Not needed"
+  tab.click("Duties")
+  tab.click("It's needed")
+  expect tab.texts(css(".standing"))[0] == "7 days overdue"
+}

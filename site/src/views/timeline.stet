@@ -63,6 +63,7 @@ view DutyRow(entry: Entry, depth: Size, axis: Axis) {
       <span class="title">"{entry.duty.party}: {entry.duty.action}"</span>
       <span class="when">
         match entry.timing {
+          _ if not entry.is_needed() => "Not needed"
           :dated(_, due) => "{wording.date(due)}"
           :waiting(_) => "Waiting"
           :off_calendar => "No date"
