@@ -5,7 +5,7 @@ import ./calendar { Holidays }
 import ./contract { Contract }
 import ./duties { Duty, DutyId, Refusal, Trigger }
 import ./quoting { Outline }
-import ./rounds { Round }
+import ./rounds { Repeat, Round, Schedule }
 import ./schedule { Entry, Standing, Timing }
 import ./marks
 
@@ -66,6 +66,18 @@ pub fn trigger(contract: Contract, cause: Trigger) -> Text {
 
 pub fn rule(contract: Contract, duty: Duty) -> Text {
   "{duty.allowance.phrase()} {trigger(contract, duty.trigger)}"
+}
+
+pub fn repeat(how: Repeat) -> Text {
+  pace = match how {
+    :as_it_happens(_) => "As it happens"
+    :scheduled(Schedule { interval, period, at_month_ends, .. }) => {
+      length = if interval == 1 { Text(period.singular) } else { "{interval} {period.name}" }
+      "Every {length}{if at_month_ends { ", at month end" } else { "" }}"
+    }
+  }
+
+  "{pace}, {how.rounds().with_noun("round", "rounds")}"
 }
 
 pub fn timing(contract: Contract, found: Timing) -> Text {

@@ -1,6 +1,7 @@
 // The events that duties count from.
 import icons { Icon }
-import ../rules/contract { Contract }
+import ../rules/contract { Contract, Event }
+import ../rules/rounds { Round }
 import ../rules/wording
 import ../screen
 
@@ -27,14 +28,30 @@ pub view Events(contract: Contract) {
             </small>
           </div>
           <button on.click={screen.open_form(:event(id))}>
-            if happening.date is some(day) {
+            if happening.repeat is some(repeat) {
+              <Icon name={icons.repeat}/>{wording.repeat(repeat)}
+            } else if happening.date is some(day) {
               <Icon name={icons.calendar_check}/>{wording.date(day)}
             } else {
               <Icon name={icons.hourglass}/>"Enter the date"
             }
           </button>
+          if happening.repeat is not none { <Rounds happening={happening}/> }
         </li>
       }
     </ul>
   </section>
+}
+
+view Rounds(happening: Event) {
+  <ol class="rounds" aria-label="Rounds of {happening.name}">
+    for round in 1..=happening.rounds() {
+      <li><span class="day"><RoundDate happening={happening} round={round}/></span></li>
+    }
+  </ol>
+}
+
+view RoundDate(happening: Event, round: Round) {
+  <b>"{round} "</b>
+  {happening.date_in(round).map(day => wording.date(day)) else "No date yet"}
 }

@@ -1,16 +1,15 @@
 // The dialogs that have only a field or two.
 import time { Date }
-import unicode
 import widgets/dialog
 import ../desk
-import ../rules/contract { Contract, Event }
-import ../rules/duties { DutyId, EventId }
+import ../rules/contract { Contract }
+import ../rules/duties { DutyId }
 import ../rules/rounds { Round }
 import ../rules/wording
 import ../screen
 import ./following { Follow }
 
-view SmallForm(
+pub view SmallForm(
   contract: Contract,
   title: Str,
   can_save: Bool,
@@ -19,7 +18,7 @@ view SmallForm(
   on.save,
 ) {
   <dialog.AlertDialog aria-label={title} on.close={screen.close_form()}>
-    <form on.submit={if can_save { on.save() }}>
+    <form on.submit={if can_save { on.save() }} on.input={screen.clear_refusal()}>
       <h2>{title}</h2>
       children()
       if screen.refusal is some(reason) {
@@ -37,51 +36,6 @@ view SmallForm(
 // The limit catches a year that's typed as "27", which a browser takes for the year 0027.
 pub view DateField(label: Str, edit day: Date?) {
   <label>{label} <input type="date" min="1900-01-01" max="9999-12-31" value={edit @day}/></label>
-}
-
-fn save_event(id: EventId?, entered: Event) {
-  desk.submit(it => if id is some(known) {
-    it.change_event(known, entered)
-  } else {
-    _ = it.add_event(entered)
-  })
-}
-
-pub view EventForm(contract: Contract, id: EventId?) {
-  var draft = id.map(it => contract.events.get(it) else Event { name: "" }) else Event { name: "" }
-  live is_taken = contract.event_named(@draft.name) is some(other) and other != id
-  live can_save = not unicode.trim(@draft.name).is_empty() and not @is_taken
-
-  <SmallForm
-    contract={contract}
-    title={if id is none { "Add an event" } else { "When is this event?" }}
-    can_save={@can_save}
-    on.save={save_event(id, Event { ..@draft, name: unicode.trim(@draft.name) })}
-  >
-    if id is some(known) and contract.events.get(known) is some(saved) {
-      <Follow saved={saved.date} field={edit @draft.date}/>
-      <Follow saved={saved.name} field={edit @draft.name}/>
-    }
-    <DateField label="Date" day={edit @draft.date}/>
-    <label>"Event" <input value={edit @draft.name}/></label>
-    if @is_taken {
-      <p class="danger" role="alert">"Another event has that name."</p>
-    }
-    <small class="muted">
-      "If you don't know the date yet, leave it blank. Its duties will wait."
-    </small>
-    view extra() {
-      if id is some(known) {
-        <button
-          type="button"
-          class="ghost danger remove"
-          on.click={desk.submit(it => it.remove_event(known))}
-        >
-          "Remove event"
-        </button>
-      }
-    }
-  </SmallForm>
 }
 
 fn save_done(id: DutyId, round: Round, day: Date?) {

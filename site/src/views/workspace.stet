@@ -4,12 +4,13 @@ import widgets/tabs
 import ../rules/contract { Contract }
 import ../screen { Form, Section }
 import ./duty_form { DutyForm }
+import ./event_form { EventForm }
 import ./events { Events }
 import ./holidays { HolidayList }
 import ./lists { PartyLists }
 import ./paper { Paper }
 import ./printout { Printout }
-import ./small_forms { DetailsForm, DoneForm, EventForm }
+import ./small_forms { DetailsForm, DoneForm }
 import ./timeline { Timeline }
 import ./toolbar { Toolbar }
 import ./unreadable { UnreadableNotice }
