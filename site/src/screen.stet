@@ -2,11 +2,12 @@
 import locale
 import time { Date }
 import ./rules/clauses { Clause }
+import ./rules/contract { Contract }
 import ./rules/draft { Draft }
 import ./rules/duties { Duty, DutyId, EventId, Refusal }
 import ./rules/rounds { Round }
 
-pub type Form = duty(Draft) | event(EventId?) | done(DutyId, Round) | details
+pub type Form = duty(Draft) | event(EventId?) | round(EventId, Round?) | done(DutyId, Round) | details
 
 pub var form: Form? = none
 
@@ -20,6 +21,12 @@ pub fn clear_refusal() { @refusal = none }
 
 pub fn edit_duty(id: DutyId, duty: Duty, clause: Clause) {
   open_form(:duty(Draft.of(id, duty, clause.words())))
+}
+
+// A round has a form of its own only if its date isn't worked out from the event's.
+pub fn enter_date(contract: Contract, id: EventId, round: Round) {
+  has_own_date = contract.events.get(id)?.repeats_as_it_happens() == true
+  open_form(if has_own_date { :round(id, round) } else { :event(id) })
 }
 
 pub fn reset() { (@form, @chosen) = (none, :contract) }

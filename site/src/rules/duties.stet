@@ -86,6 +86,8 @@ pub type Refusal =
   | drops_records(List<(DutyId, Round)>)
   // These records would be taken along to another event's rounds.
   | moves_records(List<(DutyId, Round)>)
+  // The event's rounds don't allow this, though the screen offered it.
+  | rounds_changed
   | missing
 
 // A duty's depth is how many duties lie between it and the event at the top of its chain.

@@ -7,6 +7,7 @@ import ./rounds { Interval, Period, Repeat, Round, Schedule, can_keep_to_month_e
 pub table Recurrence | label: Str {
   once | "No"
   scheduled | "On a schedule"
+  as_it_happens | "As it happens"
 }
 
 pub data EventDraft {
@@ -22,7 +23,8 @@ pub data EventDraft {
 pub fn EventDraft.of(event: Event) -> EventDraft {
   plain = EventDraft { name: event.name, date: event.date, rounds: event.repeat?.rounds() }
   match event.repeat {
-    none | some(:as_it_happens(_)) => plain
+    none => plain
+    some(:as_it_happens(_)) => EventDraft { ..plain, recurrence: :as_it_happens }
     some(:scheduled(Schedule { interval, period, at_month_ends, .. })) =>
       EventDraft { ..plain, recurrence: :scheduled, interval, period, at_month_ends }
   }
@@ -53,7 +55,9 @@ pub fn EventDraft.fault(self) -> Fault? {
   none
 }
 
-pub fn EventDraft.event(self) -> Event {
+// The form doesn't have the later rounds of an event that repeats as it happens. They're taken from
+// the event that's `saved`, with the dates that they have there.
+pub fn EventDraft.event(self, saved: Event? = none) -> Event {
   // Nothing repeats unless the reader says so, and round 1 has the date that was entered.
   claim result.date == @date and (result.repeat is none) == (@recurrence == :once)
   claim if @recurrence == :scheduled {
@@ -62,9 +66,16 @@ pub fn EventDraft.event(self) -> Event {
       and made.at_month_ends == (@at_month_ends and can_keep_to_month_ends(@period, @date))
   }
 
+  claim if @recurrence == :as_it_happens {
+    result.repeats_as_it_happens()
+      and result.rounds() == (saved?.rounds() else 1)
+      and every round: Round { round == 1 or result.date_in(round) == saved?.date_in(round) }
+  }
+
   repeat: Repeat? = match @recurrence {
     :once => none
     :scheduled => :scheduled(@schedule() catch _ { panic("a draft is saved only without a fault") })
+    :as_it_happens => :as_it_happens(List.filled_by((saved?.rounds() else 1) - 1, at => saved?.date_in(at + 2)))
   }
 
   Event { name: unicode.trim(@name), date: @date, repeat }

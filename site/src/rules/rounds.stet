@@ -21,6 +21,9 @@ pub type LaterDates = List<Date?> where it.size < max_rounds
 // Either way, round 1 has the event's own date.
 pub type Repeat = scheduled(Schedule) | as_it_happens(LaterDates)
 
+// What can be done to one round of an event that repeats as it happens.
+pub type RoundChange = add(Date?) | redate(Round, Date?) | remove(Round)
+
 pub fn Repeat.rounds(self) -> Round {
   match self {
     :scheduled(schedule) => schedule.rounds

@@ -143,6 +143,7 @@ pub fn refusal(contract: Contract, reason: Refusal) -> Text {
       "This would drop a round that has a record: {recorded(contract, keys)}. {how_to_clear}"
     :moves_records(keys) =>
       "This would move records to another event's rounds: {recorded(contract, keys)}. {how_to_clear}"
+    :rounds_changed => "This event's rounds have changed, perhaps in another tab."
     :missing => "Something that this needs has been removed, perhaps in another tab."
   }
 }

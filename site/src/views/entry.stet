@@ -53,7 +53,7 @@ pub view EntryCard(contract: Contract, outline: Outline, entry: Entry) {
       </blockquote>
       <div class="row buttons">
         if entry.is_needed() and entry.timing is :waiting(:event(id)) {
-          <button class="small" on.click={screen.open_form(:event(id))}>
+          <button class="small" on.click={screen.enter_date(contract, id, entry.round)}>
             <Icon name={icons.calendar_plus}/>"Enter the date"
           </button>
         }

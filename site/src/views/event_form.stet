@@ -1,25 +1,27 @@
-// The dialog in which an event is named, dated and made to repeat.
+// The dialogs in which an event is named, dated and made to repeat, and given its rounds.
+import time { Date }
 import unicode
 import ../desk
 import ../rules/contract { Contract }
 import ../rules/duties { EventId }
 import ../rules/event_draft { EventDraft, Recurrence }
-import ../rules/rounds { Period, can_keep_to_month_ends }
+import ../rules/rounds { Period, Round, RoundChange, can_keep_to_month_ends }
 import ../rules/wording
 import ./following { Follow }
 import ./small_forms { DateField, SmallForm }
 
 fn save_event(id: EventId?, draft: EventDraft) {
   desk.submit(it => if id is some(known) {
-    it.change_event(known, draft.event())
+    it.change_event(known, draft.event(saved: it.events.get(known)))
   } else {
     _ = it.add_event(draft.event())
   })
 }
 
 table date_label(recurrence: Recurrence) -> Str {
-  :once      => "Date"
-  :scheduled => "First date"
+  :once          => "Date"
+  :scheduled     => "First date"
+  :as_it_happens => "Date of round 1"
 }
 
 pub view EventForm(contract: Contract, id: EventId?) {
@@ -53,6 +55,9 @@ pub view EventForm(contract: Contract, id: EventId?) {
       </select>
     </label>
     if @draft.recurrence == :scheduled { <ScheduleFields draft={edit @draft}/> }
+    if @draft.recurrence == :as_it_happens {
+      <p>"Once this is saved, add each round on the Events tab."</p>
+    }
     <small class="muted">
       "If you don't know the date yet, leave it blank. Its duties will wait."
     </small>
@@ -99,4 +104,49 @@ view ScheduleFields(edit draft: EventDraft) {
       <p role="status">"The last round is on {wording.date(day)}."</p>
     }
   }
+}
+
+fn change_round(id: EventId, change: RoundChange) { desk.submit(it => it.change_round(id, change)) }
+
+// Dates one round of an event that repeats as it happens. With no round, it adds the next.
+pub view RoundForm(contract: Contract, id: EventId, round: Round?) {
+  live rounds = contract.events.get(id)?.rounds() else 1
+  live saved: Date? = if round is some(number) {
+    contract.events.get(id)?.date_in(number)
+  } else {
+    none
+  }
+
+  var day = @saved
+
+  <SmallForm
+    contract={contract}
+    title={if round is none { "Add a round" } else { "When is this round?" }}
+    can_save={true}
+    on.save={change_round(
+      id,
+      if round is some(number) { :redate(number, @day) } else { :add(@day) },
+    )}
+  >
+    <p>
+      {wording.trigger(contract, :event(id))}
+      if round is some(number) { {wording.round_suffix(number, @rounds)} }
+    </p>
+    <Follow saved={@saved} field={edit @day}/>
+    <DateField label="Date" day={edit @day}/>
+    <small class="muted">
+      "If you don't know the date yet, leave it blank. This round's duties will wait."
+    </small>
+    view extra() {
+      if round is some(number) and number == @rounds and number > 1 {
+        <button
+          type="button"
+          class="ghost danger remove"
+          on.click={change_round(id, :remove(number))}
+        >
+          "Remove round"
+        </button>
+      }
+    }
+  </SmallForm>
 }

@@ -1,6 +1,7 @@
 import json
-import test_tabs { BrowserTab, css }
-import ../rules/helpers { billing, invoiced }
+import test_tabs { BrowserTab, css, open_tab }
+import ../rules/contract { Contract, Event }
+import ../rules/helpers { billing, day, invoiced, month_end, monthly, term }
 import ../steps { entry_ids, in_round, listed, open_saved }
 
 with test_tabs
@@ -136,4 +137,117 @@ test "an older contract's renewal is made yearly, and this year's notice isn't n
   tab.click("Sale")
   tab.click("It's needed")
   expect tab.texts(css(".entry[data-standing=overdue] .tile")) == ["Sun 31 Jan 2027"]
+}
+
+// The invoice of 5 January was paid on 1 February. It has just been made to repeat as it happens.
+fn open_paid() -> BrowserTab {
+  var contract = Contract("Sale", "1. The Customer pays.")
+  invoice = contract.add_event(Event { name: "Invoice", date: day("2027-01-05") })
+  pay = contract.add_duty(term("Customer", "Pay", 30, :days, :event(invoice)))
+  contract.set_done(pay, 1, day("2027-02-01"))
+  tab = open_saved(json.encode(contract))
+  open_event(tab)
+  tab.type("Repeats", "As it happens")
+  tab.click("Save")
+  tab
+}
+
+fn add_round(tab: BrowserTab, date: Str) {
+  tab.click("Events")
+  tab.click("Add a round")
+  tab.type("Date", date)
+  tab.click("Save")
+}
+
+test "rounds that are added as they happen keep their numbers, and each starts open" {
+  tab = open_paid()
+  for date in ["2027-02-05", "2027-01-20", ""] { add_round(tab, date) }
+  tab.click("Duties")
+  expect tab.texts(css(".round"))
+    == ["Round 3 of 4", "Round 2 of 4", "Round 4 of 4", "Round 1 of 4"]
+  expect tab.texts(css(".tile"))
+    == ["Fri 19 Feb 2027", "Sun 7 Mar 2027", "Waiting", "Thu 4 Feb 2027"]
+  expect tab.texts(css(".standing"))
+    == ["10 days overdue", "In 6 days", "Waiting for the date of Invoice", "Done Mon 1 Feb 2027"]
+  expect tab.texts(css(`[data-round="2"] .caution`))
+    == ["Not a working day. The last one before it is Fri 5 Mar 2027."]
+
+  tab.click("Enter the date")
+  expect tab.is_visible("Invoice, round 4 of 4")
+  tab.type("Date", "2027-03-01")
+  tab.click("Save")
+  tab.click("Events")
+  expect tab.texts(css(".rounds .day"))
+    == ["1 Tue 5 Jan 2027", "2 Fri 5 Feb 2027", "3 Wed 20 Jan 2027", "4 Mon 1 Mar 2027"]
+}
+
+test "only the last round can be removed, and not while it has a record" {
+  tab = open_paid()
+  tab.click("1 Tue 5 Jan 2027")
+  expect not tab.is_visible("Remove round")
+  tab.click("Cancel")
+  for date in ["2027-02-05", "2027-01-20", ""] { add_round(tab, date) }
+  tab.click("3 Wed 20 Jan 2027")
+  expect not tab.is_visible("Remove round")
+  tab.click("Cancel")
+
+  tab.click("Duties")
+  tab.click(in_round("Customer", 4, "Not needed"))
+  tab.click("Events")
+  tab.click("4 No date yet")
+  tab.click("Remove round")
+  expect tab.has_text(css("dialog .alert"), "has a record: “Pay” (clause 1) in round 4. ")
+  for button in ["Cancel", "Undo", "4 No date yet", "Remove round"] { tab.click(button) }
+  expect tab.is_visible("As it happens, 3 rounds")
+}
+
+test "a schedule's rounds keep their dates if it goes on as it happens, up to 120" {
+  var contract = invoiced()
+  contract.change_event(month_end, monthly(119))
+  tab = open_saved(json.encode(contract))
+  open_event(tab)
+  dates = tab.texts(css(".rounds .day"))
+  tab.type("Repeats", "As it happens")
+  expect saved_dates(tab) == dates
+  add_round(tab, "")
+  expect tab.count(css(".rounds .day")) == 120 and not tab.is_visible("Add a round")
+}
+
+test "two tabs can add, date and rename an event's rounds at the same time" {
+  tab = open_paid()
+  other = open_tab("/")
+  tab.click("Add a round")
+  tab.type("Date", "2027-03-05")
+  add_round(other, "2027-02-05")
+  open_event(other)
+  other.type("Event", "Bill")
+  tab.click("Save")
+  tab.click("1 Tue 5 Jan 2027")
+  tab.type("Date", "2027-01-06")
+  tab.click("Save")
+  other.click("Save")
+  expect tab.texts(css(".events strong, .rounds .day"))
+    == ["Bill", "1 Wed 6 Jan 2027", "2 Fri 5 Feb 2027", "3 Fri 5 Mar 2027"]
+}
+
+test "removing a round takes no other that this tab hadn't heard of" {
+  tab = open_paid()
+  add_round(tab, "2027-02-05")
+  tab.click("2 Fri 5 Feb 2027")
+  changed = (tab.stored(:unsent, "contracts") else "").replace(`"2027-02-05"`, `"2027-02-05",null`)
+  tab.store(:unsent, "contracts", changed, is_heard: false)
+  tab.click("Remove round")
+  expect tab.is_visible("This event's rounds have changed, perhaps in another tab.")
+  expect tab.stored(:unsent, "contracts") == changed
+}
+
+test "a schedule's form follows what another tab saves, in the fields that weren't changed" {
+  tab = open_saved(json.encode(billing()))
+  open_event(tab)
+  tab.type("Rounds", "6")
+  other = open_tab("/")
+  fill_schedule(other, "2027-01-31", "2", "weeks", "12")
+  other.click("Save")
+  tab.click("Save")
+  expect other.is_visible("Every 2 weeks, 6 rounds")
 }

@@ -1,7 +1,8 @@
 // The events that duties count from.
 import icons { Icon }
 import ../rules/contract { Contract, Event }
-import ../rules/rounds { Round }
+import ../rules/duties { EventId }
+import ../rules/rounds { Round, max_rounds }
 import ../rules/wording
 import ../screen
 
@@ -36,17 +37,32 @@ pub view Events(contract: Contract) {
               <Icon name={icons.hourglass}/>"Enter the date"
             }
           </button>
-          if happening.repeat is not none { <Rounds happening={happening}/> }
+          if happening.repeat is not none { <Rounds id={id} happening={happening}/> }
         </li>
       }
     </ul>
   </section>
 }
 
-view Rounds(happening: Event) {
+view Rounds(id: EventId, happening: Event) {
   <ol class="rounds" aria-label="Rounds of {happening.name}">
     for round in 1..=happening.rounds() {
-      <li><span class="day"><RoundDate happening={happening} round={round}/></span></li>
+      <li>
+        if happening.repeats_as_it_happens() {
+          <button class="small day" on.click={screen.open_form(:round(id, round))}>
+            <RoundDate happening={happening} round={round}/>
+          </button>
+        } else {
+          <span class="day"><RoundDate happening={happening} round={round}/></span>
+        }
+      </li>
+    }
+    if happening.repeats_as_it_happens() and happening.rounds() < max_rounds {
+      <li>
+        <button class="small ghost" on.click={screen.open_form(:round(id, none))}>
+          <Icon name={icons.plus}/>"Add a round"
+        </button>
+      </li>
     }
   </ol>
 }

@@ -4,7 +4,7 @@ import widgets/tabs
 import ../rules/contract { Contract }
 import ../screen { Form, Section }
 import ./duty_form { DutyForm }
-import ./event_form { EventForm }
+import ./event_form { EventForm, RoundForm }
 import ./events { Events }
 import ./holidays { HolidayList }
 import ./lists { PartyLists }
@@ -80,6 +80,7 @@ view OpenForm(contract: Contract, form: Form) {
   match form {
     :duty(draft) => if not @has_lost_clause { <DutyForm contract={contract} initial={draft}/> }
     :event(id) => <EventForm contract={contract} id={id}/>
+    :round(id, round) => <RoundForm contract={contract} id={id} round={round}/>
     :details => <DetailsForm contract={contract}/>
     :done(id, round) => <DoneForm contract={contract} id={id} round={round}/>
   }
