@@ -1,8 +1,8 @@
 // Events that repeat, from the form to the exports.
 import json
-import test_tabs { BrowserTab, css }
+import test_tabs { BrowserTab, css, wait }
 import ./rules/contract { Event }
-import ./rules/helpers { billing, day, duty, invoiced }
+import ./rules/helpers { billing, day, duty, invoiced, month_end, monthly }
 import ./steps {
   add_holiday, backup_from, entry_ids, in_round, listed, mark_round_done, open_elsewhere,
   open_saved,
@@ -105,6 +105,7 @@ test "a duty with records can't leave a repeating chain, or join one" {
   expect listed(tab, "Ann", "rule") == ["1 working day after Tea"]
   expect listed(tab, "Ann", "standing") == ["Done Mon 1 Feb 2027"]
   choose_trigger(tab, "Customer: Pay", "“Invoice” (clause 1) is due")
+  tab.click(in_round("Customer", 2, "Show 10 more rounds"))
   expect listed(tab, "Customer", "tile")[..3]
     == ["Sun 7 Mar 2027", "Sun 4 Apr 2027", "Fri 7 May 2027"]
 }
@@ -116,4 +117,28 @@ test "a backup has the same rounds, records and calendar ids in another browser"
   expect other.texts(css(".tally"))
     == ["9 to come · 2 done · 1 not needed", "2 to come · 10 waiting"]
   expect entry_ids(other) == entry_ids(tab) and backup_from(other) == backup_from(tab)
+}
+
+test "a list shows the rounds that matter now, and one press shows the rest" {
+  tab = open_billing()
+  expect listed(tab, "Supplier", "round") == ["Round 1 of 12", "Round 2 of 12", "Round 3 of 12"]
+  expect listed(tab, "Supplier", "tile") == ["Fri 5 Feb 2027", "Fri 5 Mar 2027", "Wed 7 Apr 2027"]
+  expect listed(tab, "Supplier", "standing")[0] == "24 days overdue"
+  expect tab.texts(css(".fold")) == ["Show 9 more rounds", "Show 11 more rounds"]
+  expect tab.texts(css(".tally")) == ["1 overdue · 11 to come", "12 waiting"]
+  tab.click("Show 9 more rounds")
+  expect listed(tab, "Supplier", "tile")[11..] == ["Fri 7 Jan 2028"]
+  expect listed(tab, "Customer", "round") == ["Round 1 of 12"]
+  expect tab.is_focused("Show fewer rounds")
+  tab.click("Show fewer rounds")
+  expect tab.count(css(".entry")) == 4
+}
+
+test "a page that's left open unfolds a round as its time comes" {
+  var contract = billing()
+  contract.change_event(month_end, monthly(12, first: "2027-03-02"))
+  tab = open_saved(json.encode(contract))
+  expect listed(tab, "Supplier", "tile") == ["Tue 9 Mar 2027"]
+  wait(16h)
+  expect listed(tab, "Supplier", "tile") == ["Tue 9 Mar 2027", "Fri 9 Apr 2027"]
 }

@@ -17,7 +17,7 @@ fn set_needed(id: DutyId, round: Round, is_needed: Bool) {
   desk.submit(it => it.set_needed(id, round, is_needed))
 }
 
-pub view EntryCard(contract: Contract, outline: Outline, entry: Entry) {
+pub view EntryCard(contract: Contract, outline: Outline, entry: Entry, children: view()) {
   var shows_count = false
   live unit = entry.duty.allowance.unit
   live has_count = entry.timing is :dated(start, due) and counting.can_show(start, due, @unit)
@@ -89,6 +89,7 @@ pub view EntryCard(contract: Contract, outline: Outline, entry: Entry) {
       if @has_count and @shows_count and entry.timing is :dated(start, due) {
         <Count squares={counting.squares(start, due, @unit, contract.holidays)} due={due}/>
       }
+      children()
     </div>
   </li>
 }

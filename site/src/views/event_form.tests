@@ -123,6 +123,7 @@ test "an older contract's renewal is made yearly, and this year's notice isn't n
   tab.type("Rounds", "3")
   tab.click("Save")
   tab.click("Duties")
+  tab.click("Show 1 more round")
   expect listed(tab, "Customer", "tile") == ["Sun 31 Jan 2027", "Tue 1 Feb 2028", "Wed 31 Jan 2029"]
   expect entry_ids(tab)[0] == notice_id
 
@@ -135,6 +136,7 @@ test "an older contract's renewal is made yearly, and this year's notice isn't n
   tab.click("All contracts")
   expect tab.texts(css("li small")) == ["3 duties, next due Thu 1 Apr 2027"]
   tab.click("Sale")
+  tab.click(in_round("Customer", 2, "Show 2 more rounds"))
   tab.click("It's needed")
   expect tab.texts(css(".entry[data-standing=overdue] .tile")) == ["Sun 31 Jan 2027"]
 }
@@ -163,6 +165,7 @@ test "rounds that are added as they happen keep their numbers, and each starts o
   tab = open_paid()
   for date in ["2027-02-05", "2027-01-20", ""] { add_round(tab, date) }
   tab.click("Duties")
+  tab.click("Show 1 more round")
   expect tab.texts(css(".round"))
     == ["Round 3 of 4", "Round 2 of 4", "Round 4 of 4", "Round 1 of 4"]
   expect tab.texts(css(".tile"))

@@ -30,3 +30,4 @@
 .reminder { margin: 0.75rem 0 0; color: var(--soon) }
 .party h2 { margin: 1.6rem 0 0.6rem; font: 700 1.35rem var(--serif) }
 ol { display: grid; gap: 0.6rem; margin: 0; padding: 0; list-style: none }
+.fold { justify-self: start; margin-block: 0.1rem 0.3rem; font-size: 0.85rem }

@@ -1,6 +1,8 @@
 // The dated list for each party.
 import icons { Icon }
 import ../rules/contract { Contract }
+import ../rules/duties { DutyId }
+import ../rules/folding
 import ../rules/quoting { Outline }
 import ../rules/schedule { Entry }
 import ../rules/wording
@@ -10,6 +12,7 @@ import ./entry { EntryCard }
 pub view PartyLists(contract: Contract) {
   var chosen: Text? = none
   live parties = contract.parties()
+  live lists = Map.of(@parties, party => (party, schedule.entries_for(contract, party)))
   live outline = Outline(contract.clauses)
 
   // The party that was chosen may have lost its last duty since.
@@ -30,7 +33,7 @@ pub view PartyLists(contract: Contract) {
         data-tip="Show only this party"
         on.click={@chosen = if party == @only { none } else { party }}
       >
-        <Summary party={party} entries={schedule.entries_for(contract, party)}/>
+        <Summary party={party} entries={@lists.get(party) else []}/>
       </button>
     }
   </div>
@@ -42,15 +45,42 @@ pub view PartyLists(contract: Contract) {
     </p>
   }
   for party in @parties if @only is none or party == @only {
-    <section class="party" aria-label="Duties of {party}">
-      <h2>"{party} must"</h2>
-      <ol>
-        for entry in schedule.entries_for(contract, party) key entry.key() {
-          <EntryCard contract={contract} outline={@outline} entry={entry}/>
-        }
-      </ol>
-    </section>
+    <PartyList
+      contract={contract}
+      outline={@outline}
+      party={party}
+      entries={@lists.get(party) else []}
+    />
   }
+}
+
+view PartyList(contract: Contract, outline: Outline, party: Str, entries: List<Entry>) {
+  var unfolded = Set<DutyId>()
+  live folds = folding.folds(entries, screen.today)
+
+  fn toggle(id: DutyId) {
+    if @unfolded.has(id) { _ = @unfolded.swap_remove(id) } else { @unfolded.add(id) }
+  }
+
+  <section class="party" aria-label="Duties of {party}">
+    <h2>"{party} must"</h2>
+    <ol tabindex="-1">
+      for entry in folding.shown(entries, @unfolded, screen.today) key entry.key() {
+        <EntryCard contract={contract} outline={outline} entry={entry}>
+          if @folds.get(entry.id) is some(fold) and fold.under == entry.round {
+            is_unfolded = @unfolded.has(entry.id)
+            <button class="link fold" aria-expanded={is_unfolded} on.click={toggle(entry.id)}>
+              if is_unfolded {
+                "Show fewer rounds"
+              } else {
+                "Show {fold.hidden.with_noun("more round", "more rounds")}"
+              }
+            </button>
+          }
+        </EntryCard>
+      }
+    </ol>
+  </section>
 }
 
 view Summary(party: Str, entries: List<Entry>) {
