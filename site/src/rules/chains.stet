@@ -2,21 +2,44 @@
 import time { Date }
 import ./contract { Contract, Event }
 import ./duties { DutyId, EventId }
+import ./rounds { Round }
 import ./schedule { Entry }
 
-// In `entries`, each duty is followed by those that it triggers.
-pub data Chain { key id: EventId, origin: Event, entries: List<Entry> }
+// One round of a chain. In `entries`, each duty is followed by those that it triggers.
+pub data Chain { key id: EventId, origin: Event, round: Round, entries: List<Entry> }
 
-pub fn all(contract: Contract) -> List<Chain> {
+pub fn Chain.start(self) -> Date? { @origin.date_in(@round) }
+
+// Each chain in the round that's chosen for it, so long as its event still has that round.
+pub fn all(contract: Contract, chosen: Map<EventId, Round> = Map()) -> List<Chain> {
   contract.events.map((id, origin) => {
-    entries = contract.triggered_by(:event(id)).flat_map(top => with_followers(contract, top))
-    Chain { id, origin, entries }
+    ids = contract.triggered_by(:event(id)).flat_map(top => with_followers(contract, top))
+    round = if chosen.get(id) is some(wanted) and wanted <= origin.rounds() {
+      wanted
+    } else {
+      opening_round(contract, ids, origin.rounds())
+    }
+
+    Chain { id, origin, round, entries: entries_in(contract, ids, round) }
   })
 }
 
-fn with_followers(contract: Contract, id: DutyId) -> List<Entry> {
+fn with_followers(contract: Contract, id: DutyId) -> List<DutyId> {
   followers = contract.triggered_by(:due(id)) + contract.triggered_by(:done(id))
-  [schedule.entry_for(contract, id, 1)] + followers.flat_map(next => with_followers(contract, next))
+  [id] + followers.flat_map(next => with_followers(contract, next))
+}
+
+fn entries_in(contract: Contract, ids: [DutyId], round: Round) -> List<Entry> {
+  ids.map(id => schedule.entry_for(contract, id, round))
+}
+
+// The round with the earliest open deadline, or else round 1.
+fn opening_round(contract: Contract, ids: [DutyId], rounds: Round) -> Round {
+  if rounds == 1 { return 1 }
+  var entries = List<Entry>()
+  for round in 1..=rounds { entries.append(entries_in(contract, ids, round)) }
+  (_, entry) = schedule.next_deadline(entries) else return 1
+  entry.round
 }
 
 pub data Axis { first: Date, last: Date }
@@ -25,7 +48,7 @@ pub data Axis { first: Date, last: Date }
 pub fn Axis.covering(chains: [Chain], today: Date) -> Axis {
   var axis = Axis { first: today, last: today }
   for chain in chains {
-    axis.include(chain.origin.date)
+    axis.include(chain.start())
     for entry in chain.entries {
       axis.include(entry.timing.due())
       axis.include(entry.done_on())

@@ -25,6 +25,7 @@
 .chain + .chain { padding-top: 0.75rem; border-top: 1px solid var(--border) }
 .caption { display: flex; gap: 0.4rem; align-items: center; width: 100%; text-align: start }
 .caption:hover .title { text-decoration: underline }
+select { width: auto; margin-block: 0.3rem; font-size: 0.85rem }
 .title { flex: 1; min-width: 0 }
 .when { color: var(--tone); font-size: 0.8rem; font-weight: 600; white-space: nowrap }
 

@@ -2,6 +2,8 @@
 import icons { Icon }
 import ../rules/chains { Axis, Chain }
 import ../rules/contract { Contract }
+import ../rules/duties { EventId }
+import ../rules/rounds { Round }
 import ../rules/schedule { Entry }
 import ../rules/wording
 import ../screen
@@ -9,7 +11,8 @@ import ../screen
 const deepest_indent = 6
 
 pub view Timeline(contract: Contract) {
-  live all = chains.all(contract)
+  var chosen = Map<EventId, Round>()
+  live all = chains.all(contract, chosen: @chosen)
   live axis = Axis.covering(@all, screen.today)
 
   <section class="panel">
@@ -26,23 +29,37 @@ pub view Timeline(contract: Contract) {
         }
       </div>
       for chain in @all {
-        <ChainRows contract={contract} chain={chain} axis={@axis}/>
+        <ChainRows
+          contract={contract}
+          chain={chain}
+          axis={@axis}
+          on.choose={@chosen[chain.id] = value}
+        />
       }
     }
   </section>
 }
 
-view ChainRows(contract: Contract, chain: Chain, axis: Axis) {
+view ChainRows(contract: Contract, chain: Chain, axis: Axis, on.choose: Round) {
   <ol class="chain">
-    <li data-standing={if chain.origin.date is none { "undated" }}>
-      <button class="plain caption" on.click={screen.open_form(:event(chain.id))}>
+    <li data-standing={if chain.start() is none { "undated" }}>
+      <button class="plain caption" on.click={screen.enter_date(contract, chain.id, chain.round)}>
         <Icon name={icons.flag}/>
         <strong class="title">{chain.origin.name}</strong>
-        <span class="when">
-          {chain.origin.date.map(day => wording.date(day)) else "No date yet"}
-        </span>
+        <span class="when">{chain.start().map(day => wording.date(day)) else "No date yet"}</span>
       </button>
-      if chain.origin.date is some(day) {
+      if chain.origin.repeat is not none {
+        <select
+          aria-label="Round of {chain.origin.name}"
+          value={chain.round}
+          on.change={on.choose(value)}
+        >
+          for round in 1..=chain.origin.rounds() {
+            <option value="{round}">"Round {round} of {chain.origin.rounds()}"</option>
+          }
+        </select>
+      }
+      if chain.start() is some(day) {
         <Track axis={axis}><span class="diamond" style.left="{axis.percent(day)}%"></span></Track>
       }
     </li>

@@ -1,5 +1,8 @@
+import json
 import test_tabs { BrowserTab, css }
-import ../steps { enter_date, mark_done, open_marked_sale, open_sale }
+import ../rules/contract { Event }
+import ../rules/helpers { billing, invoiced, month_end, paying }
+import ../steps { enter_date, mark_done, open_marked_sale, open_sale, open_saved }
 
 with test_tabs
 
@@ -52,4 +55,38 @@ test "a duty that counts from a deadline is drawn from there, in the same chain"
   expect tab.texts(css(".title"))
     == ["Delivery", "Buyer: Inspect", "Buyer: Give notice", "Seller: Invoice", "Renewal"]
   expect place(tab, 1, 3, "bar") == "left:45% width:25%"
+}
+
+test "a chain starts at the round with the earliest open deadline, and another can be chosen" {
+  var contract = invoiced()
+  contract.set_needed(paying, 1, false)
+  tab = open_saved(json.encode(contract))
+  tab.click("Timeline")
+  expect tab.value("Round of Month end") == "2"
+  expect tab.texts(css(".when")) == ["Sun 28 Feb 2027", "Fri 5 Mar 2027", "Wed 31 Mar 2027"]
+  expect place(tab, 1, 1, "diamond") == "left:0%" and place(tab, 1, 3, "dot") == "left:100%"
+  tab.type("Round of Month end", "Round 12 of 12")
+  expect tab.texts(css(".when")) == ["Fri 31 Dec 2027", "Fri 7 Jan 2028", "Waiting"]
+  expect tab.count(css(".tick")) == 0
+
+  // The round that was chosen may be dropped.
+  tab.click(css(".chain li:first-child .caption"))
+  tab.type("Rounds", "3")
+  tab.click("Save")
+  expect tab.value("Round of Month end") == "2"
+}
+
+test "with no open deadline, a chain starts at round 1, and its date is the chosen round's" {
+  var contract = billing()
+  contract.change_event(month_end, Event { name: "Order", repeat: :as_it_happens([none]) })
+  tab = open_saved(json.encode(contract))
+  tab.click("Timeline")
+  expect tab.value("Round of Order") == "1"
+  tab.type("Round of Order", "Round 2 of 2")
+  tab.click(css(".chain li:first-child .caption"))
+  tab.type("Date", "2027-03-01")
+  tab.click("Save")
+  expect tab.texts(css(".when")) == ["Mon 1 Mar 2027", "Mon 8 Mar 2027", "Waiting"]
+  tab.type("Round of Order", "Round 1 of 2")
+  expect tab.texts(css(".when")) == ["No date yet", "Waiting", "Waiting"]
 }
