@@ -142,3 +142,17 @@ test "a page that's left open unfolds a round as its time comes" {
   wait(16h)
   expect listed(tab, "Supplier", "tile") == ["Tue 9 Mar 2027", "Fri 9 Apr 2027"]
 }
+
+test "a duty's form previews its next open round, and names it" {
+  tab = open_invoiced()
+  tab.click("Supplier: Invoice")
+  expect tab.texts(css(".outcome")) == ["Round 3 of 12: Due Wed 7 Apr 2027"]
+  tab.click("Cancel")
+  mark_round_done(tab, "Customer", 1, "2027-03-01")
+  tab.click("Customer: Pay")
+  expect tab.texts(css(".outcome")) == ["Round 2 of 12: Due Wed 31 Mar 2027"]
+  tab.click("Cancel")
+  tab.click(in_round("Customer", 2, "Not needed"))
+  tab.click("Customer: Pay")
+  expect tab.texts(css(".outcome")) == ["Round 3 of 12: Waiting until “Invoice” (clause 1) is done"]
+}

@@ -158,9 +158,13 @@ pub fn Draft.namesake(self, contract: Contract) -> EventId? {
   if @trigger is none { contract.event_named(@event_name) } else { none }
 }
 
-// The timing that the duty would have if it were saved now. It's none while there's no allowance
-// or no trigger has been chosen, and otherwise fails as saving would.
-pub fn Draft.preview(self, contract: Contract) -> Timing? {
+// A draft's timing in one round. If its event repeats, `rounds` is how many there are.
+pub data Preview { timing: Timing, round: Round, rounds: Round? }
+
+// The timing that the duty would have if it were saved now, in its next open round, or in round 1
+// if none is open. It's none while there's no allowance or no trigger has been chosen, and
+// otherwise fails as saving would.
+pub fn Draft.preview(self, contract: Contract) -> Preview? {
   claim if succeeds and (@direction is none or @trigger is none) { result is none }
 
   if @id is some(id)
@@ -171,7 +175,16 @@ pub fn Draft.preview(self, contract: Contract) -> Timing? {
 
   trigger = try @trigger
   if trigger.duty() is some(parent) and contract.duty(parent) is none { fail Refusal.missing }
-  schedule.timing_of(contract, trigger, try @allowance(), 1)
+  allowance = try @allowance()
+  rounds = contract.rounds(trigger)
+  var open = List<Preview>()
+  for round in 1..=(rounds else 1) {
+    if @id is some(id) and contract.record(id, round) is not none { continue }
+    open.push(Preview { timing: schedule.timing_of(contract, trigger, allowance, round), round, rounds })
+  }
+
+  open.min_by(it => (it.timing.due() is none, it.timing.due()?.day_number() else 0))
+    else Preview { timing: schedule.timing_of(contract, trigger, allowance, 1), round: 1, rounds }
 }
 
 pub fn Draft.save(self, edit contract: Contract) -> DutyId {

@@ -95,7 +95,7 @@ fn Model.save(edit self, edit contract: Contract, id: DutyId?, terms: Terms, nam
   promised = draft.preview(contract)
   saved = draft.save(edit contract)
   @rows[saved] = Row { name, terms, trigger, done_on: @rows.get(saved)?.done_on }
-  expect promised is some(timing) and timing.due() == @due(saved)
+  expect promised is some(preview) and preview.timing.due() == @due(saved)
 }
 
 fn Model.apply(edit self, edit contract: Contract, step: Step, name: Str) {

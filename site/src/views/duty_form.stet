@@ -174,15 +174,15 @@ view TakenName(contract: Contract, edit draft: Draft) {
 type Forecast = fine(Text) | refused(Text)
 
 fn forecast(contract: Contract, draft: Draft) -> Forecast {
-  timing = draft.preview(contract) catch reason {
+  preview = draft.preview(contract) catch reason {
     return :refused(wording.refusal(contract, reason))
   }
 
   gaps = draft.gaps(contract)
   if not gaps.is_empty() { return :fine("Still to fill in: {gaps.join(", ")}") }
-  :fine(
-    timing.map(it => wording.timing(contract, it)) else "Waiting for the date of {draft.event_name}"
-  )
+  found = preview else return :fine("Waiting for the date of {draft.event_name}")
+  which = found.rounds.map(total => "Round {found.round} of {total}: ") else ""
+  :fine("{which}{wording.timing(contract, found.timing)}")
 }
 
 // Says what saving would do, before it's done.
