@@ -71,6 +71,9 @@ test "the example is under way, and is only added once" {
     "Tue 9 Mar 2027", "Waiting", "Tue 2 Mar 2027",
   ]
   expect tab.texts(css(".review")) == ["2 time limits to review"]
+  expect tab.texts(css(".round, .fold")) == ["Round 1 of 5", "Show 4 more rounds"]
+  tab.click("Events")
+  expect tab.is_visible("Every year, 5 rounds")
   tab.click("All contracts")
   tab.click("Try an example")
   tab.click("All contracts")

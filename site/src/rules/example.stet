@@ -4,6 +4,7 @@ import time { Date }
 import ./contract { Contract, Event }
 import ./draft { Draft }
 import ./duties { DutyId, Trigger }
+import ./rounds { Repeat, Schedule }
 import ./spotting
 
 const text: Str = embed "example.txt"
@@ -15,7 +16,8 @@ pub fn under_way(today: Date) -> Contract {
 fn build(monday: Date) -> Contract {
   var contract = Contract("Example: the bakery’s online shop", text)
   start = contract.add_event(Event { name: "Start Date", date: monday.plus_days(-32) })
-  renewal = contract.add_event(Event { name: "Renewal Date", date: monday.plus_days(107) })
+  yearly = Repeat.scheduled(Schedule { interval: 1, period: :years, rounds: 5 })
+  renewal = contract.add_event(Event { name: "Renewal Date", date: monday.plus_days(107), repeat: yearly })
   if monday.plus_days(7) is some(day) { contract.holidays[day] = "Town festival" }
 
   materials = mark(edit contract, "1.1", trigger: :event(start))
