@@ -7,7 +7,12 @@ import ./rules/draft { Draft }
 import ./rules/duties { Duty, DutyId, EventId, Refusal }
 import ./rules/rounds { Round }
 
-pub type Form = duty(Draft) | event(EventId?) | round(EventId, Round?) | done(DutyId, Round) | details
+pub type Form =
+  | duty(Draft)
+  | event(EventId?)
+  | round(EventId, Round?)
+  | done(DutyId, Round)
+  | details
 
 pub var form: Form? = none
 

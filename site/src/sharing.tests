@@ -1,6 +1,9 @@
 import test_tabs { BrowserTab, css, open_tab }
 import ./rules/helpers { day }
-import ./steps { backup_from, enter_date, entry_ids, mark_done, open_elsewhere, open_marked_sale, open_saved, open_with_duties, paste }
+import ./steps {
+  backup_from, enter_date, entry_ids, mark_done, open_elsewhere, open_marked_sale, open_saved,
+  open_with_duties, paste,
+}
 
 with test_tabs
 

@@ -39,23 +39,29 @@ pub fn Event.date_in(self, round: Round) -> Date? {
 }
 
 spec fn only_date_differs(earlier: Event, later: Event, round: Round, day: Date?) -> Bool {
-  later.date_in(round) == day and every other: Round { other == round or later.date_in(other) == earlier.date_in(other) }
+  later.date_in(round) == day and every other: Round {
+    other == round or later.date_in(other) == earlier.date_in(other)
+  }
 }
 
 // It's none if the change can't be made.
 fn Event.after(self, change: RoundChange) -> Event? {
-  claim (result is not none) == (@repeats_as_it_happens() and match change {
-    :add(_) => @rounds() < max_rounds
-    :redate(round, _) => round <= @rounds()
-    :remove(round) => round == @rounds() and round > 1
-  })
+  claim (result is not none)
+    == (@repeats_as_it_happens() and match change {
+      :add(_) => @rounds() < max_rounds
+      :redate(round, _) => round <= @rounds()
+      :remove(round) => round == @rounds() and round > 1
+    })
 
   // It changes the one round, and every other keeps its number and its date.
   claim if result is some(changed) {
     changed.name == @name and changed.repeats_as_it_happens() and match change {
-      :add(day) => changed.rounds() == @rounds() + 1 and only_date_differs(self, changed, changed.rounds(), day)
-      :redate(round, day) => changed.rounds() == @rounds() and only_date_differs(self, changed, round, day)
-      :remove(round) => changed.rounds() == @rounds() - 1 and only_date_differs(self, changed, round, none)
+      :add(day) => changed.rounds() == @rounds() + 1
+        and only_date_differs(self, changed, changed.rounds(), day)
+      :redate(round, day) =>
+        changed.rounds() == @rounds() and only_date_differs(self, changed, round, day)
+      :remove(round) =>
+        changed.rounds() == @rounds() - 1 and only_date_differs(self, changed, round, none)
     }
   }
 
@@ -325,8 +331,15 @@ pub fn Contract.change_event(edit self, id: EventId, event: Event) {
 }
 
 pub fn Contract.change_round(edit self, id: EventId, change: RoundChange) {
-  claim if fails { identical(self, old self) } else { @events.get(id) == (old @events).get(id)?.after(change) }
-  claim succeeds == ((old @events).get(id)?.after(change) is some(changed) and (old self).records_after(id, changed.rounds()).is_empty())
+  claim if fails {
+    identical(self, old self)
+  } else {
+    @events.get(id) == (old @events).get(id)?.after(change)
+  }
+
+  claim succeeds
+    == ((old @events).get(id)?.after(change) is some(changed)
+      and (old self).records_after(id, changed.rounds()).is_empty())
   claim only_event_differs(old self, self, id)
 
   event = @events.get(id) else fail Refusal.missing

@@ -180,7 +180,11 @@ pub fn Draft.preview(self, contract: Contract) -> Preview? {
   var open = List<Preview>()
   for round in 1..=(rounds else 1) {
     if @id is some(id) and contract.record(id, round) is not none { continue }
-    open.push(Preview { timing: schedule.timing_of(contract, trigger, allowance, round), round, rounds })
+    open.push(Preview {
+      timing: schedule.timing_of(contract, trigger, allowance, round),
+      round,
+      rounds,
+    })
   }
 
   open.min_by(it => (it.timing.due() is none, it.timing.due()?.day_number() else 0))

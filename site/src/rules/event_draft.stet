@@ -5,9 +5,9 @@ import ./contract { Event }
 import ./rounds { Interval, Period, Repeat, Round, Schedule, can_keep_to_month_ends }
 
 pub table Recurrence | label: Str {
-  once | "No"
-  scheduled | "On a schedule"
-  as_it_happens | "As it happens"
+  once               | "No"
+  scheduled          | "On a schedule"
+  as_it_happens      | "As it happens"
 }
 
 pub data EventDraft {
@@ -25,15 +25,20 @@ pub fn EventDraft.of(event: Event) -> EventDraft {
   match event.repeat {
     none => plain
     some(:as_it_happens(_)) => EventDraft { ..plain, recurrence: :as_it_happens }
-    some(:scheduled(Schedule { interval, period, at_month_ends, .. })) =>
-      EventDraft { ..plain, recurrence: :scheduled, interval, period, at_month_ends }
+    some(:scheduled(Schedule { interval, period, at_month_ends, .. })) => EventDraft {
+      ..plain,
+      recurrence: :scheduled,
+      interval,
+      period,
+      at_month_ends,
+    }
   }
 }
 
 pub table Fault | message: Str {
-  interval | "The interval must be a whole number from 1 to 99."
-  rounds | "The number of rounds must be a whole number from 1 to 120."
-  too_late | "This schedule would pass the year 9999."
+  interval      | "The interval must be a whole number from 1 to 99."
+  rounds        | "The number of rounds must be a whole number from 1 to 120."
+  too_late      | "This schedule would pass the year 9999."
 }
 
 fn EventDraft.schedule(self) -> Schedule {
@@ -51,7 +56,10 @@ fn EventDraft.schedule(self) -> Schedule {
 
 // Says why it can't be saved, or none if it can.
 pub fn EventDraft.fault(self) -> Fault? {
-  if @recurrence == :scheduled { _ = @schedule() catch fault { return fault } }
+  if @recurrence == :scheduled {
+    _ = @schedule() catch fault { return fault }
+  }
+
   none
 }
 
@@ -75,7 +83,8 @@ pub fn EventDraft.event(self, saved: Event? = none) -> Event {
   repeat: Repeat? = match @recurrence {
     :once => none
     :scheduled => :scheduled(@schedule() catch _ { panic("a draft is saved only without a fault") })
-    :as_it_happens => :as_it_happens(List.filled_by((saved?.rounds() else 1) - 1, at => saved?.date_in(at + 2)))
+    :as_it_happens =>
+      :as_it_happens(List.filled_by((saved?.rounds() else 1) - 1, at => saved?.date_in(at + 2)))
   }
 
   Event { name: unicode.trim(@name), date: @date, repeat }

@@ -17,7 +17,8 @@ fn build(monday: Date) -> Contract {
   var contract = Contract("Example: the bakery’s online shop", text)
   start = contract.add_event(Event { name: "Start Date", date: monday.plus_days(-32) })
   yearly = Repeat.scheduled(Schedule { interval: 1, period: :years, rounds: 5 })
-  renewal = contract.add_event(Event { name: "Renewal Date", date: monday.plus_days(107), repeat: yearly })
+  renewal =
+    contract.add_event(Event { name: "Renewal Date", date: monday.plus_days(107), repeat: yearly })
   if monday.plus_days(7) is some(day) { contract.holidays[day] = "Town festival" }
 
   materials = mark(edit contract, "1.1", trigger: :event(start))

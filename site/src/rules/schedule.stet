@@ -184,7 +184,9 @@ pub fn entries_for(contract: Contract, party: Str) -> List<Entry> {
 
   // What isn't needed comes last.
   claim every later in 0..result.size {
-    if result[later].is_needed() { every entry in result[..later] { entry.is_needed() } }
+    if result[later].is_needed() {
+      every entry in result[..later] { entry.is_needed() }
+    }
   }
 
   keys = contract.entry_keys().filter(((id, _)) => contract.duty(id)?.party == party)

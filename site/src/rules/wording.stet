@@ -41,7 +41,9 @@ pub fn round_suffix(round: Round, rounds: Round?) -> Text {
   if rounds is some(total) { ", round {round} of {total}" } else { "" }
 }
 
-pub fn action(entry: Entry) -> Text { "{entry.duty.action}{round_suffix(entry.round, entry.rounds)}" }
+pub fn action(entry: Entry) -> Text {
+  "{entry.duty.action}{round_suffix(entry.round, entry.rounds)}"
+}
 
 pub fn entry_citation(contract: Contract, id: DutyId, round: Round) -> Text {
   "{citation(contract, id)}{round_suffix(round, contract.rounds(:due(id)))}"
@@ -141,8 +143,7 @@ pub fn refusal(contract: Contract, reason: Refusal) -> Text {
     :name_taken(id) => "Say whether you mean the event “{trigger(contract, :event(id))}”."
     :drops_records(keys) =>
       "This would drop a round that has a record: {recorded(contract, keys)}. {how_to_clear}"
-    :moves_records(keys) =>
-      "This would move records to another event's rounds: {recorded(contract, keys)}. {how_to_clear}"
+    :moves_records(keys) => "This would move records to another event's rounds: {recorded(contract, keys)}. {how_to_clear}"
     :rounds_changed => "This event's rounds have changed, perhaps in another tab."
     :missing => "Something that this needs has been removed, perhaps in another tab."
   }
@@ -152,12 +153,14 @@ pub fn refusal(contract: Contract, reason: Refusal) -> Text {
 fn recorded(contract: Contract, keys: [(DutyId, Round)]) -> Text {
   var rounds = Map<DutyId, List<Text>>()
   for (id, round) in keys { rounds.get_or_insert(id, []).push("{round}") }
-  rounds.map((id, numbers) => {
-    if contract.rounds(:due(id)) is none { return citation(contract, id) }
-    [.., last] = numbers else panic("a duty is here only for one of its rounds")
-    others = numbers[..numbers.size - 1].join(", ")
-    "{citation(contract, id)} in {if others.is_empty() { "round" } else { "rounds {others} and" }} {last}"
-  }).join(", and ")
+  rounds
+    .map((id, numbers) => {
+      if contract.rounds(:due(id)) is none { return citation(contract, id) }
+      [.., last] = numbers else panic("a duty is here only for one of its rounds")
+      others = numbers[..numbers.size - 1].join(", ")
+      "{citation(contract, id)} in {if others.is_empty() { "round" } else { "rounds {others} and" }} {last}"
+    })
+    .join(", and ")
 }
 
 // The last of the names is the duty that was being changed.

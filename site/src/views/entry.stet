@@ -64,7 +64,10 @@ pub view EntryCard(contract: Contract, outline: Outline, entry: Entry, children:
           </button>
         }
         if entry.done_on() is none {
-          <button class="small ghost" on.click={set_needed(entry.id, entry.round, not entry.is_needed())}>
+          <button
+            class="small ghost"
+            on.click={set_needed(entry.id, entry.round, not entry.is_needed())}
+          >
             if entry.is_needed() {
               <Icon name={icons.circle_slash}/>"Not needed"
             } else {
