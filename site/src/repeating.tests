@@ -1,8 +1,10 @@
 // Events that repeat, from the form to the exports.
 import json
 import test_tabs { BrowserTab, css, wait }
-import ./rules/contract { Event }
+import ./rules/contract { Contract, Event }
+import ./rules/duties { Duty }
 import ./rules/helpers { billing, day, duty, invoiced, month_end, monthly }
+import ./rules/rounds { Schedule }
 import ./steps {
   add_holiday, backup_from, entry_ids, in_round, listed, mark_round_done, open_elsewhere,
   open_saved,
@@ -155,4 +157,27 @@ test "a duty's form previews its next open round, and names it" {
   tab.click(in_round("Customer", 2, "Not needed"))
   tab.click("Customer: Pay")
   expect tab.texts(css(".outcome")) == ["Round 3 of 12: Waiting until “Invoice” (clause 1) is done"]
+}
+
+test "20 duties in 120 rounds are 20 entries on the screen, and 2,400 in the calendar file" {
+  set_time_limit(180s)
+  var contract = Contract("Sale", "1. Ann reports.")
+  weekly = Schedule { interval: 1, period: :weeks, rounds: 120 }
+  week =
+    contract.add_event(Event { name: "Week", date: day("2027-03-01"), repeat: :scheduled(weekly) })
+  for number in 1..=20 {
+    _ = contract.add_duty(Duty { ..duty(:event(week), count: 10), action: "Report {number}" })
+  }
+
+  tab = open_saved(json.encode(contract))
+
+  // Asking about layout moves this test to Chromium. The simulated browser takes minutes over it.
+  expect not tab.overflows_horizontally(css("html"))
+  expect tab.texts(css(".tile")) == List.filled(20, Text("Mon 15 Mar 2027"))
+  ids = entry_ids(tab)
+  expect ids.size == 2400 and Set.of(ids).size == 2400
+  tab.click(css(".entry:first-child button", text: "Mark done"))
+  tab.click("Save")
+  expect tab.texts(css(".tally")) == ["2399 to come · 1 done"]
+  expect tab.texts(css(".tile"))[19..] == ["Mon 22 Mar 2027"]
 }

@@ -9,6 +9,12 @@ import ../screen
 pub view Printout(contract: Contract) {
   live outline = Outline(contract.clauses)
 
+  // A printout keeps up with every change, so each duty is quoted just once for all its rounds.
+  live quotes = Map.of(
+    contract.duties.all.keys(),
+    id => (id, wording.quotation(@outline, schedule.entry_for(contract, id, 1))),
+  )
+
   <div class="printout">
     <h2>{contract.title}</h2>
     <p>"Duties as they stood on {wording.date(screen.today)}"</p>
@@ -20,7 +26,7 @@ pub view Printout(contract: Contract) {
           <div>
             <b>{wording.action(entry)}</b>
             <p>{wording.rule(contract, entry.duty)}</p>
-            <p class="excerpt">{wording.quotation(@outline, entry)}</p>
+            <p class="excerpt">{@quotes.get(entry.id) else ""}</p>
           </div>
         </div>
       }
