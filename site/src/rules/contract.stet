@@ -177,19 +177,40 @@ pub fn Contract.has_entry(self, id: DutyId, round: Round) -> Bool {
   @duties.all.has(id) and round <= (@rounds(:due(id)) else 1)
 }
 
+spec fn is_each_once(keys: [(DutyId, Round)]) -> Bool {
+  every later in 0..keys.size {
+    every earlier in 0..later { keys[earlier] != keys[later] }
+  }
+}
+
 // Every entry, by its duty and its round.
 pub fn Contract.entry_keys(self) -> List<(DutyId, Round)> {
   claim every id: DutyId {
     every round: Round { result.has((id, round)) == @has_entry(id, round) }
   }
 
-  claim every later in 0..result.size {
-    every earlier in 0..later { result[earlier] != result[later] }
-  }
+  claim is_each_once(result)
 
   var keys = List<(DutyId, Round)>()
   for id, _ in @duties.all {
-    for round in 1..=(@rounds(:due(id)) else 1) { keys.push((id, round)) }
+    invariant is_each_once(keys)
+    invariant every other: DutyId {
+      every at: Round {
+        keys.has((other, at)) == (@has_entry(other, at) and not _rest.has(other))
+      }
+    }
+
+    spec earlier = keys
+    for round in 1..=(@rounds(:due(id)) else 1) {
+      invariant is_each_once(keys)
+      invariant every other: DutyId {
+        every at: Round {
+          keys.has((other, at)) == (earlier.has((other, at)) or other == id and at < round)
+        }
+      }
+
+      keys.push((id, round))
+    }
   }
 
   keys
@@ -285,7 +306,9 @@ pub spec fn only_event_differs(earlier: Contract, later: Contract, id: EventId) 
 pub spec fn only_duty_differs(earlier: Contract, later: Contract, id: DutyId) -> Bool {
   has_same_details(earlier, later)
     and identical(later.events, earlier.events)
-    and every other: DutyId { other == id or later.duty(other) == earlier.duty(other) }
+    and every other: DutyId {
+      other == id or identical(later.duty(other), earlier.duty(other))
+    }
 }
 
 pub fn Contract.add_event(edit self, event: Event) -> EventId {
@@ -327,6 +350,13 @@ pub fn Contract.change_event(edit self, id: EventId, event: Event) {
   if not @events.has(id) { fail Refusal.missing }
   dropped = @records_after(id, event.rounds())
   if not dropped.is_empty() { fail Refusal.drops_records(dropped) }
+  prove every other, duty in @duties.all {
+    every round, _ in duty.records {
+      not dropped.has((other, round))
+        and @duties.top_of(:due(other)) == @duties.top_of(duty.trigger)
+    }
+  }
+
   @events[id] = event
 }
 
@@ -363,6 +393,7 @@ pub fn Contract.remove_event(edit self, id: EventId) {
 
   followers = @triggered_by(:event(id))
   if not followers.is_empty() { fail Refusal.needed_by(followers) }
+  prove every _, duty in @duties.all { @duties.top_of(duty.trigger) != id }
   @events.retain((other, _) => other != id)
 }
 
@@ -386,6 +417,10 @@ pub fn Contract.add_duty(edit self, duty: Duty) -> DutyId {
 
   id = DutyId(@next_id)
   if not @has_parts_of(duty) { fail Refusal.missing }
+  prove every other: DutyId { other == id or not @duties.hangs_from(other, id) } by {
+    duties.shares_chain(@duties, other, id)
+  }
+
   @duties.put(id, duty)
   @next_id += 1
   id
@@ -432,6 +467,23 @@ pub fn Contract.objection(self, id: DutyId, trigger: Trigger?) -> Refusal? {
   if holding.is_empty() { none } else { :moves_records(holding) }
 }
 
+// A duty that may move to a new event still may, once that has been added.
+pub proof fn new_event_is_as_foreseen(
+  earlier: Contract,
+  later: Contract,
+  made: EventId,
+  moved: DutyId,
+) {
+  require only_event_differs(earlier, later, made) and not later.repeats(made)
+  require earlier.objection(moved, none) is none
+  claim later.objection(moved, :event(made)) is none
+
+  if later.records_holding(moved, made).first() is some((id, round)) {
+    prove later.records_holding(moved, made).has((id, round))
+    prove earlier.records_holding(moved, none).has((id, round))
+  }
+}
+
 // The duty keeps the records that it has, whatever `duty` says of them.
 pub fn Contract.change_duty(edit self, id: DutyId, duty: Duty) {
   claim if fails {
@@ -459,7 +511,52 @@ pub fn Contract.change_duty(edit self, id: DutyId, duty: Duty) {
   records = copy (@duty(id) else fail Refusal.missing).records
   if not @has_parts_of(duty) { fail Refusal.missing }
   if @objection(id, duty.trigger) is some(refusal) { fail refusal }
+  prove every other: DutyId {
+    every round: Round {
+      if @duties.hangs_from(other, id) and @record(other, round) is not none {
+        round <= (rounds_of(duty.trigger, @duties, @events) else 1)
+      }
+    }
+  } by {
+    record_fits_new_chain(self, id, duty.trigger, other, round)
+  }
+
   @duties.put(id, Duty { ..duty, records })
+  prove every other: DutyId {
+    rounds_of(:due(other), @duties, @events)
+      == if (old @duties).hangs_from(other, id) {
+        rounds_of(duty.trigger, old @duties, @events)
+      } else {
+        rounds_of(:due(other), old @duties, @events)
+      }
+  }
+
+  prove every other, under in @duties.all {
+    every round, _ in under.records {
+      (old @duties).record(other, round) is not none
+        and (old self).has_entry(other, round)
+        and @duties.top_of(under.trigger) == @duties.top_of(:due(other))
+        and round <= (rounds_of(:due(other), @duties, @events) else 1)
+    }
+  }
+}
+
+// If no record holds a duty back, each record under it is in a round that its new chain has.
+proof fn record_fits_new_chain(
+  contract: Contract,
+  moved: DutyId,
+  trigger: Trigger,
+  id: DutyId,
+  round: Round,
+) {
+  require contract.records_holding(moved, contract.duties.top_of(trigger)).is_empty()
+  claim if contract.duties.hangs_from(id, moved) and contract.record(id, round) is not none {
+    round <= (rounds_of(trigger, contract.duties, contract.events) else 1)
+  }
+
+  duties.shares_chain(contract.duties, id, moved)
+  prove not contract.records_holding(moved, contract.duties.top_of(trigger)).has((id, round))
+  prove if contract.record(id, round) is not none { contract.has_entry(id, round) }
 }
 
 fn Contract.has_parts_of(self, duty: Duty) -> Bool {
@@ -517,7 +614,22 @@ fn Contract.set_record(edit self, id: DutyId, round: Round, record: Record?) {
     duty.records.retain((other, _) => other != round)
   }
 
+  prove every other: DutyId {
+    if @duties.hangs_from(other, id) { @duties.top_of(:due(other)) == @duties.top_of(:due(id)) }
+  } by {
+    duties.shares_chain(@duties, other, id)
+  }
+
   @duties.put(id, duty)
+  prove every other: DutyId {
+    @duties.top_of(:due(other)) == (old @duties).top_of(:due(other))
+  }
+
+  prove every other, kept in @duties.all {
+    @duties.top_of(kept.trigger) == @duties.top_of(:due(other))
+      and (old @duties).top_of(kept.trigger) == (old @duties).top_of(:due(other))
+      and rounds_of(kept.trigger, @duties, @events) == rounds_of(kept.trigger, old @duties, @events)
+  }
 }
 
 pub fn Contract.set_done(edit self, id: DutyId, round: Round, day: Date?) {
@@ -563,7 +675,15 @@ pub fn Contract.reopen_after(edit self, last_day: Date) -> List<(DutyId, Round)>
 
   ahead =
     @recorded().filter(((id, round)) => @record(id, round) is some(:done(day)) and day > last_day)
-  for (id, round) in ahead {
+  for at, (id, round) in ahead {
+    invariant only_records_differ(old self, self)
+    invariant every other: DutyId {
+      every its: Round {
+        @record(other, its)
+          == if ahead[..at].has((other, its)) { none } else { (old self).record(other, its) }
+      }
+    }
+
     _ = @set_record(id, round, none) catch _ { panic("an entry can always be reopened") }
   }
 

@@ -2,7 +2,7 @@
 import unicode
 import ./allowance { Allowance, Count, Unit }
 import ./calendar { Direction }
-import ./contract { Contract, Event, has_same_details }
+import ./contract { Contract, Event, has_same_details, new_event_is_as_foreseen }
 import ./duties { Duty, DutyId, EventId, Refusal, Trigger }
 import ./limits { Limit }
 import ./marks { Mark, Pen, Span }
@@ -261,7 +261,11 @@ pub fn Draft.save(self, edit contract: Contract) -> DutyId {
 
   // The form asks about this, but another tab may have added the event since.
   if @namesake(contract) is some(taken) { fail Refusal.name_taken(taken) }
-  if @id is some(id) and contract.objection(id, @trigger) is some(refusal) { fail refusal }
+
+  // Records may hold a duty back from a new event, which mustn't be left behind either.
+  if @trigger is none and @id is some(id) and contract.objection(id, none) is some(refusal) {
+    fail refusal
+  }
 
   trigger =
     @trigger else Trigger.event(contract.add_event(Event { name: unicode.trim(@event_name) }))
@@ -275,6 +279,12 @@ pub fn Draft.save(self, edit contract: Contract) -> DutyId {
   }
 
   id = @id else return contract.add_duty(duty)
+  prove every made: EventId {
+    if @trigger is none and trigger == :event(made) { contract.objection(id, trigger) is none }
+  } by {
+    new_event_is_as_foreseen(old contract, contract, made, id)
+  }
+
   contract.change_duty(id, duty)
   id
 }

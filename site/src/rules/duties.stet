@@ -136,6 +136,10 @@ pub fn Duties.chain(self, id: DutyId) -> List<DutyId> {
 
 // The event at the top of a trigger's chain. It's none if the trigger is a duty that isn't here.
 pub spec fn Duties.top_of(self, trigger: Trigger) -> EventId? {
+  claim if result is some(event) and trigger != :event(event) {
+    any _, duty in @all { duty.trigger == :event(event) }
+  }
+
   decreases if trigger.duty() is some(id) { @depth(id) + 1 } else { 0 }
 
   match trigger {
@@ -147,12 +151,47 @@ pub spec fn Duties.top_of(self, trigger: Trigger) -> EventId? {
 pub fn Duties.origin(self, trigger: Trigger) -> EventId? {
   claim terminates
   claim result == @top_of(trigger)
-  decreases if trigger.duty() is some(id) { @depth(id) + 1 } else { 0 }
 
-  match trigger {
-    :event(id) => id
-    :done(id) | :due(id) => @origin((try @all.get(id)).trigger)
+  var above = trigger
+  loop {
+    invariant @top_of(above) == @top_of(trigger)
+    decreases if above.duty() is some(id) { @depth(id) + 1 } else { 0 }
+
+    match above {
+      :event(id) => return id
+      :done(id) | :due(id) => above = (try @all.get(id)).trigger
+    }
   }
+}
+
+// A duty is in the same chain as any that it hangs from.
+pub proof fn shares_chain(duties: Duties, id: DutyId, above: DutyId) {
+  claim if duties.hangs_from(id, above) and id != above {
+    duties.top_of(:due(id)) == duties.top_of(:due(above))
+      and any _, duty in duties.all { duty.trigger.duty() == above }
+  }
+
+  decreases duties.depth(id)
+
+  if duties.parent(id) is some(parent) { shares_chain(duties, parent, above) }
+}
+
+// A change to one duty can take only that duty, and those under it, to another chain.
+proof fn chain_after_change(earlier: Duties, later: Duties, changed: DutyId, id: DutyId) {
+  require every other: DutyId {
+    other == changed or identical(later.all.get(other), earlier.all.get(other))
+  }
+
+  claim later.top_of(:due(id))
+    == if earlier.hangs_from(id, changed) {
+      later.top_of(:due(changed))
+    } else {
+      earlier.top_of(:due(id))
+    }
+
+  decreases earlier.depth(id)
+
+  if earlier.parent(id) is some(parent) { chain_after_change(earlier, later, changed, parent) }
 }
 
 // However the duties were added, changed or loaded, none of them ends up waiting for itself.
@@ -188,14 +227,35 @@ pub fn Duties.objection(self, id: DutyId, trigger: Trigger) -> Refusal? {
 pub fn Duties.put(edit self, id: DutyId, duty: Duty) {
   claim fails == ((old self).objection(id, duty.trigger) is not none)
   claim if fails refusal { (old self).objection(id, duty.trigger) == refusal }
-  claim if fails { identical(self, old self) } else { @all.get(id) == duty }
-  claim every other: DutyId { other == id or @all.get(other) == (old @all).get(other) }
+  claim if fails { identical(self, old self) } else { identical(@all.get(id), some(duty)) }
+  claim every other: DutyId {
+    other == id or identical(@all.get(other), (old @all).get(other))
+  }
+
+  // It takes those under it along to its trigger's chain, and no others.
+  claim if succeeds {
+    every other: DutyId {
+      @top_of(:due(other)) == (old self).top_of(
+        if (old self).hangs_from(other, id) { duty.trigger } else { :due(other) }
+      )
+    }
+  }
 
   if @objection(id, duty.trigger) is some(refusal) { fail refusal }
   depth = if duty.trigger.duty() is some(parent) { @depth(parent) + 1 } else { 0 }
   @depths = @shifted_depths(id, depth - @depth(id))
   @depths[id] = depth
   @all[id] = duty
+  prove every other: DutyId {
+    @top_of(:due(other))
+      == if (old self).hangs_from(other, id) {
+        @top_of(:due(id))
+      } else {
+        (old self).top_of(:due(other))
+      }
+  } by {
+    chain_after_change(old self, self, id, other)
+  }
 }
 
 // Whatever hangs from a duty moves up or down with it.
@@ -221,10 +281,22 @@ pub fn Duties.remove(edit self, id: DutyId) {
   }
 
   claim if fails { identical(self, old self) } else { not @all.has(id) }
-  claim every other: DutyId { other == id or @all.get(other) == (old @all).get(other) }
+  claim every other: DutyId {
+    other == id or identical(@all.get(other), (old @all).get(other))
+  }
+
+  claim every other: DutyId {
+    other == id or @top_of(:due(other)) == (old self).top_of(:due(other))
+  }
 
   followers = @all.keys().filter(other => @parent(other) == id)
   if not followers.is_empty() { fail Refusal.needed_by(followers) }
   @all.retain((other, _) => other != id)
   @depths.retain((other, _) => other != id)
+  prove every other: DutyId {
+    other == id or @top_of(:due(other)) == (old self).top_of(:due(other))
+  } by {
+    shares_chain(old self, other, id)
+    chain_after_change(old self, self, id, other)
+  }
 }

@@ -2,7 +2,7 @@
 import time { Date }
 import ./allowance { Allowance }
 import ./clauses { Clause }
-import ./contract { Contract }
+import ./contract { Contract, only_record_differs }
 import ./duties { Duty, DutyId, Record, Trigger }
 import ./rounds { Round }
 
@@ -132,6 +132,26 @@ pub spec fn Entry.belongs_to(self, contract: Contract) -> Bool {
 
 pub spec fn due_date(contract: Contract, id: DutyId, round: Round) -> Date? {
   date_of(contract, :due(id), round)
+}
+
+// A record in one round never dates, moves or closes an entry in another.
+pub proof fn rounds_are_apart(
+  earlier: Contract,
+  later: Contract,
+  marked: DutyId,
+  marked_round: Round,
+  id: DutyId,
+  round: Round,
+) {
+  require only_record_differs(earlier, later, marked, marked_round) and round != marked_round
+  claim due_date(later, id, round) == due_date(earlier, id, round)
+  claim is_known(later, :due(id), round) == is_known(earlier, :due(id), round)
+  claim later.record(id, round) == earlier.record(id, round)
+  decreases earlier.duties.depth(id)
+
+  if earlier.duties.parent(id) is some(parent) {
+    rounds_are_apart(earlier, later, marked, marked_round, parent, round)
+  }
 }
 
 pub fn entry_for(contract: Contract, id: DutyId, round: Round) -> Entry {

@@ -22,7 +22,7 @@ pub fn Shelf.new() -> Shelf { Shelf {} }
 
 spec fn only_contract_differs(earlier: Shelf, later: Shelf, id: Int) -> Bool {
   later.unreadable == earlier.unreadable and every other: Int {
-    other == id or later.contracts.get(other) == earlier.contracts.get(other)
+    other == id or identical(later.contracts.get(other), earlier.contracts.get(other))
   }
 }
 
