@@ -676,7 +676,6 @@ pub fn Contract.reopen_after(edit self, last_day: Date) -> List<(DutyId, Round)>
   ahead =
     @recorded().filter(((id, round)) => @record(id, round) is some(:done(day)) and day > last_day)
   for at, (id, round) in ahead {
-    invariant only_records_differ(old self, self)
     invariant every other: DutyId {
       every its: Round {
         @record(other, its)

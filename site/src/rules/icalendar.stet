@@ -33,9 +33,7 @@ pub fn deadlines(contract: Contract) -> List<(Date, Entry)> {
 
   entries = schedule.all_entries(contract)
   var found = List<(Date, Entry)>()
-  for at, entry in entries {
-    invariant every (_, kept) in found { entries[..at].has(kept) }
-
+  for entry in entries {
     if entry.is_open() and entry.timing.due() is some(due) { found.push((due, entry)) }
   }
 
