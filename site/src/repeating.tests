@@ -60,7 +60,7 @@ test "the exports cover every round, and name it" {
 test "a backup's done date that hasn't come reopens just that round, which is named" {
   tab = open_elsewhere(backup_from(open_invoiced()).replace("2027-03-01", "2027-06-01"))
   expect tab.is_visible(
-    "This backup has done dates that haven't come yet. They're left out for “Invoice” (clause 1), round 2 of 12."
+    "This backup has done dates that haven't come yet. They're left out for “Invoice” (clause 1) in round 2."
   )
   expect tab.texts(css(".tally")) == ["11 to come · 1 done", "1 to come · 11 waiting"]
   expect listed(tab, "Supplier", "round")[0] == "Round 2 of 12"

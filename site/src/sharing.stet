@@ -58,7 +58,7 @@ fn add_backup(take contract: Contract) {
   reopened = contract.reopen_after(time.date(Clock.now() + furthest_ahead))
   desk.add(contract)
   if reopened.is_empty() { return }
-  names = reopened.map(((id, round)) => wording.entry_citation(contract, id, round)).join("; ")
+  names = wording.entries(contract, reopened)
   message = "This backup has done dates that haven't come yet. They're left out for {names}."
   toasts.show(message, kind: :warning, duration: 0s)
 }

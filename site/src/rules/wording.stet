@@ -45,10 +45,6 @@ pub fn action(entry: Entry) -> Text {
   "{entry.duty.action}{round_suffix(entry.round, entry.rounds)}"
 }
 
-pub fn entry_citation(contract: Contract, id: DutyId, round: Round) -> Text {
-  "{citation(contract, id)}{round_suffix(round, contract.rounds(:due(id)))}"
-}
-
 pub fn quotation(outline: Outline, entry: Entry) -> Text {
   // An export has all that the screen quotes, and says which clause it's from.
   claim result.starts_with("“{marks.plain_text(outline.quote(entry.duty.clause))}”")
@@ -142,15 +138,16 @@ pub fn refusal(contract: Contract, reason: Refusal) -> Text {
     }
     :name_taken(id) => "Say whether you mean the event “{trigger(contract, :event(id))}”."
     :drops_records(keys) =>
-      "This would drop a round that has a record: {recorded(contract, keys)}. {how_to_clear}"
-    :moves_records(keys) => "This would move records to another event's rounds: {recorded(contract, keys)}. {how_to_clear}"
+      "This would drop a round that has a record: {entries(contract, keys)}. {how_to_clear}"
+    :moves_records(keys) =>
+      "This would move records to another event's rounds: {entries(contract, keys)}. {how_to_clear}"
     :rounds_changed => "This event's rounds have changed, perhaps in another tab."
     :missing => "Something that this needs has been removed, perhaps in another tab."
   }
 }
 
 // Cites each of these duties once, with its rounds.
-fn recorded(contract: Contract, keys: [(DutyId, Round)]) -> Text {
+pub fn entries(contract: Contract, keys: [(DutyId, Round)]) -> Text {
   var rounds = Map<DutyId, List<Text>>()
   for (id, round) in keys { rounds.get_or_insert(id, []).push("{round}") }
   rounds

@@ -56,7 +56,7 @@ pub view DoneForm(contract: Contract, id: DutyId, round: Round) {
     can_save={@day is not none and not @is_ahead}
     on.save={save_done(id, round, @day)}
   >
-    <p>{wording.entry_citation(contract, id, round)}</p>
+    <p>{wording.citation(contract, id)}{wording.round_suffix(round, contract.rounds(:due(id)))}</p>
     <Follow saved={@offered} field={edit @day}/>
     <DateField label="Done on" day={edit @day}/>
     if @is_ahead {
