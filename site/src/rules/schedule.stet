@@ -118,9 +118,22 @@ pub data Entry {
 
 pub fn Entry.key(self) -> (DutyId, Round) { (@id, @round) }
 pub fn Entry.record(self) -> Record? { @duty.records.get(@round) }
-pub fn Entry.is_open(self) -> Bool { @record() is none }
 pub fn Entry.is_needed(self) -> Bool { @record() != Record.not_needed }
-pub fn Entry.done_on(self) -> Date? { @duty.done_on(@round) }
+
+pub fn Entry.is_open(self) -> Bool {
+  // The claims on lists and calendars rest on this. Only its own round's record closes an entry.
+  claim result == not @duty.records.has(@round)
+
+  @record() is none
+}
+
+pub fn Entry.done_on(self) -> Date? {
+  claim every day: Date {
+    (result == day) == (@duty.records.get(@round) == Record.done(day))
+  }
+
+  @duty.done_on(@round)
+}
 
 // Whether it has one of this contract's duties, with that duty's own clause, and its deadline in
 // this round.
