@@ -6,6 +6,7 @@ import ./contract { Contract, Event, has_same_details, new_event_is_as_foreseen 
 import ./duties { Duty, DutyId, EventId, Refusal, Trigger }
 import ./limits { Limit }
 import ./marks { Mark, Pen, Span }
+import ./moving { OnDayOff }
 import ./rounds { Round }
 import ./schedule { Timing }
 
@@ -20,17 +21,19 @@ pub data Draft {
   direction: Direction? = none,
   // A direction that was read from a limit's words goes with them, but one that was chosen stays.
   is_direction_read: Bool = false,
+  on_day_off: OnDayOff = :leave,
   // With no trigger, the duty counts from a new event called `event_name`.
   trigger: Trigger? = none,
   event_name: Text = "",
   marks: List<Mark> = [],
 }
 
-// Whether the duty has this draft's time allowance, clause and highlights.
+// Whether the duty has this draft's time allowance, choice for a day off, clause and highlights.
 spec fn Draft.gives_terms_of(self, duty: Duty) -> Bool {
   @count == duty.allowance.count
     and @unit == duty.allowance.unit
     and @direction == duty.allowance.direction
+    and @on_day_off == duty.on_day_off
     and @clause == duty.clause
     and @marks == duty.marks
 }
@@ -40,10 +43,22 @@ pub fn Draft.of(id: DutyId, duty: Duty, words: [Text]) -> Draft {
   claim result.id == id and result.gives_terms_of(duty) and result.trigger == duty.trigger
   claim result.party == duty.party and result.action == duty.action
 
-  Duty { party, action, trigger, clause, marks, .. } = duty
+  Duty { party, action, trigger, on_day_off, clause, marks, .. } = duty
   Allowance { count, unit, direction } = duty.allowance
   is_direction_read = highlighted_limit(marks, words)?.direction == direction
-  Draft { id, clause, party, action, count, unit, direction, is_direction_read, trigger, marks }
+  Draft {
+    id,
+    clause,
+    party,
+    action,
+    count,
+    unit,
+    direction,
+    is_direction_read,
+    on_day_off,
+    trigger,
+    marks,
+  }
 }
 
 fn highlighted_limit(highlights: [Mark], words: [Text]) -> Limit? {
@@ -62,6 +77,9 @@ pub fn Draft.erase(edit self, pen: Pen) { @marks.retain(mark => mark.pen != pen)
 pub fn Draft.mark(edit self, pen: Pen, span: Span, words: [Text]) {
   // A pen never chooses a trigger.
   claim @trigger is none or @trigger == old @trigger
+
+  // Nor does it choose a move, or take one back.
+  claim @on_day_off == old @on_day_off
 
   @erase(pen)
   @marks.push(Mark { pen, span })
@@ -181,14 +199,17 @@ pub fn Draft.preview(self, contract: Contract) -> Preview? {
   for round in 1..=(rounds else 1) {
     if @id is some(id) and contract.record(id, round) is not none { continue }
     open.push(Preview {
-      timing: schedule.timing_of(contract, trigger, allowance, round),
+      timing: schedule.timing_of(contract, trigger, allowance, @on_day_off, round),
       round,
       rounds,
     })
   }
 
-  open.min_by(it => (it.timing.due() is none, it.timing.due()?.day_number() else 0))
-    else Preview { timing: schedule.timing_of(contract, trigger, allowance, 1), round: 1, rounds }
+  open.min_by(it => (it.timing.due() is none, it.timing.due()?.day_number() else 0)) else Preview {
+    timing: schedule.timing_of(contract, trigger, allowance, @on_day_off, 1),
+    round: 1,
+    rounds,
+  }
 }
 
 pub fn Draft.save(self, edit contract: Contract) -> DutyId {
@@ -274,6 +295,7 @@ pub fn Draft.save(self, edit contract: Contract) -> DutyId {
     action: unicode.trim(@action),
     trigger,
     allowance,
+    on_day_off: @on_day_off,
     clause: @clause,
     marks: @marks,
   }

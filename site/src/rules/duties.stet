@@ -3,6 +3,7 @@ import json { Json }
 import time { Date }
 import ./allowance { Allowance }
 import ./marks { Mark }
+import ./moving { OnDayOff }
 import ./rounds { Round }
 
 pub type DutyId = distinct Int
@@ -29,6 +30,7 @@ pub data Duty {
   action: Text,
   trigger: Trigger,
   allowance: Allowance,
+  on_day_off: OnDayOff = :leave,
   // The position of its clause in the contract.
   clause: Size,
   marks: List<Mark> = [],
@@ -50,6 +52,8 @@ pub data SavedDuty {
   marks: List<Mark> = [],
   done_on: Date? = none,
   other_records: Map<Round, Record>? = none,
+  // This is left out unless a move was chosen, for the same reason.
+  on_day_off: OnDayOff? = none,
 }
 
 pub SavedDuty is Json
@@ -60,18 +64,31 @@ pub Duty is StandIn {
     done_on = @done_on(1)
     others = @records.filter((round, _) => round > 1 or done_on is none)
     other_records = if others.is_empty() { none } else { others }
-    SavedDuty { party, action, trigger, allowance, clause, marks, done_on, other_records }
+    on_day_off = if @on_day_off == :leave { none } else { some(@on_day_off) }
+    SavedDuty {
+      party,
+      action,
+      trigger,
+      allowance,
+      clause,
+      marks,
+      done_on,
+      other_records,
+      on_day_off,
+    }
   }
 
   fn from_stand_in(take saved: SavedDuty) -> Duty? {
-    SavedDuty { party, action, trigger, allowance, clause, marks, done_on, other_records } = saved
+    SavedDuty { party, action, trigger, allowance, clause, marks, done_on, other_records, .. } =
+      saved
     var records = other_records else Map()
     if done_on is some(day) {
       if records.has(1) { return none }
       records[1] = :done(day)
     }
 
-    Duty { party, action, trigger, allowance, clause, marks, records }
+    on_day_off = saved.on_day_off else OnDayOff.leave
+    Duty { party, action, trigger, allowance, on_day_off, clause, marks, records }
   }
 }
 

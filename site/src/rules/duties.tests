@@ -44,10 +44,16 @@ test "a done date that an earlier version saved is round 1's, and is saved as it
     + `"clause":0,"marks":[],"done_on":"2027-02-03"}`
   found = json.decode<Duty>(saved)
   expect found.records.size == 1 and found.done_on(1) == day("2027-02-03")
+  expect found.on_day_off == :leave
   expect json.encode(found) == saved
 }
 
 test "a duty's records read back in their own rounds" (records: Map<Round, Record>) {
   written = Duty { ..duty(signing), records }
+  expect json.decode<Duty>(json.encode(written)) == written
+}
+
+test "a duty's choice for a day off reads back" (on_day_off: OnDayOff) {
+  written = Duty { ..duty(signing), on_day_off }
   expect json.decode<Duty>(json.encode(written)) == written
 }

@@ -4,22 +4,23 @@ import ./allowance { Allowance }
 import ./clauses { Clause }
 import ./contract { Contract, only_record_differs }
 import ./duties { Duty, DutyId, Record, Trigger }
+import ./moving { Move, OnDayOff }
 import ./rounds { Round }
 
 pub type Timing =
-  | dated(start: Date, due: Date)
+  | dated(start: Date, due: Date, move: Move)
   // The trigger whose date has to be entered, which may be further up the chain.
   | waiting(cause: Trigger)
-  // The count leaves the years 0 to 9999.
+  // The count, or the move off a day off, leaves the years 0 to 9999.
   | off_calendar
 
 pub fn Timing.due(self) -> Date? {
   claim match self {
-    :dated(_, due) => result == due
+    :dated(_, due, _) => result == due
     :waiting(_) | :off_calendar => result is none
   }
 
-  if self is :dated(_, due) { due } else { none }
+  if self is :dated(_, due, _) { due } else { none }
 }
 
 // Whether a trigger leads back, in this round, to a date that the reader entered or scheduled.
@@ -42,7 +43,8 @@ spec fn date_of(contract: Contract, trigger: Trigger, round: Round) -> Date? {
     :done(id) => (try contract.duty(id)).done_on(round)
     :due(id) => {
       duty = try contract.duty(id)
-      duty.allowance.deadline(try date_of(contract, duty.trigger, round), contract.holidays)
+      start = try date_of(contract, duty.trigger, round)
+      moving.deadline(duty.allowance, duty.on_day_off, start, contract.holidays)?.due
     }
   }
 }
@@ -62,6 +64,7 @@ pub fn timing_of(
   contract: Contract,
   trigger: Trigger,
   allowance: Allowance,
+  on_day_off: OnDayOff,
   round: Round,
 ) -> Timing {
   require if trigger.duty() is some(id) { contract.duties.all.has(id) } else { true }
@@ -75,11 +78,13 @@ pub fn timing_of(
 
   claim if result is :waiting(cause) { cause == source_of(contract, trigger) }
 
-  // A date is never a guess. It's counted from the trigger's own date, with the listed holidays.
+  // A date is never a guess. It's counted from the trigger's own date, with the listed holidays,
+  // and then moved by this duty's choice alone.
   claim match date_of(contract, trigger, round) {
-    none => result is not :dated(_, _)
-    some(start) => if allowance.deadline(start, contract.holidays) is some(due) {
-      result == :dated(start, due)
+    none => result is not :dated(_, _, _)
+    some(start) => if moving.deadline(allowance, on_day_off, start, contract.holidays)
+        is some(found) {
+      result == :dated(start, found.due, found.move)
     } else {
       result == :off_calendar
     }
@@ -92,13 +97,14 @@ pub fn timing_of(
     :done(id) => duty_in(contract, id).done_on(round)
     :due(id) => {
       duty = duty_in(contract, id)
-      above = timing_of(contract, duty.trigger, duty.allowance, round)
+      above = timing_of(contract, duty.trigger, duty.allowance, duty.on_day_off, round)
       some(above.due() else return above)
     }
   }
 
   start = known else return :waiting(trigger)
-  :dated(start, allowance.deadline(start, contract.holidays) else return :off_calendar)
+  found = moving.deadline(allowance, on_day_off, start, contract.holidays) else return :off_calendar
+  :dated(start, found.due, found.move)
 }
 
 fn duty_in(contract: Contract, id: DutyId) -> read Duty {
@@ -171,11 +177,13 @@ pub fn entry_for(contract: Contract, id: DutyId, round: Round) -> Entry {
   claim result.id == id and contract.duty(id) == result.duty
   claim result.round == round and result.rounds == contract.rounds(:due(id))
   claim contract.clauses.get(result.duty.clause) == result.clause
-  claim result.timing == timing_of(contract, result.duty.trigger, result.duty.allowance, round)
+  claim result.timing == timing_of(
+    contract, result.duty.trigger, result.duty.allowance, result.duty.on_day_off, round,
+  )
   claim result.belongs_to(contract)
 
   duty = duty_in(contract, id)
-  timing = timing_of(contract, duty.trigger, duty.allowance, round)
+  timing = timing_of(contract, duty.trigger, duty.allowance, duty.on_day_off, round)
   rounds = contract.rounds(:due(id))
   Entry { id, round, rounds, duty, timing, clause: contract.clauses[duty.clause] }
 }
@@ -232,8 +240,8 @@ pub type Standing = overdue | soon | later | undated | done | not_needed
 
 pub fn Entry.standing(self, today: Date) -> Standing {
   // A missed deadline always shows, and nothing else is called overdue.
-  claim (result == :overdue) == (@is_open() and @timing is :dated(_, due) and due < today)
-  claim (result == :undated) == (@is_open() and @timing is not :dated(_, _))
+  claim (result == :overdue) == (@is_open() and @timing is :dated(_, due, _) and due < today)
+  claim (result == :undated) == (@is_open() and @timing is not :dated(_, _, _))
   claim (result == :done) == (@done_on() is not none)
   claim (result == :not_needed) == (@record() == Record.not_needed)
 

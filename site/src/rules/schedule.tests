@@ -1,6 +1,6 @@
 import ./contract { Event }
 import ./duties { EventId }
-import ./helpers { billing, day, duty, invoicing, month_end, paying }
+import ./helpers { billing, day, duty, invoicing, month_end, paying, term }
 import ./rounds { Repeat }
 
 const delivery = EventId(1)
@@ -43,7 +43,8 @@ test "a deadline is never taken for the day that a duty was done" {
 test "a holiday moves every deadline down the chain" {
   var contract = sale(day("2027-01-04"))
   contract.holidays[day("2027-01-06")] = "Epiphany"
-  expect entry_for(contract, remind, 1).timing == :dated(day("2027-01-19"), day("2027-01-15"))
+  expect entry_for(contract, remind, 1).timing
+    == :dated(day("2027-01-19"), day("2027-01-15"), :unmoved)
 }
 
 expect entry_for(sale(day("9999-12-30")), remind, 1).timing == :off_calendar
@@ -94,4 +95,37 @@ test "a round with no date waits, and rounds are listed by deadline whatever the
   contract.change_event(month_end, Event { name: "Order", date: day("2027-02-01"), repeat })
   expect entries_for(contract, "Supplier").map(entry => entry.round) == [3, 1, 2]
   expect entry_for(contract, invoicing, 2).timing == :waiting(:event(month_end))
+}
+
+test "a duty counts from the day that its trigger was moved to, and moves only by its own choice" {
+  var contract = Contract("Sale", "1. Ann pays, and Bo sends a receipt.")
+  billed = contract.add_event(Event { name: "Invoice", date: day("2027-02-05") })
+  pay = contract.add_duty(Duty {
+    ..term("Ann", "Pay", 30, :days, :event(billed)),
+    on_day_off: :next,
+  })
+
+  receipt = term("Bo", "Send a receipt", 5, :days, :due(pay))
+  left = contract.add_duty(receipt)
+  moved = contract.add_duty(Duty { ..receipt, on_day_off: :next })
+  (monday, saturday) = (day("2027-03-08"), day("2027-03-13"))
+  expect entry_for(contract, pay, 1).timing
+    == :dated(day("2027-02-05"), monday, :moved_from(day("2027-03-07")))
+  expect entry_for(contract, left, 1).timing == :dated(monday, saturday, :unmoved)
+  expect entry_for(contract, moved, 1).timing
+    == :dated(monday, day("2027-03-15"), :moved_from(saturday))
+}
+
+test "a done date on a day off stays, and is counted from" {
+  var contract = Contract("Sale", "1. Ann pays, and Bo sends a receipt.")
+  billed = contract.add_event(Event { name: "Invoice" })
+  pay = contract.add_duty(Duty {
+    ..term("Ann", "Pay", 30, :days, :event(billed)),
+    on_day_off: :next,
+  })
+
+  receipt = contract.add_duty(term("Bo", "Send a receipt", 5, :days, :done(pay)))
+  contract.set_done(pay, 1, day("2027-02-27"))
+  expect entry_for(contract, receipt, 1).timing
+    == :dated(day("2027-02-27"), day("2027-03-04"), :unmoved)
 }

@@ -28,8 +28,9 @@ pub fn unmarked(contract: Contract, clause: Size) -> List<Limit> {
 }
 
 pub fn suggest(contract: Contract, clause: Size, limit: Limit) -> Draft {
-  // Only the reader chooses a trigger.
+  // Only the reader chooses a trigger, or a move off a day off.
   claim result.trigger is none
+  claim result.on_day_off == :leave
   claim if limit.may_be_earliest { result.count is none }
 
   words = contract.clauses[clause].words()

@@ -80,7 +80,7 @@ pub fn repeat(how: Repeat) -> Text {
 
 pub fn timing(contract: Contract, found: Timing) -> Text {
   match found {
-    :dated(_, due) => "Due {date(due)}"
+    :dated(_, due, _) => "Due {date(due)}"
     :waiting(:event(id)) => "Waiting for the date of {trigger(contract, :event(id))}"
     :waiting(cause) => "Waiting until {trigger(contract, cause)}"
     :off_calendar => "No date, because the count runs off the calendar"
@@ -115,7 +115,7 @@ pub fn tally(entries: [Entry], today: Date) -> Text {
   counts.map((word, count) => "{count} {word}").join(" · ")
 }
 
-// A deadline is never moved off a weekend or a holiday, since only the contract can allow that.
+// The warning for a deadline that has been left on a weekend or a holiday.
 pub fn day_off(due: Date, holidays: Holidays) -> Text {
   day_before = Allowance { count: 1, unit: :working_days, direction: :before }
   safe = day_before.deadline(due, holidays) else return "Not a working day."

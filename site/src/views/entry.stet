@@ -20,7 +20,7 @@ fn set_needed(id: DutyId, round: Round, is_needed: Bool) {
 pub view EntryCard(contract: Contract, outline: Outline, entry: Entry, children: view()) {
   var shows_count = false
   live unit = entry.duty.allowance.unit
-  live has_count = entry.timing is :dated(start, due) and counting.can_show(start, due, @unit)
+  live has_count = entry.timing is :dated(start, due, _) and counting.can_show(start, due, @unit)
 
   <li class="entry" data-round={entry.round} data-standing={entry.standing(screen.today)}>
     <DateTile entry={entry}/>
@@ -34,7 +34,7 @@ pub view EntryCard(contract: Contract, outline: Outline, entry: Entry, children:
       </header>
       <p class="rule">
         {wording.rule(contract, entry.duty)}
-        if entry.timing is :dated(start, _) { " on {wording.date(start)}" }
+        if entry.timing is :dated(start, _, _) { " on {wording.date(start)}" }
       </p>
       if entry.is_open()
           and entry.timing.due() is some(due)
@@ -89,7 +89,7 @@ pub view EntryCard(contract: Contract, outline: Outline, entry: Entry, children:
           </button>
         }
       </div>
-      if @has_count and @shows_count and entry.timing is :dated(start, due) {
+      if @has_count and @shows_count and entry.timing is :dated(start, due, _) {
         <Count squares={counting.squares(start, due, @unit, contract.holidays)} due={due}/>
       }
       children()

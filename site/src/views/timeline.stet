@@ -81,13 +81,13 @@ view DutyRow(entry: Entry, depth: Size, axis: Axis) {
       <span class="when">
         match entry.timing {
           _ if not entry.is_needed() => "Not needed"
-          :dated(_, due) => "{wording.date(due)}"
+          :dated(_, due, _) => "{wording.date(due)}"
           :waiting(_) => "Waiting"
           :off_calendar => "No date"
         }
       </span>
     </button>
-    if entry.timing is :dated(start, due) {
+    if entry.timing is :dated(start, due, _) {
       (from, to) = (axis.percent(start), axis.percent(due))
       <Track axis={axis}>
         <span class="bar" style.left="{min(from, to)}%" style.width="{(to - from).abs()}%"></span>
