@@ -154,8 +154,12 @@ const forms: List<Form> = [
   Form {
     opener: "Seller: Invoice",
     entries: [
-      ("Action", "Bill"), ("Time allowed", "7"), ("Unit", "weeks"), ("Direction", "before"),
+      ("Action", "Bill"),
+      ("Time allowed", "7"),
+      ("Unit", "weeks"),
+      ("Direction", "before"),
       ("Trigger", "Renewal"),
+      ("If it lands on a day off", "Move it to the next working day"),
     ],
   },
 ]

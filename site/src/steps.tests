@@ -111,8 +111,8 @@ pub fn add_holiday(tab: BrowserTab, first: Str, last: Str = "") {
   tab.click("Duties")
 }
 
-pub fn open_elsewhere(backup: Str, zone: Str = "UTC") -> BrowserTab {
-  tab = open_blank_tab(browser: "laptop")
+pub fn open_elsewhere(backup: Str, zone: Str = "UTC", browser: Str = "laptop") -> BrowserTab {
+  tab = open_blank_tab(browser: browser)
   tab.set_time_zone(zone)
   tab.visit("/")
   tab.add_file("sale.json", "application/json", backup.bytes)

@@ -8,6 +8,7 @@ import ../rules/calendar { Direction }
 import ../rules/contract { Contract }
 import ../rules/draft { Draft }
 import ../rules/duties { DutyId, EventId, Trigger }
+import ../rules/moving { OnDayOff }
 import ../rules/wording
 import ../screen
 import ./following { Follow }
@@ -32,6 +33,7 @@ pub view DutyForm(contract: Contract, initial: Draft) {
         <label><mark data-pen="action">"Action"</mark> <input value={edit @draft.action}/></label>
         <AllowanceFields draft={edit @draft}/>
         <TriggerFields contract={contract} draft={edit @draft}/>
+        <DayOffField choice={edit @draft.on_day_off}/>
       </div>
       if initial.id is some(id) and contract.duty(id) is some(duty) {
         saved = Draft.of(id, duty, contract.clauses[duty.clause].words())
@@ -69,6 +71,7 @@ view FollowDuty(saved: Draft, edit draft: Draft) {
   <Follow saved={saved.unit} field={edit @draft.unit}/>
   <Follow saved={saved.direction} field={edit @draft.direction}/>
   <Follow saved={saved.is_direction_read} field={edit @draft.is_direction_read}/>
+  <Follow saved={saved.on_day_off} field={edit @draft.on_day_off}/>
   <Follow saved={saved.trigger} field={edit @draft.trigger}/>
   <Follow saved={saved.marks} field={edit @draft.marks}/>
 }
@@ -106,6 +109,15 @@ view AllowanceFields(edit draft: Draft) {
       for direction in Direction.all { <option value={direction.name}>{direction.name}</option> }
     </select>
   </div>
+}
+
+view DayOffField(edit choice: OnDayOff) {
+  <label>
+    "If it lands on a day off"
+    <select value={edit @choice}>
+      for offered in OnDayOff.all { <option value={offered.name}>{offered.label}</option> }
+    </select>
+  </label>
 }
 
 fn option_value(trigger: Trigger?) -> Text {

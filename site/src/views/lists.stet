@@ -38,7 +38,7 @@ pub view PartyLists(contract: Contract) {
     }
   </div>
   if contract.holidays.is_empty()
-      and contract.duties.all.any((_, duty) => duty.allowance.unit == :working_days) {
+      and contract.duties.all.any((_, duty) => duty.allowance.unit == :working_days or duty.on_day_off != :leave) {
     <p class="reminder">
       "Working days skip only weekends until you "
       <button class="link" on.click={screen.show(:holidays)}>"list the holidays"</button>"."

@@ -1,0 +1,191 @@
+// Deadlines that move off a day off, from the form to the exports.
+import json
+import test_tabs { BrowserTab, css, role }
+import ./rules/contract { Contract, Event }
+import ./rules/duties { Duty, DutyId, EventId }
+import ./rules/helpers { day, monthly, term }
+import ./steps {
+  add_holiday, backup_from, entry_ids, fill_duty, listed, mark_done, open_elsewhere, open_saved,
+}
+
+with test_tabs
+
+const field = "If it lands on a day off"
+const leave = "Leave it there"
+const next = "Move it to the next working day"
+const previous = "Move it to the working day before"
+
+fn sale(event: Event, duty: Duty) -> Contract {
+  var contract = Contract("Sale", "1. The Customer acts.\n2. The Supplier answers.")
+  _ = contract.add_event(event)
+  _ = contract.add_duty(duty)
+  contract
+}
+
+// The Customer must pay 30 calendar days after the invoice.
+fn invoiced_on(date: Str) -> Contract {
+  pay = term("Customer", "Pay", 30, :days, :event(EventId(1)))
+  sale(Event { name: "Invoice", date: day(date) }, pay)
+}
+
+fn open_invoice(date: Str = "2027-02-05") -> BrowserTab {
+  open_saved(json.encode(invoiced_on(date)))
+}
+
+// The Customer must give notice some calendar days before the Renewal Date.
+fn open_notice(count: Int, renewal: Str) -> BrowserTab {
+  var notice = term("Customer", "Give notice", count, :days, :event(EventId(1)))
+  notice.allowance.direction = :before
+  open_saved(json.encode(sale(Event { name: "Renewal Date", date: day(renewal) }, notice)))
+}
+
+fn choose(tab: BrowserTab, note: Str, choice: Str) {
+  tab.click(note)
+  tab.type(field, choice)
+  tab.click("Save duty")
+}
+
+fn redate_event(tab: BrowserTab, shown: Str, date: Str) {
+  tab.click("Events")
+  tab.click(shown)
+  tab.type("Date", date)
+  tab.click("Save")
+  tab.click("Duties")
+}
+
+fn tiles(tab: BrowserTab) -> List<Text> { tab.texts(css(".tile")) }
+fn warnings(tab: BrowserTab) -> Int { tab.count(css(".caution")) }
+
+test "a payment that lands on a Sunday stays there, until a move is chosen" {
+  tab = open_invoice()
+  ids = entry_ids(tab)
+  expect tiles(tab) == ["Sun 7 Mar 2027"] and warnings(tab) == 1
+  expect not tab.is_visible("list the holidays")
+  choose(tab, "Customer: Pay", next)
+  expect tiles(tab) == ["Mon 8 Mar 2027"] and warnings(tab) == 0
+  expect tab.is_visible("list the holidays") and entry_ids(tab) == ids
+  choose(tab, "Customer: Pay", previous)
+  expect tiles(tab) == ["Fri 5 Mar 2027"] and warnings(tab) == 0
+  choose(tab, "Customer: Pay", leave)
+  expect tiles(tab) == ["Sun 7 Mar 2027"] and warnings(tab) == 1
+}
+
+test "a new duty starts with no move, whatever was chosen for the last one" {
+  tab = open_invoice()
+  choose(tab, "Customer: Pay", next)
+  fill_duty(tab, "2", "Supplier", "Answer", "0")
+  expect tab.value(field) == "leave"
+}
+
+test "changing the holidays works a move out again, and a working day stays" {
+  (choice, due) = each((next, "Tue 9 Mar 2027"), (previous, "Thu 4 Mar 2027"))
+  tab = open_invoice()
+  choose(tab, "Customer: Pay", choice)
+  add_holiday(tab, "2027-03-05")
+  add_holiday(tab, "2027-03-08")
+  expect tiles(tab) == [due]
+  tab.click(role(:tab, "Holidays"))
+  tab.click("Remove Mon 8 Mar 2027")
+  tab.click("Remove Fri 5 Mar 2027")
+  redate_event(tab, "Fri 5 Feb 2027", "2027-02-03")
+  expect tiles(tab) == ["Fri 5 Mar 2027"]
+}
+
+test "a receipt counts from the moved payment, moves by its own choice, and Undo takes both back" {
+  var contract = invoiced_on("2027-02-05")
+  receipt = term("Supplier", "Send a receipt", 5, :days, :due(DutyId(2)))
+  _ = contract.add_duty(Duty { ..receipt, clause: 1 })
+  tab = open_saved(json.encode(contract))
+  saved = backup_from(tab)
+  expect tiles(tab) == ["Sun 7 Mar 2027", "Fri 12 Mar 2027"]
+  choose(tab, "Customer: Pay", next)
+  expect tiles(tab) == ["Mon 8 Mar 2027", "Sat 13 Mar 2027"]
+  expect listed(tab, "Supplier", "caution").size == 1
+  choose(tab, "Supplier: Send a receipt", next)
+  expect tiles(tab) == ["Mon 8 Mar 2027", "Mon 15 Mar 2027"] and warnings(tab) == 0
+  tab.click("Undo")
+  tab.click("Undo")
+  expect tiles(tab) == ["Sun 7 Mar 2027", "Fri 12 Mar 2027"] and backup_from(tab) == saved
+}
+
+test "overdue and late go by the moved day, and a done date stays" {
+  tab = open_invoice(date: "2027-01-28")
+  expect tab.texts(css(".tile, .standing")) == ["Sat 27 Feb 2027", "2 days overdue"]
+  choose(tab, "Customer: Pay", next)
+  expect tab.texts(css(".tally, .standing")) == ["1 to come", "Due today"]
+  mark_done(tab, "Pay", "2027-03-01")
+  expect tab.texts(css(".standing")) == ["Done Mon 1 Mar 2027"]
+  choose(tab, "Customer: Pay", previous)
+  expect tab.texts(css(".tile, .standing"))
+    == ["Fri 26 Feb 2027", "Done Mon 1 Mar 2027, 3 days late"]
+}
+
+test "a list is in the order of the moved days" {
+  var contract = invoiced_on("2027-02-05")
+  _ = contract.add_duty(term("Customer", "Query", 29, :days, :event(EventId(1))))
+  tab = open_saved(json.encode(contract))
+  expect tab.texts(css(".entry h3")) == ["Query", "Pay"]
+  choose(tab, "Customer: Query", next)
+  expect tab.texts(css(".entry h3")) == ["Pay", "Query"]
+}
+
+test "a notice moves either way, and waits while its event has no date" {
+  (choice, due) =
+    each((leave, "Sat 17 Apr 2027"), (previous, "Fri 16 Apr 2027"), (next, "Mon 19 Apr 2027"))
+  tab = open_notice(60, "2027-06-16")
+  choose(tab, "Customer: Give notice", choice)
+  expect tiles(tab) == [due]
+  redate_event(tab, "Wed 16 Jun 2027", "")
+  expect tiles(tab) == ["Waiting"]
+  tab.click("Export")
+  tab.click("Add to a calendar")
+  expect tab.downloads().is_empty()
+}
+
+test "the choice covers every round, and the event's own dates stay" {
+  rent_day = Event { ..monthly(6, first: "2027-03-01"), name: "Rent day" }
+  rent = term("Customer", "Pay rent", 0, :days, :event(EventId(1)))
+  tab = open_saved(json.encode(sale(rent_day, rent)))
+  add_holiday(tab, "2027-05-03")
+  choose(tab, "Customer: Pay rent", next)
+  tab.click("Show 4 more rounds")
+  expect tiles(tab) == [
+    "Mon 1 Mar 2027", "Thu 1 Apr 2027", "Tue 4 May 2027",
+    "Tue 1 Jun 2027", "Thu 1 Jul 2027", "Mon 2 Aug 2027",
+  ]
+  tab.click("Events")
+  rounds = tab.texts(css(".rounds .day"))
+  expect rounds[2] == "3 Sat 1 May 2027" and rounds[5] == "6 Sun 1 Aug 2027"
+}
+
+// The last version that couldn't move a deadline wrote this.
+const report_backup: Str = embed "report_backup.json"
+
+test "an older contract opens unmoved, and keeps a choice through an edit, a reload and a backup" {
+  set_time_limit(120s)
+  tab = if each(true, false) { open_saved(report_backup) } else { open_elsewhere(report_backup) }
+  expect tiles(tab) == ["Sat 25 Dec 2027"] and warnings(tab) == 1
+  expect backup_from(tab) == report_backup.trim()
+  choose(tab, "Supplier: Report", next)
+  expect tiles(tab) == ["Wed 29 Dec 2027"]
+  tab.click("Edit")
+  tab.type("Action", "Send the report")
+  tab.click("Save duty")
+  expect tab.texts(css(".tile, .entry h3")) == ["Wed 29 Dec 2027", "Send the report"]
+  tab.reload()
+  expect tiles(tab) == ["Wed 29 Dec 2027"]
+  expect tiles(open_elsewhere(backup_from(tab), browser: "phone")) == ["Wed 29 Dec 2027"]
+}
+
+test "highlighting another limit keeps the choice" {
+  tab = open_saved(report_backup)
+  choose(tab, "Supplier: Report", previous)
+  tab.click("Edit")
+  tab.click("How long")
+  tab.click(css(".words span", text: "5"))
+  tab.click(css(".words span", text: "weeks"))
+  tab.click("Save duty")
+  expect tab.texts(css(".rule")) == ["5 weeks after Completion on Thu 25 Nov 2027"]
+  add_holiday(tab, "2027-12-30")
+  expect tiles(tab) == ["Wed 29 Dec 2027"]
+}
