@@ -54,6 +54,7 @@ fn redate_event(tab: BrowserTab, shown: Str, date: Str) {
 }
 
 fn tiles(tab: BrowserTab) -> List<Text> { tab.texts(css(".tile")) }
+fn notes(tab: BrowserTab) -> List<Text> { tab.texts(css(".entry .move")) }
 fn warnings(tab: BrowserTab) -> Int { tab.count(css(".caution")) }
 
 test "a payment that lands on a Sunday stays there, until a move is chosen" {
@@ -70,6 +71,51 @@ test "a payment that lands on a Sunday stays there, until a move is chosen" {
   expect tiles(tab) == ["Sun 7 Mar 2027"] and warnings(tab) == 1
 }
 
+fn copied_lists(tab: BrowserTab) -> Text {
+  tab.click("Export")
+  tab.click("Copy the lists")
+  tab.copied() else ""
+}
+
+fn calendar_file(tab: BrowserTab) -> Text {
+  tab.click("Export")
+  tab.click("Add to a calendar")
+  (tab.downloads().last() else panic("there's no file")).text().replace("\r\n ", "")
+}
+
+test "the preview, the screen and every export give the moved day, and the day it was moved from" {
+  (choice, due, compact) =
+    each((next, "Mon 8 Mar 2027", "20270308"), (previous, "Fri 5 Mar 2027", "20270305"))
+  note = "moved from Sun 7 Mar 2027"
+  tab = open_invoice()
+  tab.click("Customer: Pay")
+  expect tab.texts(css(".outcome")) == ["Due Sun 7 Mar 2027"]
+  tab.type(field, choice)
+  expect tab.texts(css(".outcome")) == ["Due {due}, {note}"]
+  tab.click("Save duty")
+  expect tab.is_visible("“Pay” is now due {due}, {note}.")
+  expect tab.texts(css(".summary :is(.next, .move)")) == [due, note]
+  expect tiles(tab) == [due] and notes(tab) == [note]
+  tab.click("Timeline")
+  expect tab.texts(css(".chain :is(.when, .move)")) == ["Fri 5 Feb 2027", due, note]
+  expect copied_lists(tab).contains("- Pay\n  Due {due}, {note}\n")
+  file = calendar_file(tab)
+  expect file.contains("DTSTART;VALUE=DATE:{compact}\r\n")
+  expect file.contains("DESCRIPTION:Due {due}\\, {note}\\n30 calendar days after Invoice\\n")
+  tab.set_printing(true)
+  expect tab.texts(css(".printed strong")) == ["Due {due}, {note}"]
+}
+
+test "a notice isn't moved to after its renewal, and says why" {
+  note = "not moved, as that would take it past its trigger"
+  tab = open_notice(1, "2027-03-07")
+  tab.click("Customer: Give notice")
+  tab.type(field, next)
+  expect tab.texts(css(".outcome")) == ["Due Sat 6 Mar 2027, {note}"]
+  tab.click("Save duty")
+  expect tiles(tab) == ["Sat 6 Mar 2027"] and notes(tab) == [note] and warnings(tab) == 1
+}
+
 test "a new duty starts with no move, whatever was chosen for the last one" {
   tab = open_invoice()
   choose(tab, "Customer: Pay", next)
@@ -83,12 +129,12 @@ test "changing the holidays works a move out again, and a working day stays" {
   choose(tab, "Customer: Pay", choice)
   add_holiday(tab, "2027-03-05")
   add_holiday(tab, "2027-03-08")
-  expect tiles(tab) == [due]
+  expect tiles(tab) == [due] and notes(tab) == ["moved from Sun 7 Mar 2027"]
   tab.click(role(:tab, "Holidays"))
   tab.click("Remove Mon 8 Mar 2027")
   tab.click("Remove Fri 5 Mar 2027")
   redate_event(tab, "Fri 5 Feb 2027", "2027-02-03")
-  expect tiles(tab) == ["Fri 5 Mar 2027"]
+  expect tiles(tab) == ["Fri 5 Mar 2027"] and notes(tab).is_empty()
 }
 
 test "a receipt counts from the moved payment, moves by its own choice, and Undo takes both back" {
@@ -103,6 +149,7 @@ test "a receipt counts from the moved payment, moves by its own choice, and Undo
   expect listed(tab, "Supplier", "caution").size == 1
   choose(tab, "Supplier: Send a receipt", next)
   expect tiles(tab) == ["Mon 8 Mar 2027", "Mon 15 Mar 2027"] and warnings(tab) == 0
+  expect notes(tab) == ["moved from Sun 7 Mar 2027", "moved from Sat 13 Mar 2027"]
   tab.click("Undo")
   tab.click("Undo")
   expect tiles(tab) == ["Sun 7 Mar 2027", "Fri 12 Mar 2027"] and backup_from(tab) == saved
@@ -118,6 +165,9 @@ test "overdue and late go by the moved day, and a done date stays" {
   choose(tab, "Customer: Pay", previous)
   expect tab.texts(css(".tile, .standing"))
     == ["Fri 26 Feb 2027", "Done Mon 1 Mar 2027, 3 days late"]
+  expect notes(tab) == ["moved from Sat 27 Feb 2027"]
+  expect copied_lists(tab)
+    .contains("Done Mon 1 Mar 2027, was due Fri 26 Feb 2027, moved from Sat 27 Feb 2027\n")
 }
 
 test "a list is in the order of the moved days" {
@@ -153,6 +203,8 @@ test "the choice covers every round, and the event's own dates stay" {
     "Mon 1 Mar 2027", "Thu 1 Apr 2027", "Tue 4 May 2027",
     "Tue 1 Jun 2027", "Thu 1 Jul 2027", "Mon 2 Aug 2027",
   ]
+  expect notes(tab) == ["moved from Sat 1 May 2027", "moved from Sun 1 Aug 2027"]
+  expect tab.count(css(`:is([data-round="3"], [data-round="6"]) .move`)) == 2
   tab.click("Events")
   rounds = tab.texts(css(".rounds .day"))
   expect rounds[2] == "3 Sat 1 May 2027" and rounds[5] == "6 Sun 1 Aug 2027"

@@ -62,20 +62,31 @@ fn events(contract: Contract, now: Moment) -> List<List<Text>> {
   outline = Outline(contract.clauses)
   var found = List<List<Text>>()
   for (due, entry) in deadlines(contract) {
-    details = "{wording.rule(contract, entry.duty)}\n\n{wording.quotation(outline, entry)}"
     fields: List<Text> = [
       "BEGIN:VEVENT",
       id_line(contract, entry),
       "DTSTAMP:{compact(time.format(now).first_bytes(19))}Z",
       start_line(due),
       summary_line(entry, contract.title),
-      "DESCRIPTION:{escaped(details)}",
+      "DESCRIPTION:{escaped(details(contract, outline, entry))}",
     ]
 
     found.push(fields + alarms(entry) + ["END:VEVENT"])
   }
 
   found
+}
+
+fn details(contract: Contract, outline: Outline, entry: Entry) -> Text {
+  claim wording.tells_of_move(result, entry.timing)
+
+  moved = if entry.timing.move() == :unmoved {
+    ""
+  } else {
+    "{wording.timing(contract, entry.timing)}\n"
+  }
+
+  "{moved}{wording.rule(contract, entry.duty)}\n\n{wording.quotation(outline, entry)}"
 }
 
 // The id stays the same when a date moves, so that a calendar can update its copy. Round 1 has the

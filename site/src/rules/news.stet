@@ -13,7 +13,7 @@ pub fn between(before: Contract, after: Contract) -> Text? {
     if due == schedule.entry_for(before, entry.id, entry.round).timing.due() { continue }
     name = "“{entry.duty.action}”{entry.rounds.map(total => " (round {entry.round} of {total})") else ""}"
     sentences.push(match due {
-      some(day) => "{name} is now due {wording.date(day)}."
+      some(day) => "{name} is now due {wording.deadline(day, entry.timing.move())}."
       none => "{name} no longer has a date."
     })
   }

@@ -6,7 +6,10 @@ import ./schedule { Entry }
 import ./wording
 
 pub fn status(contract: Contract, entry: Entry) -> Text {
-  was_due = entry.timing.due().map(due => ", was due {wording.date(due)}") else ""
+  // Open or closed, a moved entry says so.
+  claim wording.tells_of_move(result, entry.timing)
+
+  was_due = if entry.timing is :dated(_, due, move) { ", was due {wording.deadline(due, move)}" } else { "" }
   match entry.record() {
     none => wording.timing(contract, entry.timing)
     some(:done(day)) => "Done {wording.date(day)}{was_due}"

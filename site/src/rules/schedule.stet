@@ -23,6 +23,10 @@ pub fn Timing.due(self) -> Date? {
   if self is :dated(_, due, _) { due } else { none }
 }
 
+pub fn Timing.move(self) -> Move {
+  if self is :dated(_, _, move) { move } else { :unmoved }
+}
+
 // Whether a trigger leads back, in this round, to a date that the reader entered or scheduled.
 spec fn is_known(contract: Contract, trigger: Trigger, round: Round) -> Bool {
   decreases if trigger is :due(id) { contract.duties.depth(id) + 1 } else { 0 }

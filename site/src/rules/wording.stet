@@ -4,6 +4,7 @@ import ./allowance { Allowance }
 import ./calendar { Holidays }
 import ./contract { Contract }
 import ./duties { Duty, DutyId, Refusal, Trigger }
+import ./moving { Move }
 import ./quoting { Outline }
 import ./rounds { Repeat, Round, Schedule }
 import ./schedule { Entry, Standing, Timing }
@@ -78,9 +79,29 @@ pub fn repeat(how: Repeat) -> Text {
   "{pace}, {how.rounds().with_noun("round", "rounds")}"
 }
 
+// What's said beside a deadline that was moved off a day off, or that couldn't be.
+pub fn move_note(move: Move) -> Text? {
+  match move {
+    :unmoved => none
+    :moved_from(landed) => "moved from {date(landed)}"
+    :held => "not moved, as that would take it past its trigger"
+  }
+}
+
+pub fn deadline(due: Date, move: Move) -> Text {
+  if move_note(move) is some(note) { "{date(due)}, {note}" } else { date(due) }
+}
+
+// Whether these words say which day the deadline was moved from, if it was.
+pub spec fn tells_of_move(words: Str, found: Timing) -> Bool {
+  if found is :dated(_, _, :moved_from(landed)) { words.contains("moved from {date(landed)}") }
+}
+
 pub fn timing(contract: Contract, found: Timing) -> Text {
+  claim tells_of_move(result, found)
+
   match found {
-    :dated(_, due, _) => "Due {date(due)}"
+    :dated(_, due, move) => "Due {deadline(due, move)}"
     :waiting(:event(id)) => "Waiting for the date of {trigger(contract, :event(id))}"
     :waiting(cause) => "Waiting until {trigger(contract, cause)}"
     :off_calendar => "No date, because the count runs off the calendar"

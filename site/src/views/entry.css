@@ -38,7 +38,7 @@ h3 { min-width: 0; margin: 0; font-size: 1rem }
 p { margin: 0 }
 .round { margin-inline-end: auto }
 .standing { color: var(--tone); font-size: 0.82rem; font-weight: 600 }
-.rule { color: var(--muted-foreground) }
+.rule, .move { color: var(--muted-foreground) }
 .caution { display: flex; gap: 0.4rem; align-items: center; color: var(--soon) }
 
 blockquote {

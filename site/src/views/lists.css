@@ -23,7 +23,7 @@
   box-shadow: 0 0 0 1px var(--primary-text);
 }
 
-.who, .tally { color: var(--muted-foreground) }
+.who, .move, .tally { color: var(--muted-foreground) }
 .next { color: var(--tone); font: 700 clamp(1.1rem, 2vw, 1.5rem)/1.25 var(--serif) }
 .what { overflow: hidden; text-overflow: ellipsis; white-space: nowrap }
 .tally { margin-top: auto; padding-top: 0.3rem; text-wrap: balance }

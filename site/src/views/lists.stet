@@ -38,7 +38,9 @@ pub view PartyLists(contract: Contract) {
     }
   </div>
   if contract.holidays.is_empty()
-      and contract.duties.all.any((_, duty) => duty.allowance.unit == :working_days or duty.on_day_off != :leave) {
+      and contract.duties.all.any(
+        (_, duty) => duty.allowance.unit == :working_days or duty.on_day_off != :leave
+      ) {
     <p class="reminder">
       "Working days skip only weekends until you "
       <button class="link" on.click={screen.show(:holidays)}>"list the holidays"</button>"."
@@ -87,6 +89,7 @@ view Summary(party: Str, entries: List<Entry>) {
   <span class="who">"Next for {party}"</span>
   if schedule.next_deadline(entries) is some((due, entry)) {
     <strong class="next" data-standing={entry.standing(screen.today)}>{wording.date(due)}</strong>
+    if wording.move_note(entry.timing.move()) is some(note) { <small class="move">{note}</small> }
     <span class="what">{entry.duty.action}</span>
     if entry.rounds is some(total) {
       <small class="which">"Round {entry.round} of {total}"</small>

@@ -28,6 +28,7 @@
 select { width: auto; margin-block: 0.3rem; font-size: 0.85rem }
 .title { flex: 1; min-width: 0 }
 .when { color: var(--tone); font-size: 0.8rem; font-weight: 600; white-space: nowrap }
+.move { display: block; color: var(--muted-foreground); text-align: end }
 
 .track {
   height: 1.2rem;

@@ -87,6 +87,7 @@ view DutyRow(entry: Entry, depth: Size, axis: Axis) {
         }
       </span>
     </button>
+    if wording.move_note(entry.timing.move()) is some(note) { <small class="move">{note}</small> }
     if entry.timing is :dated(start, due, _) {
       (from, to) = (axis.percent(start), axis.percent(due))
       <Track axis={axis}>
