@@ -106,6 +106,43 @@ test "the preview, the screen and every export give the moved day, and the day i
   expect tab.texts(css(".printed strong")) == ["Due {due}, {note}"]
 }
 
+// What the count's squares say, without their dates.
+fn counted(tab: BrowserTab) -> List<Text> { tab.texts(css(".square :is(small, strong)")) }
+
+test "the count numbers only the allowance's days, and marks the moved day as the deadline" {
+  numbered: List<Text> = ["Trigger"] + List.filled_by(30, at => "{at + 1}")
+  tab = open_invoice()
+  choose(tab, "Customer: Pay", next)
+  tab.click("Show the count")
+  expect counted(tab) == numbered + ["Due"]
+  expect tab.texts(css(`.square:has([datetime="2027-03-07"]) strong`)) == ["30"]
+  expect tab.texts(css(".square.due > *")) == ["8", "Due"]
+  add_holiday(tab, "2027-03-08")
+  tab.click("Show the count")
+  expect counted(tab) == numbered + ["Holiday", "Due"]
+  expect tab.texts(css(".square.due > *")) == ["9", "Due"]
+  choose(tab, "Customer: Pay", previous)
+  expect counted(tab) == numbered[..29] + ["Due", "29", "30"]
+  expect tab.texts(css(".square.due > *")) == ["5", "28", "Due"]
+}
+
+test "a backward count is shown, even if its deadline moves onto the trigger's day" {
+  tab = open_notice(1, "2027-03-08")
+  choose(tab, "Customer: Give notice", previous)
+  tab.click("Show the count")
+  expect counted(tab) == ["Due", "Weekend", "1", "Trigger"]
+  choose(tab, "Customer: Give notice", next)
+  expect counted(tab) == ["1", "Trigger", "Due"]
+}
+
+test "the allowance alone decides whether there's a count to show" {
+  (count, renewal, is_offered) = each((190, "2027-09-13", true), (0, "2027-03-07", false))
+  tab = open_notice(count, renewal)
+  choose(tab, "Customer: Give notice", previous)
+  expect notes(tab) == ["moved from Sun 7 Mar 2027"]
+  expect tab.is_visible("Show the count") == is_offered
+}
+
 test "a notice isn't moved to after its renewal, and says why" {
   note = "not moved, as that would take it past its trigger"
   tab = open_notice(1, "2027-03-07")

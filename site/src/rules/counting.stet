@@ -9,13 +9,14 @@ pub type Role = outside | start | counted(Int) | weekend | holiday(Text)
 
 pub data Square { day: Date, role: Role }
 
-pub fn can_show(start: Date, due: Date, unit: Unit) -> Bool {
-  unit is not :months | :years and 1 <= time.days_between(start, due).abs() <= longest_shown
+pub fn can_show(start: Date, landed: Date, unit: Unit) -> Bool {
+  unit is not :months | :years and 1 <= time.days_between(start, landed).abs() <= longest_shown
 }
 
-// The whole weeks, from Monday to Sunday, that the count passes through.
-pub fn squares(start: Date, due: Date, unit: Unit, holidays: Holidays) -> List<Square> {
-  path = if start <= due { start.through(due) } else { due.through(start).reversed() }
+// The whole weeks, from Monday to Sunday, that the count passes through. It's numbered as far as
+// `landed`, where the allowance ran out, and `due` is another day if the deadline was moved.
+pub fn squares(start: Date, landed: Date, due: Date, unit: Unit, holidays: Holidays) -> List<Square> {
+  path = if start <= landed { start.through(landed) } else { landed.through(start).reversed() }
   var roles = Map<Date, Role>(), count = 0
   for day in path {
     if day == start {
@@ -24,11 +25,19 @@ pub fn squares(start: Date, due: Date, unit: Unit, holidays: Holidays) -> List<S
       count += 1
       roles[day] = :counted(count)
     } else {
-      roles[day] = if holidays.get(day) is some(name) { :holiday(name) } else { :weekend }
+      roles[day] = day_off(day, holidays)
     }
   }
 
-  (first, last) = (min(start, due), max(start, due))
+  for day in min(landed, due).through(max(landed, due)) {
+    if day != due and not roles.has(day) { roles[day] = day_off(day, holidays) }
+  }
+
+  (first, last) = (min(start, min(landed, due)), max(start, max(landed, due)))
   sunday = last.monday().plus_days(6) else last
   first.monday().through(sunday).map(day => Square { day, role: roles.get(day) else :outside })
+}
+
+fn day_off(day: Date, holidays: Holidays) -> Role {
+  if holidays.get(day) is some(name) { :holiday(name) } else { :weekend }
 }

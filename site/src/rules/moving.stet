@@ -16,6 +16,11 @@ pub type Move =
   // A move was chosen, but would have taken the deadline past its own trigger.
   | held
 
+// The day on which the allowance ran out, for a deadline that's due on this one.
+pub fn Move.landed(self, due: Date) -> Date {
+  if self is :moved_from(landed) { landed } else { due }
+}
+
 pub data Deadline { due: Date, move: Move }
 
 // Counts the allowance, and then moves the result. It's none if either leaves the years 0 to 9999.

@@ -6,7 +6,7 @@
 }
 
 .weekday { color: var(--muted-foreground); font-size: 0.72rem; text-align: center }
-.square { display: grid; height: 2.8rem; padding: 0.15rem 0.25rem; border-radius: 0.3rem }
+.square { display: grid; min-height: 2.8rem; padding: 0.15rem 0.25rem; border-radius: 0.3rem }
 time, small { color: inherit; font-size: 0.7rem }
 strong, small { overflow: hidden; text-align: center; text-overflow: ellipsis; white-space: nowrap }
 .outside { color: var(--muted-foreground) }

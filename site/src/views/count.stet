@@ -11,7 +11,7 @@ table look(role: Role) -> Literal {
   :holiday(_) => "skipped holiday"
 }
 
-pub view Count(squares: List<Square>, due: Date) {
+pub view Count(squares: List<Square>, due: Date, is_moved: Bool) {
   <div class="count">
     for name in wording.weekday_names { <span class="weekday">{name}</span> }
     for position, square in squares key position {
@@ -27,6 +27,8 @@ pub view Count(squares: List<Square>, due: Date) {
           :weekend => <small class="sr-only">"Weekend"</small>
           :holiday(name) => <small data-tip={name}>{name}</small>
         }
+        // The last number is no longer the deadline, so this has to be said.
+        if is_moved and square.day == due { <small>"Due"</small> }
       </div>
     }
   </div>

@@ -20,7 +20,7 @@ fn set_needed(id: DutyId, round: Round, is_needed: Bool) {
 pub view EntryCard(contract: Contract, outline: Outline, entry: Entry, children: view()) {
   var shows_count = false
   live unit = entry.duty.allowance.unit
-  live has_count = entry.timing is :dated(start, due, _) and counting.can_show(start, due, @unit)
+  live has_count = entry.timing is :dated(start, due, move) and counting.can_show(start, move.landed(due), @unit)
 
   <li class="entry" data-round={entry.round} data-standing={entry.standing(screen.today)}>
     <DateTile entry={entry}/>
@@ -90,8 +90,9 @@ pub view EntryCard(contract: Contract, outline: Outline, entry: Entry, children:
           </button>
         }
       </div>
-      if @has_count and @shows_count and entry.timing is :dated(start, due, _) {
-        <Count squares={counting.squares(start, due, @unit, contract.holidays)} due={due}/>
+      if @has_count and @shows_count and entry.timing is :dated(start, due, move) {
+        squares = counting.squares(start, move.landed(due), due, @unit, contract.holidays)
+        <Count squares={squares} due={due} is_moved={move is :moved_from(_)}/>
       }
       children()
     </div>
