@@ -2,6 +2,7 @@
 // model. That covers what lies past the proofs: the timeline, the exports' text and backups.
 import json
 import time { Date }
+import ./allowance { Unit }
 import ./calendar { Direction }
 import ./chains
 import ./contract { Contract, Event }
@@ -11,6 +12,7 @@ import ./event_draft { EventDraft }
 import ./folding
 import ./helpers { day }
 import ./icalendar
+import ./moving { OnDayOff }
 import ./report
 import ./rounds { Round, RoundChange }
 import ./schedule
@@ -21,7 +23,15 @@ type Pick = Int where 0 <= it <= 3
 type Offset = Int where 0 <= it <= 9
 type Link = event | done | due
 
-data Terms { clause: Pick, link: Link, target: Pick, count: Pick, direction: Direction }
+data Terms {
+  clause: Pick,
+  link: Link,
+  target: Pick,
+  count: Pick,
+  skips_days_off: Bool,
+  direction: Direction,
+  on_day_off: OnDayOff,
+}
 
 type Pace = once | weekly(later_rounds: Pick) | as_it_happens
 
@@ -37,6 +47,7 @@ type Step =
   | date_round(Pick, round: Pick, Offset?)
   | remove_round(Pick)
   | holiday(Offset)
+  | no_holiday(Offset)
 
 type Steps = List<Step> where it.size <= 24
 
@@ -69,22 +80,43 @@ fn Model.record(self, id: DutyId, round: Round) -> Record? {
   (try @rows.get(id)).records.get(round)
 }
 
-fn Model.due(self, id: DutyId, round: Round) -> Date? {
+fn Model.is_off(self, date: Date) -> Bool { date.weekday() > 5 or @holidays.has(date) }
+
+fn Model.due(self, id: DutyId, round: Round) -> Date? { (try @deadline(id, round)).0 }
+
+// A deadline, and the words that follow it.
+fn Model.deadline(self, id: DutyId, round: Round) -> (Date, Text)? {
   row = try @rows.get(id)
-  var date = try match row.trigger {
+  start = try match row.trigger {
     :event(event) => @event(event).dates[round - 1]
     :done(parent) => if @record(parent, round) is some(:done(on)) { on } else { none }
     :due(parent) => @due(parent, round)
   }
 
+  var date = start
   for _ in 0..row.terms.count {
     loop {
       date = try date.plus_days(if row.terms.direction == :after { 1 } else { -1 })
-      if date.weekday() <= 5 and not @holidays.has(date) { break }
+      if not row.terms.skips_days_off or not @is_off(date) { break }
     }
   }
 
-  date
+  if row.terms.on_day_off == :leave or not @is_off(date) { return (date, "") }
+  var moved = date
+  while @is_off(moved) {
+    if moved == start and row.terms.count > 0 {
+      return (date, ", not moved, as that would take it past its trigger")
+    }
+
+    moved = try moved.plus_days(if row.terms.on_day_off == :next { 1 } else { -1 })
+  }
+
+  (moved, ", moved from {wording.date(date)}")
+}
+
+fn Model.when(self, id: DutyId, round: Round) -> Text? {
+  (due, words) = try @deadline(id, round)
+  "{wording.date(due)}{words}"
 }
 
 // This trigger, and all those above it. The last is an event.
@@ -137,8 +169,10 @@ fn Model.save(edit self, edit contract: Contract, id: DutyId?, terms: Terms, nam
     else => :event(event_at(terms.target))
   }
 
-  Terms { clause, count, direction, .. } = terms
-  draft = Draft { id, clause, party: terms.party(), action: name, count, direction, trigger }
+  Terms { clause, count, direction, on_day_off, .. } = terms
+  unit: Unit = if terms.skips_days_off { :working_days } else { :days }
+  party = terms.party()
+  draft = Draft { id, clause, party, action: name, count, unit, direction, on_day_off, trigger }
   if @way_up(trigger).any(above => names(above, id)) {
     expect draft.preview(contract) fails :circular(_)
     expect draft.save(edit contract) fails :circular(_)
@@ -159,6 +193,10 @@ fn Model.save(edit self, edit contract: Contract, id: DutyId?, terms: Terms, nam
   saved = draft.save(edit contract)
   @rows[saved] = Row { name, terms, trigger, records: @rows.get(saved)?.records else Map() }
   expect promised is some(preview) and preview.timing.due() == @due(saved, preview.round)
+  if promised is some(preview) and @when(saved, preview.round) is some(when) {
+    expect wording.timing(contract, preview.timing) == "Due {when}"
+  }
+
   if @deadlines(saved).first() is some((_, next)) { expect promised?.round == next }
 }
 
@@ -265,6 +303,10 @@ fn Model.apply(edit self, edit contract: Contract, step: Step, name: Str) {
       contract.holidays[march(offset)] = "Fair"
       @holidays.push(march(offset))
     }
+    :no_holiday(offset) => {
+      contract.holidays.retain((other, _) => other != march(offset))
+      @holidays.retain(other => other != march(offset))
+    }
   }
 }
 
@@ -296,10 +338,11 @@ fn Model.check_copied_lists(self, contract: Contract) {
     at = lines.find("- {@title(id, round)}") else panic("a duty isn't listed")
     expect lines[..at].last_where(it => it.ends_with(" must:")) == "{row.terms.party()} must:"
     expect lines[at + 3] == "  “Do w{row.terms.clause}.” (clause {row.terms.clause + 1})"
-    expect match (@record(id, round), @due(id, round)) {
-      (some(:not_needed), _) => lines[at + 1].starts_with("  Not needed")
-      (some(:done(done)), _) => lines[at + 1].starts_with("  Done {wording.date(done)}")
-      (none, some(due)) => lines[at + 1] == "  Due {wording.date(due)}"
+    was_due = @when(id, round).map(when => ", was due {when}") else ""
+    expect match (@record(id, round), @when(id, round)) {
+      (some(:not_needed), _) => lines[at + 1] == "  Not needed{was_due}"
+      (some(:done(done)), _) => lines[at + 1] == "  Done {wording.date(done)}{was_due}"
+      (none, some(when)) => lines[at + 1] == "  Due {when}"
       (none, none) => lines[at + 1].starts_with("  Waiting ")
     }
   }
@@ -308,14 +351,21 @@ fn Model.check_copied_lists(self, contract: Contract) {
 fn Model.check_calendar(self, contract: Contract) {
   var expected = List<Text>()
   for (id, round) in @entries() {
-    if @rows.get(id) is some(row) and @record(id, round) is none and @due(id, round) is some(due) {
+    if @rows.get(id) is some(row)
+        and @record(id, round) is none
+        and @deadline(id, round) is some((due, words)) {
       expected.push("DTSTART;VALUE=DATE:{due.year * 10_000 + due.month * 100 + due.day}")
       expected.push("SUMMARY:{row.terms.party()}: {@title(id, round)} (Test)".replace(",", `\,`))
+      if not words.is_empty() {
+        expected.push("DESCRIPTION:Due {wording.date(due)}{words}".replace(",", `\,`))
+      }
     }
   }
 
-  file = icalendar.write(contract, Clock.now())
-  found = file.lines().filter(line => line.starts_with("DTSTART") or line.starts_with("SUMMARY"))
+  file = icalendar.write(contract, Clock.now()).replace("\r\n ", "")
+  found = file.lines()
+    .filter(line => ["DTSTART", "SUMMARY", "DESCRIPTION:Due"].any(it => line.starts_with(it)))
+    .map(line => line.cut_text(`\n`).0)
   expect found.join("\n") == expected.join("\n")
 }
 
