@@ -26,6 +26,26 @@ pub spec fn is_worked(day: Int, holidays: Holidays) -> Bool {
   first_day <= day <= last_day and is_working_day(Date.from_day_number(day), holidays)
 }
 
+// A run of days that has just one working day has no second.
+pub proof fn only_one_is_worked(first: Int, last: Int, one: Int, other: Int, holidays: Holidays) {
+  claim if first <= one < other <= last
+      and is_worked(one, holidays)
+      and is_worked(other, holidays) {
+    working_days_in(first, last, holidays) >= 2
+  }
+
+  decreases last - first
+
+  if first <= one < other <= last {
+    if other < last {
+      only_one_is_worked(first, last - 1, one, other, holidays)
+    } else {
+      prove range_list(first, last)[one - first] == one
+      prove if is_worked(one, holidays) { working_days_in(first, last - 1, holidays) >= 1 }
+    }
+  }
+}
+
 // How many working days a count from `start` has passed when it gets to `end`. The day that it
 // starts from is never one of them.
 pub spec fn counted(start: Int, end: Int, direction: Direction, holidays: Holidays) -> Int {

@@ -531,14 +531,27 @@ pub fn Contract.change_duty(edit self, id: DutyId, duty: Duty) {
       }
   }
 
+  prove every other: DutyId {
+    every round: Round {
+      if (old @duties).record(other, round) is not none {
+        round <= (rounds_of(:due(other), @duties, @events) else 1)
+      }
+    }
+  } by {
+    record_has_entry(old self, other, round)
+  }
+
   prove every other, under in @duties.all {
     every round, _ in under.records {
       (old @duties).record(other, round) is not none
-        and (old self).has_entry(other, round)
         and @duties.top_of(under.trigger) == @duties.top_of(:due(other))
         and round <= (rounds_of(:due(other), @duties, @events) else 1)
     }
   }
+}
+
+proof fn record_has_entry(contract: Contract, id: DutyId, round: Round) {
+  claim if contract.record(id, round) is not none { contract.has_entry(id, round) }
 }
 
 // If no record holds a duty back, each record under it is in a round that its new chain has.
@@ -556,7 +569,7 @@ proof fn record_fits_new_chain(
 
   duties.shares_chain(contract.duties, id, moved)
   prove not contract.records_holding(moved, contract.duties.top_of(trigger)).has((id, round))
-  prove if contract.record(id, round) is not none { contract.has_entry(id, round) }
+  record_has_entry(contract, id, round)
 }
 
 fn Contract.has_parts_of(self, duty: Duty) -> Bool {

@@ -15,7 +15,13 @@ pub fn can_show(start: Date, landed: Date, unit: Unit) -> Bool {
 
 // The whole weeks, from Monday to Sunday, that the count passes through. It's numbered as far as
 // `landed`, where the allowance ran out, and `due` is another day if the deadline was moved.
-pub fn squares(start: Date, landed: Date, due: Date, unit: Unit, holidays: Holidays) -> List<Square> {
+pub fn squares(
+  start: Date,
+  landed: Date,
+  due: Date,
+  unit: Unit,
+  holidays: Holidays,
+) -> List<Square> {
   path = if start <= landed { start.through(landed) } else { landed.through(start).reversed() }
   var roles = Map<Date, Role>(), count = 0
   for day in path {

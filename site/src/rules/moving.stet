@@ -82,6 +82,14 @@ pub fn deadline(
   landed = try allowance.deadline(start, holidays)
   if choice.direction is some(direction) and not calendar.is_working_day(landed, holidays) {
     due = try Allowance { count: 1, unit: :working_days, direction }.deadline(landed, holidays)
+    spec (from, to) = (landed.day_number(), due.day_number())
+    prove every day: Int {
+      if from < day < to or to < day < from { not calendar.is_worked(day, holidays) }
+    } by {
+      calendar.only_one_is_worked(from + 1, to, day, to, holidays)
+      calendar.only_one_is_worked(to, from - 1, to, day, holidays)
+    }
+
     if passes_trigger(allowance, start, due) { return Deadline { due: landed, move: :held } }
     return Deadline { due, move: :moved_from(landed) }
   }

@@ -9,7 +9,12 @@ pub fn status(contract: Contract, entry: Entry) -> Text {
   // Open or closed, a moved entry says so.
   claim wording.tells_of_move(result, entry.timing)
 
-  was_due = if entry.timing is :dated(_, due, move) { ", was due {wording.deadline(due, move)}" } else { "" }
+  was_due = if entry.timing is :dated(_, due, move) {
+    ", was due {wording.deadline(due, move)}"
+  } else {
+    ""
+  }
+
   match entry.record() {
     none => wording.timing(contract, entry.timing)
     some(:done(day)) => "Done {wording.date(day)}{was_due}"

@@ -20,7 +20,8 @@ fn set_needed(id: DutyId, round: Round, is_needed: Bool) {
 pub view EntryCard(contract: Contract, outline: Outline, entry: Entry, children: view()) {
   var shows_count = false
   live unit = entry.duty.allowance.unit
-  live has_count = entry.timing is :dated(start, due, move) and counting.can_show(start, move.landed(due), @unit)
+  live has_count =
+    entry.timing is :dated(start, due, move) and counting.can_show(start, move.landed(due), @unit)
 
   <li class="entry" data-round={entry.round} data-standing={entry.standing(screen.today)}>
     <DateTile entry={entry}/>
