@@ -41,7 +41,6 @@ pub proof fn only_one_is_worked(first: Int, last: Int, one: Int, other: Int, hol
       only_one_is_worked(first, last - 1, one, other, holidays)
     } else {
       prove range_list(first, last)[one - first] == one
-      prove if is_worked(one, holidays) { working_days_in(first, last - 1, holidays) >= 1 }
     }
   }
 }
