@@ -95,7 +95,7 @@ test "the preview, the screen and every export give the moved day, and the day i
   tab.click("Save duty")
   expect tab.is_visible("“Pay” is now due {due}, {note}.")
   expect tab.texts(css(".summary :is(.next, .move)")) == [due, note]
-  expect tiles(tab) == [due] and notes(tab) == [note]
+  expect tiles(tab) == [due] and notes(tab) == ["Deadline {note}"]
   tab.click("Timeline")
   expect tab.texts(css(".chain :is(.when, .move)")) == ["Fri 5 Feb 2027", due, note]
   expect copied_lists(tab).contains("- Pay\n  Due {due}, {note}\n")
@@ -139,7 +139,7 @@ test "the allowance alone decides whether there's a count to show" {
   (count, renewal, is_offered) = each((190, "2027-09-13", true), (0, "2027-03-07", false))
   tab = open_notice(count, renewal)
   choose(tab, "Customer: Give notice", previous)
-  expect notes(tab) == ["moved from Sun 7 Mar 2027"]
+  expect notes(tab) == ["Deadline moved from Sun 7 Mar 2027"]
   expect tab.is_visible("Show the count") == is_offered
 }
 
@@ -150,7 +150,9 @@ test "a notice isn't moved to after its renewal, and says why" {
   tab.type(field, next)
   expect tab.texts(css(".outcome")) == ["Due Sat 6 Mar 2027, {note}"]
   tab.click("Save duty")
-  expect tiles(tab) == ["Sat 6 Mar 2027"] and notes(tab) == [note] and warnings(tab) == 1
+  expect tiles(tab) == ["Sat 6 Mar 2027"]
+    and notes(tab) == ["Deadline {note}"]
+    and warnings(tab) == 1
 }
 
 test "a new duty starts with no move, whatever was chosen for the last one" {
@@ -166,7 +168,7 @@ test "changing the holidays works a move out again, and a working day stays" {
   choose(tab, "Customer: Pay", choice)
   add_holiday(tab, "2027-03-05")
   add_holiday(tab, "2027-03-08")
-  expect tiles(tab) == [due] and notes(tab) == ["moved from Sun 7 Mar 2027"]
+  expect tiles(tab) == [due] and notes(tab) == ["Deadline moved from Sun 7 Mar 2027"]
   tab.click(role(:tab, "Holidays"))
   tab.click("Remove Mon 8 Mar 2027")
   tab.click("Remove Fri 5 Mar 2027")
@@ -186,7 +188,7 @@ test "a receipt counts from the moved payment, moves by its own choice, and Undo
   expect listed(tab, "Supplier", "caution").size == 1
   choose(tab, "Supplier: Send a receipt", next)
   expect tiles(tab) == ["Mon 8 Mar 2027", "Mon 15 Mar 2027"] and warnings(tab) == 0
-  expect notes(tab) == ["moved from Sun 7 Mar 2027", "moved from Sat 13 Mar 2027"]
+  expect notes(tab) == ["Deadline moved from Sun 7 Mar 2027", "Deadline moved from Sat 13 Mar 2027"]
   tab.click("Undo")
   tab.click("Undo")
   expect tiles(tab) == ["Sun 7 Mar 2027", "Fri 12 Mar 2027"] and backup_from(tab) == saved
@@ -202,7 +204,7 @@ test "overdue and late go by the moved day, and a done date stays" {
   choose(tab, "Customer: Pay", previous)
   expect tab.texts(css(".tile, .standing"))
     == ["Fri 26 Feb 2027", "Done Mon 1 Mar 2027, 3 days late"]
-  expect notes(tab) == ["moved from Sat 27 Feb 2027"]
+  expect notes(tab) == ["Deadline moved from Sat 27 Feb 2027"]
   expect copied_lists(tab)
     .contains("Done Mon 1 Mar 2027, was due Fri 26 Feb 2027, moved from Sat 27 Feb 2027\n")
 }
@@ -240,7 +242,7 @@ test "the choice covers every round, and the event's own dates stay" {
     "Mon 1 Mar 2027", "Thu 1 Apr 2027", "Tue 4 May 2027",
     "Tue 1 Jun 2027", "Thu 1 Jul 2027", "Mon 2 Aug 2027",
   ]
-  expect notes(tab) == ["moved from Sat 1 May 2027", "moved from Sun 1 Aug 2027"]
+  expect notes(tab) == ["Deadline moved from Sat 1 May 2027", "Deadline moved from Sun 1 Aug 2027"]
   expect tab.count(css(`:is([data-round="3"], [data-round="6"]) .move`)) == 2
   tab.click("Events")
   rounds = tab.texts(css(".rounds .day"))
