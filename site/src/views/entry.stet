@@ -37,7 +37,9 @@ pub view EntryCard(contract: Contract, outline: Outline, entry: Entry, children:
         {wording.rule(contract, entry.duty)}
         if entry.timing is :dated(start, _, _) { " on {wording.date(start)}" }
       </p>
-      if wording.move_note(entry.timing.move()) is some(note) { <p class="move">"Deadline {note}"</p> }
+      if wording.move_note(entry.timing.move()) is some(note) {
+        <p class="move">"Deadline {note}"</p>
+      }
       if entry.is_open()
           and entry.timing.due() is some(due)
           and not calendar.is_working_day(due, contract.holidays) {
