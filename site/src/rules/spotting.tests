@@ -139,3 +139,31 @@ test "wherever a notice stands, the action begins with what's done, and names th
       == (text, true, 2)
   }
 }
+
+// The number and unit that are drafted for the one limit in some text, and then those from a pen.
+fn read_both_ways(time: Str) -> List<Text> {
+  contract =
+    Contract("Test", "1. The Customer shall give notice at least {time} before the Renewal Date.")
+  [limit] = unmarked(contract, 0) else return []
+  words = contract.clauses[0].words()
+  var highlighted = Draft { clause: 0 }
+  highlighted.mark(:allowance, Span.between(7, words.size - 4), words)
+  [suggest(contract, 0, limit), highlighted].map(
+    it => "{it.count.map(count => "{count}") else "?"} {it.unit.name}"
+  )
+}
+
+test "a number with joined letters or a break in it is read whole, or left blank" {
+  (time, expected) = each(
+    ("\u{fb01}fty-six days", "56 days"),
+    ("forty-\u{fb01}ve days", "45 days"),
+    ("\u{fb01}fteen days", "15 days"),
+    ("\u{fb01}ve working days", "5 working_days"),
+    ("twen-\nty-eight days", "28 days"),
+    ("twen\u{ad}ty-one days", "21 days"),
+    ("fourty-five days", "? days"),
+    ("twenty-\neight days", "28 days"),
+    ("a further thirty-day notice", "30 days"),
+  )
+  expect read_both_ways(time) == [expected, expected]
+}

@@ -148,3 +148,14 @@ test "a tenth item is cited and quoted as itself" {
   tab = open_with_duties("9.2 The Supplier shall:\n{items}\n{last}", [10])
   expect tab.texts(css(".cite, .quote")) == ["clause 9.2(10)", "The Supplier shall: … {last}"]
 }
+
+test "a number with joined letters is read whole, and is quoted as it was pasted" {
+  wording = "The Customer shall give notice at least \u{fb01}fty-six days before the Renewal Date."
+  tab = open_pasted("1. {wording}")
+  tab.click("1 time limit to review")
+  tab.click("Save duty")
+  enter_date(tab, "Give notice", "2027-06-16")
+  expect tab.texts(css(".tile")) == ["Wed 21 Apr 2027"]
+  expect tab.texts(css(".rule")) == ["56 calendar days before Renewal Date on Wed 16 Jun 2027"]
+  expect tab.texts(css(".quote")) == [wording]
+}
