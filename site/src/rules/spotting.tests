@@ -1,3 +1,5 @@
+import ./allowance { Count }
+import ./clauses { words_of }
 import ./duties { Trigger }
 
 fn drafted(text: Str) -> Text {
@@ -166,4 +168,92 @@ test "a number with joined letters or a break in it is read whole, or left blank
     ("a further thirty-day notice", "30 days"),
   )
   expect read_both_ways(time) == [expected, expected]
+}
+
+type Days = Int where 1 <= it <= 999
+
+fn spelled(number: Int) -> List<Text> {
+  small = words_of(
+    "one two three four five six seven eight nine ten eleven twelve thirteen fourteen fifteen sixteen seventeen eighteen nineteen"
+  )
+  tens = words_of("twenty thirty forty fifty sixty seventy eighty ninety")
+  match number {
+    0 => []
+    1..=19 => [small[number - 1]]
+    20..=99 => [tens[number / 10 - 2]] + spelled(number % 10)
+    else => spelled(number / 100)
+      + words_of(if number % 100 == 0 { "hundred" } else { "hundred and" })
+      + spelled(number % 100)
+  }
+}
+
+table Hyphen        | text: Str {
+  plain             | "-"
+  unbreakable       | "‑"
+  soft              | "\u{ad}"
+  at_line_end       | "-\n"
+  soft_at_line_end  | "\u{ad}\n"
+  above_blank_line  | "‐\n\n"
+  above_page_number | "-\nPage 2\n"
+}
+
+// The number that's drafted for the one limit, and then that from each stroke that has its unit.
+fn counts_for(number: Str) -> List<Count?> {
+  contract = Contract("Test", "1. Ann shall pay {number} days after tea.")
+  words = contract.clauses[0].words()
+  [limit] = unmarked(contract, 0) else return []
+  var counts: List<Count?> = [suggest(contract, 0, limit).count]
+  for first in 0..words.size - 3 {
+    var highlighted = Draft { clause: 0 }
+    highlighted.mark(:allowance, Span.between(first, words.size - 3), words)
+    counts.push(highlighted.count)
+  }
+
+  counts
+}
+
+test "however a number is set and broken, no draft or pen has only a piece of it" (
+  number: Days,
+  cut: u8,
+  hyphen: Hyphen,
+  soft_cuts: List<u8>,
+  has_joined_letters: Bool,
+) {
+  text = spelled(number).join(" ").replace("ty ", "ty-")
+  var broken = ""
+  for at, letter in text.bytes {
+    if at > 0 and letter is 'a'..='z' and text[at - 1] is 'a'..='z' {
+      if cut % text.size == at {
+        broken.add(hyphen.text)
+      } else if soft_cuts.any(it => it % text.size == at) {
+        broken.add(Hyphen.soft.text)
+      }
+    }
+
+    broken.push(letter)
+  }
+
+  counts = counts_for(if has_joined_letters { broken.replace("fi", "\u{fb01}") } else { broken })
+  expect counts.first() == some(some(number))
+  expect counts.all(count => count is none or count == number)
+}
+
+test "a hyphenated number with any word misspelled is pointed out, and left blank" (
+  number: Days,
+  wrong: u8,
+  cut: u8,
+  hyphen: Hyphen,
+) {
+  var parts = spelled(number)
+  if parts.size == 1 { parts.push("odd") } else { parts[wrong % parts.size].add("e") }
+  at = 1 + cut % (parts.size - 1)
+  counts = counts_for("{parts[..at].join("-")}{hyphen.text}{parts[at..].join("-")}")
+  expect not counts.is_empty() and counts.all(count => count is none)
+}
+
+test "a number in figures that's broken in two is left blank" (hyphen: Hyphen) {
+  for number in 10..=99 {
+    counts = counts_for("{number / 10}{hyphen.text}{number % 10}")
+    expect not counts.is_empty() and counts.all(count => count is none)
+  }
 }
