@@ -195,10 +195,16 @@ fn Paragraph.is_in_brackets(self) -> Bool {
   @words.last_where(word => word.has('(') or word.has(')')) is some(word) and not word.has(')')
 }
 
-// Whether a line begins in the middle of a time limit, as "(10) days" does after "within ten".
+// Whether a line begins in the middle of a time limit, as "(10) days" does after "within ten", and
+// "eight days" after "twenty-".
 fn Paragraph.has_limit_into(self, line: [Text]) -> Bool {
-  if not is_item_marker(line[0]) or not @has_wording() or @has_paused() { return false }
-  limits.find_all(@words[@words.size - 1..] + line).any(it => it.span.has(0) and it.span.has(1))
+  if not @has_wording() or @has_paused() { return false }
+  if not is_item_marker(line[0]) and not limits.ends_in_hyphen(@words[@words.size - 1]) {
+    return false
+  }
+
+  above = @words[max(@marker_size, @words.size - 2)..]
+  limits.find_all(above + line).any(it => it.span.has(above.size - 1) and it.span.has(above.size))
 }
 
 // Whether it's a few words that this number is the first under.

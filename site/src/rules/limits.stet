@@ -1,4 +1,5 @@
 // Reads time limits, such as "ten (10) Business Days prior to", out of a clause's words.
+import unicode
 import ./allowance { Count, Unit }
 import ./calendar { Direction }
 import ./clauses
@@ -20,10 +21,13 @@ pub fn Limit.deadline_count(self) -> Count? {
   if @may_be_earliest { none } else { @count }
 }
 
+// This turns a PDF's joined letters, such as "ﬁ", into plain ones. NFKC would also make "30²" 302.
+fn folded(word: Str) -> Text { unicode.fold_full(word).replace("’", "'").replace("'s", "") }
+
 // A word in lower case, without the punctuation around it.
 pub fn plain(word: Str) -> Text {
   var letters = ""
-  for char in word.lower_ascii().replace("’", "'").replace("'s", "").chars {
+  for char in folded(word).chars {
     if char is not '(' | ')' | '"' | '“' | '”' | '\'' | ',' | ';' | ':' { letters.push_char(char) }
   }
 
@@ -39,6 +43,9 @@ const tens: List<Text> = [
   "twenty", "thirty", "forty", "fifty", "sixty", "seventy", "eighty", "ninety",
 ]
 
+const other_numbers: List<Text> = ["hundred", "thousand", "half"]
+const number_words = small_numbers + tens + other_numbers + [Text("and")]
+
 fn value_of(token: Str) -> Int? {
   small_numbers.find(token) else (20 + 10 * try tens.find(token))
 }
@@ -46,7 +53,7 @@ fn value_of(token: Str) -> Int? {
 fn is_figure(token: Str) -> Bool { token.bytes.first() is some('0'..='9') }
 
 fn is_numeric(token: Str) -> Bool {
-  is_figure(token) or value_of(token) is not none or token is "hundred" | "thousand" | "half"
+  is_figure(token) or value_of(token) is not none or other_numbers.has(token)
 }
 
 fn spelled_number(tokens: [Text]) -> Int? {
@@ -72,12 +79,14 @@ fn number_from(tokens: [Text]) -> Count? {
   if readings.all(other => other == number) { Count.of(number) } else { none }
 }
 
-// A word such as "forty-five", "30-day" or "ten(10)" makes a token for each of its parts.
+// A word such as "forty-five", "30-day" or "ten(10)" makes a token for each of its parts. The
+// pieces of a broken word such as "twen- ty" make just one.
 type Tokens {
   texts: List<Text> = [],
   words: List<Size> = [],
   after_punctuation: Set<Size> = Set(),
   after_bracket: Set<Size> = Set(),
+  after_hyphen: Set<Size> = Set(),
   // The tokens that have a "no", "not" or "nor" earlier in their sentence.
   negated: Set<Size> = Set(),
 }
@@ -100,7 +109,7 @@ fn Tokens.of(words: [Text]) -> Tokens {
 
 fn Tokens.add_word(edit self, word: Str, position: Size) {
   var part = ""
-  for char in word.lower_ascii().replace("’", "'").replace("'s", "").replace("(s)", "s").chars {
+  for char in folded(word).replace("(s)", "s").chars {
     if char is '"' | '“' | '”' | '‘' | '\'' { continue }
     if not is_dash(char) and char is not '(' | ')' | '[' | ']' {
       part.push_char(char)
@@ -109,6 +118,10 @@ fn Tokens.add_word(edit self, word: Str, position: Size) {
 
     @add_part(replace(edit part, ""), position)
     if char is '(' | '[' { @after_bracket.add(@texts.size) }
+    if is_hyphen(char) and word != "{char}" and not @after_punctuation.has(@texts.size) {
+      @after_hyphen.add(@texts.size)
+    }
+
     if char == '—' or is_dash(char) and word.starts_with("{char}") {
       @after_punctuation.add(@texts.size)
     }
@@ -118,7 +131,14 @@ fn Tokens.add_word(edit self, word: Str, position: Size) {
 }
 
 // The last is the soft hyphen, which a PDF may have at the end of a line.
-fn is_dash(char: Char) -> Bool { char is '-' | '‐' | '‑' | '–' | '—' | '\u{ad}' }
+fn is_hyphen(char: Char) -> Bool { char is '-' | '‐' | '‑' | '–' | '\u{ad}' }
+
+fn is_dash(char: Char) -> Bool { is_hyphen(char) or char == '—' }
+
+pub fn ends_in_hyphen(word: Str) -> Bool {
+  (rest, hyphens) = unicode.split_suffix_where(word, is_hyphen)
+  not rest.is_empty() and not hyphens.is_empty()
+}
 
 fn Tokens.add_part(edit self, part: Str, position: Size) {
   var text = part
@@ -131,12 +151,27 @@ fn Tokens.add_part(edit self, part: Str, position: Size) {
       and not @after_punctuation.has(@texts.size) {
     // "Week days" are one thing, which isn't weeks.
     (@texts[@texts.size - 1], @words[@words.size - 1]) = ("weekdays", position)
+  } else if @mends_number(text) {
+    @texts[@texts.size - 1].add(text)
+    _ = @after_hyphen.swap_remove(@texts.size)
   } else if not text.is_empty() {
     @texts.push(text)
     @words.push(position)
   }
 
   if text != part { @after_punctuation.add(@texts.size) }
+}
+
+// Whether this is the next piece of a number's word, as "ty" is after "twen-".
+fn Tokens.mends_number(self, piece: Str) -> Bool {
+  if piece.is_empty() or not @is_tied(@texts.size) { return false }
+  joined = "{@at(@texts.size - 1)}{piece}"
+  number_words.any(word => word.starts_with(joined))
+}
+
+// Whether a hyphen ties this token to the one before it.
+fn Tokens.is_tied(self, position: Size) -> Bool {
+  position > 0 and @after_hyphen.has(position) and not @after_bracket.has(position)
 }
 
 fn Tokens.at(self, position: Int) -> Str { @texts.get(position) else "" }
@@ -163,10 +198,40 @@ fn Tokens.start_of_number(self, end: Size) -> Size {
   start
 }
 
+// Where a number begins, with any words that are tied to it and can't be read, as in "fourty-five"
+// or "sixty-odd". A unit belongs to another limit, as "day" does in "a five-day week".
+fn Tokens.start_of_tied_number(self, end: Size) -> Size {
+  if end == 0 or @is_unit(end - 1) { return end }
+  var first = min(@start_of_number(end), end - 1)
+  while @is_tied(first) and not @is_unit(first - 1) { first -= 1 }
+  if @texts[first..end].any(token => is_numeric(token)) { @start_of_number(first) } else { end }
+}
+
+fn Tokens.is_unit(self, position: Int) -> Bool { unit_of("", @at(position)) is not none }
+
+// Whether these tokens are a number with no other word tied to it, and no figure cut in two.
+fn Tokens.is_whole_number(self, start: Size, end: Size) -> Bool {
+  for at in start + 1..end {
+    if @is_tied(at) and is_figure(@at(at - 1)) and is_figure(@at(at)) { return false }
+  }
+
+  start == @start_of_number(end) and not @is_tied(start)
+}
+
+// Whether this token goes on with a number, as "six" does in "fifty- six" and "a hundred and six".
+fn Tokens.is_inside_number(self, position: Size) -> Bool {
+  if @is_tied(position) { return true }
+  if @in_phrase(position) == "" or is_figure(@at(position)) or is_figure(@at(position - 1)) {
+    return false
+  }
+
+  @start_of_number(position + 1) < position
+}
+
 // Whether a number ends a range or a sum, as in "5 to 10 days" or "one year and six months".
 fn Tokens.follows_a_time(self, start: Size) -> Bool {
   if start == 0 or @in_phrase(start - 1) is not "to" | "or" | "and" { return false }
-  is_numeric(@at(start - 2)) or unit_of("", @at(start - 2)) is not none
+  is_numeric(@at(start - 2)) or @is_unit(start - 2)
 }
 
 // "Not more than 30 days after" a thing is a deadline, but "not more than 30 days before" it isn't.
@@ -227,10 +292,11 @@ fn Tokens.limit_at(self, noun: Size) -> Limit? {
     end -= 1
   }
 
-  start = @start_of_number(end)
+  start = @start_of_tied_number(end)
   if start == end { return none }
 
-  is_exact = not @texts[end..=noun].any(token => has_own_rules(token))
+  is_exact = @is_whole_number(start, end)
+    and not @texts[end..=noun].any(token => has_own_rules(token))
     and not @has_punctuation_between(start, noun)
     and not @follows_a_time(start)
   count = if is_exact { number_from(@texts[start..end]) } else { none }
@@ -251,7 +317,7 @@ pub fn find_all(words: [Text]) -> List<Limit> {
 }
 
 // The first limit in some highlighted words. Its direction may be given by the words after them,
-// and the words before them may make it an earliest day.
+// and the words before them may begin its number, or make it an earliest day.
 pub fn find_in(words: [Text], span: Span) -> Limit? {
   if find_all(words[span.first..=span.last]).is_empty() { return none }
   tokens = Tokens.of(words[span.first..])
@@ -259,7 +325,9 @@ pub fn find_in(words: [Text], span: Span) -> Limit? {
     limit = tokens.limit_at(position) else continue
     clause = Tokens.of(words)
     in_clause = clause.limit_at(clause.texts.size - tokens.texts.size + position)
-    return Limit { ..limit, may_be_earliest: in_clause?.may_be_earliest == true }
+    is_cut = clause.is_inside_number(clause.words.partition_point(word => word < span.first))
+    count = if is_cut { in_clause?.count } else { limit.count }
+    return Limit { ..limit, count, may_be_earliest: in_clause?.may_be_earliest == true }
   }
 
   none

@@ -100,3 +100,19 @@ test "no part of a longer time is taken for the whole of it" {
     expect terms("10 {days} after it") == ["? working_days after"]
   }
 }
+
+test "a hyphen that isn't part of a limit's number doesn't spoil it" {
+  (text, expected) = each(
+    ("a five-day week", "5 days ?"),
+    ("a 12-month calendar year", "12 months ?"),
+    ("a one-time thirty (30) day extension", "30 days ?"),
+    ("the sub-contractor 5 days after it", "5 days after"),
+    ("as follows:- 30 days after it", "30 days after"),
+    ("notice - 30 days before it", "30 days before"),
+    ("notice—30 days before it", "30 days before"),
+  )
+  expect terms(text) == [expected]
+}
+
+expect terms("fourty\n-five days") == ["? days ?"]
+expect terms("30² days") == ["? days ?"]

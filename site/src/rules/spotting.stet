@@ -8,7 +8,12 @@ import ./marks { Pen, Span }
 
 pub fn unmarked(contract: Contract, clause: Size) -> List<Limit> {
   var left = limits.find_all(contract.clauses[clause].words())
-  left.retain(limit => not contract.dismissed.has((clause, limit.span.first)))
+
+  // An earlier version began some limits at a later word, as it did "twen- ty-eight days".
+  dismissed = contract.dismissed
+    .filter(it => it.0 == clause)
+    .filter_map(it => left.last_where(limit => limit.span.has(it.1))?.span.first)
+  left.retain(limit => not dismissed.has(limit.span.first))
   for _, duty in contract.duties.all {
     if duty.clause != clause { continue }
 

@@ -257,3 +257,9 @@ test "a number in figures that's broken in two is left blank" (hyphen: Hyphen) {
     expect not counts.is_empty() and counts.all(count => count is none)
   }
 }
+
+test "a limit that an earlier version dismissed by the end of its number stays dismissed" {
+  var contract = Contract("Test", "Pay in twen-\nty-eight days, or 5 days.")
+  contract.dismissed.push((0, 3))
+  expect unmarked(contract, 0).map(limit => limit.count) == [some(5)]
+}
