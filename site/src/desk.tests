@@ -1,7 +1,10 @@
 import json
 import random
-import test_tabs { BrowserTab, css, in_row, open_tab }
-import ./steps { add_holiday, enter_date, mark_done, open_marked_sale, open_sale, paste }
+import test_tabs { BrowserTab, css, in_row, open_blank_tab, open_tab, wait }
+import ./steps {
+  add_holiday, backup_from, enter_date, mark_done, open_elsewhere, open_marked_sale, open_sale,
+  paste,
+}
 
 with test_tabs
 
@@ -202,4 +205,47 @@ test "if the storage is full, the page says so, and Undo still takes back just o
   tab.click("Undo")
   expect tab.texts(css("time.tile")) == ["Mon 15 Mar 2027"]
   expect tab.has_text(css("body"), "Your changes couldn't be saved on this device.")
+}
+
+const warning = "Your changes couldn't be saved on this device."
+
+fn is_warned(tab: BrowserTab) -> Bool { tab.has_text(css("body"), warning) }
+
+test "unsaved work has a warning on both screens, which stays until all of it is saved" {
+  tab = open_marked_sale()
+  tab.set_storage_full(true)
+  enter_date(tab, "Inspect", "2027-03-01")
+  expect is_warned(tab) and tab.count(css("button", text: "Dismiss")) == 0
+  expect tab.has_text(css(".unsaved"), "Save a backup") and tab.count(css(".unsaved button")) == 0
+  enter_date(tab, "Give notice", "2027-03-31")
+  wait(1m)
+  expect is_warned(tab)
+  tab.click("All contracts")
+  expect is_warned(tab)
+  tab.click("Sale")
+  dates: List<Text> = ["Mon 15 Mar 2027", "Fri 26 Mar 2027"]
+  expect open_elsewhere(backup_from(tab)).texts(css("time.tile")) == dates
+
+  tab.set_storage_full(false)
+  tab.click("Rename or add text")
+  tab.type("Name", "Lease")
+  tab.click("Save")
+  expect not is_warned(tab)
+  tab.reload()
+  expect tab.texts(css("h1")) == ["Lease"] and tab.texts(css("time.tile")) == dates
+}
+
+// A browser that blocks site data is like one whose storage is empty and full at once.
+test "if nothing can be stored, the warning shows from the first paste" {
+  tab = open_blank_tab()
+  tab.set_storage_full(true)
+  tab.visit("/")
+  expect not is_warned(tab)
+  paste(tab, "Lease", "Ann shall pay within 5 days of signing.")
+  expect is_warned(tab) and tab.count(css("button", text: "Dismiss")) == 0
+  tab.click("1 time limit to review")
+  tab.click("Save duty")
+  expect is_warned(tab)
+  for button in ["All contracts", "Delete Lease", "Delete"] { tab.click(button) }
+  expect not is_warned(tab)
 }
