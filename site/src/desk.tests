@@ -2,8 +2,8 @@ import json
 import random
 import test_tabs { BrowserTab, css, in_row, open_blank_tab, open_tab, wait }
 import ./steps {
-  add_holiday, backup_from, enter_date, mark_done, open_elsewhere, open_marked_sale, open_sale,
-  paste,
+  add_holiday, backup_from, enter_date, mark_done, open_elsewhere, open_marked_sale, open_pasted,
+  open_sale, paste,
 }
 
 with test_tabs
@@ -248,4 +248,58 @@ test "if nothing can be stored, the warning shows from the first paste" {
   expect is_warned(tab)
   for button in ["All contracts", "Delete Lease", "Delete"] { tab.click(button) }
   expect not is_warned(tab)
+}
+
+type Move = rename | undo | change_screen | delete_or_paste | fill_or_free | save_elsewhere
+
+fn stored_titles(tab: BrowserTab) -> List<Text> {
+  saved = json.decode<Shelf>(tab.stored(:unsent, "contracts") else "")
+  saved.contracts.values().map(contract => contract.title)
+}
+
+fn make_move(tab: BrowserTab, move: Move, name: Str, edit is_full: Bool) {
+  is_open = tab.count(css(".workspace")) > 0
+  is_listed = tab.count(css("li .link")) > 0 and not is_open
+  match move {
+    :rename if is_open => {
+      tab.click("Rename or add text")
+      tab.type("Name", name)
+      tab.click("Save")
+    }
+    :undo if is_open => if tab.is_enabled("Undo") { tab.click("Undo") }
+    :delete_or_paste if is_listed => {
+      tab.click(css("li .icon"))
+      tab.click("Delete")
+    }
+    :fill_or_free => {
+      is_full = not is_full
+      tab.set_storage_full(is_full)
+    }
+    :save_elsewhere => if stored_titles(tab).first() is some(title) {
+      tab.store(
+        :unsent,
+        "contracts",
+        (tab.stored(:unsent, "contracts") else "").replace(title, name),
+      )
+    }
+    _ if is_open => tab.click("All contracts")
+    _ if is_listed => tab.click(css("li .link"))
+    else => paste(tab, name, "Ann shall pay.")
+  }
+}
+
+// There's one contract at most, and each change gives it a name that it has never had.
+test "whatever is done or dismissed, the warning shows just while the page differs from storage" (
+  moves: [Move; 12],
+) {
+  set_time_limit(180s)
+  tab = open_pasted("Ann shall pay.")
+  var is_full = false
+  for at, move in moves {
+    make_move(tab, move, "Name {at}.", edit is_full)
+    wait(1s)
+    if tab.count(css("button", text: "Dismiss")) > 0 { tab.click("Dismiss") }
+    shown = tab.texts(css(".workspace h1, .start li .link"))
+    expect is_warned(tab) == (shown != stored_titles(tab))
+  }
 }
