@@ -17,11 +17,22 @@ live slot = storage.slot(
   Shelf(),
   from_text: read_shelf,
   area: :unsent,
+  shows_notice: false,
   on.outside_change: @history.clear(),
 )
 
 // This is never none, since the slot would then start afresh.
 fn read_shelf(text: Str) -> Shelf? { shelf.read(text) }
+
+// This slot is never written to, so it has what's really stored even after a save has failed.
+live stored = storage.slot("contracts", "", from_text: as_stored, area: :unsent)
+live stored_shelf = @stored.found.map(text => shelf.read(text)) else Shelf()
+
+fn as_stored(text: Str) -> Text? { text }
+
+// Saving which contract is open can fail too, but that loses no work.
+pub live has_unsaved_work = @slot.has_failed
+  and (@contracts != @stored_shelf.contracts or @unreadable != @stored_shelf.unreadable)
 
 pub var open_id: Int? = @slot.value.last_opened
 

@@ -303,3 +303,18 @@ test "whatever is done or dismissed, the warning shows just while the page diffe
     expect is_warned(tab) == (shown != stored_titles(tab))
   }
 }
+
+test "the warning is in the window and covers no control, on either screen" {
+  set_time_limit(120s)
+  (width, height) = each((1400, 800), (360, 740))
+  tab = open_marked_sale()
+  tab.set_storage_full(true)
+  enter_date(tab, "Inspect", "2027-03-01")
+  tab.resize(width, height)
+  for button in ["All contracts", "Sale"] {
+    tab.click(button)
+    box = tab.bounding_box(css(".unsaved"))
+    expect box.y >= 0.0 and box.y + box.height <= F64(height) and box.width <= F64(width)
+    expect not tab.bounding_boxes(css("button, input, textarea")).any(it => it.overlaps(box))
+  }
+}

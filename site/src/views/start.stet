@@ -11,8 +11,10 @@ import ../rules/wording
 import ../screen
 import ../sharing
 import ./unreadable { UnreadableNotice }
+import ./unsaved { UnsavedWarning }
 
 pub view Start() {
+  <UnsavedWarning/>
   <main class="start">
     <section class="pitch">
       <p class="name"><img src="/icon.svg" alt=""/>"Contract Duty Highlighter"</p>

@@ -14,6 +14,7 @@ import ./small_forms { DetailsForm, DoneForm }
 import ./timeline { Timeline }
 import ./toolbar { Toolbar }
 import ./unreadable { UnreadableNotice }
+import ./unsaved { UnsavedWarning }
 
 const halves = [Pane { label: "Contract", least: 360 }, Pane { label: "Deadlines", least: 440 }]
 
@@ -21,6 +22,7 @@ pub view Workspace(contract: Contract) {
   <div class="workspace">
     <div>
       <Toolbar contract={contract}/>
+      <UnsavedWarning/>
       <UnreadableNotice/>
     </div>
     <main>

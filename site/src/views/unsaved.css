@@ -1,0 +1,1 @@
+.unsaved { max-width: none; margin: 0; border-radius: 0 }
