@@ -68,6 +68,23 @@ test "a printout has every list, whichever tab is open" {
   ]
 }
 
+// Expects these quotes and citations on the screen, and in each export.
+fn expect_quotes(tab: BrowserTab, expected: [(Text, Text)]) {
+  expect tab.texts(css(".quote")) == expected.map(it => it.0)
+  expect tab.texts(css(".cite")).map(it => it.lower_ascii()) == expected.map(it => it.1)
+
+  cited = expected.map(((quote, name)) => "“{quote}” ({name})")
+  tab.click("Export")
+  tab.click("Copy the lists")
+  tab.click("Export")
+  tab.click("Add to a calendar")
+  calendar = tab.downloads()[0].text().replace("\r\n ", "").replace(`\;`, ";").replace(`\,`, ",")
+  copied = tab.copied() else ""
+  expect cited.all(quote => copied.contains(quote) and calendar.contains(quote))
+  tab.set_printing(true)
+  expect tab.texts(css(".excerpt")) == cited
+}
+
 test "the screen, the copied lists, the calendar file and the printout give the same quotes" {
   text = """
     6.2 The Supplier shall:
@@ -79,18 +96,23 @@ test "the screen, the copied lists, the calendar file and the printout give the 
   tab = open_with_duties(text, [1, 3])
   outer = "The Supplier shall: (a) within 5 days after delivery: (i) install the Equipment; and (ii) test it; and"
   inner = "The Supplier shall: (a) within 5 days after delivery: … (ii) test it; and"
-  expect tab.texts(css(".quote")) == [outer, inner]
+  expect_quotes(tab, [(outer, "clause 6.2(a)"), (inner, "clause 6.2(a)(ii)")])
+}
 
-  cited: List<Text> = ["“{outer}” (clause 6.2(a))", "“{inner}” (clause 6.2(a)(ii))"]
-  tab.click("Export")
-  tab.click("Copy the lists")
-  tab.click("Export")
-  tab.click("Add to a calendar")
-  calendar = tab.downloads()[0].text().replace("\r\n ", "").replace(`\;`, ";")
-  copied = tab.copied() else ""
-  expect cited.all(quote => copied.contains(quote) and calendar.contains(quote))
-  tab.set_printing(true)
-  expect tab.texts(css(".excerpt")) == cited
+test "the screen and every export quote the words that give an item to the other party" {
+  text = """
+    4.1 On termination the Supplier shall:
+    (a) return the keys; and
+    (b) delete the data,
+    and the Customer shall:
+    (c) pay all fees within 30 days after termination; and
+    (d) return the equipment.
+    """
+  opening = "On termination the Supplier shall: … (b) delete the data, and the Customer shall:"
+  expect_quotes(open_with_duties(text, [3, 4]), [
+    ("{opening} (c) pay all fees within 30 days after termination; and", "clause 4.1(c)"),
+    ("{opening} … (d) return the equipment.", "clause 4.1(d)"),
+  ])
 }
 
 fn backup_of_sale() -> Text {

@@ -201,3 +201,31 @@ test "a saved list goes on past a page number in dashes, which took its clause's
   ])
   expect marks.plain_text(outline.quote(2)) == "Ann shall: - 2 - (a) wash."
 }
+
+test "new opening words between two items are quoted with the items that they lead into" {
+  (above, opening, third, fourth) = each(
+    ("data,", "and the Customer shall:", "(c)", "(d)"),
+    ("data.", "The Customer shall:", "(c)", "(d)"),
+    ("data.", "The Customer shall", "(a)", "(b)"),
+  )
+  payment = "{third} pay all fees within 30 days after termination; and"
+  contract = Contract(
+    "Test",
+    """
+      4.1 On termination the Supplier shall:
+      (a) return the keys; and
+      (b) delete the {above}
+      {opening}
+      {payment}
+      {fourth} return the equipment.
+      """,
+  )
+  expect contract.clauses[3..].map(it => it.label) == ["4.1{third}", "4.1{fourth}"]
+  first = "On termination the Supplier shall: … (b) delete the {above} {opening}"
+  expect quotes(contract)[1..] == [
+    "On termination the Supplier shall: (a) return the keys; and",
+    first,
+    "{first} {payment}",
+    "{first} … {fourth} return the equipment.",
+  ]
+}
