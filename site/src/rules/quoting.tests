@@ -229,3 +229,61 @@ test "new opening words between two items are quoted with the items that they le
     "{first} … {fourth} return the equipment.",
   ]
 }
+
+table Opening | words: Str {
+  colon       | "shall:"
+  dash        | "shall —"
+  long        | "shall, at its own cost:"
+  bare        | "must"
+  negative    | "shall not"
+}
+
+table Ending  | text: Str {
+  semicolon   | ";"
+  stop        | "."
+  conjunction | "; and"
+  comma       | ","
+  nothing     | ""
+}
+
+// Words that hand the rest of a list to another party, and how the item above them ends.
+data Handover { above: Ending, opening: Opening, is_capital: Bool, restarts: Bool }
+
+const list_styles = numberings + [
+  ["(1)", "(2)", "(3)", "(4)", "(5)", "(6)"],
+  ["4.1.1", "4.1.2", "4.1.3", "4.1.4", "4.1.5", "4.1.6"],
+]
+
+test "in any list and layout, the last party named before each quoted item is the one that it binds" (
+  handovers: [Handover?; 5],
+  style: u8,
+  has_blank_lines: Bool,
+) {
+  markers = list_styles[style % list_styles.size]
+  var lines: List<Text> = ["4.1 The P0 shall:", "{markers[0]} Do w0"]
+  var parties: List<Int> = [0]
+  var next = 1
+  for at, handover in handovers {
+    lines[lines.size - 1].add(handover?.above.text else ";")
+    if handover is some(change) {
+      lines.push(
+        "{if change.is_capital { "The" } else { "and the" }} P{at + 1} {change.opening.words}"
+      )
+      if change.restarts and markers[0].ends_with(")") { next = 0 }
+    }
+
+    parties.push(if handover is none { parties[at] } else { at + 1 })
+    lines.push("{markers[next]} Do w{at + 1}")
+    next += 1
+  }
+
+  contract = Contract("Test", lines.join(if has_blank_lines { "\n\n" } else { "\n" }))
+  for quote in quotes(contract) {
+    var party = -1
+    for word in clauses.words_of(quote) {
+      if word.strip_prefix("P") is some(number) { party = number.to_int() else -1 }
+      item = word.strip_prefix("w").map(rest => Int(rest[0] - '0')) else continue
+      expect (quote, item, party) == (quote, item, parties[item])
+    }
+  }
+}
