@@ -40,7 +40,18 @@ fn starts_with_bullet(text: Str) -> Bool { bullets.any(bullet => text.starts_wit
 fn is_title(words: [Text]) -> Bool {
   words.size <= longest_heading
     and not starts_with_bullet(words.join(" "))
-    and not words.any(word => ends_phrase(word) or word is "shall" | "must" | "will" | "may")
+    and not words.any(word => ends_phrase(word) or is_modal(word))
+}
+
+fn is_modal(word: Str) -> Bool { word is "shall" | "must" | "will" | "may" }
+
+pub fn ends_in_colon_or_dash(text: Str) -> Bool {
+  [":", "-", "–", "—"].any(end => text.ends_with(end))
+}
+
+// Whether words that end in this one lead into any item that comes next, as "Ann shall not" does.
+pub fn opens_list(last: Str) -> Bool {
+  ends_in_colon_or_dash(last) or is_modal(last) or last == "not"
 }
 
 // The letters, digits and punctuation of ASCII that are in some text.
@@ -172,9 +183,11 @@ fn Paragraph.has_paused(self) -> Bool { ends_phrase(@words[@marker_size..].last(
 
 // Whether a number at the start of the next line is part of this sentence, as it is after "under
 // clause", or in "five (5) days". `latest` is the number of the last clause.
-fn Paragraph.runs_on_into(self, number: Str, latest: Str) -> Bool {
+fn Paragraph.runs_on_into(self, line: [Text], latest: Str) -> Bool {
+  number = line[0]
   last = (@words.last() else return false).lower_ascii()
   if number.starts_with("(") and number.bytes.any(byte => byte.is_digit()) {
+    if opens_list(last) { return @has_limit_into(line) }
     return not @has_paused() and last is not "and" | "or"
   }
 
@@ -292,7 +305,7 @@ fn paragraphs_of(text: Str) -> List<Paragraph> {
     while words.get(at) is some(word) {
       size = if at == 0 and has_marker { 1 } else { marker_size(words[at..]) }
       may_begin = if at == 0 {
-        not open.runs_on_into(word, latest)
+        not open.runs_on_into(words, latest)
       } else if is_item_marker(word) {
         not open.has_wording() and not is_item_marker(words[0])
       } else {

@@ -258,5 +258,6 @@ test "a figure in brackets that a line break cuts from its sentence isn't an ite
       == ["5.1|Ann shall pay within {spelled} ({figure}) days after delivery."]
   }
 
+  expect outline("5.1 Ann shall give a thirty-{gap}(30) day notice.").size == 1
   expect outline("5.1 Ann shall pay (see Part\n12) at once.").size == 1
 }

@@ -119,15 +119,35 @@ fn Outline.quoted(self, marked: Size) -> List<Size> {
   }
 
   own = @paths[marked]
+  openings = @later_openings(marked)
   var found = List<Size>()
   for position, path in @paths {
     invariant position <= marked or found.has(marked)
 
-    is_related = path.starts_with(own) or position < marked and own.starts_with(path)
+    is_above = own.starts_with(path) or own[0] <= position and openings.has(path)
+    is_related = path.starts_with(own) or position < marked and is_above
 
     // A contract that was saved with its page numbers still has them.
     if position == marked or is_related and not @clauses[position].is_page_number() {
       found.push(position)
+    }
+  }
+
+  found
+}
+
+// New opening words such as "and the Customer shall:" may have no paragraph of their own, and end
+// the item above. These are the paths of such items, in each list that this one is in.
+fn Outline.later_openings(self, marked: Size) -> List<List<Size>> {
+  own = @paths[marked]
+  var found = List<List<Size>>()
+  for position in own[0] + 1..=marked {
+    (path, above) = (@paths[position], @paths[position - 1])
+    list = path[..path.size - 1]
+    if @clauses[position].marker.is_empty() or not own.starts_with(list) { continue }
+    beside = above.get(list.size) else continue
+    if breaks_off(@clauses[position - 1]) or starts_again(@clauses[position], @clauses[beside]) {
+      found.push(above)
     }
   }
 
@@ -287,7 +307,18 @@ fn awaits_items(open: [Opener], all: [Clause]) -> Bool {
   open.last() is some(last) and leads_in(all[last.position])
 }
 
-fn leads_in(clause: Clause) -> Bool { [":", "-", "–", "—"].any(end => clause.text.ends_with(end)) }
+fn leads_in(clause: Clause) -> Bool { clauses.ends_in_colon_or_dash(clause.text) }
+
+// Whether it leaves its sentence for the next item to finish, with a colon or without.
+fn breaks_off(clause: Clause) -> Bool {
+  last = clause.words().last() else ""
+  clauses.opens_list(last) or last == "to"
+}
+
+// An "(i)" that stands beside an "(h)" is only the next letter.
+fn starts_again(item: Clause, beside: Clause) -> Bool {
+  is_first_item(item) and not (item.marker.has('i') and beside.marker.has('h'))
+}
 
 fn is_first_item(item: Clause) -> Bool {
   (item.marker.strip_prefix("(") else item.marker) is "a)" | "A)" | "i)" | "1)"

@@ -287,3 +287,18 @@ test "in any list and layout, the last party named before each quoted item is th
     }
   }
 }
+
+test "new opening words reach every item under theirs, and none outside their own list" {
+  found =
+    quotes_of("1. Ann shall:\n(a) wash:\n(i) cups;\n(ii) pans, and Bo shall:\n(b) dry:\n(i) cups.")
+  expect found[5] == "Ann shall: … (ii) pans, and Bo shall: (b) dry: (i) cups."
+  inner = quotes_of("1. Ann shall:\n(a) wash:\n(i) cups, then soak:\n(ii) pans;\n(b) dry.")
+  expect inner[3..]
+    == ["Ann shall: (a) wash: (i) cups, then soak: (ii) pans;", "Ann shall: … (b) dry."]
+}
+
+test "opening words with no colon or \"shall\" are known by \"to\", or by the letters starting again" {
+  (opening, marker) = each(("Bo agrees to", "(c)"), ("Bo undertakes, at once,", "(a)"))
+  expect quotes_of("1. Ann shall:\n(a) wash;\n(b) dry.\n{opening}\n{marker} pay.")[3]
+    == "Ann shall: … (b) dry. {opening} {marker} pay."
+}
