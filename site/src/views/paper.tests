@@ -159,3 +159,23 @@ test "a number with joined letters is read whole, and is quoted as it was pasted
   expect tab.texts(css(".rule")) == ["56 calendar days before Renewal Date on Wed 16 Jun 2027"]
   expect tab.texts(css(".quote")) == [wording]
 }
+
+test "a double click dismisses only the limit that it's aimed at" {
+  set_time_limit(120s)
+  tab = open_pasted(
+    "7.1 The Agreement runs for 12 months from the Start Date, and the Customer must give notice at least 60 days before it ends."
+  )
+  tab.resize(1400, 800)
+
+  // Measuring moves the test to Chromium, where the second click lands on whatever is there by
+  // then.
+  _ = tab.bounding_box(css(".paper"))
+  tab.double_click("Dismiss “12 months from”")
+  expect tab.texts(css(".offer")) == ["Mark “60 days before”"] and tab.count(css("dialog")) == 0
+  expect tab.texts(css(".review")) == ["1 time limit to review"]
+  tab.click("Undo")
+  expect tab.count(css(".offer")) == 2 and tab.is_disabled("Undo")
+  tab.click("Dismiss “12 months from”")
+  tab.click("Dismiss “60 days before”")
+  expect tab.count(css(".offer, .review")) == 0
+}
