@@ -179,3 +179,30 @@ test "a double click dismisses only the limit that it's aimed at" {
   tab.click("Dismiss “60 days before”")
   expect tab.count(css(".offer, .review")) == 0
 }
+
+test "whichever control takes a limit's place, a double click does just what one click would" {
+  set_time_limit(180s)
+  tab = open_pasted("""
+    1. Pay in 11 days, 22 days, 33 days or one hundred and twenty days from tea, in an eight-hour day.
+    2. Sing in 44 days.
+    3. Hum in 55 days.
+    """)
+  tab.resize(each(1400, 390), 800)
+  _ = tab.bounding_box(css(".paper"))
+  for label in [
+    "11 days,",
+    "22 days,",
+    "33 days",
+    "one hundred and twenty days from",
+    "eight-hour day.",
+    "44 days.",
+  ] {
+    tab.click("Dismiss “{label}”")
+    expected = tab.texts(css(".offer"))
+    tab.click("Undo")
+    tab.double_click("Dismiss “{label}”")
+    expect (label, tab.texts(css(".offer")), tab.count(css("dialog"))) == (label, expected, 0)
+    tab.click("Undo")
+    expect tab.is_disabled("Undo")
+  }
+}
