@@ -69,7 +69,9 @@ view Passage(contract: Contract, position: Size, unmarked: List<Limit>) {
           <span>"{duty.party}: {duty.action}"</span>
         </button>
       }
-      for number, limit in unmarked key number {
+      // A limit mustn't inherit another's buttons, or they'd take the rest of a double click. Its
+      // word alone won't do as a key, since "eight-hour day" has two limits.
+      for number, limit in unmarked key (number, limit.span.first) {
         phrase = @words[limit.span.first..=limit.span.last].join(" ")
         <span class="spotted">
           <button class="small ghost offer" on.click={suggest(contract, position, limit)}>
