@@ -1,5 +1,7 @@
+import json
 import test_tabs { BrowserTab, css, open_tab }
-import ./rules/helpers { day }
+import ./rules/contract { Event }
+import ./rules/helpers { day, duty }
 import ./steps {
   backup_from, enter_date, entry_ids, mark_done, open_elsewhere, open_marked_sale, open_saved,
   open_with_duties, paste,
@@ -113,6 +115,32 @@ test "the screen and every export quote the words that give an item to the other
     ("{opening} (c) pay all fees within 30 days after termination; and", "clause 4.1(c)"),
     ("{opening} … (d) return the equipment.", "clause 4.1(d)"),
   ])
+}
+
+test "an item that's written like 2) is cited with both brackets, and shown as it's printed" {
+  set_time_limit(120s)
+  deposit = "1) pay the deposit within 5 days after signing;"
+  notice = "2) give notice at least 60 days before the Renewal Date."
+  tab = open_with_duties("4.1 The Customer shall:\n{deposit}\n{notice}", [1, 2])
+  expect tab.texts(css(".marker")) == ["4.1", "1)", "2)"]
+  expect_quotes(tab, [
+    ("The Customer shall: {deposit}", "clause 4.1(1)"),
+    ("The Customer shall: … {notice}", "clause 4.1(2)"),
+  ])
+}
+
+test "an item that was saved with its number run into its clause's is cited apart from it" {
+  set_time_limit(120s)
+  var contract = Contract("Sale", "4.1 Ann shall:\n2) pay.")
+  _ = contract.add_duty(duty(:event(contract.add_event(Event {
+    name: "Tea",
+    date: day("2027-03-05"),
+  }))))
+
+  saved = json.encode(contract).replace("4.1(2)", "4.12)").replace(`"clause":0`, `"clause":1`)
+  tab = open_saved(saved)
+  expect tab.is_visible("Mark a duty in clause 4.1(2)")
+  expect_quotes(tab, [("Ann shall: 2) pay.", "clause 4.1(2)")])
 }
 
 fn backup_of_sale() -> Text {

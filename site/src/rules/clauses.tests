@@ -261,3 +261,18 @@ test "a figure in brackets that a line break cuts from its sentence isn't an ite
   expect outline("5.1 Ann shall give a thirty-{gap}(30) day notice.").size == 1
   expect outline("5.1 Ann shall pay (see Part\n12) at once.").size == 1
 }
+
+fn names(text: Str) -> List<Text> { split(text).map(it => it.name()) }
+
+test "an item under another is cited with both brackets too" {
+  text = "4.1 The Customer shall:\na) pay the deposit;\nb) before renewal:\ni) give notice;\nii) return the keys."
+  expect names(text).last() == "clause 4.1(b)(ii)"
+}
+
+test "a list in figures that's under no numbered clause is cited by its own numbers" {
+  (title, bracket) = (each("Cleaning Agreement\n\n", ""), each("", "("))
+  found = names(
+    "{title}{bracket}1) The Customer shall pay the deposit within 5 days after signing.\n{bracket}2) The Customer shall give notice at least 60 days before the Renewal Date."
+  )
+  expect found[found.size - 2..] == ["paragraph (1)", "paragraph (2)"]
+}
