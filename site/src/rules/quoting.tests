@@ -302,3 +302,49 @@ test "opening words with no colon or \"shall\" are known by \"to\", or by the le
   expect quotes_of("1. Ann shall:\n(a) wash;\n(b) dry.\n{opening}\n{marker} pay.")[3]
     == "Ann shall: … (b) dry. {opening} {marker} pay."
 }
+
+test "however its markers are printed, a citation has each item in brackets of its own" (
+  depths: List<Depth>,
+  first_numbering: Depth,
+  has_both_brackets: [Bool; 5],
+  is_numbered: Bool,
+) {
+  places = outline_of(depths)
+  var text = "", numbers = List<Text>(), printed = List<Text>(), items = List<Text>()
+  for at, place in places {
+    if place.size == 1 {
+      text.add(if is_numbered { "{at % 12 + 1}.1 Ann shall:\n" } else { "\nAnn shall:\n" })
+      (numbers, printed, items) = (numbers + ["{at % 12 + 1}.1"], printed + [""], items + [""])
+      continue
+    }
+
+    marker = numberings[(first_numbering + place.size) % 4][place[place.size - 1]]
+    bare = marker.strip_prefix("(") else marker
+    written = "{if has_both_brackets[place.size - 1] { "(" } else { "" }}{bare}"
+    text.add("{written} do this.\n")
+    above = places.find(place[..place.size - 1]) else panic("an item comes under something")
+    numbers.push(numbers[above])
+    printed.push("{printed[above]}{written}")
+    items.push("{items[above]}({bare}")
+  }
+
+  found = clauses.split(text)
+  expect found.size == places.size
+  for at, clause in found {
+    paragraph = if items[at].bytes.get(1) is some('1'..='9') { "" } else { "{at + 1}" }
+    number = if is_numbered { "clause {numbers[at]}" } else { "paragraph {paragraph}" }
+    expect clause.name() == "{number}{items[at]}"
+  }
+
+  // An earlier version saved the markers as they were printed. Its numbers stay as they were.
+  var saved = List<Clause>()
+  for at, clause in found {
+    number = if is_numbered { numbers[at] } else { "¶{at + 1}" }
+    saved.push(Clause { ..clause, label: "{number}{printed[at]}" })
+  }
+
+  for at, clause in saved {
+    number = if is_numbered { "clause {numbers[at]}" } else { "paragraph {at + 1}" }
+    expect clause.name() == "{number}{items[at]}"
+  }
+}
