@@ -12,7 +12,7 @@ const longest_heading = 8
 const bullets = ["•", "●", "▪", "◦", "·", "\u{f0b7}", "* ", "- ", "– "]
 
 pub data Clause {
-  // What people would call it, such as "4.2" or "4.2(b)". With no number it's "¶3" or the like.
+  // Its number, such as "4.2" or "4.2(b)". With none it's "¶3" or the like. Cite it by `name_of`.
   label: Text,
   // The number as the contract prints it, such as "(b)". It may be empty.
   marker: Text,
@@ -22,8 +22,27 @@ pub data Clause {
 
 pub fn Clause.words(self) -> List<Text> { words_of(@text) }
 
-pub fn Clause.name(self) -> Text {
-  if @label.strip_prefix("¶") is some(number) { "paragraph {number}" } else { "clause {@label}" }
+// How a clause or an item is cited, such as "clause 4.2(b)".
+pub fn name_of(all: [Clause], position: Size) -> Text {
+  label = mended_label(all, position)
+  if label.strip_prefix("¶") is some(number) { "paragraph {number}" } else { "clause {label}" }
+}
+
+// An earlier version saved item "2)" of clause 4.1 as "4.12)". Only the marker of the outermost
+// item says where the clause's number ends.
+fn mended_label(all: [Clause], position: Size) -> Text {
+  label = all[position].label
+  (start, some(_)) = label.cut(')') else return label
+  outermost = all[..=position].last_where(it => it.label.bytes.count(byte => byte == ')') == 1)
+    else return label
+  number = label[..=start.size].strip_suffix(outermost.marker) else return label
+  "{number.strip_suffix("(") else number}{in_brackets(label[number.size..])}"
+}
+
+// Turns markers such as "2)(b)ii)" into "(2)(b)(ii)".
+fn in_brackets(markers: Str) -> Text {
+  insides = markers.replace("(", "").split(')').list().filter(it => not it.is_empty())
+  insides.map(it => "({it})").join("")
 }
 
 pub fn Clause.has_number(self) -> Bool { not @label.starts_with("¶") }
@@ -352,6 +371,13 @@ pub fn split(text: Str, earlier: Size = 0) -> List<Clause> {
   }
 
   nesting = Outline(clauses)
-  for at in 0..clauses.size { clauses[at].label.add(nesting.item_name(at)) }
+  for at, edit clause in clauses {
+    items = in_brackets(nesting.item_name(at))
+
+    // A list in figures that's under no numbered clause numbers its own paragraphs.
+    if not clause.has_number() and items.bytes.get(1) is some('0'..='9') { clause.label = "¶" }
+    clause.label.add(items)
+  }
+
   clauses
 }

@@ -31,7 +31,7 @@ test "a schedule doesn't take the number of the last clause" {
 
 test "text with no numbers is split into paragraphs" {
   expect outline("Ann shall\npay.\nBo shall sing.") == ["¶1|Ann shall pay.", "¶2|Bo shall sing."]
-  expect split("Cy shall hum.", earlier: 2)[0].name() == "paragraph 3"
+  expect name_of(split("Cy shall hum.", earlier: 2), 0) == "paragraph 3"
 }
 
 test "text with no line breaks is still split" {
@@ -248,7 +248,7 @@ test "each item up to the 99th is its own" {
   bracket = each("(", "")
   markers = List.filled_by(99, at => "{bracket}{at + 1})")
   text = "9.2 Ann shall:\n{markers.map(it => "{it} wash;").join(each("\n", "\n\n"))}"
-  expect outline(text)[1..] == markers.map(it => "9.2{it}|wash;")
+  expect outline(text)[1..] == List.filled_by(99, at => "9.2({at + 1})|wash;")
 }
 
 test "a figure in brackets that a line break cuts from its sentence isn't an item" {
@@ -262,7 +262,10 @@ test "a figure in brackets that a line break cuts from its sentence isn't an ite
   expect outline("5.1 Ann shall pay (see Part\n12) at once.").size == 1
 }
 
-fn names(text: Str) -> List<Text> { split(text).map(it => it.name()) }
+fn names(text: Str) -> List<Text> {
+  found = split(text)
+  List.filled_by(found.size, at => name_of(found, at))
+}
 
 test "an item under another is cited with both brackets too" {
   text = "4.1 The Customer shall:\na) pay the deposit;\nb) before renewal:\ni) give notice;\nii) return the keys."

@@ -99,6 +99,8 @@ pub fn Outline.item_name(self, position: Size) -> Text {
   @paths[position][1..].filter(at => @clauses[at].is_item()).map(at => @clauses[at].marker).join("")
 }
 
+pub fn Outline.name(self, position: Size) -> Text { clauses.name_of(@clauses, position) }
+
 // The positions of the clauses and items that make up a quote.
 fn Outline.quoted(self, marked: Size) -> List<Size> {
   require marked < @paths.size

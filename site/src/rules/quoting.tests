@@ -63,7 +63,7 @@ test "in any outline, an item is named and quoted with what's above it, and has 
       text.add("{marker} {line}\n")
       lines.push("{marker} {line}")
       above = places.find(place[..place.size - 1]) else panic("an item comes under something")
-      names.push("{names[above]}{marker}")
+      names.push("{names[above]}({marker.strip_prefix("(") else marker}")
     }
   }
 
@@ -330,10 +330,10 @@ test "however its markers are printed, a citation has each item in brackets of i
 
   found = clauses.split(text)
   expect found.size == places.size
-  for at, clause in found {
+  for at in 0..found.size {
     paragraph = if items[at].bytes.get(1) is some('1'..='9') { "" } else { "{at + 1}" }
     number = if is_numbered { "clause {numbers[at]}" } else { "paragraph {paragraph}" }
-    expect clause.name() == "{number}{items[at]}"
+    expect clauses.name_of(found, at) == "{number}{items[at]}"
   }
 
   // An earlier version saved the markers as they were printed. Its numbers stay as they were.
@@ -343,8 +343,8 @@ test "however its markers are printed, a citation has each item in brackets of i
     saved.push(Clause { ..clause, label: "{number}{printed[at]}" })
   }
 
-  for at, clause in saved {
+  for at in 0..saved.size {
     number = if is_numbered { "clause {numbers[at]}" } else { "paragraph {at + 1}" }
-    expect clause.name() == "{number}{items[at]}"
+    expect clauses.name_of(saved, at) == "{number}{items[at]}"
   }
 }

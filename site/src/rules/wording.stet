@@ -2,6 +2,7 @@
 import time { Date }
 import ./allowance { Allowance }
 import ./calendar { Holidays }
+import ./clauses
 import ./contract { Contract }
 import ./duties { Duty, DutyId, Refusal, Trigger }
 import ./moving { Move }
@@ -30,11 +31,11 @@ pub fn countdown(due: Date, today: Date) -> Text {
 // This names a duty by its clause and its action, since one clause may have several.
 pub fn citation(contract: Contract, id: DutyId) -> Text {
   claim if contract.duty(id) is some(cited) {
-    result.contains(cited.action) and result.contains(contract.clauses[cited.clause].name())
+    result.contains(cited.action) and result.contains(clauses.name_of(contract.clauses, cited.clause))
   }
 
   duty = contract.duty(id) else return "a duty that has been removed"
-  "“{duty.action}” ({contract.clauses[duty.clause].name()})"
+  "“{duty.action}” ({clauses.name_of(contract.clauses, duty.clause)})"
 }
 
 // The words that follow a name to say which round is meant. There are none if it doesn't repeat.
@@ -49,10 +50,10 @@ pub fn action(entry: Entry) -> Text {
 pub fn quotation(outline: Outline, entry: Entry) -> Text {
   // An export has all that the screen quotes, and says which clause it's from.
   claim result.starts_with("“{marks.plain_text(outline.quote(entry.duty.clause))}”")
-  claim result.contains(entry.clause.name())
+  claim result.contains(outline.name(entry.duty.clause))
 
   words = marks.plain_text(outline.quote(entry.duty.clause))
-  "“{words}” ({entry.clause.name()})"
+  "“{words}” ({outline.name(entry.duty.clause)})"
 }
 
 pub fn trigger(contract: Contract, cause: Trigger) -> Text {

@@ -49,7 +49,7 @@ pub view EntryCard(contract: Contract, outline: Outline, entry: Entry, children:
       }
       <blockquote>
         <button class="link cite" on.click={screen.show_clause(entry.duty.clause)}>
-          {entry.clause.name()}
+          {outline.name(entry.duty.clause)}
         </button>
         <span class="quote">
           <Highlighted runs={outline.quote(entry.duty.clause, entry.duty.marks)}/>
