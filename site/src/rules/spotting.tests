@@ -263,3 +263,20 @@ test "a limit that an earlier version dismissed by the end of its number stays d
   contract.dismissed.push((0, 3))
   expect unmarked(contract, 0).map(limit => limit.count) == [some(5)]
 }
+
+test "\"not more than\" before a deadline isn't part of the action" {
+  (wording, expected) = each(
+    ("pay not more than 30 days after the invoice", "Pay|30 after|Invoice"),
+    ("pay no more than 30 days after the invoice", "Pay|30 after|Invoice"),
+    (
+      "pay not more than £500 within 30 days after the invoice",
+      "Pay not more than £500|30 after|Invoice",
+    ),
+    // A possible earliest day keeps the words that show it.
+    (
+      "give notice not more than 180 days before the Expiry Date",
+      "Give notice not more|-1 before|Expiry Date",
+    ),
+  )
+  expect drafted("1. The Customer shall {wording}.") == "Customer|{expected}"
+}

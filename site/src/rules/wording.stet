@@ -31,7 +31,8 @@ pub fn countdown(due: Date, today: Date) -> Text {
 // This names a duty by its clause and its action, since one clause may have several.
 pub fn citation(contract: Contract, id: DutyId) -> Text {
   claim if contract.duty(id) is some(cited) {
-    result.contains(cited.action) and result.contains(clauses.name_of(contract.clauses, cited.clause))
+    result.contains(cited.action)
+      and result.contains(clauses.name_of(contract.clauses, cited.clause))
   }
 
   duty = contract.duty(id) else return "a duty that has been removed"
