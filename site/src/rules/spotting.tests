@@ -280,3 +280,19 @@ test "\"not more than\" before a deadline isn't part of the action" {
   )
   expect drafted("1. The Customer shall {wording}.") == "Customer|{expected}"
 }
+
+test "however a deadline is led into, and wherever it stands, the action is just what's done" {
+  lead = each("", "within ")
+    + each("", "at least", "no later than", "not less than", "no more than", "Not More Than")
+  limit = "{lead} {each("30 days", "thirty (30) Business Days")} {each("after", "of")} tea"
+  for action in ["Pay", "Pay no more", "Pay more than £5", "Pay not more than £5", "Order more"] {
+    act = action.lower_ascii()
+    for text in [
+      "Ann shall {act} {limit}.",
+      "Ann shall, {limit}, {act}.",
+      "{limit}, Ann shall {act}.",
+    ] {
+      expect (text, drafted(text)) == (text, "Ann|{action}|30 after|Tea")
+    }
+  }
+}
