@@ -53,7 +53,7 @@ pub fn suggest(contract: Contract, clause: Size, limit: Limit) -> Draft {
 fn parts_around(words: [Text], limit: Limit) -> List<(Pen, Span?)> {
   sentence = sentence_around(words, limit.span)
   trigger = trigger_after(words[..=sentence.last], limit.span)
-  timing = Span.between(lead_in(words, limit.span), trigger?.last else limit.span.last)
+  timing = Span.between(lead_in(words, limit), trigger?.last else limit.span.last)
   verb = verb_for(words, sentence, limit.span)
   [
     (:party, if verb is some(at) { party_before(words, sentence, at) } else { none }),
@@ -98,8 +98,12 @@ fn party_before(words: [Text], sentence: Span, verb: Size) -> Span? {
 }
 
 // Where the words that lead up to a limit begin, such as "no later than".
-fn lead_in(words: [Text], limit: Span) -> Size {
-  last_other = words[..limit.first].find_last_where(word => {
+fn lead_in(words: [Text], limit: Limit) -> Size {
+  // "More" may be the action's own word, and an earliest day keeps it, as it isn't a deadline.
+  first = limit.span.first
+  phrase = words[max(first - 3, 0)..first].map(word => plain(word)).join(" ")
+  has_more = phrase is "no more than" | "not more than" and not limit.may_be_earliest
+  last_other = words[..if has_more { first - 3 } else { first }].find_last_where(word => {
     plain(word) is not "within" | "at" | "least" | "no" | "not" | "later" | "less" | "than"
   })
 
