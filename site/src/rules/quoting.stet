@@ -313,7 +313,7 @@ fn leads_in(clause: Clause) -> Bool { clauses.ends_in_colon_or_dash(clause.text)
 
 // Whether it leaves its sentence for the next item to finish, with a colon or without.
 fn breaks_off(clause: Clause) -> Bool {
-  last = clause.words().last() else ""
+  last = clause.text.cut_last(' ').1 else clause.text
   clauses.opens_list(last) or last == "to"
 }
 
