@@ -1,5 +1,7 @@
 # Reviews
 
+**Still open:** bugs 3 and 4 of the first review, bugs 2, 5 and 6 of the second, and what each left for the owner to decide. The other bugs have been fixed. A tab whose save has failed still can't save once another tab has, but it now says so.
+
 ## 8 January 2027, at b60ff8b
 
 I found four bugs, all in how pasted text is quoted and cited. I found no wrong count of days, no lost save and no panic.
