@@ -318,3 +318,13 @@ test "the warning is in the window and covers no control, on either screen" {
     expect not tab.bounding_boxes(css("button, input, textarea")).any(it => it.overlaps(box))
   }
 }
+
+test "a change that's refused, or changes nothing, doesn't end the warning" {
+  tab = open_marked_sale()
+  tab.set_storage_full(true)
+  enter_date(tab, "Inspect", "2027-03-01")
+  for button in ["Buyer: Inspect", "Remove duty"] { tab.click(button) }
+  expect tab.has_text(css("dialog .alert"), "can't be removed") and is_warned(tab)
+  for button in ["Cancel", "Rename or add text", "Save"] { tab.click(button) }
+  expect is_warned(tab)
+}
