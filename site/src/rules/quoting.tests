@@ -348,3 +348,14 @@ test "however its markers are printed, a citation has each item in brackets of i
     expect clauses.name_of(saved, at) == "{number}{items[at]}"
   }
 }
+
+test "a (v) after (u) and an (x) after (w) are letters, though numerals come between them" {
+  last = "(x) lock up within 2 days after the visit."
+  text = "4.1 The Supplier shall:\n(t) clean;\n(u) polish;\n(v) dust:\n(i) the desks;\n(ii) the shelves;\n(w) sweep;\n{last}"
+  found = clauses.split(text)
+  expect List.filled_by(found.size, at => clauses.name_of(found, at))[1..] == [
+    "clause 4.1(t)", "clause 4.1(u)", "clause 4.1(v)", "clause 4.1(v)(i)", "clause 4.1(v)(ii)",
+    "clause 4.1(w)", "clause 4.1(x)",
+  ]
+  expect quotes_of(text).last() == "The Supplier shall: … {last}"
+}

@@ -2,9 +2,14 @@ import ./allowance { Count }
 import ./clauses { words_of }
 import ./duties { Trigger }
 
-fn drafted(text: Str) -> Text {
+// The draft for the first limit in one of the text's clauses.
+fn draft_in(text: Str, clause: Size) -> Draft {
   contract = Contract("Test", text)
-  draft = suggest(contract, 0, unmarked(contract, 0)[0])
+  suggest(contract, clause, unmarked(contract, clause)[0])
+}
+
+fn drafted(text: Str, clause: Size = 0) -> Text {
+  draft = draft_in(text, clause)
   "{draft.party}|{draft.action}|{draft.count else -1} {draft.direction?.name else "?"}|{draft.event_name}"
 }
 
@@ -295,4 +300,47 @@ test "however a deadline is led into, and wherever it stands, the action is just
       expect (text, drafted(text)) == (text, "Ann|{action}|30 after|Tea")
     }
   }
+}
+
+test "a Section and an Article are clauses, each with its own draft" {
+  text = """
+    Section 7: The Customer shall pay within 30 consecutive days after the invoice.
+    Article 8 The Supplier must, within 5 days after payment, send a receipt.
+    """
+  expect Contract("Test", text).clauses.map(it => it.label) == ["7", "8"]
+  expect drafted(text, clause: 0) == "Customer|Pay|30 after|Invoice"
+  expect drafted(text, clause: 1) == "Supplier|Send a receipt|5 after|Payment"
+  expect draft_in(text, 0).unit == :days and draft_in(text, 1).unit == :days
+}
+
+test "an item's draft doesn't take its party from the next item's opening words" {
+  text = """
+    4.1 The Supplier shall:
+    (a) return the keys; and
+    (b) delete the data within 5 days after termination,
+    and the Customer shall:
+    (c) pay all fees.
+    """
+  expect drafted(text, clause: 2) == "|Delete the data|5 after|Termination"
+  expect draft_in(text, 2).unit == :days
+}
+
+// What the "How long" pen gives over just these words of a clause.
+fn highlighted_in(text: Str, stroke: Str) -> Draft {
+  (words, marked) = (Contract("Test", text).clauses[0].words(), words_of(stroke))
+  first = words.find(marked[0]) else panic("a test has a mistyped stroke")
+  var draft = Draft { clause: 0 }
+  draft.mark(:allowance, Span.between(first, first + marked.size - 1), words)
+  draft
+}
+
+test "a pen reads all of a number in words, but can pick the figure from two that disagree" {
+  long = "1. Ann shall pay within one hundred and twenty days after delivery."
+  partway = highlighted_in(long, "twenty days")
+  expect partway.count == 120 and partway.direction == :after
+
+  doubtful = "1. Ann shall pay within ten (12) days after delivery."
+  expect draft_in(doubtful, 0).count is none
+  expect highlighted_in(doubtful, "ten (12) days").count is none
+  expect highlighted_in(doubtful, "(12) days").count == 12
 }
