@@ -1,15 +1,14 @@
 // Splits a pasted contract into clauses. Text from a PDF has a break at the end of every line, and
 // text from elsewhere may have none at all, so this goes by numbering and punctuation too.
-import unicode
 import ./limits
 import ./quoting { Outline }
+import ./words {
+  ends_phrase, ends_sentence, is_digits, is_page_line, is_title, likely_opens_list, starts_lower,
+  starts_upper, starts_with_bullet, words_of,
+}
 
 // A paragraph of more words than this is cut at the end of a sentence, to keep it easy to mark.
 const long_paragraph = 120
-const longest_heading = 8
-
-// U+F0B7 is the bullet in text that's copied from Word.
-const bullets = ["•", "●", "▪", "◦", "·", "\u{f0b7}", "* ", "- ", "– "]
 
 pub data Clause {
   // Its number, such as "4.2" or "4.2(b)". With none it's "¶3" or the like. Cite it by `name_of`.
@@ -45,6 +44,7 @@ fn in_brackets(markers: Str) -> Text {
   insides.map(it => "({it})").join("")
 }
 
+pub fn Clause.last_word(self) -> Str { @text.cut_last(' ').1 else @text }
 pub fn Clause.has_number(self) -> Bool { not @label.starts_with("¶") }
 pub fn Clause.is_item(self) -> Bool { is_item_marker(@marker) }
 pub fn Clause.is_bullet(self) -> Bool { starts_with_bullet(@text) }
@@ -54,69 +54,9 @@ pub fn Clause.is_page_number(self) -> Bool { @marker.is_empty() and is_page_line
 // Whether it may have been cut for its length, so that the next paragraph is the rest of it.
 pub fn Clause.is_long(self) -> Bool { words_of("{@marker} {@text}").size > long_paragraph }
 
-fn starts_with_bullet(text: Str) -> Bool { bullets.any(bullet => text.starts_with(bullet)) }
-
-fn is_title(words: [Text]) -> Bool {
-  words.size <= longest_heading
-    and not starts_with_bullet(words.join(" "))
-    and not words.any(word => ends_phrase(word) or is_modal(word))
-}
-
-fn is_modal(word: Str) -> Bool { word is "shall" | "must" | "will" | "may" }
-
-pub fn ends_in_colon_or_dash(text: Str) -> Bool {
-  [":", "-", "–", "—"].any(end => text.ends_with(end))
-}
-
-// Whether words that end in this one lead into any item that comes next, as "Ann shall not" does.
-pub fn opens_list(last: Str) -> Bool {
-  ends_in_colon_or_dash(last) or is_modal(last) or last == "not"
-}
-
-// The letters, digits and punctuation of ASCII that are in some text.
-spec fn inked(text: [u8]) -> [u8] { text.filter(byte => byte is '!'..='~') }
-
-pub fn words_of(text: Str) -> List<Text> {
-  claim inked(result.flat_map(word => word.bytes)) == inked(text.bytes)
-
-  var words = List<Text>(), word = ""
-  for char in "{text} ".chars {
-    invariant inked(words.flat_map(it => it.bytes)) + inked(word.bytes) + inked(_rest.bytes)
-      == inked(text.bytes)
-    invariant if _rest.size == 0 { word.size == 0 } else { _rest.bytes.last() == ' ' }
-
-    if char is '!'..='~' or not unicode.trim("{char}").is_empty() {
-      word.push_char(char)
-    } else if not word.is_empty() {
-      words.push(replace(edit word, ""))
-    }
-  }
-
-  words
-}
-
-pub fn ends_phrase(word: Str) -> Bool { word.bytes.last() is some('.' | ';' | ':') }
-
-fn ends_sentence(word: Str) -> Bool {
-  [".", "?", "!", ".)", ".\"", ".'", ".”", ".’"].any(end => word.ends_with(end))
-}
-
-pub fn starts_upper(word: Str) -> Bool {
-  for char in word.chars {
-    if char is not '"' | '“' | '‘' { return unicode.is_upper(char) }
-  }
-
-  false
-}
-
-pub fn starts_lower(word: Str) -> Bool {
-  for char in word.chars { return unicode.is_lower(char) }
-  false
-}
-
 // Whether a word is like "4", "4." or "4.2.1". A year or a date has too many digits to be one.
 fn is_number(word: Str) -> Bool {
-  parts = without_stop(word).split('.').list()
+  parts = bare_number(word).split('.').list()
   parts.all(part => part.size <= 2 and part.parse_digits(10) is not none)
 }
 
@@ -127,7 +67,8 @@ fn is_item_marker(word: Str) -> Bool {
   inside.size == 1 or inside.size > 1 and inside.bytes.all(letter => letter is 'i' | 'v' | 'x')
 }
 
-fn without_stop(word: Str) -> Str { word.strip_suffix(".") else word.strip_suffix(":") else word }
+// A number without the stop or the colon that follows it in "4." and "Section 4:".
+fn bare_number(word: Str) -> Str { word.strip_suffix(".") else word.strip_suffix(":") else word }
 
 // How many of the first words make up a clause's number. A capital has to follow it, or a line that
 // begins "30 days after" or "4.2 above" would be taken for a new clause.
@@ -168,24 +109,13 @@ fn comes_next(number: Str, previous: Str) -> Bool {
 // one like "12.1" or "Clause 12" is likelier to be the next clause of an extract.
 fn may_be_figure(marker: [Text], latest: Str, is_at_line_start: Bool) -> Bool {
   number = marker.last() else return false
-  if not is_number(number) or comes_next(without_stop(number), latest) { return false }
+  if not is_number(number) or comes_next(bare_number(number), latest) { return false }
   (_, cents) = number.cut('.')
   is_plain = is_digits(number) or cents is some(digits) and digits.size == 2 and is_digits(digits)
   not is_at_line_start or marker.size == 1 and is_plain
 }
 
 fn parts_of(number: Str) -> List<Int> { number.split('.').list().filter_map(it => it.to_int()) }
-
-// Whether a line is only "Page 2" or "Page 2 of 3".
-fn is_page_line(words: [Text]) -> Bool {
-  match words {
-    [page, number] => page.lower_ascii() == "page" and is_digits(number)
-    [_, _, of, total] => is_page_line(words[..2]) and of.lower_ascii() == "of" and is_digits(total)
-    else => false
-  }
-}
-
-fn is_digits(word: Str) -> Bool { word.bytes.all(byte => byte.is_digit()) }
 
 // These are common in a sentence, where they only have a capital if they begin it.
 fn is_little(word: Str) -> Bool {
@@ -206,7 +136,7 @@ fn Paragraph.runs_on_into(self, line: [Text], latest: Str) -> Bool {
   number = line[0]
   last = (@words.last() else return false).lower_ascii()
   if number.starts_with("(") and number.bytes.any(byte => byte.is_digit()) {
-    if opens_list(last) { return @has_limit_into(line) }
+    if likely_opens_list(last) { return @has_limit_into(line) }
     return not @has_paused() and last is not "and" | "or"
   }
 
@@ -218,7 +148,7 @@ fn Paragraph.runs_on_into(self, line: [Text], latest: Str) -> Bool {
   match last {
     "clause" | "clauses" | "section" | "sections" | "schedule" | "under" | "in" | "within" => true
     "paragraph" | "article" | "appendix" | "annex" | "exhibit" | "to" | "by" | "with" | "of" | "at"
-      | "least" | "than" => not is_item_marker(number) and without_stop(number) != "{latest}.1"
+      | "least" | "than" => not is_item_marker(number) and bare_number(number) != "{latest}.1"
     else => false
   }
 }
@@ -241,8 +171,8 @@ fn Paragraph.has_limit_into(self, line: [Text]) -> Bool {
 
 // Whether it's a few words that this number is the first under.
 fn Paragraph.is_heading_of(self, number: Str, latest: Str) -> Bool {
-  is_first = without_stop(number) == "{latest}.1"
-    or @marker_size == 0 and without_stop(number) is "1" | "1.1"
+  is_first =
+    bare_number(number) == "{latest}.1" or @marker_size == 0 and bare_number(number) is "1" | "1.1"
   is_first and is_title(@words[@marker_size..])
 }
 
@@ -338,7 +268,7 @@ fn paragraphs_of(text: Str) -> List<Paragraph> {
       if size > 0 and may_begin and not is_figure {
         done.push(replace(edit open, Paragraph { words: marker, marker_size: size }))
         at += size
-        if is_number(words[at - 1]) { latest = without_stop(words[at - 1]) }
+        if is_number(words[at - 1]) { latest = bare_number(words[at - 1]) }
         continue
       }
 
@@ -362,7 +292,7 @@ pub fn split(text: Str, earlier: Size = 0) -> List<Clause> {
     marker = paragraph.words[..paragraph.marker_size]
     wording = paragraph.words[marker.size..]
     last = marker.last() else ""
-    if is_number(last) { number = without_stop(last) }
+    if is_number(last) { number = bare_number(last) }
 
     // A heading such as "Schedule 1" ends the last numbered clause.
     if marker.is_empty() and is_title(wording) { number = "" }

@@ -40,7 +40,6 @@ test "text with no line breaks is still split" {
 }
 
 expect split(" \n\t\u{a0}").is_empty()
-expect words_of(" Société\u{a0}pays\t€5—“net” ") == ["Société", "pays", "€5—“net”"]
 
 const pieces: List<Text> = [
   " ", " ", "\n", "\n\n", "4.2 ", "7", "(a) ", "Section ", "Pay ", "é", ".", "\nPage 7", " of 9",

@@ -7,6 +7,7 @@ import ./calendar { Holidays }
 import ./clauses { Clause }
 import ./duties { Duties, Duty, DutyId, EventId, Record, Refusal, Trigger }
 import ./rounds { Repeat, Round, RoundChange, max_rounds }
+import ./words { words_of }
 
 // Something that happens in the world, such as a delivery. It has no date until one is entered.
 // If it repeats, `date` is round 1's. If not, it has just that one round.
@@ -276,7 +277,7 @@ pub fn Contract.event_named(self, name: Str) -> EventId? {
 fn is_same_name(one: Str, other: Str) -> Bool { name_key(one) == name_key(other) }
 
 fn name_key(name: Str) -> Text {
-  key = unicode.lower(clauses.words_of(name).join(" "))
+  key = unicode.lower(words_of(name).join(" "))
   key.strip_prefix("the ") else key
 }
 

@@ -99,7 +99,7 @@ pub fn Draft.extend_action(edit self, span: Span, words: [Text]) {
   is_earlier = @marks.any(mark => mark.pen == :action and span.last < mark.span.first)
   @marks.push(Mark { pen: :action, span })
   if is_earlier {
-    @action.add(" ({without_stop(words[span.first..=span.last].join(" "))})")
+    @action.add(" ({without_end_mark(words[span.first..=span.last].join(" "))})")
     return
   }
 
@@ -139,10 +139,11 @@ fn name_from(words: [Text]) -> Text {
     name.push_char(if name.is_empty() { unicode.upper_char(char) } else { char })
   }
 
-  without_stop(name)
+  without_end_mark(name)
 }
 
-fn without_stop(text: Str) -> Str {
+// A highlight takes whole words, so it has whatever punctuation ended its last one.
+fn without_end_mark(text: Str) -> Str {
   if text.bytes.last() is some('.' | ',' | ';' | ':') { text[..text.size - 1] } else { text }
 }
 

@@ -2,8 +2,8 @@
 import unicode
 import ./allowance { Count, Unit }
 import ./calendar { Direction }
-import ./clauses
 import ./marks { Span }
+import ./words { ends_phrase }
 
 // A part that can't be read with confidence is none, and is left for the reader to fill in.
 pub data Limit {
@@ -101,7 +101,7 @@ fn Tokens.of(words: [Text]) -> Tokens {
       if tokens.at(at) is "no" | "not" | "nor" { is_negated = true }
     }
 
-    if clauses.ends_phrase(word) { is_negated = false }
+    if ends_phrase(word) { is_negated = false }
   }
 
   tokens

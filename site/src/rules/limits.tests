@@ -1,7 +1,7 @@
-import ./clauses
+import ./words { words_of }
 
 fn read(text: Str) -> Text {
-  words = clauses.words_of(text)
+  words = words_of(text)
   readings = find_all(words).map(limit => {
     count = limit.count.map(it => "{it}") else "?"
     marked = words[limit.span.first..=limit.span.last].join(" ")

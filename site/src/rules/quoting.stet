@@ -2,6 +2,7 @@
 // out from the markers in order, since labels can repeat, and unnumbered text has none to share.
 import ./clauses { Clause }
 import ./marks { Mark, Run }
+import ./words { maybe_opens_list, starts_lower, surely_opens_list }
 
 // A path has the positions of all that a clause comes under, outermost first, and then its own. A
 // paragraph that only carries on a clause or an item has the same path as that.
@@ -148,9 +149,8 @@ fn Outline.later_openings(self, marked: Size) -> List<List<Size>> {
     list = path[..path.size - 1]
     if @clauses[position].marker.is_empty() or not own.starts_with(list) { continue }
     beside = above.get(list.size) else continue
-    if breaks_off(@clauses[position - 1]) or starts_again(@clauses[position], @clauses[beside]) {
-      found.push(above)
-    }
+    is_opened = maybe_opens_list(@clauses[position - 1].last_word())
+    if is_opened or starts_again(@clauses[position], @clauses[beside]) { found.push(above) }
   }
 
   found
@@ -229,7 +229,9 @@ fn may_come_under(clause: Clause, above: Clause) -> Bool {
     not above.is_item() and clause.label.starts_with("{above.label}.")
   }
 
-  leads_in(above) and not above.is_item() and clause.label.starts_with("{above.label}.")
+  surely_opens_list(above.text)
+    and not above.is_item()
+    and clause.label.starts_with("{above.label}.")
 }
 
 // An item stands beside the last that's numbered like it, or else under whatever came before it.
@@ -286,7 +288,7 @@ fn place_paragraph(edit open: List<Opener>, all: [Clause], position: Size) {
   if interrupts_list(open, all, position) { return }
   if all[position].is_bullet() and awaits_items(open, all) { return }
   is_inside = all[position].has_number() or is_in_item(open)
-  if is_inside and clauses.starts_lower(all[position].text) {
+  if is_inside and starts_lower(all[position].text) {
     // Words such as "in each case within 5 days" close the whole list.
     if previous.text.bytes.last() is some(',' | ';' | '.') {
       open.retain(it => it.numbering is none)
@@ -298,23 +300,15 @@ fn place_paragraph(edit open: List<Opener>, all: [Clause], position: Size) {
 
 fn interrupts_list(open: [Opener], all: [Clause], position: Size) -> Bool {
   if not is_in_item(open) and not awaits_items(open, all) { return false }
-  next =
-    all[position..].first_where(it => not it.marker.is_empty() or leads_in(it)) else return false
+  next = all[position..].first_where(it => not it.marker.is_empty() or surely_opens_list(it.text))
+    else return false
   next.is_item() and (awaits_items(open, all) or not is_first_item(next))
 }
 
 fn is_in_item(open: [Opener]) -> Bool { open.last()?.numbering is not none }
 
 fn awaits_items(open: [Opener], all: [Clause]) -> Bool {
-  open.last() is some(last) and leads_in(all[last.position])
-}
-
-fn leads_in(clause: Clause) -> Bool { clauses.ends_in_colon_or_dash(clause.text) }
-
-// Whether it leaves its sentence for the next item to finish, with a colon or without.
-fn breaks_off(clause: Clause) -> Bool {
-  last = clause.text.cut_last(' ').1 else clause.text
-  clauses.opens_list(last) or last == "to"
+  open.last() is some(last) and surely_opens_list(all[last.position].text)
 }
 
 // An "(i)" that stands beside an "(h)" is only the next letter.

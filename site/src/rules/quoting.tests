@@ -3,6 +3,7 @@ import ./duties { Duty }
 import ./helpers { duty }
 import ./marks { Span }
 import ./report
+import ./words { words_of }
 
 // What the copied list quotes for a duty in each of the text's clauses and items.
 fn quotes(take contract: Contract) -> List<Text> {
@@ -101,8 +102,8 @@ test "any quote has all the marked words, and only the contract's words in order
   for position, quote in quotes(contract) {
     expect quote.contains(contract.clauses[position].text)
     expect not quote.starts_with("…") and not quote.ends_with("…")
-    var unmatched = clauses.words_of(quote).filter(word => word != "…")
-    for word in clauses.words_of(text) {
+    var unmatched = words_of(quote).filter(word => word != "…")
+    for word in words_of(text) {
       if unmatched.first() == word { _ = unmatched.remove(0) }
     }
 
@@ -280,7 +281,7 @@ test "in any list and layout, the last party named before each quoted item is th
   contract = Contract("Test", lines.join(if has_blank_lines { "\n\n" } else { "\n" }))
   for quote in quotes(contract) {
     var party = -1
-    for word in clauses.words_of(quote) {
+    for word in words_of(quote) {
       if word.strip_prefix("P") is some(number) { party = number.to_int() else -1 }
       item = word.strip_prefix("w").map(rest => Int(rest[0] - '0')) else continue
       expect (quote, item, party) == (quote, item, parties[item])

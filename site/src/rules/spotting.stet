@@ -1,10 +1,10 @@
 // Points out the time limits that haven't been marked, and drafts a duty for each. A draft is only
 // a suggestion, and nothing comes of it until the reader has checked and saved it.
-import ./clauses { ends_phrase, starts_upper }
 import ./contract { Contract }
 import ./draft { Draft }
 import ./limits { Limit, plain }
 import ./marks { Pen, Span }
+import ./words { ends_phrase, is_modal, starts_upper }
 
 pub fn unmarked(contract: Contract, clause: Size) -> List<Limit> {
   var left = limits.find_all(contract.clauses[clause].words())
@@ -53,7 +53,7 @@ pub fn suggest(contract: Contract, clause: Size, limit: Limit) -> Draft {
 fn parts_around(words: [Text], limit: Limit) -> List<(Pen, Span?)> {
   sentence = sentence_around(words, limit.span)
   trigger = trigger_after(words[..=sentence.last], limit.span)
-  timing = Span.between(lead_in(words, limit), trigger?.last else limit.span.last)
+  timing = Span.between(start_of_timing(words, limit), trigger?.last else limit.span.last)
   verb = verb_for(words, sentence, limit.span)
   [
     (:party, if verb is some(at) { party_before(words, sentence, at) } else { none }),
@@ -73,14 +73,13 @@ fn sentence_around(words: [Text], span: Span) -> Span {
   Span.between(first, to_end.map(distance => span.last + distance) else (words.size - 1))
 }
 
-fn is_modal(word: Str) -> Bool {
-  word is "shall" | "shall," | "must" | "must," | "will" | "may"
-}
+// A comma may follow it, as in "shall, within 5 days, pay".
+fn is_duty_verb(word: Str) -> Bool { is_modal(word) or word is "shall," | "must," }
 
 // The "shall" that a limit belongs to is the nearest before it, or else the first after it.
 fn verb_for(words: [Text], sentence: Span, limit: Span) -> Size? {
-  before = words[sentence.first..limit.first].find_last_where(word => is_modal(word))
-  anywhere = words[sentence.first..=sentence.last].find_where(word => is_modal(word))
+  before = words[sentence.first..limit.first].find_last_where(word => is_duty_verb(word))
+  anywhere = words[sentence.first..=sentence.last].find_where(word => is_duty_verb(word))
   sentence.first + try (before else anywhere)
 }
 
@@ -98,7 +97,7 @@ fn party_before(words: [Text], sentence: Span, verb: Size) -> Span? {
 }
 
 // Where the words that lead up to a limit begin, such as "no later than".
-fn lead_in(words: [Text], limit: Limit) -> Size {
+fn start_of_timing(words: [Text], limit: Limit) -> Size {
   // "More" may be the action's own word, and an earliest day keeps it, as it isn't a deadline.
   first = limit.span.first
   phrase = words[max(first - 3, 0)..first].map(word => plain(word)).join(" ")
@@ -118,7 +117,10 @@ fn trigger_after(words: [Text], limit: Span) -> Span? {
 
   first = limit.last + 1
   for at in first..words.size {
-    if is_modal(words[at]) or words[at] is "and" | "unless" | "if" { return span_until(first, at) }
+    if is_duty_verb(words[at]) or words[at] is "and" | "unless" | "if" {
+      return span_until(first, at)
+    }
+
     if words[at].ends_with(",") { return span_until(first, at + 1) }
   }
 

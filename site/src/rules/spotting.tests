@@ -1,6 +1,6 @@
 import ./allowance { Count }
-import ./clauses { words_of }
 import ./duties { Trigger }
+import ./words { words_of }
 
 // The draft for the first limit in one of the text's clauses.
 fn draft_in(text: Str, clause: Size) -> Draft {
