@@ -1,6 +1,7 @@
 // Splits a pasted contract into clauses. Text from a PDF has a break at the end of every line, and
 // text from elsewhere may have none at all, so this goes by numbering and punctuation too.
 import ./limits
+import ./markers { bare_number, is_item_marker, is_number }
 import ./quoting { Outline }
 import ./words {
   ends_phrase, ends_sentence, is_digits, is_page_line, is_title, likely_opens_list, starts_lower,
@@ -53,69 +54,6 @@ pub fn Clause.is_page_number(self) -> Bool { @marker.is_empty() and is_page_line
 
 // Whether it may have been cut for its length, so that the next paragraph is the rest of it.
 pub fn Clause.is_long(self) -> Bool { words_of("{@marker} {@text}").size > long_paragraph }
-
-// Whether a word is like "4", "4." or "4.2.1". A year or a date has too many digits to be one.
-fn is_number(word: Str) -> Bool {
-  parts = bare_number(word).split('.').list()
-  parts.all(part => part.size <= 2 and part.parse_digits(10) is not none)
-}
-
-// Whether a word is like "(b)", "(iv)", "(12)" or "c)".
-fn is_item_marker(word: Str) -> Bool {
-  inside = (word.strip_prefix("(") else word).strip_suffix(")") else return false
-  if inside.size == 2 and is_digits(inside) { return not inside.starts_with("0") }
-  inside.size == 1 or inside.size > 1 and inside.bytes.all(letter => letter is 'i' | 'v' | 'x')
-}
-
-// A number without the stop or the colon that follows it in "4." and "Section 4:".
-fn bare_number(word: Str) -> Str { word.strip_suffix(".") else word.strip_suffix(":") else word }
-
-// How many of the first words make up a clause's number. A capital has to follow it, or a line that
-// begins "30 days after" or "4.2 above" would be taken for a new clause.
-fn marker_size(words: [Text]) -> Size {
-  [first, second, ..] = words else return 0
-  if is_item_marker(first) { return 1 }
-  if is_number(first) and first.has('.') and starts_upper(second) { return 1 }
-  is_titled = starts_upper(first) and first.lower_ascii() is "section" | "clause" | "article"
-  if is_titled and is_number(second) and starts_upper(words.get(2) else "") { 2 } else { 0 }
-}
-
-// Whether a line is like "4 Payment", or is a marker that has its wording on the next line.
-fn is_number_line(words: [Text]) -> Bool {
-  match words {
-    [only] => is_number(only) and only.has('.') or is_item_marker(only)
-    [first, second, ..] => words.size <= 5
-      and is_number(first)
-      and starts_upper(second)
-      and not words.any(word => ends_phrase(word) or word.lower_ascii().starts_with("day"))
-    else => false
-  }
-}
-
-// Whether a number comes straight after another, as 4.2, 4.1.1 and 5.1 each do after 4.1.
-fn comes_next(number: Str, previous: Str) -> Bool {
-  (parts, earlier) = (parts_of(number), parts_of(previous))
-  for at, part in parts {
-    was = earlier.get(at) else 0
-    if part != was {
-      return part == was + 1 and parts[at + 1..].all(it => it == 1)
-    }
-  }
-
-  false
-}
-
-// Whether a marker is out of sequence, and may be a house number or a sum. A line that begins with
-// one like "12.1" or "Clause 12" is likelier to be the next clause of an extract.
-fn may_be_figure(marker: [Text], latest: Str, is_at_line_start: Bool) -> Bool {
-  number = marker.last() else return false
-  if not is_number(number) or comes_next(bare_number(number), latest) { return false }
-  (_, cents) = number.cut('.')
-  is_plain = is_digits(number) or cents is some(digits) and digits.size == 2 and is_digits(digits)
-  not is_at_line_start or marker.size == 1 and is_plain
-}
-
-fn parts_of(number: Str) -> List<Int> { number.split('.').list().filter_map(it => it.to_int()) }
 
 // These are common in a sentence, where they only have a capital if they begin it.
 fn is_little(word: Str) -> Bool {
@@ -178,7 +116,7 @@ fn Paragraph.is_heading_of(self, number: Str, latest: Str) -> Bool {
 
 // With no capital after it, a number only begins a clause if it's the one that's due.
 fn Paragraph.is_followed_by(self, number: Str, latest: Str) -> Bool {
-  if not comes_next(number, latest) { return false }
+  if not markers.comes_next(number, latest) { return false }
   if @words.is_empty() or @is_heading_of(number, latest) { return true }
 
   // A subclause that runs on from its opening words stays with them.
@@ -205,7 +143,7 @@ fn Paragraph.is_resumed_by(self, line: [Text]) -> Bool {
   if not is_title(wording) or starts_lower(wording[0]) { return true }
 
   // A few words may be a heading, or else a sentence that has only just begun.
-  wording.any(word => is_little(word)) and not is_little(line[0]) and marker_size(line) == 0
+  wording.any(word => is_little(word)) and not is_little(line[0]) and markers.size_in(line) == 0
 }
 
 // Whether it's a few words by themselves, as a heading is, or a name in an address.
@@ -246,13 +184,13 @@ fn paragraphs_of(text: Str) -> List<Paragraph> {
     }
 
     (follows_blank, follows_page) = (false, false)
-    is_dotted = is_number(words[0]) and parts_of(words[0]).size > 1
+    is_dotted = markers.is_subclause_number(words[0])
     is_first_line = done.is_empty() and open.words.is_empty()
-    has_marker = is_number_line(words)
+    has_marker = markers.is_number_line(words)
       or is_dotted and (is_first_line or open.is_followed_by(words[0], latest))
     var at: Size = 0
     while words.get(at) is some(word) {
-      size = if at == 0 and has_marker { 1 } else { marker_size(words[at..]) }
+      size = if at == 0 and has_marker { 1 } else { markers.size_in(words[at..]) }
       may_begin = if at == 0 {
         not open.runs_on_into(words, latest)
       } else if is_item_marker(word) {
@@ -263,7 +201,7 @@ fn paragraphs_of(text: Str) -> List<Paragraph> {
 
       marker = words[at..at + size]
       is_figure = may_begin
-        and may_be_figure(marker, latest, at == 0)
+        and markers.may_be_figure(marker, latest, at == 0)
         and resume_sentence(edit done, edit open)
       if size > 0 and may_begin and not is_figure {
         done.push(replace(edit open, Paragraph { words: marker, marker_size: size }))

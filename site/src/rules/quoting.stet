@@ -1,6 +1,7 @@
 // Quotes a clause or an item with what it comes under, and with what comes under it. That's worked
 // out from the markers in order, since labels can repeat, and unnumbered text has none to share.
 import ./clauses { Clause }
+import ./markers { Numbering, is_first_item, may_be_next_letter }
 import ./marks { Mark, Run }
 import ./words { maybe_opens_list, starts_lower, surely_opens_list }
 
@@ -203,8 +204,6 @@ pub fn Outline.quote(self, marked: Size, highlights: [Mark] = []) -> List<Run> {
 
 fn unmarked(text: Str) -> Run { Run { text, pen: none, is_flagged: false } }
 
-type Numbering = letters | capitals | figures | roman
-
 // A clause or an item that what follows may come under. Only an item has a numbering.
 data Opener { position: Size, numbering: Numbering? }
 
@@ -236,8 +235,8 @@ fn may_come_under(clause: Clause, above: Clause) -> Bool {
 
 // An item stands beside the last that's numbered like it, or else under whatever came before it.
 fn open_item(edit open: List<Opener>, all: [Clause], position: Size) {
-  numbering = numbering_of(open, all, position)
-  begins_list = is_first_item(all[position]) and awaits_items(open, all)
+  numbering = numbering_at(open, all, position)
+  begins_list = is_first_item(all[position].marker) and awaits_items(open, all)
   if not begins_list and open.find_last_where(it => it.numbering == numbering) is some(beside) {
     open.truncate(beside)
   }
@@ -248,26 +247,16 @@ fn open_item(edit open: List<Opener>, all: [Clause], position: Size) {
   open.push(Opener { position, numbering })
 }
 
-fn numbering_of(open: [Opener], all: [Clause], position: Size) -> Numbering {
+// After "(h)", an "(i)" is the next letter, unless "(ii)" follows it.
+fn numbering_at(open: [Opener], all: [Clause], position: Size) -> Numbering {
   marker = all[position].marker
-  if marker.bytes.any(byte => byte.is_digit()) { return :figures }
-  if marker.bytes.any(byte => byte is 'A'..='Z') { return :capitals }
+  numbering = markers.numbering_of(marker)
+  if numbering != :roman or markers.is_second_numeral(all.get(position + 1)?.marker else "") {
+    return numbering
+  }
 
-  // After "(h)", an "(i)" is the next letter, unless "(ii)" follows it.
-  letter =
-    open.last_where(it => it.numbering == :letters).map(it => all[it.position].marker) else ""
-  has_second = (all.get(position + 1)?.marker else "") is "(ii)" | "ii)"
-  if is_under(marker, if has_second { "" } else { letter }) { :roman } else { :letters }
-}
-
-// Whether an item such as "(i)" is a roman numeral under the item `letter`, and not the next
-// letter.
-fn is_under(item: Str, letter: Str) -> Bool {
-  is_roman = item.bytes.all(byte => byte is 'i' | 'v' | 'x' | '(' | ')')
-  is_roman
-    and not letter.bytes.any(
-      byte => byte is 'h' | 'u' | 'w' and item.size <= 3 and item.has(byte + 1)
-    )
+  letter = open.last_where(it => it.numbering == :letters) else return :roman
+  if may_be_next_letter(marker, all[letter.position].marker) { :letters } else { :roman }
 }
 
 // A paragraph with no marker stands alone, unless it's in the middle of a list or of a clause.
@@ -302,7 +291,7 @@ fn interrupts_list(open: [Opener], all: [Clause], position: Size) -> Bool {
   if not is_in_item(open) and not awaits_items(open, all) { return false }
   next = all[position..].first_where(it => not it.marker.is_empty() or surely_opens_list(it.text))
     else return false
-  next.is_item() and (awaits_items(open, all) or not is_first_item(next))
+  next.is_item() and (awaits_items(open, all) or not is_first_item(next.marker))
 }
 
 fn is_in_item(open: [Opener]) -> Bool { open.last()?.numbering is not none }
@@ -311,11 +300,6 @@ fn awaits_items(open: [Opener], all: [Clause]) -> Bool {
   open.last() is some(last) and surely_opens_list(all[last.position].text)
 }
 
-// An "(i)" that stands beside an "(h)" is only the next letter.
 fn starts_again(item: Clause, beside: Clause) -> Bool {
-  is_first_item(item) and not (item.marker.has('i') and beside.marker.has('h'))
-}
-
-fn is_first_item(item: Clause) -> Bool {
-  (item.marker.strip_prefix("(") else item.marker) is "a)" | "A)" | "i)" | "1)"
+  is_first_item(item.marker) and not may_be_next_letter(item.marker, beside.marker)
 }
