@@ -7,6 +7,7 @@ import ./calendar { Holidays }
 import ./clauses { Clause }
 import ./duties { Duties, Duty, DutyId, EventId, Record, Refusal, Trigger }
 import ./rounds { Repeat, Round, RoundChange, max_rounds }
+import ./splitting
 import ./words { words_of }
 
 // Something that happens in the world, such as a delivery. It has no date until one is entered.
@@ -122,7 +123,7 @@ pub type Contract {
 pub Contract is Json
 
 pub fn Contract.new(title: Str, text: Str) -> Contract {
-  Contract { title, clauses: clauses.split(text), duties: Duties() }
+  Contract { title, clauses: splitting.split(text), duties: Duties() }
 }
 
 // Ids are given out one at a time from 1, so only damage can put a counter past half of its range.
@@ -149,10 +150,10 @@ pub fn Contract.identify(edit self, identity: Identity) {
 
 // Text is only ever added at the end, so no duty's clause or highlights can change under it.
 pub fn Contract.append_text(edit self, text: Str) {
-  claim @clauses == (old @clauses) + clauses.split(text, earlier: (old @clauses).size)
+  claim @clauses == (old @clauses) + splitting.split(text, earlier: (old @clauses).size)
   claim identical(self, Contract { ..old self, clauses: @clauses })
 
-  @clauses.append(clauses.split(text, earlier: @clauses.size))
+  @clauses.append(splitting.split(text, earlier: @clauses.size))
 }
 
 // Takes on another version of this contract, for Undo or Redo. No id is given out again, since an

@@ -7,7 +7,7 @@ import ./words { maybe_opens_list, starts_lower, surely_opens_list }
 
 // A path has the positions of all that a clause comes under, outermost first, and then its own. A
 // paragraph that only carries on a clause or an item has the same path as that.
-pub type Outline { clauses: List<Clause>, paths: List<List<Size>> }
+pub type Outline { pub readonly clauses: List<Clause>, paths: List<List<Size>> }
   claim @paths.size == @clauses.size
   claim every position, path in @paths {
     path.size > 0 and is_one_stretch(@clauses, path[0], position)
@@ -94,14 +94,12 @@ spec fn holds_open(open: [Opener], path: [Size]) -> Bool {
 
 // An item's marker after those of the items that it comes under, such as "(a)(ii)". It's empty for
 // anything but an item.
-pub fn Outline.item_name(self, position: Size) -> Text {
+pub fn Outline.item_markers(self, position: Size) -> Text {
   if not @clauses[position].is_item() { return "" }
 
   // A path starts with what opens the list, which is its first item if it has no opening words.
   @paths[position][1..].filter(at => @clauses[at].is_item()).map(at => @clauses[at].marker).join("")
 }
-
-pub fn Outline.name(self, position: Size) -> Text { clauses.name_of(@clauses, position) }
 
 // The positions of the clauses and items that make up a quote.
 fn Outline.quoted(self, marked: Size) -> List<Size> {

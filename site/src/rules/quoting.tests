@@ -1,8 +1,10 @@
+import ./citing
 import ./contract { Contract, Event }
 import ./duties { Duty }
 import ./helpers { duty }
 import ./marks { Span }
 import ./report
+import ./splitting { split }
 import ./words { words_of }
 
 // What the copied list quotes for a duty in each of the text's clauses and items.
@@ -68,7 +70,7 @@ test "in any outline, an item is named and quoted with what's above it, and has 
     }
   }
 
-  if is_numbered { expect clauses.split(text).map(it => it.label) == names }
+  if is_numbered { expect split(text).map(it => it.label) == names }
   found = quotes(Contract("Test", text))
   expect found.size == places.size
   for marked, quote in found {
@@ -112,7 +114,7 @@ test "any quote has all the marked words, and only the contract's words in order
 }
 
 test "highlights stay on the words that were marked" {
-  outline = Outline(clauses.split("1. Ann shall:\n(a) wash the cups:\n(i) in hot water."))
+  outline = Outline(split("1. Ann shall:\n(a) wash the cups:\n(i) in hot water."))
   runs = outline.quote(1, highlights: [Mark { pen: :action, span: Span.between(0, 1) }])
   expect runs.filter(run => run.pen is not none).map(run => run.text) == ["wash the"]
 }
@@ -191,7 +193,7 @@ test "a bulleted list is quoted and cited as its clause, however it's spaced" {
   found = quotes_of(text)
   expect found[found.size - 2..] == ["She may rest.", "Bo sings."]
   expect found[..found.size - 2].all(quote => quote == lines.join(" "))
-  expect clauses.split(text)[..found.size - 1].all(it => it.label == "4.1")
+  expect split(text)[..found.size - 1].all(it => it.label == "4.1")
 }
 
 test "a saved list goes on past a page number in dashes, which took its clause's number away" {
@@ -329,12 +331,12 @@ test "however its markers are printed, a citation has each item in brackets of i
     items.push("{items[above]}({bare}")
   }
 
-  found = clauses.split(text)
+  found = split(text)
   expect found.size == places.size
   for at in 0..found.size {
     paragraph = if items[at].bytes.get(1) is some('1'..='9') { "" } else { "{at + 1}" }
     number = if is_numbered { "clause {numbers[at]}" } else { "paragraph {paragraph}" }
-    expect clauses.name_of(found, at) == "{number}{items[at]}"
+    expect citing.name_of(found, at) == "{number}{items[at]}"
   }
 
   // An earlier version saved the markers as they were printed. Its numbers stay as they were.
@@ -346,15 +348,15 @@ test "however its markers are printed, a citation has each item in brackets of i
 
   for at in 0..saved.size {
     number = if is_numbered { "clause {numbers[at]}" } else { "paragraph {at + 1}" }
-    expect clauses.name_of(saved, at) == "{number}{items[at]}"
+    expect citing.name_of(saved, at) == "{number}{items[at]}"
   }
 }
 
 test "a (v) after (u) and an (x) after (w) are letters, though numerals come between them" {
   last = "(x) lock up within 2 days after the visit."
   text = "4.1 The Supplier shall:\n(t) clean;\n(u) polish;\n(v) dust:\n(i) the desks;\n(ii) the shelves;\n(w) sweep;\n{last}"
-  found = clauses.split(text)
-  expect List.filled_by(found.size, at => clauses.name_of(found, at))[1..] == [
+  found = split(text)
+  expect List.filled_by(found.size, at => citing.name_of(found, at))[1..] == [
     "clause 4.1(t)", "clause 4.1(u)", "clause 4.1(v)", "clause 4.1(v)(i)", "clause 4.1(v)(ii)",
     "clause 4.1(w)", "clause 4.1(x)",
   ]

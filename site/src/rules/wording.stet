@@ -2,7 +2,7 @@
 import time { Date }
 import ./allowance { Allowance }
 import ./calendar { Holidays }
-import ./clauses
+import ./citing
 import ./contract { Contract }
 import ./duties { Duty, DutyId, Refusal, Trigger }
 import ./moving { Move }
@@ -32,11 +32,11 @@ pub fn countdown(due: Date, today: Date) -> Text {
 pub fn citation(contract: Contract, id: DutyId) -> Text {
   claim if contract.duty(id) is some(cited) {
     result.contains(cited.action)
-      and result.contains(clauses.name_of(contract.clauses, cited.clause))
+      and result.contains(citing.name_of(contract.clauses, cited.clause))
   }
 
   duty = contract.duty(id) else return "a duty that has been removed"
-  "“{duty.action}” ({clauses.name_of(contract.clauses, duty.clause)})"
+  "“{duty.action}” ({citing.name_of(contract.clauses, duty.clause)})"
 }
 
 // The words that follow a name to say which round is meant. There are none if it doesn't repeat.
@@ -51,10 +51,10 @@ pub fn action(entry: Entry) -> Text {
 pub fn quotation(outline: Outline, entry: Entry) -> Text {
   // An export has all that the screen quotes, and says which clause it's from.
   claim result.starts_with("“{marks.plain_text(outline.quote(entry.duty.clause))}”")
-  claim result.contains(outline.name(entry.duty.clause))
+  claim result.contains(citing.name_of(outline.clauses, entry.duty.clause))
 
   words = marks.plain_text(outline.quote(entry.duty.clause))
-  "“{words}” ({outline.name(entry.duty.clause)})"
+  "“{words}” ({citing.name_of(outline.clauses, entry.duty.clause)})"
 }
 
 pub fn trigger(contract: Contract, cause: Trigger) -> Text {

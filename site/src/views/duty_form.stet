@@ -5,7 +5,7 @@ import widgets/dialog
 import ../desk
 import ../rules/allowance { Unit }
 import ../rules/calendar { Direction }
-import ../rules/clauses
+import ../rules/citing
 import ../rules/contract { Contract }
 import ../rules/draft { Draft }
 import ../rules/duties { DutyId, EventId, Trigger }
@@ -18,7 +18,7 @@ import ./pens { Highlighter }
 pub view DutyForm(contract: Contract, initial: Draft) {
   var draft = initial
   live words = contract.clauses[initial.clause].words()
-  live clause_name = clauses.name_of(contract.clauses, initial.clause)
+  live clause_name = citing.name_of(contract.clauses, initial.clause)
   live title = "{if initial.id is none { "Mark a" } else { "Edit the" }} duty in {@clause_name}"
 
   fn save() {

@@ -2,6 +2,7 @@
 import icons { Icon }
 import ../desk
 import ../rules/calendar
+import ../rules/citing
 import ../rules/contract { Contract }
 import ../rules/counting
 import ../rules/duties { DutyId }
@@ -49,7 +50,7 @@ pub view EntryCard(contract: Contract, outline: Outline, entry: Entry, children:
       }
       <blockquote>
         <button class="link cite" on.click={screen.show_clause(entry.duty.clause)}>
-          {outline.name(entry.duty.clause)}
+          {citing.name_of(contract.clauses, entry.duty.clause)}
         </button>
         <span class="quote">
           <Highlighted runs={outline.quote(entry.duty.clause, entry.duty.marks)}/>

@@ -1,7 +1,7 @@
 // The contract's own text, with its duties highlighted and its other time limits pointed out.
 import icons { Icon }
 import ../desk
-import ../rules/clauses
+import ../rules/citing
 import ../rules/contract { Contract }
 import ../rules/draft { Draft }
 import ../rules/limits { Limit }
@@ -57,7 +57,7 @@ view Passage(contract: Contract, position: Size, unmarked: List<Limit>) {
     <p class="wording"><Highlighted runs={@runs}/></p>
     <button
       class="ghost icon small add"
-      aria-label="Mark a duty in {clauses.name_of(contract.clauses, position)}"
+      aria-label="Mark a duty in {citing.name_of(contract.clauses, position)}"
       data-tip="Mark a duty"
       on.click={screen.open_form(:duty(Draft { clause: position }))}
     >

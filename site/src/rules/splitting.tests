@@ -31,7 +31,7 @@ test "a schedule doesn't take the number of the last clause" {
 
 test "text with no numbers is split into paragraphs" {
   expect outline("Ann shall\npay.\nBo shall sing.") == ["¶1|Ann shall pay.", "¶2|Bo shall sing."]
-  expect name_of(split("Cy shall hum.", earlier: 2), 0) == "paragraph 3"
+  expect citing.name_of(split("Cy shall hum.", earlier: 2), 0) == "paragraph 3"
 }
 
 test "text with no line breaks is still split" {
@@ -263,7 +263,7 @@ test "a figure in brackets that a line break cuts from its sentence isn't an ite
 
 fn names(text: Str) -> List<Text> {
   found = split(text)
-  List.filled_by(found.size, at => name_of(found, at))
+  List.filled_by(found.size, at => citing.name_of(found, at))
 }
 
 test "an item under another is cited with both brackets too" {
