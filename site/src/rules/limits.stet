@@ -316,6 +316,11 @@ pub fn find_all(words: [Text]) -> List<Limit> {
   found
 }
 
+// Whether a limit begins in some words and ends in those that come next.
+pub fn has_one_across(above: [Text], below: [Text]) -> Bool {
+  find_all(above + below).any(it => it.span.has(above.size - 1) and it.span.has(above.size))
+}
+
 // The first limit in some highlighted words. Its direction may be given by the words after them,
 // and the words before them may begin its number, or make it an earliest day.
 pub fn find_in(words: [Text], span: Span) -> Limit? {
