@@ -9,6 +9,7 @@ import ./marks { Mark, Pen, Span }
 import ./moving { OnDayOff }
 import ./rounds { Round }
 import ./schedule { Timing }
+import ./tokens
 
 pub data Draft {
   // This is none for a new duty.
@@ -133,7 +134,7 @@ pub fn Draft.choose_direction(edit self, direction: Direction?) {
 
 // Turns words such as "the final report," into "Final report".
 fn name_from(words: [Text]) -> Text {
-  has_article = words.size > 1 and limits.plain(words[0]) == "the"
+  has_article = words.size > 1 and tokens.plain(words[0]) == "the"
   var name = ""
   for char in words[if has_article { 1 } else { 0 }..].join(" ").chars {
     name.push_char(if name.is_empty() { unicode.upper_char(char) } else { char })
@@ -142,7 +143,8 @@ fn name_from(words: [Text]) -> Text {
   without_end_mark(name)
 }
 
-// A highlight takes whole words, so it has whatever punctuation ended its last one.
+// A highlight takes whole words, so it has the mark that ended its last one. Only that one mark
+// goes.
 fn without_end_mark(text: Str) -> Str {
   if text.bytes.last() is some('.' | ',' | ';' | ':') { text[..text.size - 1] } else { text }
 }

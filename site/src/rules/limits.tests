@@ -1,3 +1,4 @@
+import ./numbers { small_numbers, tens }
 import ./words { words_of }
 
 fn read(text: Str) -> Text {

@@ -5,6 +5,7 @@ import ./clauses { Clause, long_paragraph }
 import ./limits
 import ./markers { bare_number, is_item_marker, is_number }
 import ./quoting { Outline }
+import ./tokens
 import ./words {
   ends_phrase, ends_sentence, is_page_line, is_title, likely_opens_list, starts_lower, starts_upper,
   words_of,
@@ -173,7 +174,7 @@ fn Paragraph.is_in_brackets(self) -> Bool {
 fn Paragraph.has_limit_into(self, line: [Text]) -> Bool {
   wording = @wording()
   last = wording.last() else return false
-  (is_item_marker(line[0]) or limits.ends_in_hyphen(last))
+  (is_item_marker(line[0]) or tokens.ends_in_hyphen(last))
     and not ends_phrase(last)
     and limits.has_one_across(wording[max(wording.size - 2, 0)..], line)
 }

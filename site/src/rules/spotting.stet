@@ -2,8 +2,9 @@
 // a suggestion, and nothing comes of it until the reader has checked and saved it.
 import ./contract { Contract }
 import ./draft { Draft }
-import ./limits { Limit, plain }
+import ./limits { Limit }
 import ./marks { Pen, Span }
+import ./tokens { plain }
 import ./words { ends_phrase, is_modal, starts_upper }
 
 pub fn unmarked(contract: Contract, clause: Size) -> List<Limit> {
