@@ -21,52 +21,128 @@ pub fn Limit.deadline_count(self) -> Count? {
   if @may_be_earliest { none } else { @count }
 }
 
-fn start_of_number(tokens: Tokens, end: Size) -> Size {
-  var start = end
-  while is_numeric(tokens.at(start - 1))
-      or tokens.at(start - 1) == "and" and tokens.at(start - 2) == "hundred" {
-    start -= 1
+pub fn find_all(words: [Text]) -> List<Limit> {
+  tokens = Tokens.of(words)
+  var found = List<Limit>()
+  for position in 0..tokens.all.size {
+    if limit_at(tokens, position) is some(limit) { found.push(limit) }
   }
 
-  start
+  found
 }
 
-// Where a number begins, with any words that are tied to it and can't be read, as in "fourty-five"
-// or "sixty-odd". A unit belongs to another limit, as "day" does in "a five-day week".
-fn start_of_tied_number(tokens: Tokens, end: Size) -> Size {
-  if end == 0 or is_unit(tokens, end - 1) { return end }
-  var first = min(start_of_number(tokens, end), end - 1)
-  while tokens.is_tied(first) and not is_unit(tokens, first - 1) { first -= 1 }
-  if tokens.all[first..end].any(it => is_numeric(it.text)) {
-    start_of_number(tokens, first)
-  } else {
-    end
+// Whether a limit begins in some words and ends in those that come next.
+pub fn has_one_across(above: [Text], below: [Text]) -> Bool {
+  find_all(above + below).any(it => it.span.has(above.size - 1) and it.span.has(above.size))
+}
+
+// The first limit in some highlighted words, with its spans counted from the first of them. The
+// words are read with more and more around them, since that changes how they're cut into tokens.
+pub fn find_in(words: [Text], stroke: Span) -> Limit? {
+  // By themselves, they have to hold a number and its unit.
+  if find_all(words[stroke.first..=stroke.last]).is_empty() { return none }
+
+  // The words after them may give its direction. Those before them are left out, so that a pen can
+  // pick the 12 from "ten (12) days".
+  onward = Tokens.of(words[stroke.first..])
+  for noun in 0..onward.all.size {
+    limit = limit_at(onward, noun) else continue
+    return in_whole_clause(limit, words, stroke, onward.all.size - noun)
   }
+
+  none
+}
+
+// The words before a stroke may begin its limit's number, or make that an earliest day. They may
+// also join its first token to theirs, as "twen-" does "ty", so its unit is found by counting
+// tokens back from the end of the clause.
+fn in_whole_clause(limit: Limit, words: [Text], stroke: Span, noun_from_end: Size) -> Limit {
+  tokens = Tokens.of(words)
+  whole = limit_at(tokens, tokens.all.size - noun_from_end)
+
+  // A stroke cuts a number if it starts at the "six" of "fifty- six" or of "one hundred and six".
+  first = tokens.all.partition_point(it => it.word < stroke.first)
+  cuts_number = tokens.is_tied(first)
+    or tokens.in_phrase(first) != "" and is_spelled(tokens, first) and is_spelled(tokens, first - 1)
+  count = if cuts_number { whole?.count } else { limit.count }
+  Limit { ..limit, count, may_be_earliest: whole?.may_be_earliest == true }
+}
+
+// The limit whose unit ends in this token, such as "days".
+fn limit_at(tokens: Tokens, noun: Size) -> Limit? {
+  unit = try unit_of(tokens.at(noun - 1), tokens.at(noun))
+  var end = noun
+  while tokens.at(end - 1) is "working" | "business" | "calendar" | "consecutive"
+      or has_own_rules(tokens.at(end - 1)) {
+    end -= 1
+  }
+
+  Number { start, is_whole } = try number_before(tokens, end)
+  is_exact = is_whole
+    and not tokens.all[end..=noun].any(it => has_own_rules(it.text))
+    and not tokens.has_punctuation_between(start, noun)
+    and not follows_a_time(tokens, start)
+  count = if is_exact { numbers.read(tokens.all[start..end].map(it => it.text)) } else { none }
+  (direction, last) = direction_after(tokens, noun)
+  span = tokens.span(start, last)
+  may_be_earliest = is_led_as_earliest(tokens, start, direction)
+  Limit { span, count, unit, direction, notice: notice_after(tokens, noun), may_be_earliest }
+}
+
+// There's no unit for hours, but such a limit is still worth pointing out.
+table unit_of(qualifier: Str, noun: Str) -> Unit? {
+  "working" or "business" | "day" or "days"                      => :working_days
+  _                       | "weekday" or "weekdays"              => :working_days
+  _                       | "day" or "days" or "hour" or "hours" => :days
+  _                       | "week" or "weeks"                    => :weeks
+  _                       | "month" or "months"                  => :months
+  _                       | "year" or "years"                    => :years
+  _                       | _                                    => none
+}
+
+// These aren't counted as this page counts. Clear days, for one, leave out both ends, and
+// weekdays may include holidays.
+fn has_own_rules(token: Str) -> Bool {
+  token is "clear" | "full" | "banking" | "hour" | "hours" | "weekday" | "weekdays"
 }
 
 fn is_unit(tokens: Tokens, position: Int) -> Bool { unit_of("", tokens.at(position)) is not none }
 
-// Whether these tokens are a number with no other word tied to it, and no figure cut in two.
-fn is_whole_number(tokens: Tokens, start: Size, end: Size) -> Bool {
+// The token that a number begins at. It's whole if it has no other word tied to it, and no figure
+// that's cut in two.
+data Number { start: Size, is_whole: Bool }
+
+// The number that ends just before this token. Going back, it has any numerals, then any words that
+// hyphens tie to it, as in "fourty-five" or "sixty-odd", and then any numerals before those.
+fn number_before(tokens: Tokens, end: Size) -> Number? {
+  // A unit belongs to another limit, as "day" does in "a five-day week".
+  if end == 0 or is_unit(tokens, end - 1) { return none }
+  readable = start_of_numerals(tokens, end)
+  var tied = min(readable, end - 1)
+  while tokens.is_tied(tied) and not is_unit(tokens, tied - 1) { tied -= 1 }
+  if not tokens.all[tied..end].any(it => is_numeric(it.text)) { return none }
+  start = start_of_numerals(tokens, tied)
+
+  var is_whole = start == readable and not tokens.is_tied(start)
   for at in start + 1..end {
     if tokens.is_tied(at) and is_figure(tokens.at(at - 1)) and is_figure(tokens.at(at)) {
-      return false
+      is_whole = false
     }
   }
 
-  start == start_of_number(tokens, end) and not tokens.is_tied(start)
+  Number { start, is_whole }
 }
 
-// Whether this token goes on with a number, as "six" does in "fifty- six" and "a hundred and six".
-fn is_inside_number(tokens: Tokens, position: Size) -> Bool {
-  if tokens.is_tied(position) { return true }
-  if tokens.in_phrase(position) == ""
-      or is_figure(tokens.at(position))
-      or is_figure(tokens.at(position - 1)) {
-    return false
-  }
+fn start_of_numerals(tokens: Tokens, end: Size) -> Size {
+  var start = end
+  while is_figure(tokens.at(start - 1)) or is_spelled(tokens, start - 1) { start -= 1 }
+  start
+}
 
-  start_of_number(tokens, position + 1) < position
+// Whether a token is part of a number in words, as "and" is only after "hundred".
+fn is_spelled(tokens: Tokens, position: Int) -> Bool {
+  token = tokens.at(position)
+  numbers.is_number_word(token) or token == "and" and tokens.at(position - 1) == "hundred"
 }
 
 // Whether a number ends a range or a sum, as in "5 to 10 days" or "one year and six months".
@@ -107,75 +183,4 @@ fn notice_after(tokens: Tokens, unit: Size) -> Span? {
   if tokens.in_phrase(last) != "notice" { return none }
   if tokens.in_phrase(last + 1) == "in" and tokens.in_phrase(last + 2) == "writing" { last += 2 }
   tokens.span(unit + 1, last)
-}
-
-// There's no unit for hours, but such a limit is still worth pointing out.
-table unit_of(qualifier: Str, noun: Str) -> Unit? {
-  "working" or "business" | "day" or "days"                      => :working_days
-  _                       | "weekday" or "weekdays"              => :working_days
-  _                       | "day" or "days" or "hour" or "hours" => :days
-  _                       | "week" or "weeks"                    => :weeks
-  _                       | "month" or "months"                  => :months
-  _                       | "year" or "years"                    => :years
-  _                       | _                                    => none
-}
-
-// These aren't counted as this page counts. Clear days, for one, leave out both ends, and
-// weekdays may include holidays.
-fn has_own_rules(token: Str) -> Bool {
-  token is "clear" | "full" | "banking" | "hour" | "hours" | "weekday" | "weekdays"
-}
-
-fn limit_at(tokens: Tokens, noun: Size) -> Limit? {
-  unit = try unit_of(tokens.at(noun - 1), tokens.at(noun))
-  var end = noun
-  while tokens.at(end - 1) is "working" | "business" | "calendar" | "consecutive"
-      or has_own_rules(tokens.at(end - 1)) {
-    end -= 1
-  }
-
-  start = start_of_tied_number(tokens, end)
-  if start == end { return none }
-
-  is_exact = is_whole_number(tokens, start, end)
-    and not tokens.all[end..=noun].any(it => has_own_rules(it.text))
-    and not tokens.has_punctuation_between(start, noun)
-    and not follows_a_time(tokens, start)
-  count = if is_exact { numbers.read(tokens.all[start..end].map(it => it.text)) } else { none }
-  (direction, last) = direction_after(tokens, noun)
-  span = tokens.span(start, last)
-  may_be_earliest = is_led_as_earliest(tokens, start, direction)
-  Limit { span, count, unit, direction, notice: notice_after(tokens, noun), may_be_earliest }
-}
-
-pub fn find_all(words: [Text]) -> List<Limit> {
-  tokens = Tokens.of(words)
-  var found = List<Limit>()
-  for position in 0..tokens.all.size {
-    if limit_at(tokens, position) is some(limit) { found.push(limit) }
-  }
-
-  found
-}
-
-// Whether a limit begins in some words and ends in those that come next.
-pub fn has_one_across(above: [Text], below: [Text]) -> Bool {
-  find_all(above + below).any(it => it.span.has(above.size - 1) and it.span.has(above.size))
-}
-
-// The first limit in some highlighted words. Its direction may be given by the words after them,
-// and the words before them may begin its number, or make it an earliest day.
-pub fn find_in(words: [Text], span: Span) -> Limit? {
-  if find_all(words[span.first..=span.last]).is_empty() { return none }
-  tokens = Tokens.of(words[span.first..])
-  for position in 0..tokens.all.size {
-    limit = limit_at(tokens, position) else continue
-    clause = Tokens.of(words)
-    in_clause = limit_at(clause, clause.all.size - tokens.all.size + position)
-    is_cut = is_inside_number(clause, clause.all.partition_point(it => it.word < span.first))
-    count = if is_cut { in_clause?.count } else { limit.count }
-    return Limit { ..limit, count, may_be_earliest: in_clause?.may_be_earliest == true }
-  }
-
-  none
 }

@@ -11,7 +11,7 @@ pub const tens: List<Text> = [
 ]
 
 const other_numbers: List<Text> = ["hundred", "thousand", "half"]
-const number_words = small_numbers + tens + other_numbers + [Text("and")]
+const words_in_numbers = small_numbers + tens + other_numbers + [Text("and")]
 
 fn value_of(token: Str) -> Int? {
   small_numbers.find(token) else (20 + 10 * try tens.find(token))
@@ -19,13 +19,15 @@ fn value_of(token: Str) -> Int? {
 
 pub fn is_figure(token: Str) -> Bool { token.bytes.first() is some('0'..='9') }
 
-pub fn is_numeric(token: Str) -> Bool {
-  is_figure(token) or value_of(token) is not none or other_numbers.has(token)
+pub fn is_number_word(token: Str) -> Bool {
+  value_of(token) is not none or other_numbers.has(token)
 }
+
+pub fn is_numeric(token: Str) -> Bool { is_figure(token) or is_number_word(token) }
 
 // Whether some letters are all or the start of a word that a number may have, as "twen" is.
 pub fn begins_number_word(letters: Str) -> Bool {
-  number_words.any(word => word.starts_with(letters))
+  words_in_numbers.any(word => word.starts_with(letters))
 }
 
 fn spelled_number(tokens: [Text]) -> Int? {
