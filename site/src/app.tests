@@ -1,5 +1,5 @@
 import test_tabs { css, open_blank_tab, open_tab }
-import ./steps { open_marked_sale, open_pasted, open_sale, paste }
+import ./steps { open_marked_sale, open_pasted, open_sale, paste, save_details }
 
 with test_tabs
 
@@ -82,10 +82,11 @@ test "the example is under way, and is only added once" {
 
 test "a contract can be renamed and amended, and keeps its duties" {
   tab = open_marked_sale()
-  tab.click("Rename or add text")
-  tab.type("Name", "Amended sale")
-  tab.type("Text to add at the end", "3.1 The Seller shall refund within 9 days of notice.")
-  tab.click("Save")
+  save_details(
+    tab,
+    name: "Amended sale",
+    more_text: "3.1 The Seller shall refund within 9 days of notice.",
+  )
   expect tab.texts(css("h1")) == ["Amended sale"] and tab.count(css(".entry")) == 3
   expect tab.texts(css("#clause-4 .offer")) == ["Mark “9 days of”"]
 }
@@ -102,9 +103,7 @@ test "a page number doesn't cut a clause in two, whether it's pasted or added" {
   expect tab.texts(css(".cite, .quote")) == ["clause 5.7", "{start} {end}"]
   expect tab.texts(css(".note")) == ["Customer: Return the Equipment to the Supplier's premises"]
 
-  tab.click("Rename or add text")
-  tab.type("Text to add at the end", "5.9 The Customer shall pay the{gap}PAGE 3{gap}Fees.")
-  tab.click("Save")
+  save_details(tab, more_text: "5.9 The Customer shall pay the{gap}PAGE 3{gap}Fees.")
   expect tab.texts(css(".wording"))[2..] == ["The Customer shall pay the Fees."]
 }
 

@@ -5,12 +5,13 @@ import ./rules/contract { Contract, Event }
 import ./rules/duties { Duty, DutyId, EventId }
 import ./rules/helpers { day, monthly, term }
 import ./steps {
-  add_holiday, backup_from, entry_ids, fill_duty, listed, mark_done, open_elsewhere, open_saved,
+  add_holiday, backup_from, calendar_file, change_duty, copied_lists, entry_ids,
+  expect_no_calendar_file, fill_duty, listed, mark_done, open_elsewhere, open_saved,
 }
 
 with test_tabs
 
-const field = "If it lands on a day off"
+const on_day_off = "If it lands on a day off"
 const leave = "Leave it there"
 const next = "Move it to the next working day"
 const previous = "Move it to the working day before"
@@ -39,12 +40,6 @@ fn open_notice(count: Int, renewal: Str) -> BrowserTab {
   open_saved(json.encode(sale(Event { name: "Renewal Date", date: day(renewal) }, notice)))
 }
 
-fn choose(tab: BrowserTab, note: Str, choice: Str) {
-  tab.click(note)
-  tab.type(field, choice)
-  tab.click("Save duty")
-}
-
 fn redate_event(tab: BrowserTab, shown: Str, date: Str) {
   tab.click("Events")
   tab.click(shown)
@@ -62,25 +57,13 @@ test "a payment that lands on a Sunday stays there, until a move is chosen" {
   ids = entry_ids(tab)
   expect tiles(tab) == ["Sun 7 Mar 2027"] and warnings(tab) == 1
   expect not tab.is_visible("list the holidays")
-  choose(tab, "Customer: Pay", next)
+  change_duty(tab, "Customer: Pay", on_day_off, next)
   expect tiles(tab) == ["Mon 8 Mar 2027"] and warnings(tab) == 0
   expect tab.is_visible("list the holidays") and entry_ids(tab) == ids
-  choose(tab, "Customer: Pay", previous)
+  change_duty(tab, "Customer: Pay", on_day_off, previous)
   expect tiles(tab) == ["Fri 5 Mar 2027"] and warnings(tab) == 0
-  choose(tab, "Customer: Pay", leave)
+  change_duty(tab, "Customer: Pay", on_day_off, leave)
   expect tiles(tab) == ["Sun 7 Mar 2027"] and warnings(tab) == 1
-}
-
-fn copied_lists(tab: BrowserTab) -> Text {
-  tab.click("Export")
-  tab.click("Copy the lists")
-  tab.copied() else ""
-}
-
-fn calendar_file(tab: BrowserTab) -> Text {
-  tab.click("Export")
-  tab.click("Add to a calendar")
-  (tab.downloads().last() else panic("there's no file")).text().replace("\r\n ", "")
 }
 
 test "the preview, the screen and every export give the moved day, and the day it was moved from" {
@@ -90,7 +73,7 @@ test "the preview, the screen and every export give the moved day, and the day i
   tab = open_invoice()
   tab.click("Customer: Pay")
   expect tab.texts(css(".outcome")) == ["Due Sun 7 Mar 2027"]
-  tab.type(field, choice)
+  tab.type(on_day_off, choice)
   expect tab.texts(css(".outcome")) == ["Due {due}, {note}"]
   tab.click("Save duty")
   expect tab.is_visible("“Pay” is now due {due}, {note}.")
@@ -112,7 +95,7 @@ fn counted(tab: BrowserTab) -> List<Text> { tab.texts(css(".square :is(small, st
 test "the count numbers only the allowance's days, and marks the moved day as the deadline" {
   numbered: List<Text> = ["Trigger"] + List.filled_by(30, at => "{at + 1}")
   tab = open_invoice()
-  choose(tab, "Customer: Pay", next)
+  change_duty(tab, "Customer: Pay", on_day_off, next)
   tab.click("Show the count")
   expect counted(tab) == numbered + ["Due"]
   expect tab.texts(css(`.square:has([datetime="2027-03-07"]) strong`)) == ["30"]
@@ -121,24 +104,24 @@ test "the count numbers only the allowance's days, and marks the moved day as th
   tab.click("Show the count")
   expect counted(tab) == numbered + ["Holiday", "Due"]
   expect tab.texts(css(".square.due > *")) == ["9", "Due"]
-  choose(tab, "Customer: Pay", previous)
+  change_duty(tab, "Customer: Pay", on_day_off, previous)
   expect counted(tab) == numbered[..29] + ["Due", "29", "30"]
   expect tab.texts(css(".square.due > *")) == ["5", "28", "Due"]
 }
 
 test "a backward count is shown, even if its deadline moves onto the trigger's day" {
   tab = open_notice(1, "2027-03-08")
-  choose(tab, "Customer: Give notice", previous)
+  change_duty(tab, "Customer: Give notice", on_day_off, previous)
   tab.click("Show the count")
   expect counted(tab) == ["Due", "Weekend", "1", "Trigger"]
-  choose(tab, "Customer: Give notice", next)
+  change_duty(tab, "Customer: Give notice", on_day_off, next)
   expect counted(tab) == ["1", "Trigger", "Due"]
 }
 
 test "the allowance alone decides whether there's a count to show" {
   (count, renewal, is_offered) = each((190, "2027-09-13", true), (0, "2027-03-07", false))
   tab = open_notice(count, renewal)
-  choose(tab, "Customer: Give notice", previous)
+  change_duty(tab, "Customer: Give notice", on_day_off, previous)
   expect notes(tab) == ["Deadline moved from Sun 7 Mar 2027"]
   expect tab.is_visible("Show the count") == is_offered
 }
@@ -147,7 +130,7 @@ test "a notice isn't moved to after its renewal, and says why" {
   note = "not moved, as that would take it past its trigger"
   tab = open_notice(1, "2027-03-07")
   tab.click("Customer: Give notice")
-  tab.type(field, next)
+  tab.type(on_day_off, next)
   expect tab.texts(css(".outcome")) == ["Due Sat 6 Mar 2027, {note}"]
   tab.click("Save duty")
   expect tiles(tab) == ["Sat 6 Mar 2027"]
@@ -157,15 +140,15 @@ test "a notice isn't moved to after its renewal, and says why" {
 
 test "a new duty starts with no move, whatever was chosen for the last one" {
   tab = open_invoice()
-  choose(tab, "Customer: Pay", next)
+  change_duty(tab, "Customer: Pay", on_day_off, next)
   fill_duty(tab, "2", "Supplier", "Answer", "0")
-  expect tab.value(field) == "leave"
+  expect tab.value(on_day_off) == "leave"
 }
 
 test "changing the holidays works a move out again, and a working day stays" {
   (choice, due) = each((next, "Tue 9 Mar 2027"), (previous, "Thu 4 Mar 2027"))
   tab = open_invoice()
-  choose(tab, "Customer: Pay", choice)
+  change_duty(tab, "Customer: Pay", on_day_off, choice)
   add_holiday(tab, "2027-03-05")
   add_holiday(tab, "2027-03-08")
   expect tiles(tab) == [due] and notes(tab) == ["Deadline moved from Sun 7 Mar 2027"]
@@ -183,10 +166,10 @@ test "a receipt counts from the moved payment, moves by its own choice, and Undo
   tab = open_saved(json.encode(contract))
   saved = backup_from(tab)
   expect tiles(tab) == ["Sun 7 Mar 2027", "Fri 12 Mar 2027"]
-  choose(tab, "Customer: Pay", next)
+  change_duty(tab, "Customer: Pay", on_day_off, next)
   expect tiles(tab) == ["Mon 8 Mar 2027", "Sat 13 Mar 2027"]
   expect listed(tab, "Supplier", "caution").size == 1
-  choose(tab, "Supplier: Send a receipt", next)
+  change_duty(tab, "Supplier: Send a receipt", on_day_off, next)
   expect tiles(tab) == ["Mon 8 Mar 2027", "Mon 15 Mar 2027"] and warnings(tab) == 0
   expect notes(tab) == ["Deadline moved from Sun 7 Mar 2027", "Deadline moved from Sat 13 Mar 2027"]
   tab.click("Undo")
@@ -197,11 +180,11 @@ test "a receipt counts from the moved payment, moves by its own choice, and Undo
 test "overdue and late go by the moved day, and a done date stays" {
   tab = open_invoice(date: "2027-01-28")
   expect tab.texts(css(".tile, .standing")) == ["Sat 27 Feb 2027", "2 days overdue"]
-  choose(tab, "Customer: Pay", next)
+  change_duty(tab, "Customer: Pay", on_day_off, next)
   expect tab.texts(css(".tally, .standing")) == ["1 to come", "Due today"]
   mark_done(tab, "Pay", "2027-03-01")
   expect tab.texts(css(".standing")) == ["Done Mon 1 Mar 2027"]
-  choose(tab, "Customer: Pay", previous)
+  change_duty(tab, "Customer: Pay", on_day_off, previous)
   expect tab.texts(css(".tile, .standing"))
     == ["Fri 26 Feb 2027", "Done Mon 1 Mar 2027, 3 days late"]
   expect notes(tab) == ["Deadline moved from Sat 27 Feb 2027"]
@@ -214,7 +197,7 @@ test "a list is in the order of the moved days" {
   _ = contract.add_duty(term("Customer", "Query", 29, :days, :event(EventId(1))))
   tab = open_saved(json.encode(contract))
   expect tab.texts(css(".entry h3")) == ["Query", "Pay"]
-  choose(tab, "Customer: Query", next)
+  change_duty(tab, "Customer: Query", on_day_off, next)
   expect tab.texts(css(".entry h3")) == ["Pay", "Query"]
 }
 
@@ -222,13 +205,11 @@ test "a notice moves either way, and waits while its event has no date" {
   (choice, due) =
     each((leave, "Sat 17 Apr 2027"), (previous, "Fri 16 Apr 2027"), (next, "Mon 19 Apr 2027"))
   tab = open_notice(60, "2027-06-16")
-  choose(tab, "Customer: Give notice", choice)
+  change_duty(tab, "Customer: Give notice", on_day_off, choice)
   expect tiles(tab) == [due]
   redate_event(tab, "Wed 16 Jun 2027", "")
   expect tiles(tab) == ["Waiting"]
-  tab.click("Export")
-  tab.click("Add to a calendar")
-  expect tab.downloads().is_empty()
+  expect_no_calendar_file(tab)
 }
 
 test "the choice covers every round, and the event's own dates stay" {
@@ -236,7 +217,7 @@ test "the choice covers every round, and the event's own dates stay" {
   rent = term("Customer", "Pay rent", 0, :days, :event(EventId(1)))
   tab = open_saved(json.encode(sale(rent_day, rent)))
   add_holiday(tab, "2027-05-03")
-  choose(tab, "Customer: Pay rent", next)
+  change_duty(tab, "Customer: Pay rent", on_day_off, next)
   tab.click("Show 4 more rounds")
   expect tiles(tab) == [
     "Mon 1 Mar 2027", "Thu 1 Apr 2027", "Tue 4 May 2027",
@@ -257,7 +238,7 @@ test "an older contract opens unmoved, and keeps a choice through an edit, a rel
   tab = if each(true, false) { open_saved(report_backup) } else { open_elsewhere(report_backup) }
   expect tiles(tab) == ["Sat 25 Dec 2027"] and warnings(tab) == 1
   expect backup_from(tab) == report_backup.trim()
-  choose(tab, "Supplier: Report", next)
+  change_duty(tab, "Supplier: Report", on_day_off, next)
   expect tiles(tab) == ["Wed 29 Dec 2027"]
   tab.click("Edit")
   tab.type("Action", "Send the report")
@@ -270,7 +251,7 @@ test "an older contract opens unmoved, and keeps a choice through an edit, a rel
 
 test "highlighting another limit keeps the choice" {
   tab = open_saved(report_backup)
-  choose(tab, "Supplier: Report", previous)
+  change_duty(tab, "Supplier: Report", on_day_off, previous)
   tab.click("Edit")
   tab.click("How long")
   tab.click(css(".words span", text: "5"))

@@ -2,8 +2,8 @@ import json
 import random
 import test_tabs { BrowserTab, css, in_row, open_blank_tab, open_tab, wait }
 import ./steps {
-  add_holiday, backup_from, enter_date, mark_done, open_elsewhere, open_marked_sale, open_pasted,
-  open_sale, paste,
+  add_holiday, backup_from, details_button, enter_date, mark_done, open_elsewhere, open_marked_sale,
+  open_pasted, open_sale, paste, save_details,
 }
 
 with test_tabs
@@ -63,9 +63,7 @@ test "when many deadlines move, they're counted" {
 
 test "a duty's form goes with its clause, if another tab undoes adding that" {
   tab = open_marked_sale()
-  tab.click("Rename or add text")
-  tab.type("Text to add at the end", "3.1 The Seller shall sing.")
-  tab.click("Save")
+  save_details(tab, more_text: "3.1 The Seller shall sing.")
   other = open_tab("/")
   other.click("Mark a duty in clause 3.1")
   tab.click("Undo")
@@ -147,7 +145,7 @@ data Form { section: Text = "Duties", opener: Text, entries: List<(Text, Text)> 
 
 // What's typed into the fields of each form that edits something.
 const forms: List<Form> = [
-  Form { opener: "Rename or add text", entries: [("Name", "Lease")] },
+  Form { opener: details_button, entries: [("Name", "Lease")] },
   Form {
     section: "Events",
     opener: "Mon 1 Feb 2027",
@@ -227,9 +225,7 @@ test "unsaved work has a warning on both screens, which stays until all of it is
   expect open_elsewhere(backup_from(tab)).texts(css("time.tile")) == dates
 
   tab.set_storage_full(false)
-  tab.click("Rename or add text")
-  tab.type("Name", "Lease")
-  tab.click("Save")
+  save_details(tab, name: "Lease")
   expect not is_warned(tab)
   tab.reload()
   expect tab.texts(css("h1")) == ["Lease"] and tab.texts(css("time.tile")) == dates
@@ -261,11 +257,7 @@ fn make_move(tab: BrowserTab, move: Move, name: Str, edit is_full: Bool) {
   is_open = tab.count(css(".workspace")) > 0
   is_listed = tab.count(css("li .link")) > 0 and not is_open
   match move {
-    :rename if is_open => {
-      tab.click("Rename or add text")
-      tab.type("Name", name)
-      tab.click("Save")
-    }
+    :rename if is_open => save_details(tab, name: name)
     :undo if is_open => if tab.is_enabled("Undo") { tab.click("Undo") }
     :delete_or_paste if is_listed => {
       tab.click(css("li .icon"))
@@ -325,6 +317,7 @@ test "a change that's refused, or changes nothing, doesn't end the warning" {
   enter_date(tab, "Inspect", "2027-03-01")
   for button in ["Buyer: Inspect", "Remove duty"] { tab.click(button) }
   expect tab.has_text(css("dialog .alert"), "can't be removed") and is_warned(tab)
-  for button in ["Cancel", "Rename or add text", "Save"] { tab.click(button) }
+  tab.click("Cancel")
+  save_details(tab)
   expect is_warned(tab)
 }

@@ -6,8 +6,8 @@ import ./rules/duties { Duty }
 import ./rules/helpers { billing, day, duty, invoiced, month_end, monthly }
 import ./rules/rounds { Schedule }
 import ./steps {
-  add_holiday, backup_from, entry_ids, in_round, listed, mark_round_done, open_elsewhere,
-  open_saved,
+  add_holiday, backup_from, calendar_file, change_duty, copied_lists, entry_ids, ids_in, in_round,
+  listed, mark_round_done, open_elsewhere, open_saved,
 }
 
 with test_tabs
@@ -36,9 +36,7 @@ test "each round is marked done by itself, and dates only that round of the next
 test "the exports cover every round, and name it" {
   tab = open_billing()
   mark_round_done(tab, "Supplier", 1, "2027-02-03")
-  tab.click("Export")
-  tab.click("Copy the lists")
-  copied = tab.copied() else ""
+  copied = copied_lists(tab)
   names = (List.filled_by(11, at => at + 2) + [1]).map(round => "Invoice, round {round} of 12")
     + List.filled_by(12, at => "Pay, round {at + 1} of 12")
   expect copied.lines().filter_map(line => Text(try line.strip_prefix("- "))) == names
@@ -46,12 +44,13 @@ test "the exports cover every round, and name it" {
     expect copied.lines().count(line => line.trim() == quote) == 12
   }
 
-  ids = entry_ids(tab)
+  calendar = calendar_file(tab)
+  ids = ids_in(calendar)
   expect ids.size == 12 and Set.of(ids).size == 12
   expect tab.is_visible("The file has 12 deadlines, and leaves out 11 with no date yet.")
-  expect tab.downloads()[0]
-    .text()
-    .contains("DTSTART;VALUE=DATE:20280107\r\nSUMMARY:Supplier: Invoice\\, round 12 of 12 (Sale)")
+  expect calendar.contains(
+    "DTSTART;VALUE=DATE:20280107\r\nSUMMARY:Supplier: Invoice\\, round 12 of 12 (Sale)"
+  )
 
   tab.set_printing(true)
   expect tab.texts(css(".printed b")) == names
@@ -80,12 +79,6 @@ test "a backup with a record in a round that isn't there, or a schedule that can
   expect tab.is_visible("That file isn't a backup from this page, or it's damaged.")
 }
 
-fn choose_trigger(tab: BrowserTab, note: Str, trigger: Str) {
-  tab.click(note)
-  tab.type("Trigger", trigger)
-  tab.click("Save duty")
-}
-
 test "a duty with records can't leave a repeating chain, or join one" {
   var contract = invoiced()
   sweep = contract.add_duty(duty(:event(contract.add_event(Event { name: "Audit" }))))
@@ -98,15 +91,15 @@ test "a duty with records can't leave a repeating chain, or join one" {
     ("Supplier: Invoice", "“Pay” (clause 2) is done", "Circular triggers are refused"),
     ("Ann: Pay", "Month end", "rounds: “Pay” (clause 1). "),
   ] {
-    choose_trigger(tab, note, trigger)
+    change_duty(tab, note, "Trigger", trigger)
     expect tab.has_text(css("dialog .alert"), why) and tab.stored(:unsent, "contracts") == saved
     tab.click("Cancel")
   }
 
-  choose_trigger(tab, "Ann: Pay", "Tea")
+  change_duty(tab, "Ann: Pay", "Trigger", "Tea")
   expect listed(tab, "Ann", "rule") == ["1 working day after Tea"]
   expect listed(tab, "Ann", "standing") == ["Done Mon 1 Feb 2027"]
-  choose_trigger(tab, "Customer: Pay", "“Invoice” (clause 1) is due")
+  change_duty(tab, "Customer: Pay", "Trigger", "“Invoice” (clause 1) is due")
   tab.click(in_round("Customer", 2, "Show 10 more rounds"))
   expect listed(tab, "Customer", "tile")[..3]
     == ["Sun 7 Mar 2027", "Sun 4 Apr 2027", "Fri 7 May 2027"]

@@ -3,23 +3,20 @@ import test_tabs { BrowserTab, css, open_tab }
 import ./rules/contract { Event }
 import ./rules/helpers { day, duty }
 import ./steps {
-  backup_from, enter_date, entry_ids, mark_done, open_elsewhere, open_marked_sale, open_saved,
-  open_with_duties, paste,
+  backup_from, calendar_file, copied_lists, enter_date, entry_ids, expect_no_calendar_file,
+  mark_done, open_elsewhere, open_marked_sale, open_saved, open_with_duties, paste, save_details,
+  upload_backup,
 }
 
 with test_tabs
 
 test "the calendar file has the open deadlines, and nothing that's waiting or done" {
   tab = open_marked_sale()
-  tab.click("Export")
-  tab.click("Add to a calendar")
-  expect tab.downloads().is_empty()
+  expect_no_calendar_file(tab)
   enter_date(tab, "Inspect", "2027-02-23")
   mark_done(tab, "Inspect", "2027-02-25")
-  tab.click("Export")
-  tab.click("Add to a calendar")
+  text = calendar_file(tab)
   expect tab.is_visible("The file has 1 deadline, and leaves out 1 with no date yet.")
-  text = tab.downloads()[0].text().replace("\r\n ", "")
   expect text.lines().filter(line => line.starts_with("DTSTART") or line.starts_with("SUMMARY"))
     == ["DTSTART;VALUE=DATE:20270304", "SUMMARY:Seller: Invoice (Sale)"]
   expect text.contains("within 5 working days of the inspection.” (clause 1.2)\r\n")
@@ -30,9 +27,7 @@ test "the lists are copied with their dates and quotes" {
   tab = open_marked_sale()
   enter_date(tab, "Inspect", "2027-02-23")
   mark_done(tab, "Inspect", "2027-02-25")
-  tab.click("Export")
-  tab.click("Copy the lists")
-  expect tab.copied() == """
+  expect copied_lists(tab) == """
     Sale
 
     Buyer must:
@@ -76,12 +71,8 @@ fn expect_quotes(tab: BrowserTab, expected: [(Text, Text)]) {
   expect tab.texts(css(".cite")).map(it => it.lower_ascii()) == expected.map(it => it.1)
 
   cited = expected.map(((quote, name)) => "“{quote}” ({name})")
-  tab.click("Export")
-  tab.click("Copy the lists")
-  tab.click("Export")
-  tab.click("Add to a calendar")
-  calendar = tab.downloads()[0].text().replace("\r\n ", "").replace(`\;`, ";").replace(`\,`, ",")
-  copied = tab.copied() else ""
+  copied = copied_lists(tab)
+  calendar = calendar_file(tab).replace(`\;`, ";").replace(`\,`, ",")
   expect cited.all(quote => copied.contains(quote) and calendar.contains(quote))
   tab.set_printing(true)
   expect tab.texts(css(".excerpt")) == cited
@@ -146,9 +137,7 @@ test "an item that was saved with its number run into its clause's is cited apar
 fn backup_of_sale() -> Text {
   tab = open_marked_sale()
   enter_date(tab, "Inspect", "2027-02-23")
-  tab.click("Export")
-  tab.click("Save a backup")
-  tab.downloads()[0].text()
+  backup_from(tab)
 }
 
 test "a backup opens in another browser" {
@@ -218,8 +207,7 @@ test "wherever it's opened, a backup keeps just the done dates that have come so
 // Opens a backup, from the screen of another contract.
 fn restore(tab: BrowserTab, backup: Str) {
   tab.click("All contracts")
-  tab.add_file("backup.json", "application/json", backup.bytes)
-  tab.type(css("input[type=file]"), "backup.json")
+  upload_backup(tab, backup)
 }
 
 fn paste_standard_terms(browser: Str) -> BrowserTab {
@@ -251,13 +239,6 @@ fn open_older(browser: Str, title: Str) -> BrowserTab {
   tab
 }
 
-fn rename(tab: BrowserTab, title: Str) {
-  tab.click("Rename or add text")
-  tab.type("Name", title)
-  tab.type("Text to add at the end", "9. Bo sings.")
-  tab.click("Save")
-}
-
 test "new or old, a contract keeps its entry ids wherever it goes, and only a copy gets others" {
   set_time_limit(180s)
   home = if each(true, false) { open_older("desk", "Sale") } else { paste_standard_terms("desk") }
@@ -274,7 +255,7 @@ test "new or old, a contract keeps its entry ids wherever it goes, and only a co
 
   // It's still the same contract after it has been changed.
   for tab in [home, away] {
-    rename(tab, "Amended")
+    save_details(tab, name: "Amended", more_text: "9. Bo sings.")
     tab.reload()
     expect entry_ids(tab) == ids
     for _ in 0..2 {
@@ -298,9 +279,7 @@ test "a backup whose id counter is at the maximum is turned away" {
 }
 
 fn add_duty_and_event(tab: BrowserTab) {
-  tab.click("Rename or add text")
-  tab.type("Text to add at the end", "9. Bo shall sing within 5 days of tea.")
-  tab.click("Save")
+  save_details(tab, more_text: "9. Bo shall sing within 5 days of tea.")
   tab.click("Mark “5 days of”")
   tab.click("Save duty")
   tab.reload()

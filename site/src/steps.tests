@@ -111,26 +111,72 @@ pub fn add_holiday(tab: BrowserTab, first: Str, last: Str = "") {
   tab.click("Duties")
 }
 
+pub const details_button = "Rename or add text"
+
+// Saves the contract's details, with any new name and any text that's added at its end.
+pub fn save_details(tab: BrowserTab, name: Str? = none, more_text: Str? = none) {
+  tab.click(details_button)
+  if name is some(typed) { tab.type("Name", typed) }
+  if more_text is some(typed) { tab.type("Text to add at the end", typed) }
+  tab.click("Save")
+}
+
+// Changes one field of the duty that has this note under its clause.
+pub fn change_duty(tab: BrowserTab, note: Str, field: Str, value: Str) {
+  tab.click(note)
+  tab.type(field, value)
+  tab.click("Save duty")
+}
+
+// Opens a backup from the first screen.
+pub fn upload_backup(tab: BrowserTab, backup: Str) {
+  tab.add_file("backup.json", "application/json", backup.bytes)
+  tab.type(css("input[type=file]"), "backup.json")
+}
+
 pub fn open_elsewhere(backup: Str, zone: Str = "UTC", browser: Str = "laptop") -> BrowserTab {
   tab = open_blank_tab(browser: browser)
   tab.set_time_zone(zone)
   tab.visit("/")
-  tab.add_file("sale.json", "application/json", backup.bytes)
-  tab.type(css("input[type=file]"), "sale.json")
+  upload_backup(tab, backup)
   tab
 }
 
-pub fn entry_ids(tab: BrowserTab) -> List<Text> {
+fn choose_export(tab: BrowserTab, choice: Str) {
   tab.click("Export")
-  tab.click("Add to a calendar")
-  file = (tab.downloads().last() else panic("there's no file")).text().replace("\r\n ", "")
-  file.lines().filter_map(line => Text(try line.strip_prefix("UID:")))
+  tab.click(choice)
+}
+
+// The text of the file that a step downloads.
+pub fn downloaded_by(tab: BrowserTab, step: fn()) -> Text {
+  earlier = tab.downloads().size
+  step()
+  (tab.downloads().get(earlier) else panic("nothing was downloaded")).text()
+}
+
+pub fn copied_lists(tab: BrowserTab) -> Text {
+  choose_export(tab, "Copy the lists")
+  tab.copied() else panic("nothing was copied")
+}
+
+// The calendar file, with its long lines unfolded.
+pub fn calendar_file(tab: BrowserTab) -> Text {
+  downloaded_by(tab, () => choose_export(tab, "Add to a calendar")).replace("\r\n ", "")
+}
+
+pub fn expect_no_calendar_file(tab: BrowserTab) {
+  choose_export(tab, "Add to a calendar")
+  expect tab.downloads().is_empty()
+}
+
+pub fn entry_ids(tab: BrowserTab) -> List<Text> { ids_in(calendar_file(tab)) }
+
+pub fn ids_in(calendar: Str) -> List<Text> {
+  calendar.lines().filter_map(line => Text(try line.strip_prefix("UID:")))
 }
 
 pub fn backup_from(tab: BrowserTab) -> Text {
-  tab.click("Export")
-  tab.click("Save a backup")
-  (tab.downloads().last() else panic("there's no file")).text()
+  downloaded_by(tab, () => choose_export(tab, "Save a backup"))
 }
 
 // Matches a control in one round's entry, in the list of a party that has one duty.

@@ -1,5 +1,7 @@
 import test_tabs { BrowserTab, css, open_tab }
-import ../steps { enter_date, fill_duty, mark_done, open_marked_sale, open_pasted, open_sale }
+import ../steps {
+  change_duty, enter_date, fill_duty, mark_done, open_marked_sale, open_pasted, open_sale,
+}
 
 with test_tabs
 
@@ -60,12 +62,8 @@ test "a duty that's typed in waits for its direction to be chosen" {
 
 test "a circle is refused with its clauses named, and nothing is saved" {
   tab = open_marked_sale()
-  tab.click("Buyer: Give notice")
-  tab.type("Trigger", "“Invoice” (clause 1.2) is due")
-  tab.click("Save duty")
-  tab.click("Buyer: Inspect")
-  tab.type("Trigger", "“Give notice” (clause 2.1) is done")
-  tab.click("Save duty")
+  change_duty(tab, "Buyer: Give notice", "Trigger", "“Invoice” (clause 1.2) is due")
+  change_duty(tab, "Buyer: Inspect", "Trigger", "“Give notice” (clause 2.1) is done")
   expect tab.texts(css("dialog .alert")) == [
     "Circular triggers are refused: “Inspect” (clause 1.1) would wait for “Give notice” (clause 2.1), "
       + "which waits for “Invoice” (clause 1.2), which waits for “Inspect” (clause 1.1).",

@@ -2,7 +2,7 @@ import json
 import test_tabs { BrowserTab, css, open_tab }
 import ../rules/contract { Contract, Event }
 import ../rules/helpers { billing, day, invoiced, month_end, monthly, term }
-import ../steps { entry_ids, in_round, listed, open_saved }
+import ../steps { entry_ids, expect_no_calendar_file, in_round, listed, open_saved }
 
 with test_tabs
 
@@ -57,9 +57,7 @@ test "with no first date, every round waits, and the calendar has none" {
   tab.click("Duties")
   expect listed(tab, "Supplier", "standing")[0] == "Waiting for the date of Month end"
   expect tab.texts(css(".tally")) == ["2 waiting", "2 waiting"]
-  tab.click("Export")
-  tab.click("Add to a calendar")
-  expect tab.downloads().is_empty()
+  expect_no_calendar_file(tab)
 }
 
 test "a schedule that's out of range can't be saved, dated or not, and the form says why" {

@@ -1,6 +1,7 @@
 import test_tabs { css, in_row, wait }
 import ../steps {
-  add_holiday, enter_date, mark_done, open_marked_sale, open_sale, open_with_duties,
+  add_holiday, copied_lists, enter_date, expect_no_calendar_file, mark_done, open_marked_sale,
+  open_sale, open_with_duties,
 }
 
 with test_tabs
@@ -141,12 +142,8 @@ test "an entry that isn't needed is listed last and isn't overdue, but isn't don
     == ["Done Wed 24 Feb 2027", "Not needed", "Waiting until “Inspect” (clause 1.1) is done"]
   expect tab.texts(css(".next")) == ["Nothing dated", "Nothing dated"]
   expect tab.texts(css(".tally")) == ["1 done · 1 not needed", "1 waiting"]
-  tab.click("Export")
-  tab.click("Add to a calendar")
-  expect tab.downloads().is_empty()
-  tab.click("Export")
-  tab.click("Copy the lists")
-  expect (tab.copied() else "").contains("- Inspect\n  Not needed, was due Mon 22 Feb 2027\n")
+  expect_no_calendar_file(tab)
+  expect copied_lists(tab).contains("- Inspect\n  Not needed, was due Mon 22 Feb 2027\n")
   tab.click("Timeline")
   expect tab.texts(css(".when"))[1] == "Not needed"
   tab.click("Duties")

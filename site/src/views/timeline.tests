@@ -2,7 +2,7 @@ import json
 import test_tabs { BrowserTab, css }
 import ../rules/contract { Event }
 import ../rules/helpers { billing, invoiced, month_end, paying }
-import ../steps { enter_date, mark_done, open_marked_sale, open_sale, open_saved }
+import ../steps { change_duty, enter_date, mark_done, open_marked_sale, open_sale, open_saved }
 
 with test_tabs
 
@@ -48,9 +48,7 @@ test "a duty that counts from a deadline is drawn from there, in the same chain"
   tab = open_marked_sale()
   enter_date(tab, "Inspect", "2027-02-23")
   enter_date(tab, "Give notice", "2027-03-15")
-  tab.click("Buyer: Give notice")
-  tab.type("Trigger", "“Inspect” (clause 1.1) is due")
-  tab.click("Save duty")
+  change_duty(tab, "Buyer: Give notice", "Trigger", "“Inspect” (clause 1.1) is due")
   tab.click("Timeline")
   expect tab.texts(css(".title"))
     == ["Delivery", "Buyer: Inspect", "Buyer: Give notice", "Seller: Invoice", "Renewal"]

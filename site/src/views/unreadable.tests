@@ -2,7 +2,7 @@ import json
 import test_tabs { BrowserTab, css, open_tab }
 import ../rules/contract { Contract, Event }
 import ../rules/helpers { day, duty }
-import ../steps { paste }
+import ../steps { calendar_file, downloaded_by, paste }
 
 with test_tabs
 
@@ -30,10 +30,7 @@ fn open_with(saved: Str) -> BrowserTab {
 
 fn titles(tab: BrowserTab) -> List<Text> { tab.texts(css("li .link")) }
 
-fn download(tab: BrowserTab) -> Text {
-  tab.click("Download it")
-  (tab.downloads().last() else panic("nothing was downloaded")).text()
-}
+fn download(tab: BrowserTab) -> Text { downloaded_by(tab, () => tab.click("Download it")) }
 
 test "a damaged contract doesn't hide a sound one, and outlasts later saves" {
   tab = open_with(shelf_of([entry(1, "Cleaning"), printers()]))
@@ -138,9 +135,7 @@ test "contracts that the earlier version lost sight of come back" {
   tab.reload()
   expect titles(tab) == ["New", "Cleaning"] and download(tab) == printers()
   tab.click("Cleaning")
-  tab.click("Export")
-  tab.click("Add to a calendar")
-  expect tab.downloads()[1].text().contains("UID:duty-1-2-")
+  expect calendar_file(tab).contains("UID:duty-1-2-")
 }
 
 test "they come back just once, whatever interrupts that, and stay deleted" {
