@@ -231,13 +231,18 @@ test "the choice covers every round, and the event's own dates stay" {
 }
 
 // The last version that couldn't move a deadline wrote this.
-const report_backup: Str = embed "report_backup.json"
+const before_days_off: Str = embed "old_backups/before_days_off.json"
 
 test "an older contract opens unmoved, and keeps a choice through an edit, a reload and a backup" {
   set_time_limit(120s)
-  tab = if each(true, false) { open_saved(report_backup) } else { open_elsewhere(report_backup) }
+  tab = if each(true, false) {
+    open_saved(before_days_off)
+  } else {
+    open_elsewhere(before_days_off)
+  }
+
   expect tiles(tab) == ["Sat 25 Dec 2027"] and warnings(tab) == 1
-  expect backup_from(tab) == report_backup.trim()
+  expect backup_from(tab) == before_days_off.trim()
   change_duty(tab, "Supplier: Report", on_day_off, next)
   expect tiles(tab) == ["Wed 29 Dec 2027"]
   tab.click("Edit")
@@ -250,7 +255,7 @@ test "an older contract opens unmoved, and keeps a choice through an edit, a rel
 }
 
 test "highlighting another limit keeps the choice" {
-  tab = open_saved(report_backup)
+  tab = open_saved(before_days_off)
   change_duty(tab, "Supplier: Report", on_day_off, previous)
   tab.click("Edit")
   tab.click("How long")

@@ -5,7 +5,7 @@ import ./rules/helpers { day, duty }
 import ./steps {
   backup_from, calendar_file, copied_lists, enter_date, entry_ids, expect_no_calendar_file,
   mark_done, open_elsewhere, open_marked_sale, open_saved, open_with_duties, paste, save_details,
-  upload_backup,
+  store_and_open, upload_backup,
 }
 
 with test_tabs
@@ -158,11 +158,11 @@ test "a backup with a circle, or a duty that has no clause or trigger, is turned
 
 // The page's first version wrote this. It has page numbers as paragraphs, and counts a notice
 // forward.
-const first_backup: Str = embed "first_backup.json"
+const first_version: Str = embed "old_backups/first_version.json"
 
 test "what the first version saved has the same duties, highlights and dates, and whole quotes" {
   is_saved = each(true, false)
-  tab = if is_saved { open_saved(first_backup) } else { open_elsewhere(first_backup) }
+  tab = if is_saved { open_saved(first_version) } else { open_elsewhere(first_version) }
   expect tab.count(css(".wording")) == 8
   expect tab.texts(css(".cite")) == ["paragraph 4(b)", "clause 3.2", "paragraph 8", "clause 4.1"]
   expect tab.texts(css(".tile"))
@@ -233,9 +233,7 @@ test "the same terms in two browsers share no entry id, and a backup keeps its o
 // Contract 1 in this browser, as a version that gave contracts no id of their own saved it.
 fn open_older(browser: Str, title: Str) -> BrowserTab {
   tab = open_tab("/", browser: browser)
-  contract = first_backup.replace(`"Sale"`, json.quote(title))
-  tab.store(:unsent, "contracts", `{"contracts":[[1,` + contract + `]],"next_id":2}`)
-  tab.click(title)
+  store_and_open(tab, first_version.replace(`"Sale"`, json.quote(title)), title: title)
   tab
 }
 
@@ -270,7 +268,7 @@ test "new or old, a contract keeps its entry ids wherever it goes, and only a co
 const turned_away = "That file isn't a backup from this page, or it's damaged."
 
 fn with_counter(counter: Int) -> Text {
-  first_backup.replace(`"next_id":6`, "\"next_id\":{counter}")
+  first_version.replace(`"next_id":6`, "\"next_id\":{counter}")
 }
 
 test "a backup whose id counter is at the maximum is turned away" {
@@ -299,9 +297,7 @@ test "spent counters that are already saved don't stop a new duty or contract" {
   set_time_limit(120s)
   counter = Int.max_value() - each(0, 1)
   tab = open_tab("/")
-  saved = `{"contracts":[[1,` + with_counter(counter) + "]],\"next_id\":{counter}\}"
-  tab.store(:unsent, "contracts", saved)
-  tab.click("Sale")
+  store_and_open(tab, with_counter(counter), next_id: counter)
   add_duty_and_event(tab)
   for name in ["New", "Newer"] {
     tab.click("All contracts")

@@ -82,11 +82,23 @@ pub fn open_with_duties(text: Str, clauses: [Size]) -> BrowserTab {
   open_saved(json.encode(contract))
 }
 
-// Opens a contract called "Sale" from the browser's storage.
+// An encoded contract with its number, as it's stored on the shelf.
+pub fn shelf_entry(number: Int, encoded: Str) -> Text { "[{number},{encoded}]" }
+
+// All that's stored in a browser. It's written by hand so that a test can damage any part of it.
+pub fn shelf_of(entries: [Text], next_id: Int) -> Text {
+  `{"contracts":[` + entries.join(",") + `],"next_id":` + "{next_id}\}"
+}
+
+// Stores an encoded contract as the browser's only one, and opens it.
+pub fn store_and_open(tab: BrowserTab, encoded: Str, title: Str = "Sale", next_id: Int = 2) {
+  tab.store(:unsent, "contracts", shelf_of([shelf_entry(1, encoded)], next_id))
+  tab.click(title)
+}
+
 pub fn open_saved(encoded: Str) -> BrowserTab {
   tab = open_tab("/")
-  tab.store(:unsent, "contracts", `{"contracts":[[1,` + encoded + `]],"next_id":2}`)
-  tab.click("Sale")
+  store_and_open(tab, encoded)
   tab
 }
 

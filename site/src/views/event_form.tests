@@ -108,11 +108,11 @@ test "fewer rounds or another first date keep the records and calendar ids, or a
 }
 
 // The version before rounds wrote this, and gave its notice the calendar id below.
-const renewal: Str = embed "renewal_backup.json"
+const before_rounds: Str = embed "../old_backups/before_rounds.json"
 const notice_id = "duty-38edf66e-58d2-4f69-841d-a1adf82c6c35-2-948461731"
 
 test "an older contract's renewal is made yearly, and this year's notice isn't needed" {
-  tab = open_saved(renewal)
+  tab = open_saved(before_rounds)
   expect tab.texts(css(".entry[data-standing=overdue] .tile")) == ["Sun 31 Jan 2027"]
   expect entry_ids(tab)[0] == notice_id and tab.count(css(".round")) == 0
   open_event(tab)

@@ -2,11 +2,14 @@ import json
 import test_tabs { BrowserTab, css, open_tab }
 import ../rules/contract { Contract, Event }
 import ../rules/helpers { day, duty }
-import ../steps { calendar_file, downloaded_by, paste }
+import ../steps { calendar_file, downloaded_by, paste, shelf_entry, shelf_of }
 
 with test_tabs
 
 const message = "Something saved in this browser couldn't be read."
+
+// The counter of every shelf here, which is past the numbers of its sound contracts.
+const next_id = 4
 
 // A contract as it's saved under this number. Its one duty is due on Monday 8 March.
 fn entry(number: Int, title: Str) -> Text {
@@ -14,12 +17,10 @@ fn entry(number: Int, title: Str) -> Text {
     Contract(title, "1. Ann shall pay {title}.\n2. Bo shall sing within 5 days of tea.")
   delivery = contract.add_event(Event { name: "Delivery", date: day("2027-03-05") })
   _ = contract.add_duty(duty(:event(delivery)))
-  json.encode((number, contract))
+  shelf_entry(number, json.encode(contract))
 }
 
 fn printers() -> Text { entry(2, "Printers").replace(`"clause":0`, `"clause":9`) }
-
-fn shelf_of(entries: [Text]) -> Text { `{"contracts":[` + entries.join(",") + `],"next_id":4}` }
 
 fn open_with(saved: Str) -> BrowserTab {
   tab = open_tab("/")
@@ -33,7 +34,7 @@ fn titles(tab: BrowserTab) -> List<Text> { tab.texts(css("li .link")) }
 fn download(tab: BrowserTab) -> Text { downloaded_by(tab, () => tab.click("Download it")) }
 
 test "a damaged contract doesn't hide a sound one, and outlasts later saves" {
-  tab = open_with(shelf_of([entry(1, "Cleaning"), printers()]))
+  tab = open_with(shelf_of([entry(1, "Cleaning"), printers()], next_id))
   expect titles(tab) == ["Cleaning"] and tab.is_visible(message)
   paste(tab, "New", "Cy shall hum.")
   tab.click("All contracts")
@@ -77,7 +78,7 @@ test "whatever the damage and wherever it is, the sound contracts open and the r
   damaged = entry(7, "Printers").replace(sound, spoiled)
   var entries: List<Text> = [entry(1, "Cleaning"), entry(3, "Lease")]
   entries.insert(each(0..3), damaged)
-  tab = open_with(shelf_of(entries))
+  tab = open_with(shelf_of(entries, next_id))
   paste(tab, "New", "Cy shall hum.")
   tab.click("All contracts")
   tab.reload()
@@ -86,7 +87,8 @@ test "whatever the damage and wherever it is, the sound contracts open and the r
 
 test "a new contract replaces no other, whatever has become of the counter that numbers them" {
   counter = each("1", "0", `"x"`, "null")
-  saved = shelf_of([entry(1, "Cleaning")]).replace(`"next_id":4`, `"next_id":` + counter)
+  saved = shelf_of([entry(1, "Cleaning")], next_id)
+    .replace("\"next_id\":{next_id}", `"next_id":` + counter)
   tab = open_with(saved)
   for name in ["New", "Newer"] {
     paste(tab, name, "Cy shall hum.")
@@ -97,7 +99,7 @@ test "a new contract replaces no other, whatever has become of the counter that 
 }
 
 test "what can't be read is deleted only after a yes, and takes no contract with it" {
-  tab = open_with(shelf_of([entry(1, "Cleaning"), printers()]))
+  tab = open_with(shelf_of([entry(1, "Cleaning"), printers()], next_id))
   tab.click("Delete it")
   tab.click("Cancel")
   expect tab.is_visible(message)
@@ -111,7 +113,7 @@ test "what can't be read is deleted only after a yes, and takes no contract with
 }
 
 test "later damage is kept beside the earlier, and a yes deletes only what it was asked about" {
-  tab = open_with(shelf_of([entry(1, "Cleaning"), printers()]))
+  tab = open_with(shelf_of([entry(1, "Cleaning"), printers()], next_id))
   other = open_tab("/")
   paste(other, "New", "Cy shall hum.")
   tab.click("Delete it")
@@ -125,8 +127,8 @@ test "later damage is kept beside the earlier, and a yes deletes only what it wa
 
 // The earlier version's slot moved what it couldn't read to this key, at the next save.
 fn open_with_set_aside() -> BrowserTab {
-  tab = open_with(shelf_of([entry(1, "New")]))
-  tab.store(:unsent, "contracts.unread", shelf_of([entry(1, "Cleaning"), printers()]))
+  tab = open_with(shelf_of([entry(1, "New")], next_id))
+  tab.store(:unsent, "contracts.unread", shelf_of([entry(1, "Cleaning"), printers()], next_id))
   tab
 }
 
