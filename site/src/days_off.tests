@@ -6,7 +6,7 @@ import ./rules/duties { Duty, DutyId, EventId }
 import ./rules/helpers { day, monthly, term }
 import ./steps {
   add_holiday, backup_from, calendar_file, change_duty, copied_lists, entry_ids,
-  expect_no_calendar_file, fill_duty, listed, mark_done, open_elsewhere, open_saved,
+  expect_no_calendar_file, fill_duty, listed, mark_done, open_elsewhere, open_saved, redate_event,
 }
 
 with test_tabs
@@ -38,14 +38,6 @@ fn open_notice(count: Int, renewal: Str) -> BrowserTab {
   var notice = term("Customer", "Give notice", count, :days, :event(EventId(1)))
   notice.allowance.direction = :before
   open_saved(json.encode(sale(Event { name: "Renewal Date", date: day(renewal) }, notice)))
-}
-
-fn redate_event(tab: BrowserTab, shown: Str, date: Str) {
-  tab.click("Events")
-  tab.click(shown)
-  tab.type("Date", date)
-  tab.click("Save")
-  tab.click("Duties")
 }
 
 fn tiles(tab: BrowserTab) -> List<Text> { tab.texts(css(".tile")) }

@@ -7,7 +7,7 @@ import ./rules/helpers { billing, day, duty, invoiced, month_end, monthly }
 import ./rules/rounds { Schedule }
 import ./steps {
   add_holiday, backup_from, calendar_file, change_duty, copied_lists, entry_ids, ids_in, in_round,
-  listed, mark_round_done, open_elsewhere, open_saved,
+  listed, mark_round_done, open_drafted_payment, open_elsewhere, open_saved,
 }
 
 with test_tabs
@@ -173,4 +173,25 @@ test "20 duties in 120 rounds are 20 entries on the screen, and 2,400 in the cal
   tab.click("Save")
   expect tab.texts(css(".tally")) == ["2399 to come · 1 done"]
   expect tab.texts(css(".tile"))[19..] == ["Mon 22 Mar 2027"]
+}
+
+test "an event with just one round still repeats, and that round is named everywhere" {
+  tab = open_drafted_payment("2027-03-01")
+  tab.click("Events")
+  tab.click("Mon 1 Mar 2027")
+  tab.type("Repeats", "On a schedule")
+  tab.type("First date", "2027-03-02")
+  tab.type("Rounds", "1")
+  tab.click("Save")
+  expect tab.is_visible("“Pay” (round 1 of 1) is now due Thu 1 Apr 2027.")
+  expect tab.is_visible("Every month, 1 round")
+  tab.click("Duties")
+  expect listed(tab, "Customer", "round") == ["Round 1 of 1"] and tab.count(css(".fold")) == 0
+  expect tab.texts(css(".summary .which")) == ["Round 1 of 1"]
+  tab.click("Timeline")
+  expect tab.count(css(".chain option")) == 1 and tab.has_text(css(".chain select"), "Round 1 of 1")
+  tab.click("Customer: Pay")
+  expect tab.texts(css(".outcome")) == ["Round 1 of 1: Due Thu 1 Apr 2027"]
+  tab.click("Cancel")
+  expect copied_lists(tab).contains("- Pay, round 1 of 1\n")
 }

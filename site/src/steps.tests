@@ -71,6 +71,15 @@ pub fn open_marked_sale() -> BrowserTab {
   open_saved(json.encode(contract))
 }
 
+// The Customer must pay 30 calendar days after an invoice of this date, as the page drafts it.
+pub fn open_drafted_payment(invoiced: Str) -> BrowserTab {
+  tab = open_pasted("1. The Customer shall pay within 30 days after the invoice.")
+  tab.click("1 time limit to review")
+  tab.click("Save duty")
+  enter_date(tab, "Pay", invoiced)
+  tab
+}
+
 // A contract with a duty in each of these clauses. They're all due on the same day.
 pub fn open_with_duties(text: Str, clauses: [Size]) -> BrowserTab {
   var contract = Contract("Sale", text)
@@ -107,6 +116,15 @@ pub fn enter_date(tab: BrowserTab, action: Str, date: Str) {
   tab.click(in_row(action, "Enter the date"))
   tab.type("Date", date)
   tab.click("Save")
+}
+
+// Changes the date of the event whose button shows this.
+pub fn redate_event(tab: BrowserTab, shown: Str, date: Str) {
+  tab.click("Events")
+  tab.click(shown)
+  tab.type("Date", date)
+  tab.click("Save")
+  tab.click("Duties")
 }
 
 pub fn mark_done(tab: BrowserTab, action: Str, date: Str) {

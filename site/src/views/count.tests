@@ -1,5 +1,5 @@
 import test_tabs { css, in_row }
-import ../steps { add_holiday, enter_date, open_marked_sale }
+import ../steps { add_holiday, change_duty, enter_date, open_drafted_payment, open_marked_sale }
 
 with test_tabs
 
@@ -26,4 +26,11 @@ test "a count of calendar days skips nothing" {
   tab.click("Save duty")
   expect tab.texts(css(".counted time")).join(",") == "5,6,7,8,9,10,11,12,13,14"
   expect tab.texts(css(".square.due strong")) == ["10"]
+}
+
+test "a count is offered for up to 190 days" {
+  (count, due, is_offered) = each(("190", "Tue 7 Sep 2027", true), ("191", "Wed 8 Sep 2027", false))
+  tab = open_drafted_payment("2027-03-01")
+  change_duty(tab, "Customer: Pay", "Time allowed", count)
+  expect tab.texts(css(".tile")) == [due] and tab.is_visible("Show the count") == is_offered
 }

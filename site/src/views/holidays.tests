@@ -54,3 +54,17 @@ test "a break with no name keeps the names of the holidays in it" {
   tab.click("Holidays")
   expect tab.texts(css(".holidays small")) == ["Holiday", "Good Friday"]
 }
+
+test "a break of 62 days is added as one change, and one of 63 is refused" {
+  tab = open_sale()
+  tab.click("Holidays")
+  tab.type("First day", "2027-03-01")
+  tab.type("Last day, if longer", "2027-05-02")
+  expect tab.is_visible("Add at most 62 days at a time.") and tab.is_disabled("Add holiday")
+  tab.type("Last day, if longer", "2027-05-01")
+  tab.click("Add holiday")
+  expect tab.count(css(".holidays li")) == 62
+  expect tab.texts(css(".holidays .badge")) == List.filled(17, Text("Already a weekend"))
+  tab.click("Undo")
+  expect tab.count(css(".holidays li")) == 0 and tab.is_disabled("Undo")
+}

@@ -1,7 +1,7 @@
 import test_tabs { css, in_row, wait }
 import ../steps {
-  add_holiday, copied_lists, enter_date, expect_no_calendar_file, mark_done, open_marked_sale,
-  open_sale, open_with_duties,
+  add_holiday, copied_lists, enter_date, expect_no_calendar_file, mark_done, open_drafted_payment,
+  open_marked_sale, open_sale, open_with_duties, redate_event,
 }
 
 with test_tabs
@@ -149,4 +149,13 @@ test "an entry that isn't needed is listed last and isn't overdue, but isn't don
   tab.click("Duties")
   tab.click("It's needed")
   expect tab.texts(css(".standing"))[0] == "7 days overdue"
+}
+
+test "a count that runs past the year 9999 has no date, and says why" {
+  tab = open_drafted_payment("9999-12-01")
+  expect tab.texts(css(".tile")) == ["Fri 31 Dec 9999"]
+  redate_event(tab, "Wed 1 Dec 9999", "9999-12-02")
+  expect tab.texts(css(".tile")) == ["No date"] and tab.texts(css(".tally")) == ["1 waiting"]
+  expect tab.texts(css(".standing")) == ["No date, because the count runs off the calendar"]
+  expect_no_calendar_file(tab)
 }
