@@ -111,43 +111,8 @@ pub fn Contract.change_duty(edit self, id: DutyId, duty: Duty) {
   records = copy (@duty(id) else fail Refusal.missing).records
   if not @has_parts_of(duty) { fail Refusal.missing }
   if @objection(id, duty.trigger) is some(refusal) { fail refusal }
-  prove every other: DutyId {
-    every round: Round {
-      if @duties.hangs_from(other, id) and @record(other, round) is not none {
-        round <= (rounds_of(duty.trigger, @duties, @events) else 1)
-      }
-    }
-  } by {
-    record_fits_new_chain(self, id, duty.trigger, other, round)
-  }
-
   @duties.put(id, Duty { ..duty, records })
-  prove every other: DutyId {
-    rounds_of(:due(other), @duties, @events)
-      == if (old @duties).hangs_from(other, id) {
-        rounds_of(duty.trigger, old @duties, @events)
-      } else {
-        rounds_of(:due(other), old @duties, @events)
-      }
-  }
-
-  prove every other: DutyId {
-    every round: Round {
-      if (old @duties).record(other, round) is not none {
-        round <= (rounds_of(:due(other), @duties, @events) else 1)
-      }
-    }
-  } by {
-    record_has_entry(old self, other, round)
-  }
-
-  prove every other, under in @duties.all {
-    every round, _ in under.records {
-      (old @duties).record(other, round) is not none
-        and @duties.top_of(under.trigger) == @duties.top_of(:due(other))
-        and round <= (rounds_of(:due(other), @duties, @events) else 1)
-    }
-  }
+  proof records_fit_after_move(old self, @duties, id, duty.trigger)
 }
 
 pub fn Contract.remove_duty(edit self, id: DutyId) {

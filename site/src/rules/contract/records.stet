@@ -55,22 +55,8 @@ fn Contract.set_record(edit self, id: DutyId, round: Round, record: Record?) {
     duty.records.retain((other, _) => other != round)
   }
 
-  prove every other: DutyId {
-    if @duties.hangs_from(other, id) { @duties.top_of(:due(other)) == @duties.top_of(:due(id)) }
-  } by {
-    duties.shares_chain(@duties, other, id)
-  }
-
   @duties.put(id, duty)
-  prove every other: DutyId {
-    @duties.top_of(:due(other)) == (old @duties).top_of(:due(other))
-  }
-
-  prove every other, kept in @duties.all {
-    @duties.top_of(kept.trigger) == @duties.top_of(:due(other))
-      and (old @duties).top_of(kept.trigger) == (old @duties).top_of(:due(other))
-      and rounds_of(kept.trigger, @duties, @events) == rounds_of(kept.trigger, old @duties, @events)
-  }
+  proof rounds_stay_in_place(old @duties, @duties, @events, id)
 }
 
 pub fn Contract.set_done(edit self, id: DutyId, round: Round, day: Date?) {
