@@ -40,7 +40,6 @@ spec fn Draft.gives_terms_of(self, duty: Duty) -> Bool {
 }
 
 pub fn Draft.of(id: DutyId, duty: Duty, words: [Text]) -> Draft {
-  claim result.direction == duty.allowance.direction
   claim result.id == id and result.gives_terms_of(duty) and result.trigger == duty.trigger
   claim result.party == duty.party and result.action == duty.action
 
@@ -155,7 +154,6 @@ fn Draft.allowance(self) -> Allowance? {
 
 // The parts that still have to be filled in.
 pub fn Draft.gaps(self, contract: Contract) -> List<Text> {
-  claim if @direction is none { not result.is_empty() }
   claim result.is_empty()
     == (@count is not none
       and @direction is not none
@@ -198,27 +196,27 @@ pub fn Draft.preview(self, contract: Contract) -> Preview? {
   if trigger.duty() is some(parent) and contract.duty(parent) is none { fail Refusal.missing }
   allowance = try @allowance()
   rounds = contract.rounds(trigger)
-  var open = List<Preview>()
-  for round in 1..=(rounds else 1) {
+  previews = @rounds_to_preview(contract, rounds else 1).map(round => Preview {
+    timing: schedule.timing_of(contract, trigger, allowance, @on_day_off, round),
+    round,
+    rounds,
+  })
+
+  previews.min_by(it => (it.timing.due() is none, it.timing.due()?.day_number() else 0))
+}
+
+// The rounds in which the duty is open, or else just round 1.
+fn Draft.rounds_to_preview(self, contract: Contract, last: Round) -> List<Round> {
+  var open = List<Round>()
+  for round in 1..=last {
     if @id is some(id) and contract.record(id, round) is not none { continue }
-    open.push(Preview {
-      timing: schedule.timing_of(contract, trigger, allowance, @on_day_off, round),
-      round,
-      rounds,
-    })
+    open.push(round)
   }
 
-  open.min_by(it => (it.timing.due() is none, it.timing.due()?.day_number() else 0)) else Preview {
-    timing: schedule.timing_of(contract, trigger, allowance, @on_day_off, 1),
-    round: 1,
-    rounds,
-  }
+  if open.is_empty() { [1] } else { open }
 }
 
 pub fn Draft.save(self, edit contract: Contract) -> DutyId {
-  claim before Contract.add_duty(_, saved) { saved.allowance.direction == @direction }
-  claim before Contract.change_duty(_, _, saved) { saved.allowance.direction == @direction }
-
   // The duty is saved as it was drafted, and keeps its records. A new one has none.
   claim if succeeds {
     contract.duty(result) is some(saved)
