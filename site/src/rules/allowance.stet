@@ -4,6 +4,7 @@ import ./calendar { Direction, Holidays }
 
 pub const max_count = 999
 
+// A type's message can't name a constant, so a test keeps this one in step with `max_count`.
 pub type Count = Int where 0 <= it <= max_count, "Enter a whole number from 0 to 999."
 
 pub table Unit | singular: Str  | plural: Str {

@@ -1,3 +1,4 @@
+import json
 import ./helpers { day }
 
 fn deadline(
@@ -83,3 +84,8 @@ test "a count agrees with a list of every working day" (
 
 expect Allowance { count: 1, unit: :days, direction: :before }.phrase() == "1 calendar day before"
 expect Allowance { count: 0, unit: :weeks, direction: :after }.phrase() == "On the same day as"
+
+test "the message for a count that's too large gives the real limit" {
+  message = ("{json.decode<Count>("{max_count + 1}")}") catch refusal { "{refusal}" }
+  expect message.contains("Enter a whole number from 0 to {max_count}.")
+}

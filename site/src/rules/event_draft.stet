@@ -2,7 +2,9 @@
 import time { Date }
 import unicode
 import ./contract { Event }
-import ./rounds { Interval, Period, Repeat, Round, Schedule, can_keep_to_month_ends }
+import ./rounds {
+  Interval, Period, Repeat, Round, Schedule, can_keep_to_month_ends, max_interval, max_rounds,
+}
 
 pub table Recurrence | label: Str {
   once               | "No"
@@ -36,8 +38,8 @@ pub fn EventDraft.of(event: Event) -> EventDraft {
 }
 
 pub table Fault | message: Str {
-  interval      | "The interval must be a whole number from 1 to 99."
-  rounds        | "The number of rounds must be a whole number from 1 to 120."
+  interval      | "The interval must be a whole number from 1 to {max_interval}."
+  rounds        | "The number of rounds must be a whole number from 1 to {max_rounds}."
   too_late      | "This schedule would pass the year 9999."
 }
 

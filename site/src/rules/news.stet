@@ -11,7 +11,8 @@ pub fn between(before: Contract, after: Contract) -> Text? {
     if not before.has_entry(entry.id, entry.round) { continue }
     due = entry.timing.due()
     if due == schedule.entry_for(before, entry.id, entry.round).timing.due() { continue }
-    name = "“{entry.duty.action}”{entry.rounds.map(total => " (round {entry.round} of {total})") else ""}"
+    which = entry.rounds.map(total => " ({wording.round_name(entry.round, total)})") else ""
+    name = "“{entry.duty.action}”{which}"
     sentences.push(match due {
       some(day) => "{name} is now due {wording.deadline(day, entry.timing.move())}."
       none => "{name} no longer has a date."

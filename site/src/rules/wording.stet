@@ -39,9 +39,18 @@ pub fn citation(contract: Contract, id: DutyId) -> Text {
   "“{duty.action}” ({citing.name_of(contract.clauses, duty.clause)})"
 }
 
+// Such as "round 2 of 12", for the middle of a sentence.
+pub fn round_name(round: Round, rounds: Round) -> Text { "round {round} of {rounds}" }
+
+// The same with a capital, to stand by itself.
+pub fn round_title(round: Round, rounds: Round) -> Text {
+  name = round_name(round, rounds)
+  "{name[..1].upper_ascii()}{name[1..]}"
+}
+
 // The words that follow a name to say which round is meant. There are none if it doesn't repeat.
 pub fn round_suffix(round: Round, rounds: Round?) -> Text {
-  if rounds is some(total) { ", round {round} of {total}" } else { "" }
+  if rounds is some(total) { ", {round_name(round, total)}" } else { "" }
 }
 
 pub fn action(entry: Entry) -> Text {
@@ -99,12 +108,14 @@ pub spec fn tells_of_move(words: Str, found: Timing) -> Bool {
   if found is :dated(_, _, :moved_from(landed)) { words.contains("moved from {date(landed)}") }
 }
 
+pub fn waiting_for(event_name: Str) -> Text { "Waiting for the date of {event_name}" }
+
 pub fn timing(contract: Contract, found: Timing) -> Text {
   claim tells_of_move(result, found)
 
   match found {
     :dated(_, due, move) => "Due {deadline(due, move)}"
-    :waiting(:event(id)) => "Waiting for the date of {trigger(contract, :event(id))}"
+    :waiting(:event(id)) => waiting_for(trigger(contract, :event(id)))
     :waiting(cause) => "Waiting until {trigger(contract, cause)}"
     :off_calendar => "No date, because the count runs off the calendar"
   }

@@ -194,8 +194,8 @@ fn forecast(contract: Contract, draft: Draft) -> Forecast {
 
   gaps = draft.gaps(contract)
   if not gaps.is_empty() { return :fine("Still to fill in: {gaps.join(", ")}") }
-  found = preview else return :fine("Waiting for the date of {draft.event_name}")
-  which = found.rounds.map(total => "Round {found.round} of {total}: ") else ""
+  found = preview else return :fine(wording.waiting_for(draft.event_name))
+  which = found.rounds.map(total => "{wording.round_title(found.round, total)}: ") else ""
   :fine("{which}{wording.timing(contract, found.timing)}")
 }
 

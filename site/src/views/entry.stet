@@ -30,7 +30,7 @@ pub view EntryCard(contract: Contract, outline: Outline, entry: Entry, children:
       <header>
         <h3>{entry.duty.action}</h3>
         if entry.rounds is some(total) {
-          <span class="badge round">"Round {entry.round} of {total}"</span>
+          <span class="badge round">{wording.round_title(entry.round, total)}</span>
         }
         <span class="standing">{wording.standing(contract, entry, screen.today)}</span>
       </header>

@@ -92,7 +92,7 @@ view Summary(party: Str, entries: List<Entry>) {
     if wording.move_note(entry.timing.move()) is some(note) { <small class="move">{note}</small> }
     <span class="what">{entry.duty.action}</span>
     if entry.rounds is some(total) {
-      <small class="which">"Round {entry.round} of {total}"</small>
+      <small class="which">{wording.round_title(entry.round, total)}</small>
     }
   } else {
     <strong class="next">"Nothing dated"</strong>

@@ -55,7 +55,7 @@ view ChainRows(contract: Contract, chain: Chain, axis: Axis, on.choose: Round) {
           on.change={on.choose(value)}
         >
           for round in 1..=chain.origin.rounds() {
-            <option value="{round}">"Round {round} of {chain.origin.rounds()}"</option>
+            <option value="{round}">{wording.round_title(round, chain.origin.rounds())}</option>
           }
         </select>
       }
