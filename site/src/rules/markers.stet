@@ -61,23 +61,17 @@ pub fn may_be_figure(marker: [Text], latest: Str, is_at_line_start: Bool) -> Boo
   not is_at_line_start or marker.size == 1 and is_plain
 }
 
-// What's inside an item's marker, as "b" is in both "(b)" and "b)". It's none for any other word.
-fn inside_of(word: Str) -> Str? {
-  inside = try (word.strip_prefix("(") else word).strip_suffix(")")
-  is_item = match inside.size {
-    0 => false
-    1 => true
-    2 if is_digits(inside) => not inside.starts_with("0")
-    else => is_roman(inside)
-  }
-
-  if is_item { inside } else { none }
-}
+// What's inside an item's brackets, as "b" is in both "(b)" and "b)".
+fn inside_of(word: Str) -> Str? { (word.strip_prefix("(") else word).strip_suffix(")") }
 
 fn is_roman(inside: Str) -> Bool { inside.bytes.all(letter => letter is 'i' | 'v' | 'x') }
 
 // Whether a word is like "(b)", "(iv)", "(12)" or "c)".
-pub fn is_item_marker(word: Str) -> Bool { inside_of(word) is not none }
+pub fn is_item_marker(word: Str) -> Bool {
+  inside = inside_of(word) else return false
+  if inside.size == 2 and is_digits(inside) { return not inside.starts_with("0") }
+  inside.size == 1 or inside.size > 1 and is_roman(inside)
+}
 
 pub fn is_first_item(marker: Str) -> Bool { inside_of(marker) is some("a" | "A" | "i" | "1") }
 
