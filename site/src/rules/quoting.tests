@@ -99,6 +99,8 @@ const pieces: List<Text> = [
 test "any quote has all the marked words, and only the contract's words in order" (
   choices: List<u8>,
 ) {
+  // A drawn list may start again thousands of times, and then each item quotes all those above it.
+  set_time_limit(5m)
   text = choices.map(choice => pieces[choice % pieces.size]).join("")
   contract = Contract("Test", text)
   for position, quote in quotes(contract) {
