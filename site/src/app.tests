@@ -1,5 +1,5 @@
 import test_tabs { css, open_blank_tab, open_tab }
-import ./steps { open_marked_sale, open_pasted, open_sale, paste, save_details }
+import ./steps { add_holiday, open_marked_sale, open_pasted, open_sale, paste, save_details }
 
 with test_tabs
 
@@ -9,6 +9,32 @@ test "a pasted contract is shown by clause, and is still there after a reload" {
   expect tab.texts(css("h1")) == ["Sale"]
   expect tab.texts(css(".marker")) == ["1.", "1.1", "1.2", "2.1"]
   expect tab.texts(css(".heading .wording")) == ["Delivery"]
+}
+
+test "the example in README.md runs as it's shown" {
+  set_time_limit(120s)
+  tab = open_tab("/")
+  tab.type(
+    "Contract text",
+    """
+      1. The Supplier shall send a report within ten working days after delivery.
+      2. The Customer shall pay within 30 days after the report is due.
+      """,
+  )
+  tab.click("Start marking")
+  tab.click("Mark “ten working days after”")
+  expect tab.value("Name of the new event") == "Delivery"
+  tab.click("Save duty")
+  tab.click("Mark “30 days after”")
+  tab.type("Trigger", "“Send a report” (clause 1) is due")
+  tab.click("Save duty")
+  expect tab.texts(css(".tile")) == ["Waiting", "Waiting"]
+  tab.click(css(`[aria-label="Duties of Supplier"] button`, text: "Enter the date"))
+  tab.type("Date", "2027-03-22")
+  tab.click("Save")
+  expect tab.texts(css(".tile")) == ["Mon 5 Apr 2027", "Wed 5 May 2027"]
+  add_holiday(tab, "2027-03-26", last: "2027-03-29")
+  expect tab.texts(css(".tile")) == ["Wed 7 Apr 2027", "Fri 7 May 2027"]
 }
 
 test "there's nothing to mark in a blank contract" {
